@@ -1,0 +1,42 @@
+// What the author has said about a drawing: each piece's part number, and the groups that it's in.
+// It's a tree, so no group can be inside itself.
+
+pub const max_times = 999
+pub const max_rows = 99
+
+// Numbers are kept in capitals, so that "hx-10" and "HX-10" are the same part.
+pub type PartNumber = Text where 1 <= it.size <= 24 and it.bytes.all(is_number_character)
+pub type Times = Int where 1 <= it <= max_times, "Enter a whole number from 1 to 999."
+pub type Rows = Int where 1 <= it <= max_rows, "Enter a whole number from 1 to 99."
+
+pub type Kind = every_row | repeated(Times) | kit(PartNumber)
+
+// A piece's id is its place in the drawing's list of pieces.
+pub data Piece { id: Int, number: PartNumber? = none }
+pub data Group { id: Int, name: Text, kind: Kind, members: List<Node> }
+pub type Node = piece(Piece) | group(Group)
+
+fn is_number_character(byte: u8) -> Bool { byte is 'A'..='Z' | '0'..='9' | '-' | '.' | '/' | '_' }
+
+pub fn part_number(typed: Str) -> PartNumber? { PartNumber.of(typed.trim().upper_ascii()) }
+
+// How many of a group there are, for each one of the group around it.
+pub fn Kind.times(self, rows: Rows) -> Times {
+  match self {
+    :every_row => rows
+    :repeated(times) => times
+    :kit(_) => 1
+  }
+}
+
+pub fn Kind.kit_number(self) -> PartNumber? {
+  if self is :kit(number) { number } else { none }
+}
+
+// A kit is a part too, and has a number as a piece does.
+pub fn Node.number(self) -> PartNumber? {
+  match self {
+    :piece(piece) => piece.number
+    :group(group) => group.kind.kit_number()
+  }
+}
