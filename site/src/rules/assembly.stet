@@ -40,3 +40,46 @@ pub fn Node.number(self) -> PartNumber? {
     :group(group) => group.kind.kit_number()
   }
 }
+
+// Names a node without holding it.
+pub type Item = piece(Int) | group(Int)
+
+pub fn Node.item(self) -> Item {
+  match self {
+    :piece(piece) => :piece(piece.id)
+    :group(group) => :group(group.id)
+  }
+}
+
+// Returns every node at any depth, with each group before its members.
+pub fn flattened(nodes: [Node]) -> List<Node> {
+  var all = List<Node>()
+  for node in nodes {
+    all.push(node)
+    if node is :group(group) { all.append(flattened(group.members)) }
+  }
+
+  all
+}
+
+pub fn pieces(nodes: [Node]) -> List<Piece> {
+  flattened(nodes).filter_map(node => if node is :piece(piece) { some(piece) } else { none })
+}
+
+pub fn groups(nodes: [Node]) -> List<Group> {
+  flattened(nodes).filter_map(node => if node is :group(group) { some(group) } else { none })
+}
+
+pub fn Group.piece_ids(self) -> List<Int> { pieces(@members).map(piece => piece.id) }
+
+// Returns the groups around an item, outermost first, or none if there's no such item.
+pub fn path_to(nodes: [Node], item: Item) -> List<Group>? {
+  for node in nodes {
+    if node.item() == item { return [] }
+    if node is :group(group) and path_to(group.members, item) is some(rest) {
+      return [group] + rest
+    }
+  }
+
+  none
+}

@@ -1,0 +1,47 @@
+import ./builders { every_row, kit, piece, repeated }
+
+const a = piece("A", id: 0)
+const b = piece("B", id: 1)
+const c = piece("C", id: 2)
+const d = piece("D", id: 3)
+const pair = Group { id: 9, name: "Set", kind: :repeated(2), members: [] }
+
+fn machine() -> List<Node> { [a, every_row([b, kit("K", [c, d], id: 2)], id: 1)] }
+
+test "a number reaches just the chosen pieces, at any depth" {
+  var nodes = machine()
+  set_number(edit nodes, [0, 3], none)
+  expect assembly.pieces(nodes).map(it => "{it.number else "-"}") == ["-", "B", "C", "-"]
+}
+
+test "a new group is made where its pieces are" {
+  var nodes = machine()
+  wrap(edit nodes, [3], pair)
+  expect nodes == [a, every_row([b, kit("K", [c, repeated(2, [d], id: 9)], id: 2)], id: 1)]
+}
+
+test "a group that's chosen whole goes inside the new one" {
+  var nodes = machine()
+  wrap(edit nodes, [2, 3], pair)
+  expect nodes == [a, every_row([b, repeated(2, [kit("K", [c, d], id: 2)], id: 9)], id: 1)]
+}
+
+test "a new group can't straddle another" {
+  var nodes = machine()
+  expect wrap(edit nodes, [1, 2], pair) fails Straddled { name: "Kit" }
+  expect nodes == machine()
+}
+
+test "moving a kit's pieces out leaves an empty group to drop" {
+  var nodes = machine()
+  move(edit nodes, :piece(2), none, :piece(0))
+  move(edit nodes, :piece(3), 1, none)
+  drop_empty_groups(edit nodes)
+  expect nodes == [c, a, every_row([b, d], id: 1)]
+}
+
+test "a group can't move into itself, its member, or a group that's gone" {
+  var nodes = machine()
+  move(edit nodes, :group(1), each(1, 2, 7), none)
+  expect nodes == machine()
+}
