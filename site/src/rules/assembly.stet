@@ -83,3 +83,13 @@ pub fn path_to(nodes: [Node], item: Item) -> List<Group>? {
 
   none
 }
+
+// Returns each part number once, in the order that they first appear.
+pub fn parts(nodes: [Node]) -> List<PartNumber> {
+  var found = List<PartNumber>()
+  for node in flattened(nodes) {
+    if node.number() is some(number) { found.push_unique(number) }
+  }
+
+  found
+}

@@ -35,7 +35,7 @@ fn has_any(node: Node, ids: [Int]) -> Bool {
 // Puts any number of nodes in an item's place.
 pub fn substitute(edit nodes: List<Node>, item: Item, others: List<Node>) {
   if nodes.find_where(node => node.item() == item) is some(at) {
-    return nodes.replace_range(at, at + 1, others)
+    return nodes.replace_range(at, at + 1, copy others)
   }
 
   for edit node in nodes {

@@ -1,0 +1,102 @@
+// The author's work on a drawing, and the changes that she can make to it.
+import ./assembly { Group, Item, Kind, Node, PartNumber, Piece, Rows }
+import ./callouts { Callouts }
+import ./regroup
+
+// Any group may be a kit, and the sheet has only so many seats for balloons.
+pub const max_groups = 40
+
+pub type Figure {
+  pub readonly rows: Rows,
+  pub readonly nodes: List<Node>,
+  pub readonly callouts: Callouts,
+}
+  claim flaw(@nodes) is none
+  claim every part in assembly.parts(@nodes) { @callouts.places.has(part) }
+
+pub type Change =
+  | set_number(ids: List<Int>, number: PartNumber?)
+  | add_group(ids: List<Int>, name: Text, kind: Kind)
+  | edit_group(id: Int, name: Text, kind: Kind)
+  | ungroup(id: Int)
+  | move(items: List<Item>, into: Int?, before: Item?)
+  | set_rows(Rows)
+  | renumber(first: List<PartNumber>)
+
+pub type Refusal =
+  | straddles(group: Text)
+  | rows_in_rows(outer: Text, inner: Text)
+  | kit_and_piece(PartNumber)
+  | too_many_groups
+
+pub fn Refusal.message(self) -> Text {
+  match self {
+    :straddles(group) => "That takes only part of “{group}”. Select all of it, or stay inside it."
+    :rows_in_rows(outer, inner) =>
+      "“{inner}” would be inside “{outer}”, so the rows would be counted twice."
+    :kit_and_piece(number) => "{number} can't be the number of both a kit and a single piece."
+    :too_many_groups => "A drawing can have at most {max_groups} groups."
+  }
+}
+
+pub fn Figure.new(rows: Rows, nodes: List<Node>) -> Figure {
+  if flaw(nodes) is some(refusal) { fail refusal }
+  Figure { rows, nodes, callouts: Callouts {}.following(assembly.parts(nodes)) }
+}
+
+pub fn Figure.group(self, id: Int) -> Group? {
+  assembly.groups(@nodes).first_where(group => group.id == id)
+}
+
+pub fn Figure.callout(self, part: PartNumber) -> Int? { @callouts.number_of(part) }
+
+pub fn Figure.apply(edit self, change: Change) {
+  claim if fails { identical(self, old self) }
+
+  var rows = @rows, nodes = @nodes, order = @callouts
+  match change {
+    :set_number(ids, number) => regroup.set_number(edit nodes, ids, number)
+    :add_group(ids, name, kind) => {
+      wrapper = Group { id: @unused_id(), name, kind, members: [] }
+      regroup.wrap(edit nodes, ids, wrapper) catch e { fail Refusal.straddles(e.name) }
+    }
+    :edit_group(id, name, kind) => if @group(id) is some(group) {
+      regroup.substitute(edit nodes, :group(id), [:group(Group { ..group, name, kind })])
+    }
+    :ungroup(id) => if @group(id) is some(group) {
+      regroup.substitute(edit nodes, :group(id), group.members)
+    }
+    :move(items, into, before) => for item in items { regroup.move(edit nodes, item, into, before) }
+    :set_rows(count) => rows = count
+    :renumber(first) => order = Callouts {}.following(first)
+  }
+
+  regroup.drop_empty_groups(edit nodes)
+  if flaw(nodes) is some(refusal) { fail refusal }
+  self = Figure { rows, callouts: order.following(assembly.parts(nodes)), nodes }
+}
+
+fn Figure.unused_id(self) -> Int {
+  var id = 1
+  while @group(id) is not none { id += 1 }
+  id
+}
+
+fn flaw(nodes: [Node]) -> Refusal? {
+  groups = assembly.groups(nodes)
+  if groups.size > max_groups { return :too_many_groups }
+  pieces = assembly.pieces(nodes)
+  for group in groups {
+    match group.kind {
+      :kit(number) => if pieces.any(piece => piece.number == number) {
+        return :kit_and_piece(number)
+      }
+      :every_row => for inner in assembly.groups(group.members) {
+        if inner.kind == :every_row { return :rows_in_rows(group.name, inner.name) }
+      }
+      :repeated(_) => {}
+    }
+  }
+
+  none
+}
