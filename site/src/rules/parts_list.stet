@@ -1,0 +1,75 @@
+// Engineering's parts list, which comes as CSV or as cells pasted from a spreadsheet.
+import big { Integer, Nat }
+import csv
+import ./assembly { PartNumber }
+
+// `quantity` is for the whole machine. A part with any `kits` is sold only in those.
+pub data Listed { description: Text, quantity: Integer, kits: List<PartNumber> = [] }
+pub type PartsList = Map<PartNumber, Listed>
+
+pub data Unreadable { message: Text }
+
+const number_headings: List<Text> = ["part number", "part no", "part no.", "part", "number"]
+const description_headings: List<Text> = ["description", "name"]
+const quantity_headings: List<Text> = ["quantity", "qty", "qty."]
+
+data Columns { number: Int, quantity: Int, description: Int?, kit: Int? }
+
+// A list with one bad line is refused whole, since a part that was skipped would go unnoticed.
+pub fn parse(text: Str) -> PartsList fails Unreadable {
+  read_lines(text) catch csv.ParseError(error) {
+    fail Unreadable { message: "Line {error.line}: {error.kind.message()}." }
+  }
+}
+
+fn read_lines(text: Str) -> PartsList {
+  var reader = csv.named_reader(text, csv.guess_separator(text))
+  columns = find_columns(reader.names.map(name => name.trim().lower_ascii()))
+  var list: PartsList = Map()
+  while reader.next() {
+    if reader.row.all(cell => cell.is_blank()) { continue }
+    add_line(edit list, reader.row, columns) catch problem {
+      fail Unreadable { message: "Line {reader.line}: {problem.message}" }
+    }
+  }
+
+  list
+}
+
+fn find_columns(headings: [Text]) -> Columns {
+  Columns {
+    number: headings.find_where(heading => number_headings.has(heading))
+      else fail Unreadable { message: "The first line needs a column called “Part number”." },
+    quantity: headings.find_where(heading => quantity_headings.has(heading))
+      else fail Unreadable { message: "The first line needs a column called “Quantity”." },
+    description: headings.find_where(heading => description_headings.has(heading)),
+    kit: headings.find_where(heading => heading.contains("kit")),
+  }
+}
+
+// A part may be on several lines, as when it's used in several places, and those add up.
+fn add_line(edit list: PartsList, row: [Text], columns: Columns) {
+  number = read_number(cell(row, columns.number))
+  typed = cell(row, columns.quantity)
+  quantity = Nat.parse_decimal(typed)
+    else fail Unreadable { message: "“{typed}” isn't a whole quantity." }
+
+  edit listed =
+    list.get_or_insert(number, Listed { description: "", quantity: Integer.from_int(0) })
+  listed.quantity = listed.quantity.add(quantity.to_integer())
+  if listed.description.is_empty() { listed.description = cell(row, columns.description) }
+
+  if cell(row, columns.kit).is_empty() { return }
+  kit = read_number(cell(row, columns.kit))
+
+  // Some lists put a kit's number in that column on the kit's own line too.
+  if kit != number { listed.kits.push_unique(kit) }
+}
+
+fn cell(row: [Text], column: Int?) -> Text {
+  if column is some(at) { row[at].trim() } else { "" }
+}
+
+fn read_number(typed: Str) -> PartNumber {
+  assembly.part_number(typed) else fail Unreadable { message: "“{typed}” isn't a part number." }
+}
