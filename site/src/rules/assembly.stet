@@ -86,10 +86,27 @@ pub fn path_to(nodes: [Node], item: Item) -> List<Group>? {
 
 // Returns each part number once, in the order that they first appear.
 pub fn parts(nodes: [Node]) -> List<PartNumber> {
-  var found = List<PartNumber>()
-  for node in flattened(nodes) {
-    if node.number() is some(number) { found.push_unique(number) }
+  claim every part: PartNumber { result.has(part) == is_drawn(nodes, part) }
+
+  var found = Set<PartNumber>()
+  collect_parts(nodes, edit found)
+  found.keys()
+}
+
+fn collect_parts(nodes: [Node], edit found: Set<PartNumber>) {
+  claim every part: PartNumber {
+    found.has(part) == ((old found).has(part) or is_drawn(nodes, part))
   }
 
-  found
+  last = nodes.last() else return
+  collect_parts(nodes[..nodes.size - 1], edit found)
+  if last.number() is some(number) { found.add(number) }
+  if last is :group(group) { collect_parts(group.members, edit found) }
+}
+
+pub spec fn is_drawn(nodes: [Node], part: PartNumber) -> Bool {
+  last = nodes.last() else return false
+  is_drawn(nodes[..nodes.size - 1], part)
+    or last.number() == part
+    or (last is :group(group) and is_drawn(group.members, part))
 }

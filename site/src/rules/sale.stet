@@ -1,5 +1,5 @@
 // Whether a customer can order a part alone, or has to order a kit to get it.
-import ./assembly { Node, PartNumber }
+import ./assembly { Node, PartNumber, is_drawn }
 
 pub type Sale = alone(also_in: List<PartNumber>) | only_in(kits: List<PartNumber>)
 
@@ -72,11 +72,4 @@ pub spec fn is_packed_in(nodes: [Node], part: PartNumber, kit: PartNumber) -> Bo
   :group(group) = last else return false
   (group.kind == :kit(kit) and is_loose(group.members, part))
     or is_packed_in(group.members, part, kit)
-}
-
-pub spec fn is_drawn(nodes: [Node], part: PartNumber) -> Bool {
-  last = nodes.last() else return false
-  is_drawn(nodes[..nodes.size - 1], part)
-    or last.number() == part
-    or (last is :group(group) and is_drawn(group.members, part))
 }
