@@ -1,0 +1,48 @@
+import ./assembly { Node }
+import ./builders { every_row, kit, part, piece, repeated }
+
+fn compare(nodes: List<Node>, csv: Str) -> List<Disagreement> {
+  disagreements(Figure(6, nodes), parts_list.parse("Part,Qty,Kit\n{csv}"))
+}
+
+fn about(number: Str, difference: Difference) -> Disagreement {
+  Disagreement { part: part(number), difference }
+}
+
+fn whole(n: Int) -> Integer { Integer.from_int(n) }
+
+test "a drawing that matches its list has no disagreements" {
+  expect compare([], "") == []
+  expect compare([every_row([kit("K", [repeated(2, [piece("A")])])])], "A,12,K\nK,6,\nOLD,0,") == []
+}
+
+test "a part may be missing from either side, or be counted differently" {
+  expect compare([every_row([piece("A"), piece("B"), piece("C")])], "B,7,\nC,5,\nD,2,K") == [
+    about("A", :not_listed(whole(6))),
+    about("B", :quantity(whole(6), whole(7))),
+    about("C", :quantity(whole(6), whole(5))),
+    about("D", :not_pictured(whole(2))),
+  ]
+}
+
+test "the two sides may disagree about a part's kit" {
+  nodes: List<Node> = [piece("A"), kit("K", [piece("A"), piece("B"), piece("C")])]
+  expect compare(nodes, "K,1,\nA,2,K\nB,1,\nC,1,L") == [
+    about("A", :outside_kit([part("K")])),
+    about("B", :sold_alone([part("K")])),
+    about("C", :other_kit([part("K")], [part("L")])),
+  ]
+}
+
+test "two kits with one number have to hold the same things" {
+  two = kit("K", [piece("A"), piece("A")])
+  expect compare([two, kit("K", [repeated(2, [piece("A")])])], "K,2,\nA,4,K") == []
+  expect compare([two, kit("K", [piece("A")])], "K,2,\nA,3,K") == [about("K", :uneven_kits)]
+}
+
+test "a slip of the keys is matched with the part that's missing" {
+  missing = compare([], "HX-1025,1,")
+  expect likely_meant(part(each("HX-1052", "HX-125", "HX-10025", "HZ-1025")), missing)
+    == part("HX-1025")
+  expect likely_meant(part(each("HX-5021", "HX-1036", "HX")), missing) is none
+}
