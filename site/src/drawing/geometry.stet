@@ -1,0 +1,70 @@
+// Flat geometry. On the sheet, y grows downward.
+
+pub data Point { x: F64, y: F64 }
+pub Point is vector
+
+pub fn Point.new(x: F64, y: F64) -> Point { Point { x, y } }
+
+pub fn Point.cross(self, other: Point) -> F64 { @x * other.y - @y * other.x }
+pub fn Point.dot(self, other: Point) -> F64 { @x * other.x + @y * other.y }
+pub fn Point.length(self) -> F64 { @dot(self).sqrt() }
+
+pub fn Point.is_between(self, corner: Point, opposite: Point) -> Bool {
+  min(corner.x, opposite.x) <= @x <= max(corner.x, opposite.x)
+    and min(corner.y, opposite.y) <= @y <= max(corner.y, opposite.y)
+}
+
+pub fn polar(radius: F64, degrees: F64) -> Point {
+  Point(degrees.to_radians().cos(), degrees.to_radians().sin()) * radius
+}
+
+pub fn circle(radius: F64, corners: Int = 40) -> List<Point> {
+  List.filled_by(corners, i => polar(radius, 360.0 * F64(i) / F64(corners)))
+}
+
+pub fn polygon(corners: [(F64, F64)]) -> List<Point> { corners.map(((x, y)) => Point(x, y)) }
+
+pub fn shifted(points: [Point], x: F64, y: F64) -> List<Point> {
+  points.map(point => point + Point(x, y))
+}
+
+// A rectangle around the origin, with round corners.
+pub fn rounded(width: F64, height: F64, radius: F64) -> List<Point> {
+  (x, y) = (width / 2.0 - radius, height / 2.0 - radius)
+  padded(polygon([(x, y), (-x, y), (-x, -y), (x, -y)]), radius)
+}
+
+// The outline of a rubber band that's held this far away from all the points.
+pub fn padded(points: [Point], gap: F64) -> List<Point> {
+  disc = circle(gap, corners: 16)
+  hull(hull(points).flat_map(point => shifted(disc, point.x, point.y)))
+}
+
+// The convex hull, by Andrew's monotone chain.
+pub fn hull(points: [Point]) -> List<Point> {
+  sorted = points.sorted_by(point => (point.x, point.y))
+  half_hull(sorted) + half_hull(sorted.reversed())
+}
+
+fn half_hull(sorted: [Point]) -> List<Point> {
+  var chain = List<Point>()
+  for point in sorted {
+    while chain.last_items(2) is [a, b] and (b - a).cross(point - a) <= 0.0 { chain.pop() }
+    chain.push(point)
+  }
+
+  chain.pop()
+  chain
+}
+
+// The sign says which way round the corners go.
+pub fn signed_area(corners: [Point]) -> F64 {
+  var doubled = 0.0
+  for i, corner in corners { doubled += corner.cross(corners[(i + 1) % corners.size]) }
+  doubled / 2.0
+}
+
+// Writes points for an SVG polygon or polyline.
+pub fn svg_points(points: [Point]) -> Text {
+  points.map(point => "{point.x.to_fixed(1)},{point.y.to_fixed(1)}").join(" ")
+}
