@@ -6,6 +6,7 @@
 :root {
   --paper: #fcfaf3;
   --ink: #25302b;
+  --chosen: #1d5fd1;
 }
 
 .paint { --tint: #5b9c78 }

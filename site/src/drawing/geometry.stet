@@ -68,3 +68,9 @@ pub fn signed_area(corners: [Point]) -> F64 {
 pub fn svg_points(points: [Point]) -> Text {
   points.map(point => "{point.x.to_fixed(1)},{point.y.to_fixed(1)}").join(" ")
 }
+
+// The middle of the box around some points.
+pub fn center(points: [Point]) -> Point {
+  (xs, ys) = (points.map(point => point.x).sorted(), points.map(point => point.y).sorted())
+  Point(xs[0] + xs[xs.size - 1], ys[0] + ys[ys.size - 1]) / 2.0
+}

@@ -1,5 +1,8 @@
 // The marks on a sheet, which the editor and the catalog page share.
+import ../drawing/overlay { Balloon, Halo }
 import ../drawing/planter { Drawn }
+import ../rules/assembly { Rows }
+import ../rules/balloons { Spot, radius }
 
 pub view Guides() {
   for i, guide in planter.guides key i { <polyline class="guide" points={guide}/> }
@@ -13,4 +16,51 @@ pub view Facets(piece: Drawn) {
       <polygon class="tone-{facet.tone.name}" points={facet.points}/>
     }
   }
+}
+
+pub view Halos(halos: List<Halo>) {
+  for halo in halos {
+    <g
+      class="halo"
+      class.kit={halo.group.kind is :kit(_)}
+      class.repeat={halo.group.kind is :repeated(_)}
+    >
+      <path class="rim" d={halo.path} stroke-width={2.0 * halo.reach + 2.0}/>
+      <path d={halo.path} stroke-width={2.0 * halo.reach}/>
+    </g>
+  }
+}
+
+// The label on a repeated group's halo. A kit has a balloon instead.
+pub view Tag(halo: Halo, rows: Rows, ...g) {
+  live is_row = halo.group.kind == :every_row
+  live width = if @is_row { 84.0 } else { 42.0 }
+
+  center = halo.tag else return
+  <g class="tag" class.repeat={not @is_row} ...>
+    <rect x={center.x - @width / 2.0} y={center.y - 10.0} width={@width} height="20" rx="10"/>
+    <text x={center.x} y={center.y}>
+      if @is_row { "× {rows.with_noun("row", "rows")}" } else { "× {halo.group.kind.times(rows)}" }
+    </text>
+  </g>
+}
+
+pub view Leader(balloon: Balloon, is_lit: Bool = false) {
+  <g class="leader" class.lit={is_lit}>
+    <line x1={balloon.center.x} y1={balloon.center.y} x2={balloon.tip.x} y2={balloon.tip.y}/>
+    <circle cx={balloon.tip.x} cy={balloon.tip.y} r="2.8"/>
+  </g>
+}
+
+// A kit's balloon is square.
+pub view Bubble(balloon: Balloon, is_lit: Bool = false, is_flagged: Bool = false, ...g) {
+  <g class="balloon" class.lit={is_lit} class.flagged={is_flagged} ...>
+    Spot { x, y } = balloon.center
+    if balloon.item is :group(_) {
+      <rect x={x - radius} y={y - radius} width={2 * radius} height={2 * radius} rx="5"/>
+    } else {
+      <circle cx={x} cy={y} r={radius}/>
+    }
+    <text x={x} y={y}>"{balloon.callout}"</text>
+  </g>
 }
