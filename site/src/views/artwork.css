@@ -12,9 +12,9 @@ polyline { fill: none }
 
 .guide { stroke: #a9a594; stroke-width: 0.9; stroke-dasharray: 12 4 2 4; stroke-linecap: butt }
 
-.halo, .tag { --wash: #f3efe1; --rim: #d3cbb0; --words: #6b6140 }
-.repeat { --wash: #e0eef0; --rim: #9cc3c9; --words: #24626c }
-.kit { --wash: #eadff6; --rim: #9d7cc4 }
+.halo, .tag { --wash: var(--row-wash); --rim: var(--row-rim); --words: #6b6140 }
+.repeat { --wash: var(--repeat-wash); --rim: var(--repeat-rim); --words: #24626c }
+.kit { --wash: var(--kit-wash); --rim: var(--kit-rim) }
 
 .halo path { fill: var(--wash); stroke: var(--wash); stroke-linejoin: round }
 .halo .rim { stroke: var(--rim) }
@@ -24,14 +24,14 @@ text { text-anchor: middle; dominant-baseline: central; font-weight: 650 }
 .tag rect { fill: white; stroke: var(--rim) }
 .tag text { fill: var(--words); font-size: 14px }
 
-.leader { pointer-events: none }
+.leader, .halo, .guide { pointer-events: none }
 .leader line { stroke: var(--ink); stroke-width: 0.8; opacity: 0.6 }
 .leader circle { fill: var(--ink); stroke: white; stroke-width: 1 }
 .leader.lit line { stroke: var(--chosen); stroke-width: 2; opacity: 1 }
 
 .balloon :is(circle, rect) { fill: white; stroke: var(--ink); stroke-width: 1.4 }
-.balloon rect { fill: #eadff6 }
+.balloon rect { fill: var(--kit-wash) }
 .balloon text { fill: var(--ink); font-size: 17px }
-.balloon.flagged :is(circle, rect) { fill: #ffdcae; stroke: #b4530a; stroke-width: 2 }
+.balloon.flagged :is(circle, rect) { fill: var(--flag-wash); stroke: var(--flag-rim); stroke-width: 2 }
 .balloon.lit :is(circle, rect) { fill: var(--chosen); stroke: var(--chosen) }
 .balloon.lit text { fill: white }

@@ -37,7 +37,7 @@ pub view Tag(halo: Halo, rows: Rows, ...g) {
   live width = if @is_row { 84.0 } else { 42.0 }
 
   center = halo.tag else return
-  <g class="tag" class.repeat={not @is_row} ...>
+  <g class="tag" class.repeat={not @is_row} role="presentation" ...>
     <rect x={center.x - @width / 2.0} y={center.y - 10.0} width={@width} height="20" rx="10"/>
     <text x={center.x} y={center.y}>
       if @is_row { "× {rows.with_noun("row", "rows")}" } else { "× {halo.group.kind.times(rows)}" }
@@ -54,7 +54,7 @@ pub view Leader(balloon: Balloon, is_lit: Bool = false) {
 
 // A kit's balloon is square.
 pub view Bubble(balloon: Balloon, is_lit: Bool = false, is_flagged: Bool = false, ...g) {
-  <g class="balloon" class.lit={is_lit} class.flagged={is_flagged} ...>
+  <g class="balloon" class.lit={is_lit} class.flagged={is_flagged} role="presentation" ...>
     Spot { x, y } = balloon.center
     if balloon.item is :group(_) {
       <rect x={x - radius} y={y - radius} width={2 * radius} height={2 * radius} rx="5"/>

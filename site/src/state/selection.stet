@@ -1,0 +1,47 @@
+// What the author has picked out on the drawing.
+import ../rules/assembly { Group, Item }
+import ./work
+
+type Selection = pieces(List<Int>) | group(Int)
+
+var chosen = Selection.pieces([])
+
+// The selected group, unless it has since gone.
+pub live group: Group? = if @chosen is :group(id) { work.current.group(id) } else { none }
+
+pub live ids: List<Int> = match @chosen {
+  :pieces(picked) => picked
+  :group(_) => @group?.piece_ids() else []
+}
+
+pub fn select_pieces(picked: List<Int>) { @chosen = :pieces(picked) }
+pub fn clear() { select_pieces([]) }
+
+// With `adds`, the item joins the selection, or leaves it if it's there already.
+pub fn select(item: Item, adds: Bool = false) {
+  match item {
+    :piece(id) => if adds { toggle([id]) } else { select_pieces([id]) }
+    :group(id) => if adds {
+      toggle(work.current.group(id)?.piece_ids() else [])
+    } else {
+      @chosen = :group(id)
+    }
+  }
+}
+
+fn toggle(picked: List<Int>) {
+  if picked.all(id => @ids.has(id)) {
+    select_pieces(@ids.filter(id => not picked.has(id)))
+  } else {
+    add(picked)
+  }
+}
+
+pub fn add(picked: List<Int>) { select_pieces(@ids + picked.filter(id => not @ids.has(id))) }
+
+pub fn has(item: Item) -> Bool {
+  match item {
+    :piece(id) => @ids.has(id)
+    :group(id) => @group?.id == id
+  }
+}

@@ -1,0 +1,35 @@
+// The job in hand, and all that follows from it.
+import ../drawing/overlay
+import ../drawing/planter
+import ../rules/assembly { PartNumber }
+import ../rules/catalog
+import ../rules/figure { Change }
+import ../rules/parts_list
+import ../sample
+
+pub var current = sample.half_done()
+
+pub live list = parts_list.parse(sample.parts_csv) catch _ {
+  panic("the sample's list can be read")
+}
+
+pub live pieces = assembly.pieces(@current.nodes).sorted_by(piece => piece.id)
+pub live balloons = overlay.balloons_for(@current)
+pub live halos = overlay.halos(@current)
+
+// Fails with the figure's refusal, and then changes nothing.
+pub fn apply(change: Change) { @current.apply(change) }
+
+pub fn pieces_numbered(number: PartNumber?) -> List<Int> {
+  @pieces.filter(piece => piece.number == number).map(piece => piece.id)
+}
+
+// Engineering's words are used where there are any.
+pub fn description(part: PartNumber) -> Text {
+  if @list.get(part) is some(listed) and not listed.description.is_empty() {
+    return listed.description
+  }
+
+  if pieces_numbered(part).first() is some(id) { return planter.pieces[id].shape.title }
+  catalog.kits_numbered(@current, part).first()?.name else ""
+}

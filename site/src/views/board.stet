@@ -1,0 +1,103 @@
+// The drawing, as the author works on it.
+import extra/zoomable { Zoomable }
+import ../drawing/geometry
+import ../drawing/planter { Drawn }
+import ../rules/assembly { Item }
+import ../rules/balloons { sheet_height, sheet_width }
+import ../state/selection
+import ../state/work
+import ./artwork
+
+// A finger has no Shift key.
+var selects_several = false
+
+fn is_adding(event: PointerEvent) -> Bool {
+  @selects_several or event.shift or event.ctrl or event.meta
+}
+
+fn pick(item: Item, event: PointerEvent) { selection.select(item, adds: is_adding(event)) }
+
+pub view Board() {
+  live numbered = work.pieces.count(piece => piece.number is not none)
+
+  <section class="board" aria-label="Drawing board">
+    <header class="row">
+      <progress aria-label="Pieces numbered" value={@numbered} max={work.pieces.size}></progress>
+      <span class="tally">"{@numbered} of {work.pieces.size} pieces numbered"</span>
+      <label class="end">
+        <input type="checkbox" role="switch" checked={edit @selects_several}/>"Select several"
+      </label>
+    </header>
+    <div class="paper light">
+      <Zoomable label="Exploded view of the planter" fills wheel_zooms most={5.0}>
+        <Sheet/>
+      </Zoomable>
+    </div>
+  </section>
+}
+
+view Sheet() {
+  <svg id="sheet" viewBox="0 0 {sheet_width} {sheet_height}" role="group" aria-label="Pieces">
+    <rect
+      id="backdrop"
+      width={sheet_width}
+      height={sheet_height}
+      fill="transparent"
+      role="presentation"
+      on.click={if not is_adding(event) { selection.clear() }}
+    />
+    <artwork.Halos halos={work.halos}/>
+    <artwork.Guides/>
+    for drawn in planter.pieces { <Piece drawn={drawn}/> }
+    for i, balloon in work.balloons key i {
+      <artwork.Leader balloon={balloon} is_lit={selection.has(balloon.item)}/>
+    }
+    for i, balloon in work.balloons key i {
+      <artwork.Bubble
+        class="pickable"
+        balloon={balloon}
+        is_lit={selection.has(balloon.item)}
+        data-tip="{balloon.part} {work.description(balloon.part)}"
+        on.click={pick(balloon.item, event)}
+      />
+    }
+    for halo in work.halos {
+      <artwork.Tag
+        class="pickable"
+        halo={halo}
+        rows={work.current.rows}
+        data-tip={halo.group.name}
+        on.click={pick(:group(halo.id), event)}
+      />
+    }
+  </svg>
+}
+
+view Piece(drawn: Drawn) {
+  live number = work.pieces[drawn.id].number
+  live label = if @number is some(part) {
+    "{drawn.shape.title}, {part}"
+  } else {
+    "{drawn.shape.title}, no number"
+  }
+
+  <g
+    id="piece-{drawn.id}"
+    class="piece pickable {drawn.shape.material.name}"
+    class.blank={@number is none}
+    role="button"
+    tabindex="0"
+    aria-label={@label}
+    aria-pressed={selection.ids.has(drawn.id)}
+    on.click={pick(:piece(drawn.id), event)}
+    on.keydown={
+      if event.key is not ("Enter" | " ") { return }
+      event.prevent_default()
+      selection.select(:piece(drawn.id), adds: @selects_several or event.shift)
+    }
+  >
+    // This makes a thin piece, such as a U-bolt, as easy to hit as a solid one.
+    <polygon class="target" points={geometry.svg_points(drawn.outline)}/>
+    <artwork.Facets piece={drawn}/>
+  </g>
+}

@@ -1,0 +1,118 @@
+// What's selected, and what can be done with it.
+import icons { Icon }
+import ../drawing/planter
+import ../drawing/shapes { Shape }
+import ../rules/assembly { PartNumber }
+import ../rules/suggestions
+import ../state/selection
+import ../state/work
+import ./part_field { PartField, number_advice }
+
+// These are none unless every selected piece has the same one.
+live shape: Shape? = shared(selection.ids.map(id => some(planter.pieces[id].shape)))
+live number: PartNumber? = shared(selection.ids.map(id => work.pieces[id].number))
+
+fn shared<T: Equal + Copy>(values: List<T?>) -> T? {
+  first = try values.first()
+  if values.all(value => value == first) { first } else { none }
+}
+
+pub view Inspector() {
+  <section class="inspector stack" aria-label="Selection" tabindex="-1">
+    if selection.ids.is_empty() { <Welcome/> } else { <Pieces/> }
+  </section>
+}
+
+view Welcome() {
+  <h2>"Click a piece to number it"</h2>
+  <p class="muted">
+    "Hold Shift to select several. Then make them a kit, or repeat them for every row."
+  </p>
+  <ul class="legend">
+    <li><span class="swatch blank"></span>"A piece with no part number yet"</li>
+    <li><span class="swatch every-row"></span>"Repeated for every row"</li>
+    <li><span class="swatch repeat"></span>"Drawn once, but used several times"</li>
+    <li><span class="swatch kit"></span>"Sold together as a kit"</li>
+  </ul>
+}
+
+view Heading(title: Str, children: view()) {
+  <header>
+    <h2>{title}</h2>
+    children()
+    <button class="ghost icon small" aria-label="Clear the selection" on.click={selection.clear()}>
+      <Icon name={icons.x}/>
+    </button>
+  </header>
+}
+
+view Pieces() {
+  live count = selection.ids.size
+  live alike = @shape.map(planter.shaped_like) else []
+  live title = match @shape {
+    some(it) => if @count == 1 { "{it.title}" } else { "{it.title}, {@count} pieces" }
+    none => "{@count} pieces"
+  }
+
+  <Heading title={@title}>
+    if @alike.size > @count {
+      <button class="small" on.click={selection.select_pieces(@alike)}>
+        "Select all {@alike.size} alike"
+      </button>
+    }
+  </Heading>
+
+  // What was half typed for one selection mustn't be given to the next.
+  <NumberForm key={(selection.ids, @number)}/>
+}
+
+view NumberForm() {
+  var typed: Text = @number.map(it => "{it}") else ""
+  var problem = ""
+  live has_numbers = selection.ids.any(id => work.pieces[id].number is not none)
+
+  fn assign(chosen: PartNumber?) {
+    work.apply(:set_number(selection.ids, chosen)) catch refusal { @problem = refusal.message() }
+  }
+
+  <form
+    on.input={@problem = ""}
+    on.submit={
+      if assembly.part_number(@typed) is some(part) {
+        assign(part)
+      } else {
+        @problem = number_advice
+      }
+    }
+  >
+    <label for="part-number">"Part number"</label>
+    <div class="entry">
+      <PartField
+        id="part-number"
+        text={edit @typed}
+        name={@shape?.title else ""}
+        on.pick={assign(value)}
+      />
+      <button class="primary">"Assign"</button>
+      if @has_numbers {
+        <button
+          type="button"
+          class="ghost icon"
+          aria-label="Remove the number"
+          data-tip="Remove the number"
+          on.click={assign(none)}
+        >
+          <Icon name={icons.eraser}/>
+        </button>
+      }
+    </div>
+    if not @problem.is_empty() { <p class="danger" role="alert">{@problem}</p> }
+    if not @has_numbers
+        and @shape is some(it)
+        and suggestions.best_guess(work.list, it.title) is some(guess) {
+      <button type="button" class="guess" on.click={assign(guess)}>
+        <Icon name={icons.lightbulb}/>"Use {guess}, {work.description(guess)}"
+      </button>
+    }
+  </form>
+}

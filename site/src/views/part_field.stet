@@ -1,0 +1,26 @@
+import widgets/combobox { Combobox }
+import ../rules/assembly { PartNumber }
+import ../rules/suggestions
+import ../state/work
+
+pub const number_advice = "A part number has up to 24 letters, digits and dashes, with no spaces."
+
+// A field for a part number, which searches engineering's list. `name` says what's being numbered.
+pub view PartField(id: HtmlName, edit text: Text, name: Str, on.pick: PartNumber) {
+  <Combobox
+    id={id}
+    placeholder="Type a number, or search by name"
+    text={@text}
+    options={suggestions.matching(work.list, @text, name)}
+    no_options="Not in engineering's list"
+    on.input={@text = value}
+    on.pick={
+      @text = value
+      on.pick(value)
+    }
+  >
+    view row(part) {
+      <span><b class="part">{part}</b>" {work.description(part)}"</span>
+    }
+  </Combobox>
+}
