@@ -1,6 +1,8 @@
 import icons { Icon }
+import widgets/toasts { ToastList }
 import widgets/tooltips { Tooltips }
 import ./views/board { Board }
+import ./views/group_dialog { GroupDialog }
 import ./views/inspector { Inspector }
 
 view Page() {
@@ -12,6 +14,8 @@ view Page() {
       <Board/>
       <aside><Inspector/></aside>
     </main>
+    <GroupDialog/>
+    <ToastList/>
     <Tooltips/>
   </div>
 }

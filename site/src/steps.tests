@@ -1,8 +1,12 @@
 // Things that a person does or reads, which the page's tests share.
-import test_tabs { BrowserTab, css }
+import test_tabs { BrowserTab, css, role }
 
 pub const toolbar = 0
 pub const lid = 16
+pub const seal = 19
+pub const rivet = 29
+pub const tire = 31
+pub const rim = 32
 pub const far_wheel = 41
 pub const near_wheel = 42
 
@@ -16,3 +20,24 @@ pub fn assign(tab: BrowserTab, number: Str) {
 pub fn selected(tab: BrowserTab) -> Int { tab.count(css(".piece[aria-pressed=true]")) }
 pub fn lit_callouts(tab: BrowserTab) -> List<Text> { tab.texts(css(".balloon.lit")) }
 pub fn tally(tab: BrowserTab) -> Text { tab.texts(css(".tally")).join("") }
+
+// Selects by the keyboard, which the simulated browser can do without Chromium.
+pub fn select(tab: BrowserTab, ids: [Int]) {
+  for i, id in ids {
+    tab.press_in(css("#piece-{id}"), if i == 0 { "enter" } else { "shift+enter" })
+  }
+}
+
+pub fn repeat_selection(tab: BrowserTab, times: Str) {
+  tab.click("Repeat")
+  tab.type("How many times", times)
+  tab.click("Save the group")
+}
+
+pub fn move_to(tab: BrowserTab, group: Str) {
+  tab.click("Move to")
+  tab.click(role(:menuitem, group))
+}
+
+pub fn working(tab: BrowserTab) -> Text { tab.texts(css(".working")).join("") }
+pub fn remarks(tab: BrowserTab) -> Text { tab.texts(css(".facts .remarks")).join("") }

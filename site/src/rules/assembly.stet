@@ -2,12 +2,12 @@
 // It's a tree, so no group can be inside itself.
 
 pub const max_times = 999
-pub const max_rows = 99
+pub const max_rows = 64
 
 // Numbers are kept in capitals, so that "hx-10" and "HX-10" are the same part.
 pub type PartNumber = Text where 1 <= it.size <= 24 and it.bytes.all(is_number_character)
-pub type Times = Int where 1 <= it <= max_times, "Enter a whole number from 1 to 999."
-pub type Rows = Int where 1 <= it <= max_rows, "Enter a whole number from 1 to 99."
+pub type Times = Int where 1 <= it <= max_times
+pub type Rows = Int where 1 <= it <= max_rows
 
 pub type Kind = every_row | repeated(Times) | kit(PartNumber)
 

@@ -76,7 +76,8 @@ pub fn Figure.apply(edit self, change: Change) {
   self = Figure { rows, callouts: order.following(assembly.parts(nodes)), nodes }
 }
 
-fn Figure.unused_id(self) -> Int {
+// The id that the next new group will get.
+pub fn Figure.unused_id(self) -> Int {
   var id = 1
   while @group(id) is not none { id += 1 }
   id

@@ -1,4 +1,5 @@
 // The job in hand, and all that follows from it.
+import widgets/toasts
 import ../drawing/overlay
 import ../drawing/planter
 import ../rules/assembly { PartNumber }
@@ -15,10 +16,16 @@ pub live list = parts_list.parse(sample.parts_csv) catch _ {
 
 pub live pieces = assembly.pieces(@current.nodes).sorted_by(piece => piece.id)
 pub live balloons = overlay.balloons_for(@current)
+pub live lines = catalog.lines(@current, @list)
 pub live halos = overlay.halos(@current)
 
 // Fails with the figure's refusal, and then changes nothing.
 pub fn apply(change: Change) { @current.apply(change) }
+
+// The same, for a control that has nowhere of its own to show a refusal.
+pub fn attempt(change: Change) {
+  apply(change) catch refusal { toasts.show(refusal.message(), kind: :warning) }
+}
 
 pub fn pieces_numbered(number: PartNumber?) -> List<Int> {
   @pieces.filter(piece => piece.number == number).map(piece => piece.id)

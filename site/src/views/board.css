@@ -13,3 +13,4 @@ progress { width: 6rem }
 .piece:is(:hover, :focus-visible) .target { stroke: #1d5fd133 }
 .piece:focus-visible .target { stroke: var(--chosen) }
 .piece[aria-pressed="true"] { --tint: #86b4fa; --edge: #123f8f }
+.rows { display: flex; align-items: center; gap: 0.5rem; margin-inline-start: 0.75rem }

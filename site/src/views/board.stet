@@ -27,6 +27,7 @@ pub view Board() {
       <label class="end">
         <input type="checkbox" role="switch" checked={edit @selects_several}/>"Select several"
       </label>
+      <RowsField/>
     </header>
     <div class="paper light">
       <Zoomable label="Exploded view of the planter" fills wheel_zooms most={5.0}>
@@ -34,6 +35,15 @@ pub view Board() {
       </Zoomable>
     </div>
   </section>
+}
+
+view RowsField() {
+  <label class="rows">
+    "Rows"
+    <select value={work.current.rows} on.change={work.attempt(:set_rows(value))}>
+      for rows in 1..=assembly.max_rows { <option value={rows}>"{rows}"</option> }
+    </select>
+  </label>
 }
 
 view Sheet() {

@@ -14,3 +14,5 @@ form { display: grid; gap: 0.35rem }
 .every-row { background: var(--row-wash); border-color: var(--row-rim) }
 .repeat { background: var(--repeat-wash); border-color: var(--repeat-rim) }
 .kit { background: var(--kit-wash); border-color: var(--kit-rim) }
+
+.inspector :global(.breadcrumbs) { margin-top: -0.55rem; font-size: 0.8125rem }

@@ -2,10 +2,13 @@
 import icons { Icon }
 import ../drawing/planter
 import ../drawing/shapes { Shape }
-import ../rules/assembly { PartNumber }
+import ../rules/assembly { Group, PartNumber }
 import ../rules/suggestions
 import ../state/selection
 import ../state/work
+import ./group_dialog
+import ./grouping { Breadcrumbs, GroupButtons }
+import ./part_facts { PartFacts }
 import ./part_field { PartField, number_advice }
 
 // These are none unless every selected piece has the same one.
@@ -19,7 +22,12 @@ fn shared<T: Equal + Copy>(values: List<T?>) -> T? {
 
 pub view Inspector() {
   <section class="inspector stack" aria-label="Selection" tabindex="-1">
-    if selection.ids.is_empty() { <Welcome/> } else { <Pieces/> }
+    if selection.ids.is_empty() {
+      <Welcome/>
+    } else {
+      if selection.group is some(group) { <WholeGroup group={group}/> } else { <Pieces/> }
+      <GroupButtons/>
+    }
   </section>
 }
 
@@ -44,6 +52,7 @@ view Heading(title: Str, children: view()) {
       <Icon name={icons.x}/>
     </button>
   </header>
+  <Breadcrumbs/>
 }
 
 view Pieces() {
@@ -64,6 +73,29 @@ view Pieces() {
 
   // What was half typed for one selection mustn't be given to the next.
   <NumberForm key={(selection.ids, @number)}/>
+  if @number is some(part) { <PartFacts part={part}/> }
+}
+
+view WholeGroup(group: Group) {
+  live pieces = selection.ids.size.with_noun("piece", "pieces")
+
+  <Heading title={group.name}>
+    <button class="small" on.click={group_dialog.open_existing(group)}>"Change"</button>
+    <button class="small" on.click={ungroup(group)}>"Ungroup"</button>
+  </Heading>
+  match group.kind {
+    :every_row => <p>"{@pieces}, repeated for every row."</p>
+    :repeated(times) => <p>"{@pieces}, used {times.with_noun("time", "times")}."</p>
+    :kit(part) => {
+      <p>"{@pieces}, sold together as {part}."</p>
+      <PartFacts part={part}/>
+    }
+  }
+}
+
+fn ungroup(group: Group) {
+  selection.select_pieces(group.piece_ids())
+  work.attempt(:ungroup(group.id))
 }
 
 view NumberForm() {

@@ -1,0 +1,140 @@
+// The form that makes the selection a group, or changes a group.
+import widgets/dialog { Dialog }
+import ../rules/assembly { Group, Kind, Times }
+import ../state/selection
+import ../state/work
+import ./part_field { PartField, number_advice }
+
+pub table Choice | label: Str               | hint: Str {
+  every_row      | "Repeated for every row" | "The machine has one of these for each row."
+  repeated       | "Repeated several times" | "It's drawn once, but is used on both sides, say."
+  kit            | "A kit"                  | "Its pieces are sold together, under the kit's own number."
+}
+
+// `id` is none for a new group.
+data GroupDraft { id: Int?, choice: Choice, name: Text = "", times: Text = "2", number: Text = "" }
+
+var is_open = false
+var draft = GroupDraft { id: none, choice: :kit }
+var problem = ""
+
+pub fn open_new(choice: Choice) { open(GroupDraft { id: none, choice }) }
+
+pub fn open_existing(group: Group) {
+  named = GroupDraft { id: group.id, choice: :every_row, name: group.name }
+  open(match group.kind {
+    :every_row => named
+    :repeated(times) => GroupDraft { ..named, choice: :repeated, times: "{times}" }
+    :kit(number) => GroupDraft { ..named, choice: :kit, number }
+  })
+}
+
+fn open(start: GroupDraft) {
+  @draft = start
+  @problem = ""
+  @is_open = true
+  Window.focus(if start.choice == :every_row { "group-name" } else { "group-detail" })
+}
+
+fn typed_kind() -> Kind? {
+  match @draft.choice {
+    :every_row => :every_row
+    :repeated => :repeated(try Times.of(try @draft.times.trim().to_int()))
+    :kit => :kit(try assembly.part_number(@draft.number))
+  }
+}
+
+fn name_for(kind: Kind) -> Text {
+  if not @draft.name.is_blank() { return @draft.name.trim() }
+  match kind {
+    :every_row => "Row unit"
+    :repeated(_) => "Repeated set"
+    :kit(number) => if work.description(number).is_empty() {
+      "Kit"
+    } else {
+      work.description(number)
+    }
+  }
+}
+
+fn save() {
+  kind = typed_kind() else {
+    @problem = if @draft.choice == :kit {
+      number_advice
+    } else {
+      "Enter a whole number from 1 to {assembly.max_times}."
+    }
+
+    return
+  }
+
+  id = @draft.id else work.current.unused_id()
+  name = name_for(kind)
+  work.apply(
+    if @draft.id is none {
+      :add_group(selection.ids, name, kind)
+    } else {
+      :edit_group(id, name, kind)
+    }
+  ) catch refusal {
+    @problem = refusal.message()
+    return
+  }
+
+  selection.select(:group(id))
+  @is_open = false
+}
+
+pub view GroupDialog() {
+  live title = if @draft.id is none {
+    "Group {selection.ids.size.with_noun("piece", "pieces")}"
+  } else {
+    "Change the group"
+  }
+
+  if not @is_open { return }
+  <Dialog aria-label={@title} on.close={@is_open = false}>
+    <form on.input={@problem = ""} on.submit={save()}>
+      <h2>{@title}</h2>
+      <Choices/>
+      <Details/>
+      if not @problem.is_empty() { <p class="danger" role="alert">{@problem}</p> }
+      <footer>
+        <button type="button" on.click={@is_open = false}>"Cancel"</button>
+        <button class="primary">"Save the group"</button>
+      </footer>
+    </form>
+  </Dialog>
+}
+
+view Choices() {
+  <fieldset>
+    <legend class="sr-only">"Kind of group"</legend>
+    for choice in Choice.all {
+      <label>
+        <input
+          type="radio"
+          name="kind"
+          checked={@draft.choice == choice}
+          on.change={@draft.choice = choice}
+        />
+        {choice.label}
+      </label>
+    }
+    <small class="muted">{@draft.choice.hint}</small>
+  </fieldset>
+}
+
+view Details() {
+  match @draft.choice {
+    :every_row => {}
+    :repeated => <label>
+      "How many times" <input id="group-detail" inputmode="numeric" value={edit @draft.times}/>
+    </label>
+    :kit => <div class="stack" style.gap="0.35rem">
+      <label for="group-detail">"Kit's part number"</label>
+      <PartField id="group-detail" text={edit @draft.number} name="kit"/>
+    </div>
+  }
+  <label>"Name (optional)" <input id="group-name" maxlength="60" value={edit @draft.name}/></label>
+}

@@ -1,0 +1,60 @@
+// The inspector's controls for which group the selection is in.
+import icons { Icon }
+import widgets/menus
+import ../rules/assembly { Group, Item }
+import ../state/selection
+import ../state/work
+import ./group_dialog
+
+live items: List<Item> = match selection.group {
+  some(group) => [:group(group.id)]
+  none => selection.ids.map(id => Item.piece(id))
+}
+
+// The groups that the whole selection is within, outermost first.
+live enclosing: List<Group> =
+  common_path(@items.map(item => assembly.path_to(work.current.nodes, item) else []))
+
+// A group can't go into itself, or into one of its own members.
+live destinations: List<Group> = {
+  within = if selection.group is some(group) { assembly.groups([:group(group)]) } else { [] }
+  assembly.groups(work.current.nodes).filter(other => not within.has(other))
+}
+
+fn common_path(paths: List<List<Group>>) -> List<Group> {
+  first = paths.first() else return []
+  first.filter(group => paths.all(path => path.any(other => other.id == group.id)))
+}
+
+pub view Breadcrumbs() {
+  <nav class="breadcrumbs muted" aria-label="Groups around the selection">
+    "Planter"
+    for group in @enclosing key group.id {
+      " › "
+      <button class="link" on.click={selection.select(:group(group.id))}>{group.name}</button>
+    }
+  </nav>
+}
+
+pub view GroupButtons() {
+  <div class="row" style.gap="0.35rem" role="group" aria-label="Group the selection">
+    <button class="small" on.click={group_dialog.open_new(:every_row)}>
+      <Icon name={icons.columns_3}/>"Every row"
+    </button>
+    <button class="small" on.click={group_dialog.open_new(:repeated)}>
+      <Icon name={icons.repeat}/>"Repeat"
+    </button>
+    <button class="small" on.click={group_dialog.open_new(:kit)}>
+      <Icon name={icons.package}/>"Kit"
+    </button>
+    <menus.Menu class="small" disabled={work.halos.is_empty()}>
+      view label() { "Move to" }
+      <menus.MenuItem on.click={work.attempt(:move(@items, none, none))}>"No group"</menus.MenuItem>
+      for group in @destinations key group.id {
+        <menus.MenuItem on.click={work.attempt(:move(@items, group.id, none))}>
+          {group.name}
+        </menus.MenuItem>
+      }
+    </menus.Menu>
+  </div>
+}

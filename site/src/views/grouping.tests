@@ -1,0 +1,81 @@
+import test_tabs { css, open_tab }
+import ../steps {
+  lit_callouts, move_to, remarks, repeat_selection, rim, rivet, seal, select, selected, tire,
+  toolbar, working,
+}
+
+with test_tabs
+
+test "a repeat within a repeat multiplies, and follows the number of rows" {
+  tab = open_tab("/")
+  select(tab, [rivet])
+  expect working(tab) == "1 drawn × 2 × 6 rows = 12" and tab.is_visible("Engineering lists 72.")
+  repeat_selection(tab, "6")
+  expect tab.is_visible("1 piece, used 6 times.")
+  select(tab, [rivet])
+  expect working(tab) == "1 drawn × 6 × 2 × 6 rows = 72"
+  expect tab.is_visible("Engineering also lists 72.")
+  tab.type("Rows", "16")
+  expect working(tab) == "1 drawn × 6 × 2 × 16 rows = 192"
+  expect tab.texts(css(".tag")) == ["× 2", "× 16 rows", "× 2", "× 2", "× 2", "× 3", "× 6", "× 2"]
+}
+
+test "a new kit gets a balloon, and its pieces point to it until it's ungrouped" {
+  tab = open_tab("/")
+  select(tab, [tire, rim])
+  tab.click("Kit")
+  expect tab.is_focused("Kit's part number")
+  tab.type("Kit's part number", "kt-612")
+  tab.type("Name (optional)", "Wheel kit")
+  tab.click("Save the group")
+  expect lit_callouts(tab) == ["38", "31", "32"] and remarks(tab) == "Includes 31, 32."
+  expect working(tab) == "1 drawn × 2 × 6 rows = 12"
+  select(tab, [rim])
+  expect remarks(tab) == "Not sold alone. In kit 38 (KT-612)."
+  tab.click(css(".breadcrumbs button", text: "Wheel kit"))
+  tab.click("Ungroup")
+  expect lit_callouts(tab) == ["31", "32"]
+  select(tab, [rim])
+  expect remarks(tab) == ""
+}
+
+test "a piece can be moved into a kit, and out of every group" {
+  tab = open_tab("/")
+  select(tab, [seal])
+  move_to(tab, "Meter wear kit")
+  expect tab.texts(css(".breadcrumbs button")) == ["Row unit", "Meter wear kit"]
+  move_to(tab, "No group")
+  expect working(tab) == "1 drawn = 1"
+}
+
+test "a group can be changed, and a canceled change is forgotten" {
+  tab = open_tab("/")
+  select(tab, [tire])
+  tab.click(css(".breadcrumbs button", text: "Gauge wheel, each side"))
+  expect selected(tab) == 4
+  tab.click("Change")
+  tab.type("How many times", "9")
+  tab.click("Cancel")
+  tab.click("Change")
+  expect tab.value("How many times") == "2"
+  tab.type("How many times", "3")
+  tab.click("Save the group")
+  select(tab, [33])
+  expect working(tab) == "1 drawn × 3 × 6 rows + 2 drawn × 6 rows = 30"
+}
+
+test "a group that makes no sense is refused, with the reason" {
+  tab = open_tab("/")
+  select(tab, [toolbar, tire])
+  repeat_selection(tab, "0")
+  expect tab.is_visible("Enter a whole number from 1 to 999.")
+  tab.type("How many times", "2")
+  tab.click("Save the group")
+  expect tab.is_visible("That takes only part of “Row unit”. Select all of it, or stay inside it.")
+  tab.click("Cancel")
+  select(tab, [tire])
+  tab.click("Every row")
+  tab.click("Save the group")
+  expect tab.has_text(css("dialog [role=alert]"), "the rows would be counted twice")
+  expect tab.count(css(".halo")) == 9
+}
