@@ -1,5 +1,7 @@
 // What the author has picked out on the drawing.
-import ../rules/assembly { Group, Item }
+import ../drawing/planter
+import ../rules/assembly { Group, Item, PartNumber }
+import ../rules/catalog
 import ./work
 
 type Selection = pieces(List<Int>) | group(Int)
@@ -44,4 +46,21 @@ pub fn has(item: Item) -> Bool {
     :piece(id) => @ids.has(id)
     :group(id) => @group?.id == id
   }
+}
+
+pub fn select_part(part: PartNumber) {
+  match catalog.kits_numbered(work.current, part) {
+    [] => select_pieces(work.pieces_numbered(part))
+    [kit] => select(:group(kit.id))
+    kits => select_pieces(Set.of(kits.flat_map(kit => kit.piece_ids())).keys())
+  }
+}
+
+// Goes on from the selection, so that a piece can be skipped, and takes its look-alikes along.
+pub fn select_next_unnumbered() {
+  shapes = Set.of(work.unnumbered.map(id => planter.pieces[id].shape)).keys()
+  if shapes.is_empty() { return }
+  at = shapes.find_where(shape => @ids.any(id => planter.pieces[id].shape == shape)) else -1
+  next = shapes[(at + 1) % shapes.size]
+  select_pieces(planter.shaped_like(next).filter(id => work.unnumbered.has(id)))
 }

@@ -6,6 +6,7 @@ import ../rules/assembly { PartNumber }
 import ../rules/catalog
 import ../rules/figure { Change }
 import ../rules/parts_list
+import ../rules/reconcile
 import ../sample
 
 pub var current = sample.half_done()
@@ -17,6 +18,8 @@ pub live list = parts_list.parse(sample.parts_csv) catch _ {
 pub live pieces = assembly.pieces(@current.nodes).sorted_by(piece => piece.id)
 pub live balloons = overlay.balloons_for(@current)
 pub live lines = catalog.lines(@current, @list)
+pub live disagreements = reconcile.disagreements(@current, @list)
+pub live unnumbered = pieces_numbered(none)
 pub live halos = overlay.halos(@current)
 
 // Fails with the figure's refusal, and then changes nothing.
@@ -30,6 +33,8 @@ pub fn attempt(change: Change) {
 pub fn pieces_numbered(number: PartNumber?) -> List<Int> {
   @pieces.filter(piece => piece.number == number).map(piece => piece.id)
 }
+
+pub fn is_disputed(part: PartNumber) -> Bool { @disagreements.any(found => found.part == part) }
 
 // Engineering's words are used where there are any.
 pub fn description(part: PartNumber) -> Text {

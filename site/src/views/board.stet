@@ -67,6 +67,7 @@ view Sheet() {
         class="pickable"
         balloon={balloon}
         is_lit={selection.has(balloon.item)}
+        is_flagged={work.is_disputed(balloon.part)}
         data-tip="{balloon.part} {work.description(balloon.part)}"
         on.click={pick(balloon.item, event)}
       />

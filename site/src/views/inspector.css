@@ -11,6 +11,7 @@ form { display: grid; gap: 0.35rem }
 .legend li { display: flex; align-items: center; gap: 0.65rem; margin: 0 }
 .swatch { width: 1.9rem; height: 1.2rem; border: 1px solid; border-radius: 0.6rem }
 .blank { background: white; border-color: #c2610c }
+.flagged { background: var(--flag-wash); border-color: var(--flag-rim) }
 .every-row { background: var(--row-wash); border-color: var(--row-rim) }
 .repeat { background: var(--repeat-wash); border-color: var(--repeat-rim) }
 .kit { background: var(--kit-wash); border-color: var(--kit-rim) }

@@ -38,6 +38,7 @@ view Welcome() {
   </p>
   <ul class="legend">
     <li><span class="swatch blank"></span>"A piece with no part number yet"</li>
+    <li><span class="swatch flagged"></span>"A balloon whose part is in disagreement"</li>
     <li><span class="swatch every-row"></span>"Repeated for every row"</li>
     <li><span class="swatch repeat"></span>"Drawn once, but used several times"</li>
     <li><span class="swatch kit"></span>"Sold together as a kit"</li>
