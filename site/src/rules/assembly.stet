@@ -29,6 +29,14 @@ pub fn Kind.times(self, rows: Rows) -> Times {
   }
 }
 
+pub fn Kind.label(self, rows: Rows) -> Text {
+  match self {
+    :every_row => "× {rows.with_noun("row", "rows")}"
+    :repeated(times) => "× {times}"
+    :kit(number) => "kit {number}"
+  }
+}
+
 pub fn Kind.kit_number(self) -> PartNumber? {
   if self is :kit(number) { number } else { none }
 }

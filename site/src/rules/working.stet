@@ -11,12 +11,7 @@ fn tally(nodes: [Node], part: PartNumber, rows: Rows, factors: Str, edit drawn: 
   for node in nodes {
     if node.number() == part { drawn.get_or_insert(factors, 0) += 1 }
     :group(group) = node else continue
-    factor = match group.kind {
-      :every_row => " × {rows.with_noun("row", "rows")}"
-      :repeated(times) => " × {times}"
-      :kit(_) => ""
-    }
-
+    factor = if group.kind is :kit(_) { "" } else { " {group.kind.label(rows)}" }
     tally(group.members, part, rows, "{factor}{factors}", edit drawn)
   }
 }

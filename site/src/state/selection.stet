@@ -16,6 +16,11 @@ pub live ids: List<Int> = match @chosen {
   :group(_) => @group?.piece_ids() else []
 }
 
+pub live items: List<Item> = match @group {
+  some(whole) => [:group(whole.id)]
+  none => @ids.map(id => Item.piece(id))
+}
+
 pub fn select_pieces(picked: List<Int>) { @chosen = :pieces(picked) }
 pub fn clear() { select_pieces([]) }
 

@@ -39,9 +39,7 @@ pub view Tag(halo: Halo, rows: Rows, ...g) {
   center = halo.tag else return
   <g class="tag" class.repeat={not @is_row} role="presentation" ...>
     <rect x={center.x - @width / 2.0} y={center.y - 10.0} width={@width} height="20" rx="10"/>
-    <text x={center.x} y={center.y}>
-      if @is_row { "× {rows.with_noun("row", "rows")}" } else { "× {halo.group.kind.times(rows)}" }
-    </text>
+    <text x={center.x} y={center.y}>{halo.group.kind.label(rows)}</text>
   </g>
 }
 

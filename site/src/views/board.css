@@ -1,5 +1,5 @@
 .board { display: grid; grid-template: auto minmax(0, 1fr) / minmax(0, 1fr) }
-header { padding: 0.5rem 1rem; border-bottom: 1px solid var(--border); font-size: 0.875rem }
+header { align-items: center; padding: 0.5rem 1rem; border-bottom: 1px solid var(--border); font-size: 0.875rem }
 progress { width: 6rem }
 .paper { background: var(--paper) }
 

@@ -1,19 +1,14 @@
 // The inspector's controls for which group the selection is in.
 import icons { Icon }
 import widgets/menus
-import ../rules/assembly { Group, Item }
+import ../rules/assembly { Group }
 import ../state/selection
 import ../state/work
 import ./group_dialog
 
-live items: List<Item> = match selection.group {
-  some(group) => [:group(group.id)]
-  none => selection.ids.map(id => Item.piece(id))
-}
-
 // The groups that the whole selection is within, outermost first.
 live enclosing: List<Group> =
-  common_path(@items.map(item => assembly.path_to(work.current.nodes, item) else []))
+  common_path(selection.items.map(item => assembly.path_to(work.current.nodes, item) else []))
 
 // A group can't go into itself, or into one of its own members.
 live destinations: List<Group> = {
@@ -49,9 +44,11 @@ pub view GroupButtons() {
     </button>
     <menus.Menu class="small" disabled={work.halos.is_empty()}>
       view label() { "Move to" }
-      <menus.MenuItem on.click={work.attempt(:move(@items, none, none))}>"No group"</menus.MenuItem>
+      <menus.MenuItem on.click={work.attempt(:move(selection.items, none, none))}>
+        "No group"
+      </menus.MenuItem>
       for group in @destinations key group.id {
-        <menus.MenuItem on.click={work.attempt(:move(@items, group.id, none))}>
+        <menus.MenuItem on.click={work.attempt(:move(selection.items, group.id, none))}>
           {group.name}
         </menus.MenuItem>
       }

@@ -1,2 +1,6 @@
 .bench { display: grid; grid-template: minmax(0, 1fr) / minmax(0, 1fr) 25rem; height: 100% }
 aside { border-inline-start: 1px solid var(--border); background: var(--card) }
+
+.lists { display: grid; grid-template: auto minmax(0, 1fr) / minmax(0, 1fr); height: 100% }
+.lists :global([role="tablist"]) { padding-inline: 1rem }
+.scrolls { margin: 0; padding: 0; overflow: auto }
