@@ -1,5 +1,6 @@
 // What the author has said about a drawing: each piece's part number, and the groups that it's in.
 // It's a tree, so no group can be inside itself.
+import json { Json }
 
 pub const max_times = 999
 pub const max_rows = 64
@@ -15,6 +16,7 @@ pub type Kind = every_row | repeated(Times) | kit(PartNumber)
 pub data Piece { id: Int, number: PartNumber? = none }
 pub data Group { id: Int, name: Text, kind: Kind, members: List<Node> }
 pub type Node = piece(Piece) | group(Group)
+pub Node is Json { tag = :member("type") }
 
 fn is_number_character(byte: u8) -> Bool { byte is 'A'..='Z' | '0'..='9' | '-' | '.' | '/' | '_' }
 

@@ -1,4 +1,5 @@
 // The author's work on a drawing, and the changes that she can make to it.
+import json { Json }
 import ./assembly { Group, Item, Kind, Node, PartNumber, Piece, Rows }
 import ./callouts { Callouts }
 import ./regroup
@@ -13,6 +14,8 @@ pub type Figure {
 }
   claim flaw(@nodes) is none
   claim every part in assembly.parts(@nodes) { @callouts.places.has(part) }
+
+pub Figure is Json
 
 pub type Change =
   | set_number(ids: List<Int>, number: PartNumber?)

@@ -1,20 +1,25 @@
 // The job in hand, and all that follows from it.
+import storage
+import extra/undo
 import widgets/toasts
 import ../drawing/overlay
 import ../drawing/planter
+import ../job { Job }
 import ../rules/assembly { PartNumber }
 import ../rules/catalog
 import ../rules/figure { Change }
-import ../rules/parts_list
 import ../rules/reconcile
 import ../sample
 
-pub var current = sample.half_done()
+pub var history = undo.History<Job>.new(max_steps: 200)
 
-pub live list = parts_list.parse(sample.parts_csv) catch _ {
-  panic("the sample's list can be read")
-}
+// Undo mustn't erase what another tab has done.
+live store =
+  storage.slot("job", sample_job(), to_text: job.to_json, on.outside_change: @history.clear())
 
+pub live saved = @store.value
+pub live current = @saved.figure
+pub live list = @saved.list()
 pub live pieces = assembly.pieces(@current.nodes).sorted_by(piece => piece.id)
 pub live balloons = overlay.balloons_for(@current)
 pub live lines = catalog.lines(@current, @list)
@@ -22,8 +27,33 @@ pub live disagreements = reconcile.disagreements(@current, @list)
 pub live unnumbered = pieces_numbered(none)
 pub live halos = overlay.halos(@current)
 
+pub fn sample_job() -> Job {
+  Job { figure: sample.half_done(), parts_csv: sample.parts_csv }
+}
+
+// Every change comes through here, and is one step for Undo.
+pub fn replace_job(next: Job) {
+  if next == @saved { return }
+  @history.record(@saved)
+  @store.set(next)
+}
+
+pub fn undo_change() {
+  var earlier = copy @saved
+  if @history.undo(edit earlier) { @store.set(earlier) }
+}
+
+pub fn redo_change() {
+  var later = copy @saved
+  if @history.redo(edit later) { @store.set(later) }
+}
+
 // Fails with the figure's refusal, and then changes nothing.
-pub fn apply(change: Change) { @current.apply(change) }
+pub fn apply(change: Change) {
+  var changed = @current
+  changed.apply(change)
+  replace_job(Job { ..@saved, figure: changed })
+}
 
 // The same, for a control that has nowhere of its own to show a refusal.
 pub fn attempt(change: Change) {
@@ -44,4 +74,14 @@ pub fn description(part: PartNumber) -> Text {
 
   if pieces_numbered(part).first() is some(id) { return planter.pieces[id].shape.title }
   catalog.kits_numbered(@current, part).first()?.name else ""
+}
+
+task report_lost_work {
+  run while @store.is_unreadable
+
+  toasts.show(
+    "Your saved work couldn't be read, so this is the sample job.",
+    kind: :error,
+    duration: 0s,
+  )
 }

@@ -1,0 +1,24 @@
+import ./sample
+
+test "the most deeply nested job reads back" {
+  var deep = sample.blank()
+  for _ in 0..figure.max_groups { deep.apply(:add_group([0], "Set", :repeated(999))) }
+  job = Job { figure: deep, parts_csv: sample.parts_csv }
+  expect json.try_decode<Job>(to_json(job)) == job
+}
+
+test "a job that breaks a rule isn't read" {
+  text = to_json(Job { figure: sample.half_done(), parts_csv: sample.parts_csv })
+  (sound, damaged) = each(
+    (`"id":47`, `"id":48`),
+    (`"id":47`, `"id":46`),
+    (`"id":9,"name"`, `"id":8,"name"`),
+    (`"rows":6`, `"rows":0`),
+    (`{"repeated":3}`, `"every_row"`),
+    (`"number":"FR-100"`, `"number":"KT-430"`),
+    (`["FR-100",`, `[null,`),
+    (`Quantity`, `Weight`),
+  )
+
+  expect text.contains(sound) and json.try_decode<Job>(text.replace(sound, damaged)) is none
+}

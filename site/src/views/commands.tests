@@ -1,0 +1,77 @@
+import test_tabs { BrowserTab, css, open_tab }
+import ../steps { assign, lid, repeat_selection, rivet, select, selected, tally, toolbar, working }
+
+with test_tabs
+
+fn choose(tab: BrowserTab, item: Str) {
+  tab.click("More")
+  tab.click(item)
+}
+
+test "a change is undone and redone, and outlasts a reload" {
+  tab = open_tab("/")
+  select(tab, [lid])
+  assign(tab, "SD-412")
+  tab.click("Assign")
+  tab.click("Undo")
+  expect tally(tab) == "44 of 48 pieces numbered" and tab.value("Part number") == ""
+  expect tab.is_disabled("Undo")
+  tab.click("Redo")
+  tab.reload()
+  expect tally(tab) == "45 of 48 pieces numbered"
+}
+
+test "undoing a group that's selected leaves nothing selected" {
+  tab = open_tab("/")
+  select(tab, [rivet])
+  repeat_selection(tab, "6")
+  tab.press("ctrl+z")
+  expect tab.count(css(".halo")) == 9 and tab.is_visible("Click a piece to number it")
+}
+
+test "Undo can't erase another tab's work" {
+  (first, second) = (open_tab("/"), open_tab("/"))
+  first.type("Rows", "8")
+  second.click("Change it to HW-1025")
+  expect first.is_disabled("Undo") and second.value("Rows") == "8"
+  expect first.attribute(css("#piece-10"), "aria-label") == "Pivot bolt, HW-1025"
+}
+
+test "a blank drawing gets its row unit from the keyboard" {
+  tab = open_tab("/")
+  choose(tab, "Start from a blank drawing")
+  expect tally(tab) == "0 of 48 pieces numbered" and tab.is_visible("Disagreements (41)")
+  tab.press("a")
+  tab.press_in(css("#piece-{toolbar}"), "shift+enter")
+  expect selected(tab) == 47
+  tab.click("Every row")
+  tab.press("enter")
+  select(tab, [lid])
+  tab.press("p")
+  expect tab.is_focused("Part number") and tab.value("Part number") == ""
+  assign(tab, "SD-412")
+  expect working(tab) == "1 drawn × 6 rows = 6"
+  tab.press("escape")
+  expect selected(tab) == 0
+}
+
+test "a job is saved as a file and opened again, and another file is refused" {
+  tab = open_tab("/")
+  tab.type("Rows", "12")
+  choose(tab, "Save the job as a file")
+  choose(tab, "Go back to the sample job")
+  tab.add_file("other.json", "application/json", "[]".bytes)
+  tab.type(css(".top input[type=file]"), "other.json")
+  expect tab.is_visible("other.json isn't a job that this page saved.") and tab.value("Rows") == "6"
+  tab.add_file("job.json", "application/json", tab.downloads()[0].body)
+  tab.type(css(".top input[type=file]"), "job.json")
+  expect tab.value("Rows") == "12"
+}
+
+test "damaged storage gives the sample, and says so" {
+  tab = open_tab("/")
+  tab.store(:local, "job", "\{")
+  tab.reload()
+  expect tally(tab) == "44 of 48 pieces numbered"
+  expect tab.is_visible("Your saved work couldn't be read, so this is the sample job.")
+}
