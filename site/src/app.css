@@ -1,3 +1,13 @@
-.app { display: grid; grid-template: auto minmax(0, 1fr) / minmax(0, 1fr); height: 100dvh }
-.top { display: flex; align-items: center; gap: 0.4rem 1.5rem; padding: 0.5rem 1rem; border-bottom: 1px solid var(--border) }
+.top { display: flex; align-items: center; gap: 0 2rem; padding-inline: 1rem; border-bottom: 1px solid var(--border); background: var(--card) }
 h1 { display: flex; align-items: center; gap: 0.5rem; margin: 0; font-size: 1.05rem; color: var(--primary-text); white-space: nowrap }
+.screens { min-height: 3rem; border: 0; box-shadow: none }
+.screen { margin: 0; padding: 0 }
+
+@media screen {
+  .app { display: grid; grid-template: auto minmax(0, 1fr) / minmax(0, 1fr); height: 100dvh }
+  .screen { position: relative; height: 100%; overflow: auto }
+}
+
+@media print {
+  .top { display: none }
+}

@@ -1,17 +1,43 @@
 import icons { Icon }
+import widgets/tabs
 import widgets/toasts { ToastList }
 import widgets/tooltips { Tooltips }
+import ./views/catalog_page { CatalogPage }
 import ./views/commands { Commands }
 import ./views/group_dialog { GroupDialog }
 import ./views/workbench { Workbench }
+
+table Screen | title: Str {
+  drawing    | "Drawing"
+  catalog    | "Catalog page"
+}
+
+var shown = Screen.drawing
 
 view Page() {
   <div class="app" on.keydown={commands.press(event)}>
     <header class="top">
       <h1><Icon name={icons.sprout}/>"Parts Drawing Callouts"</h1>
+      <tabs.Tabs
+        id="screens"
+        class="screens"
+        aria-label="Screens"
+        items={Screen.all}
+        selected={@shown}
+        on.select={@shown = value}
+      >
+        view label(screen) { {screen.title} }
+      </tabs.Tabs>
       <Commands/>
     </header>
-    <main><Workbench/></main>
+    <main>
+      <tabs.Panel id="screens" class="screen" key={@shown}>
+        match @shown {
+          :drawing => <Workbench/>
+          :catalog => <CatalogPage/>
+        }
+      </tabs.Panel>
+    </main>
     <GroupDialog/>
     <ToastList/>
     <Tooltips/>

@@ -67,7 +67,8 @@ pub fn remarks(figure: Figure, line: Line) -> Text {
 
   if kits_numbered(figure, line.part).first() is some(kit) {
     items = contents(figure, kit).map((part, count) => item_reference(figure, part, count))
-    if not items.is_empty() { sentences.push("Includes {items.join(", ")}.") }
+    noun = if items.size == 1 { "ref" } else { "refs" }
+    if not items.is_empty() { sentences.push("Includes {noun} {items.join(", ")}.") }
   }
 
   sentences.join(" ")

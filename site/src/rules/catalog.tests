@@ -9,9 +9,9 @@ test "each part has one line, with its quantity and its kits" {
   hub = kit("HUB", [piece("BOLT"), repeated(3, [piece("RIVET")]), kit("BAG", [piece("SEAL")])])
   expect printed(Figure(4, [every_row([piece("BOLT"), piece(""), repeated(2, [hub])])]), "") == [
     "1 BOLT ×12 Also in kit 2 (HUB).",
-    "2 HUB ×8 Includes 1, 3 (×3), 4, 5.",
+    "2 HUB ×8 Includes refs 1, 3 (×3), 4, 5.",
     "3 RIVET ×24 Not sold alone. In kit 2 (HUB).",
-    "4 BAG ×8 Not sold alone. In kit 2 (HUB). Includes 5.",
+    "4 BAG ×8 Not sold alone. In kit 2 (HUB). Includes ref 5.",
     "5 SEAL ×8 Not sold alone. In kit 4 (BAG).",
   ]
 }

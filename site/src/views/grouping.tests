@@ -28,7 +28,7 @@ test "a new kit gets a balloon, and its pieces point to it until it's ungrouped"
   tab.type("Kit's part number", "kt-612")
   tab.type("Name (optional)", "Wheel kit")
   tab.click("Save the group")
-  expect lit_callouts(tab) == ["38", "31", "32"] and remarks(tab) == "Includes 31, 32."
+  expect lit_callouts(tab) == ["38", "31", "32"] and remarks(tab) == "Includes refs 31, 32."
   expect working(tab) == "1 drawn × 2 × 6 rows = 12"
   select(tab, [rim])
   expect remarks(tab) == "Not sold alone. In kit 38 (KT-612)."

@@ -1,0 +1,40 @@
+import test_tabs { BrowserTab, css, open_tab }
+
+with test_tabs
+
+fn row(tab: BrowserTab, part: Str) -> Text { tab.texts(css("tbody tr", showing: part))[0] }
+
+test "the catalog lists each part once, with its quantity for the chosen rows" {
+  tab = open_tab("/")
+  tab.type("Rows", "7")
+  tab.click("Catalog page")
+  expect tab.is_visible("7-row planter")
+  expect tab.texts(css("tbody tr > :first-child")) == List.filled_by(37, i => "{i + 1}")
+  expect tab.texts(css("tbody tr > :last-child")).join(" ")
+    == "1 2 14 7 28 7 28 28 28 7 7 7 7 7 7 7 7 7 7 7 7 7 42 14 14 14 14 14 28 14 14 14 28 7 7 7 7"
+  expect row(tab, "HW-1220") == "29 HW-1220 Axle bolt, 3/4 × 2 28"
+  tab.hover(css("tbody tr", showing: "HW-1220"))
+  expect tab.count(css(".inked.pointed")) == 3
+}
+
+test "a kit's parts point to it and can't be ordered, on the page and in its download" {
+  tab = open_tab("/")
+  tab.click("Catalog page")
+  expect tab.is_visible("Draft: 9 disagreements with engineering, and 4 pieces with no number.")
+  expect tab.texts(css("tbody .part")).filter(text => text.starts_with("["))
+    == ["[SD-434]", "[SD-436]", "[OP-510]", "[OP-512]", "[OP-514]", "[HW-0406]"]
+  expect row(tab, "KT-510") == "24 KT-510 Opener blade kit Includes refs 25, 26, 27, 28. 12"
+  expect row(tab, "OP-514") == "27 [OP-514] Hub cap Not sold alone. In kit 24 (KT-510). 12"
+  tab.click("Download CSV")
+  lines = tab.downloads()[0].text().lines()
+  expect lines.size == 38 and lines[2] == "2,FR-104,End cap,2,Yes,"
+  expect lines[14] == "14,SD-434,Meter seal,6,No,Not sold alone. In kit 15 (KT-430)."
+}
+
+test "renumbering goes clockwise, in the balloons and the table alike" {
+  tab = open_tab("/")
+  tab.click("Catalog page")
+  tab.click("Renumber clockwise")
+  expect tab.texts(css("tbody .part"))[..4] == ["HW-5070", "FR-100", "FR-210", "HW-3010"]
+  expect tab.texts(css(".balloon"))[..5] == ["2", "37", "1", "1", "3"]
+}
