@@ -4,11 +4,13 @@ import widgets/toasts { ToastList }
 import widgets/tooltips { Tooltips }
 import ./views/catalog_page { CatalogPage }
 import ./views/commands { Commands }
+import ./views/comparison { Comparison }
 import ./views/group_dialog { GroupDialog }
 import ./views/workbench { Workbench }
 
 table Screen | title: Str {
   drawing    | "Drawing"
+  parts_list | "Parts list"
   catalog    | "Catalog page"
 }
 
@@ -34,6 +36,7 @@ view Page() {
       <tabs.Panel id="screens" class="screen" key={@shown}>
         match @shown {
           :drawing => <Workbench/>
+          :parts_list => <Comparison/>
           :catalog => <CatalogPage/>
         }
       </tabs.Panel>

@@ -1,0 +1,3 @@
+.comparison { max-width: 78rem; margin-inline: auto; padding: 1.5rem 1rem 3rem }
+header { align-items: center }
+h2, p { margin: 0 }

@@ -1,0 +1,61 @@
+import test_tabs { BrowserTab, css, open_tab }
+import ../steps { assign }
+
+with test_tabs
+
+fn use_list(tab: BrowserTab, text: Str) {
+  tab.click("Parts list")
+  tab.click("Edit or replace the list")
+  tab.type("Parts list text", text)
+  tab.click("Use this list")
+}
+
+test "both counts are shown for each part, and the disagreements can be downloaded" {
+  tab = open_tab("/")
+  tab.click("Parts list")
+  expect tab.is_visible("33 of 42 parts in agreement")
+  shown = tab.texts(css("tbody tr"))
+  expect shown[2] == "SD-446 19 Knob 8 6 Disagrees The drawing has 6, but engineering lists 8."
+  expect shown[10] == "FR-104 2 End cap 2 2 Agrees" and shown.size == 42
+  tab.click("Download disagreements")
+  lines = tab.downloads()[0].text().lines()
+  expect lines.size == 1 + 9 + 4
+  expect lines[3] == `19,SD-446,Knob,8,6,"The drawing has 6, but engineering lists 8."`
+  expect lines[10] == ",,Hopper lid,,,This piece has no part number."
+}
+
+test "a list that can't be read leaves the old one in place" {
+  tab = open_tab("/")
+  use_list(tab, "Part,Qty\nFR-100,one")
+  expect tab.is_visible("Line 2: “one” isn't a whole quantity.")
+  tab.click("Cancel")
+  expect tab.is_visible("33 of 42 parts in agreement")
+}
+
+test "a list is opened from a file, and Undo brings back the one before" {
+  tab = open_tab("/")
+  tab.click("Parts list")
+  tab.click("Edit or replace the list")
+  tab.add_file("new.csv", "text/csv", "Part;Qty\nFR-100;1\nFR-104;3".bytes)
+  tab.type(css("dialog input[type=file]"), "new.csv")
+  tab.click("Use this list")
+  expect tab.is_visible("1 of 37 parts in agreement")
+  tab.click("Undo")
+  expect tab.is_visible("33 of 42 parts in agreement")
+}
+
+test "once everything agrees, the catalog page is no longer a draft" {
+  tab = open_tab("/")
+  tab.click("More")
+  tab.click("Start from a blank drawing")
+  tab.click("Catalog page")
+  expect tab.is_visible("Number a piece on the drawing, and it's listed here.")
+  expect tab.count(css(".draft")) == 1
+  use_list(tab, "Part,Qty\nALL,48")
+  tab.click(css("[role=tab]", text: "Drawing"))
+  tab.press("a")
+  assign(tab, "all")
+  expect tab.is_visible("The drawing and the parts list agree.")
+  tab.click("Catalog page")
+  expect tab.count(css(".draft")) == 0
+}
