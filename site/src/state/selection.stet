@@ -8,6 +8,9 @@ type Selection = pieces(List<Int>) | group(Int)
 
 var chosen = Selection.pieces([])
 
+// A finger has no Shift key.
+pub var selects_several = false
+
 // The selected group, unless it has since gone.
 pub live group: Group? = if @chosen is :group(id) { work.current.group(id) } else { none }
 
@@ -20,6 +23,10 @@ pub live items: List<Item> = match @group {
   some(whole) => [:group(whole.id)]
   none => @ids.map(id => Item.piece(id))
 }
+
+pub fn set_selects_several(is_on: Bool) { @selects_several = is_on }
+
+pub fn is_adding(event: PointerEvent) -> Bool { @selects_several or event.shift or event.ctrl or event.meta }
 
 pub fn select_pieces(picked: List<Int>) { @chosen = :pieces(picked) }
 pub fn clear() { select_pieces([]) }

@@ -7,17 +7,12 @@ import ../rules/balloons { sheet_height, sheet_width }
 import ../state/selection
 import ../state/work
 import ./artwork
+import ./backdrop { Backdrop }
 
-// A finger has no Shift key.
-var selects_several = false
-
-fn is_adding(event: PointerEvent) -> Bool {
-  @selects_several or event.shift or event.ctrl or event.meta
-}
-
-fn pick(item: Item, event: PointerEvent) { selection.select(item, adds: is_adding(event)) }
+fn pick(item: Item, event: PointerEvent) { selection.select(item, adds: selection.is_adding(event)) }
 
 pub view Board() {
+  var zoom = zoomable.Zoom.new()
   live numbered = work.pieces.count(piece => piece.number is not none)
 
   <section class="board" aria-label="Drawing board">
@@ -25,13 +20,13 @@ pub view Board() {
       <progress aria-label="Pieces numbered" value={@numbered} max={work.pieces.size}></progress>
       <span class="tally">"{@numbered} of {work.pieces.size} pieces numbered"</span>
       <label class="end">
-        <input type="checkbox" role="switch" checked={edit @selects_several}/>"Select several"
+        <input type="checkbox" role="switch" checked={selection.selects_several} on.change={selection.set_selects_several(checked)}/>"Select several"
       </label>
       <RowsField/>
     </header>
     <div class="paper light">
-      <Zoomable label="Exploded view of the planter" fills wheel_zooms most={5.0}>
-        <Sheet/>
+      <Zoomable label="Exploded view of the planter" fills wheel_zooms most={5.0} zoom={edit @zoom}>
+        <Sheet is_zoomed={@zoom.scale > 1.0}/>
       </Zoomable>
     </div>
   </section>
@@ -46,42 +41,38 @@ view RowsField() {
   </label>
 }
 
-view Sheet() {
+view Sheet(is_zoomed: Bool) {
   <svg id="sheet" viewBox="0 0 {sheet_width} {sheet_height}" role="group" aria-label="Pieces">
-    <rect
-      id="backdrop"
-      width={sheet_width}
-      height={sheet_height}
-      fill="transparent"
-      role="presentation"
-      on.click={if not is_adding(event) { selection.clear() }}
-    />
-    <artwork.Halos halos={work.halos}/>
-    <artwork.Guides/>
-    for drawn in planter.pieces { <Piece drawn={drawn}/> }
-    for i, balloon in work.balloons key i {
-      <artwork.Leader balloon={balloon} is_lit={selection.has(balloon.item)}/>
-    }
-    for i, balloon in work.balloons key i {
-      <artwork.Bubble
-        class="pickable"
-        balloon={balloon}
-        is_lit={selection.has(balloon.item)}
-        is_flagged={work.is_disputed(balloon.part)}
-        data-tip="{balloon.part} {work.description(balloon.part)}"
-        on.click={pick(balloon.item, event)}
-      />
-    }
-    for halo in work.halos {
-      <artwork.Tag
-        class="pickable"
-        halo={halo}
-        rows={work.current.rows}
-        data-tip={halo.group.name}
-        on.click={pick(:group(halo.id), event)}
-      />
-    }
+    <Backdrop is_zoomed={is_zoomed}><Marks/></Backdrop>
   </svg>
+}
+
+view Marks() {
+  <artwork.Halos halos={work.halos}/>
+  <artwork.Guides/>
+  for drawn in planter.pieces { <Piece drawn={drawn}/> }
+  for i, balloon in work.balloons key i {
+    <artwork.Leader balloon={balloon} is_lit={selection.has(balloon.item)}/>
+  }
+  for i, balloon in work.balloons key i {
+    <artwork.Bubble
+      class="pickable"
+      balloon={balloon}
+      is_lit={selection.has(balloon.item)}
+      is_flagged={work.is_disputed(balloon.part)}
+      data-tip="{balloon.part} {work.description(balloon.part)}"
+      on.click={pick(balloon.item, event)}
+    />
+  }
+  for halo in work.halos {
+    <artwork.Tag
+      class="pickable"
+      halo={halo}
+      rows={work.current.rows}
+      data-tip={halo.group.name}
+      on.click={pick(:group(halo.id), event)}
+    />
+  }
 }
 
 view Piece(drawn: Drawn) {
@@ -104,7 +95,7 @@ view Piece(drawn: Drawn) {
     on.keydown={
       if event.key is not ("Enter" | " ") { return }
       event.prevent_default()
-      selection.select(:piece(drawn.id), adds: @selects_several or event.shift)
+      selection.select(:piece(drawn.id), adds: selection.selects_several or event.shift)
     }
   >
     // This makes a thin piece, such as a U-bolt, as easy to hit as a solid one.

@@ -34,7 +34,7 @@ pub view Inspector() {
 view Welcome() {
   <h2>"Click a piece to number it"</h2>
   <p class="muted">
-    "Hold Shift to select several. Then make them a kit, or repeat them for every row."
+    "Shift-click or drag a box to select several. Then make them a kit, or mark them as repeated."
   </p>
   <ul class="legend">
     <li><span class="swatch blank"></span>"A piece with no part number yet"</li>
