@@ -23,7 +23,11 @@ pub fn parse(text: Str) -> PartsList fails Unreadable {
 }
 
 fn read_lines(text: Str) -> PartsList {
-  var reader = csv.named_reader(text, csv.guess_separator(text))
+  separator = csv.guess_separator(text)
+
+  // Descriptions are full of inch marks, which a spreadsheet doesn't quote when it copies them.
+  strict = csv.repair(text, separator, csv.Leniency { quotes: :allow_bare })
+  var reader = csv.named_reader(strict, separator)
   columns = find_columns(reader.names.map(name => name.trim().lower_ascii()))
   var list: PartsList = Map()
   while reader.next() {

@@ -15,6 +15,10 @@ test "columns are found by name, in CSV or in pasted cells" {
   expect summary("Part,Qty") == []
 }
 
+test "a description may have an inch mark" {
+  expect summary("Part\tName\tQty\nA\tBolt 5/8\" long\t2") == [`A|Bolt 5/8" long|2|`]
+}
+
 test "a part's lines add up, and it's only sold in a kit if any of them says so" {
   expect summary("Part,Name,Qty,Kit\nA,,2,\nK,Kit,1,K\nA,Pin,3,K\na,Peg,4,K")
     == ["A|Pin|9|K", "K|Kit|1|"]
