@@ -11,3 +11,8 @@ h1 { display: flex; align-items: center; gap: 0.5rem; margin: 0; font-size: 1.05
 @media print {
   .top { display: none }
 }
+
+@media (max-width: 44rem) {
+  .top { flex-wrap: wrap; column-gap: 0; padding-top: 0.25rem }
+  .screens { order: 1; width: 100%; min-height: 0 }
+}

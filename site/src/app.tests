@@ -67,3 +67,18 @@ test "several pieces can be selected with the switch or the keys" {
   tab.click("Clear the selection")
   expect selected(tab) == 0
 }
+
+test "every screen fits a phone, where a tap selects a piece" {
+  set_time_limit(120s)
+  tab = test_tabs.open_blank_tab()
+  tab.add_touch_screen()
+  tab.resize(390, 800)
+  tab.visit("/")
+  tab.tap(css("#piece-{lid}"))
+  expect selected(tab) == 1
+  for screen in Screen.all {
+    tab.click(role(:tab, screen.title))
+    expect not tab.overflows_horizontally(css("html"))
+      and not tab.overflows_horizontally(css(".screen"))
+  }
+}

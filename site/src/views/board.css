@@ -3,7 +3,7 @@ header { align-items: center; padding: 0.5rem 1rem; border-bottom: 1px solid var
 progress { width: 6rem }
 .paper { background: var(--paper) }
 
-#sheet { user-select: none }
+#sheet { margin: auto; user-select: none }
 .pickable { cursor: pointer }
 .target { fill: transparent; stroke: transparent; stroke-width: 8; stroke-linejoin: round }
 
@@ -14,3 +14,9 @@ progress { width: 6rem }
 .piece:focus-visible .target { stroke: var(--chosen) }
 .piece[aria-pressed="true"] { --tint: #86b4fa; --edge: #123f8f }
 .rows { display: flex; align-items: center; gap: 0.5rem; margin-inline-start: 0.75rem }
+
+@media (max-width: 36rem) {
+  progress, .tally { display: none }
+  header { justify-content: space-between }
+  header .end { margin-inline-start: 0 }
+}

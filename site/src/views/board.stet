@@ -15,7 +15,7 @@ pub view Board() {
   var zoom = zoomable.Zoom.new()
   live numbered = work.pieces.count(piece => piece.number is not none)
 
-  <section class="board" aria-label="Drawing board">
+  <section id="board" class="board" aria-label="Drawing board">
     <header class="row">
       <progress aria-label="Pieces numbered" value={@numbered} max={work.pieces.size}></progress>
       <span class="tally">"{@numbered} of {work.pieces.size} pieces numbered"</span>

@@ -13,7 +13,7 @@ footer { margin-top: 0.8em; font-size: 0.75em }
 .plate { display: block; width: 100%; margin: 0.9em auto }
 .inked { --tint: #f6f6f4 }
 
-.halves { --background: white; display: grid; grid-template-columns: repeat(auto-fit, minmax(min(24em, 100%), 1fr)); gap: 1.25em; align-items: start }
+.halves { display: grid; grid-template-columns: repeat(auto-fit, minmax(min(24em, 100%), 1fr)); gap: 1.25em; align-items: start }
 .halves :global(table) { font-size: 0.8125em }
 .halves :global(:is(th, td)) { height: auto; padding: 0.25em 0.6em; font-size: inherit; line-height: 1.3; vertical-align: baseline }
 small { display: block; color: #63418f; font-size: 0.92em }
@@ -21,6 +21,10 @@ small { display: block; color: #63418f; font-size: 0.92em }
 @media screen {
   .inked.pointed { --tint: #86b4fa }
   .halves :global(tr:has(.pointed)) { --row-background: #dbe9fe }
+}
+
+@media (max-width: 36rem) {
+  .tools button { flex: auto }
 }
 
 @media print {

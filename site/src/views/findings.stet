@@ -29,6 +29,12 @@ pub view Findings() {
   </div>
 }
 
+// On a phone, the drawing is above the list and may be out of sight.
+fn show(part: PartNumber) {
+  selection.select_part(part)
+  Window.scroll_into_view("board")
+}
+
 view Finding(found: Disagreement) {
   <li>
     <Callout part={found.part}/>
@@ -36,7 +42,7 @@ view Finding(found: Disagreement) {
       if found.difference is :not_pictured(_) {
         <div><Title part={found.part}/></div>
       } else {
-        <button class="plain show" on.click={selection.select_part(found.part)}>
+        <button class="plain show" on.click={show(found.part)}>
           <Title part={found.part}/>
         </button>
       }
