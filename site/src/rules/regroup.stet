@@ -60,6 +60,22 @@ pub fn move(edit nodes: List<Node>, item: Item, into: Int?, before: Item?) {
   nodes = rest
 }
 
+// Returns what to move so that these pieces go into a group. A group that's chosen whole goes
+// whole, so that a kit isn't broken up by accident, unless it holds the destination.
+pub fn covering(nodes: [Node], ids: [Int], into: Int?) -> List<Item> {
+  var items = List<Item>()
+  for node in nodes {
+    is_whole = assembly.pieces([node]).all(piece => ids.has(piece.id))
+    if is_whole and not assembly.groups([node]).any(group => group.id == into) {
+      items.push(node.item())
+    } else if node is :group(group) {
+      items.append(covering(group.members, ids, into))
+    }
+  }
+
+  items
+}
+
 fn insert(edit nodes: List<Node>, added: Node, before: Item?) {
   nodes.insert(nodes.find_where(node => node.item() == before) else nodes.size, added)
 }

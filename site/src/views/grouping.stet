@@ -2,6 +2,7 @@
 import icons { Icon }
 import widgets/menus
 import ../rules/assembly { Group }
+import ../rules/regroup
 import ../state/selection
 import ../state/work
 import ./group_dialog
@@ -19,6 +20,15 @@ live destinations: List<Group> = {
 fn common_path(paths: List<List<Group>>) -> List<Group> {
   first = paths.first() else return []
   first.filter(group => paths.all(path => path.any(other => other.id == group.id)))
+}
+
+fn move_into(group: Int?) {
+  items = match selection.items {
+    [only] => [only]
+    else => regroup.covering(work.current.nodes, selection.ids, group)
+  }
+
+  work.attempt(:move(items, group, none))
 }
 
 pub view Breadcrumbs() {
@@ -44,13 +54,9 @@ pub view GroupButtons() {
     </button>
     <menus.Menu class="small" disabled={work.halos.is_empty()}>
       view label() { "Move to" }
-      <menus.MenuItem on.click={work.attempt(:move(selection.items, none, none))}>
-        "No group"
-      </menus.MenuItem>
+      <menus.MenuItem on.click={move_into(none)}>"No group"</menus.MenuItem>
       for group in @destinations key group.id {
-        <menus.MenuItem on.click={work.attempt(:move(selection.items, group.id, none))}>
-          {group.name}
-        </menus.MenuItem>
+        <menus.MenuItem on.click={move_into(group.id)}>{group.name}</menus.MenuItem>
       }
     </menus.Menu>
   </div>

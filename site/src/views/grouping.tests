@@ -48,6 +48,15 @@ test "a piece can be moved into a kit, and out of every group" {
   expect working(tab) == "1 drawn = 1"
 }
 
+test "moving many pieces keeps the groups among them whole" {
+  tab = open_tab("/")
+  tab.press("a")
+  move_to(tab, "Row unit")
+  expect tab.count(css(".halo")) == 9
+  select(tab, [1])
+  expect working(tab) == "1 drawn × 2 × 6 rows = 12"
+}
+
 test "a group can be changed, and a canceled change is forgotten" {
   tab = open_tab("/")
   select(tab, [tire])
