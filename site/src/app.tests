@@ -82,3 +82,23 @@ test "every screen fits a phone, where a tap selects a piece" {
       and not tab.overflows_horizontally(css(".screen"))
   }
 }
+
+test "Enter after a search takes the match, and not the word that was typed" {
+  tab = open_tab("/")
+  steps.select(tab, [lid])
+  tab.type("Part number", "lid")
+  tab.press("enter")
+  expect tab.attribute(css("#piece-16"), "aria-label") == "Hopper lid, SD-412"
+  tab.press("n")
+  expect tab.texts(css(".inspector h2")) == ["Closing wheel, 2 pieces"]
+}
+
+test "Escape closes the suggestions before it clears the selection" {
+  tab = open_tab("/")
+  steps.select(tab, [lid])
+  tab.type("Part number", "lid")
+  tab.press("escape")
+  expect selected(tab) == 1
+  tab.press("escape")
+  expect selected(tab) == 0
+}

@@ -5,12 +5,14 @@ import ./parts_list { PartsList }
 
 const max_suggestions = 8
 
-// Returns the parts that have every word that was typed. Those most like `name` come first.
+// Returns the parts that have every word that was typed. The very number that was typed comes
+// first, and then those most like `name`.
 pub fn matching(list: PartsList, typed: Str, name: Str) -> List<PartNumber> {
+  exact = assembly.part_number(typed)
   wanted = typed.words().list().size
   list.keys()
     .filter(part => shared_words(typed, "{part} {list.get(part)?.description else ""}") == wanted)
-    .sorted_by(part => -shared_words(name, list.get(part)?.description else ""))
+    .sorted_by(part => (part != exact, -shared_words(name, list.get(part)?.description else "")))
     .first_items(max_suggestions)
     .list()
 }

@@ -12,3 +12,8 @@ test "there's no guess unless just one part fits" {
   expect best_guess(list, "Hopper lid") == "A-2"
   expect best_guess(list, each("Hopper", "Gauge wheel")) is none
 }
+
+test "a number that's typed in full comes before a longer one" {
+  list = parts_list.parse("Part,Name,Qty\nA-10,Lid,1\nA-1,Pin,1")
+  expect matching(list, "a-1", "Lid") == ["A-1", "A-10"]
+}

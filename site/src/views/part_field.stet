@@ -12,6 +12,7 @@ pub view PartField(id: HtmlName, edit text: Text, name: Str, on.pick: PartNumber
     placeholder="Type a number, or search by name"
     text={@text}
     options={suggestions.matching(work.list, @text, name)}
+    mode={:auto_highlight}
     no_options="Not in engineering's list"
     on.input={@text = value}
     on.pick={
