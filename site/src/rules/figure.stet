@@ -1,5 +1,4 @@
 // The author's work on a drawing, and the changes that she can make to it.
-import json { Json }
 import ./assembly { Group, Item, Kind, Node, PartNumber, Piece, Rows }
 import ./callouts { Callouts }
 import ./regroup
@@ -15,7 +14,20 @@ pub type Figure {
   claim flaw(@nodes) is none
   claim every part in assembly.parts(@nodes) { @callouts.places.has(part) }
 
-pub Figure is Json
+// What's saved may have been changed by hand, so it's only a Figure once it has been checked.
+pub data Unchecked { rows: Rows, nodes: List<Node>, callouts: Callouts }
+
+pub Figure is StandIn {
+  fn stand_in(self) -> Unchecked {
+    Unchecked { rows: @rows, nodes: @nodes, callouts: @callouts }
+  }
+
+  fn from_stand_in(take saved: Unchecked) -> Figure? {
+    has_callouts = assembly.parts(saved.nodes).all(part => saved.callouts.places.has(part))
+    if flaw(saved.nodes) is not none or not has_callouts { return none }
+    Figure { rows: saved.rows, nodes: saved.nodes, callouts: saved.callouts }
+  }
+}
 
 pub type Change =
   | set_number(ids: List<Int>, number: PartNumber?)

@@ -26,7 +26,9 @@ pub live items: List<Item> = match @group {
 
 pub fn set_selects_several(is_on: Bool) { @selects_several = is_on }
 
-pub fn is_adding(event: PointerEvent) -> Bool { @selects_several or event.shift or event.ctrl or event.meta }
+pub fn is_adding(event: PointerEvent) -> Bool {
+  @selects_several or event.shift or event.ctrl or event.meta
+}
 
 pub fn select_pieces(picked: List<Int>) { @chosen = :pieces(picked) }
 pub fn clear() { select_pieces([]) }

@@ -9,7 +9,9 @@ import ../state/work
 import ./artwork
 import ./backdrop { Backdrop }
 
-fn pick(item: Item, event: PointerEvent) { selection.select(item, adds: selection.is_adding(event)) }
+fn pick(item: Item, event: PointerEvent) {
+  selection.select(item, adds: selection.is_adding(event))
+}
 
 pub view Board() {
   var zoom = zoomable.Zoom.new()
@@ -20,7 +22,13 @@ pub view Board() {
       <progress aria-label="Pieces numbered" value={@numbered} max={work.pieces.size}></progress>
       <span class="tally">"{@numbered} of {work.pieces.size} pieces numbered"</span>
       <label class="end">
-        <input type="checkbox" role="switch" checked={selection.selects_several} on.change={selection.set_selects_several(checked)}/>"Select several"
+        <input
+          type="checkbox"
+          role="switch"
+          checked={selection.selects_several}
+          on.change={selection.set_selects_several(checked)}
+        />
+        "Select several"
       </label>
       <RowsField/>
     </header>

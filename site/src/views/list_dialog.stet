@@ -14,7 +14,8 @@ pub view ListDialog(on.close) {
 
     match await Files.read_text(file) {
       some(contents) => (@text, @problem) = (contents, "")
-      none => @problem = "{Files.name(file)} isn't UTF-8 text. Save it as “CSV UTF-8” and try again."
+      none =>
+        @problem = "{Files.name(file)} isn't UTF-8 text. Save it as “CSV UTF-8” and try again."
     }
   }
 
@@ -35,10 +36,21 @@ pub view ListDialog(on.close) {
         "Paste CSV or cells from a spreadsheet. The columns are Part number and Quantity, which is "
         "for the whole machine, and optionally Description and Sold only in kit."
       </p>
-      <textarea class="part" aria-label="Parts list text" spellcheck="false" value={edit @text}></textarea>
+      <textarea
+        class="part"
+        aria-label="Parts list text"
+        spellcheck="false"
+        value={edit @text}
+      ></textarea>
       if not @problem.is_empty() { <p class="danger" role="alert">{@problem}</p> }
       <footer>
-        <FileButton accept=".csv,.tsv,.txt" multiple={false} on.files={for file in value { read_file(file) }}>"Open a file"</FileButton>
+        <FileButton
+          accept=".csv,.tsv,.txt"
+          multiple={false}
+          on.files={for file in value { read_file(file) }}
+        >
+          "Open a file"
+        </FileButton>
         <button type="button" on.click={on.close()}>"Cancel"</button>
         <button class="primary">"Use this list"</button>
       </footer>
