@@ -102,3 +102,8 @@ test "Escape closes the suggestions before it clears the selection" {
   tab.press("escape")
   expect selected(tab) == 0
 }
+
+test "random use doesn't break the page" {
+  set_time_limit(240s)
+  open_tab("/").run_random_steps(80)
+}

@@ -22,6 +22,8 @@ pub fn balloons_for(work: Figure) -> List<Balloon> {
     every b in result { (a.callout == b.callout) == (a.part == b.part) }
   }
 
+  claim every balloon in result { work.callout(balloon.part) == balloon.callout }
+
   numbered = assembly.flattened(work.nodes).filter(node => node.number() is not none)
   tips = numbered.map(leader_tip)
   centers = balloons.arrange(tips)

@@ -18,22 +18,26 @@ pub fn lines(figure: Figure, list: PartsList) -> List<Line> {
     every j, b in result { i == j or (a.part != b.part and a.callout != b.callout) }
   }
 
-  claim every line in result { is_right(line, figure, list) }
+  claim every line in result { figure.callout(line.part) == line.callout }
+  claim every line in result { is_counted_right(line, figure) }
+  claim every line in result { is_sold_right(line, figure, list) }
 
   assembly.parts(figure.nodes)
     .sorted_by(part => figure.callout(part) else 0)
     .map(part => line_for(figure, list, part))
 }
 
-spec fn is_right(line: Line, figure: Figure, list: PartsList) -> Bool {
-  is_restricted = list.get(line.part) is some(listed) and not listed.kits.is_empty()
-  figure.callout(line.part) == line.callout
-    and line.quantity.value()
-      == built(figure.nodes, figure.rows).count(number => number == line.part)
-    and (line.sale is :alone(_)) == (is_loose(figure.nodes, line.part) and not is_restricted)
+spec fn is_counted_right(line: Line, figure: Figure) -> Bool {
+  line.quantity.value() == built(figure.nodes, figure.rows).count(number => number == line.part)
+}
+
+spec fn is_sold_right(line: Line, figure: Figure, list: PartsList) -> Bool {
+  listed_kits = list.get(line.part)?.kits else []
+  (line.sale is :alone(_)) == (is_loose(figure.nodes, line.part) and listed_kits.is_empty())
     and (line.sale is :alone(_) or not line.sale.kits().is_empty())
     and every kit: PartNumber {
-      if is_packed_in(figure.nodes, line.part, kit) { line.sale.kits().has(kit) }
+      line.sale.kits().has(kit)
+        == (is_packed_in(figure.nodes, line.part, kit) or listed_kits.has(kit))
     }
 }
 
