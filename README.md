@@ -16,7 +16,7 @@ Chromium.
 
 A first visit finds a job half done, with mistakes to find. The ⋯ menu has a blank drawing too.
 
-- **Drawing.** Click a piece and type its number, or search engineering's list by name. Shift-click
+- **Drawing.** Click a piece and enter its number, or search engineering's list by name. Shift-click
   or drag a box to select several, then press **Every row**, **Repeat** or **Kit**. Groups nest, and
   **Move to** or the Groups tree rearranges them. Click a disagreement to see its pieces. Scroll to
   zoom, after which a drag pans and a Shift-drag selects. `?` lists the keys.

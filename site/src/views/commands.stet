@@ -42,8 +42,8 @@ pub fn press(event: KeyEvent) {
 
 fn start(next: Job, news: Str) {
   selection.clear()
+  toasts.show(if next == work.saved { "{news}" } else { "{news} Undo brings back what you had." })
   work.replace_job(next)
-  toasts.show("{news} Undo brings back what you had.")
 }
 
 action open_file(file: File) {

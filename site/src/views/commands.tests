@@ -68,6 +68,16 @@ test "a job is saved as a file and opened again, and another file is refused" {
   expect tab.value("Rows") == "12"
 }
 
+test "starting over only offers Undo if it changed something" {
+  tab = open_tab("/")
+  choose(tab, "Go back to the sample job")
+  expect tab.is_visible("This is the sample job.") and tab.is_disabled("Undo")
+  choose(tab, "Start from a blank drawing")
+  expect tab.is_visible("The drawing is blank. Undo brings back what you had.")
+  tab.click("Undo")
+  expect tally(tab) == "44 of 48 pieces numbered"
+}
+
 test "damaged storage gives the sample, and says so" {
   tab = open_tab("/")
   tab.store(:local, "job", "\{")
