@@ -18,6 +18,7 @@ test "the sample's disagreements are all listed, and their balloons are flagged"
     "Engineering lists 6, but nothing has this number.",
     "Engineering lists 24, but nothing has this number.",
   ]
+  expect tab.texts(css(".findings .callout:not(.missing)")) == ["9", "14", "19", "28"]
   expect tab.texts(css(".balloon.flagged")) == ["9", "9", "14", "19", "28"]
 }
 
