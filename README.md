@@ -28,6 +28,10 @@ A first visit finds a job half done, with mistakes to find. The ⋯ menu has a b
 The job is kept in the browser, and can be saved as a file. Undo goes back 200 changes, and starts
 afresh at a reload or when another tab changes the job.
 
+A saved job opens even if its list is refused. Every screen then says why, and **Correct the list**
+has the text. Until it's corrected, nothing is taken from the list or compared with it, and the
+catalog is a draft, which downloads as catalog-page-draft.csv.
+
 ## The rules
 
 These are proved, for every way of numbering and grouping the pieces and for every parts list.

@@ -4,7 +4,8 @@ h1 { display: flex; align-items: center; gap: 0.5rem; margin: 0; font-size: 1.05
 .screen { margin: 0; padding: 0 }
 
 @media screen {
-  .app { display: grid; grid-template: auto minmax(0, 1fr) / minmax(0, 1fr); height: 100dvh }
+  .app { display: grid; grid-template: auto auto minmax(0, 1fr) / minmax(0, 1fr); height: 100dvh }
+  main { grid-row: 3 }
   .screen { position: relative; height: 100%; overflow: auto }
 }
 

@@ -6,6 +6,7 @@ import ./views/catalog_page { CatalogPage }
 import ./views/commands { Commands }
 import ./views/comparison { Comparison }
 import ./views/group_dialog { GroupDialog }
+import ./views/list_alert { ListAlert }
 import ./views/workbench { Workbench }
 
 table Screen | title: Str {
@@ -32,6 +33,7 @@ view Page() {
       </tabs.Tabs>
       <Commands/>
     </header>
+    <ListAlert/>
     <main>
       <tabs.Panel id="screens" class="screen" key={@shown}>
         match @shown {

@@ -3,17 +3,12 @@ import json { Json }
 import ./drawing/planter
 import ./rules/assembly
 import ./rules/figure { Figure }
-import ./rules/parts_list { PartsList }
 
-// The list is kept as engineering wrote it. These conditions are also tested when a job is read.
-pub data Job { figure: Figure, parts_csv: Text }
-  where fits_drawing(figure) and is_readable(parts_csv)
+// The condition is also tested when a job is read. The list is kept as engineering wrote it, and
+// may be any text, so that a list that's refused can't take the author's work with it.
+pub data Job { figure: Figure, parts_csv: Text } where fits_drawing(figure)
 
 pub Job is Json
-
-pub fn Job.list(self) -> PartsList {
-  parts_list.parse(@parts_csv) catch _ { panic("a job's list can be read") }
-}
 
 pub fn to_json(job: Job) -> Text {
   json.encode_deep(job) catch _ { panic("a figure has too few groups to be that deep") }
@@ -25,9 +20,4 @@ fn fits_drawing(work: Figure) -> Bool {
       == planter.pieces.map(piece => piece.id)
     and Set.of(groups.map(group => group.id)).size == groups.size
     and groups.all(group => not group.members.is_empty())
-}
-
-fn is_readable(parts_csv: Str) -> Bool {
-  _ = parts_list.parse(parts_csv) catch _ { return false }
-  true
 }

@@ -17,8 +17,12 @@ test "a job that breaks a rule isn't read" {
     (`{"repeated":3}`, `"every_row"`),
     (`"number":"FR-100"`, `"number":"KT-430"`),
     (`["FR-100",`, `[null,`),
-    (`Quantity`, `Weight`),
   )
 
   expect text.contains(sound) and json.try_decode<Job>(text.replace(sound, damaged)) is none
+}
+
+test "a job reads back whole, whatever its list says" (parts_csv: Text) {
+  job = Job { figure: sample.half_done(), parts_csv }
+  expect json.try_decode<Job>(to_json(job)) == job
 }

@@ -41,3 +41,13 @@ pub fn move_to(tab: BrowserTab, group: Str) {
 
 pub fn working(tab: BrowserTab) -> Text { tab.texts(css(".working")).join("") }
 pub fn remarks(tab: BrowserTab) -> Text { tab.texts(css(".facts .remarks")).join("") }
+
+pub fn use_list(tab: BrowserTab, text: Str) {
+  tab.click("Parts list")
+  tab.click("Edit or replace the list")
+  tab.type("Parts list text", text)
+  tab.click("Use this list")
+}
+
+// The first row of a table that mentions the part.
+pub fn row(tab: BrowserTab, part: Str) -> Text { tab.texts(css("tbody tr", showing: part))[0] }

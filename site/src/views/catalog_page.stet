@@ -39,7 +39,10 @@ fn entry_for(line: Line) -> Entry {
 
 fn download() {
   headings: List<Text> = ["Ref", "Part number", "Description", "Quantity", "Sold alone", "Remarks"]
-  spreadsheet.download("catalog-page.csv", headings, @entries.map(cells))
+
+  // Without the list, "Sold alone" rests on the drawing only, and the file has no notice to say so.
+  name = if work.has_list { "catalog-page.csv" } else { "catalog-page-draft.csv" }
+  spreadsheet.download(name, headings, @entries.map(cells))
 }
 
 fn cells(it: Entry) -> List<Text> {
@@ -81,11 +84,16 @@ pub view CatalogPage() {
 }
 
 view DraftNotice() {
-  live open_questions = work.disagreements.size.with_noun("disagreement", "disagreements")
+  live open_questions = if work.has_list {
+    "{work.disagreements.size.with_noun("disagreement", "disagreements")} with engineering"
+  } else {
+    "engineering's list can't be used"
+  }
+
   live blanks = work.unnumbered.size.with_noun("piece", "pieces")
 
-  if work.disagreements.is_empty() and work.unnumbered.is_empty() { return }
-  <p class="draft">"Draft: {@open_questions} with engineering, and {@blanks} with no number."</p>
+  if work.has_list and work.disagreements.is_empty() and work.unnumbered.is_empty() { return }
+  <p class="draft">"Draft: {@open_questions}, and {@blanks} with no number."</p>
 }
 
 view Plate() {

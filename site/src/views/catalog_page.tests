@@ -1,8 +1,7 @@
-import test_tabs { BrowserTab, css, open_tab }
+import test_tabs { css, open_tab }
+import ../steps { row }
 
 with test_tabs
-
-fn row(tab: BrowserTab, part: Str) -> Text { tab.texts(css("tbody tr", showing: part))[0] }
 
 test "the catalog lists each part once, with its quantity for the chosen rows" {
   tab = open_tab("/")

@@ -21,8 +21,8 @@ pub data Compared {
 
 pub Compared is fields.Fields
 
-live parts =
-  work.list.keys() + work.lines.map(line => line.part).filter(part => not work.list.has(part))
+live unlisted = work.lines.map(line => line.part).filter(part => not work.list.has(part))
+live parts = if work.has_list { work.list.keys() + @unlisted } else { [] }
 
 live differences = work.disagreements.group_by(found => found.part)
 
@@ -72,27 +72,29 @@ pub view Comparison() {
     column("detail", "Disagreement", sortable: false, cell_class: "wrap"),
   ]
   live table = data_table.table(@rows, row => row.part, @columns, @query, on.query: @query = value)
+  live why_empty = if work.has_list {
+    "There are no parts on the list or the drawing yet."
+  } else {
+    "Nothing is compared until the list is corrected."
+  }
 
   <section class="comparison stack">
     <header class="row">
       <hgroup>
         <h2>"Engineering's list against the drawing"</h2>
-        <p class="muted">
-          "{@rows.size - @differences.size} of {@rows.size.with_noun("part", "parts")} in agreement"
-        </p>
+        if work.has_list {
+          agreed = @rows.size - @differences.size
+          <p class="muted">"{agreed} of {@rows.size.with_noun("part", "parts")} in agreement"</p>
+        }
       </hgroup>
       <button class="end" on.click={@is_replacing = true}>
         <Icon name={icons.file_up}/>"Edit or replace the list"
       </button>
-      <button class="primary" on.click={download()}>
+      <button class="primary" disabled={not work.has_list} on.click={download()}>
         <Icon name={icons.download}/>"Download disagreements"
       </button>
     </header>
-    <DataTable
-      table={@table}
-      label="Parts"
-      empty="There are no parts on the list or the drawing yet."
-    >
+    <DataTable table={@table} label="Parts" empty={@why_empty}>
       view cell(row, field) {
         if field == "status" {
           <span

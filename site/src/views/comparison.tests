@@ -1,14 +1,7 @@
-import test_tabs { BrowserTab, css, open_tab }
-import ../steps { assign }
+import test_tabs { css, open_tab }
+import ../steps { assign, use_list }
 
 with test_tabs
-
-fn use_list(tab: BrowserTab, text: Str) {
-  tab.click("Parts list")
-  tab.click("Edit or replace the list")
-  tab.type("Parts list text", text)
-  tab.click("Use this list")
-}
 
 test "both counts are shown for each part, and the disagreements can be downloaded" {
   tab = open_tab("/")

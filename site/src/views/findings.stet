@@ -16,10 +16,13 @@ pub view Findings() {
           "Select the next"
         </button>
       </p>
-    } else if work.disagreements.is_empty() {
+    } else if work.has_list and work.disagreements.is_empty() {
       <p class="agreed success">
         <Icon name={icons.circle_check}/>"The drawing and the parts list agree."
       </p>
+    }
+    if not work.has_list {
+      <p class="unchecked muted">"Nothing is compared until the list is corrected."</p>
     }
     <ul>
       for found in work.disagreements key (found.part, wording.explain(found.difference)) {

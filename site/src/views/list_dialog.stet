@@ -7,7 +7,7 @@ import ../state/work
 
 pub view ListDialog(on.close) {
   var text = work.saved.parts_csv
-  var problem = ""
+  var problem = work.list_problem else ""
 
   action read_file(file: File) {
     restart if running

@@ -29,6 +29,7 @@ pub view PartFacts(part: PartNumber) {
           "Engineering also lists {listed}."
         </p>
         some(listed) => <p class="warning">"Engineering lists {listed}."</p>
+        none if not work.has_list => <p class="warning">"Engineering's list can't be used."</p>
         none => <p class="warning">"Engineering doesn't list this number."</p>
       }
       <p class="remarks muted">{catalog.remarks(work.current, line)}</p>

@@ -13,7 +13,7 @@ pub view PartField(id: HtmlName, edit text: Text, name: Str, on.pick: PartNumber
     text={@text}
     options={suggestions.matching(work.list, @text, name)}
     mode={:auto_highlight}
-    no_options="Not in engineering's list"
+    no_options={if work.has_list { "Not in engineering's list" } else { "No list to search" }}
     on.input={@text = value}
     on.pick={
       @text = value

@@ -40,6 +40,7 @@ view Lists() {
     >
       view label(list) {
         match list {
+          :disagreements if not work.has_list => "Disagreements"
           :disagreements => "Disagreements ({work.disagreements.size})"
           :groups => "Groups"
         }

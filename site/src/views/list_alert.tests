@@ -1,0 +1,61 @@
+import test_tabs { BrowserTab, css, open_tab }
+import ../job { Job }
+import ../sample
+import ../steps { assign, select, tally, toolbar }
+
+with test_tabs
+
+const no_quantity = "The first line needs a column called “Quantity”."
+
+fn open_with_list(parts_csv: Str) -> BrowserTab {
+  tab = open_tab("/")
+  tab.store(:local, "job", job.to_json(Job { figure: sample.half_done(), parts_csv }))
+  tab.reload()
+  tab
+}
+
+fn alerts(tab: BrowserTab) -> List<Text> { tab.texts(css(".list-alert [role=alert]")) }
+
+test "while the list can't be used, every screen says why, and none compares anything with it" {
+  tab = open_with_list(sample.parts_csv.replace("Quantity", "Weight"))
+  why: List<Text> = ["Engineering's list can't be used. {no_quantity}"]
+  expect alerts(tab) == why and tally(tab) == "44 of 48 pieces numbered"
+  expect tab.is_visible("Disagreements") and tab.count(css(".findings li, .balloon.flagged")) == 0
+  select(tab, [toolbar])
+  expect tab.texts(css(".facts .warning")) == ["Engineering's list can't be used."]
+
+  tab.click("Parts list")
+  expect alerts(tab) == why and tab.is_disabled("Download disagreements")
+  expect tab.is_visible("Nothing is compared until the list is corrected.")
+
+  tab.click("Catalog page")
+  expect alerts(tab) == why
+  expect tab.is_visible("Draft: engineering's list can't be used, and 4 pieces with no number.")
+  tab.click("Download CSV")
+  expect tab.downloads()[0].name == "catalog-page-draft.csv"
+}
+
+test "work goes on meanwhile, and the catalog is a draft until the list's text is corrected" {
+  tab = open_with_list("Part,Weight\nALL,48")
+  tab.click("More")
+  tab.click("Start from a blank drawing")
+  tab.press("a")
+  assign(tab, "ALL")
+  tab.reload()
+  expect tally(tab) == "48 of 48 pieces numbered"
+  expect tab.texts(css(".findings p")) == ["Nothing is compared until the list is corrected."]
+
+  tab.click("Catalog page")
+  expect tab.count(css(".draft")) == 1
+  tab.click("Correct the list")
+  expect tab.value("Parts list text") == "Part,Weight\nALL,48"
+  expect tab.texts(css("dialog [role=alert]")) == [no_quantity]
+  tab.type("Parts list text", "Part,Qty\nALL,48")
+  tab.click("Use this list")
+  expect alerts(tab) == [] and tab.count(css(".draft, dialog")) == 0
+  tab.click("Download CSV")
+  expect tab.downloads()[0].name == "catalog-page.csv"
+
+  tab.click("Undo")
+  expect alerts(tab).size == 1 and tab.count(css(".draft")) == 1
+}
