@@ -1,3 +1,6 @@
+import sim
+import unicode
+
 fn summary(text: Str) -> List<Text> {
   list = parse(text) catch problem { return [problem.message] }
   list.map(
@@ -37,3 +40,79 @@ test "other damage is refused too" {
 }
 
 test "no text makes the reader panic" (rest: Text) { _ = summary("Part,Qty,Kit\n{rest}") }
+
+// The headings as README.md gives them. Of those for one purpose, the highest rank is read.
+type Purpose = number | quantity | description | kit | other
+
+table Heading | text: Str          | purpose: Purpose | rank: Int {
+  part_number | "Part number"      | :number          | 2
+  part_no     | "Part no"          | :number          | 1
+  part_no_dot | "Part no."         | :number          | 1
+  part        | "Part"             | :number          | 1
+  number      | "Number"           | :number          | 1
+  quantity    | "Quantity"         | :quantity        | 2
+  qty         | "Qty"              | :quantity        | 1
+  qty_dot     | "Qty."             | :quantity        | 1
+  description | "Description"      | :description     | 2
+  name        | "Name"             | :description     | 1
+  sold_only   | "Sold only in kit" | :kit             | 2
+  kit         | "Kit"              | :kit             | 1
+  kit_notes   | "Kit notes"        | :other           | 0
+  per_kit     | "Qty per kit"      | :other           | 0
+  notes       | "Notes"            | :other           | 0
+  untitled    | ""                 | :other           | 0
+}
+
+type Spelling = plain | capitals | spaced
+type Extras = List<(Heading, Spelling)> where it.size <= 5
+
+// Each column's cell is a different number, which shows where a value was read from.
+data Column { heading: Heading, written: Text, cell: Int }
+
+fn spelled(heading: Heading, spelling: Spelling) -> Text {
+  match spelling {
+    :plain => heading.text
+    :capitals => heading.text.upper_ascii()
+    :spaced => " {heading.text}\u{a0}"
+  }
+}
+
+fn foremost(columns: [Column], purpose: Purpose) -> List<Column> {
+  rivals = columns.filter(it => it.heading.purpose == purpose)
+  rivals.filter(it => rivals.all(rival => rival.heading.rank <= it.heading.rank))
+}
+
+fn expect_read_by_heading(columns: [Column], separator: Str) {
+  text = [columns.map(it => it.written), columns.map(it => "{it.cell}")]
+    .map(cells => cells.join(separator))
+    .join("\n")
+  chosen = [Purpose.number, :description, :quantity, :kit].map(it => foremost(columns, it))
+  var doubts = chosen.filter(found => found.size > 1)
+  about_kits = columns.filter(it => it.heading is :kit_notes | :per_kit)
+  if chosen[3].is_empty() and not about_kits.is_empty() { doubts.push(about_kits) }
+
+  if doubts.is_empty() {
+    expect summary(text) == [chosen.map(found => found.map(it => "{it.cell}").join("")).join("|")]
+  } else {
+    expect parse(text) fails Unreadable { .. }
+    message = summary(text)[0]
+    expect doubts.any(named => named.all(it => message.contains("“{unicode.trim(it.written)}”")))
+  }
+}
+
+test "the headings alone decide what's read or refused, in any order" (extras: Extras) {
+  needed = [Purpose.number, :quantity].map(
+    purpose => (sim.one_of(Heading.all.filter(it => it.purpose == purpose)), Spelling.plain)
+  )
+  var columns = List<Column>()
+  for i, (heading, spelling) in needed + extras {
+    columns.push(Column { heading, written: spelled(heading, spelling), cell: i + 1 })
+  }
+
+  separator = sim.one_of([",", ";", "\t", "|"])
+  for first in 0..columns.size {
+    turned = columns[first..].list() + columns[..first].list()
+    expect_read_by_heading(turned, separator)
+    expect_read_by_heading(turned.reversed(), separator)
+  }
+}
