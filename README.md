@@ -32,6 +32,21 @@ A saved job opens even if its list is refused. Every screen then says why, and *
 has the text. Until it's corrected, nothing is taken from the list or compared with it, and the
 catalog is a draft, which downloads as catalog-page-draft.csv.
 
+## Engineering's list
+
+The first line has the headings, in any order. Case and outer spaces are ignored.
+
+| Heading | Where it's absent, these serve | Needed |
+|-|-|-|
+| Part number | Part no, Part no., Part, Number | Yes |
+| Quantity | Qty, Qty. | Yes |
+| Description | Name | No |
+| Sold only in kit | Kit | No |
+
+No other headings are known, and other columns are ignored. The page never guesses. It refuses a
+list in which two columns have an equal right to one role, and one that has no kit column but has a
+heading that contains "kit". A refused list changes nothing.
+
 ## The rules
 
 These are proved, for every way of numbering and grouping the pieces and for every parts list.

@@ -2,18 +2,13 @@
 import big { Integer, Nat }
 import csv
 import ./assembly { PartNumber }
+import ./headings { Columns }
 
 // `quantity` is for the whole machine. A part with any `kits` is sold only in those.
 pub data Listed { description: Text, quantity: Integer, kits: List<PartNumber> = [] }
 pub type PartsList = Map<PartNumber, Listed>
 
 pub data Unreadable { message: Text }
-
-const number_headings: List<Text> = ["part number", "part no", "part no.", "part", "number"]
-const description_headings: List<Text> = ["description", "name"]
-const quantity_headings: List<Text> = ["quantity", "qty", "qty."]
-
-data Columns { number: Int, quantity: Int, description: Int?, kit: Int? }
 
 // A list with one bad line is refused whole, since a part that was skipped would go unnoticed.
 pub fn parse(text: Str) -> PartsList fails Unreadable {
@@ -27,10 +22,17 @@ fn read_lines(text: Str) -> PartsList {
 
   // Descriptions are full of inch marks, which a spreadsheet doesn't quote when it copies them.
   strict = csv.repair(text, separator, csv.Leniency { quotes: :allow_bare })
-  var reader = csv.named_reader(strict, separator)
-  columns = find_columns(reader.names.map(name => name.trim().lower_ascii()))
+
+  // A named reader would refuse any repeated heading, even over columns that are ignored.
+  var reader = csv.reader(strict, separator)
+  header: List<Text> = if reader.next() { copy reader.row } else { [] }
+  columns = headings.find_columns(header)
   var list: PartsList = Map()
   while reader.next() {
+    if reader.row.size != header.size {
+      fail csv.ParseError { line: reader.line, kind: :wrong_cell_count }
+    }
+
     if reader.row.all(cell => cell.is_blank()) { continue }
     add_line(edit list, reader.row, columns) catch problem {
       fail Unreadable { message: "Line {reader.line}: {problem.message}" }
@@ -38,17 +40,6 @@ fn read_lines(text: Str) -> PartsList {
   }
 
   list
-}
-
-fn find_columns(headings: [Text]) -> Columns {
-  Columns {
-    number: headings.find_where(heading => number_headings.has(heading))
-      else fail Unreadable { message: "The first line needs a column called “Part number”." },
-    quantity: headings.find_where(heading => quantity_headings.has(heading))
-      else fail Unreadable { message: "The first line needs a column called “Quantity”." },
-    description: headings.find_where(heading => description_headings.has(heading)),
-    kit: headings.find_where(heading => heading.contains("kit")),
-  }
 }
 
 // A part may be on several lines, as when it's used in several places, and those add up.

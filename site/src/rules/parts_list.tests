@@ -18,6 +18,13 @@ test "columns are found by name, in CSV or in pasted cells" {
   expect summary("Part,Qty") == []
 }
 
+test "a repeated heading is only refused if its column would be read" {
+  expect summary("Notes,Part number,Notes,Number,Number,Qty\nx,A,y,1,2,3") == ["A||3|"]
+  expect summary("Part,Qty,Qty\nA,1,2") == [
+    "“Qty” and “Qty” could each be the “Quantity” column. Keep one, and rename or remove the rest.",
+  ]
+}
+
 test "a description may have an inch mark" {
   expect summary("Part\tName\tQty\nA\tBolt 5/8\" long\t2") == [`A|Bolt 5/8" long|2|`]
 }
@@ -37,6 +44,7 @@ test "other damage is refused too" {
   expect summary("Part,Name\nA,Pin") == ["The first line needs a column called “Quantity”."]
   expect summary("Part,Qty,Kit\nA,1,K 2") == ["Line 2: “K 2” isn't a part number."]
   expect summary("Part,Qty\nA,1\nB")[0].starts_with("Line 3: ")
+  expect summary("Part,Qty\nA,1\nB,1,000")[0].starts_with("Line 3: ")
 }
 
 test "no text makes the reader panic" (rest: Text) { _ = summary("Part,Qty,Kit\n{rest}") }

@@ -1,0 +1,77 @@
+// Which column of engineering's list holds what. Only the headings decide, and never their order.
+import unicode
+import ./parts_list { Unreadable }
+
+pub data Columns { number: Int, quantity: Int, description: Int?, kit: Int? }
+
+table Role    | heading: Str       | other_headings: [Str] {
+  number      | "Part number"      | ["part no", "part no.", "part", "number"]
+  quantity    | "Quantity"         | ["qty", "qty."]
+  description | "Description"      | ["name"]
+  kit         | "Sold only in kit" | ["kit"]
+}
+
+pub fn find_columns(headings: [Text]) -> Columns fails Unreadable {
+  // A list isn't taken to sell everything alone while any heading speaks of kits.
+  claim if succeeds and result.kit is none {
+    every heading in headings { not folded(heading).contains("kit") }
+  }
+
+  number = column_for(:number, headings) else fail missing(:number)
+  quantity = column_for(:quantity, headings) else fail missing(:quantity)
+  description = column_for(:description, headings)
+  kit = column_for(:kit, headings)
+
+  about_kits = headings.filter(heading => folded(heading).contains("kit"))
+  if kit is none and not about_kits.is_empty() {
+    fail Unreadable {
+      message: "It's unclear whether {quoted(about_kits, "or")} says which kit a part is sold in. "
+        + "Rename it “{Role.kit.heading}” or remove it.",
+    }
+  }
+
+  Columns { number, quantity, description, kit }
+}
+
+fn column_for(role: Role, headings: [Text]) -> Int? {
+  // The column that's read has a better right than every other, and none is overlooked.
+  claim if succeeds and result is some(at) {
+    0 <= at < headings.size
+      and right_to(role, headings[at]) > 0
+      and every other, heading in headings {
+        other == at or right_to(role, heading) < right_to(role, headings[at])
+      }
+  }
+
+  claim if succeeds and result is none {
+    every heading in headings { right_to(role, heading) == 0 }
+  }
+
+  best = try headings.map(heading => right_to(role, heading)).max()
+  if best == 0 { return none }
+  rivals = headings.filter(heading => right_to(role, heading) == best)
+  if rivals.size > 1 {
+    fail Unreadable {
+      message: "{quoted(rivals, "and")} could each be the “{role.heading}” column. "
+        + "Keep one, and rename or remove the rest.",
+    }
+  }
+
+  headings.find_where(heading => right_to(role, heading) == best)
+}
+
+// A role's own heading outranks its other headings, and anything else has no right to it.
+fn right_to(role: Role, heading: Str) -> Int {
+  name = folded(heading)
+  if name == folded(role.heading) { 2 } else if role.other_headings.has(name) { 1 } else { 0 }
+}
+
+fn folded(heading: Str) -> Text { unicode.trim(heading).lower_ascii() }
+
+fn missing(role: Role) -> Unreadable {
+  Unreadable { message: "The first line needs a column called “{role.heading}”." }
+}
+
+fn quoted(headings: [Text], conjunction: Str) -> Text {
+  headings.map(heading => "“{unicode.trim(heading)}”").join(" {conjunction} ")
+}
