@@ -124,3 +124,9 @@ test "the headings alone decide what's read or refused, in any order" (extras: E
     expect_read_by_heading(turned.reversed(), separator)
   }
 }
+
+test "a column of notes doesn't change the separator, wherever it stands" {
+  (heading, cell) = (`"Finish (paint; zinc; chrome; bare)"`, `"zinc; chrome"`)
+  expect summary("{heading},Part,Qty\n{cell},A,1") == ["A||1|"]
+  expect summary("Part,Qty,{heading}\nA,1,{cell}") == ["A||1|"]
+}
