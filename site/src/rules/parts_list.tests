@@ -130,3 +130,30 @@ test "a column of notes doesn't change the separator, wherever it stands" {
   expect summary("{heading},Part,Qty\n{cell},A,1") == ["A||1|"]
   expect summary("Part,Qty,{heading}\nA,1,{cell}") == ["A||1|"]
 }
+
+table Mark  | text: Str {
+  comma     | ","
+  semicolon | ";"
+  tab       | "\t"
+  bar       | "|"
+}
+
+// A spreadsheet has to quote a cell that holds the separator, and may quote any other.
+fn note(mark: Mark, count: u8, separator: Mark, is_quoted: Bool) -> Text {
+  text = "a" + "{mark.text} b".repeat(count % 8)
+  if is_quoted or mark == separator { "\"{text}\"" } else { text }
+}
+
+test "punctuation in an ignored column changes nothing" (
+  separator: Mark,
+  mark: Mark,
+  counts: (u8, u8),
+  is_quoted: Bool,
+) {
+  for at in 0..=3 {
+    var header: List<Text> = ["Part", "Qty", "Kit"], row: List<Text> = ["A", "2", "K"]
+    header.insert(at, note(mark, counts.0, separator, is_quoted))
+    row.insert(at, note(mark, counts.1, separator, is_quoted))
+    expect summary("{header.join(separator.text)}\n{row.join(separator.text)}") == ["A||2|K"]
+  }
+}
