@@ -34,7 +34,8 @@ catalog is a draft, which downloads as catalog-page-draft.csv.
 
 ## Engineering's list
 
-The first line has the headings, in any order. Case and outer spaces are ignored.
+Cells are separated by commas, semicolons, tabs or bars. The first line has the headings, in any
+order, and their case and outer spaces are ignored.
 
 | Heading | Where it's absent, these serve | Needed |
 |-|-|-|

@@ -33,6 +33,10 @@ pub fn find_columns(headings: [Text]) -> Columns fails Unreadable {
   Columns { number, quantity, description, kit }
 }
 
+pub fn has_required(headings: [Text]) -> Bool {
+  [Role.number, :quantity].all(role => headings.any(heading => right_to(role, heading) > 0))
+}
+
 fn column_for(role: Role, headings: [Text]) -> Int? {
   // The column that's read has a better right than every other, and none is overlooked.
   claim if succeeds and result is some(at) {

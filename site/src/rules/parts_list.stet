@@ -10,6 +10,11 @@ pub type PartsList = Map<PartNumber, Listed>
 
 pub data Unreadable { message: Text }
 
+const separators: List<csv.Separator> = ['\t', '|', ';', ',']
+
+// Descriptions are full of inch marks, which a spreadsheet doesn't quote when it copies them.
+const leniency = csv.Leniency { quotes: :allow_bare }
+
 // A list with one bad line is refused whole, since a part that was skipped would go unnoticed.
 pub fn parse(text: Str) -> PartsList fails Unreadable {
   read_lines(text) catch csv.ParseError(error) {
@@ -18,10 +23,8 @@ pub fn parse(text: Str) -> PartsList fails Unreadable {
 }
 
 fn read_lines(text: Str) -> PartsList {
-  separator = csv.guess_separator(text)
-
-  // Descriptions are full of inch marks, which a spreadsheet doesn't quote when it copies them.
-  strict = csv.repair(text, separator, csv.Leniency { quotes: :allow_bare })
+  separator = find_separator(text)
+  strict = csv.repair(text, separator, leniency)
 
   // A named reader would refuse any repeated heading, even over columns that are ignored.
   var reader = csv.reader(strict, separator)
@@ -40,6 +43,19 @@ fn read_lines(text: Str) -> PartsList {
   }
 
   list
+}
+
+// Punctuation in a column that's ignored can mislead the guess, so the headings have the last word.
+fn find_separator(text: Str) -> csv.Separator {
+  guess = csv.guess_separator(text)
+  if splits_header(text, guess) { return guess }
+  separators.first_where(separator => splits_header(text, separator)) else guess
+}
+
+fn splits_header(text: Str, separator: csv.Separator) -> Bool {
+  strict = csv.repair(text, separator, leniency)
+  var reader = csv.reader(strict, separator)
+  (reader.next() catch _ { false }) and headings.has_required(reader.row)
 }
 
 // A part may be on several lines, as when it's used in several places, and those add up.
