@@ -1,6 +1,6 @@
 // What becomes of the sample job when it's given a list as engineering writes them.
 import test_tabs { BrowserTab, css, open_tab }
-import ../steps { row, use_list }
+import ../steps { row, tally, use_list }
 
 with test_tabs
 
@@ -69,4 +69,60 @@ test "two columns that could each be the part number are refused" {
     tab,
     "“Number” and “Part” could each be the “Part number” column. Keep one, and rename or remove the rest.",
   )
+}
+
+test "a part whose kit cell says no is sold alone" {
+  tab = open_with([
+    "Part number,Description,Quantity,Sold only in kit",
+    "FR-100,Toolbar,1,No",
+    "FR-104,End cap,2,-",
+    "FR-210,Mounting plate,6,N/A",
+    "SD-434,Meter seal,6,KT-430",
+  ])
+  parts = ["FR-100", "FR-104", "FR-210"]
+  expect parts.map(part => row(tab, part)) == [
+    "FR-100 1 Toolbar 1 1 Agrees",
+    "FR-104 2 End cap 2 2 Agrees",
+    "FR-210 4 Mounting plate 6 6 Agrees",
+  ]
+  expect_seal_only_in_its_kit(tab)
+  expect parts.map(part => row(tab, part))
+    == ["1 FR-100 Toolbar 1", "2 FR-104 End cap 2", "4 FR-210 Mounting plate 6"]
+}
+
+const which_kit = "Line 3: “Yes” doesn't say which kit. Give the kit's part number."
+
+test "a kit cell that only says yes is refused" {
+  tab = open_with([
+    "Part number,Description,Quantity,Sold only in kit",
+    "FR-100,Toolbar,1,No",
+    "SD-434,Meter seal,6,Yes",
+  ])
+  expect_refused(tab, which_kit)
+}
+
+// The page saved this when it still accepted that list.
+const job_with_yes: Str = embed "job_with_yes.json"
+
+test "a job that was saved with such a list opens whole, and the list can be corrected" {
+  tab = open_tab("/")
+  callouts = tab.texts(css(".balloon"))
+  tab.click("More")
+  tab.click("Start from a blank drawing")
+  if each("browser", "file") == "browser" {
+    tab.store(:local, "job", job_with_yes)
+    tab.reload()
+  } else {
+    tab.add_file("job.json", "application/json", job_with_yes.bytes)
+    tab.type(css(".top input[type=file]"), "job.json")
+  }
+
+  expect tally(tab) == "44 of 48 pieces numbered" and tab.count(css(".halo")) == 9
+  expect tab.texts(css(".balloon")) == callouts
+  expect tab.is_visible("Engineering's list can't be used. {which_kit}")
+  tab.click("Correct the list")
+  tab.type("Parts list text", tab.value("Parts list text").replace("Yes", "KT-430"))
+  tab.click("Use this list")
+  expect tab.count(css(".list-alert")) == 0
+  expect_seal_only_in_its_kit(tab)
 }
