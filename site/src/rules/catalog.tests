@@ -1,3 +1,4 @@
+import sim
 import ./builders { every_row, kit, part, piece, repeated }
 
 fn printed(figure: Figure, csv: Str) -> List<Text> {
@@ -25,4 +26,52 @@ test "lines are in the order of their callouts" {
   var figure = Figure(1, [piece("A"), piece("B")])
   figure.apply(:renumber([part("B")]))
   expect printed(figure, "C,1,") == ["1 B ×1 ", "2 A ×1 "]
+}
+
+type Part = a | b
+
+// What a kit cell may say, and what README.md says that it means.
+type Meaning = alone | which_kit | in_kit
+
+table KitCell    | text: Str | meaning: Meaning {
+  empty          | ""        | :alone
+  hyphen         | "-"       | :alone
+  not_applicable | "N/A"     | :alone
+  no             | "No"      | :alone
+  n              | "N"       | :alone
+  none_word      | "None"    | :alone
+  false_word     | "False"   | :alone
+  yes            | "Yes"     | :which_kit
+  y              | "Y"       | :which_kit
+  x              | "X"       | :which_kit
+  true_word      | "True"    | :which_kit
+  number         | "KT-430"  | :in_kit
+  like_no        | "No-1"    | :in_kit
+  like_yes       | "X1"      | :in_kit
+  unknown_word   | "NA"      | :in_kit
+}
+
+type Rows = List<(Part, KitCell)> where it.size <= 4
+
+test "a loose part is sold alone unless one of its lines names a kit" (rows: Rows) {
+  var text = "Part,Qty,Kit"
+  for (name, cell) in rows {
+    typed = sim.one_of(["{cell.text}", cell.text.upper_ascii(), " {cell.text.lower_ascii()} "])
+    text.add("\n{name.name},1,{typed}")
+  }
+
+  unclear = rows.find_where(((_, cell)) => cell.meaning == :which_kit)
+  list = parts_list.parse(text) catch refusal {
+    expect unclear is some(at) and refusal.message.starts_with("Line {at + 2}: ")
+    return
+  }
+
+  expect unclear is none
+  for line in lines(Figure(1, [piece("A"), piece("B")]), list) {
+    named = rows
+      .filter(((name, cell)) => part(name.name) == line.part and cell.meaning == :in_kit)
+      .map(((_, cell)) => part(cell.text))
+    expect (line.sale is :alone(_)) == named.is_empty()
+    expect Set.of(line.sale.kits()) == Set.of(named)
+  }
 }

@@ -4,8 +4,14 @@ import csv
 import ./assembly { PartNumber }
 import ./headings { Columns }
 
+// What a kit cell may say in place of a kit. Each has the form of a part number.
+const no_words: List<Text> = ["-", "N/A", "NO", "N", "NONE", "FALSE"]
+const yes_words: List<Text> = ["YES", "Y", "X", "TRUE"]
+
 // `quantity` is for the whole machine. A part with any `kits` is sold only in those.
-pub data Listed { description: Text, quantity: Integer, kits: List<PartNumber> = [] }
+pub type Listed { pub readonly description: Text, pub readonly quantity: Integer, pub readonly kits: List<PartNumber> = [] }
+  claim every kit in @kits { not no_words.has(kit) and not yes_words.has(kit) }
+
 pub type PartsList = Map<PartNumber, Listed>
 
 pub data Unreadable { message: Text }
@@ -60,6 +66,17 @@ fn splits_header(text: Str, separator: csv.Separator) -> Bool {
 
 // A part may be on several lines, as when it's used in several places, and those add up.
 fn add_line(edit list: PartsList, row: [Text], columns: Columns) {
+  // A kit that a line names is recorded for the line's part, and no later line takes it away.
+  claim if succeeds
+      and assembly.part_number(cell(row, columns.number)) is some(part)
+      and assembly.part_number(cell(row, columns.kit)) is some(kit) {
+    confines(list, part, kit) or kit == part or no_words.has(kit)
+  }
+
+  claim every part: PartNumber {
+    every kit: PartNumber { if confines(old list, part, kit) { confines(list, part, kit) } }
+  }
+
   number = read_number(cell(row, columns.number))
   typed = cell(row, columns.quantity)
   quantity = Nat.parse_decimal(typed)
@@ -75,6 +92,10 @@ fn add_line(edit list: PartsList, row: [Text], columns: Columns) {
 
   // Some lists put a kit's number in that column on the kit's own line too.
   if kit != number { listed.kits.push_unique(kit) }
+}
+
+spec fn confines(list: PartsList, part: PartNumber, kit: PartNumber) -> Bool {
+  list.get(part) is some(listed) and listed.kits.has(kit)
 }
 
 fn cell(row: [Text], column: Int?) -> Text {
