@@ -48,6 +48,14 @@ No other headings are known, and other columns are ignored. The page never guess
 list in which two columns have an equal right to one role, and one that has no kit column but has a
 heading that contains "kit". A refused list changes nothing.
 
+| A kit cell, in any case | Means |
+|-|-|
+| Empty, a hyphen (-), N/A, No, N, None, False | This line doesn't confine the part to a kit. |
+| Yes, Y, X, True | It doesn't say which kit, so the list is refused, with the line. |
+| Anything else | The kit's part number. If it can't be one, the list is refused. |
+
+No other words are known, so "NA" or "--" is taken for a kit's number.
+
 ## The rules
 
 These are proved, for every way of numbering and grouping the pieces and for every parts list.

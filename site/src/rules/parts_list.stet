@@ -87,8 +87,7 @@ fn add_line(edit list: PartsList, row: [Text], columns: Columns) {
   listed.quantity = listed.quantity.add(quantity.to_integer())
   if listed.description.is_empty() { listed.description = cell(row, columns.description) }
 
-  if cell(row, columns.kit).is_empty() { return }
-  kit = read_number(cell(row, columns.kit))
+  kit = read_kit(cell(row, columns.kit)) else return
 
   // Some lists put a kit's number in that column on the kit's own line too.
   if kit != number { listed.kits.push_unique(kit) }
@@ -100,6 +99,16 @@ spec fn confines(list: PartsList, part: PartNumber, kit: PartNumber) -> Bool {
 
 fn cell(row: [Text], column: Int?) -> Text {
   if column is some(at) { row[at].trim() } else { "" }
+}
+
+fn read_kit(typed: Str) -> PartNumber? {
+  if typed.is_empty() { return none }
+  kit = read_number(typed)
+  if yes_words.has(kit) {
+    fail Unreadable { message: "“{typed}” doesn't say which kit. Give the kit's part number." }
+  }
+
+  if no_words.has(kit) { none } else { kit }
 }
 
 fn read_number(typed: Str) -> PartNumber {
