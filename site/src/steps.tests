@@ -9,6 +9,7 @@ pub const tire = 31
 pub const rim = 32
 pub const far_wheel = 41
 pub const near_wheel = 42
+pub const cleaner_wheel = 46
 
 pub fn click_piece(tab: BrowserTab, id: Int) { tab.click(css("#piece-{id}")) }
 

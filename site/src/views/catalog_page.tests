@@ -1,5 +1,5 @@
 import test_tabs { css, open_tab }
-import ../steps { row }
+import ../steps { assign, cleaner_wheel, far_wheel, lid, near_wheel, row, select }
 
 with test_tabs
 
@@ -36,4 +36,16 @@ test "renumbering goes clockwise, in the balloons and the table alike" {
   tab.click("Renumber clockwise")
   expect tab.texts(css("tbody .part"))[..4] == ["HW-5070", "FR-100", "FR-210", "HW-3010"]
   expect tab.texts(css(".balloon"))[..5] == ["2", "37", "1", "1", "3"]
+}
+
+test "once every piece has a number, the draft notice only counts disagreements" {
+  tab = open_tab("/")
+  select(tab, [lid])
+  assign(tab, "SD-412")
+  select(tab, [far_wheel, near_wheel])
+  assign(tab, "WH-652")
+  select(tab, [cleaner_wheel])
+  assign(tab, "RC-712")
+  tab.click("Catalog page")
+  expect tab.texts(css(".draft")) == ["Draft: 6 disagreements with engineering."]
 }
