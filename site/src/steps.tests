@@ -1,5 +1,6 @@
 // Things that a person does or reads, which the page's tests share.
-import test_tabs { BrowserTab, css, role }
+import test_tabs { BrowserTab, css, open_tab, role }
+import ./job { Job }
 
 pub const toolbar = 0
 pub const lid = 16
@@ -10,6 +11,13 @@ pub const rim = 32
 pub const far_wheel = 41
 pub const near_wheel = 42
 pub const cleaner_wheel = 46
+
+pub fn open_job(saved: Job) -> BrowserTab {
+  tab = open_tab("/")
+  tab.store(:local, "job", job.to_json(saved))
+  tab.reload()
+  tab
+}
 
 pub fn click_piece(tab: BrowserTab, id: Int) { tab.click(css("#piece-{id}")) }
 

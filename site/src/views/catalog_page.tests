@@ -1,4 +1,6 @@
 import test_tabs { css, open_tab }
+import ../job { Job }
+import ../sample
 import ../steps { assign, cleaner_wheel, far_wheel, lid, near_wheel, row, select }
 
 with test_tabs
@@ -48,4 +50,21 @@ test "once every piece has a number, the draft notice only counts disagreements"
   assign(tab, "RC-712")
   tab.click("Catalog page")
   expect tab.texts(css(".draft")) == ["Draft: 6 disagreements with engineering."]
+}
+
+test "the draft notice has each thing that's open, and nothing else" {
+  (blanks, listed, notice) = each(
+    (0, "48", ""),
+    (0, "9", "Draft: 1 disagreement with engineering."),
+    (0, "many", "Draft: engineering's list can't be used."),
+    (1, "47", "Draft: 1 piece with no number."),
+    (1, "9", "Draft: 1 disagreement with engineering, and 1 piece with no number."),
+    (2, "many", "Draft: engineering's list can't be used, and 2 pieces with no number."),
+  )
+
+  var figure = sample.blank()
+  figure.apply(:set_number(List.filled_by(48 - blanks, id => id), "ALL"))
+  tab = steps.open_job(Job { figure, parts_csv: "Part,Qty\nALL,{listed}" })
+  tab.click("Catalog page")
+  expect tab.texts(css(".draft")).join("") == notice
 }

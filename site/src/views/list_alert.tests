@@ -1,4 +1,4 @@
-import test_tabs { BrowserTab, css, open_tab }
+import test_tabs { BrowserTab, css }
 import ../job { Job }
 import ../sample
 import ../steps { assign, select, tally, toolbar }
@@ -8,10 +8,7 @@ with test_tabs
 const no_quantity = "The first line needs a column called “Quantity”."
 
 fn open_with_list(parts_csv: Str) -> BrowserTab {
-  tab = open_tab("/")
-  tab.store(:local, "job", job.to_json(Job { figure: sample.half_done(), parts_csv }))
-  tab.reload()
-  tab
+  steps.open_job(Job { figure: sample.half_done(), parts_csv })
 }
 
 fn alerts(tab: BrowserTab) -> List<Text> { tab.texts(css(".list-alert [role=alert]")) }
