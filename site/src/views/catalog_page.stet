@@ -83,17 +83,25 @@ pub view CatalogPage() {
   </div>
 }
 
-view DraftNotice() {
-  live open_questions = if work.has_list {
-    "{work.disagreements.size.with_noun("disagreement", "disagreements")} with engineering"
-  } else {
-    "engineering's list can't be used"
+fn open_matters() -> List<Text> {
+  var matters = List<Text>()
+  if not work.has_list { matters.push("engineering's list can't be used") }
+  if not work.disagreements.is_empty() {
+    count = work.disagreements.size.with_noun("disagreement", "disagreements")
+    matters.push("{count} with engineering")
   }
 
-  live blanks = work.unnumbered.size.with_noun("piece", "pieces")
+  if not work.unnumbered.is_empty() {
+    matters.push("{work.unnumbered.size.with_noun("piece", "pieces")} with no number")
+  }
 
-  if work.has_list and work.disagreements.is_empty() and work.unnumbered.is_empty() { return }
-  <p class="draft">"Draft: {@open_questions}, and {@blanks} with no number."</p>
+  matters
+}
+
+view DraftNotice() {
+  live matters = open_matters()
+
+  if not @matters.is_empty() { <p class="draft">"Draft: {@matters.join(", and ")}."</p> }
 }
 
 view Plate() {
