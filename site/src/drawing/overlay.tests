@@ -18,3 +18,93 @@ test "a halo reaches past those within it" {
   reaches = Map.of(halos(sample.half_done()), halo => (halo.group.name, halo.reach))
   expect reaches["Row unit"] > reaches["Opener, each side"] > reaches["Shim stack"]
 }
+
+// A tag as it's painted, with `spare` added on every side. This is worked out apart from the code.
+fn covers(group: Group, center: Point, point: Point, spare: F64) -> Bool {
+  (point.x - center.x).abs() <= half_width(group) + spare
+    and (point.y - center.y).abs() <= 10.0 + spare
+}
+
+fn half_width(group: Group) -> F64 {
+  if group.kind == :every_row { 42.0 } else { 21.0 }
+}
+
+fn dots_between(from: Point, to: Point) -> List<Point> {
+  steps = (to - from).length().to_int_clamped(0, 2000) / 2 + 1
+  List.filled_by(steps + 1, step => from + (to - from) * (F64(step) / F64(steps)))
+}
+
+fn point_at(spot: Spot) -> Point { Point(F64(spot.x), F64(spot.y)) }
+
+// There's room if the tag would fit, with a little to spare, anywhere around one of its pieces.
+fn has_room(halo: Halo, all: [Halo], ink: [Point]) -> Bool {
+  spare = 8.0
+  inset = Point(42.0 + half_width(halo.group) + spare, 52.0 + spare)
+  for id in halo.group.piece_ids() {
+    rim = geometry.padded(planter.pieces[id].outline, halo.reach + 6.0)
+    for i, corner in rim {
+      for place in dots_between(corner, rim[(i + 1) % rim.size]) {
+        is_taken = ink.any(dot => covers(halo.group, place, dot, spare))
+          or planter.pieces.any(piece => covers(halo.group, place, piece.anchor, spare))
+          or all.any(
+            other => other.id != halo.id
+              and other.tag is some(tag)
+              and (tag.x - place.x).abs()
+                <= half_width(halo.group) + half_width(other.group) + spare
+              and (tag.y - place.y).abs() <= 20.0 + spare
+          )
+        if not is_taken and place.is_between(inset, Point(1240, 880) - inset) { return true }
+      }
+    }
+  }
+
+  false
+}
+
+// Returns the groups whose tags cover a leader, having checked that none of them needed to.
+fn cramped_tags(work: Figure) -> List<Int> {
+  placed = balloons_for(work)
+  all = halos(work)
+  ink = placed.flat_map(it => dots_between(point_at(it.center), point_at(it.tip)))
+  var cramped = List<Int>()
+  for halo in all {
+    expect (halo.tag is none) == (halo.group.kind is :kit(_))
+    tag = halo.tag else continue
+    expect not placed.any(it => covers(halo.group, tag, point_at(it.center), 16.0))
+    if ink.any(dot => covers(halo.group, tag, dot, 0.0)) {
+      expect not has_room(halo, all, ink)
+      cramped.push(halo.id)
+    }
+  }
+
+  cramped
+}
+
+type PieceId = Int where 0 <= it < 48
+type Step = number(PieceId) | erase(PieceId) | repeat(PieceId, PieceId) | kit(PieceId)
+type Steps = List<Step> where it.size <= 8
+
+test "a tag never covers a balloon, and only covers a leader if it has no room" (steps: Steps) {
+  set_time_limit(120s)
+  var work = sample.half_done()
+  for step in steps {
+    change: figure.Change = match step {
+      :number(id) => :set_number([id], "A")
+      :erase(id) => :set_number([id], none)
+      :repeat(id, other) => :add_group([id, other], "Set", :repeated(2))
+      :kit(id) => :add_group([id], "Kit", :kit("K"))
+    }
+
+    work.apply(change) catch :straddles(_) { continue }
+  }
+
+  _ = cramped_tags(work)
+}
+
+test "there's room to repeat any one piece of a finished drawing" {
+  set_time_limit(120s)
+  var work = sample.half_done()
+  work.apply(:set_number([16, 41, 42, 46], "A"))
+  work.apply(:add_group([each(0..48)], "Set", :repeated(6)))
+  expect cramped_tags(work) == []
+}
