@@ -78,6 +78,8 @@ These are only tested:
   remarks, a kit's contents and the sum behind a quantity.
 - That every numbered piece gets a balloon whose leader ends on it, that leaders don't cross, and
   that arranging them comes to an end.
+- That a "×" label covers no balloon, and covers a leader only if there's no room for it around its
+  group's halo.
 - That grouping and moving do what was asked, and lose no piece.
 - Disagreements about kits, and the guess at a mistyped number.
 - Reading the parts list, saving, Undo, and the pointer and keys.

@@ -14,6 +14,31 @@ pub fn Point.is_between(self, corner: Point, opposite: Point) -> Bool {
     and min(corner.y, opposite.y) <= @y <= max(corner.y, opposite.y)
 }
 
+pub data Rectangle { center: Point, half_size: Point }
+
+pub fn Rectangle.top_left(self) -> Point { @center - @half_size }
+pub fn Rectangle.bottom_right(self) -> Point { @center + @half_size }
+
+pub fn Rectangle.grown(self, gap: F64) -> Rectangle {
+  Rectangle { ..self, half_size: @half_size + Point(gap, gap) }
+}
+
+pub fn Rectangle.has(self, point: Point) -> Bool {
+  (point.x - @center.x).abs() <= @half_size.x and (point.y - @center.y).abs() <= @half_size.y
+}
+
+pub fn Rectangle.overlaps(self, other: Rectangle) -> Bool {
+  Rectangle { ..self, half_size: @half_size + other.half_size }.has(other.center)
+}
+
+// A line misses if the box around it does, or if all four corners are on one side of it.
+pub fn Rectangle.is_crossed_by(self, from: Point, to: Point) -> Bool {
+  run = to - from
+  extent = Point(run.x.abs(), run.y.abs())
+  @overlaps(Rectangle { center: (from + to) / 2.0, half_size: extent / 2.0 })
+    and run.cross(@center - from).abs() <= extent.x * @half_size.y + extent.y * @half_size.x
+}
+
 pub fn polar(radius: F64, degrees: F64) -> Point {
   Point(degrees.to_radians().cos(), degrees.to_radians().sin()) * radius
 }
@@ -38,6 +63,18 @@ pub fn rounded(width: F64, height: F64, radius: F64) -> List<Point> {
 pub fn padded(points: [Point], gap: F64) -> List<Point> {
   disc = circle(gap, corners: 16)
   hull(hull(points).flat_map(point => shifted(disc, point.x, point.y)))
+}
+
+// A polygon's corners, with points added on its sides so that none is over `step` from the next.
+pub fn along(corners: [Point], step: F64) -> List<Point> {
+  var points = List<Point>()
+  for i, corner in corners {
+    side = corners[(i + 1) % corners.size] - corner
+    count = (side.length() / step).ceil().to_int() else panic("a side has a length")
+    for at in 0..count { points.push(corner + side * (F64(at) / F64(count))) }
+  }
+
+  points
 }
 
 // The convex hull, by Andrew's monotone chain.

@@ -9,3 +9,18 @@ test "a box may be dragged out from any corner" {
   expect Point(2.0, 3.0).is_between(Point(5.0, 0.0), Point(0.0, 5.0))
   expect not Point(2.0, 6.0).is_between(Point(5.0, 0.0), Point(0.0, 5.0))
 }
+
+test "a line crosses a rectangle only if some of it is inside" {
+  box = Rectangle { center: Point(10, 10), half_size: Point(4, 2) }
+  expect box.is_crossed_by(Point(0, 10), Point(20, 10))
+  expect box.is_crossed_by(Point(10, 0), Point(10, 9))
+  expect box.is_crossed_by(Point(9, 9), Point(9, 9))
+  expect box.is_crossed_by(Point(0, 15), Point(15, 0))
+  expect not box.is_crossed_by(Point(0, 13), Point(13, 0))
+  expect not box.is_crossed_by(Point(10, 0), Point(10, 7))
+}
+
+test "long sides get points along them" {
+  expect along(polygon([(0.0, 0.0), (8.0, 0.0), (8.0, 6.0)]), 6.0)
+    == polygon([(0.0, 0.0), (4.0, 0.0), (8.0, 0.0), (8.0, 6.0), (4.0, 3.0)])
+}

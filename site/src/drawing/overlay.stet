@@ -1,15 +1,21 @@
 // What the author's work adds to the drawing: a balloon for each numbered piece and each kit, and a
 // halo behind each group.
-import ../rules/assembly { Group, Item, Node, PartNumber }
+import ../rules/assembly { Group, Item, Kind, Node, PartNumber }
 import ../rules/balloons { Spot, sheet_height, sheet_width }
 import ../rules/figure { Figure }
-import ./geometry { Point }
+import ./geometry { Point, Rectangle }
 import ./planter
 
 claim planter.pieces.size + figure.max_groups <= balloons.seat_count
 
-const tag_margin = 88.0
+// A tag stands this far out from its halo, and the places that it tries are at most a step apart.
+const tag_offset = 6.0
+const tag_step = 6.0
+
+// It keeps this far from everything else, and further from pieces, tags and the edge if it can.
+const tag_clearance = 3.0
 const tag_room = Point(56, 23)
+const tag_margin = 88.0
 
 pub data Balloon { item: Item, part: PartNumber, callout: Int, center: Spot, tip: Spot }
 
@@ -56,35 +62,83 @@ fn distance_to_edge(point: Point) -> F64 {
 
 // A halo is `path`, drawn with a pen so wide that it shows `reach` beyond the pieces. Unlike a box
 // around them, it takes in nothing that's merely nearby. `tag` is where a repeat is labeled.
-pub data Halo { key id: Int, group: Group, path: Text, reach: F64, tag: Point? }
+pub data Halo { key id: Int, group: Group, path: Text, reach: F64, tag: Rectangle? }
 
 // Outer groups come first, so that inner ones are painted over them.
-pub fn halos(work: Figure) -> List<Halo> {
-  var found = List<Halo>()
-  for group in assembly.groups(work.nodes) {
-    tag = if group.kind is :kit(_) {
-      none
-    } else {
-      tag_place(group, found.filter_map(halo => halo.tag))
-    }
+pub fn halos(work: Figure, placed: [Balloon]) -> List<Halo> {
+  groups = assembly.groups(work.nodes)
 
-    found.push(Halo { id: group.id, group, path: halo_path(group), reach: reach(group), tag })
+  // A small group has the fewest places for its tag, so it chooses first.
+  var tags = Map<Int, Rectangle>()
+  for group in groups.sorted_by(it => it.piece_ids().size) {
+    if group.kind is not :kit(_) { tags[group.id] = tag_place(group, placed, tags.values()) }
   }
 
-  found
-}
-
-// A tag goes as high on its halo as it can without covering a balloon, a piece or another tag.
-fn tag_place(group: Group, other_tags: [Point]) -> Point? {
-  obstacles = planter.pieces.map(piece => piece.anchor) + other_tags
-  places = group.piece_ids()
-    .flat_map(id => geometry.padded(planter.pieces[id].outline, reach(group) + 6.0))
-  places.min_by(place => {
-    is_in_the_way = distance_to_edge(place) < tag_margin
-      or obstacles.any(it => it.is_between(place - tag_room, place + tag_room))
-    (is_in_the_way, place.y)
+  groups.map(group => Halo {
+    id: group.id,
+    group,
+    path: halo_path(group),
+    reach: reach(group),
+    tag: tags.get(group.id),
   })
 }
+
+// What's wrong with a place for a tag, from the least to the worst.
+type Flaw = nothing | tight | on_leader | on_piece_or_tag | among_balloons
+
+// A tag goes as high on its halo as it can, among the places that have the least wrong with them.
+// Its middle is on the halo's rim, or failing that, one of its round ends.
+fn tag_place(group: Group, placed: [Balloon], other_tags: [Rectangle]) -> Rectangle {
+  gap = reach(group) + tag_offset
+  rim = group.piece_ids()
+    .flat_map(id => geometry.along(geometry.padded(planter.pieces[id].outline, gap), tag_step))
+    .sorted_by(point => point.y)
+  half_size = tag_size(group.kind) / 2.0
+  to_end = half_size.x - half_size.y
+
+  var flawed = List<(Flaw, Rectangle)>()
+  for shift in [0.0, to_end, -to_end] {
+    for point in rim {
+      tag = Rectangle { center: point + Point(shift, 0), half_size }
+      found = flaw(tag, placed, other_tags)
+      if found == :nothing { return tag }
+      flawed.push((found, tag))
+    }
+  }
+
+  least =
+    flawed.min_by(((found, tag)) => (Int(found), tag.center.y)) else panic("no group is empty")
+  least.1
+}
+
+fn tag_size(kind: Kind) -> Point {
+  if kind == :every_row { Point(84, 20) } else { Point(42, 20) }
+}
+
+fn flaw(tag: Rectangle, placed: [Balloon], other_tags: [Rectangle]) -> Flaw {
+  clear = tag.grown(tag_clearance)
+  if min(distance_to_edge(clear.top_left()), distance_to_edge(clear.bottom_right()))
+      < F64(balloons.ring_depth) {
+    return :among_balloons
+  }
+
+  if planter.pieces.any(piece => clear.has(piece.anchor))
+      or other_tags.any(it => clear.overlaps(it)) {
+    return :on_piece_or_tag
+  }
+
+  if placed.any(it => clear.is_crossed_by(point_of(it.center), point_of(it.tip))) {
+    return :on_leader
+  }
+
+  roomy = Rectangle { ..tag, half_size: tag_room }
+  is_tight = distance_to_edge(tag.center) < tag_margin
+    or planter.pieces.any(piece => roomy.has(piece.anchor))
+    or other_tags.any(it => roomy.has(it.center))
+  if is_tight { :tight } else { :nothing }
+}
+
+fn point_of(spot: Spot) -> Point { Point(F64(spot.x), F64(spot.y)) }
 
 fn corners(group: Group) -> List<Point> {
   group.piece_ids().flat_map(id => planter.pieces[id].outline)

@@ -11,6 +11,9 @@ const across = 33
 const down = 23
 pub const seat_count = 2 * (across + down)
 
+// No balloon reaches further in from the edge than this.
+pub const ring_depth = margin + radius
+
 // A trade has to save this much, so that rounding can't keep two balloons trading forever.
 const least_saving = 0.000001
 

@@ -35,7 +35,7 @@ pub live balloons = overlay.balloons_for(@current)
 pub live lines = catalog.lines(@current, @list)
 pub live disagreements = if @has_list { reconcile.disagreements(@current, @list) } else { [] }
 pub live unnumbered = pieces_numbered(none)
-pub live halos = overlay.halos(@current)
+pub live halos = overlay.halos(@current, @balloons)
 
 fn read_list(text: Str) -> Reading {
   parts = parts_list.parse(text) catch unreadable { return :refused(unreadable.message) }

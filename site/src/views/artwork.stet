@@ -33,13 +33,11 @@ pub view Halos(halos: List<Halo>) {
 
 // The label on a repeated group's halo. A kit has a balloon instead.
 pub view Tag(halo: Halo, rows: Rows, ...g) {
-  live is_row = halo.group.kind == :every_row
-  live width = if @is_row { 84.0 } else { 42.0 }
-
-  center = halo.tag else return
-  <g class="tag" class.repeat={not @is_row} role="presentation" ...>
-    <rect x={center.x - @width / 2.0} y={center.y - 10.0} width={@width} height="20" rx="10"/>
-    <text x={center.x} y={center.y}>{halo.group.kind.label(rows)}</text>
+  tag = halo.tag else return
+  (corner, size) = (tag.top_left(), tag.half_size * 2.0)
+  <g class="tag" class.repeat={halo.group.kind != :every_row} role="presentation" ...>
+    <rect x={corner.x} y={corner.y} width={size.x} height={size.y} rx="10"/>
+    <text x={tag.center.x} y={tag.center.y}>{halo.group.kind.label(rows)}</text>
   </g>
 }
 
