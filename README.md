@@ -58,7 +58,8 @@ No other words are known, so "NA" or "--" is taken for a kit's number.
 
 ## The rules
 
-These are proved, for every way of numbering and grouping the pieces and for every parts list.
+These are proved, for every way of numbering and grouping the pieces and for every parts list that's
+accepted.
 
 | Rule | What's proved | In site/src |
 |-|-|-|
@@ -67,6 +68,8 @@ These are proved, for every way of numbering and grouping the pieces and for eve
 | Quantities multiply exactly | A line's quantity is what you'd count by laying out every copy of every group. There's no upper limit. | `rules/quantity`, `rules/catalog` |
 | A kit's piece isn't orderable alone | A part is orderable exactly when it's drawn outside every kit and engineering doesn't confine it to one. Any other part points to at least one kit. Its kits are the nearest around each of its pieces, and any that engineering names. | `rules/sale`, `rules/catalog` |
 | No miscount is missed or made up | A part's count is reported exactly when the two sides differ, or it's drawn and not listed. | `rules/reconcile` |
+| No column is guessed | The column that's found for a role has a better right to it than every other, and none is found only if no heading has any. A list with no kit column has no heading that contains "kit". | `rules/headings` |
+| No kit is dropped, and no word is a kit | Reading a line records the kit that it names, unless that's the part itself, and keeps those recorded before. None of the yes and no words is ever a listed kit. | `rules/parts_list` |
 
 It's also proved that a refused change leaves the work as it was. A few limits are checked on every
 change and whenever a job is read: no "every row" group is inside another, no kit shares a number
@@ -82,7 +85,9 @@ These are only tested:
   group's halo.
 - That grouping and moving do what was asked, and lose no piece.
 - Disagreements about kits, and the guess at a mistyped number.
-- Reading the parts list, saving, Undo, and the pointer and keys.
+- The rest of reading the parts list: splitting it into lines and cells, which headings and words
+  are known, which lists are refused and why, and that the columns' order changes nothing.
+- Saving, opening a job whose list is refused, Undo, and the pointer and keys.
 
 ## Where the brief was silent
 
@@ -91,7 +96,7 @@ These are only tested:
   isn't, and the difference is listed. A part that's both loose and in a kit says "Also in kit".
 - Engineering's quantities are whole numbers, for the whole machine, and count the pieces in kits.
   So changing the rows calls for another list. A part's lines add up, and it's sold only in a kit if
-  any of them names one. A list with a bad line is refused whole.
+  any of them names one, even if another says No. A list with a bad line is refused whole.
 - The catalog prints the drawing's quantities, and is marked as a draft until everything agrees.
 - A machine has 1 to 64 rows, and a group repeats 1 to 999 times. The planter is the only drawing.
 

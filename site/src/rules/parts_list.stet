@@ -9,7 +9,11 @@ const no_words: List<Text> = ["-", "N/A", "NO", "N", "NONE", "FALSE"]
 const yes_words: List<Text> = ["YES", "Y", "X", "TRUE"]
 
 // `quantity` is for the whole machine. A part with any `kits` is sold only in those.
-pub type Listed { pub readonly description: Text, pub readonly quantity: Integer, pub readonly kits: List<PartNumber> = [] }
+pub type Listed {
+  pub readonly description: Text,
+  pub readonly quantity: Integer,
+  pub readonly kits: List<PartNumber> = [],
+}
   claim every kit in @kits { not no_words.has(kit) and not yes_words.has(kit) }
 
 pub type PartsList = Map<PartNumber, Listed>
@@ -74,7 +78,9 @@ fn add_line(edit list: PartsList, row: [Text], columns: Columns) {
   }
 
   claim every part: PartNumber {
-    every kit: PartNumber { if confines(old list, part, kit) { confines(list, part, kit) } }
+    every kit: PartNumber {
+      if confines(old list, part, kit) { confines(list, part, kit) }
+    }
   }
 
   number = read_number(cell(row, columns.number))
