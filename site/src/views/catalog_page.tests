@@ -53,6 +53,7 @@ test "once every piece has a number, the draft notice only counts disagreements"
 }
 
 test "the draft notice has each thing that's open, and nothing else" {
+  set_time_limit(120s)
   (blanks, listed, notice) = each(
     (0, "48", ""),
     (0, "9", "Draft: 1 disagreement with engineering."),

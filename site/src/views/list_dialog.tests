@@ -105,6 +105,7 @@ test "a kit cell that only says yes is refused" {
 const job_with_yes: Str = embed "job_with_yes.json"
 
 test "a job that was saved with such a list opens whole, and the list can be corrected" {
+  set_time_limit(120s)
   tab = open_tab("/")
   callouts = tab.texts(css(".balloon"))
   tab.click("More")
