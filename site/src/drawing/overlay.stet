@@ -20,10 +20,23 @@ const tag_margin = 88.0
 pub data Balloon { item: Item, part: PartNumber, callout: Int, center: Spot, tip: Spot }
 
 pub fn balloons_for(work: Figure) -> List<Balloon> {
+  // Each numbered piece and each kit has one balloon, and nothing else has any.
+  spec wanted = assembly.all_nodes(work.nodes).filter(node => node.number() is not none)
+  claim result.size == wanted.size
+  claim every i, balloon in result {
+    balloon.item == wanted[i].item() and balloon.part == wanted[i].number()
+  }
+
+  // So no line of the catalog has a callout that can't be found on the drawing.
+  claim every part: PartNumber {
+    assembly.is_drawn(work.nodes, part) == result.any(balloon => balloon.part == part)
+  }
+
   claim every i, a in result {
     every j, b in result { i == j or balloons.are_apart(a.center, b.center) }
   }
 
+  claim every balloon in result { balloons.is_on_sheet(balloon.center) }
   claim every a in result {
     every b in result { (a.callout == b.callout) == (a.part == b.part) }
   }

@@ -1,3 +1,4 @@
+import ../figures { Edits }
 import ../sample
 
 test "each numbered piece and each kit has a balloon, whose leader ends on it" {
@@ -12,6 +13,46 @@ test "each numbered piece and each kit has a balloon, whose leader ends on it" {
 test "the three axle bolts share a callout" {
   bolts = balloons_for(sample.half_done()).filter(it => it.item is :piece(28 | 44 | 47))
   expect bolts.size == 3 and bolts.all(it => it.callout == bolts[0].callout)
+}
+
+fn turn(a: Spot, b: Spot, c: Spot) -> Int { (b.x - a.x) * (c.y - a.y) - (b.y - a.y) * (c.x - a.x) }
+
+fn straddles(leader: Balloon, other: Balloon) -> Bool {
+  turn(leader.center, leader.tip, other.center) * turn(leader.center, leader.tip, other.tip) < 0
+}
+
+fn distance_to_outline(point: Point, id: Int) -> F64 {
+  geometry.along(planter.pieces[id].outline, 1.0).map(dot => (dot - point).length()).min() else 0.0
+}
+
+// A tip is rounded to a whole pixel, and a halo's round corners are drawn as short lines.
+fn expect_leaders_right(work: Figure) {
+  placed = balloons_for(work)
+  for i, balloon in placed {
+    tip = point_at(balloon.tip)
+    match balloon.item {
+      :piece(id) => expect (tip - planter.pieces[id].anchor).length() < 1.0
+      :group(id) => {
+        kit = work.group(id) else panic("no such kit")
+        gap = kit.piece_ids().map(piece => distance_to_outline(tip, piece)).min() else 0.0
+        expect (gap - reach(kit)).abs() < 1.5
+      }
+    }
+
+    expect not placed[..i].any(other => straddles(balloon, other) and straddles(other, balloon))
+  }
+}
+
+test "each leader ends on its own piece or its kit's halo, and none cross" (edits: Edits) {
+  set_time_limit(120s)
+  expect_leaders_right(figures.edited(edits))
+}
+
+test "that holds for the fullest sheets too" {
+  set_time_limit(120s)
+  work = figures.fullest(each(false, true))
+  expect balloons_for(work).size == 88
+  expect_leaders_right(work)
 }
 
 test "a halo reaches past those within it" {

@@ -63,6 +63,8 @@ pub fn Node.item(self) -> Item {
 
 // Returns every node at any depth, with each group before its members.
 pub fn flattened(nodes: [Node]) -> List<Node> {
+  claim result == all_nodes(nodes)
+
   var all = List<Node>()
   for node in nodes {
     all.push(node)
@@ -70,6 +72,16 @@ pub fn flattened(nodes: [Node]) -> List<Node> {
   }
 
   all
+}
+
+pub spec fn all_nodes(nodes: [Node]) -> [Node] {
+  claim every part: PartNumber {
+    is_drawn(nodes, part) == result.any(node => node.number() == part)
+  }
+
+  last = nodes.last() else return []
+  before = all_nodes(nodes[..nodes.size - 1]) + [last]
+  if last is :group(group) { before + all_nodes(group.members) } else { before }
 }
 
 pub fn pieces(nodes: [Node]) -> List<Piece> {

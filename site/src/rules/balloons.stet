@@ -19,16 +19,16 @@ const least_saving = 0.000001
 
 pub data Spot { x: Int, y: Int }
 
+// A balloon's ink reaches past its radius by half of its outline, which is at most 2 wide.
+const inked = radius + 1
+
 pub spec fn are_apart(a: Spot, b: Spot) -> Bool {
   // The balloons' bounding squares are apart, so this covers a kit's square balloon too.
-  a.x - b.x > 2 * radius
-    or b.x - a.x > 2 * radius
-    or a.y - b.y > 2 * radius
-    or b.y - a.y > 2 * radius
+  a.x - b.x > 2 * inked or b.x - a.x > 2 * inked or a.y - b.y > 2 * inked or b.y - a.y > 2 * inked
 }
 
 pub spec fn is_on_sheet(spot: Spot) -> Bool {
-  radius <= spot.x <= sheet_width - radius and radius <= spot.y <= sheet_height - radius
+  inked <= spot.x <= sheet_width - inked and inked <= spot.y <= sheet_height - inked
 }
 
 // Seats go clockwise from the top left corner.
