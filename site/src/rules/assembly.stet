@@ -88,6 +88,22 @@ pub fn pieces(nodes: [Node]) -> List<Piece> {
   flattened(nodes).filter_map(node => if node is :piece(piece) { some(piece) } else { none })
 }
 
+// How often the tree has this very piece, with both its id and its number.
+pub spec fn times_held(nodes: [Node], wanted: Piece) -> Int {
+  claim result >= 0
+
+  nodes.sum(node => times_held_by(node, wanted))
+}
+
+pub spec fn times_held_by(node: Node, wanted: Piece) -> Int {
+  claim result >= 0
+
+  match node {
+    :piece(piece) => Int(piece == wanted)
+    :group(group) => times_held(group.members, wanted)
+  }
+}
+
 pub fn groups(nodes: [Node]) -> List<Group> {
   flattened(nodes).filter_map(node => if node is :group(group) { some(group) } else { none })
 }

@@ -19,6 +19,10 @@ pub fn Callouts.following(self, parts: [PartNumber]) -> Callouts {
     if place is some(part) and parts.has(part) { result.places.get(at) == some(place) }
   }
 
+  claim every part in parts {
+    if @number_of(part) is some(number) { result.number_of(part) == number }
+  }
+
   var places =
     @places.map(place => if place is some(part) and parts.has(part) { place } else { none })
   for part in parts {

@@ -1,5 +1,5 @@
 // The author's work on a drawing, and the changes that she can make to it.
-import ./assembly { Group, Item, Kind, Node, PartNumber, Piece, Rows }
+import ./assembly { Group, Item, Kind, Node, PartNumber, Piece, Rows, is_drawn }
 import ./callouts { Callouts }
 import ./regroup
 
@@ -67,6 +67,22 @@ pub fn Figure.callout(self, part: PartNumber) -> Int? { @callouts.number_of(part
 
 pub fn Figure.apply(edit self, change: Change) {
   claim if fails { identical(self, old self) }
+  claim if change is not :set_number(_, _) { regroup.has_same_pieces(@nodes, old @nodes) }
+  claim if succeeds and change is :set_number(ids, number) {
+    regroup.is_renumbered(@nodes, old @nodes, ids, number)
+  }
+
+  // Every quantity depends on the rows, so only one change touches them.
+  claim @rows == if succeeds and change is :set_rows(count) { count } else { old @rows }
+
+  // A part that's still drawn keeps its callout, until the author asks for new ones.
+  claim if change is not :renumber(_) {
+    every part: PartNumber {
+      if (old self).callout(part) is some(callout) and is_drawn(@nodes, part) {
+        @callout(part) == callout
+      }
+    }
+  }
 
   var rows = @rows, nodes = @nodes, order = @callouts
   match change {
@@ -75,12 +91,8 @@ pub fn Figure.apply(edit self, change: Change) {
       wrapper = Group { id: @unused_id(), name, kind, members: [] }
       regroup.wrap(edit nodes, ids, wrapper) catch e { fail Refusal.straddles(e.name) }
     }
-    :edit_group(id, name, kind) => if @group(id) is some(group) {
-      regroup.substitute(edit nodes, :group(id), [:group(Group { ..group, name, kind })])
-    }
-    :ungroup(id) => if @group(id) is some(group) {
-      regroup.substitute(edit nodes, :group(id), group.members)
-    }
+    :edit_group(id, name, kind) => regroup.relabel(edit nodes, id, name, kind)
+    :ungroup(id) => regroup.dissolve(edit nodes, id)
     :move(items, into, before) => for item in items { regroup.move(edit nodes, item, into, before) }
     :set_rows(count) => rows = count
     :renumber(first) => order = Callouts {}.following(first)

@@ -76,3 +76,84 @@ test "no run of changes loses or doubles a piece, or leaves a group empty" (step
     expect groups.all(group => not group.members.is_empty())
   }
 }
+
+// A figure without the tree: the ids of the groups around each piece, outermost first.
+data Model { paths: List<List<Int>>, numbers: List<PartNumber?>, labels: Map<Int, (Text, Kind)> }
+
+fn model_of(figure: Figure) -> Model {
+  pieces = assembly.pieces(figure.nodes).sorted_by(it => it.id)
+  Model {
+    paths: pieces.map(
+      it => (assembly.path_to(figure.nodes, :piece(it.id)) else []).map(group => group.id)
+    ),
+    numbers: pieces.map(it => it.number),
+    labels: Map.of(assembly.groups(figure.nodes), group => (group.id, (group.name, group.kind))),
+  }
+}
+
+// The groups down to this one, and itself.
+fn Model.path_into(self, group: Int?) -> List<Int>? {
+  id = group else return []
+  path = try @paths.first_where(it => it.has(id))
+  path[..(try path.find(id)) + 1].list()
+}
+
+// Returns false if the pieces have only part of a group and something outside it.
+fn Model.wrap(edit self, ids: [Int], added: Int) -> Bool {
+  chosen = [0, 1, 2, 3, 4].filter(id => ids.has(id))
+  partly_chosen = [0, 1, 2, 3, 4].filter(id => not ids.has(id)).flat_map(id => @paths[id])
+  outside = chosen.map(id => @paths[id].filter(group => partly_chosen.has(group)))
+  if outside.any(path => path != outside[0]) { return false }
+  for id in chosen { @paths[id].insert(outside[0].size, added) }
+  true
+}
+
+fn Model.move(edit self, item: Item, into: Int?) {
+  destination = @path_into(into) else return
+  for id, edit path in @paths {
+    match item {
+      :piece(moved) => if id == moved { path = destination }
+      :group(moved) => if path.find(moved) is some(at) and not destination.has(moved) {
+        path = destination + path[at..].list()
+      }
+    }
+  }
+}
+
+// Returns none if the change has to be refused.
+fn modeled(take model: Model, change: Change, added: Int) -> Model? {
+  match change {
+    :set_number(ids, number) => for id in ids {
+      if id < 5 { model.numbers[id] = number }
+    }
+    :add_group(ids, name, kind) => {
+      if not model.wrap(ids, added) { return none }
+      model.labels[added] = (name, kind)
+    }
+    :edit_group(id, name, kind) => model.labels[id] = (name, kind)
+    :ungroup(id) => for edit path in model.paths { path.retain(group => group != id) }
+    :move(items, into, _) => for item in items { model.move(item, into) }
+    else => panic("no step makes that change")
+  }
+
+  used = model.paths.flatten()
+  model.labels.retain((id, _) => used.has(id))
+  counts_rows_twice =
+    model.paths.any(path => path.count(id => model.labels[id].1 == :every_row) > 1)
+  shares_a_number =
+    model.labels.any((_, label) => label.1 is :kit(number) and model.numbers.has(number))
+  if counts_rows_twice or shares_a_number or model.labels.size > 40 { none } else { model }
+}
+
+test "each change does what was asked, and is only refused if it has to be" (steps: List<Step>) {
+  var figure = small()
+  for step in steps {
+    wanted = modeled(model_of(figure), change_of(step), figure.unused_id())
+    figure.apply(change_of(step)) catch _ {
+      expect wanted is none
+      continue
+    }
+
+    expect wanted == model_of(figure)
+  }
+}

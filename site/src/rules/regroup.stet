@@ -1,8 +1,39 @@
 // Edits to an assembly's tree. Whether the outcome makes sense is for figure.stet to say.
-import ./assembly { Group, Item, Node, PartNumber }
+import ./assembly { Group, Item, Kind, Node, PartNumber, Piece, times_held, times_held_by }
+
+// No piece is lost, doubled or given another number.
+pub spec fn has_same_pieces(after: [Node], before: [Node]) -> Bool {
+  every piece: Piece { times_held(after, piece) == times_held(before, piece) }
+}
+
+// The chosen pieces have just this number, the rest are as they were, and none is lost or doubled.
+pub spec fn is_renumbered(after: [Node], before: [Node], ids: [Int], number: PartNumber?) -> Bool {
+  every piece: Piece {
+    times_held(after, piece)
+      == if not ids.has(piece.id) {
+        times_held(before, piece)
+      } else if piece.number == number {
+        times_id_held(before, piece.id)
+      } else {
+        0
+      }
+  }
+}
+
+spec fn times_id_held(nodes: [Node], id: Int) -> Int {
+  nodes.sum(node => match node {
+    :piece(piece) => Int(piece.id == id)
+    :group(group) => times_id_held(group.members, id)
+  })
+}
 
 pub fn set_number(edit nodes: List<Node>, ids: [Int], number: PartNumber?) {
-  for edit node in nodes {
+  claim is_renumbered(nodes, old nodes, ids, number)
+
+  for at, edit node in nodes {
+    invariant is_renumbered(nodes[..at], (old nodes)[..at], ids, number)
+    invariant nodes[at..] == (old nodes)[at..]
+
     match edit node {
       :piece(piece) => if ids.has(piece.id) { piece.number = number }
       :group(group) => set_number(edit group.members, ids, number)
@@ -15,6 +46,8 @@ pub data Straddled { name: Text }
 
 // Puts the pieces in a new group, where they stand. A group that's chosen whole goes in whole.
 pub fn wrap(edit nodes: List<Node>, ids: [Int], wrapper: Group) fails Straddled {
+  claim has_same_pieces(nodes, old nodes)
+
   first = nodes.find_where(node => has_any(node, ids)) else return
   members = nodes.filter(node => has_any(node, ids))
   for member in members {
@@ -32,32 +65,77 @@ fn has_any(node: Node, ids: [Int]) -> Bool {
   assembly.pieces([node]).any(piece => ids.has(piece.id))
 }
 
-// Puts any number of nodes in an item's place.
-pub fn substitute(edit nodes: List<Node>, item: Item, others: List<Node>) {
-  if nodes.find_where(node => node.item() == item) is some(at) {
-    return nodes.replace_range(at, at + 1, copy others)
+pub fn relabel(edit nodes: List<Node>, id: Int, name: Str, kind: Kind) {
+  claim has_same_pieces(nodes, old nodes)
+
+  for edit node in nodes {
+    if edit node is :group(group) {
+      if group.id == id { (group.name, group.kind) = (name, kind) }
+      relabel(edit group.members, id, name, kind)
+    }
+  }
+}
+
+// Puts a group's members in its place.
+pub fn dissolve(edit nodes: List<Node>, id: Int) {
+  claim has_same_pieces(nodes, old nodes)
+
+  if nodes.find_where(node => node.item() == :group(id)) is some(at)
+      and nodes[at] is :group(group) {
+    return nodes.replace_range(at, at + 1, copy group.members)
   }
 
   for edit node in nodes {
-    if edit node is :group(group) { substitute(edit group.members, item, others) }
+    if edit node is :group(group) { dissolve(edit group.members, id) }
   }
 }
 
 // Moves an item into a group, or to the top if `into` is none. It goes last unless it's `before` a
 // member. Nothing happens if the group is missing, or is within the item.
 pub fn move(edit nodes: List<Node>, item: Item, into: Int?, before: Item?) {
-  moved = copy (assembly.flattened(nodes).first_where(node => node.item() == item) else return)
+  claim has_same_pieces(nodes, old nodes)
+
   var rest = copy nodes
-  substitute(edit rest, item, [])
-  if into is some(id) {
-    var parent = copy (assembly.groups(rest).first_where(group => group.id == id) else return)
-    insert(edit parent.members, moved, before)
-    substitute(edit rest, :group(id), [:group(parent)])
-  } else {
-    insert(edit rest, moved, before)
+  moved = take_out(edit rest, item) else return
+  if put_in(edit rest, moved, into, before) { nodes = rest }
+}
+
+fn take_out(edit nodes: List<Node>, item: Item) -> Node? {
+  claim every piece: Piece {
+    times_held(nodes, piece) + (if result is some(taken) { times_held_by(taken, piece) } else { 0 })
+      == times_held(old nodes, piece)
   }
 
-  nodes = rest
+  if nodes.find_where(node => node.item() == item) is some(at) { return nodes.remove(at) }
+  for edit node in nodes {
+    if edit node is :group(group) and take_out(edit group.members, item) is some(taken) {
+      return taken
+    }
+  }
+
+  none
+}
+
+// Returns false if there's no such group.
+fn put_in(edit nodes: List<Node>, added: Node, into: Int?, before: Item?) -> Bool {
+  claim every piece: Piece {
+    times_held(nodes, piece)
+      == times_held(old nodes, piece) + if result { times_held_by(added, piece) } else { 0 }
+  }
+
+  if into is none {
+    nodes.insert(nodes.find_where(node => node.item() == before) else nodes.size, copy added)
+    return true
+  }
+
+  for edit node in nodes {
+    if edit node is :group(group) {
+      within = if group.id == into { none } else { into }
+      if put_in(edit group.members, added, within, before) { return true }
+    }
+  }
+
+  false
 }
 
 // Returns what to move so that these pieces go into a group. A group that's chosen whole goes
@@ -76,11 +154,9 @@ pub fn covering(nodes: [Node], ids: [Int], into: Int?) -> List<Item> {
   items
 }
 
-fn insert(edit nodes: List<Node>, added: Node, before: Item?) {
-  nodes.insert(nodes.find_where(node => node.item() == before) else nodes.size, added)
-}
-
 pub fn drop_empty_groups(edit nodes: List<Node>) {
+  claim has_same_pieces(nodes, old nodes)
+
   for edit node in nodes {
     if edit node is :group(group) { drop_empty_groups(edit group.members) }
   }

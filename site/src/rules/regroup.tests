@@ -45,3 +45,16 @@ test "a group can't move into itself, its member, or a group that's gone" {
   move(edit nodes, :group(1), each(1, 2, 7), none)
   expect nodes == machine()
 }
+
+test "what's moved into a group goes before the chosen member, or else last" {
+  var nodes = machine()
+  move(edit nodes, :piece(0), 2, :piece(3))
+  move(edit nodes, :piece(1), 2, :piece(9))
+  expect nodes == [every_row([kit("K", [c, a, d, b], id: 2)], id: 1)]
+}
+
+test "an ungrouped group's members stay where it stood" {
+  var nodes: List<Node> = [every_row([a, kit("K", [b, c], id: 2), d], id: 1)]
+  dissolve(edit nodes, 2)
+  expect nodes == [every_row([a, b, c, d], id: 1)]
+}
