@@ -47,6 +47,13 @@ fn read_lines(text: Str) -> PartsList {
     }
 
     if reader.row.all(cell => cell.is_blank()) { continue }
+    if reader.row.any(cell => hides_a_line(cell, separator, header.size)) {
+      fail Unreadable {
+        message: "Line {reader.line}: a cell begins with a \" mark and runs on into the next line. "
+          + "Write out what the mark stands for, or remove it.",
+      }
+    }
+
     add_line(edit list, reader.row, columns) catch problem {
       fail Unreadable { message: "Line {reader.line}: {problem.message}" }
     }
@@ -66,6 +73,21 @@ fn splits_header(text: Str, separator: csv.Separator) -> Bool {
   strict = csv.repair(text, separator, leniency)
   var reader = csv.reader(strict, separator)
   (reader.next() catch _ { false }) and headings.has_required(reader.row)
+}
+
+// A ditto mark opens a quoted cell, and the next ditto or inch mark in its column closes it. That's
+// sound CSV, but the cell has swallowed a line's worth of others. A real cell of several lines
+// seldom has that many, and also begins at a separator or has a bare number between two.
+fn hides_a_line(cell: Str, separator: csv.Separator, width: Int) -> Bool {
+  if not cell.has('\n') and not cell.has('\r') { return false }
+  inner = cell
+    .replace("\r\n", "\n")
+    .replace("\r", "\n")
+    .split('\n')
+    .list()
+    .flat_map(line => line.split(separator).list())
+  inner.size > width
+    and (inner[0].is_empty() or inner.any(it => Nat.parse_decimal(it.trim()) is not none))
 }
 
 // A part may be on several lines, as when it's used in several places, and those add up.

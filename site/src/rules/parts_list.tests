@@ -157,3 +157,25 @@ test "punctuation in an ignored column changes nothing" (
     expect summary("{header.join(separator.text)}\n{row.join(separator.text)}") == ["A||2|K"]
   }
 }
+
+test "ditto marks don't give one part another's quantity and kit" {
+  expect summary("Part\tName\tQty\tKit\nA\tBolt\t1\t\nB\t\"\t2\t\nC\t\"\t3\tK") == [
+    "Line 3: a cell begins with a \" mark and runs on into the next line. "
+      + "Write out what the mark stands for, or remove it.",
+  ]
+}
+
+test "a stray quote never hides a line, wherever its column stands" {
+  (opening, closing, quantity) =
+    each((`"`, `"`, "3"), (`"`, `Bolt 5/8"`, "AR"), (`"Big`, `Bolt 5/8"`, "3"))
+  (separator, line_end, at) = (each(Mark.all).text, each("\n", "\r\n"), each(0..=3))
+  var rows: List<List<Text>> = [["Part", "Qty", "Kit"], ["B", quantity, ""], ["C", quantity, "K"]]
+  for i, cell in ["Notes", opening, closing] { rows[i].insert(at, cell) }
+  expect summary(rows.map(row => row.join(separator)).join(line_end))[0]
+    .starts_with("Line 2: a cell")
+}
+
+test "a quoted cell may still have several lines" {
+  expect summary("Part,Name,Qty\nA,\"Bolt, long,\nzinc, grade 5\",2\nB,\"\nNut\",3")
+    == ["A|Bolt, long,\nzinc, grade 5|2|", "B|Nut|3|"]
+}
