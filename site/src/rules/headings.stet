@@ -17,6 +17,8 @@ pub fn find_columns(headings: [Text]) -> Columns fails Unreadable {
     every heading in headings { not folded(heading).contains("kit") }
   }
 
+  claim if succeeds { are_best(result, headings) }
+
   number = column_for(:number, headings) else fail missing(:number)
   quantity = column_for(:quantity, headings) else fail missing(:quantity)
   description = column_for(:description, headings)
@@ -33,23 +35,29 @@ pub fn find_columns(headings: [Text]) -> Columns fails Unreadable {
   Columns { number, quantity, description, kit }
 }
 
+pub spec fn are_best(columns: Columns, headings: [Text]) -> Bool {
+  is_best(columns.number, :number, headings)
+    and is_best(columns.quantity, :quantity, headings)
+    and is_best(columns.description, :description, headings)
+    and is_best(columns.kit, :kit, headings)
+}
+
+// The column that's read has a better right than every other, and none is overlooked.
+spec fn is_best(column: Int?, role: Role, headings: [Text]) -> Bool {
+  at = column else return every heading in headings { right_to(role, heading) == 0 }
+  0 <= at < headings.size
+    and right_to(role, headings[at]) > 0
+    and every other, heading in headings {
+      other == at or right_to(role, heading) < right_to(role, headings[at])
+    }
+}
+
 pub fn has_required(headings: [Text]) -> Bool {
   [Role.number, :quantity].all(role => headings.any(heading => right_to(role, heading) > 0))
 }
 
 fn column_for(role: Role, headings: [Text]) -> Int? {
-  // The column that's read has a better right than every other, and none is overlooked.
-  claim if succeeds and result is some(at) {
-    0 <= at < headings.size
-      and right_to(role, headings[at]) > 0
-      and every other, heading in headings {
-        other == at or right_to(role, heading) < right_to(role, headings[at])
-      }
-  }
-
-  claim if succeeds and result is none {
-    every heading in headings { right_to(role, heading) == 0 }
-  }
+  claim if succeeds { is_best(result, role, headings) }
 
   best = try headings.map(heading => right_to(role, heading)).max()
   if best == 0 { return none }

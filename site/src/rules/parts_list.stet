@@ -4,6 +4,8 @@ import csv
 import ./assembly { PartNumber }
 import ./headings { Columns }
 
+part proofs/parts_list
+
 // What a kit cell may say in place of a kit. Each has the form of a part number.
 const no_words: List<Text> = ["-", "N/A", "NO", "N", "NONE", "FALSE"]
 const yes_words: List<Text> = ["YES", "Y", "X", "TRUE"]
@@ -27,12 +29,61 @@ const leniency = csv.Leniency { quotes: :allow_bare }
 
 // A list with one bad line is refused whole, since a part that was skipped would go unnoticed.
 pub fn parse(text: Str) -> PartsList fails Unreadable {
+  // Every line is read, from the columns that have the best right, and nothing is made up.
+  claim if succeeds and table_in(text) returns rows { is_read_from(result, rows) }
+
   read_lines(text) catch csv.ParseError(error) {
     fail Unreadable { message: "Line {error.line}: {error.kind.message()}." }
   }
 }
 
+// All the text's rows, with the headings first. Only the claims use this.
+fn table_in(text: Str) -> List<List<Text>> {
+  separator = find_separator(text)
+  csv.rows(csv.repair(text, separator, leniency), separator)
+}
+
+spec fn is_read_from(list: PartsList, rows: [List<Text>]) -> Bool {
+  rows.size > 0 and any columns: Columns {
+    headings.are_best(columns, rows[0]) and is_total_of(list, rows[1..], columns)
+  }
+}
+
+// The list has the parts that these lines name and no others. A part's quantity is the sum of its
+// lines, and its kits are those that any of them names.
+spec fn is_total_of(list: PartsList, lines: [List<Text>], columns: Columns) -> Bool {
+  every part: PartNumber {
+    list.has(part) == lines.any(line => names(line, columns.number, part))
+      and quantity_of(list, part) == lines.sum(line => quantity_on(line, columns, part))
+      and every kit: PartNumber {
+        confines(list, part, kit) == lines.any(line => puts_in_kit(line, columns, part, kit))
+      }
+  }
+}
+
+spec fn names(line: [Text], column: Int?, part: PartNumber) -> Bool {
+  column is some(at) and line.get(at) is some(typed) and typed.trim().upper_ascii() == part
+}
+
+spec fn quantity_on(line: [Text], columns: Columns, part: PartNumber) -> Int {
+  typed = line.get(columns.quantity) else return 0
+  if names(line, columns.number, part) { value_of_digits(typed.trim(), 10) } else { 0 }
+}
+
+spec fn puts_in_kit(line: [Text], columns: Columns, part: PartNumber, kit: PartNumber) -> Bool {
+  names(line, columns.number, part)
+    and names(line, columns.kit, kit)
+    and kit != part
+    and not no_words.has(kit)
+}
+
+spec fn quantity_of(list: PartsList, part: PartNumber) -> Int {
+  if list.get(part) is some(listed) { listed.quantity.value() } else { 0 }
+}
+
 fn read_lines(text: Str) -> PartsList {
+  claim if succeeds and table_in(text) returns rows { is_read_from(result, rows) }
+
   separator = find_separator(text)
   strict = csv.repair(text, separator, leniency)
 
@@ -41,12 +92,27 @@ fn read_lines(text: Str) -> PartsList {
   header: List<Text> = if reader.next() { copy reader.row } else { [] }
   columns = headings.find_columns(header)
   var list: PartsList = Map()
+  spec table = csv.table_of(csv.without_bom(strict, true), separator)
+  spec var lines = List<List<Text>>()
   while reader.next() {
+    invariant reader.separator_byte() == separator and not reader.is_exact()
+    invariant lines.size < table.size
+    invariant table[lines.size + 1..] == csv.table_of(reader.remaining(), separator)
+    invariant csv.has_same_cells([header] + lines, table[..lines.size + 1])
+    invariant is_total_of(list, lines, columns)
+
+    spec earlier = lines
+    spec lines = lines + [reader.row]
     if reader.row.size != header.size {
       fail csv.ParseError { line: reader.line, kind: :wrong_cell_count }
     }
 
-    if reader.row.all(cell => cell.is_blank()) { continue }
+    if reader.row.all(cell => cell.is_blank()) {
+      proof blank_line_adds_nothing(list, reader.row, columns)
+      proof one_more_line(list, list, earlier, reader.row, columns)
+      continue
+    }
+
     if reader.row.any(cell => hides_a_line(cell, separator, header.size)) {
       fail Unreadable {
         message: "Line {reader.line}: a cell begins with a \" mark and runs on into the next line. "
@@ -54,10 +120,19 @@ fn read_lines(text: Str) -> PartsList {
       }
     }
 
+    spec before = list
     add_line(edit list, reader.row, columns) catch problem {
       fail Unreadable { message: "Line {reader.line}: {problem.message}" }
     }
+
+    proof one_more_line(list, before, earlier, reader.row, columns)
   }
+
+  proof {
+    if table_in(text) returns rows { same_rows(rows, [header] + lines, table) }
+  }
+
+  prove ([header] + lines)[1..] == lines
 
   list
 }
@@ -92,18 +167,7 @@ fn hides_a_line(cell: Str, separator: csv.Separator, width: Int) -> Bool {
 
 // A part may be on several lines, as when it's used in several places, and those add up.
 fn add_line(edit list: PartsList, row: [Text], columns: Columns) {
-  // A kit that a line names is recorded for the line's part, and no later line takes it away.
-  claim if succeeds
-      and assembly.part_number(cell(row, columns.number)) is some(part)
-      and assembly.part_number(cell(row, columns.kit)) is some(kit) {
-    confines(list, part, kit) or kit == part or no_words.has(kit)
-  }
-
-  claim every part: PartNumber {
-    every kit: PartNumber {
-      if confines(old list, part, kit) { confines(list, part, kit) }
-    }
-  }
+  claim if succeeds { has_added(list, old list, row, columns) }
 
   number = read_number(cell(row, columns.number))
   typed = cell(row, columns.quantity)
@@ -119,6 +183,17 @@ fn add_line(edit list: PartsList, row: [Text], columns: Columns) {
 
   // Some lists put a kit's number in that column on the kit's own line too.
   if kit != number { listed.kits.push_unique(kit) }
+}
+
+spec fn has_added(after: PartsList, before: PartsList, line: [Text], columns: Columns) -> Bool {
+  every part: PartNumber {
+    after.has(part) == (before.has(part) or names(line, columns.number, part))
+      and quantity_of(after, part) == quantity_of(before, part) + quantity_on(line, columns, part)
+      and every kit: PartNumber {
+        confines(after, part, kit)
+          == (confines(before, part, kit) or puts_in_kit(line, columns, part, kit))
+      }
+  }
 }
 
 spec fn confines(list: PartsList, part: PartNumber, kit: PartNumber) -> Bool {
