@@ -3,7 +3,7 @@ import big { Integer }
 import ./assembly { Group, PartNumber, is_drawn }
 import ./figure { Figure }
 import ./parts_list { PartsList }
-import ./quantity { built, quantity }
+import ./quantity { quantity, times_built }
 import ./sale { Sale, is_loose, is_packed_in, sale }
 
 pub data Line { callout: Int, part: PartNumber, quantity: Integer, sale: Sale }
@@ -28,7 +28,7 @@ pub fn lines(figure: Figure, list: PartsList) -> List<Line> {
 }
 
 spec fn is_counted_right(line: Line, figure: Figure) -> Bool {
-  line.quantity.value() == built(figure.nodes, figure.rows).count(number => number == line.part)
+  line.quantity.value() == times_built(figure.nodes, line.part, figure.rows)
 }
 
 spec fn is_sold_right(line: Line, figure: Figure, list: PartsList) -> Bool {
@@ -50,18 +50,72 @@ fn line_for(figure: Figure, list: PartsList, part: PartNumber) -> Line {
   }
 }
 
+pub spec fn is_kit_of(figure: Figure, kit: Group, part: PartNumber) -> Bool {
+  kit.kind == :kit(part) and assembly.all_nodes(figure.nodes).has(:group(kit))
+}
+
 pub fn kits_numbered(figure: Figure, part: PartNumber) -> List<Group> {
+  claim every kit: Group { result.has(kit) == is_kit_of(figure, kit, part) }
+
   assembly.groups(figure.nodes).filter(group => group.kind == :kit(part))
 }
 
 // Returns how many of each part come in one such kit.
 pub fn contents(figure: Figure, kit: Group) -> Map<PartNumber, Integer> {
+  claim every part: PartNumber { result.has(part) == is_drawn(kit.members, part) }
+  claim every part, count in result {
+    count.value() == times_built(kit.members, part, figure.rows) and count.value() > 0
+  }
+
   parts = assembly.parts(kit.members).sorted_by(part => figure.callout(part) else 0)
   Map.of(parts, part => (part, quantity(kit.members, part, figure.rows)))
 }
 
+pub data Included { callout: Int, part: PartNumber, count: Integer }
+
+// What the catalog says that a part includes. If several kits have its number and they differ,
+// that's one kit's contents, and a disagreement.
+pub fn includes(figure: Figure, part: PartNumber) -> List<Included> {
+  claim if any kit: Group { is_kit_of(figure, kit, part) } {
+    any kit: Group {
+      is_kit_of(figure, kit, part) and are_contents(result, figure, kit)
+    }
+  } else {
+    result.is_empty()
+  }
+
+  kits = kits_numbered(figure, part)
+  kit = kits.first() else return []
+  prove is_kit_of(figure, kit, part)
+  items_in(figure, kit)
+}
+
+fn items_in(figure: Figure, kit: Group) -> List<Included> {
+  claim are_contents(result, figure, kit)
+
+  contents(figure, kit).map((held, count) => Included {
+    callout: figure.callout(held) else panic("every part of a figure has a callout"),
+    part: held,
+    count,
+  })
+}
+
+// Each part in the kit, at any depth, is there once, with its callout and its count for one kit.
+spec fn are_contents(items: [Included], figure: Figure, kit: Group) -> Bool {
+  (every part: PartNumber {
+    is_drawn(kit.members, part) == items.any(item => item.part == part)
+  })
+    and every i, item in items {
+      figure.callout(item.part) == item.callout
+        and item.count.value() == times_built(kit.members, item.part, figure.rows)
+        and every earlier in items[..i] { earlier.part != item.part }
+    }
+}
+
 // What the catalog prints beside a line, about the kits that it's in and what it holds.
 pub fn remarks(figure: Figure, line: Line) -> Text {
+  claim result.starts_with("Not sold alone.") == (line.sale is :only_in(_))
+
   kits = line.sale.kits().map(kit => kit_reference(figure, kit)).join(" or ")
   var sentences = List<Text>()
   match line.sale {
@@ -69,12 +123,9 @@ pub fn remarks(figure: Figure, line: Line) -> Text {
     :alone(_) => if not kits.is_empty() { sentences.push("Also in {kits}.") }
   }
 
-  if kits_numbered(figure, line.part).first() is some(kit) {
-    items = contents(figure, kit).map((part, count) => item_reference(figure, part, count))
-    noun = if items.size == 1 { "ref" } else { "refs" }
-    if not items.is_empty() { sentences.push("Includes {noun} {items.join(", ")}.") }
-  }
-
+  items = includes(figure, line.part).map(item_reference)
+  noun = if items.size == 1 { "ref" } else { "refs" }
+  if not items.is_empty() { sentences.push("Includes {noun} {items.join(", ")}.") }
   sentences.join(" ")
 }
 
@@ -83,7 +134,6 @@ fn kit_reference(figure: Figure, kit: PartNumber) -> Text {
   if figure.callout(kit) is some(callout) { "kit {callout} ({kit})" } else { "kit {kit}" }
 }
 
-fn item_reference(figure: Figure, part: PartNumber, count: Integer) -> Text {
-  callout = figure.callout(part) else panic("every part of a figure has a callout")
-  if count.to_int() == 1 { "{callout}" } else { "{callout} (×{count})" }
+fn item_reference(item: Included) -> Text {
+  if item.count.to_int() == 1 { "{item.callout}" } else { "{item.callout} (×{item.count})" }
 }

@@ -1,4 +1,5 @@
 import sim
+import ../figures { Edits }
 import ./builders { every_row, kit, part, piece, repeated }
 
 fn printed(figure: Figure, csv: Str) -> List<Text> {
@@ -26,6 +27,47 @@ test "lines are in the order of their callouts" {
   var figure = Figure(1, [piece("A"), piece("B")])
   figure.apply(:renumber([part("B")]))
   expect printed(figure, "C,1,") == ["1 B ×1 ", "2 A ×1 "]
+}
+
+test "a kit's counts are for one kit, whatever repeats around it or within it" {
+  set = kit("SET", [every_row([repeated(2, [piece("PIN")])]), piece("PIN"), piece("")])
+  expect printed(Figure(4, [repeated(5, [set]), kit("BARE", [piece("")])]), "")
+    == ["1 SET ×5 Includes ref 2 (×9).", "2 PIN ×45 Not sold alone. In kit 1 (SET).", "3 BARE ×1 "]
+}
+
+// Multiplies along the way from the kit down to each thing in it, and writes the sentence by hand.
+fn modeled_includes(figure: Figure, holder: Group) -> Text {
+  var counts = Map<Int, Int>()
+  for node in assembly.flattened(holder.members) {
+    callout = figure.callout(node.number() else continue) else panic("no callout")
+    var count = 1
+    for group in assembly.path_to(holder.members, node.item()) else [] {
+      if group.kind == :every_row { count *= figure.rows }
+      if group.kind is :repeated(times) { count *= times }
+    }
+
+    counts.get_or_insert(callout, 0) += count
+  }
+
+  refs =
+    counts.keys().sorted().map(it => if counts[it] == 1 { "{it}" } else { "{it} (×{counts[it]})" })
+  match refs.size {
+    0 => ""
+    1 => " ref {refs[0]}."
+    else => " refs {refs.join(", ")}."
+  }
+}
+
+test "a kit's remark has the refs and counts of what's in it, and no other part's has" (
+  edits: Edits,
+) {
+  figure = figures.edited(edits)
+  for line in lines(figure, Map()) {
+    holder = assembly.groups(figure.nodes).first_where(group => group.kind == :kit(line.part))
+    text = remarks(figure, line)
+    expect (text.cut_text("Includes").1 else "")
+      == (holder.map(group => modeled_includes(figure, group)) else "")
+  }
 }
 
 type Part = a | b

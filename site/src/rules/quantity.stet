@@ -1,10 +1,13 @@
 // How many of a part one machine takes. Counts have no upper limit, so none can overflow.
 import big { Integer }
-import ./assembly { Node, PartNumber, Rows }
+import ./assembly { Node, PartNumber, Rows, is_drawn }
 
 pub fn quantity(nodes: [Node], part: PartNumber, rows: Rows) -> Integer {
   // Multiplying gives the same answer as building the whole machine and counting.
-  claim result.value() == built(nodes, rows).count(number => number == part)
+  claim result.value() == times_built(nodes, part, rows)
+
+  // No group multiplies a part away.
+  claim result.value() >= 0 and (result.value() > 0) == is_drawn(nodes, part)
 
   last = nodes.last() else return Integer.from_int(0)
   inside = match last {
@@ -20,8 +23,12 @@ pub fn quantity(nodes: [Node], part: PartNumber, rows: Rows) -> Integer {
   quantity(nodes[..nodes.size - 1], part, rows).add(inside).add_int(itself)
 }
 
+pub spec fn times_built(nodes: [Node], part: PartNumber, rows: Rows) -> Int {
+  built(nodes, rows).count(number => number == part)
+}
+
 // Lays out every piece and kit of the real machine, one by one, with no arithmetic.
-pub spec fn built(nodes: [Node], rows: Rows) -> [PartNumber] {
+spec fn built(nodes: [Node], rows: Rows) -> [PartNumber] {
   last = nodes.last() else return []
   before = built(nodes[..nodes.size - 1], rows)
   match last {

@@ -4,7 +4,7 @@ import ./assembly { PartNumber }
 import ./catalog
 import ./figure { Figure }
 import ./parts_list { PartsList }
-import ./quantity { built, quantity }
+import ./quantity { quantity, times_built }
 import ./sale { sale }
 
 pub type Difference =
@@ -63,7 +63,7 @@ spec fn is_about_count(difference: Difference) -> Bool {
 
 spec fn is_miscounted(figure: Figure, list: PartsList, part: PartNumber) -> Bool {
   listed = list.get(part) else return assembly.is_drawn(figure.nodes, part)
-  listed.quantity.value() != built(figure.nodes, figure.rows).count(number => number == part)
+  listed.quantity.value() != times_built(figure.nodes, part, figure.rows)
 }
 
 fn count_difference(figure: Figure, list: PartsList, part: PartNumber) -> Difference? {
