@@ -6,9 +6,6 @@ pub fn quantity(nodes: [Node], part: PartNumber, rows: Rows) -> Integer {
   // Multiplying gives the same answer as building the whole machine and counting.
   claim result.value() == times_built(nodes, part, rows)
 
-  // No group multiplies a part away.
-  claim result.value() >= 0 and (result.value() > 0) == is_drawn(nodes, part)
-
   last = nodes.last() else return Integer.from_int(0)
   inside = match last {
     :piece(_) => Integer.from_int(0)
@@ -24,6 +21,11 @@ pub fn quantity(nodes: [Node], part: PartNumber, rows: Rows) -> Integer {
 }
 
 pub spec fn times_built(nodes: [Node], part: PartNumber, rows: Rows) -> Int {
+  // No group multiplies a part away.
+  claim result >= 0 and (result > 0) == is_drawn(nodes, part)
+
+  proof drawn_parts_are_built(nodes, part, rows)
+
   built(nodes, rows).count(number => number == part)
 }
 
@@ -51,4 +53,15 @@ proof fn copies_multiply(parts: [PartNumber], times: Int, part: PartNumber) {
     == times * parts.count(number => number == part)
 
   if times > 0 { copies_multiply(parts, times - 1, part) }
+}
+
+proof fn drawn_parts_are_built(nodes: [Node], part: PartNumber, rows: Rows) {
+  claim (built(nodes, rows).count(number => number == part) > 0) == is_drawn(nodes, part)
+
+  last = nodes.last() else return
+  drawn_parts_are_built(nodes[..nodes.size - 1], part, rows)
+  if last is :group(group) {
+    drawn_parts_are_built(group.members, part, rows)
+    copies_multiply(built(group.members, rows), group.kind.times(rows), part)
+  }
 }

@@ -1,11 +1,11 @@
 // Where the drawing and engineering's parts list disagree.
 import big { Integer }
-import ./assembly { PartNumber }
-import ./catalog
+import ./assembly { Group, PartNumber, is_drawn }
+import ./catalog { is_kit_of }
 import ./figure { Figure }
 import ./parts_list { PartsList }
 import ./quantity { quantity, times_built }
-import ./sale { sale }
+import ./sale { is_loose, is_packed_in, sale }
 
 pub type Difference =
   | not_listed(pictured: Integer)
@@ -21,11 +21,19 @@ pub type Difference =
 
 pub data Disagreement { part: PartNumber, difference: Difference }
 
+// What a disagreement is about: how many there are, which kits a part is in, or what a kit holds.
+pub type Topic = count | kits | contents
+
 pub fn disagreements(figure: Figure, list: PartsList) -> List<Disagreement> {
-  // No miscount is missed, and none is made up.
+  // No disagreement is missed or made up, and the figures and kits in each are the true ones.
   claim every part: PartNumber {
-    reports_count(result, part) == is_miscounted(figure, list, part)
+    every topic: Topic {
+      reports(result, part, topic) == differs(figure, list, part, topic)
+    }
   }
+
+  claim every found in result { is_true(found.difference, figure, list, found.part) }
+  claim are_distinct(result)
 
   drawn = assembly.parts(figure.nodes)
   parts = drawn + list.keys().filter(part => not drawn.has(part))
@@ -33,37 +41,121 @@ pub fn disagreements(figure: Figure, list: PartsList) -> List<Disagreement> {
   var found = List<Disagreement>()
   for at, next in parts {
     invariant every part: PartNumber {
-      reports_count(found, part) == (parts[..at].has(part) and is_miscounted(figure, list, part))
+      every topic: Topic {
+        reports(found, part, topic)
+          == (parts[..at].has(part) and differs(figure, list, part, topic))
+      }
     }
 
+    invariant every it in found { is_true(it.difference, figure, list, it.part) }
+    invariant are_distinct(found) and every it in found { parts[..at].has(it.part) }
+
+    prove not parts[..at].has(next)
     found.append(compare_part(figure, list, next))
   }
 
   found
 }
 
+spec fn reports(found: [Disagreement], part: PartNumber, topic: Topic) -> Bool {
+  any it in found { it.part == part and topic_of(it.difference) == topic }
+}
+
+// Nothing is reported twice.
+spec fn are_distinct(found: [Disagreement]) -> Bool {
+  every i, a in found {
+    every j, b in found {
+      i == j or a.part != b.part or topic_of(a.difference) != topic_of(b.difference)
+    }
+  }
+}
+
+spec fn topic_of(difference: Difference) -> Topic {
+  match difference {
+    :not_listed(_) | :not_pictured(_) | :quantity(_, _) => :count
+    :outside_kit(_) | :sold_alone(_) | :other_kit(_, _) => :kits
+    :uneven_kits => :contents
+  }
+}
+
+pub spec fn differs(figure: Figure, list: PartsList, part: PartNumber, topic: Topic) -> Bool {
+  match topic {
+    :count => is_miscounted(figure, list, part)
+    :kits => is_sold_otherwise(figure, list, part)
+    :contents => is_uneven(figure, part)
+  }
+}
+
+spec fn is_miscounted(figure: Figure, list: PartsList, part: PartNumber) -> Bool {
+  listed = list.get(part) else return is_drawn(figure.nodes, part)
+  listed.quantity.value() != times_built(figure.nodes, part, figure.rows)
+}
+
+// A part that either side lacks is a miscount, and has no kits to compare.
+spec fn is_sold_otherwise(figure: Figure, list: PartsList, part: PartNumber) -> Bool {
+  listed = list.get(part) else return false
+  if is_loose(figure.nodes, part) { return not listed.kits.is_empty() }
+  is_drawn(figure.nodes, part) and not are_drawn_kits(listed.kits, figure, part)
+}
+
+spec fn are_drawn_kits(kits: [PartNumber], figure: Figure, part: PartNumber) -> Bool {
+  every kit: PartNumber { kits.has(kit) == is_packed_in(figure.nodes, part, kit) }
+}
+
+spec fn is_uneven(figure: Figure, part: PartNumber) -> Bool {
+  any one: Group {
+    any other: Group {
+      is_kit_of(figure, one, part)
+        and is_kit_of(figure, other, part)
+        and not hold_alike(figure, one, other)
+    }
+  }
+}
+
+spec fn hold_alike(figure: Figure, one: Group, other: Group) -> Bool {
+  every part: PartNumber {
+    times_built(one.members, part, figure.rows) == times_built(other.members, part, figure.rows)
+  }
+}
+
+// All that the difference says of the two sides is so.
+spec fn is_true(difference: Difference, figure: Figure, list: PartsList, part: PartNumber) -> Bool {
+  count = times_built(figure.nodes, part, figure.rows)
+  entry = list.get(part)
+  is_only_packed = is_drawn(figure.nodes, part) and not is_loose(figure.nodes, part)
+  match difference {
+    :not_listed(pictured) => entry is none and pictured.value() == count
+    :not_pictured(listed) => entry?.quantity == listed and not is_drawn(figure.nodes, part)
+    :quantity(pictured, listed) => entry?.quantity == listed and pictured.value() == count > 0
+    :outside_kit(listed) => entry?.kits == listed and is_loose(figure.nodes, part)
+    :sold_alone(pictured) => entry is some(it)
+      and it.kits.is_empty()
+      and is_only_packed
+      and are_drawn_kits(pictured, figure, part)
+    :other_kit(pictured, listed) => entry?.kits == listed
+      and not listed.is_empty()
+      and is_only_packed
+      and are_drawn_kits(pictured, figure, part)
+    :uneven_kits => is_uneven(figure, part)
+  }
+}
+
 fn compare_part(figure: Figure, list: PartsList, part: PartNumber) -> List<Disagreement> {
-  proved require list.has(part) or assembly.is_drawn(figure.nodes, part)
-  claim every found in result { found.part == part }
-  claim reports_count(result, part) == is_miscounted(figure, list, part)
+  proved require list.has(part) or is_drawn(figure.nodes, part)
+  claim every found in result {
+    found.part == part and is_true(found.difference, figure, list, part)
+  }
+
+  claim every topic: Topic {
+    reports(result, part, topic) == differs(figure, list, part, topic)
+  }
+
+  claim are_distinct(result)
 
   uneven: Difference? = if has_uneven_kits(figure, part) { :uneven_kits } else { none }
   [count_difference(figure, list, part), kit_difference(figure, list, part), uneven].filter_map(
     difference => some(Disagreement { part, difference: try difference })
   )
-}
-
-spec fn reports_count(found: [Disagreement], part: PartNumber) -> Bool {
-  any it in found { it.part == part and is_about_count(it.difference) }
-}
-
-spec fn is_about_count(difference: Difference) -> Bool {
-  difference is :not_listed(_) | :not_pictured(_) | :quantity(_, _)
-}
-
-spec fn is_miscounted(figure: Figure, list: PartsList, part: PartNumber) -> Bool {
-  listed = list.get(part) else return assembly.is_drawn(figure.nodes, part)
-  listed.quantity.value() != times_built(figure.nodes, part, figure.rows)
 }
 
 fn count_difference(figure: Figure, list: PartsList, part: PartNumber) -> Difference? {
@@ -74,6 +166,9 @@ fn count_difference(figure: Figure, list: PartsList, part: PartNumber) -> Differ
 }
 
 fn kit_difference(figure: Figure, list: PartsList, part: PartNumber) -> Difference? {
+  claim (result is not none) == is_sold_otherwise(figure, list, part)
+  claim if result is some(it) { topic_of(it) == :kits and is_true(it, figure, list, part) }
+
   listed = (try list.get(part)).kits
   match sale(figure.nodes, part, []) {
     :alone(_) => if listed.is_empty() { none } else { :outside_kit(listed) }
@@ -84,8 +179,27 @@ fn kit_difference(figure: Figure, list: PartsList, part: PartNumber) -> Differen
 }
 
 fn has_uneven_kits(figure: Figure, part: PartNumber) -> Bool {
-  held = catalog.kits_numbered(figure, part).map(kit => catalog.contents(figure, kit))
-  held.any(contents => contents != held[0])
+  claim result == is_uneven(figure, part)
+
+  kits = catalog.kits_numbered(figure, part)
+  kits.any(kit => not have_same_contents(figure, kit, kits[0]))
+}
+
+fn have_same_contents(figure: Figure, one: Group, other: Group) -> Bool {
+  claim result == hold_alike(figure, one, other)
+
+  (ours, theirs) = (catalog.contents(figure, one), catalog.contents(figure, other))
+  prove every part, count in ours {
+    if theirs.get(part) is some(it) { (count == it) == (count.value() == it.value()) }
+  } by {
+    if theirs.get(part) is some(it) { count.equals_by_value(it) }
+  }
+
+  prove if hold_alike(figure, one, other) {
+    every part: PartNumber { ours.get(part) == theirs.get(part) }
+  }
+
+  ours == theirs
 }
 
 // Finds a listed part that isn't pictured, and whose number is one slip of the keys from this one.

@@ -46,3 +46,16 @@ test "a slip of the keys is matched with the part that's missing" {
     == part("HX-1025")
   expect likely_meant(part(each("HX-5021", "HX-1036", "HX")), missing) is none
 }
+
+test "kits agree in any order, but not if either side has one more" {
+  nodes: List<Node> = [kit("K", [piece("A")]), kit("L", [piece("A")])]
+  (k, l, m) = (part("K"), part("L"), part("M"))
+  expect compare(nodes, "K,1,\nL,1,\nA,1,L\nA,1,K") == []
+  expect compare(nodes, "K,1,\nL,1,\nA,2,K") == [about("A", :other_kit([k, l], [k]))]
+  expect compare(nodes, "K,1,\nL,1,\nA,1,K\nA,1,L\nA,0,M")
+    == [about("A", :other_kit([k, l], [k, l, m]))]
+}
+
+test "a kit that's inside another of its own number is uneven" {
+  expect compare([kit("K", [kit("K", [piece("A")])])], "K,2,\nA,1,K") == [about("K", :uneven_kits)]
+}

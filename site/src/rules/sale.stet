@@ -19,6 +19,7 @@ pub fn sale(nodes: [Node], part: PartNumber, listed_kits: [PartNumber]) -> Sale 
 
   // Nobody is refused a part that they can see without being told what to order instead.
   claim if is_drawn(nodes, part) and result is :only_in(kits) { not kits.is_empty() }
+  claim is_drawn(nodes, part) or (result is :only_in(kits) and kits == listed_kits)
 
   wrappers = wrappers_of(nodes, part)
   var kits = listed_kits.list()
