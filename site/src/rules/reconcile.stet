@@ -70,7 +70,7 @@ spec fn are_distinct(found: [Disagreement]) -> Bool {
   }
 }
 
-spec fn topic_of(difference: Difference) -> Topic {
+pub spec fn topic_of(difference: Difference) -> Topic {
   match difference {
     :not_listed(_) | :not_pictured(_) | :quantity(_, _) => :count
     :outside_kit(_) | :sold_alone(_) | :other_kit(_, _) => :kits

@@ -60,6 +60,8 @@ pub fn wrappers_of(
 
 // The part is somewhere that no kit encloses.
 pub spec fn is_loose(nodes: [Node], part: PartNumber) -> Bool {
+  claim if result { is_drawn(nodes, part) }
+
   last = nodes.last() else return false
   is_loose(nodes[..nodes.size - 1], part)
     or last.number() == part
@@ -68,6 +70,8 @@ pub spec fn is_loose(nodes: [Node], part: PartNumber) -> Bool {
 
 // Someone who opened this kit would find the part, without having to open another.
 pub spec fn is_packed_in(nodes: [Node], part: PartNumber, kit: PartNumber) -> Bool {
+  claim if result { is_drawn(nodes, part) and is_drawn(nodes, kit) }
+
   last = nodes.last() else return false
   if is_packed_in(nodes[..nodes.size - 1], part, kit) { return true }
   :group(group) = last else return false

@@ -9,10 +9,8 @@ import ../rules/assembly { PartNumber }
 import ../rules/catalog
 import ../rules/figure { Change }
 import ../rules/parts_list { PartsList }
-import ../rules/reconcile
+import ../rules/review { Review, read_list }
 import ../sample
-
-type Reading = accepted(PartsList) | refused(reason: Text)
 
 pub var history = undo.History<Job>.new(max_steps: 200)
 
@@ -23,24 +21,19 @@ live store =
 pub live saved = @store.value
 pub live current = @saved.figure
 
-// A saved job may have a list that's refused. Nothing is taken from it or compared with it until
-// it has been corrected.
 live reading = read_list(@saved.parts_csv)
 pub live list: PartsList = if @reading is :accepted(parts) { parts } else { Map() }
 pub live list_problem: Text? = if @reading is :refused(reason) { reason } else { none }
-pub live has_list = @list_problem is none
+
+pub live matters = Review(@current, @reading)
+pub live has_list = @matters.has_list
+pub live disagreements = @matters.disagreements
+pub live unnumbered = @matters.unnumbered
 
 pub live pieces = assembly.pieces(@current.nodes).sorted_by(piece => piece.id)
 pub live balloons = overlay.balloons_for(@current)
 pub live lines = catalog.lines(@current, @list)
-pub live disagreements = if @has_list { reconcile.disagreements(@current, @list) } else { [] }
-pub live unnumbered = pieces_numbered(none)
 pub live halos = overlay.halos(@current, @balloons)
-
-fn read_list(text: Str) -> Reading {
-  parts = parts_list.parse(text) catch unreadable { return :refused(unreadable.message) }
-  :accepted(parts)
-}
 
 pub fn sample_job() -> Job {
   Job { figure: sample.half_done(), parts_csv: sample.parts_csv }

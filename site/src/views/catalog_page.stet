@@ -39,10 +39,7 @@ fn entry_for(line: Line) -> Entry {
 
 fn download() {
   headings: List<Text> = ["Ref", "Part number", "Description", "Quantity", "Sold alone", "Remarks"]
-
-  // Without the list, "Sold alone" rests on the drawing only, and the file has no notice to say so.
-  name = if work.has_list { "catalog-page.csv" } else { "catalog-page-draft.csv" }
-  spreadsheet.download(name, headings, @entries.map(cells))
+  spreadsheet.download(work.matters.file_name(), headings, @entries.map(cells))
 }
 
 fn cells(it: Entry) -> List<Text> {
@@ -73,7 +70,7 @@ pub view CatalogPage() {
         </div>
         <p class="model">"{work.current.rows}-row planter"</p>
       </header>
-      <DraftNotice/>
+      if work.matters.notice() is some(notice) { <p class="draft">{notice}</p> }
       <Plate/>
       <Entries/>
       <footer>
@@ -81,27 +78,6 @@ pub view CatalogPage() {
       </footer>
     </article>
   </div>
-}
-
-fn open_matters() -> List<Text> {
-  var matters = List<Text>()
-  if not work.has_list { matters.push("engineering's list can't be used") }
-  if not work.disagreements.is_empty() {
-    count = work.disagreements.size.with_noun("disagreement", "disagreements")
-    matters.push("{count} with engineering")
-  }
-
-  if not work.unnumbered.is_empty() {
-    matters.push("{work.unnumbered.size.with_noun("piece", "pieces")} with no number")
-  }
-
-  matters
-}
-
-view DraftNotice() {
-  live matters = open_matters()
-
-  if not @matters.is_empty() { <p class="draft">"Draft: {@matters.join(", and ")}."</p> }
 }
 
 view Plate() {

@@ -68,4 +68,7 @@ test "the draft notice has each thing that's open, and nothing else" {
   tab = steps.open_job(Job { figure, parts_csv: "Part,Qty\nALL,{listed}" })
   tab.click("Catalog page")
   expect tab.texts(css(".draft")).join("") == notice
+  tab.click("Download CSV")
+  expect tab.downloads()[0].name
+    == if notice.is_empty() { "catalog-page.csv" } else { "catalog-page-draft.csv" }
 }
