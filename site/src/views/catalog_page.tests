@@ -1,5 +1,9 @@
+import csv
 import test_tabs { css, open_tab }
+import ../figures { Edits }
 import ../job { Job }
+import ../rules/figure { Figure }
+import ../rules/parts_list
 import ../sample
 import ../steps { assign, cleaner_wheel, far_wheel, lid, near_wheel, row, select }
 
@@ -71,4 +75,39 @@ test "the draft notice has each thing that's open, and nothing else" {
   tab.click("Download CSV")
   expect tab.downloads()[0].name
     == if notice.is_empty() { "catalog-page.csv" } else { "catalog-page-draft.csv" }
+}
+
+// The proved lines are the measure of the table, the balloons and the download.
+fn expect_lines_shown(figure: Figure) {
+  lines = catalog.lines(figure, parts_list.parse(sample.parts_csv))
+  tab = steps.open_job(Job { figure, parts_csv: sample.parts_csv })
+  tab.click("Catalog page")
+  callouts = lines.map(line => "{line.callout}")
+  expect tab.texts(css("tbody tr > :first-child")) == callouts
+  expect Set.of(tab.texts(css(".balloon"))) == Set.of(callouts)
+  expect tab.texts(css("tbody .part"))
+    == lines.map(line => if line.sale is :only_in(_) { "[{line.part}]" } else { "{line.part}" })
+  expect tab.texts(css("tbody tr > :last-child")) == lines.map(line => "{line.quantity}")
+  expect tab.texts(css("tbody small"))
+    == lines.map(line => catalog.remarks(figure, line)).filter(text => not text.is_empty())
+
+  tab.click("Download CSV")
+  rows = csv.rows(tab.downloads()[0].text(), ',')
+  expect rows[0] == ["Ref", "Part number", "Description", "Quantity", "Sold alone", "Remarks"]
+  expect rows.size == lines.size + 1
+  for i, line in lines {
+    (row, sold_alone) = (rows[i + 1], if line.sale is :only_in(_) { "No" } else { "Yes" })
+    expect row[0] == callouts[i] and row[1] == line.part and row[3] == "{line.quantity}"
+    expect row[4] == sold_alone and row[5] == catalog.remarks(figure, line)
+  }
+}
+
+test "the page and its download have every line of an edited job" (edits: Edits) {
+  set_time_limit(120s)
+  expect_lines_shown(figures.edited(edits))
+}
+
+test "they have all 88 lines of the fullest job" {
+  set_time_limit(120s)
+  expect_lines_shown(figures.fullest(each(false, true)))
 }

@@ -1,4 +1,7 @@
+import csv
 import test_tabs { css, open_tab }
+import ../job { Job }
+import ../sample
 import ../steps { assign, use_list }
 
 with test_tabs
@@ -51,4 +54,21 @@ test "once everything agrees, the catalog page is no longer a draft" {
   expect tab.is_visible("The drawing and the parts list agree.")
   tab.click("Catalog page")
   expect tab.count(css(".draft")) == 0
+}
+
+test "the download has every disagreement, though they fill more than a page or share a part" {
+  set_time_limit(120s)
+  missing = List.filled_by(120, i => "NEW-{i},Spare,1,\n").join("")
+  parts_csv = sample.parts_csv.replace("Meter brush,6,KT-430", "Meter brush,7,KT-510") + missing
+  tab = steps.open_job(Job { figure: sample.half_done(), parts_csv })
+  expect tab.is_visible("Disagreements (131)") and tab.count(css(".findings li")) == 131
+  tab.click("Parts list")
+  expect tab.is_visible("32 of 162 parts in agreement")
+  tab.click("Download disagreements")
+  report = csv.rows(tab.downloads()[0].text(), ',')
+  expect report.size == 1 + 130 + 4 and report.count(row => row[1].starts_with("NEW-")) == 120
+  expect report.filter(row => row[1] == "SD-436").map(row => row.join("|")) == [
+    "16|SD-436|Meter brush|7|6|The drawing has 6, but engineering lists 7. "
+      + "It's drawn in KT-430, but engineering sells it in KT-510.",
+  ]
 }
