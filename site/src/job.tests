@@ -1,3 +1,6 @@
+import ./figures { Edits }
+import ./rules/catalog
+import ./rules/parts_list
 import ./sample
 
 test "the most deeply nested job reads back" {
@@ -25,4 +28,18 @@ test "a job that breaks a rule isn't read" {
 test "a job reads back whole, whatever its list says" (parts_csv: Text) {
   job = Job { figure: sample.half_done(), parts_csv }
   expect json.try_decode<Job>(to_json(job)) == job
+}
+
+test "a job reads back whole, however it has been edited" (edits: Edits) {
+  job = Job { figure: figures.edited(edits), parts_csv: "" }
+  expect json.try_decode<Job>(to_json(job)) == job
+}
+
+test "no remark points to a callout that was typed into the file, and isn't on the drawing" {
+  text = to_json(Job { figure: sample.half_done(), parts_csv: "" })
+  typed = text.replace(`["FR-100",`, `["KT-999","FR-100",`)
+  opened = json.try_decode<Job>(typed)?.figure else panic("it was refused")
+  toolbar = catalog.lines(opened, parts_list.parse("Part,Qty,Kit\nFR-100,1,KT-999"))[0]
+  expect toolbar.callout == 2
+    and catalog.remarks(opened, toolbar) == "Not sold alone. In kit KT-999."
 }
