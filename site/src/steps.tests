@@ -1,5 +1,5 @@
 // Things that a person does or reads, which the page's tests share.
-import test_tabs { BrowserTab, css, open_tab, role }
+import test_tabs { BrowserTab, css, open_blank_tab, role }
 import ./job { Job }
 
 pub const toolbar = 0
@@ -13,9 +13,9 @@ pub const near_wheel = 42
 pub const cleaner_wheel = 46
 
 pub fn open_job(saved: Job) -> BrowserTab {
-  tab = open_tab("/")
+  tab = open_blank_tab()
   tab.store(:local, "job", job.to_json(saved))
-  tab.reload()
+  tab.visit("/")
   tab
 }
 

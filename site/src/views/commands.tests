@@ -85,3 +85,24 @@ test "damaged storage gives the sample, and says so" {
   expect tally(tab) == "44 of 48 pieces numbered"
   expect tab.is_visible("Your saved work couldn't be read, so this is the sample job.")
 }
+
+test "two tabs that take turns keep each other's work" {
+  (first, second) = (open_tab("/"), open_tab("/"))
+  select(first, [lid])
+  select(second, [rivet])
+  first.hide()
+  repeat_selection(second, "6")
+  first.show()
+  assign(first, "SD-412")
+  second.reload()
+  select(second, [rivet])
+  expect tally(second) == "45 of 48 pieces numbered"
+  expect working(second) == "1 drawn × 6 × 2 × 6 rows = 72"
+}
+
+test "a change that the browser can't keep is still shown, with a warning" {
+  tab = open_tab("/")
+  tab.set_storage_full(true)
+  tab.type("Rows", "8")
+  expect tab.value("Rows") == "8" and tab.has_text(css("body"), "Your changes couldn't be saved")
+}
