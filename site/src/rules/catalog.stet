@@ -22,9 +22,14 @@ pub fn lines(figure: Figure, list: PartsList) -> List<Line> {
   claim every line in result { is_counted_right(line, figure) }
   claim every line in result { is_sold_right(line, figure, list) }
 
-  assembly.parts(figure.nodes)
-    .sorted_by(part => figure.callout(part) else 0)
-    .map(part => line_for(figure, list, part))
+  parts = assembly.parts(figure.nodes).sorted_by(part => figure.callout(part) else 0)
+
+  // Sorting leaves each part there once.
+  prove every i, a in parts {
+    every j, b in parts { i == j or a != b }
+  }
+
+  parts.map(part => line_for(figure, list, part))
 }
 
 spec fn is_counted_right(line: Line, figure: Figure) -> Bool {
@@ -86,7 +91,6 @@ pub fn includes(figure: Figure, part: PartNumber) -> List<Included> {
 
   kits = kits_numbered(figure, part)
   kit = kits.first() else return []
-  prove is_kit_of(figure, kit, part)
   items_in(figure, kit)
 }
 

@@ -70,7 +70,7 @@ spec fn are_distinct(found: [Disagreement]) -> Bool {
   }
 }
 
-pub spec fn topic_of(difference: Difference) -> Topic {
+spec fn topic_of(difference: Difference) -> Topic {
   match difference {
     :not_listed(_) | :not_pictured(_) | :quantity(_, _) => :count
     :outside_kit(_) | :sold_alone(_) | :other_kit(_, _) => :kits
@@ -193,10 +193,6 @@ fn have_same_contents(figure: Figure, one: Group, other: Group) -> Bool {
     if theirs.get(part) is some(it) { (count == it) == (count.value() == it.value()) }
   } by {
     if theirs.get(part) is some(it) { count.equals_by_value(it) }
-  }
-
-  prove if hold_alike(figure, one, other) {
-    every part: PartNumber { ours.get(part) == theirs.get(part) }
   }
 
   ours == theirs

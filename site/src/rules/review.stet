@@ -36,13 +36,7 @@ pub fn Review.new(figure: Figure, reading: Reading) -> Review {
 
   unnumbered = unnumbered_in(figure)
   :accepted(list) = reading else return Review { has_list: false, disagreements: [], unnumbered }
-  disagreements = reconcile.disagreements(figure, list)
-  prove if unnumbered.first() is some(id) { lacks_number(figure, id) }
-  prove if disagreements.first() is some(it) {
-    reconcile.differs(figure, list, it.part, reconcile.topic_of(it.difference))
-  }
-
-  Review { has_list: true, disagreements, unnumbered }
+  Review { has_list: true, disagreements: reconcile.disagreements(figure, list), unnumbered }
 }
 
 fn unnumbered_in(figure: Figure) -> List<Int> {

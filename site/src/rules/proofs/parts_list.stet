@@ -27,12 +27,8 @@ proof fn blank_is_no_number(typed: Str, part: PartNumber) {
   require typed.is_blank()
   claim typed.trim().upper_ascii() != part
 
+  // A part number has a visible character, and trimming can't make one appear.
   utf8_chars_trimmed(typed, c => '!' <= c <= '~')
-  prove utf8_chars(typed).filter(c => '!' <= c <= '~').size == 0
-  if typed.trim().upper_ascii() == part {
-    prove '!' <= typed.trim()[0] <= '~'
-    prove utf8_chars(typed.trim())[0] == typed.trim()[0]
-  }
 }
 
 proof fn same_rows(a: [List<Text>], b: [List<Text>], table: [List<List<u8>>]) {
