@@ -23,14 +23,14 @@ A first visit finds a job half done, with mistakes to find. The ⋯ menu has a b
 - **Parts list** puts both counts side by side, and downloads the disagreements. Paste or open your
   own list there, as CSV or spreadsheet cells.
 - **Catalog page** prints, or downloads as CSV. A part keeps its callout while you work, so press
-  **Renumber clockwise** at the end.
+  **Renumber clockwise** at the end. While it's a draft, it downloads as catalog-page-draft.csv.
 
 The job is kept in the browser, and can be saved as a file. Undo goes back 200 changes, and starts
 afresh at a reload or when another tab changes the job.
 
 A saved job opens even if its list is refused. Every screen then says why, and **Correct the list**
 has the text. Until it's corrected, nothing is taken from the list or compared with it, and the
-catalog is a draft, which downloads as catalog-page-draft.csv.
+catalog is a draft.
 
 ## Engineering's list
 
@@ -65,33 +65,42 @@ No other words are known, so "NA" or "--" is taken for a kit's number.
 These are proved, for every way of numbering and grouping the pieces and for every parts list that's
 accepted.
 
-| Rule | What's proved | In site/src |
-|-|-|-|
-| Identical parts share one callout | Two balloons have the same callout exactly when they have the same part number. Each part that's drawn has one catalog line, with that callout. | `drawing/overlay`, `rules/catalog` |
-| Balloons never overlap | Any two balloons are apart, and all are on the sheet. | `rules/balloons`, `drawing/overlay` |
-| Quantities multiply exactly | A line's quantity is what you'd count by laying out every copy of every group. There's no upper limit. | `rules/quantity`, `rules/catalog` |
-| A kit's piece isn't orderable alone | A part is orderable exactly when it's drawn outside every kit and engineering doesn't confine it to one. Any other part points to at least one kit. Its kits are the nearest around each of its pieces, and any that engineering names. | `rules/sale`, `rules/catalog` |
-| No miscount is missed or made up | A part's count is reported exactly when the two sides differ, or it's drawn and not listed. | `rules/reconcile` |
-| No column is guessed | The column that's found for a role has a better right to it than every other, and none is found only if no heading has any. A list with no kit column has no heading that contains "kit". | `rules/headings` |
-| No kit is dropped, and no word is a kit | Reading a line records the kit that it names, unless that's the part itself, and keeps those recorded before. None of the yes and no words is ever a listed kit. | `rules/parts_list` |
+| Rule | What's proved | Where the proof stops | In site/src |
+|-|-|-|-|
+| Identical parts share one callout | Two balloons have the same callout exactly when they have the same part number. Each part that's drawn has one catalog line, with that callout. | | `drawing/overlay`, `rules/catalog` |
+| Balloons never overlap | Each numbered piece and each kit has one balloon, and nothing else has any. Any two are apart, outlines included, and all are on the sheet. | At their centers and sizes. Painting them, and their leaders, are tested. | `rules/balloons`, `drawing/overlay` |
+| Quantities multiply exactly | A line's quantity is what you'd count by laying out every copy of every group. There's no upper limit. A kit includes each part that's in it, at any depth, with its callout and its count for one kit. | If kits with one number differ, it's the contents of one of them. | `rules/quantity`, `rules/catalog` |
+| A kit's piece isn't orderable alone | A part is orderable exactly when it's drawn outside every kit and engineering doesn't confine it to one. Any other part points to at least one kit, and its remark begins "Not sold alone." Its kits are the nearest around each of its pieces, and any that engineering names. | The rest of the remark's words are tested. | `rules/sale`, `rules/catalog` |
+| A change loses nothing | Numbering gives just the chosen pieces that number. Every other change keeps each piece and its number. A part that's still drawn keeps its callout, unless you renumber. A refused change leaves the work as it was. | Doing nothing would keep the pieces too. That grouping and moving do what was asked, and which changes are refused, are tested. | `rules/regroup`, `rules/figure` |
+| No disagreement is missed or made up | A difference in a part's count, in the kits that it's sold in, or between two kits of one number is reported once, exactly when there is one. The counts and kits in each report are the true ones. | Kits are only compared for a part that both sides have. The sentences are tested. | `rules/reconcile` |
+| No column is guessed | Each column that the list is read from has a better right to its role than every other, and a role goes without only if no heading has any. Columns are never chosen without one for kits while a heading contains "kit". | Which headings have what right is tested. | `rules/headings`, `rules/parts_list` |
+| No line or kit is dropped, and no word is a kit | The list has just the parts that its rows name. A part's quantity is the sum of its rows. Its kits are all that they name, but for itself and the words for no. None of the yes and no words is ever a listed kit. | At the rows that CSV makes of the text. Guessing the separator, allowing inch marks and refusing ditto marks are tested, and so is accepting a sound list. | `rules/parts_list` |
+| An unfinished catalog is a draft | It has a notice, and "draft" in its download's name, exactly when the list can't be used, something disagrees or a piece has no number. Any other catalog has engineering's quantities and kits, has every part that engineering lists one or more of, and has a line for every kit that it points to. | That the page shows the notice and uses the name is tested. | `rules/review` |
 
-It's also proved that a refused change leaves the work as it was. A few limits are checked on every
-change and whenever a job is read: no "every row" group is inside another, no kit shares a number
-with a piece, and there are at most 40 groups.
+A proof is about calls that return, so none rules out a panic or a hang. None says what a screen
+draws, or that it's given the job in hand.
+
+These are checked as the page runs, on every change and whenever a job is read: no "every row" group
+is inside another, no kit shares a number with a piece, there are at most 40 groups, none is empty or
+has another's id, and the job has each of the planter's pieces once.
 
 These are only tested:
 
 - That the screens and the downloads show what those rules work out, including the wording of
-  remarks, a kit's contents and the sum behind a quantity.
-- That every numbered piece gets a balloon whose leader ends on it, that leaders don't cross, and
-  that arranging them comes to an end.
+  remarks and disagreements, and the sum behind a quantity. The catalog and its download are read
+  back for generated jobs, and for the fullest, which has 88 lines.
+- That the painted balloons are apart and on the paper. Chromium measures them on both screens, for
+  the two fullest sheets and an edited one, and on the drawing for the sample.
+- That a leader ends on its piece or its kit's halo, that leaders don't cross, and that arranging
+  them comes to an end.
 - That a "×" label covers no balloon, and covers a leader only if there's no room for it around its
   group's halo.
-- That grouping and moving do what was asked, and lose no piece.
-- Disagreements about kits, and the guess at a mistyped number.
-- The rest of reading the parts list: splitting it into lines and cells, which headings and words
-  are known, which lists are refused and why, and that the columns' order changes nothing.
-- Saving, opening a job whose list is refused, Undo, and the pointer and keys.
+- That grouping and moving do what was asked, and are refused only when they have to be. Generated
+  changes are compared with a model that has no tree.
+- That renumbering goes clockwise, and the guess at a mistyped number.
+- The rest of reading the parts list: its descriptions, which headings and words are known, which
+  lists are refused and why, and that the columns' order changes nothing.
+- Saving, two tabs, opening a job whose list is refused, Undo, and the pointer and keys.
 
 ## Where the brief was silent
 
@@ -101,7 +110,8 @@ These are only tested:
 - Engineering's quantities are whole numbers, for the whole machine, and count the pieces in kits.
   So changing the rows calls for another list. A part's lines add up, and it's sold only in a kit if
   any of them names one, even if another says No. A list with a bad line is refused whole.
-- The catalog prints the drawing's quantities, and is marked as a draft until everything agrees.
+- The catalog prints the drawing's quantities, and is marked as a draft until everything agrees and
+  every piece has a number.
 - A machine has 1 to 64 rows, and a group repeats 1 to 999 times. The planter is the only drawing.
 
 ## The code
