@@ -71,9 +71,9 @@ accepted.
 | Balloons never overlap | Each numbered piece and each kit has one balloon, and nothing else has any. Any two are apart, outlines included, and all are on the sheet. | At their centers and sizes. Painting them, and their leaders, are tested. | `rules/balloons`, `drawing/overlay` |
 | Quantities multiply exactly | A line's quantity is what you'd count by laying out every copy of every group. There's no upper limit. A kit includes each part that's in it, at any depth, with its callout and its count for one kit. | If kits with one number differ, it's the contents of one of them. | `rules/quantity`, `rules/catalog` |
 | A kit's piece isn't orderable alone | A part is orderable exactly when it's drawn outside every kit and engineering doesn't confine it to one. Any other part points to at least one kit, and its remark begins "Not sold alone." Its kits are the nearest around each of its pieces, and any that engineering names. | The rest of the remark's words are tested. | `rules/sale`, `rules/catalog` |
-| A change loses nothing | Numbering gives just the chosen pieces that number. Every other change keeps each piece and its number. A part that's still drawn keeps its callout, unless you renumber. A refused change leaves the work as it was. | Doing nothing would keep the pieces too. That grouping and moving do what was asked, and which changes are refused, are tested. | `rules/regroup`, `rules/figure` |
+| A change loses nothing | Numbering gives the chosen pieces that number, and leaves the others. Every other change keeps each piece and its number. A part that's still drawn keeps its callout, unless you renumber. A refused change leaves the work as it was. | Doing nothing would keep the pieces too. That grouping and moving do what was asked, and which changes are refused, are tested. | `rules/regroup`, `rules/figure` |
 | No disagreement is missed or made up | A difference in a part's count, in the kits that it's sold in, or between two kits of one number is reported once, exactly when there is one. The counts and kits in each report are the true ones. | Kits are only compared for a part that both sides have. The sentences are tested. | `rules/reconcile` |
-| No column is guessed | Each column that the list is read from has a better right to its role than every other, and a role goes without only if no heading has any. Columns are never chosen without one for kits while a heading contains "kit". | Which headings have what right is tested. | `rules/headings`, `rules/parts_list` |
+| No column is guessed | Each column that the list is read from has a better right to its role than every other, and a role goes without only if no heading has any. A list with no kit column has no heading that contains "kit". | Which headings have what right is tested. | `rules/headings`, `rules/parts_list` |
 | No line or kit is dropped, and no word is a kit | The list has just the parts that its rows name. A part's quantity is the sum of its rows. Its kits are all that they name, but for itself and the words for no. None of the yes and no words is ever a listed kit. | At the rows that CSV makes of the text. Guessing the separator, allowing inch marks and refusing ditto marks are tested, and so is accepting a sound list. | `rules/parts_list` |
 | An unfinished catalog is a draft | It has a notice, and "draft" in its download's name, exactly when the list can't be used, something disagrees or a piece has no number. Any other catalog has engineering's quantities and kits, has every part that engineering lists one or more of, and has a line for every kit that it points to. | That the page shows the notice and uses the name is tested. | `rules/review` |
 

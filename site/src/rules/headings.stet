@@ -12,11 +12,6 @@ table Role    | heading: Str       | other_headings: [Str] {
 }
 
 pub fn find_columns(headings: [Text]) -> Columns fails Unreadable {
-  // A list isn't taken to sell everything alone while any heading speaks of kits.
-  claim if succeeds and result.kit is none {
-    every heading in headings { not folded(heading).contains("kit") }
-  }
-
   claim if succeeds { are_best(result, headings) }
 
   number = column_for(:number, headings) else fail missing(:number)
@@ -35,11 +30,15 @@ pub fn find_columns(headings: [Text]) -> Columns fails Unreadable {
   Columns { number, quantity, description, kit }
 }
 
+// Each role has its best column, and a list isn't taken to sell everything alone while any heading
+// speaks of kits.
 pub spec fn are_best(columns: Columns, headings: [Text]) -> Bool {
   is_best(columns.number, :number, headings)
     and is_best(columns.quantity, :quantity, headings)
     and is_best(columns.description, :description, headings)
     and is_best(columns.kit, :kit, headings)
+    and (columns.kit is not none
+      or every heading in headings { not folded(heading).contains("kit") })
 }
 
 // The column that's read has a better right than every other, and none is overlooked.
