@@ -1,5 +1,5 @@
 import csv
-import test_tabs { css, open_tab }
+import test_tabs { BrowserTab, css, open_tab }
 import ../figures { Edits }
 import ../job { Job }
 import ../rules/figure { Figure }
@@ -110,4 +110,29 @@ test "the page and its download have every line of an edited job" (edits: Edits)
 test "they have all 88 lines of the fullest job" {
   set_time_limit(120s)
   expect_lines_shown(figures.fullest(each(false, true)))
+}
+
+// This is the width within the margins of a sheet of A4.
+fn lay_out_for_paper(tab: BrowserTab) {
+  tab.click("Catalog page")
+  tab.resize(718, 1000)
+  tab.set_printing(true)
+}
+
+// Paper can't be scrolled, so whatever is outside its column is cut off or covered.
+fn expect_cells_in_their_columns(tab: BrowserTab) {
+  for half in [".halves > :first-child", ".halves > :last-child"] {
+    (room, cells) = (tab.bounding_box(css(half)), tab.bounding_boxes(css("{half} tbody tr > *")))
+    expect cells.size >= 4 * 18
+    expect cells.all(cell => room.x <= cell.x and cell.x + cell.width <= room.x + room.width + 1.0)
+  }
+}
+
+test "a description with no spaces doesn't push the quantities off the printed page" {
+  set_time_limit(120s)
+  terse = `"COVER,METER,POLYCARBONATE,CLEAR,W/LATCH,LEFT,SERVICE"`
+  parts_csv = sample.parts_csv.replace("Meter cover", terse)
+  tab = steps.open_job(Job { figure: sample.half_done(), parts_csv })
+  lay_out_for_paper(tab)
+  expect_cells_in_their_columns(tab)
 }
