@@ -2,10 +2,11 @@ import csv
 import test_tabs { BrowserTab, css, open_tab }
 import ../figures { Edits }
 import ../job { Job }
+import ../rules/builders
 import ../rules/figure { Figure }
 import ../rules/parts_list
 import ../sample
-import ../steps { assign, cleaner_wheel, far_wheel, lid, near_wheel, row, select }
+import ../steps { assign, cleaner_wheel, far_wheel, lid, near_wheel, rivet, row, seal, select }
 
 with test_tabs
 
@@ -133,6 +134,35 @@ test "a description with no spaces doesn't push the quantities off the printed p
   terse = `"COVER,METER,POLYCARBONATE,CLEAR,W/LATCH,LEFT,SERVICE"`
   parts_csv = sample.parts_csv.replace("Meter cover", terse)
   tab = steps.open_job(Job { figure: sample.half_done(), parts_csv })
+  lay_out_for_paper(tab)
+  expect_cells_in_their_columns(tab)
+}
+
+type Lengthy = description | part_number | quantity | everything
+
+test "whatever is long, each cell is printed in its column and the side panels don't overflow" {
+  set_time_limit(120s)
+  (long, wide) = (each(Lengthy.all), "W".repeat(23))
+  var figure = sample.half_done(), parts_csv: Text = sample.parts_csv
+  if long is :description | :everything {
+    parts_csv = parts_csv.replace("Meter", wide.repeat(5)).replace("Opener", wide.repeat(5))
+  }
+
+  if long is :part_number | :everything {
+    figure.apply(:set_number([20, 25], builders.part("{wide}P")))
+    figure.apply(:edit_group(8, "Blade kit", :kit(builders.part("{wide}K"))))
+  }
+
+  if long is :quantity | :everything {
+    for id in [seal, rivet] {
+      for _ in 0..15 { figure.apply(:add_group([id], "Set", :repeated(999))) }
+    }
+  }
+
+  tab = steps.open_job(Job { figure, parts_csv })
+  select(tab, [seal])
+  expect not tab.overflows_horizontally(css(".inspector"))
+    and not tab.overflows_horizontally(css(".findings"))
   lay_out_for_paper(tab)
   expect_cells_in_their_columns(tab)
 }
