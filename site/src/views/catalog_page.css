@@ -18,6 +18,10 @@ footer { margin-top: 0.8em; font-size: 0.75em }
 .halves :global(:is(th, td)) { height: auto; padding: 0.25em 0.6em; font-size: inherit; line-height: 1.3; vertical-align: baseline }
 small { display: block; color: #63418f; font-size: 0.92em }
 
+/* Paper can't be scrolled, so a long word or figure is broken before it widens its table. */
+.halves :global(.wrap) { min-width: 0; overflow-wrap: anywhere }
+.quantity { width: max-content; max-width: 12ch; margin-inline-start: auto; white-space: normal; overflow-wrap: anywhere }
+
 @media screen {
   .inked.pointed { --tint: #86b4fa }
   .halves :global(tr:has(.pointed)) { --row-background: #dbe9fe }

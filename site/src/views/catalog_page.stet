@@ -166,6 +166,6 @@ view Cell(entry: Entry, field: Text) {
       {entry.description}
       if not entry.remarks.is_empty() { <small>{entry.remarks}</small> }
     }
-    else => "{entry.quantity}"
+    else => <div class="quantity">{entry.quantity}</div>
   }
 }

@@ -1,6 +1,6 @@
-.findings { font-size: 0.875rem; outline: none }
+.findings { font-size: 0.875rem; outline: none; overflow-wrap: anywhere }
 ul { margin: 0; padding: 0; list-style: none }
-p { margin: 0; overflow-wrap: anywhere }
+p { margin: 0 }
 
 li, .unnumbered { display: flex; gap: 0.65rem; margin: 0; padding: 0.55rem 1rem; border-bottom: 1px solid var(--border) }
 .unnumbered { align-items: center; justify-content: space-between }

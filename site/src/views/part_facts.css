@@ -14,5 +14,5 @@
 .square { border-radius: 0.3rem; background: var(--kit-wash) }
 .missing { border: 1.5px dashed var(--muted-foreground); background: none }
 
-.facts { display: flex; gap: 0.65rem; padding: 0.6rem 0.7rem; border-radius: var(--radius); background: var(--muted) }
-p { margin: 0; overflow-wrap: anywhere }
+.facts { display: flex; gap: 0.65rem; padding: 0.6rem 0.7rem; border-radius: var(--radius); background: var(--muted); overflow-wrap: anywhere }
+p { margin: 0 }
