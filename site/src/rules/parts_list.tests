@@ -179,3 +179,16 @@ test "a quoted cell may still have several lines" {
   expect summary("Part,Name,Qty\nA,\"Bolt, long,\nzinc, grade 5\",2\nB,\"\nNut\",3")
     == ["A|Bolt, long,\nzinc, grade 5|2|", "B|Nut|3|"]
 }
+
+test "a ditto mark doesn't hide a line from the headings, or from a line that's cut short" {
+  (text, line) = each(
+    ("Part,Qty,Kit,\"\nA,1,K,\"\nB,2,,", 1),
+    ("Part,Qty,Name,Kit\nB,2,\"\nC,3,\",K", 2),
+    ("Part,Qty,Name\nB,2,\" \nC,AR,\"", 2),
+  )
+  expect summary(text)[0].starts_with("Line {line}: a cell")
+}
+
+test "a note of many short lines isn't taken for a ditto mark" {
+  expect summary("Part\tQty\tNotes\nA\t1\t\"Torque\n35\nNm\ndry\"") == ["A||1|"]
+}
