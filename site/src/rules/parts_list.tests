@@ -192,3 +192,48 @@ test "a ditto mark doesn't hide a line from the headings, or from a line that's 
 test "a note of many short lines isn't taken for a ditto mark" {
   expect summary("Part\tQty\tNotes\nA\t1\t\"Torque\n35\nNm\ndry\"") == ["A||1|"]
 }
+
+table Remark   | text: Str {
+  empty        | ""
+  word         | "Bolt"
+  inch_mark    | `Bolt 5/8"`
+  ditto        | `"`
+  spaced_ditto | `" `
+}
+
+// Someone who types a list may leave out the empty cells at the end of a line.
+data Typed { remark: Remark, is_in_kit: Bool, is_cut_short: Bool }
+
+test "a list with ditto marks is refused, or else each part has what its own line says" (
+  heading: Remark,
+  typed: (Typed, Typed, Typed),
+  separator: Mark,
+) {
+  for at in 0..=3 {
+    var header: List<Text> = ["Part", "Qty", "Kit"]
+    header.insert(at, heading.text)
+    var lines: List<Text> = [header.join(separator.text)], wanted = List<Text>()
+    for i, line in [typed.0, typed.1, typed.2] {
+      kit = if line.is_in_kit { "K{i}" } else { "" }
+      var cells: List<Text> = ["P{i}", "{i + 1}", kit]
+      cells.insert(at, line.remark.text)
+      while line.is_cut_short and cells.last() == "" { cells.pop() }
+      lines.push(cells.join(separator.text))
+      wanted.push("P{i}||{i + 1}|{kit}")
+      text = lines.join("\n")
+      _ = parse(text) catch _ { continue }
+      expect summary(text) == wanted
+    }
+  }
+}
+
+type NoteLines = List<Int?> where it.size <= 8
+
+test "a note with no separator in it is read, however many lines it has" (
+  figures: NoteLines,
+  separator: Mark,
+) {
+  lines = figures.map(figure => figure.map(it => "{it}") else "")
+  text = "Part,Qty,Notes\nA,1,\"{lines.join("\n")}\"\nB,2,".replace(",", separator.text)
+  expect summary(text) == ["A||1|", "B||2|"]
+}
