@@ -48,9 +48,10 @@ No other headings are known, and other columns are ignored. The page never guess
 list in which two columns have an equal right to one role, and one that has no kit column but has a
 heading that contains "kit". A refused list changes nothing.
 
-A ditto mark (") would open a quoted cell and swallow the next line, so that's refused too. It's
-known by a cell that has a line break and a whole line's separators, and that begins with one of
-those or has a bare number among them.
+A ditto mark (") would open a quoted cell and swallow the next line, so that's refused too, even
+among the headings. It's known by a cell that has a line break, a separator and two of three signs:
+a whole line's separators, nothing but spaces before the first break or separator, and a bare number
+between them.
 
 | A kit cell, in any case | Means |
 |-|-|

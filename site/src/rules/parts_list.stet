@@ -90,6 +90,7 @@ fn read_lines(text: Str) -> PartsList {
   // A named reader would refuse any repeated heading, even over columns that are ignored.
   var reader = csv.reader(strict, separator)
   header: List<Text> = if reader.next() { copy reader.row } else { [] }
+  refuse_hidden_lines(header, separator, reader.line)
   columns = headings.find_columns(header)
   var list: PartsList = Map()
   spec table = csv.table_of(csv.without_bom(strict, true), separator)
@@ -113,13 +114,7 @@ fn read_lines(text: Str) -> PartsList {
       continue
     }
 
-    if reader.row.any(cell => hides_a_line(cell, separator, header.size)) {
-      fail Unreadable {
-        message: "Line {reader.line}: a cell begins with a \" mark and runs on into the next line. "
-          + "Write out what the mark stands for, or remove it.",
-      }
-    }
-
+    refuse_hidden_lines(reader.row, separator, reader.line)
     spec before = list
     add_line(edit list, reader.row, columns) catch problem {
       fail Unreadable { message: "Line {reader.line}: {problem.message}" }
@@ -150,19 +145,25 @@ fn splits_header(text: Str, separator: csv.Separator) -> Bool {
   (reader.next() catch _ { false }) and headings.has_required(reader.row)
 }
 
-// A ditto mark opens a quoted cell, and the next ditto or inch mark in its column closes it. That's
-// sound CSV, but the cell has swallowed a line's worth of others. A real cell of several lines
-// seldom has that many, and also begins at a separator or has a bare number between two.
+fn refuse_hidden_lines(row: [Text], separator: csv.Separator, line: Int) {
+  if row.any(cell => hides_a_line(cell, separator, row.size)) {
+    fail Unreadable {
+      message: "Line {line}: a cell begins with a \" mark and runs on into the next line. "
+        + "Write out what the mark stands for, or remove it.",
+    }
+  }
+}
+
+// A ditto mark opens a quoted cell, and the next ditto or inch mark closes it. That's sound CSV,
+// but the cell has swallowed others. A real cell of several lines seldom has two of the signs of
+// that.
 fn hides_a_line(cell: Str, separator: csv.Separator, width: Int) -> Bool {
-  if not cell.has('\n') and not cell.has('\r') { return false }
-  inner = cell
-    .replace("\r\n", "\n")
-    .replace("\r", "\n")
-    .split('\n')
-    .list()
-    .flat_map(line => line.split(separator).list())
-  inner.size > width
-    and (inner[0].is_empty() or inner.any(it => Nat.parse_decimal(it.trim()) is not none))
+  lines = cell.replace("\r\n", "\n").replace("\r", "\n")
+  if not lines.has('\n') or not lines.has(separator) { return false }
+  inner = lines.split('\n').list().flat_map(line => line.split(separator).list())
+  has_a_lines_separators = cell.bytes.count(byte => byte == separator) >= width - 1
+  has_bare_number = inner.any(it => Nat.parse_decimal(it.trim()) is not none)
+  [has_a_lines_separators, inner[0].is_blank(), has_bare_number].count(sign => sign) >= 2
 }
 
 // A part may be on several lines, as when it's used in several places, and those add up.
