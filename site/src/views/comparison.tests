@@ -72,3 +72,13 @@ test "the download has every disagreement, though they fill more than a page or 
       + "It's drawn in KT-430, but engineering sells it in KT-510.",
   ]
 }
+
+test "a part that isn't drawn has no ref, even if the job's file gives it a callout" {
+  tab = open_tab("/")
+  text = job.to_json(Job { figure: sample.half_done(), parts_csv: sample.parts_csv })
+  tab.store(:local, "job", text.replace(`["FR-100",`, `["SD-455","FR-100",`))
+  expect tab.texts(css(".findings .callout:not(.missing)")) == ["10", "15", "20", "29"]
+  tab.click("Parts list")
+  tab.click("Download disagreements")
+  expect tab.downloads()[0].text().lines()[4].starts_with(",SD-455,")
+}
