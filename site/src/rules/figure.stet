@@ -63,7 +63,12 @@ pub fn Figure.group(self, id: Int) -> Group? {
   assembly.groups(@nodes).first_where(group => group.id == id)
 }
 
-pub fn Figure.callout(self, part: PartNumber) -> Int? { @callouts.number_of(part) }
+pub fn Figure.callout(self, part: PartNumber) -> Int? {
+  // No screen can point to a balloon that isn't there.
+  claim (result is not none) == is_drawn(@nodes, part)
+
+  @callouts.number_of(part)
+}
 
 pub fn Figure.apply(edit self, change: Change) {
   claim if fails { identical(self, old self) }
