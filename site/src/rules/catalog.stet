@@ -133,14 +133,9 @@ pub fn remarks(figure: Figure, line: Line) -> Text {
   sentences.join(" ")
 }
 
-// Engineering may name a kit that isn't on the drawing. It has no balloon to point to, even if a
-// job that was changed by hand gives it a callout.
+// Engineering may name a kit that isn't on the drawing, and has no balloon to point to.
 fn kit_reference(figure: Figure, kit: PartNumber) -> Text {
-  if figure.callout(kit) is some(callout) and assembly.parts(figure.nodes).has(kit) {
-    "kit {callout} ({kit})"
-  } else {
-    "kit {kit}"
-  }
+  if figure.callout(kit) is some(callout) { "kit {callout} ({kit})" } else { "kit {kit}" }
 }
 
 fn item_reference(item: Included) -> Text {

@@ -64,10 +64,10 @@ pub fn Figure.group(self, id: Int) -> Group? {
 }
 
 pub fn Figure.callout(self, part: PartNumber) -> Int? {
-  // No screen can point to a balloon that isn't there.
+  // No screen can point to a balloon that isn't there, even if a job was changed by hand.
   claim (result is not none) == is_drawn(@nodes, part)
 
-  @callouts.number_of(part)
+  if assembly.parts(@nodes).has(part) { @callouts.number_of(part) } else { none }
 }
 
 pub fn Figure.apply(edit self, change: Change) {
