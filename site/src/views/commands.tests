@@ -1,4 +1,6 @@
 import test_tabs { BrowserTab, css, open_tab }
+import ../job { Job }
+import ../sample
 import ../steps { assign, lid, repeat_selection, rivet, select, selected, tally, toolbar, working }
 
 with test_tabs
@@ -105,4 +107,19 @@ test "a change that the browser can't keep is still shown, with a warning" {
   tab.set_storage_full(true)
   tab.type("Rows", "8")
   expect tab.value("Rows") == "8" and tab.has_text(css("body"), "Your changes couldn't be saved")
+}
+
+// A tab that's busy or asleep hears late of what another has saved.
+fn save_unheard(tab: BrowserTab, saved: Job) {
+  tab.store(:local, "job", job.to_json(saved), is_heard: false)
+}
+
+test "a change doesn't erase what another tab has just saved" {
+  tab = open_tab("/")
+  var figure = sample.half_done()
+  figure.apply(:set_number([lid], "SD-412"))
+  save_unheard(tab, Job { figure, parts_csv: sample.parts_csv })
+  tab.type("Rows", "8")
+  tab.reload()
+  expect tab.value("Rows") == "8" and tally(tab) == "45 of 48 pieces numbered"
 }
