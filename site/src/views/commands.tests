@@ -123,3 +123,46 @@ test "a change doesn't erase what another tab has just saved" {
   tab.reload()
   expect tab.value("Rows") == "8" and tally(tab) == "45 of 48 pieces numbered"
 }
+
+type Control = number | group | renumber | list | blank | sample_job | undo | redo
+
+test "whichever control is used, another tab's work is kept, or one Undo brings it back" {
+  set_time_limit(120s)
+  (tab, control) = (open_tab("/"), each(Control.all))
+  for rows in ["7", "8"] { tab.type("Rows", rows) }
+  tab.click("Undo")
+  select(tab, [rivet])
+  var figure = sample.half_done()
+  figure.apply(:set_rows(12))
+  theirs = Job { figure, parts_csv: "Part,Qty\nTHEIRS,1" }
+  save_unheard(tab, theirs)
+  match control {
+    :number => assign(tab, "MINE")
+    :group => repeat_selection(tab, "6")
+    :renumber => for label in ["Catalog page", "Renumber clockwise"] { tab.click(label) }
+    :list => steps.use_list(tab, "Part,Qty\nMINE,1")
+    :blank => choose(tab, "Start from a blank drawing")
+    :sample_job => choose(tab, "Go back to the sample job")
+    :undo => tab.click("Undo")
+    :redo => tab.click("Redo")
+  }
+
+  after = json.decode<Job>(tab.stored(:local, "job") else "")
+  expect (after.figure.rows == 12) == (control is not (:blank | :sample_job))
+  expect (after.parts_csv == theirs.parts_csv) == (control is not (:list | :sample_job))
+  if control is not (:undo | :redo) { tab.click("Undo") }
+  expect tab.stored(:local, "job") == job.to_json(theirs) and tab.is_disabled("Undo")
+}
+
+test "changes that the browser can't keep add up, and are saved once it can" {
+  tab = open_tab("/")
+  tab.type("Rows", "7")
+  tab.set_storage_full(true)
+  tab.type("Rows", "8")
+  select(tab, [lid])
+  assign(tab, "SD-412")
+  tab.set_storage_full(false)
+  tab.click("Change it to HW-1025")
+  tab.reload()
+  expect tab.value("Rows") == "8" and tally(tab) == "45 of 48 pieces numbered"
+}
