@@ -39,28 +39,43 @@ pub fn sample_job() -> Job {
   Job { figure: sample.half_done(), parts_csv: sample.parts_csv }
 }
 
-// Every change comes through here, and is one step for Undo.
-pub fn replace_job(next: Job) {
-  if next == @saved { return }
-  @history.record(@saved)
-  @store.set(next)
+// Every change comes through here, and is one step for Undo. It's made to the newest saved job,
+// which this tab may not have heard of yet. Returns whether that changed.
+pub fn revise<E>(make_change: pure fn(edit Job) fails E) -> ignorable Bool fails E {
+  before = @store.change(newest => {
+    found = copy newest
+    make_change(edit newest)
+    found
+  })
+
+  if before == @saved { return false }
+  @history.record(before)
+  true
 }
 
 pub fn undo_change() {
   var earlier = copy @saved
-  if @history.undo(edit earlier) { @store.set(earlier) }
+  if @history.undo(edit earlier) { restore(earlier) }
 }
 
 pub fn redo_change() {
   var later = copy @saved
-  if @history.redo(edit later) { @store.set(later) }
+  if @history.redo(edit later) { restore(later) }
+}
+
+// If another tab has saved since, its job stands.
+fn restore(remembered: Job) {
+  shown = copy @saved
+  @store.change(newest => if newest == shown { newest = copy remembered })
 }
 
 // Fails with the figure's refusal, and then changes nothing.
 pub fn apply(change: Change) {
-  var changed = @current
-  changed.apply(change)
-  replace_job(Job { ..@saved, figure: changed })
+  revise(it => {
+    var changed = it.figure
+    changed.apply(change)
+    it = Job { ..it, figure: changed }
+  })
 }
 
 // The same, for a control that has nowhere of its own to show a refusal.

@@ -40,10 +40,10 @@ pub fn press(event: KeyEvent) {
   }
 }
 
-fn start(next: Job, news: Str) {
+fn start(news: Str, next: pure fn(Job) -> Job) {
   selection.clear()
-  toasts.show(if next == work.saved { "{news}" } else { "{news} Undo brings back what you had." })
-  work.replace_job(next)
+  has_changed = work.revise(it => it = next(it))
+  toasts.show(if has_changed { "{news} Undo brings back what you had." } else { "{news}" })
 }
 
 action open_file(file: File) {
@@ -51,7 +51,7 @@ action open_file(file: File) {
 
   text = await Files.read_text(file) else ""
   match json.try_decode<Job>(text) {
-    some(opened) => start(opened, "Opened {Files.name(file)}.")
+    some(opened) => start("Opened {Files.name(file)}.", _ => opened)
     none => toasts.show("{Files.name(file)} isn't a job that this page saved.", kind: :error)
   }
 }
@@ -97,12 +97,10 @@ view MoreMenu() {
     <MenuItem on.click={Files.download(File([job.to_json(work.saved)], "planter-callouts.json"))}>
       "Save the job as a file"
     </MenuItem>
-    <MenuItem
-      on.click={start(Job { ..work.saved, figure: sample.blank() }, "The drawing is blank.")}
-    >
+    <MenuItem on.click={start("The drawing is blank.", it => Job { ..it, figure: sample.blank() })}>
       "Start from a blank drawing"
     </MenuItem>
-    <MenuItem on.click={start(work.sample_job(), "This is the sample job.")}>
+    <MenuItem on.click={start("This is the sample job.", _ => work.sample_job())}>
       "Go back to the sample job"
     </MenuItem>
     <MenuItem on.click={@shows_help = true}>"Keyboard shortcuts"</MenuItem>

@@ -161,6 +161,8 @@ test "changes that the browser can't keep add up, and are saved once it can" {
   tab.type("Rows", "8")
   select(tab, [lid])
   assign(tab, "SD-412")
+  tab.type("Rows", "9")
+  tab.click("Undo")
   tab.set_storage_full(false)
   tab.click("Change it to HW-1025")
   tab.reload()

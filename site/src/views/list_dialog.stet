@@ -25,7 +25,8 @@ pub view ListDialog(on.close) {
       return
     }
 
-    work.replace_job(Job { ..work.saved, parts_csv: @text })
+    parts_csv = copy @text
+    work.revise(it => it = Job { ..it, parts_csv })
     on.close()
   }
 
