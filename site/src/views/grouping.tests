@@ -1,6 +1,6 @@
-import test_tabs { css, open_tab }
+import test_tabs { BrowserTab, css, open_tab }
 import ../steps {
-  lit_callouts, move_to, remarks, repeat_selection, rim, rivet, seal, select, selected, tire,
+  lid, lit_callouts, move_to, remarks, repeat_selection, rim, rivet, seal, select, selected, tire,
   toolbar, working,
 }
 
@@ -87,4 +87,29 @@ test "a group that makes no sense is refused, with the reason" {
   tab.click("Save the group")
   expect tab.has_text(css("dialog [role=alert]"), "the rows would be counted twice")
   expect tab.count(css(".halo")) == 9
+}
+
+fn select_gauge_wheel(tab: BrowserTab) {
+  select(tab, [tire])
+  tab.click(css(".breadcrumbs button", text: "Gauge wheel, each side"))
+}
+
+// The new kit takes the id that the gauge wheel's group had.
+fn swap_gauge_wheel_for_kit(tab: BrowserTab) {
+  select_gauge_wheel(tab)
+  tab.click("Ungroup")
+  select(tab, [lid])
+  tab.click("Kit")
+  tab.type("Kit's part number", "KT-412")
+  tab.click("Save the group")
+}
+
+test "a form that was left open doesn't change a kit that another tab has made since" {
+  set_time_limit(120s)
+  (first, second) = (open_tab("/"), open_tab("/"))
+  select_gauge_wheel(first)
+  first.click("Change")
+  swap_gauge_wheel_for_kit(second)
+  first.click("Save the group")
+  expect second.is_visible("1 piece, sold together as KT-412.")
 }
