@@ -1,4 +1,7 @@
+import json
 import test_tabs { BrowserTab, css, open_tab }
+import ../job { Job }
+import ../sample
 import ../steps {
   lid, lit_callouts, move_to, remarks, repeat_selection, rim, rivet, seal, select, selected, tire,
   toolbar, working,
@@ -112,4 +115,35 @@ test "a form that was left open doesn't change a kit that another tab has made s
   swap_gauge_wheel_for_kit(second)
   first.click("Save the group")
   expect second.is_visible("1 piece, sold together as KT-412.")
+}
+
+type Meanwhile = rows_changed | ungrouped | swapped | made_a_kit
+
+test "a form acts on what it was opened for, or says that it can't, whatever another tab does" {
+  set_time_limit(240s)
+  (button, meanwhile) = (each("Change", "Repeat"), each(Meanwhile.all))
+  var figure = sample.half_done()
+  tab = open_tab("/")
+  select_gauge_wheel(tab)
+  tab.click(button)
+  tab.type("How many times", "5")
+  if meanwhile is :ungrouped | :swapped { figure.apply(:ungroup(9)) }
+  match meanwhile {
+    :rows_changed => figure.apply(:set_rows(8))
+    :ungrouped => {}
+    :swapped => figure.apply(:add_group([lid], "Lid kit", :kit("KT-412")))
+    :made_a_kit => figure.apply(:edit_group(9, "Wheel kit", :kit("KT-612")))
+  }
+
+  tab.store(:local, "job", job.to_json(Job { figure, parts_csv: sample.parts_csv }))
+  tab.click("Save the group")
+  is_refused = button == "Change" and meanwhile != :rows_changed
+  expect tab.count(css("dialog [role=alert]")) == Int(is_refused)
+  if button == "Repeat" {
+    figure.apply(:add_group([30, tire, rim, 33], "Repeated set", :repeated(5)))
+  } else if not is_refused {
+    figure.apply(:edit_group(9, "Gauge wheel, each side", :repeated(5)))
+  }
+
+  expect json.decode<Job>(tab.stored(:local, "job") else "").figure == figure
 }
