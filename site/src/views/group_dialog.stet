@@ -1,6 +1,7 @@
 // The form that makes the selection a group, or changes a group.
 import widgets/dialog { Dialog }
 import ../rules/assembly { Group, Kind, Times }
+import ../rules/figure { Change }
 import ../state/selection
 import ../state/work
 import ./part_field { PartField, number_advice }
@@ -11,17 +12,26 @@ pub table Choice | label: Str               | hint: Str {
   kit            | "A kit"                  | "Its pieces are sold together, under the kit's own number."
 }
 
-// `id` is none for a new group.
-data GroupDraft { id: Int?, choice: Choice, name: Text = "", times: Text = "2", number: Text = "" }
+// What the form was opened for. The selection won't do, since another tab can take its group away
+// and give the id to a new one.
+type Subject = pieces(List<Int>) | group(Group)
+
+data GroupDraft {
+  subject: Subject,
+  choice: Choice,
+  name: Text = "",
+  times: Text = "2",
+  number: Text = "",
+}
 
 var is_open = false
-var draft = GroupDraft { id: none, choice: :kit }
+var draft = GroupDraft { subject: :pieces([]), choice: :kit }
 var problem = ""
 
-pub fn open_new(choice: Choice) { open(GroupDraft { id: none, choice }) }
+pub fn open_new(choice: Choice) { open(GroupDraft { subject: :pieces(selection.ids), choice }) }
 
 pub fn open_existing(group: Group) {
-  named = GroupDraft { id: group.id, choice: :every_row, name: group.name }
+  named = GroupDraft { subject: :group(group), choice: :every_row, name: group.name }
   open(match group.kind {
     :every_row => named
     :repeated(times) => GroupDraft { ..named, choice: :repeated, times: "{times}" }
@@ -68,15 +78,18 @@ fn save() {
     return
   }
 
-  id = @draft.id else work.current.unused_id()
+  if @draft.subject is :group(opened) and work.current.group(opened.id) != opened {
+    @problem = "Another tab has changed this group. Cancel, and select it again."
+    return
+  }
+
   name = name_for(kind)
-  work.apply(
-    if @draft.id is none {
-      :add_group(selection.ids, name, kind)
-    } else {
-      :edit_group(id, name, kind)
-    }
-  ) catch refusal {
+  (id, change) = match @draft.subject {
+    :pieces(ids) => (work.current.unused_id(), Change.add_group(ids, name, kind))
+    :group(opened) => (opened.id, Change.edit_group(opened.id, name, kind))
+  }
+
+  work.apply(change) catch refusal {
     @problem = refusal.message()
     return
   }
@@ -86,8 +99,8 @@ fn save() {
 }
 
 pub view GroupDialog() {
-  live title = if @draft.id is none {
-    "Group {selection.ids.size.with_noun("piece", "pieces")}"
+  live title = if @draft.subject is :pieces(ids) {
+    "Group {ids.size.with_noun("piece", "pieces")}"
   } else {
     "Change the group"
   }
