@@ -46,6 +46,8 @@ type Step =
   | ungroup(Few)
   | move_piece(Few, Few?)
   | move_group(Few, Few?)
+  | rows(Rows)
+  | renumber(Few)
 
 fn kind_of(choice: Few) -> Kind {
   match choice {
@@ -63,6 +65,8 @@ fn change_of(step: Step) -> Change {
     :ungroup(id) => :ungroup(id)
     :move_piece(id, into) => :move([:piece(id)], into.map(it => Int(it)), :piece(2))
     :move_group(id, into) => :move([:group(id)], into.map(it => Int(it)), none)
+    :rows(count) => :set_rows(count)
+    :renumber(choice) => :renumber([part("P{choice}")])
   }
 }
 
@@ -133,7 +137,7 @@ fn modeled(take model: Model, change: Change, added: Int) -> Model? {
     :edit_group(id, name, kind) => model.labels[id] = (name, kind)
     :ungroup(id) => for edit path in model.paths { path.retain(group => group != id) }
     :move(items, into, _) => for item in items { model.move(item, into) }
-    else => panic("no step makes that change")
+    :set_rows(_) | :renumber(_) => {}
   }
 
   used = model.paths.flatten()
