@@ -12,6 +12,32 @@ Chromium.
     stet prove          # proves the claims
     stet test           # runs the tests, some of them in Chromium
 
+## Questions for the owner
+
+The brief doesn't settle these. With the first three, a catalog can be wrong and not be a draft.
+
+1. **Does a line's quantity say how many go in its kit?** Today only a part's total and its set of
+   kits are compared. If engineering has 1 in kit K and 3 in kit L, and the drawing has 3 and 1,
+   they agree, and K "includes" three. The alternative is to compare each kit's count.
+2. **Should more headings get a list refused?** "Sold only in" has no "kit" in it, so it's ignored,
+   and so is "Sold only in kit?" beside a column called "Kit". A piece that's drawn loose is then
+   orderable. The alternative is to refuse any unknown heading that contains "sold".
+3. **Should every cell of several lines that holds a separator be refused?** Today its shape decides
+   (see below). A line is still lost if `"Big` is closed by an inch mark on the next, and either
+   that has no whole quantity or the first is cut short. A real note such as "Shim, sizes", then
+   "10, 12, 14", is refused. Refusing them all would lose no line, and turn away more real notes.
+4. **Does a new group go inside or around one that has the same pieces?** Today it goes around. So
+   repeating the brush, which is all that its kit holds, doubles the kits, and two brushes in one
+   kit take an ungrouping first. The alternative is to wrap just what was clicked.
+5. **Should a kit be refused inside one of its own number?** Making the seal and the brush KT-430
+   does that. The kit then includes itself, and is reported as two kits that differ. The
+   alternative is to refuse it, or to add the seal to the kit that's there.
+6. **Should Enter keep a number that's only part of a listed one?** Today it takes the highlighted
+   match, so SD-41 becomes SD-412, and only **Assign** keeps what was typed.
+7. **Is more needed to keep the job safe?** A browser that's killed can lose its last minute of
+   saves, and a job that was replaced is gone after a reload. The alternative is to move the job to
+   storage that outlasts a crash, which an earlier build couldn't read, and to ask before replacing it.
+
 ## Using it
 
 A first visit finds a job half done, with mistakes to find. The ⋯ menu has a blank drawing too.
@@ -25,8 +51,12 @@ A first visit finds a job half done, with mistakes to find. The ⋯ menu has a b
 - **Catalog page** prints, or downloads as CSV. A part keeps its callout while you work, so press
   **Renumber clockwise** at the end. While it's a draft, it downloads as catalog-page-draft.csv.
 
+In both downloads, a ' goes before any cell that a spreadsheet would turn into a number or a date,
+such as 0406, 3-4 or DEC-10. Excel shows that mark, and a program that reads the file has to drop it.
+
 The job is kept in the browser, and can be saved as a file. Undo goes back 200 changes, and starts
-afresh at a reload or when another tab changes the job.
+afresh at a reload or when another tab changes the job. A change is made to the newest job that any
+tab has saved, and a group's form is refused if another tab changed that group while it was open.
 
 A saved job opens even if its list is refused. Every screen then says why, and **Correct the list**
 has the text. Until it's corrected, nothing is taken from the list or compared with it, and the
@@ -68,15 +98,15 @@ accepted.
 
 | Rule | What's proved | Where the proof stops | In site/src |
 |-|-|-|-|
-| Identical parts share one callout | Two balloons have the same callout exactly when they have the same part number. Each part that's drawn has one catalog line, with that callout. | | `drawing/overlay`, `rules/catalog` |
+| Identical parts share one callout | Two balloons have the same callout exactly when they have the same part number. Each part that's drawn has one catalog line, with that callout, and no other part has a callout. | | `drawing/overlay`, `rules/catalog`, `rules/figure` |
 | Balloons never overlap | Each numbered piece and each kit has one balloon, and nothing else has any. Any two are apart, outlines included, and all are on the sheet. | At their centers and sizes. Painting them, and their leaders, are tested. | `rules/balloons`, `drawing/overlay` |
 | Quantities multiply exactly | A line's quantity is what you'd count by laying out every copy of every group. There's no upper limit. A kit includes each part that's in it, at any depth, with its callout and its count for one kit. | If kits with one number differ, it's the contents of one of them. | `rules/quantity`, `rules/catalog` |
 | A kit's piece isn't orderable alone | A part is orderable exactly when it's drawn outside every kit and engineering doesn't confine it to one. Any other part points to at least one kit, and its remark begins "Not sold alone." Its kits are the nearest around each of its pieces, and any that engineering names. | The rest of the remark's words are tested. | `rules/sale`, `rules/catalog` |
-| A change loses nothing | Numbering gives the chosen pieces that number, and leaves the others. Every other change keeps each piece and its number. A part that's still drawn keeps its callout, unless you renumber. A refused change leaves the work as it was. | Doing nothing would keep the pieces too. That grouping and moving do what was asked, and which changes are refused, are tested. | `rules/regroup`, `rules/figure` |
-| No disagreement is missed or made up | A difference in a part's count, in the kits that it's sold in, or between two kits of one number is reported once, exactly when there is one. The counts and kits in each report are the true ones. | Kits are only compared for a part that both sides have. The sentences are tested. | `rules/reconcile` |
+| A change loses no piece | Numbering gives the chosen pieces that number, and leaves the others. Every other change keeps each piece and its number. A part that's still drawn keeps its callout, unless you renumber. A refused change leaves the work as it was. | Nothing is proved of the groups, and doing nothing would keep the pieces too. That a change does what was asked and keeps the other kits and repeats, and which changes are refused, are tested. | `rules/regroup`, `rules/figure` |
+| No disagreement is missed or made up | A difference in a part's count, in the kits that it's sold in, or between two kits of one number is reported once, exactly when there is one. The counts and kits in each report are the true ones. | Kits are only compared for a part that both sides have, and how many go in each kit isn't compared. The sentences are tested. | `rules/reconcile` |
 | No column is guessed | Each column that the list is read from has a better right to its role than every other, and a role goes without only if no heading has any. A list with no kit column has no heading that contains "kit". | Which headings have what right is tested. | `rules/headings`, `rules/parts_list` |
 | No line or kit is dropped, and no word is a kit | The list has just the parts that its rows name. A part's quantity is the sum of its rows. Its kits are all that they name, but for itself and the words for no. None of the yes and no words is ever a listed kit. | At the rows that CSV makes of the text. Guessing the separator, allowing inch marks and refusing ditto marks are tested, and so is accepting a sound list. | `rules/parts_list` |
-| An unfinished catalog is a draft | It has a notice, and "draft" in its download's name, exactly when the list can't be used, something disagrees or a piece has no number. Any other catalog has engineering's quantities and kits, has every part that engineering lists one or more of, and has a line for every kit that it points to. | That the page shows the notice and uses the name is tested. | `rules/review` |
+| An unfinished catalog is a draft | It has a notice, and "draft" in its download's name, exactly when the list can't be used, something disagrees or a piece has no number. Any other catalog has engineering's total and kits for each part, has every part that engineering lists one or more of, and has a line for every kit that it points to. | That the page shows the notice and uses the name is tested. | `rules/review` |
 
 A proof is about calls that return, so none rules out a panic or a hang. None says what a screen
 draws, or that it's given the job in hand.
@@ -90,6 +120,8 @@ These are only tested:
 - That the screens and the downloads show what those rules work out, including the wording of
   remarks and disagreements, and the sum behind a quantity. The catalog and its download are read
   back for generated jobs, and for the fullest, which has 88 lines.
+- That long descriptions, numbers and quantities stay in their columns at the width of A4, and which
+  downloaded cells are marked as text. No spreadsheet or printer has been tried.
 - That the painted balloons are apart and on the paper. Chromium measures them on both screens, for
   the two fullest sheets and an edited one, and on the drawing for the sample.
 - That a leader ends on its piece or its kit's halo, that leaders don't cross, and that arranging
