@@ -5,6 +5,7 @@ import ./job { Job }
 pub const toolbar = 0
 pub const lid = 16
 pub const seal = 19
+pub const brush = 20
 pub const rivet = 29
 pub const tire = 31
 pub const rim = 32

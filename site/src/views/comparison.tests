@@ -1,8 +1,8 @@
 import csv
-import test_tabs { css, open_tab }
+import test_tabs { css, open_tab, role }
 import ../job { Job }
 import ../sample
-import ../steps { assign, use_list }
+import ../steps { assign, brush, select, use_list }
 
 with test_tabs
 
@@ -81,4 +81,40 @@ test "a part that isn't drawn has no ref, even if the job's file gives it a call
   tab.click("Parts list")
   tab.click("Download disagreements")
   expect tab.downloads()[0].text().lines()[4].starts_with(",SD-455,")
+}
+
+const kit_headings = "Part number,Quantity,Sold only in kit"
+
+test "counts that are swapped between two kits are one disagreement, wherever those are shown" {
+  set_time_limit(120s)
+  why = "In KT-430 the drawing has 6, but engineering lists 12. "
+    + "In KT-510 the drawing has 12, but engineering lists 6."
+  tab = open_tab("/")
+  select(tab, [brush])
+  assign(tab, "HW-0406")
+  use_list(tab, "{kit_headings}\nHW-0406,6,KT-510\nHW-0406,12,KT-430")
+  expect steps.row(tab, "HW-0406") == "HW-0406 28 Meter brush 18 18 Disagrees {why}"
+  tab.click("Download disagreements")
+  expect csv.rows(tab.downloads()[0].text(), ',').filter(row => row[1] == "HW-0406")
+    == [["28", "HW-0406", "Meter brush", "18", "18", why]]
+
+  tab.click(role(:tab, "Drawing"))
+  expect tab.texts(css(".findings li", showing: "HW-0406")) == ["28 HW-0406 Meter brush {why}"]
+  expect tab.texts(css(".balloon.flagged")).count(callout => callout == "28") == 2
+  tab.click("Catalog page")
+  expect steps.row(tab, "KT-430") == "15 KT-430 Meter wear kit Includes ref 28. 6"
+
+  use_list(tab, "{kit_headings}\nHW-0406,12,KT-510\nHW-0406,6,KT-430")
+  expect steps.row(tab, "HW-0406") == "HW-0406 28 Meter brush 18 18 Agrees"
+}
+
+test "a line that names no kit counts for none" {
+  (kit, verdict) = each(
+    ("", "Disagrees In KT-430 the drawing has 6, but engineering lists 4."),
+    ("No", "Disagrees In KT-430 the drawing has 6, but engineering lists 4."),
+    ("KT-430", "Agrees"),
+  )
+  tab = open_tab("/")
+  use_list(tab, "{kit_headings}\nSD-436,4,KT-430\nSD-436,2,{kit}")
+  expect steps.row(tab, "SD-436") == "SD-436 16 Meter brush 6 6 {verdict}"
 }
