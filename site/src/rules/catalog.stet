@@ -37,7 +37,7 @@ spec fn is_counted_right(line: Line, figure: Figure) -> Bool {
 }
 
 spec fn is_sold_right(line: Line, figure: Figure, list: PartsList) -> Bool {
-  listed_kits = list.get(line.part)?.kits else []
+  listed_kits = list.get(line.part)?.kits.keys() else []
   (line.sale is :alone(_)) == (is_loose(figure.nodes, line.part) and listed_kits.is_empty())
     and (line.sale is :alone(_) or not line.sale.kits().is_empty())
     and every kit: PartNumber {
@@ -51,7 +51,7 @@ fn line_for(figure: Figure, list: PartsList, part: PartNumber) -> Line {
     callout: figure.callout(part) else panic("every part of a figure has a callout"),
     part,
     quantity: quantity(figure.nodes, part, figure.rows),
-    sale: sale(figure.nodes, part, list.get(part)?.kits else []),
+    sale: sale(figure.nodes, part, list.get(part)?.kits.keys() else []),
   }
 }
 

@@ -10,13 +10,14 @@ part proofs/parts_list
 const no_words: List<Text> = ["-", "N/A", "NO", "N", "NONE", "FALSE"]
 const yes_words: List<Text> = ["YES", "Y", "X", "TRUE"]
 
-// `quantity` is for the whole machine. A part with any `kits` is sold only in those.
+// A part with any `kits` is sold only in those. Its `quantity`, and its count in each kit, are for
+// the whole machine.
 pub type Listed {
   pub readonly description: Text,
   pub readonly quantity: Integer,
-  pub readonly kits: List<PartNumber> = [],
+  pub readonly kits: Map<PartNumber, Integer> = Map(),
 }
-  claim every kit in @kits { not no_words.has(kit) and not yes_words.has(kit) }
+  claim every kit, _ in @kits { not no_words.has(kit) and not yes_words.has(kit) }
 
 pub type PartsList = Map<PartNumber, Listed>
 
@@ -50,13 +51,15 @@ spec fn is_read_from(list: PartsList, rows: [List<Text>]) -> Bool {
 }
 
 // The list has the parts that these lines name and no others. A part's quantity is the sum of its
-// lines, and its kits are those that any of them names.
+// lines, its kits are those that any of them names, and its count in a kit is the sum of those
+// lines.
 spec fn is_total_of(list: PartsList, lines: [List<Text>], columns: Columns) -> Bool {
   every part: PartNumber {
     list.has(part) == lines.any(line => names(line, columns.number, part))
       and quantity_of(list, part) == lines.sum(line => quantity_on(line, columns, part))
       and every kit: PartNumber {
         confines(list, part, kit) == lines.any(line => puts_in_kit(line, columns, part, kit))
+          and count_in_kit(list, part, kit) == lines.sum(line => count_on(line, columns, part, kit))
       }
   }
 }
@@ -75,6 +78,18 @@ spec fn puts_in_kit(line: [Text], columns: Columns, part: PartNumber, kit: PartN
     and names(line, columns.kit, kit)
     and kit != part
     and not no_words.has(kit)
+}
+
+spec fn count_on(line: [Text], columns: Columns, part: PartNumber, kit: PartNumber) -> Int {
+  if puts_in_kit(line, columns, part, kit) { quantity_on(line, columns, part) } else { 0 }
+}
+
+pub spec fn count_in_kit(list: PartsList, part: PartNumber, kit: PartNumber) -> Int {
+  if list.get(part) is some(listed) and listed.kits.get(kit) is some(count) {
+    count.value()
+  } else {
+    0
+  }
 }
 
 spec fn quantity_of(list: PartsList, part: PartNumber) -> Int {
@@ -183,7 +198,9 @@ fn add_line(edit list: PartsList, row: [Text], columns: Columns) {
   kit = read_kit(cell(row, columns.kit)) else return
 
   // Some lists put a kit's number in that column on the kit's own line too.
-  if kit != number { listed.kits.push_unique(kit) }
+  if kit == number { return }
+  edit count = listed.kits.get_or_insert(kit, Integer.from_int(0))
+  count = count.add(quantity.to_integer())
 }
 
 spec fn has_added(after: PartsList, before: PartsList, line: [Text], columns: Columns) -> Bool {
@@ -192,7 +209,9 @@ spec fn has_added(after: PartsList, before: PartsList, line: [Text], columns: Co
       and quantity_of(after, part) == quantity_of(before, part) + quantity_on(line, columns, part)
       and every kit: PartNumber {
         confines(after, part, kit)
-          == (confines(before, part, kit) or puts_in_kit(line, columns, part, kit))
+            == (confines(before, part, kit) or puts_in_kit(line, columns, part, kit))
+          and count_in_kit(after, part, kit)
+            == count_in_kit(before, part, kit) + count_on(line, columns, part, kit)
       }
   }
 }

@@ -7,7 +7,7 @@ fn summary(text: Str) -> List<Text> {
     (
       number,
       it,
-    ) => "{number}|{it.description}|{it.quantity}|{it.kits.map(kit => "{kit}").join("+")}"
+    ) => "{number}|{it.description}|{it.quantity}|{it.kits.map((kit, _) => "{kit}").join("+")}"
   )
 }
 
@@ -32,6 +32,11 @@ test "a description may have an inch mark" {
 test "a part's lines add up, and it's only sold in a kit if any of them says so" {
   expect summary("Part,Name,Qty,Kit\nA,,2,\nK,Kit,1,K\nA,Pin,3,K\na,Peg,4,K")
     == ["A|Pin|9|K", "K|Kit|1|"]
+}
+
+test "a line's quantity counts for the kit that it names, and for no other" {
+  list = parse("Part,Qty,Kit\nA,1,K\nA,2,L\nA,4,\nA,8,k\nA,16,No\nA,32,A\nB,64,K")
+  expect list["A"].kits.map((kit, count) => "{count} in {kit}") == ["9 in K", "2 in L"]
 }
 
 test "a bad quantity is refused with its line" {

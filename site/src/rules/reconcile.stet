@@ -95,7 +95,7 @@ spec fn is_miscounted(figure: Figure, list: PartsList, part: PartNumber) -> Bool
 spec fn is_sold_otherwise(figure: Figure, list: PartsList, part: PartNumber) -> Bool {
   listed = list.get(part) else return false
   if is_loose(figure.nodes, part) { return not listed.kits.is_empty() }
-  is_drawn(figure.nodes, part) and not are_drawn_kits(listed.kits, figure, part)
+  is_drawn(figure.nodes, part) and not are_drawn_kits(listed.kits.keys(), figure, part)
 }
 
 spec fn are_drawn_kits(kits: [PartNumber], figure: Figure, part: PartNumber) -> Bool {
@@ -127,12 +127,12 @@ spec fn is_true(difference: Difference, figure: Figure, list: PartsList, part: P
     :not_listed(pictured) => entry is none and pictured.value() == count
     :not_pictured(listed) => entry?.quantity == listed and not is_drawn(figure.nodes, part)
     :quantity(pictured, listed) => entry?.quantity == listed and pictured.value() == count > 0
-    :outside_kit(listed) => entry?.kits == listed and is_loose(figure.nodes, part)
+    :outside_kit(listed) => entry?.kits.keys() == listed and is_loose(figure.nodes, part)
     :sold_alone(pictured) => entry is some(it)
       and it.kits.is_empty()
       and is_only_packed
       and are_drawn_kits(pictured, figure, part)
-    :other_kit(pictured, listed) => entry?.kits == listed
+    :other_kit(pictured, listed) => entry?.kits.keys() == listed
       and not listed.is_empty()
       and is_only_packed
       and are_drawn_kits(pictured, figure, part)
@@ -169,7 +169,7 @@ fn kit_difference(figure: Figure, list: PartsList, part: PartNumber) -> Differen
   claim (result is not none) == is_sold_otherwise(figure, list, part)
   claim if result is some(it) { topic_of(it) == :kits and is_true(it, figure, list, part) }
 
-  listed = (try list.get(part)).kits
+  listed = (try list.get(part)).kits.keys()
   match sale(figure.nodes, part, []) {
     :alone(_) => if listed.is_empty() { none } else { :outside_kit(listed) }
     :only_in(pictured) if pictured.is_empty() or Set.of(pictured) == Set.of(listed) => none
