@@ -14,11 +14,8 @@ Chromium.
 
 ## Questions for the owner
 
-The brief doesn't settle these. With the first three, a catalog can be wrong and not be a draft.
+The brief doesn't settle these. With the first two, a catalog can be wrong and not be a draft.
 
-1. **Does a line's quantity say how many go in its kit?** Today only a part's total and its set of
-   kits are compared. If engineering has 1 in kit K and 3 in kit L, and the drawing has 3 and 1,
-   they agree, and K "includes" three. The alternative is to compare each kit's count.
 2. **Should more headings get a list refused?** "Sold only in" has no "kit" in it, so it's ignored,
    and so is "Sold only in kit?" beside a column called "Kit". A piece that's drawn loose is then
    orderable. The alternative is to refuse any unknown heading that contains "sold".
@@ -91,6 +88,12 @@ between them.
 
 No other words are known, so "NA" or "--" is taken for a kit's number.
 
+A line's quantity counts for the kit that it names, for the whole machine, and a line that names
+none counts for no kit. On the drawing, a piece or a kit counts for the nearest kit around it. Where
+engineering sells a part only in kits, and both its total and its kits agree with the drawing, its
+count in each kit is compared too. Any differences make one disagreement, with a sentence for each
+kit. The kits' numbers are put in order as text, so KT-430 comes before KT-90.
+
 ## The rules
 
 These are proved, for every way of numbering and grouping the pieces and for every parts list that's
@@ -103,10 +106,10 @@ accepted.
 | Quantities multiply exactly | A line's quantity is what you'd count by laying out every copy of every group. There's no upper limit. A kit includes each part that's in it, at any depth, with its callout and its count for one kit. | If kits with one number differ, it's the contents of one of them. | `rules/quantity`, `rules/catalog` |
 | A kit's piece isn't orderable alone | A part is orderable exactly when it's drawn outside every kit and engineering doesn't confine it to one. Any other part points to at least one kit, and its remark begins "Not sold alone." Its kits are the nearest around each of its pieces, and any that engineering names. | The rest of the remark's words are tested. | `rules/sale`, `rules/catalog` |
 | A change loses no piece | Numbering gives the chosen pieces that number, and leaves the others. Every other change keeps each piece and its number. A part that's still drawn keeps its callout, unless you renumber. A refused change leaves the work as it was. | Nothing is proved of the groups, and doing nothing would keep the pieces too. That a change does what was asked and keeps the other kits and repeats, and which changes are refused, are tested. | `rules/regroup`, `rules/figure` |
-| No disagreement is missed or made up | A difference in a part's count, in the kits that it's sold in, or between two kits of one number is reported once, exactly when there is one. The counts and kits in each report are the true ones. | Kits are only compared for a part that both sides have, and how many go in each kit isn't compared. The sentences are tested. | `rules/reconcile` |
+| No disagreement is missed or made up | A difference in a part's count, in the kits that it's sold in, in its count in each, or between two kits of one number is reported once, exactly when there is one. The counts and kits in each report are the true ones, and one about counts in kits has just the kits that differ, in order. | Kits are only compared for a part that both sides have, and the counts in them only as described above. The sentences are tested. | `rules/reconcile` |
 | No column is guessed | Each column that the list is read from has a better right to its role than every other, and a role goes without only if no heading has any. A list with no kit column has no heading that contains "kit". | Which headings have what right is tested. | `rules/headings`, `rules/parts_list` |
-| No line or kit is dropped, and no word is a kit | The list has just the parts that its rows name. A part's quantity is the sum of its rows. Its kits are all that they name, but for itself and the words for no. None of the yes and no words is ever a listed kit. | At the rows that CSV makes of the text. Guessing the separator, allowing inch marks and refusing ditto marks are tested, and so is accepting a sound list. | `rules/parts_list` |
-| An unfinished catalog is a draft | It has a notice, and "draft" in its download's name, exactly when the list can't be used, something disagrees or a piece has no number. Any other catalog has engineering's total and kits for each part, has every part that engineering lists one or more of, and has a line for every kit that it points to. | That the page shows the notice and uses the name is tested. | `rules/review` |
+| No line or kit is dropped, and no word is a kit | The list has just the parts that its rows name. A part's quantity is the sum of its rows. Its kits are all that they name, but for itself and the words for no, and its count in each is the sum of the rows that name that kit. None of the yes and no words is ever a listed kit. | At the rows that CSV makes of the text. Guessing the separator, allowing inch marks and refusing ditto marks are tested, and so is accepting a sound list. | `rules/parts_list` |
+| An unfinished catalog is a draft | It has a notice, and "draft" in its download's name, exactly when the list can't be used, something disagrees or a piece has no number. Any other catalog has engineering's total for each part, and engineering's kits and count in each for a part that's sold only in kits. It has every part that engineering lists one or more of, and a line for every kit that it points to. | That the page shows the notice and uses the name is tested. | `rules/review` |
 
 A proof is about calls that return, so none rules out a panic or a hang. None says what a screen
 draws, or that it's given the job in hand.

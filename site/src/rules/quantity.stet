@@ -1,6 +1,7 @@
 // How many of a part one machine takes. Counts have no upper limit, so none can overflow.
 import big { Integer }
 import ./assembly { Node, PartNumber, Rows, is_drawn }
+import ./sale { is_loose, is_packed_in }
 
 pub fn quantity(nodes: [Node], part: PartNumber, rows: Rows) -> Integer {
   // Multiplying gives the same answer as building the whole machine and counting.
@@ -43,6 +44,54 @@ spec fn built(nodes: [Node], rows: Rows) -> [PartNumber] {
   }
 }
 
+// How many of them have this kit as the nearest around them. `around` is the nearest around
+// `nodes`.
+pub fn quantity_in_kit(
+  nodes: [Node],
+  part: PartNumber,
+  kit: PartNumber,
+  rows: Rows,
+  around: PartNumber? = none,
+) -> Integer {
+  claim result.value() == packed(nodes, kit, rows, around).count(number => number == part)
+
+  last = nodes.last() else return Integer.from_int(0)
+  inside = match last {
+    :piece(_) => Integer.from_int(0)
+    :group(group) => {
+      nearest = if group.kind is :kit(number) { some(number) } else { around }
+      times = group.kind.times(rows)
+      proof copies_multiply(packed(group.members, kit, rows, nearest), times, part)
+      quantity_in_kit(group.members, part, kit, rows, around: nearest).mul_int(times)
+    }
+  }
+
+  itself = Int(around == kit and last.number() == part)
+  before = quantity_in_kit(nodes[..nodes.size - 1], part, kit, rows, around: around)
+  before.add(inside).add_int(itself)
+}
+
+pub spec fn times_packed(nodes: [Node], part: PartNumber, kit: PartNumber, rows: Rows) -> Int {
+  claim result >= 0 and (result > 0) == is_packed_in(nodes, part, kit)
+
+  proof packed_parts_are_counted(nodes, part, kit, rows, none)
+
+  packed(nodes, kit, rows, none).count(number => number == part)
+}
+
+// Lays out what's found on opening each such kit of the real machine, and no kit that's inside it.
+spec fn packed(nodes: [Node], kit: PartNumber, rows: Rows, around: PartNumber?) -> [PartNumber] {
+  last = nodes.last() else return []
+  earlier = packed(nodes[..nodes.size - 1], kit, rows, around)
+  found = if around == kit and last.number() is some(number) { earlier + [number] } else { earlier }
+  :group(group) = last else return found
+  match group.kind {
+    :every_row => found + copies(packed(group.members, kit, rows, around), rows)
+    :repeated(times) => found + copies(packed(group.members, kit, rows, around), times)
+    :kit(number) => found + packed(group.members, kit, rows, number)
+  }
+}
+
 spec fn copies(parts: [PartNumber], times: Int) -> [PartNumber] {
   if times <= 0 { [] } else { copies(parts, times - 1) + parts }
 }
@@ -63,5 +112,24 @@ proof fn drawn_parts_are_built(nodes: [Node], part: PartNumber, rows: Rows) {
   if last is :group(group) {
     drawn_parts_are_built(group.members, part, rows)
     copies_multiply(built(group.members, rows), group.kind.times(rows), part)
+  }
+}
+
+proof fn packed_parts_are_counted(
+  nodes: [Node],
+  part: PartNumber,
+  kit: PartNumber,
+  rows: Rows,
+  around: PartNumber?,
+) {
+  claim (packed(nodes, kit, rows, around).count(number => number == part) > 0)
+    == (is_packed_in(nodes, part, kit) or (around == kit and is_loose(nodes, part)))
+
+  last = nodes.last() else return
+  packed_parts_are_counted(nodes[..nodes.size - 1], part, kit, rows, around)
+  if last is :group(group) {
+    nearest = if group.kind is :kit(number) { some(number) } else { around }
+    packed_parts_are_counted(group.members, part, kit, rows, nearest)
+    copies_multiply(packed(group.members, kit, rows, nearest), group.kind.times(rows), part)
   }
 }

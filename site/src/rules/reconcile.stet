@@ -3,8 +3,8 @@ import big { Integer }
 import ./assembly { Group, PartNumber, is_drawn }
 import ./catalog { is_kit_of }
 import ./figure { Figure }
-import ./parts_list { PartsList }
-import ./quantity { quantity, times_built }
+import ./parts_list { PartsList, count_in_kit }
+import ./quantity { quantity, quantity_in_kit, times_built, times_packed }
 import ./sale { is_loose, is_packed_in, sale }
 
 pub type Difference =
@@ -16,13 +16,17 @@ pub type Difference =
   // The part is drawn only in these kits, but engineering sells it alone.
   | sold_alone(pictured: List<PartNumber>)
   | other_kit(pictured: List<PartNumber>, listed: List<PartNumber>)
+  // The total and the kits agree, but not how many go in these kits.
+  | kit_counts(List<KitCount>)
   // Two kits have this number, and hold different things.
   | uneven_kits
 
+pub data KitCount { kit: PartNumber, pictured: Integer, listed: Integer }
 pub data Disagreement { part: PartNumber, difference: Difference }
 
-// What a disagreement is about: how many there are, which kits a part is in, or what a kit holds.
-pub type Topic = count | kits | contents
+// What a disagreement is about: how many there are, which kits a part is in, how many go in each,
+// or what a kit holds.
+pub type Topic = count | kits | kit_counts | contents
 
 pub fn disagreements(figure: Figure, list: PartsList) -> List<Disagreement> {
   // No disagreement is missed or made up, and the figures and kits in each are the true ones.
@@ -70,10 +74,11 @@ spec fn are_distinct(found: [Disagreement]) -> Bool {
   }
 }
 
-spec fn topic_of(difference: Difference) -> Topic {
+pub spec fn topic_of(difference: Difference) -> Topic {
   match difference {
     :not_listed(_) | :not_pictured(_) | :quantity(_, _) => :count
     :outside_kit(_) | :sold_alone(_) | :other_kit(_, _) => :kits
+    :kit_counts(_) => :kit_counts
     :uneven_kits => :contents
   }
 }
@@ -82,6 +87,7 @@ pub spec fn differs(figure: Figure, list: PartsList, part: PartNumber, topic: To
   match topic {
     :count => is_miscounted(figure, list, part)
     :kits => is_sold_otherwise(figure, list, part)
+    :kit_counts => is_mispacked(figure, list, part)
     :contents => is_uneven(figure, part)
   }
 }
@@ -100,6 +106,33 @@ spec fn is_sold_otherwise(figure: Figure, list: PartsList, part: PartNumber) -> 
 
 spec fn are_drawn_kits(kits: [PartNumber], figure: Figure, part: PartNumber) -> Bool {
   every kit: PartNumber { kits.has(kit) == is_packed_in(figure.nodes, part, kit) }
+}
+
+// A wrong total or a wrong kit already says that the counts in the kits can't all be right.
+spec fn is_mispacked(figure: Figure, list: PartsList, part: PartNumber) -> Bool {
+  listed = list.get(part) else return false
+  not listed.kits.is_empty()
+    and not is_miscounted(figure, list, part)
+    and not is_sold_otherwise(figure, list, part)
+    and any kit: PartNumber { differs_in_kit(figure, list, part, kit) }
+}
+
+spec fn differs_in_kit(figure: Figure, list: PartsList, part: PartNumber, kit: PartNumber) -> Bool {
+  times_packed(figure.nodes, part, kit, figure.rows) != count_in_kit(list, part, kit)
+}
+
+// Each kit is there once, in order, with the count that each side really has.
+spec fn are_true_counts(
+  counts: [KitCount],
+  figure: Figure,
+  list: PartsList,
+  part: PartNumber,
+) -> Bool {
+  every i, count in counts {
+    count.pictured.value() == times_packed(figure.nodes, part, count.kit, figure.rows)
+      and count.listed.value() == count_in_kit(list, part, count.kit)
+      and every earlier in counts[..i] { earlier.kit < count.kit }
+  }
 }
 
 spec fn is_uneven(figure: Figure, part: PartNumber) -> Bool {
@@ -136,6 +169,9 @@ spec fn is_true(difference: Difference, figure: Figure, list: PartsList, part: P
       and not listed.is_empty()
       and is_only_packed
       and are_drawn_kits(pictured, figure, part)
+    :kit_counts(counts) => are_true_counts(counts, figure, list, part) and every kit: PartNumber {
+      counts.any(it => it.kit == kit) == differs_in_kit(figure, list, part, kit)
+    }
     :uneven_kits => is_uneven(figure, part)
   }
 }
@@ -152,10 +188,18 @@ fn compare_part(figure: Figure, list: PartsList, part: PartNumber) -> List<Disag
 
   claim are_distinct(result)
 
+  (total, kits) = (count_difference(figure, list, part), kit_difference(figure, list, part))
+  in_kits = if total is none and kits is none {
+    kit_count_difference(figure, list, part)
+  } else {
+    none
+  }
+
   uneven: Difference? = if has_uneven_kits(figure, part) { :uneven_kits } else { none }
-  [count_difference(figure, list, part), kit_difference(figure, list, part), uneven].filter_map(
-    difference => some(Disagreement { part, difference: try difference })
-  )
+  [total, kits, in_kits, uneven].filter_map(difference => some(Disagreement {
+    part,
+    difference: try difference,
+  }))
 }
 
 fn count_difference(figure: Figure, list: PartsList, part: PartNumber) -> Difference? {
@@ -176,6 +220,40 @@ fn kit_difference(figure: Figure, list: PartsList, part: PartNumber) -> Differen
     :only_in(pictured) if listed.is_empty() => :sold_alone(pictured)
     :only_in(pictured) => :other_kit(pictured, listed)
   }
+}
+
+fn kit_count_difference(figure: Figure, list: PartsList, part: PartNumber) -> Difference? {
+  proved require not is_miscounted(figure, list, part) and not is_sold_otherwise(figure, list, part)
+  claim (result is not none) == is_mispacked(figure, list, part)
+  claim if result is some(it) {
+    topic_of(it) == :kit_counts and is_true(it, figure, list, part)
+  }
+
+  listed = (try list.get(part)).kits
+  if listed.is_empty() { return none }
+  prove every kit: PartNumber {
+    listed.has(kit) or not differs_in_kit(figure, list, part, kit)
+  }
+
+  kits = listed.keys().sorted()
+  var counts = List<KitCount>()
+  for at, next in kits {
+    invariant every kit: PartNumber {
+      counts.any(count => count.kit == kit)
+        == (kits[..at].has(kit) and differs_in_kit(figure, list, part, kit))
+    }
+
+    invariant are_true_counts(counts, figure, list, part)
+
+    prove not kits[..at].has(next)
+    prove every count in counts { count.kit < next }
+    pictured = quantity_in_kit(figure.nodes, part, next, figure.rows)
+    if pictured.compare(listed[next]) != 0 {
+      counts.push(KitCount { kit: next, pictured, listed: listed[next] })
+    }
+  }
+
+  if counts.is_empty() { none } else { :kit_counts(counts) }
 }
 
 fn has_uneven_kits(figure: Figure, part: PartNumber) -> Bool {

@@ -56,6 +56,30 @@ test "kits agree in any order, but not if either side has one more" {
     == [about("A", :other_kit([k, l], [k, l, m]))]
 }
 
+test "counts in kits are only compared once the total and the kits agree" {
+  nodes: List<Node> = [kit("K", [piece("A")]), kit("L", [repeated(3, [piece("A")])])]
+  (k, l) = (part("K"), part("L"))
+  expect compare(nodes, "K,1,\nL,1,\nA,1,L\nA,3,K") == [
+    about("A", :kit_counts([
+      KitCount { kit: k, pictured: whole(1), listed: whole(3) },
+      KitCount { kit: l, pictured: whole(3), listed: whole(1) },
+    ])),
+  ]
+  expect compare(nodes, "K,1,\nL,1,\nA,1,L\nA,4,K") == [about("A", :quantity(whole(4), whole(5)))]
+  expect compare(nodes, "K,1,\nL,1,\nA,4,K") == [about("A", :other_kit([k, l], [k]))]
+}
+
+test "a part that's sold alone has no count to compare in a kit that also holds it" {
+  expect compare([piece("A"), kit("K", [piece("A")])], "K,1,\nA,2,") == []
+}
+
+test "a kit's count as a part of another kit is compared too" {
+  bag = kit("BAG", [piece("A")])
+  expect compare([kit("K", [bag, bag])], "K,1,\nA,2,BAG\nBAG,1,K\nBAG,1,BAG") == [
+    about("BAG", :kit_counts([KitCount { kit: part("K"), pictured: whole(2), listed: whole(1) }])),
+  ]
+}
+
 test "a kit that's inside another of its own number is uneven" {
   expect compare([kit("K", [kit("K", [piece("A")])])], "K,2,\nA,1,K") == [about("K", :uneven_kits)]
 }

@@ -2,7 +2,8 @@
 import ./assembly { PartNumber }
 import ./catalog { Line }
 import ./figure { Figure }
-import ./parts_list { PartsList }
+import ./parts_list { PartsList, count_in_kit }
+import ./quantity { times_packed }
 import ./reconcile { Disagreement, Topic }
 
 // A saved job may have a list that's refused. Nothing is taken from it or compared with it until
@@ -36,7 +37,12 @@ pub fn Review.new(figure: Figure, reading: Reading) -> Review {
 
   unnumbered = unnumbered_in(figure)
   :accepted(list) = reading else return Review { has_list: false, disagreements: [], unnumbered }
-  Review { has_list: true, disagreements: reconcile.disagreements(figure, list), unnumbered }
+  disagreements = reconcile.disagreements(figure, list)
+  prove if disagreements.first() is some(it) {
+    reconcile.differs(figure, list, it.part, reconcile.topic_of(it.difference))
+  }
+
+  Review { has_list: true, disagreements, unnumbered }
 }
 
 fn unnumbered_in(figure: Figure) -> List<Int> {
@@ -101,6 +107,13 @@ pub proof fn a_finished_catalog_can_be_trusted(figure: Figure, list: PartsList) 
 
   spec lines = catalog.lines(figure, list)
   claim every line in lines { matches_engineering(line, list) }
+
+  // Whoever has to order a kit to get a part finds as many there as engineering packs.
+  claim every line in lines {
+    line.sale is :alone(_) or every kit: PartNumber {
+      times_packed(figure.nodes, line.part, kit, figure.rows) == count_in_kit(list, line.part, kit)
+    }
+  }
 
   // Nothing that the machine takes is left out, and nobody is sent to a kit that isn't there.
   claim every part, listed in list {

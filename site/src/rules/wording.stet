@@ -1,7 +1,7 @@
 // Says each kind of disagreement in words that engineering would follow.
 import big { Integer }
 import ./assembly { PartNumber }
-import ./reconcile { Difference }
+import ./reconcile { Difference, KitCount }
 
 pub fn explain(difference: Difference) -> Text {
   match difference {
@@ -15,8 +15,13 @@ pub fn explain(difference: Difference) -> Text {
       "It's drawn only in {either(pictured)}, but engineering sells it alone."
     :other_kit(pictured, listed) =>
       "It's drawn in {either(pictured)}, but engineering sells it in {either(listed)}."
+    :kit_counts(counts) => counts.map(explain_count).join(" ")
     :uneven_kits => "Two kits on the drawing have this number, but hold different parts."
   }
+}
+
+fn explain_count(count: KitCount) -> Text {
+  "In {count.kit} the drawing has {count.pictured}, but engineering lists {count.listed}."
 }
 
 // An exact multiple often means that a repeat hasn't been marked.
