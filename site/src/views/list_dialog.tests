@@ -46,6 +46,22 @@ test "a column that only mentions kits isn't taken for the kit column" {
   )
 }
 
+test "a column that speaks of what's sold isn't ignored, even beside “Kit”" {
+  (lines, heading) = each(
+    ("Part number,Quantity,Sold only in\nSD-434,6,KT-430", "Sold only in"),
+    ("Part number,Quantity,Kit,Sold only in kit?\nSD-434,6,,KT-430", "Sold only in kit?"),
+  )
+  expect_refused(
+    open_with([lines]),
+    "It's unclear whether “{heading}” says which kit a part is sold in. Rename it “Sold only in kit” or remove it.",
+  )
+}
+
+test "beside “Sold only in kit”, such a column is ignored" {
+  tab = open_with(["Part number,Quantity,Sold only in kit,Units sold", "SD-434,6,KT-430,90"])
+  expect_seal_only_in_its_kit(tab)
+}
+
 test "a column of line numbers doesn't hide “Part number”" {
   tab = open_with([
     "Number,Part number,Description,Quantity",
