@@ -31,7 +31,7 @@ pub fn find_columns(headings: [Text]) -> Columns fails Unreadable {
 }
 
 // Each role has its best column, and a list isn't taken to sell everything alone while any heading
-// speaks of kits.
+// speaks of kits. Only “Sold only in kit” outranks a heading that speaks of what's sold.
 pub spec fn are_best(columns: Columns, headings: [Text]) -> Bool {
   is_best(columns.number, :number, headings)
     and is_best(columns.quantity, :quantity, headings)
@@ -39,6 +39,8 @@ pub spec fn are_best(columns: Columns, headings: [Text]) -> Bool {
     and is_best(columns.kit, :kit, headings)
     and (columns.kit is not none
       or every heading in headings { not folded(heading).contains("kit") })
+    and ((columns.kit is some(at) and folded(headings[at]) == "sold only in kit")
+      or every heading in headings { not folded(heading).contains("sold") })
 }
 
 // The column that's read has a better right than every other, and none is overlooked.

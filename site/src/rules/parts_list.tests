@@ -57,23 +57,26 @@ test "no text makes the reader panic" (rest: Text) { _ = summary("Part,Qty,Kit\n
 // The headings as README.md gives them. Of those for one purpose, the highest rank is read.
 type Purpose = number | quantity | description | kit | other
 
-table Heading | text: Str          | purpose: Purpose | rank: Int {
-  part_number | "Part number"      | :number          | 2
-  part_no     | "Part no"          | :number          | 1
-  part_no_dot | "Part no."         | :number          | 1
-  part        | "Part"             | :number          | 1
-  number      | "Number"           | :number          | 1
-  quantity    | "Quantity"         | :quantity        | 2
-  qty         | "Qty"              | :quantity        | 1
-  qty_dot     | "Qty."             | :quantity        | 1
-  description | "Description"      | :description     | 2
-  name        | "Name"             | :description     | 1
-  sold_only   | "Sold only in kit" | :kit             | 2
-  kit         | "Kit"              | :kit             | 1
-  kit_notes   | "Kit notes"        | :other           | 0
-  per_kit     | "Qty per kit"      | :other           | 0
-  notes       | "Notes"            | :other           | 0
-  untitled    | ""                 | :other           | 0
+table Heading | text: Str           | purpose: Purpose | rank: Int {
+  part_number | "Part number"       | :number          | 2
+  part_no     | "Part no"           | :number          | 1
+  part_no_dot | "Part no."          | :number          | 1
+  part        | "Part"              | :number          | 1
+  number      | "Number"            | :number          | 1
+  quantity    | "Quantity"          | :quantity        | 2
+  qty         | "Qty"               | :quantity        | 1
+  qty_dot     | "Qty."              | :quantity        | 1
+  description | "Description"       | :description     | 2
+  name        | "Name"              | :description     | 1
+  sold_only   | "Sold only in kit"  | :kit             | 2
+  kit         | "Kit"               | :kit             | 1
+  kit_notes   | "Kit notes"         | :other           | 0
+  per_kit     | "Qty per kit"       | :other           | 0
+  sold_in     | "Sold only in"      | :other           | 0
+  sold_query  | "Sold only in kit?" | :other           | 0
+  unsold      | "Units unsold"      | :other           | 0
+  notes       | "Notes"             | :other           | 0
+  untitled    | ""                  | :other           | 0
 }
 
 type Spelling = plain | capitals | spaced
@@ -101,8 +104,12 @@ fn expect_read_by_heading(columns: [Column], separator: Str) {
     .join("\n")
   chosen = [Purpose.number, :description, :quantity, :kit].map(it => foremost(columns, it))
   var doubts = chosen.filter(found => found.size > 1)
-  about_kits = columns.filter(it => it.heading is :kit_notes | :per_kit)
+  about_kits = columns.filter(it => it.heading is :kit_notes | :per_kit | :sold_query)
   if chosen[3].is_empty() and not about_kits.is_empty() { doubts.push(about_kits) }
+  about_sale = columns.filter(it => it.heading is :sold_in | :sold_query | :unsold)
+  if not columns.any(it => it.heading == :sold_only) and not about_sale.is_empty() {
+    doubts.push(about_sale)
+  }
 
   if doubts.is_empty() {
     expect summary(text) == [chosen.map(found => found.map(it => "{it.cell}").join("")).join("|")]
