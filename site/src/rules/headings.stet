@@ -19,15 +19,23 @@ pub fn find_columns(headings: [Text]) -> Columns fails Unreadable {
   description = column_for(:description, headings)
   kit = column_for(:kit, headings)
 
-  about_kits = headings.filter(heading => folded(heading).contains("kit"))
-  if kit is none and not about_kits.is_empty() {
+  unclear = headings.filter(heading => may_give_kits(heading, kit.map(at => headings[at])))
+  if not unclear.is_empty() {
     fail Unreadable {
-      message: "It's unclear whether {quoted(about_kits, "or")} says which kit a part is sold in. "
+      message: "It's unclear whether {quoted(unclear, "or")} says which kit a part is sold in. "
         + "Rename it “{Role.kit.heading}” or remove it.",
     }
   }
 
   Columns { number, quantity, description, kit }
+}
+
+// If a column like this were ignored, a kit's pieces might be sold alone. `chosen` is the heading of
+// the column that kits would be read from.
+fn may_give_kits(heading: Str, chosen: Text?) -> Bool {
+  name = folded(heading)
+  rival = chosen else return name.contains("kit") or name.contains("sold")
+  name.contains("sold") and folded(rival) != folded(Role.kit.heading)
 }
 
 // Each role has its best column, and a list isn't taken to sell everything alone while any heading
