@@ -106,6 +106,26 @@ test "a part whose kit cell says no is sold alone" {
     == ["1 FR-100 Toolbar 1", "2 FR-104 End cap 2", "4 FR-210 Mounting plate 6"]
 }
 
+test "a cell with both a line break and the list's separator is refused" {
+  lines = each("FR-100,\"Big bar,AR\nFR-104,Cap 7\",2", "FR-100,\"Toolbar,\nblack\",1")
+  expect_refused(
+    open_with(["Part number,Description,Quantity", lines]),
+    "Line 2: a cell has both a line break and the list's separator, so it may hide a line. "
+      + "Remove a stray \" mark, or put the cell on one line.",
+  )
+}
+
+test "a cell of several lines is read if it lacks that separator" {
+  (text, description) = each(
+    ("Part number,Description,Quantity\nFR-100,\"Toolbar\nblack\",1", "Toolbar black"),
+    (
+      "Part number\tDescription\tQuantity\nFR-100\t\"Shim, sizes\n10, 12, 14\"\t1",
+      "Shim, sizes 10, 12, 14",
+    ),
+  )
+  expect row(open_with([text]), "FR-100") == "FR-100 1 {description} 1 1 Agrees"
+}
+
 const which_kit = "Line 3: “Yes” doesn't say which kit. Give the kit's part number."
 
 test "a kit cell that only says yes is refused" {
