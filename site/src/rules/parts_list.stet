@@ -33,6 +33,11 @@ pub fn parse(text: Str) -> PartsList fails Unreadable {
   // Every line is read, from the columns that have the best right, and nothing is made up.
   claim if succeeds and table_in(text) returns rows { is_read_from(result, rows) }
 
+  // No line's cells have gone into another line's.
+  claim if succeeds and table_in(text) returns rows {
+    every row in rows { swallows_no_line(row, find_separator(text)) }
+  }
+
   read_lines(text) catch csv.ParseError(error) {
     fail Unreadable { message: "Line {error.line}: {error.kind.message()}." }
   }
@@ -42,6 +47,12 @@ pub fn parse(text: Str) -> PartsList fails Unreadable {
 fn table_in(text: Str) -> List<List<Text>> {
   separator = find_separator(text)
   csv.rows(csv.repair(text, separator, leniency), separator)
+}
+
+spec fn swallows_no_line(row: [Text], separator: csv.Separator) -> Bool {
+  every text in row {
+    not text.has(separator) or not (text.has('\n') or text.has('\r'))
+  }
 }
 
 spec fn is_read_from(list: PartsList, rows: [List<Text>]) -> Bool {

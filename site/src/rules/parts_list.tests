@@ -211,28 +211,32 @@ table Remark   | text: Str {
   inch_mark    | `Bolt 5/8"`
   ditto        | `"`
   spaced_ditto | `" `
+  stray_quote  | `"Big bar`
 }
 
-// Someone who types a list may leave out the empty cells at the end of a line.
-data Typed { remark: Remark, is_in_kit: Bool, is_cut_short: Bool }
+// Someone who types a list may leave out the empty cells at the end of a line. A quantity may
+// be "AR", for as required, and then the list has to be refused.
+data Typed { remark: Remark, is_as_required: Bool, is_in_kit: Bool, is_cut_short: Bool }
 
-test "a list with ditto marks is refused, or else each part has what its own line says" (
+test "a list with stray quotes is refused, or else each part has what its own line says" (
   heading: Remark,
   typed: (Typed, Typed, Typed),
   separator: Mark,
 ) {
+  line_end = sim.one_of(["\n", "\r\n", "\r"])
   for at in 0..=3 {
     var header: List<Text> = ["Part", "Qty", "Kit"]
     header.insert(at, heading.text)
     var lines: List<Text> = [header.join(separator.text)], wanted = List<Text>()
     for i, line in [typed.0, typed.1, typed.2] {
       kit = if line.is_in_kit { "K{i}" } else { "" }
-      var cells: List<Text> = ["P{i}", "{i + 1}", kit]
+      quantity = if line.is_as_required { "AR" } else { "{i + 1}" }
+      var cells: List<Text> = ["P{i}", quantity, kit]
       cells.insert(at, line.remark.text)
       while line.is_cut_short and cells.last() == "" { cells.pop() }
       lines.push(cells.join(separator.text))
-      wanted.push("P{i}||{i + 1}|{kit}")
-      text = lines.join("\n")
+      wanted.push("P{i}||{quantity}|{kit}")
+      text = lines.join(line_end)
       _ = parse(text) catch _ { continue }
       expect summary(text) == wanted
     }
@@ -248,4 +252,35 @@ test "a note with no separator in it is read, however many lines it has" (
   lines = figures.map(figure => figure.map(it => "{it}") else "")
   text = "Part,Qty,Notes\nA,1,\"{lines.join("\n")}\"\nB,2,".replace(",", separator.text)
   expect summary(text) == ["A||1|", "B||2|"]
+}
+
+type Sign = letter | digit | space | break_line | return_carriage | mark(Mark)
+type Signs = List<Sign> where it.size <= 6
+
+fn written(sign: Sign) -> Text {
+  match sign {
+    :letter => "a"
+    :digit => "7"
+    :space => " "
+    :break_line => "\n"
+    :return_carriage => "\r"
+    :mark(mark) => mark.text
+  }
+}
+
+test "a quoted cell is refused exactly when it has both a line break and the separator" (
+  signs: Signs,
+  separator: Mark,
+) {
+  is_refused = signs.has(:mark(separator)) and signs.any(it => it is :break_line | :return_carriage)
+  for at in 0..3 {
+    var rows: List<List<Text>> = [["Part", "Qty", "Notes"], ["A", "1", ""], ["B", "2", ""]]
+    rows[at][2] = "\"{signs.map(written).join("")}\""
+    found = summary(rows.map(row => row.join(separator.text)).join("\n"))
+    expect if is_refused {
+      found[0].starts_with("Line {at + 1}: a cell")
+    } else {
+      found == ["A||1|", "B||2|"]
+    }
+  }
 }
