@@ -14,12 +14,8 @@ Chromium.
 
 ## Questions for the owner
 
-The brief doesn't settle these. With the first, a catalog can be wrong and not be a draft.
+The brief doesn't settle these.
 
-3. **Should every cell of several lines that holds a separator be refused?** Today its shape decides
-   (see below). A line is still lost if `"Big` is closed by an inch mark on the next, and either
-   that has no whole quantity or the first is cut short. A real note such as "Shim, sizes", then
-   "10, 12, 14", is refused. Refusing them all would lose no line, and turn away more real notes.
 4. **Does a new group go inside or around one that has the same pieces?** Today it goes around. So
    repeating the brush, which is all that its kit holds, doubles the kits, and two brushes in one
    kit take an ungrouping first. The alternative is to wrap just what was clicked.
@@ -73,10 +69,10 @@ list in which two columns have an equal right to one role, and one that has no k
 heading that contains "kit". Unless a column is headed "Sold only in kit", it also refuses any
 heading that contains "sold", even beside "Kit". A refused list changes nothing.
 
-A ditto mark (") would open a quoted cell and swallow the next line, so that's refused too, even
-among the headings. It's known by a cell that has a line break, a separator and two of three signs:
-a whole line's separators, nothing but spaces before the first break or separator, and a bare number
-between them.
+A stray " mark opens a quoted cell, which swallows every line up to the next ditto or inch mark. So
+a list is refused if any cell or heading has both a line break and that list's separator. The
+refusal gives the line on which that row begins. **Some real notes are refused too,** such as
+"Toolbar," with "black" under it in a list that's separated by commas. Put such a note on one line.
 
 | A kit cell, in any case | Means |
 |-|-|
@@ -106,7 +102,7 @@ accepted.
 | A change loses no piece | Numbering gives the chosen pieces that number, and leaves the others. Every other change keeps each piece and its number. A part that's still drawn keeps its callout, unless you renumber. A refused change leaves the work as it was. | Nothing is proved of the groups, and doing nothing would keep the pieces too. That a change does what was asked and keeps the other kits and repeats, and which changes are refused, are tested. | `rules/regroup`, `rules/figure` |
 | No disagreement is missed or made up | A difference in a part's count, in the kits that it's sold in, in its count in each, or between two kits of one number is reported once, exactly when there is one. The counts and kits in each report are the true ones, and one about counts in kits has just the kits that differ, in order. | Kits are only compared for a part that both sides have, and the counts in them only as described above. The sentences are tested. | `rules/reconcile` |
 | No column is guessed | Each column that the list is read from has a better right to its role than every other, and a role goes without only if no heading has any. A list with no kit column has no heading that contains "kit". One whose kits aren't read from "Sold only in kit" has none that contains "sold". | Which headings have what right is tested. | `rules/headings`, `rules/parts_list` |
-| No line or kit is dropped, and no word is a kit | The list has just the parts that its rows name. A part's quantity is the sum of its rows. Its kits are all that they name, but for itself and the words for no, and its count in each is the sum of the rows that name that kit. None of the yes and no words is ever a listed kit. | At the rows that CSV makes of the text. Guessing the separator, allowing inch marks and refusing ditto marks are tested, and so is accepting a sound list. | `rules/parts_list` |
+| No line or kit is dropped, and no word is a kit | The list has just the parts that its rows name. A part's quantity is the sum of its rows. Its kits are all that they name, but for itself and the words for no, and its count in each is the sum of the rows that name that kit. None of the yes and no words is ever a listed kit. No cell or heading has both a line break and the separator, as one that had swallowed a line would. | At the rows that CSV makes of the text. Guessing the separator, allowing inch marks and that each typed line is then a row are tested, and so is accepting a sound list. | `rules/parts_list` |
 | An unfinished catalog is a draft | It has a notice, and "draft" in its download's name, exactly when the list can't be used, something disagrees or a piece has no number. Any other catalog has engineering's total for each part, and engineering's kits and count in each for a part that's sold only in kits. It has every part that engineering lists one or more of, and a line for every kit that it points to. | That the page shows the notice and uses the name is tested. | `rules/review` |
 
 A proof is about calls that return, so none rules out a panic or a hang. None says what a screen

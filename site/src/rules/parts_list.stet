@@ -109,6 +109,9 @@ spec fn quantity_of(list: PartsList, part: PartNumber) -> Int {
 
 fn read_lines(text: Str) -> PartsList {
   claim if succeeds and table_in(text) returns rows { is_read_from(result, rows) }
+  claim if succeeds and table_in(text) returns rows {
+    every row in rows { swallows_no_line(row, find_separator(text)) }
+  }
 
   separator = find_separator(text)
   strict = csv.repair(text, separator, leniency)
@@ -127,9 +130,11 @@ fn read_lines(text: Str) -> PartsList {
     invariant table[lines.size + 1..] == csv.table_of(reader.remaining(), separator)
     invariant csv.has_same_cells([header] + lines, table[..lines.size + 1])
     invariant is_total_of(list, lines, columns)
+    invariant every row in lines { swallows_no_line(row, separator) }
 
     spec earlier = lines
     spec lines = lines + [reader.row]
+    refuse_hidden_lines(reader.row, separator, reader.line)
     if reader.row.size != header.size {
       fail csv.ParseError { line: reader.line, kind: :wrong_cell_count }
     }
@@ -140,7 +145,6 @@ fn read_lines(text: Str) -> PartsList {
       continue
     }
 
-    refuse_hidden_lines(reader.row, separator, reader.line)
     spec before = list
     add_line(edit list, reader.row, columns) catch problem {
       fail Unreadable { message: "Line {reader.line}: {problem.message}" }
@@ -171,25 +175,15 @@ fn splits_header(text: Str, separator: csv.Separator) -> Bool {
   (reader.next() catch _ { false }) and headings.has_required(reader.row)
 }
 
+// A stray " opens a quoted cell, and the next ditto or inch mark closes it. That's sound CSV, and
+// the cell that has swallowed others can't be told from a real note, so both are refused.
 fn refuse_hidden_lines(row: [Text], separator: csv.Separator, line: Int) {
-  if row.any(cell => hides_a_line(cell, separator, row.size)) {
+  if row.any(cell => cell.has(separator) and (cell.has('\n') or cell.has('\r'))) {
     fail Unreadable {
-      message: "Line {line}: a cell begins with a \" mark and runs on into the next line. "
-        + "Write out what the mark stands for, or remove it.",
+      message: "Line {line}: a cell has both a line break and the list's separator, "
+        + "so it may hide a line. Remove a stray \" mark, or put the cell on one line.",
     }
   }
-}
-
-// A ditto mark opens a quoted cell, and the next ditto or inch mark closes it. That's sound CSV,
-// but the cell has swallowed others. A real cell of several lines seldom has two of the signs of
-// that.
-fn hides_a_line(cell: Str, separator: csv.Separator, width: Int) -> Bool {
-  lines = cell.replace("\r\n", "\n").replace("\r", "\n")
-  if not lines.has('\n') or not lines.has(separator) { return false }
-  inner = lines.split('\n').list().flat_map(line => line.split(separator).list())
-  has_a_lines_separators = cell.bytes.count(byte => byte == separator) >= width - 1
-  has_bare_number = inner.any(it => Nat.parse_decimal(it.trim()) is not none)
-  [has_a_lines_separators, inner[0].is_blank(), has_bare_number].count(sign => sign) >= 2
 }
 
 // A part may be on several lines, as when it's used in several places, and those add up.

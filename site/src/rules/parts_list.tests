@@ -172,8 +172,8 @@ test "punctuation in an ignored column changes nothing" (
 
 test "ditto marks don't give one part another's quantity and kit" {
   expect summary("Part\tName\tQty\tKit\nA\tBolt\t1\t\nB\t\"\t2\t\nC\t\"\t3\tK") == [
-    "Line 3: a cell begins with a \" mark and runs on into the next line. "
-      + "Write out what the mark stands for, or remove it.",
+    "Line 3: a cell has both a line break and the list's separator, so it may hide a line. "
+      + "Remove a stray \" mark, or put the cell on one line.",
   ]
 }
 
@@ -187,9 +187,15 @@ test "a stray quote never hides a line, wherever its column stands" {
     .starts_with("Line 2: a cell")
 }
 
-test "a quoted cell may still have several lines" {
-  expect summary("Part,Name,Qty\nA,\"Bolt, long,\nzinc, grade 5\",2\nB,\"\nNut\",3")
+test "a quoted cell may have several lines, unless it has the separator too" {
+  expect summary("Part;Name;Qty\nA;\"Bolt, long,\nzinc, grade 5\";2\nB;\"\nNut\";3")
     == ["A|Bolt, long,\nzinc, grade 5|2|", "B|Nut|3|"]
+  expect summary("Part,Name,Qty\nA,\"Bolt, long,\nzinc, grade 5\",2")[0].starts_with("Line 2: a cell")
+}
+
+test "such a cell is the reason, even in a row that's blank or has too few cells" {
+  row = each("\"\t\n\"\t\t", "A\t\"Big\t1\nB\t7\"")
+  expect summary("Part\tName\tQty\n{row}")[0].starts_with("Line 2: a cell")
 }
 
 test "a ditto mark doesn't hide a line from the headings, or from a line that's cut short" {
