@@ -1,10 +1,10 @@
 import json
-import test_tabs { BrowserTab, css, open_tab }
+import test_tabs { BrowserTab, css, open_tab, role }
 import ../job { Job }
 import ../sample
 import ../steps {
-  lid, lit_callouts, move_to, remarks, repeat_selection, rim, rivet, seal, select, selected, tire,
-  toolbar, working,
+  brush, lid, lit_callouts, move_to, remarks, repeat_selection, rim, rivet, seal, select, selected,
+  tire, toolbar, working,
 }
 
 with test_tabs
@@ -21,6 +21,39 @@ test "a repeat within a repeat multiplies, and follows the number of rows" {
   tab.type("Rows", "16")
   expect working(tab) == "1 drawn × 6 × 2 × 16 rows = 192"
   expect tab.texts(css(".tag")) == ["× 2", "× 16 rows", "× 2", "× 2", "× 2", "× 3", "× 6", "× 2"]
+}
+
+// The catalog's rows for the meter wear kit and its brush.
+fn wear_kit_rows(tab: BrowserTab) -> List<Text> {
+  tab.click("Catalog page")
+  rows = tab.texts(css("tbody tr", showing: "KT-430")).filter(text => not text.contains("SD-434"))
+  tab.click(role(:tab, "Drawing"))
+  rows
+}
+
+test "repeating a kit's only piece repeats the piece, and repeating the kit repeats the kit" {
+  set_time_limit(120s)
+  tab = open_tab("/")
+  steps.click_piece(tab, brush)
+  repeat_selection(tab, "2")
+  expect wear_kit_rows(tab) == [
+    "15 KT-430 Meter wear kit Includes ref 16 (×2). 6",
+    "16 [SD-436] Meter brush Not sold alone. In kit 15 (KT-430). 12",
+  ]
+
+  tab.click("Undo")
+  if each("balloon", "tree") == "balloon" {
+    tab.click(css(".balloon", text: "15"))
+  } else {
+    tab.click("Groups")
+    tab.click(css("[role=treeitem]", showing: "Meter wear kit"))
+  }
+
+  repeat_selection(tab, "2")
+  expect wear_kit_rows(tab) == [
+    "15 KT-430 Meter wear kit Includes ref 16. 12",
+    "16 [SD-436] Meter brush Not sold alone. In kit 15 (KT-430). 12",
+  ]
 }
 
 test "a new kit gets a balloon, and its pieces point to it until it's ungrouped" {
