@@ -1,6 +1,9 @@
 import json
 import test_tabs { BrowserTab, css, open_tab, role }
 import ../job { Job }
+import ../rules/builders
+import ../rules/catalog
+import ../rules/figure { Figure }
 import ../sample
 import ../steps {
   brush, lid, lit_callouts, move_to, remarks, repeat_selection, rim, rivet, seal, select, selected,
@@ -54,6 +57,33 @@ test "repeating a kit's only piece repeats the piece, and repeating the kit repe
     "15 KT-430 Meter wear kit Includes ref 16. 12",
     "16 [SD-436] Meter brush Not sold alone. In kit 15 (KT-430). 12",
   ]
+}
+
+fn saved_figure(tab: BrowserTab) -> Figure {
+  json.decode<Job>(tab.stored(:local, "job") else "").figure
+}
+
+type Holder = nothing | kit | repeat
+
+test "repeating one piece multiplies that piece and no other part, whatever holds only it" {
+  set_time_limit(240s)
+  var figure = sample.half_done()
+  for depth, holder in [each(Holder.all), each(Holder.all)] {
+    match holder {
+      :nothing => {}
+      :kit => figure.apply(:add_group([rivet], "Bag", :kit(builders.part("BAG-{depth}"))))
+      :repeat => figure.apply(:add_group([rivet], "Set", :repeated(5)))
+    }
+  }
+
+  tab = steps.open_job(Job { figure, parts_csv: sample.parts_csv })
+  select(tab, [rivet])
+  repeat_selection(tab, "3")
+  expect catalog.lines(saved_figure(tab), Map())
+    == catalog.lines(figure, Map()).map(line => catalog.Line {
+      ..line,
+      quantity: line.quantity.mul_int(if line.part == "HW-0406" { 3 } else { 1 }),
+    })
 }
 
 test "a new kit gets a balloon, and its pieces point to it until it's ungrouped" {
@@ -178,5 +208,5 @@ test "a form acts on what it was opened for, or says that it can't, whatever ano
     figure.apply(:edit_group(9, "Gauge wheel, each side", :repeated(5)))
   }
 
-  expect json.decode<Job>(tab.stored(:local, "job") else "").figure == figure
+  expect saved_figure(tab) == figure
 }
