@@ -16,9 +16,6 @@ Chromium.
 
 The brief doesn't settle these.
 
-4. **Does a new group go inside or around one that has the same pieces?** Today it goes around. So
-   repeating the brush, which is all that its kit holds, doubles the kits, and two brushes in one
-   kit take an ungrouping first. The alternative is to wrap just what was clicked.
 5. **Should a kit be refused inside one of its own number?** Making the seal and the brush KT-430
    does that. The kit then includes itself, and is reported as two kits that differ. The
    alternative is to refuse it, or to add the seal to the kit that's there.
@@ -40,6 +37,11 @@ A first visit finds a job half done, with mistakes to find. The ⋯ menu has a b
   own list there, as CSV or spreadsheet cells.
 - **Catalog page** prints, or downloads as CSV. A part keeps its callout while you work, so press
   **Renumber clockwise** at the end. While it's a draft, it downloads as catalog-page-draft.csv.
+
+**Repeat** on a single selected piece repeats only that piece, inside every group that holds it. To
+repeat its kit, select the kit by its balloon or in the Groups tree. (A Shift-click on a balloon, or
+a click with **Select several** on, selects its pieces instead.) Any other new group goes around
+each group whose pieces are all selected.
 
 In both downloads, a ' goes before any cell that a spreadsheet would turn into a number or a date,
 such as 0406, 3-4 or DEC-10. Excel shows that mark, and a program that reads the file has to drop it.

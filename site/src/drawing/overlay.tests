@@ -149,7 +149,7 @@ test "there's room to repeat any one piece of a finished drawing, but for the up
   var work = sample.half_done()
   work.apply(:set_number([16, 41, 42, 46], "A"))
   (id, added) = (each(0..48), work.unused_id())
-  work.apply(:add_group([id], "Set", :repeated(6)))
+  work.apply(each(figure.Change.repeat_piece(id, "Set", 6), :add_group([id], "Set", :repeated(6))))
 
   // Leaders pass close by on both sides of that one.
   expect cramped_tags(work) == if id == 5 { [added] } else { [] }

@@ -1,5 +1,5 @@
 // The author's work on a drawing, and the changes that she can make to it.
-import ./assembly { Group, Item, Kind, Node, PartNumber, Piece, Rows, is_drawn }
+import ./assembly { Group, Item, Kind, Node, PartNumber, Piece, Rows, Times, is_drawn }
 import ./callouts { Callouts }
 import ./regroup
 
@@ -32,6 +32,7 @@ pub Figure is StandIn {
 pub type Change =
   | set_number(ids: List<Int>, number: PartNumber?)
   | add_group(ids: List<Int>, name: Text, kind: Kind)
+  | repeat_piece(id: Int, name: Text, times: Times)
   | edit_group(id: Int, name: Text, kind: Kind)
   | ungroup(id: Int)
   | move(items: List<Item>, into: Int?, before: Item?)
@@ -95,6 +96,10 @@ pub fn Figure.apply(edit self, change: Change) {
     :add_group(ids, name, kind) => {
       wrapper = Group { id: @unused_id(), name, kind, members: [] }
       regroup.wrap(edit nodes, ids, wrapper) catch e { fail Refusal.straddles(e.name) }
+    }
+    :repeat_piece(id, name, times) => {
+      wrapper = Group { id: @unused_id(), name, kind: :repeated(times), members: [] }
+      regroup.wrap_piece(edit nodes, id, wrapper)
     }
     :edit_group(id, name, kind) => regroup.relabel(edit nodes, id, name, kind)
     :ungroup(id) => regroup.dissolve(edit nodes, id)

@@ -42,6 +42,7 @@ type Few = Int where 0 <= it <= 5
 type Step =
   | number(List<Few>, Few)
   | wrap(List<Few>, Few)
+  | repeat_piece(Few)
   | alter(Few, Few)
   | ungroup(Few)
   | move_piece(Few, Few?)
@@ -61,6 +62,7 @@ fn change_of(step: Step) -> Change {
   match step {
     :number(ids, choice) => :set_number(ids.map(id => Int(id)), part("P{choice}"))
     :wrap(ids, choice) => :add_group(ids.map(id => Int(id)), "New", kind_of(choice))
+    :repeat_piece(id) => :repeat_piece(id, "New", 3)
     :alter(id, choice) => :edit_group(id, "Altered", kind_of(choice))
     :ungroup(id) => :ungroup(id)
     :move_piece(id, into) => :move([:piece(id)], into.map(it => Int(it)), :piece(2))
@@ -133,6 +135,10 @@ fn modeled(take model: Model, change: Change, added: Int) -> Model? {
     :add_group(ids, name, kind) => {
       if not model.wrap(ids, added) { return none }
       model.labels[added] = (name, kind)
+    }
+    :repeat_piece(id, name, times) => if id < 5 {
+      model.paths[id].push(added)
+      model.labels[added] = (name, :repeated(times))
     }
     :edit_group(id, name, kind) => model.labels[id] = (name, kind)
     :ungroup(id) => for edit path in model.paths { path.retain(group => group != id) }

@@ -61,6 +61,19 @@ pub fn wrap(edit nodes: List<Node>, ids: [Int], wrapper: Group) fails Straddled 
   nodes.insert(first, :group(Group { ..wrapper, members }))
 }
 
+// Puts one piece in a new group of its own, inside all the groups that hold it.
+pub fn wrap_piece(edit nodes: List<Node>, id: Int, wrapper: Group) {
+  claim has_same_pieces(nodes, old nodes)
+
+  for edit node in nodes {
+    if node.item() == :piece(id) {
+      node = :group(Group { ..wrapper, members: [copy node] })
+    } else if edit node is :group(group) {
+      wrap_piece(edit group.members, id, wrapper)
+    }
+  }
+}
+
 fn has_any(node: Node, ids: [Int]) -> Bool {
   assembly.pieces([node]).any(piece => ids.has(piece.id))
 }

@@ -14,7 +14,7 @@ pub table Choice | label: Str               | hint: Str {
 
 // What the form was opened for. The selection won't do, since another tab can take its group away
 // and give the id to a new one.
-type Subject = pieces(List<Int>) | group(Group)
+type Subject = piece(Int) | pieces(List<Int>) | group(Group)
 
 data GroupDraft {
   subject: Subject,
@@ -28,7 +28,11 @@ var is_open = false
 var draft = GroupDraft { subject: :pieces([]), choice: :kit }
 var problem = ""
 
-pub fn open_new(choice: Choice) { open(GroupDraft { subject: :pieces(selection.ids), choice }) }
+pub fn open_new(choice: Choice) {
+  // A kit that holds one piece has the same ids as that piece, so they don't say which was chosen.
+  subject: Subject = if selection.items is [:piece(id)] { :piece(id) } else { :pieces(selection.ids) }
+  open(GroupDraft { subject, choice })
+}
 
 pub fn open_existing(group: Group) {
   named = GroupDraft { subject: :group(group), choice: :every_row, name: group.name }
@@ -67,6 +71,16 @@ fn name_for(kind: Kind) -> Text {
   }
 }
 
+fn change_for(kind: Kind) -> Change {
+  name = name_for(kind)
+  match @draft.subject {
+    :piece(id) if kind is :repeated(times) => :repeat_piece(id, name, times)
+    :piece(id) => :add_group([id], name, kind)
+    :pieces(ids) => :add_group(ids, name, kind)
+    :group(opened) => :edit_group(opened.id, name, kind)
+  }
+}
+
 fn save() {
   kind = typed_kind() else {
     @problem = if @draft.choice == :kit {
@@ -83,13 +97,8 @@ fn save() {
     return
   }
 
-  name = name_for(kind)
-  (id, change) = match @draft.subject {
-    :pieces(ids) => (work.current.unused_id(), Change.add_group(ids, name, kind))
-    :group(opened) => (opened.id, Change.edit_group(opened.id, name, kind))
-  }
-
-  work.apply(change) catch refusal {
+  id = if @draft.subject is :group(opened) { opened.id } else { work.current.unused_id() }
+  work.apply(change_for(kind)) catch refusal {
     @problem = refusal.message()
     return
   }
@@ -99,10 +108,10 @@ fn save() {
 }
 
 pub view GroupDialog() {
-  live title = if @draft.subject is :pieces(ids) {
-    "Group {ids.size.with_noun("piece", "pieces")}"
-  } else {
-    "Change the group"
+  live title: Text = match @draft.subject {
+    :piece(_) => "Group 1 piece"
+    :pieces(ids) => "Group {ids.size.with_noun("piece", "pieces")}"
+    :group(_) => "Change the group"
   }
 
   if not @is_open { return }

@@ -86,6 +86,15 @@ test "repeating one piece multiplies that piece and no other part, whatever hold
     })
 }
 
+test "a kit that's made of a kit's only piece goes around that kit" {
+  tab = open_tab("/")
+  select(tab, [brush])
+  tab.click("Kit")
+  tab.type("Kit's part number", "KT-431")
+  tab.click("Save the group")
+  expect remarks(tab) == "Includes refs 15, 16."
+}
+
 test "a new kit gets a balloon, and its pieces point to it until it's ungrouped" {
   tab = open_tab("/")
   select(tab, [tire, rim])
