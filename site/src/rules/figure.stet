@@ -90,6 +90,13 @@ pub fn Figure.apply(edit self, change: Change) {
     }
   }
 
+  // No kit is put inside one of its own number. A saved job may have one that's there already.
+  claim every outer: Int {
+    every inner: Int {
+      if is_in_own_number(@nodes, inner, outer) { is_in_own_number(old @nodes, inner, outer) }
+    }
+  }
+
   var rows = @rows, nodes = @nodes, order = @callouts
   match change {
     :set_number(ids, number) => regroup.set_number(edit nodes, ids, number)
@@ -111,6 +118,18 @@ pub fn Figure.apply(edit self, change: Change) {
   regroup.drop_empty_groups(edit nodes)
   if flaw(nodes) is some(refusal) { fail refusal }
   self = Figure { rows, callouts: order.following(assembly.parts(nodes)), nodes }
+}
+
+// The groups with these ids are kits of one number, and one is within the other at some depth.
+spec fn is_in_own_number(nodes: [Node], inner: Int, outer: Int) -> Bool {
+  any around in assembly.all_nodes(nodes) {
+    around is :group(kit)
+      and kit.id == outer
+      and kit.kind is :kit(_)
+      and any node in assembly.all_nodes(kit.members) {
+        node is :group(held) and held.id == inner and held.kind == kit.kind
+      }
+  }
 }
 
 // The id that the next new group will get.

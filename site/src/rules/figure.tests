@@ -1,4 +1,4 @@
-import ./builders { every_row, kit, part, piece }
+import ./builders { every_row, kit, part, piece, repeated }
 
 fn small() -> Figure {
   bag = kit("K", [piece("C", id: 2), piece("C", id: 3)], id: 2)
@@ -126,8 +126,34 @@ fn Model.move(edit self, item: Item, into: Int?) {
   }
 }
 
+// Each two kits of one number that are around the same piece, the outer first.
+fn Model.kits_in_their_own_number(self) -> List<(Int, Int)> {
+  var pairs = List<(Int, Int)>()
+  for path in @paths {
+    for depth, inner in path {
+      kind = @labels[inner].1
+      for outer in path[..depth] {
+        if kind is :kit(_) and @labels[outer].1 == kind { pairs.push((outer, inner)) }
+      }
+    }
+  }
+
+  pairs
+}
+
+// An earlier page could save this, which has one P5 within another, and a third beside them.
+fn tangled() -> Figure {
+  inner = repeated(2, [kit("P5", [piece("C", id: 2)], id: 3), piece("C", id: 3)], id: 2)
+  Figure(6, [
+    piece("A", id: 0),
+    kit("P5", [piece("", id: 1), inner], id: 1),
+    kit("P5", [piece("", id: 4)], id: 4),
+  ])
+}
+
 // Returns none if the change has to be refused.
 fn modeled(take model: Model, change: Change, added: Int) -> Model? {
+  excused = model.kits_in_their_own_number()
   match change {
     :set_number(ids, number) => for id in ids {
       if id < 5 { model.numbers[id] = number }
@@ -152,11 +178,16 @@ fn modeled(take model: Model, change: Change, added: Int) -> Model? {
     model.paths.any(path => path.count(id => model.labels[id].1 == :every_row) > 1)
   shares_a_number =
     model.labels.any((_, label) => label.1 is :kit(number) and model.numbers.has(number))
-  if counts_rows_twice or shares_a_number or model.labels.size > 40 { none } else { model }
+  nests_a_kit = model.kits_in_their_own_number().any(pair => not excused.has(pair))
+  if counts_rows_twice or shares_a_number or nests_a_kit or model.labels.size > 40 {
+    none
+  } else {
+    model
+  }
 }
 
 test "each change does what was asked, and is only refused if it has to be" (steps: List<Step>) {
-  var figure = small()
+  var figure = each(small(), tangled())
   for step in steps {
     wanted = modeled(model_of(figure), change_of(step), figure.unused_id())
     figure.apply(change_of(step)) catch _ {
