@@ -16,9 +16,6 @@ Chromium.
 
 The brief doesn't settle these.
 
-5. **Should a kit be refused inside one of its own number?** Making the seal and the brush KT-430
-   does that. The kit then includes itself, and is reported as two kits that differ. The
-   alternative is to refuse it, or to add the seal to the kit that's there.
 6. **Should Enter keep a number that's only part of a listed one?** Today it takes the highlighted
    match, so SD-41 becomes SD-412, and only **Assign** keeps what was typed.
 7. **Is more needed to keep the job safe?** A browser that's killed can lose its last minute of
@@ -42,6 +39,11 @@ A first visit finds a job half done, with mistakes to find. The ⋯ menu has a b
 repeat its kit, select the kit by its balloon or in the Groups tree. (A Shift-click on a balloon, or
 a click with **Select several** on, selects its pieces instead.) Any other new group goes around
 each group whose pieces are all selected.
+
+A kit can't be put inside one of its own number, at any depth, whether by grouping, moving or
+changing a group. Use **Move to** to add pieces to a kit that's there. A job that was saved with such
+a kit still opens, as a draft in which two kits of one number differ. It can be worked on, and
+ungrouping either kit corrects it.
 
 In both downloads, a ' goes before any cell that a spreadsheet would turn into a number or a date,
 such as 0406, 3-4 or DEC-10. Excel shows that mark, and a program that reads the file has to drop it.
@@ -101,7 +103,8 @@ accepted.
 | Balloons never overlap | Each numbered piece and each kit has one balloon, and nothing else has any. Any two are apart, outlines included, and all are on the sheet. | At their centers and sizes. Painting them, and their leaders, are tested. | `rules/balloons`, `drawing/overlay` |
 | Quantities multiply exactly | A line's quantity is what you'd count by laying out every copy of every group. There's no upper limit. A kit includes each part that's in it, at any depth, with its callout and its count for one kit. | If kits with one number differ, it's the contents of one of them. | `rules/quantity`, `rules/catalog` |
 | A kit's piece isn't orderable alone | A part is orderable exactly when it's drawn outside every kit and engineering doesn't confine it to one. Any other part points to at least one kit, and its remark begins "Not sold alone." Its kits are the nearest around each of its pieces, and any that engineering names. | The rest of the remark's words are tested. | `rules/sale`, `rules/catalog` |
-| A change loses no piece | Numbering gives the chosen pieces that number, and leaves the others. Every other change keeps each piece and its number. A part that's still drawn keeps its callout, unless you renumber. A refused change leaves the work as it was. | Nothing is proved of the groups, and doing nothing would keep the pieces too. That a change does what was asked and keeps the other kits and repeats, and which changes are refused, are tested. | `rules/regroup`, `rules/figure` |
+| A change loses no piece | Numbering gives the chosen pieces that number, and leaves the others. Every other change keeps each piece and its number. A part that's still drawn keeps its callout, unless you renumber. A refused change leaves the work as it was. | This says nothing of the groups, and doing nothing would keep the pieces too. That a change does what was asked and keeps the other kits and repeats, and which changes are refused, are tested. | `rules/regroup`, `rules/figure` |
+| No kit is put inside itself | After a change, a kit is inside one of its own number, at any depth, only if it was inside that same kit before. | That's checked on every change, and the check is proved right. Opening a job, Undo and Redo can bring such a kit back. That the catalog is then a draft, and that other changes are still accepted, are tested. | `rules/figure` |
 | No disagreement is missed or made up | A difference in a part's count, in the kits that it's sold in, in its count in each, or between two kits of one number is reported once, exactly when there is one. The counts and kits in each report are the true ones, and one about counts in kits has just the kits that differ, in order. | Kits are only compared for a part that both sides have, and the counts in them only as described above. The sentences are tested. | `rules/reconcile` |
 | No column is guessed | Each column that the list is read from has a better right to its role than every other, and a role goes without only if no heading has any. A list with no kit column has no heading that contains "kit". One whose kits aren't read from "Sold only in kit" has none that contains "sold". | Which headings have what right is tested. | `rules/headings`, `rules/parts_list` |
 | No line or kit is dropped, and no word is a kit | The list has just the parts that its rows name. A part's quantity is the sum of its rows. Its kits are all that they name, but for itself and the words for no, and its count in each is the sum of the rows that name that kit. None of the yes and no words is ever a listed kit. No cell or heading has both a line break and the separator, as one that had swallowed a line would. | At the rows that CSV makes of the text. Guessing the separator, allowing inch marks and that each typed line is then a row are tested, and so is accepting a sound list. | `rules/parts_list` |

@@ -1,7 +1,8 @@
 // Other work on the planter than the sample's, which several files of tests share.
-import ./rules/assembly { Kind }
+import ./rules/assembly { Group, Kind, PartNumber }
 import ./rules/builders { part }
-import ./rules/figure { Change, Figure }
+import ./rules/figure { Change, Figure, Unchecked }
+import ./rules/regroup
 import ./sample
 
 pub type PieceId = Int where 0 <= it < 48
@@ -27,7 +28,10 @@ pub fn edited(edits: Edits) -> Figure {
       :number(id, choice) => :set_number([id], part("P{choice}"))
       :erase(id) => :set_number([id], none)
       :repeat(id, other, times) => :add_group([id, other], "Set", :repeated(times))
-      :kit(id, other, choice) => :add_group([id, other], "Kit", :kit(part("K{choice}")))
+      :kit(id, other, choice) => {
+        work = with_kit(work, [id, other], part("K{choice}"))
+        continue
+      }
       :ungroup(id) => :ungroup(id)
       :move(id, into) => :move([:piece(id)], into, none)
       :rows(count) => :set_rows(count)
@@ -37,6 +41,16 @@ pub fn edited(edits: Edits) -> Figure {
   }
 
   work
+}
+
+// Makes a kit as an earlier page did, which let it go in one of its own number. Such jobs still
+// open.
+pub fn with_kit(work: Figure, ids: [Int], number: PartNumber) -> Figure {
+  var nodes = work.nodes
+  wrapper = Group { id: work.unused_id(), name: "Kit", kind: :kit(number), members: [] }
+  regroup.wrap(edit nodes, ids, wrapper) catch _ { return work }
+  callouts = work.callouts.following(assembly.parts(nodes))
+  Figure.from_stand_in(Unchecked { rows: work.rows, nodes, callouts }) else panic("it won't open")
 }
 
 // The most balloons that a sheet can have: every piece has its own number, and every group is a

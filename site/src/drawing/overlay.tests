@@ -135,7 +135,10 @@ test "a tag never covers a balloon, and only covers a leader if it has no room" 
       :number(id) => :set_number([id], "A")
       :erase(id) => :set_number([id], none)
       :repeat(id, other) => :add_group([id, other], "Set", :repeated(2))
-      :kit(id) => :add_group([id], "Kit", :kit("K"))
+      :kit(id) => {
+        work = figures.with_kit(work, [id], "K")
+        continue
+      }
     }
 
     work.apply(change) catch :straddles(_) { continue }

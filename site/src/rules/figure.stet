@@ -43,6 +43,7 @@ pub type Refusal =
   | straddles(group: Text)
   | rows_in_rows(outer: Text, inner: Text)
   | kit_and_piece(PartNumber)
+  | kit_in_itself(PartNumber)
   | too_many_groups
 
 pub fn Refusal.message(self) -> Text {
@@ -51,6 +52,8 @@ pub fn Refusal.message(self) -> Text {
     :rows_in_rows(outer, inner) =>
       "“{inner}” would be inside “{outer}”, so the rows would be counted twice."
     :kit_and_piece(number) => "{number} can't be the number of both a kit and a single piece."
+    :kit_in_itself(number) => "{number} can't go inside a kit of its own number. "
+      + "“Move to” adds pieces to a kit that's there."
     :too_many_groups => "A drawing can have at most {max_groups} groups."
   }
 }
@@ -91,10 +94,8 @@ pub fn Figure.apply(edit self, change: Change) {
   }
 
   // No kit is put inside one of its own number. A saved job may have one that's there already.
-  claim every outer: Int {
-    every inner: Int {
-      if is_in_own_number(@nodes, inner, outer) { is_in_own_number(old @nodes, inner, outer) }
-    }
+  claim every nesting: Nesting {
+    if has_nesting(@nodes, nesting) { has_nesting(old @nodes, nesting) }
   }
 
   var rows = @rows, nodes = @nodes, order = @callouts
@@ -117,19 +118,12 @@ pub fn Figure.apply(edit self, change: Change) {
 
   regroup.drop_empty_groups(edit nodes)
   if flaw(nodes) is some(refusal) { fail refusal }
-  self = Figure { rows, callouts: order.following(assembly.parts(nodes)), nodes }
-}
-
-// The groups with these ids are kits of one number, and one is within the other at some depth.
-spec fn is_in_own_number(nodes: [Node], inner: Int, outer: Int) -> Bool {
-  any around in assembly.all_nodes(nodes) {
-    around is :group(kit)
-      and kit.id == outer
-      and kit.kind is :kit(_)
-      and any node in assembly.all_nodes(kit.members) {
-        node is :group(held) and held.id == inner and held.kind == kit.kind
-      }
+  known = nestings(@nodes)
+  if nestings(nodes).first_where(it => not known.has(it)) is some(added) {
+    fail Refusal.kit_in_itself(added.number)
   }
+
+  self = Figure { rows, callouts: order.following(assembly.parts(nodes)), nodes }
 }
 
 // The id that the next new group will get.
@@ -156,4 +150,35 @@ fn flaw(nodes: [Node]) -> Refusal? {
   }
 
   none
+}
+
+// The ids of two kits with this number, one of which is within the other at some depth. That isn't
+// a flaw, or a job that was saved with such a kit couldn't be opened and corrected.
+data Nesting { number: PartNumber, outer: Int, inner: Int }
+
+spec fn has_nesting(nodes: [Node], nesting: Nesting) -> Bool {
+  any node in assembly.all_nodes(nodes) { node is :group(outer) and is_outer_of(outer, nesting) }
+}
+
+spec fn is_outer_of(outer: Group, nesting: Nesting) -> Bool {
+  outer.id == nesting.outer
+    and outer.kind == :kit(nesting.number)
+    and any node in assembly.all_nodes(outer.members) {
+      node is :group(inner) and inner.id == nesting.inner and inner.kind == outer.kind
+    }
+}
+
+fn nestings(nodes: [Node]) -> List<Nesting> {
+  claim every nesting: Nesting { result.has(nesting) == has_nesting(nodes, nesting) }
+
+  assembly.groups(nodes).flat_map(nestings_within)
+}
+
+fn nestings_within(outer: Group) -> List<Nesting> {
+  claim every nesting: Nesting { result.has(nesting) == is_outer_of(outer, nesting) }
+
+  :kit(number) = outer.kind else return []
+  assembly.groups(outer.members)
+    .filter(inner => inner.kind == outer.kind)
+    .map(inner => Nesting { number, outer: outer.id, inner: inner.id })
 }

@@ -30,8 +30,8 @@ pub fn find_columns(headings: [Text]) -> Columns fails Unreadable {
   Columns { number, quantity, description, kit }
 }
 
-// If a column like this were ignored, a kit's pieces might be sold alone. `chosen` is the heading of
-// the column that kits would be read from.
+// If a column like this were ignored, a kit's pieces might be sold alone. `chosen` is the heading
+// of the column that kits would be read from.
 fn may_give_kits(heading: Str, chosen: Text?) -> Bool {
   name = folded(heading)
   rival = chosen else return name.contains("kit") or name.contains("sold")

@@ -190,7 +190,8 @@ test "a stray quote never hides a line, wherever its column stands" {
 test "a quoted cell may have several lines, unless it has the separator too" {
   expect summary("Part;Name;Qty\nA;\"Bolt, long,\nzinc, grade 5\";2\nB;\"\nNut\";3")
     == ["A|Bolt, long,\nzinc, grade 5|2|", "B|Nut|3|"]
-  expect summary("Part,Name,Qty\nA,\"Bolt, long,\nzinc, grade 5\",2")[0].starts_with("Line 2: a cell")
+  expect summary("Part,Name,Qty\nA,\"Bolt, long,\nzinc, grade 5\",2")[0]
+    .starts_with("Line 2: a cell")
 }
 
 test "such a cell is the reason, even in a row that's blank or has too few cells" {

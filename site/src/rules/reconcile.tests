@@ -83,3 +83,8 @@ test "a kit's count as a part of another kit is compared too" {
 test "a kit that's inside another of its own number is uneven" {
   expect compare([kit("K", [kit("K", [piece("A")])])], "K,2,\nA,1,K") == [about("K", :uneven_kits)]
 }
+
+test "so it is at any depth, though engineering's list has just what's drawn" {
+  nodes: List<Node> = [kit("K", [repeated(2, [kit("L", [kit("K", [piece("A")])])])])]
+  expect compare(nodes, "K,3,\nL,2,K\nA,2,K") == [about("K", :uneven_kits)]
+}

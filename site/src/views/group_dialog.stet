@@ -30,7 +30,12 @@ var problem = ""
 
 pub fn open_new(choice: Choice) {
   // A kit that holds one piece has the same ids as that piece, so they don't say which was chosen.
-  subject: Subject = if selection.items is [:piece(id)] { :piece(id) } else { :pieces(selection.ids) }
+  subject: Subject = if selection.items is [:piece(id)] {
+    :piece(id)
+  } else {
+    :pieces(selection.ids)
+  }
+
   open(GroupDraft { subject, choice })
 }
 
