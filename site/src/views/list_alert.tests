@@ -32,6 +32,19 @@ test "while the list can't be used, every screen says why, and none compares any
   expect tab.downloads()[0].name == "catalog-page-draft.csv"
 }
 
+test "a job whose list an earlier page accepted opens whole, with the list's text to correct" {
+  set_time_limit(120s)
+  (parts_csv, reason) = each(
+    ("Part number,Quantity,Sold only in\nSD-434,6,KT-430", "“Sold only in”"),
+    ("Part number,Description,Quantity\nFR-100,\"Toolbar,\nblack\",1", "Line 2: a cell"),
+  )
+  tab = open_with_list(parts_csv)
+  expect alerts(tab)[0].contains(reason)
+  expect tally(tab) == "44 of 48 pieces numbered" and tab.count(css(".halo")) == 9
+  tab.click("Correct the list")
+  expect tab.value("Parts list text") == parts_csv
+}
+
 test "work goes on meanwhile, and the catalog is a draft until the list's text is corrected" {
   tab = open_with_list("Part,Weight\nALL,48")
   tab.click("More")
