@@ -12,16 +12,6 @@ Chromium.
     stet prove          # proves the claims
     stet test           # runs the tests, some of them in Chromium
 
-## Questions for the owner
-
-The brief doesn't settle these.
-
-6. **Should Enter keep a number that's only part of a listed one?** Today it takes the highlighted
-   match, so SD-41 becomes SD-412, and only **Assign** keeps what was typed.
-7. **Is more needed to keep the job safe?** A browser that's killed can lose its last minute of
-   saves, and a job that was replaced is gone after a reload. The alternative is to move the job to
-   storage that outlasts a crash, which an earlier build couldn't read, and to ask before replacing it.
-
 ## Using it
 
 A first visit finds a job half done, with mistakes to find. The ⋯ menu has a blank drawing too.
@@ -30,6 +20,8 @@ A first visit finds a job half done, with mistakes to find. The ⋯ menu has a b
   or drag a box to select several, then press **Every row**, **Repeat** or **Kit**. Groups nest, and
   **Move to** or the Groups tree rearranges them. Click a disagreement to see its pieces. Scroll to
   zoom, after which a drag pans and a Shift-drag selects. `?` lists the keys.
+  In a number's field, Enter takes the highlighted match, so SD-41 becomes SD-412. **Assign** keeps
+  what was typed.
 - **Parts list** puts both counts side by side, and downloads the disagreements. Paste or open your
   own list there, as CSV or spreadsheet cells.
 - **Catalog page** prints, or downloads as CSV. A part keeps its callout while you work, so press
@@ -51,6 +43,10 @@ such as 0406, 3-4 or DEC-10. Excel shows that mark, and a program that reads the
 The job is kept in the browser, and can be saved as a file. Undo goes back 200 changes, and starts
 afresh at a reload or when another tab changes the job. A change is made to the newest job that any
 tab has saved, and a group's form is refused if another tab changed that group while it was open.
+
+**A browser that's killed can lose its last minute of saves.** Opening a file, starting from a blank
+drawing or going back to the sample replaces the job without asking. Undo brings it back, but **after
+a reload the replaced job is gone,** so save it as a file first.
 
 A saved job opens even if its list is refused. Every screen then says why, and **Correct the list**
 has the text. Until it's corrected, nothing is taken from the list or compared with it, and the
@@ -135,7 +131,7 @@ These are only tested:
 - That renumbering goes clockwise, and the guess at a mistyped number.
 - The rest of reading the parts list: its descriptions, which headings and words are known, which
   lists are refused and why, and that the columns' order changes nothing.
-- Saving, two tabs, opening a job whose list is refused, Undo, and the pointer and keys.
+- Saving, two tabs, opening a job whose list or kit would now be refused, Undo, and the pointer and keys.
 
 ## Where the brief was silent
 
