@@ -126,7 +126,6 @@ fn read_lines(text: Str) -> PartsList {
   spec var lines = List<List<Text>>()
   while reader.next() {
     invariant reader.separator_byte() == separator and not reader.is_exact()
-    invariant lines.size < table.size
     invariant table[lines.size + 1..] == csv.table_of(reader.remaining(), separator)
     invariant csv.has_same_cells([header] + lines, table[..lines.size + 1])
     invariant is_total_of(list, lines, columns)
