@@ -30,7 +30,7 @@ A first visit finds a job half done, with mistakes to find. The ⋯ menu has a b
 **Repeat** on a single selected piece repeats only that piece, inside every group that holds it. To
 repeat its kit, select the kit by its balloon or in the Groups tree. (A Shift-click on a balloon, or
 a click with **Select several** on, selects its pieces instead.) Any other new group goes around
-each group whose pieces are all selected.
+each group whose pieces are all selected, so repeating a kit also repeats a kit that holds only it.
 
 A kit can't be put inside one of its own number, at any depth, whether by grouping, moving or
 changing a group. Use **Move to** to add pieces to a kit that's there. A job that was saved with such
@@ -103,7 +103,7 @@ accepted.
 | No kit is put inside itself | After a change, a kit is inside one of its own number, at any depth, only if it was inside that same kit before. | That's checked on every change, and the check is proved right. Opening a job, Undo and Redo can bring such a kit back. That the catalog is then a draft, and that other changes are still accepted, are tested. | `rules/figure` |
 | No disagreement is missed or made up | A difference in a part's count, in the kits that it's sold in, in its count in each, or between two kits of one number is reported once, exactly when there is one. The counts and kits in each report are the true ones, and one about counts in kits has just the kits that differ, in order. | Kits are only compared for a part that both sides have, and the counts in them only as described above. The sentences are tested. | `rules/reconcile` |
 | No column is guessed | Each column that the list is read from has a better right to its role than every other, and a role goes without only if no heading has any. A list with no kit column has no heading that contains "kit". One whose kits aren't read from "Sold only in kit" has none that contains "sold". | Which headings have what right is tested. | `rules/headings`, `rules/parts_list` |
-| No line or kit is dropped, and no word is a kit | The list has just the parts that its rows name. A part's quantity is the sum of its rows. Its kits are all that they name, but for itself and the words for no, and its count in each is the sum of the rows that name that kit. None of the yes and no words is ever a listed kit. No cell or heading has both a line break and the separator, as one that had swallowed a line would. | At the rows that CSV makes of the text. Guessing the separator, allowing inch marks and that each typed line is then a row are tested, and so is accepting a sound list. | `rules/parts_list` |
+| No line or kit is dropped, and no word is a kit | The list has just the parts that its rows name. A part's quantity is the sum of its rows. Its kits are all that they name, but for itself and the words for no, and its count in each is the sum of the rows that name that kit. None of the yes and no words is ever a listed kit. No cell or heading has both a line break and the separator, as one that had swallowed a line would. | At the rows that CSV makes of the text. Guessing the separator, allowing inch marks and that no typed line is lost to a stray quote are tested, and so is accepting a sound list. | `rules/parts_list` |
 | An unfinished catalog is a draft | It has a notice, and "draft" in its download's name, exactly when the list can't be used, something disagrees or a piece has no number. Any other catalog has engineering's total for each part, and engineering's kits and count in each for a part that's sold only in kits. It has every part that engineering lists one or more of, and a line for every kit that it points to. | That the page shows the notice and uses the name is tested. | `rules/review` |
 
 A proof is about calls that return, so none rules out a panic or a hang. None says what a screen
@@ -127,11 +127,11 @@ These are only tested:
 - That a "×" label covers no balloon, and covers a leader only if there's no room for it around its
   group's halo.
 - That grouping and moving do what was asked, and are refused only when they have to be. Generated
-  changes are compared with a model that has no tree.
+  changes, which include repeating one piece, are compared with a model that has no tree.
 - That renumbering goes clockwise, and the guess at a mistyped number.
 - The rest of reading the parts list: its descriptions, which headings and words are known, which
   lists are refused and why, and that the columns' order changes nothing.
-- Saving, two tabs, opening a job whose list or kit would now be refused, Undo, and the pointer and keys.
+- Saving, two tabs, opening a job whose list or kit is refused, Undo, and the pointer and keys.
 
 ## Where the brief was silent
 
