@@ -27,10 +27,12 @@ A first visit finds a job half done, with mistakes to find. The ⋯ menu has a b
 - **Catalog page** prints, or downloads as CSV. A part keeps its callout while you work, so press
   **Renumber clockwise** at the end. While it's a draft, it downloads as catalog-page-draft.csv.
 
-**Repeat** on a single selected piece repeats only that piece, inside every group that holds it. To
-repeat its kit, select the kit by its balloon or in the Groups tree. (A Shift-click on a balloon, or
-a click with **Select several** on, selects its pieces instead.) Any other new group goes around
-each group whose pieces are all selected, so repeating a kit also repeats a kit that holds only it.
+**Repeat** on a single selected piece or a selected group repeats only that, inside every group that
+holds it. To repeat a piece's kit, select the kit by its balloon or in the Groups tree. (A
+Shift-click on a balloon, or a click with **Select several** on, selects its pieces instead.) Any
+other new group goes around each group whose pieces are all selected.
+
+Where groups share a name, a list of groups adds each one's kind, where it is and what it holds.
 
 A kit can't be put inside one of its own number, at any depth, whether by grouping, moving or
 changing a group. Use **Move to** to add pieces to a kit that's there. A job that was saved with such
@@ -51,6 +53,29 @@ a reload the replaced job is gone,** so save it as a file first.
 A saved job opens even if its list is refused. Every screen then says why, and **Correct the list**
 has the text. Until it's corrected, nothing is taken from the list or compared with it, and the
 catalog is a draft.
+
+## Parts that aren't shown
+
+**Add a part not shown**, on the Drawing screen, lists a part that nobody draws, such as a chain. It
+takes a number, a count from 1 to 999 and a group or none, and shows the part's total before you
+save. Each "nothing has this number" disagreement offers the same form. A job may have 100 of these
+unshown pieces. A 101st, a bad count or number, or the number of one of the job's kits is refused.
+
+- **Counting.** The count is for one copy of its group. Quantities, kits and disagreements are just
+  what they'd be if it were drawn that many times there. The sum behind a quantity says "not shown"
+  for it, and for a kit with nothing drawn. "48 of 48 pieces numbered" leaves it out.
+- **Working with one.** Select it in the Groups tree or by its part's disagreement, to change its
+  number or count, remove it, move it or group it. It always has a number.
+- **Groups.** A group lasts while it holds anything, and has no halo, label or balloon while nothing
+  in it is drawn. When several pieces are grouped or moved, all of a group's drawn pieces take it
+  whole. One with none comes along only if all its pieces are selected, or it's inside one that's
+  taken whole. Grouping, ungrouping and moving never lose an unshown piece, or change its number or
+  its count.
+- **Callouts.** It has no balloon, but its part has a callout and one line, as any other does.
+  **Renumber clockwise** puts the parts with no balloon last, in order of their numbers as text.
+- **The catalog.** A line's remarks end with "Not shown." exactly when no balloon has its callout.
+  One that has a balloon, and some of whose quantity isn't shown, ends with "Quantity includes 2 not
+  shown.", for the whole machine. A long list is printed on further sheets.
 
 ## Engineering's list
 
