@@ -33,6 +33,8 @@ pub type Change =
   | set_number(ids: List<Int>, number: PartNumber?)
   | add_group(ids: List<Int>, name: Text, kind: Kind)
   | repeat_piece(id: Int, name: Text, times: Times)
+  // This has the group as it was selected, since another tab may have given its id to a new one.
+  | enclose_group(selected: Group, name: Text, kind: Kind)
   | edit_group(id: Int, name: Text, kind: Kind)
   | ungroup(id: Int)
   | move(items: List<Item>, into: Int?, before: Item?)
@@ -109,6 +111,13 @@ pub fn Figure.apply(edit self, change: Change) {
       wrapper = Group { id: @unused_id(), name, kind: :repeated(times), members: [] }
       regroup.wrap_piece(edit nodes, id, wrapper)
     }
+    :enclose_group(selected, name, kind) => {
+      wrapper = Group { id: @unused_id(), name, kind, members: [] }
+      spared = if kind is :repeated(_) { @groups_outside(selected) } else { [] }
+      regroup.wrap(edit nodes, selected.piece_ids(), wrapper, spared: spared) catch e {
+        fail Refusal.straddles(e.name)
+      }
+    }
     :edit_group(id, name, kind) => regroup.relabel(edit nodes, id, name, kind)
     :ungroup(id) => regroup.dissolve(edit nodes, id)
     :move(items, into, before) => for item in items { regroup.move(edit nodes, item, into, before) }
@@ -124,6 +133,12 @@ pub fn Figure.apply(edit self, change: Change) {
   }
 
   self = Figure { rows, callouts: order.following(assembly.parts(nodes)), nodes }
+}
+
+// The ids of all groups but this one and those within it.
+fn Figure.groups_outside(self, group: Group) -> List<Int> {
+  within = assembly.groups([:group(group)]).map(it => it.id)
+  assembly.groups(@nodes).map(it => it.id).filter(id => not within.has(id))
 }
 
 // The id that the next new group will get.

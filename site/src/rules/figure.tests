@@ -37,12 +37,21 @@ test "ungrouping a kit frees its callout, and renumbering closes the gap" {
   expect figure.callout(part("C")) == 1 and figure.callout(part("A")) == 2
 }
 
+test "repeating a group that has since gone repeats its pieces, and not the kit around them" {
+  var figure = Figure(6, [kit("K", [repeated(2, [piece("A")], id: 2)], id: 1)])
+  selected = figure.group(2) else panic("no such group")
+  figure.apply(:ungroup(2))
+  figure.apply(:enclose_group(selected, "Set", :repeated(3)))
+  expect figure.nodes == [kit("K", [repeated(3, [piece("A")], id: 2)], id: 1)]
+}
+
 type Few = Int where 0 <= it <= 5
 
 type Step =
   | number(List<Few>, Few)
   | wrap(List<Few>, Few)
   | repeat_piece(Few)
+  | enclose(Few, Few)
   | alter(Few, Few)
   | ungroup(Few)
   | move_piece(Few, Few?)
@@ -58,11 +67,16 @@ fn kind_of(choice: Few) -> Kind {
   }
 }
 
-fn change_of(step: Step) -> Change {
+fn change_of(step: Step, figure: Figure) -> Change {
   match step {
     :number(ids, choice) => :set_number(ids.map(id => Int(id)), part("P{choice}"))
     :wrap(ids, choice) => :add_group(ids.map(id => Int(id)), "New", kind_of(choice))
     :repeat_piece(id) => :repeat_piece(id, "New", 3)
+    :enclose(at, choice) => {
+      groups = assembly.groups(figure.nodes)
+      if groups.is_empty() { return :add_group([0], "New", kind_of(choice)) }
+      :enclose_group(groups[at % groups.size], "New", kind_of(choice))
+    }
     :alter(id, choice) => :edit_group(id, "Altered", kind_of(choice))
     :ungroup(id) => :ungroup(id)
     :move_piece(id, into) => :move([:piece(id)], into.map(it => Int(it)), :piece(2))
@@ -75,7 +89,7 @@ fn change_of(step: Step) -> Change {
 test "no run of changes loses or doubles a piece, or leaves a group empty" (steps: List<Step>) {
   var figure = small()
   for step in steps {
-    figure.apply(change_of(step)) catch _ { continue }
+    figure.apply(change_of(step, figure)) catch _ { continue }
     groups = assembly.groups(figure.nodes)
     expect assembly.pieces(figure.nodes).map(it => it.id).sorted() == [0, 1, 2, 3, 4]
     expect Set.of(groups.map(group => group.id)).size == groups.size
@@ -166,6 +180,17 @@ fn modeled(take model: Model, change: Change, added: Int) -> Model? {
       model.paths[id].push(added)
       model.labels[added] = (name, :repeated(times))
     }
+    :enclose_group(selected, name, kind) => {
+      if kind is :repeated(_) {
+        for edit path in model.paths {
+          if path.find(selected.id) is some(at) { path.insert(at, added) }
+        }
+      } else if not model.wrap(selected.piece_ids(), added) {
+        return none
+      }
+
+      model.labels[added] = (name, kind)
+    }
     :edit_group(id, name, kind) => model.labels[id] = (name, kind)
     :ungroup(id) => for edit path in model.paths { path.retain(group => group != id) }
     :move(items, into, _) => for item in items { model.move(item, into) }
@@ -189,8 +214,9 @@ fn modeled(take model: Model, change: Change, added: Int) -> Model? {
 test "each change does what was asked, and is only refused if it has to be" (steps: List<Step>) {
   var figure = each(small(), tangled())
   for step in steps {
-    wanted = modeled(model_of(figure), change_of(step), figure.unused_id())
-    figure.apply(change_of(step)) catch _ {
+    change = change_of(step, figure)
+    wanted = modeled(model_of(figure), change, figure.unused_id())
+    figure.apply(change) catch _ {
       expect wanted is none
       continue
     }

@@ -44,17 +44,21 @@ pub fn set_number(edit nodes: List<Node>, ids: [Int], number: PartNumber?) {
 // The pieces take in part of this group, and something outside it too.
 pub data Straddled { name: Text }
 
-// Puts the pieces in a new group, where they stand. A group that's chosen whole goes in whole.
-pub fn wrap(edit nodes: List<Node>, ids: [Int], wrapper: Group) fails Straddled {
+// Puts the pieces in a new group, where they stand. A group that's chosen whole goes in whole,
+// unless it's one of those that are `spared`.
+pub fn wrap(edit nodes: List<Node>, ids: [Int], wrapper: Group, spared: [Int] = [])
+    fails Straddled {
   claim has_same_pieces(nodes, old nodes)
 
   first = nodes.find_where(node => has_any(node, ids)) else return
   members = nodes.filter(node => has_any(node, ids))
   for member in members {
     :group(group) = member else continue
-    if group.piece_ids().all(id => ids.has(id)) { continue }
+    if not spared.has(group.id) and group.piece_ids().all(id => ids.has(id)) { continue }
     if members.size > 1 { fail Straddled { name: group.name } }
-    if edit nodes[first] is :group(around) { return wrap(edit around.members, ids, wrapper) }
+    if edit nodes[first] is :group(around) {
+      return wrap(edit around.members, ids, wrapper, spared: spared)
+    }
   }
 
   nodes.retain(node => not has_any(node, ids))

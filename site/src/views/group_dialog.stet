@@ -14,7 +14,7 @@ pub table Choice | label: Str               | hint: Str {
 
 // What the form was opened for. The selection won't do, since another tab can take its group away
 // and give the id to a new one.
-type Subject = piece(Int) | pieces(List<Int>) | group(Group)
+type Subject = piece(Int) | pieces(List<Int>) | around(Group) | group(Group)
 
 data GroupDraft {
   subject: Subject,
@@ -30,7 +30,9 @@ var problem = ""
 
 pub fn open_new(choice: Choice) {
   // A kit that holds one piece has the same ids as that piece, so they don't say which was chosen.
-  subject: Subject = if selection.items is [:piece(id)] {
+  subject: Subject = if selection.group is some(group) {
+    :around(group)
+  } else if selection.ids is [id] {
     :piece(id)
   } else {
     :pieces(selection.ids)
@@ -82,6 +84,7 @@ fn change_for(kind: Kind) -> Change {
     :piece(id) if kind is :repeated(times) => :repeat_piece(id, name, times)
     :piece(id) => :add_group([id], name, kind)
     :pieces(ids) => :add_group(ids, name, kind)
+    :around(selected) => :enclose_group(selected, name, kind)
     :group(opened) => :edit_group(opened.id, name, kind)
   }
 }
@@ -116,6 +119,7 @@ pub view GroupDialog() {
   live title: Text = match @draft.subject {
     :piece(_) => "Group 1 piece"
     :pieces(ids) => "Group {ids.size.with_noun("piece", "pieces")}"
+    :around(selected) => "Group {selected.piece_ids().size.with_noun("piece", "pieces")}"
     :group(_) => "Change the group"
   }
 

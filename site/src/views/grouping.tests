@@ -59,6 +59,18 @@ test "repeating a kit's only piece repeats the piece, and repeating the kit repe
   ]
 }
 
+test "repeating a selected group doesn't repeat the kit that holds only it" {
+  set_time_limit(120s)
+  tab = open_tab("/")
+  steps.click_piece(tab, brush)
+  repeat_selection(tab, "2")
+  repeat_selection(tab, "3")
+  expect wear_kit_rows(tab) == [
+    "15 KT-430 Meter wear kit Includes ref 16 (×6). 6",
+    "16 [SD-436] Meter brush Not sold alone. In kit 15 (KT-430). 36",
+  ]
+}
+
 fn saved_figure(tab: BrowserTab) -> Figure {
   json.decode<Job>(tab.stored(:local, "job") else "").figure
 }
