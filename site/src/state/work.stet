@@ -2,6 +2,7 @@
 import storage
 import extra/undo
 import widgets/toasts
+import ../destinations as menu
 import ../drawing/overlay
 import ../drawing/planter
 import ../job { Job }
@@ -34,6 +35,7 @@ pub live pieces = assembly.pieces(@current.nodes).sorted_by(piece => piece.id)
 pub live balloons = overlay.balloons_for(@current)
 pub live lines = catalog.lines(@current, @list)
 pub live halos = overlay.halos(@current, @balloons)
+pub live destinations = menu.destinations(@current)
 
 pub fn sample_job() -> Job {
   Job { figure: sample.half_done(), parts_csv: sample.parts_csv }

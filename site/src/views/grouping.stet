@@ -1,6 +1,7 @@
 // The inspector's controls for which group the selection is in.
 import icons { Icon }
 import widgets/menus
+import ../destinations { Destination, no_group }
 import ../rules/assembly { Group }
 import ../rules/regroup
 import ../state/selection
@@ -12,9 +13,9 @@ live enclosing: List<Group> =
   common_path(selection.items.map(item => assembly.path_to(work.current.nodes, item) else []))
 
 // A group can't go into itself, or into one of its own members.
-live destinations: List<Group> = {
+live choices: List<Destination> = {
   within = if selection.group is some(group) { assembly.groups([:group(group)]) } else { [] }
-  assembly.groups(work.current.nodes).filter(other => not within.has(other))
+  work.destinations.filter(other => not within.has(other.group))
 }
 
 fn common_path(paths: List<List<Group>>) -> List<Group> {
@@ -52,11 +53,11 @@ pub view GroupButtons() {
     <button class="small" on.click={group_dialog.open_new(:kit)}>
       <Icon name={icons.package}/>"Kit"
     </button>
-    <menus.Menu class="small" disabled={work.halos.is_empty()}>
+    <menus.Menu class="small" disabled={work.destinations.is_empty()}>
       view label() { "Move to" }
-      <menus.MenuItem on.click={move_into(none)}>"No group"</menus.MenuItem>
-      for group in @destinations key group.id {
-        <menus.MenuItem on.click={move_into(group.id)}>{group.name}</menus.MenuItem>
+      <menus.MenuItem on.click={move_into(none)}>{no_group}</menus.MenuItem>
+      for choice in @choices key choice.group.id {
+        <menus.MenuItem on.click={move_into(choice.group.id)}>{choice.label}</menus.MenuItem>
       }
     </menus.Menu>
   </div>

@@ -135,6 +135,20 @@ test "a piece can be moved into a kit, and out of every group" {
   expect working(tab) == "1 drawn = 1"
 }
 
+test "Move to tells apart groups that have one name" {
+  tab = open_tab("/")
+  for (id, times) in [(rivet, "6"), (toolbar, "3")] {
+    select(tab, [id])
+    repeat_selection(tab, times)
+  }
+
+  select(tab, [seal])
+  move_to(tab, "Repeated set (× 6, in Opener blade kit, with Rivet HW-0406)")
+  expect working(tab) == "1 drawn × 6 × 2 × 6 rows = 72"
+  move_to(tab, "Repeated set (× 3, in no group, with Toolbar FR-100)")
+  expect working(tab) == "1 drawn × 3 = 3"
+}
+
 test "moving many pieces keeps the groups among them whole" {
   tab = open_tab("/")
   tab.press("a")
