@@ -29,7 +29,7 @@ pub fn balloons_for(work: Figure) -> List<Balloon> {
 
   // So no line of the catalog has a callout that can't be found on the drawing.
   claim every part: PartNumber {
-    assembly.is_drawn(work.nodes, part) == result.any(balloon => balloon.part == part)
+    assembly.has_part(work.nodes, part) == result.any(balloon => balloon.part == part)
   }
 
   claim every i, a in result {

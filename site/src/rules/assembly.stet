@@ -76,7 +76,7 @@ pub fn flattened(nodes: [Node]) -> List<Node> {
 
 pub spec fn all_nodes(nodes: [Node]) -> [Node] {
   claim every part: PartNumber {
-    is_drawn(nodes, part) == result.any(node => node.number() == part)
+    has_part(nodes, part) == result.any(node => node.number() == part)
   }
 
   last = nodes.last() else return []
@@ -124,7 +124,7 @@ pub fn path_to(nodes: [Node], item: Item) -> List<Group>? {
 
 // Returns each part number once, in the order that they first appear.
 pub fn parts(nodes: [Node]) -> List<PartNumber> {
-  claim every part: PartNumber { result.has(part) == is_drawn(nodes, part) }
+  claim every part: PartNumber { result.has(part) == has_part(nodes, part) }
 
   var found = Set<PartNumber>()
   collect_parts(nodes, edit found)
@@ -133,7 +133,7 @@ pub fn parts(nodes: [Node]) -> List<PartNumber> {
 
 fn collect_parts(nodes: [Node], edit found: Set<PartNumber>) {
   claim every part: PartNumber {
-    found.has(part) == ((old found).has(part) or is_drawn(nodes, part))
+    found.has(part) == ((old found).has(part) or has_part(nodes, part))
   }
 
   last = nodes.last() else return
@@ -142,9 +142,9 @@ fn collect_parts(nodes: [Node], edit found: Set<PartNumber>) {
   if last is :group(group) { collect_parts(group.members, edit found) }
 }
 
-pub spec fn is_drawn(nodes: [Node], part: PartNumber) -> Bool {
+pub spec fn has_part(nodes: [Node], part: PartNumber) -> Bool {
   last = nodes.last() else return false
-  is_drawn(nodes[..nodes.size - 1], part)
+  has_part(nodes[..nodes.size - 1], part)
     or last.number() == part
-    or (last is :group(group) and is_drawn(group.members, part))
+    or (last is :group(group) and has_part(group.members, part))
 }

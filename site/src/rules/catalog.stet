@@ -1,6 +1,6 @@
 // The lines of the catalog page, which is what a customer orders from.
 import big { Integer }
-import ./assembly { Group, PartNumber, is_drawn }
+import ./assembly { Group, PartNumber, has_part }
 import ./figure { Figure }
 import ./parts_list { PartsList }
 import ./quantity { quantity, times_built }
@@ -11,7 +11,7 @@ pub data Line { callout: Int, part: PartNumber, quantity: Integer, sale: Sale }
 pub fn lines(figure: Figure, list: PartsList) -> List<Line> {
   // Every part that's drawn has one line, with a callout of its own, and nothing else has any.
   claim every part: PartNumber {
-    is_drawn(figure.nodes, part) == result.any(line => line.part == part)
+    has_part(figure.nodes, part) == result.any(line => line.part == part)
   }
 
   claim every i, a in result {
@@ -67,7 +67,7 @@ pub fn kits_numbered(figure: Figure, part: PartNumber) -> List<Group> {
 
 // Returns how many of each part come in one such kit.
 pub fn contents(figure: Figure, kit: Group) -> Map<PartNumber, Integer> {
-  claim every part: PartNumber { result.has(part) == is_drawn(kit.members, part) }
+  claim every part: PartNumber { result.has(part) == has_part(kit.members, part) }
   claim every part, count in result {
     count.value() == times_built(kit.members, part, figure.rows) and count.value() > 0
   }
@@ -107,7 +107,7 @@ fn items_in(figure: Figure, kit: Group) -> List<Included> {
 // Each part in the kit, at any depth, is there once, with its callout and its count for one kit.
 spec fn are_contents(items: [Included], figure: Figure, kit: Group) -> Bool {
   (every part: PartNumber {
-    is_drawn(kit.members, part) == items.any(item => item.part == part)
+    has_part(kit.members, part) == items.any(item => item.part == part)
   })
     and every i, item in items {
       figure.callout(item.part) == item.callout

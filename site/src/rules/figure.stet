@@ -1,5 +1,5 @@
 // The author's work on a drawing, and the changes that she can make to it.
-import ./assembly { Group, Item, Kind, Node, PartNumber, Piece, Rows, Times, is_drawn }
+import ./assembly { Group, Item, Kind, Node, PartNumber, Piece, Rows, Times, has_part }
 import ./callouts { Callouts }
 import ./regroup
 
@@ -71,7 +71,7 @@ pub fn Figure.group(self, id: Int) -> Group? {
 
 pub fn Figure.callout(self, part: PartNumber) -> Int? {
   // No screen can point to a balloon that isn't there, even if a job was changed by hand.
-  claim (result is not none) == is_drawn(@nodes, part)
+  claim (result is not none) == has_part(@nodes, part)
 
   if assembly.parts(@nodes).has(part) { @callouts.number_of(part) } else { none }
 }
@@ -89,7 +89,7 @@ pub fn Figure.apply(edit self, change: Change) {
   // A part that's still drawn keeps its callout, until the author asks for new ones.
   claim if change is not :renumber(_) {
     every part: PartNumber {
-      if (old self).callout(part) is some(callout) and is_drawn(@nodes, part) {
+      if (old self).callout(part) is some(callout) and has_part(@nodes, part) {
         @callout(part) == callout
       }
     }

@@ -1,6 +1,6 @@
 // How many of a part one machine takes. Counts have no upper limit, so none can overflow.
 import big { Integer }
-import ./assembly { Node, PartNumber, Rows, is_drawn }
+import ./assembly { Node, PartNumber, Rows, has_part }
 import ./sale { is_loose, is_packed_in }
 
 pub fn quantity(nodes: [Node], part: PartNumber, rows: Rows) -> Integer {
@@ -23,7 +23,7 @@ pub fn quantity(nodes: [Node], part: PartNumber, rows: Rows) -> Integer {
 
 pub spec fn times_built(nodes: [Node], part: PartNumber, rows: Rows) -> Int {
   // No group multiplies a part away.
-  claim result >= 0 and (result > 0) == is_drawn(nodes, part)
+  claim result >= 0 and (result > 0) == has_part(nodes, part)
 
   proof drawn_parts_are_built(nodes, part, rows)
 
@@ -105,7 +105,7 @@ proof fn copies_multiply(parts: [PartNumber], times: Int, part: PartNumber) {
 }
 
 proof fn drawn_parts_are_built(nodes: [Node], part: PartNumber, rows: Rows) {
-  claim (built(nodes, rows).count(number => number == part) > 0) == is_drawn(nodes, part)
+  claim (built(nodes, rows).count(number => number == part) > 0) == has_part(nodes, part)
 
   last = nodes.last() else return
   drawn_parts_are_built(nodes[..nodes.size - 1], part, rows)

@@ -1,6 +1,6 @@
 // Where the drawing and engineering's parts list disagree.
 import big { Integer }
-import ./assembly { Group, PartNumber, is_drawn }
+import ./assembly { Group, PartNumber, has_part }
 import ./catalog { is_kit_of }
 import ./figure { Figure }
 import ./parts_list { PartsList, count_in_kit }
@@ -93,7 +93,7 @@ pub spec fn differs(figure: Figure, list: PartsList, part: PartNumber, topic: To
 }
 
 spec fn is_miscounted(figure: Figure, list: PartsList, part: PartNumber) -> Bool {
-  listed = list.get(part) else return is_drawn(figure.nodes, part)
+  listed = list.get(part) else return has_part(figure.nodes, part)
   listed.quantity.value() != times_built(figure.nodes, part, figure.rows)
 }
 
@@ -101,7 +101,7 @@ spec fn is_miscounted(figure: Figure, list: PartsList, part: PartNumber) -> Bool
 spec fn is_sold_otherwise(figure: Figure, list: PartsList, part: PartNumber) -> Bool {
   listed = list.get(part) else return false
   if is_loose(figure.nodes, part) { return not listed.kits.is_empty() }
-  is_drawn(figure.nodes, part) and not are_drawn_kits(listed.kits.keys(), figure, part)
+  has_part(figure.nodes, part) and not are_drawn_kits(listed.kits.keys(), figure, part)
 }
 
 spec fn are_drawn_kits(kits: [PartNumber], figure: Figure, part: PartNumber) -> Bool {
@@ -155,10 +155,10 @@ spec fn hold_alike(figure: Figure, one: Group, other: Group) -> Bool {
 spec fn is_true(difference: Difference, figure: Figure, list: PartsList, part: PartNumber) -> Bool {
   count = times_built(figure.nodes, part, figure.rows)
   entry = list.get(part)
-  is_only_packed = is_drawn(figure.nodes, part) and not is_loose(figure.nodes, part)
+  is_only_packed = has_part(figure.nodes, part) and not is_loose(figure.nodes, part)
   match difference {
     :not_listed(pictured) => entry is none and pictured.value() == count
-    :not_pictured(listed) => entry?.quantity == listed and not is_drawn(figure.nodes, part)
+    :not_pictured(listed) => entry?.quantity == listed and not has_part(figure.nodes, part)
     :quantity(pictured, listed) => entry?.quantity == listed and pictured.value() == count > 0
     :outside_kit(listed) => entry?.kits.keys() == listed and is_loose(figure.nodes, part)
     :sold_alone(pictured) => entry is some(it)
@@ -177,7 +177,7 @@ spec fn is_true(difference: Difference, figure: Figure, list: PartsList, part: P
 }
 
 fn compare_part(figure: Figure, list: PartsList, part: PartNumber) -> List<Disagreement> {
-  proved require list.has(part) or is_drawn(figure.nodes, part)
+  proved require list.has(part) or has_part(figure.nodes, part)
   claim every found in result {
     found.part == part and is_true(found.difference, figure, list, part)
   }

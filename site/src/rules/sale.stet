@@ -1,5 +1,5 @@
 // Whether a customer can order a part alone, or has to order a kit to get it.
-import ./assembly { Node, PartNumber, is_drawn }
+import ./assembly { Node, PartNumber, has_part }
 
 pub type Sale = alone(also_in: List<PartNumber>) | only_in(kits: List<PartNumber>)
 
@@ -18,8 +18,8 @@ pub fn sale(nodes: [Node], part: PartNumber, listed_kits: [PartNumber]) -> Sale 
   }
 
   // Nobody is refused a part that they can see without being told what to order instead.
-  claim if is_drawn(nodes, part) and result is :only_in(kits) { not kits.is_empty() }
-  claim is_drawn(nodes, part) or (result is :only_in(kits) and kits == listed_kits)
+  claim if has_part(nodes, part) and result is :only_in(kits) { not kits.is_empty() }
+  claim has_part(nodes, part) or (result is :only_in(kits) and kits == listed_kits)
 
   wrappers = wrappers_of(nodes, part)
   var kits = listed_kits.list()
@@ -45,7 +45,7 @@ pub fn wrappers_of(
     result.has(kit) == (is_packed_in(nodes, part, kit) or (around == kit and is_loose(nodes, part)))
   }
 
-  claim result.is_empty() != is_drawn(nodes, part)
+  claim result.is_empty() != has_part(nodes, part)
 
   last = nodes.last() else return []
   var found = wrappers_of(nodes[..nodes.size - 1], part, around: around)
@@ -60,7 +60,7 @@ pub fn wrappers_of(
 
 // The part is somewhere that no kit encloses.
 pub spec fn is_loose(nodes: [Node], part: PartNumber) -> Bool {
-  claim if result { is_drawn(nodes, part) }
+  claim if result { has_part(nodes, part) }
 
   last = nodes.last() else return false
   is_loose(nodes[..nodes.size - 1], part)
@@ -70,7 +70,7 @@ pub spec fn is_loose(nodes: [Node], part: PartNumber) -> Bool {
 
 // Someone who opened this kit would find the part, without having to open another.
 pub spec fn is_packed_in(nodes: [Node], part: PartNumber, kit: PartNumber) -> Bool {
-  claim if result { is_drawn(nodes, part) and is_drawn(nodes, kit) }
+  claim if result { has_part(nodes, part) and has_part(nodes, kit) }
 
   last = nodes.last() else return false
   if is_packed_in(nodes[..nodes.size - 1], part, kit) { return true }
