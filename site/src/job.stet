@@ -15,9 +15,10 @@ pub fn to_json(job: Job) -> Text {
 }
 
 fn fits_drawing(work: Figure) -> Bool {
-  groups = assembly.groups(work.nodes)
-  assembly.pieces(work.nodes).map(piece => piece.id).sorted()
+  (pieces, groups) = (assembly.pieces(work.nodes), assembly.groups(work.nodes))
+  assembly.drawn_pieces(work.nodes).map(piece => piece.id).sorted()
       == planter.pieces.map(piece => piece.id)
+    and Set.of(pieces.map(piece => piece.id)).size == pieces.size
     and Set.of(groups.map(group => group.id)).size == groups.size
     and groups.all(group => not group.members.is_empty())
 }

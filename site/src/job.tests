@@ -25,6 +25,30 @@ test "a job that breaks a rule isn't read" {
   expect text.contains(sound) and json.try_decode<Job>(text.replace(sound, damaged)) is none
 }
 
+test "nor is one whose unshown piece has no number, a bad count or another piece's id" {
+  var work = sample.half_done()
+  work.apply(:add_unshown("SD-455", 7, none))
+  job = Job { figure: work, parts_csv: "" }
+  text = to_json(job)
+  (sound, damaged) = each(
+    (`"number":"SD-455",`, ""),
+    (`"unshown_count":7`, `"unshown_count":0`),
+    (`"unshown_count":7`, `"unshown_count":1000`),
+    (`,"unshown_count":7`, ""),
+    (`"id":48`, `"id":47`),
+    (`"number":"FR-100"`, `"number":"FR-100","unshown_count":1`),
+  )
+
+  expect json.try_decode<Job>(text) == job
+  expect text.contains(sound) and json.try_decode<Job>(text.replace(sound, damaged)) is none
+}
+
+const saved_before_unshown: Str = embed "views/job_with_kit_in_itself.json"
+
+test "a job from before there were unshown pieces is read, and written again, as it was" {
+  expect to_json(json.decode<Job>(saved_before_unshown)) == saved_before_unshown.trim()
+}
+
 test "a job reads back whole, whatever its list says" (parts_csv: Text) {
   job = Job { figure: sample.half_done(), parts_csv }
   expect json.try_decode<Job>(to_json(job)) == job

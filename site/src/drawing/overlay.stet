@@ -1,5 +1,5 @@
 // What the author's work adds to the drawing: a balloon for each numbered piece and each kit, and a
-// halo behind each group.
+// halo behind each group. What has nothing drawn gets neither.
 import ../rules/assembly { Group, Item, Kind, Node, PartNumber }
 import ../rules/balloons { Spot, sheet_height, sheet_width }
 import ../rules/figure { Figure }
@@ -20,16 +20,16 @@ const tag_margin = 88.0
 pub data Balloon { item: Item, part: PartNumber, callout: Int, center: Spot, tip: Spot }
 
 pub fn balloons_for(work: Figure) -> List<Balloon> {
-  // Each numbered piece and each kit has one balloon, and nothing else has any.
-  spec wanted = assembly.all_nodes(work.nodes).filter(node => node.number() is not none)
+  // Each numbered piece and each kit that can be seen has one balloon, and nothing else has any.
+  spec wanted = assembly.all_nodes(work.nodes)
+    .filter(node => node.number() is not none and assembly.shows_something(node))
   claim result.size == wanted.size
   claim every i, balloon in result {
     balloon.item == wanted[i].item() and balloon.part == wanted[i].number()
   }
 
-  // So no line of the catalog has a callout that can't be found on the drawing.
   claim every part: PartNumber {
-    assembly.has_part(work.nodes, part) == result.any(balloon => balloon.part == part)
+    assembly.shows_part(work.nodes, part) == result.any(balloon => balloon.part == part)
   }
 
   claim every i, a in result {
@@ -43,7 +43,8 @@ pub fn balloons_for(work: Figure) -> List<Balloon> {
 
   claim every balloon in result { work.callout(balloon.part) == balloon.callout }
 
-  numbered = assembly.flattened(work.nodes).filter(node => node.number() is not none)
+  numbered =
+    assembly.flattened(work.nodes).filter(node => node.number() is not none and node.is_drawn())
   tips = numbered.map(leader_tip)
   centers = balloons.arrange(tips)
   List.filled_by(numbered.size, i => {
@@ -63,7 +64,7 @@ fn leader_tip(node: Node) -> Spot {
   tip = match node {
     :piece(piece) => planter.pieces[piece.id].anchor
     :group(group) => geometry.padded(corners(group), reach(group)).min_by(distance_to_edge)
-      else panic("no group is empty")
+      else panic("it has a drawn piece")
   }
 
   Spot { x: tip.x.round().to_int_clamped(), y: tip.y.round().to_int_clamped() }
@@ -79,11 +80,11 @@ pub data Halo { key id: Int, group: Group, path: Text, reach: F64, tag: Rectangl
 
 // Outer groups come first, so that inner ones are painted over them.
 pub fn halos(work: Figure, placed: [Balloon]) -> List<Halo> {
-  groups = assembly.groups(work.nodes)
+  groups = assembly.groups(work.nodes).filter(group => Node.group(group).is_drawn())
 
   // A small group has the fewest places for its tag, so it chooses first.
   var tags = Map<Int, Rectangle>()
-  for group in groups.sorted_by(it => it.piece_ids().size) {
+  for group in groups.sorted_by(it => it.drawn_ids().size) {
     if group.kind is not :kit(_) { tags[group.id] = tag_place(group, placed, tags.values()) }
   }
 
@@ -103,7 +104,7 @@ type Flaw = nothing | tight | on_leader | on_piece_or_tag | among_balloons
 // Its middle is on the halo's rim, or failing that, one of its round ends.
 fn tag_place(group: Group, placed: [Balloon], other_tags: [Rectangle]) -> Rectangle {
   gap = reach(group) + tag_offset
-  rim = group.piece_ids()
+  rim = group.drawn_ids()
     .flat_map(id => geometry.along(geometry.padded(planter.pieces[id].outline, gap), tag_step))
     .sorted_by(point => point.y)
   half_size = tag_size(group.kind) / 2.0
@@ -120,7 +121,7 @@ fn tag_place(group: Group, placed: [Balloon], other_tags: [Rectangle]) -> Rectan
   }
 
   least =
-    flawed.min_by(((found, tag)) => (Int(found), tag.center.y)) else panic("no group is empty")
+    flawed.min_by(((found, tag)) => (Int(found), tag.center.y)) else panic("it has a drawn piece")
   least.1
 }
 
@@ -154,17 +155,19 @@ fn flaw(tag: Rectangle, placed: [Balloon], other_tags: [Rectangle]) -> Flaw {
 fn point_of(spot: Spot) -> Point { Point(F64(spot.x), F64(spot.y)) }
 
 fn corners(group: Group) -> List<Point> {
-  group.piece_ids().flat_map(id => planter.pieces[id].outline)
+  group.drawn_ids().flat_map(id => planter.pieces[id].outline)
 }
 
 // Each halo reaches a little past those within it, until it would get in the balloons' way.
 fn reach(group: Group) -> F64 {
-  inner = group.members.map(node => if node is :group(member) { reach(member) } else { 2.0 })
+  inner = group.members
+    .filter(node => node.is_drawn())
+    .map(node => if node is :group(member) { reach(member) } else { 2.0 })
   min((inner.max() else 0.0) + 6.0, 26.0)
 }
 
 fn halo_path(group: Group) -> Text {
-  outlines = group.piece_ids().map(id => planter.pieces[id].outline)
+  outlines = group.drawn_ids().map(id => planter.pieces[id].outline)
   strokes = if group.kind == :every_row {
     outlines
   } else {

@@ -1,4 +1,5 @@
 import ../figures { Edits }
+import ../rules/builders { kit, repeated, unshown }
 import ../sample
 
 test "each numbered piece and each kit has a balloon, whose leader ends on it" {
@@ -58,6 +59,18 @@ test "that holds for the fullest sheets too" {
 test "a halo reaches past those within it" {
   reaches = Map.of(halos(sample.half_done(), []), halo => (halo.group.name, halo.reach))
   expect reaches["Row unit"] > reaches["Opener, each side"] > reaches["Shim stack"]
+}
+
+test "what isn't shown adds no balloon, halo or tag, and moves none" {
+  plain = sample.half_done()
+  var nodes = copy plain.nodes
+  hidden = kit("K", [repeated(2, [unshown(3, "A", id: 48)], id: 20)], id: 21)
+  if edit nodes[1] is :group(ends) { ends.members.extend([hidden, unshown(1, "FR-104", id: 49)]) }
+  (work, placed) = (Figure(6, nodes), balloons_for(plain))
+  expect balloons_for(work).map(it => (it.item, it.center, it.tip))
+    == placed.map(it => (it.item, it.center, it.tip))
+  expect halos(work, placed).map(it => (it.id, it.path, it.reach, it.tag))
+    == halos(plain, placed).map(it => (it.id, it.path, it.reach, it.tag))
 }
 
 // A tag as it's painted, with `spare` added on every side. This is worked out apart from the code.

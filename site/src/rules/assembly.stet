@@ -12,8 +12,11 @@ pub type Rows = Int where 1 <= it <= max_rows
 
 pub type Kind = every_row | repeated(Times) | kit(PartNumber)
 
-// A piece's id is its place in the drawing's list of pieces.
-pub data Piece { id: Int, number: PartNumber? = none }
+// A drawn piece's id is its place in the drawing's list of pieces. One that isn't shown has some
+// other id, and stands for `unshown_count` of its part.
+pub data Piece { id: Int, number: PartNumber? = none, unshown_count: Times? = none }
+  where unshown_count is none or number is not none
+
 pub data Group { id: Int, name: Text, kind: Kind, members: List<Node> }
 pub type Node = piece(Piece) | group(Group)
 pub Node is Json { tag = :member("type") }
@@ -21,6 +24,30 @@ pub Node is Json { tag = :member("type") }
 fn is_number_character(byte: u8) -> Bool { byte is 'A'..='Z' | '0'..='9' | '-' | '.' | '/' | '_' }
 
 pub fn part_number(typed: Str) -> PartNumber? { PartNumber.of(typed.trim().upper_ascii()) }
+
+pub fn Piece.is_drawn(self) -> Bool { @unshown_count is none }
+
+// How many of its part a node is, in one copy of the group around it.
+pub fn Node.count(self) -> Times {
+  if self is :piece(piece) { piece.unshown_count else 1 } else { 1 }
+}
+
+pub fn Node.is_drawn(self) -> Bool {
+  claim result == shows_something(self)
+
+  match self {
+    :piece(piece) => piece.is_drawn()
+    :group(group) => group.members.any(member => member.is_drawn())
+  }
+}
+
+// It's a drawn piece, or has one at some depth.
+pub spec fn shows_something(node: Node) -> Bool {
+  match node {
+    :piece(piece) => piece.unshown_count is none
+    :group(group) => group.members.count(member => shows_something(member)) > 0
+  }
+}
 
 // How many of a group there are, for each one of the group around it.
 pub fn Kind.times(self, rows: Rows) -> Times {
@@ -88,7 +115,7 @@ pub fn pieces(nodes: [Node]) -> List<Piece> {
   flattened(nodes).filter_map(node => if node is :piece(piece) { some(piece) } else { none })
 }
 
-// How often the tree has this very piece, with both its id and its number.
+// How often the tree has this very piece, with its id, its number and its count.
 pub spec fn times_held(nodes: [Node], wanted: Piece) -> Int {
   claim result >= 0
 
@@ -109,6 +136,14 @@ pub fn groups(nodes: [Node]) -> List<Group> {
 }
 
 pub fn Group.piece_ids(self) -> List<Int> { pieces(@members).map(piece => piece.id) }
+
+pub fn drawn_pieces(nodes: [Node]) -> List<Piece> { pieces(nodes).filter(it => it.is_drawn()) }
+
+pub fn unshown_pieces(nodes: [Node]) -> List<Piece> {
+  pieces(nodes).filter(it => not it.is_drawn())
+}
+
+pub fn Group.drawn_ids(self) -> List<Int> { drawn_pieces(@members).map(piece => piece.id) }
 
 // Returns the groups around an item, outermost first, or none if there's no such item.
 pub fn path_to(nodes: [Node], item: Item) -> List<Group>? {
@@ -147,4 +182,9 @@ pub spec fn has_part(nodes: [Node], part: PartNumber) -> Bool {
   has_part(nodes[..nodes.size - 1], part)
     or last.number() == part
     or (last is :group(group) and has_part(group.members, part))
+}
+
+// A piece or a kit with this number can be seen on the drawing.
+pub spec fn shows_part(nodes: [Node], part: PartNumber) -> Bool {
+  any node in all_nodes(nodes) { node.number() == part and shows_something(node) }
 }

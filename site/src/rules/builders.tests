@@ -7,6 +7,10 @@ pub fn piece(number: Str, id: Int = 0) -> Node {
   :piece(Piece { id, number: assembly.part_number(number) })
 }
 
+pub fn unshown(count: Times, number: Str, id: Int = 0) -> Node {
+  :piece(Piece { id, number: part(number), unshown_count: count })
+}
+
 pub fn every_row(members: List<Node>, id: Int = 0) -> Node {
   :group(Group { id, name: "Row", kind: :every_row, members })
 }

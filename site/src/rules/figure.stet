@@ -5,6 +5,7 @@ import ./regroup
 
 // Any group may be a kit, and the sheet has only so many seats for balloons.
 pub const max_groups = 40
+pub const max_unshown = 100
 
 pub type Figure {
   pub readonly rows: Rows,
@@ -29,11 +30,13 @@ pub Figure is StandIn {
   }
 }
 
+// A change that holds a Group has it as it was chosen, since another tab may have given its id to a
+// new one.
 pub type Change =
   | set_number(ids: List<Int>, number: PartNumber?)
+  | add_unshown(number: PartNumber, count: Times, into: Group?)
   | add_group(ids: List<Int>, name: Text, kind: Kind)
   | repeat_piece(id: Int, name: Text, times: Times)
-  // This has the group as it was selected, since another tab may have given its id to a new one.
   | enclose_group(selected: Group, name: Text, kind: Kind)
   | edit_group(id: Int, name: Text, kind: Kind)
   | ungroup(id: Int)
@@ -47,6 +50,8 @@ pub type Refusal =
   | kit_and_piece(PartNumber)
   | kit_in_itself(PartNumber)
   | too_many_groups
+  | too_many_unshown
+  | changed_elsewhere(name: Text)
 
 pub fn Refusal.message(self) -> Text {
   match self {
@@ -57,6 +62,8 @@ pub fn Refusal.message(self) -> Text {
     :kit_in_itself(number) => "{number} can't go inside a kit of its own number. "
       + "“Move to” adds pieces to a kit that's there."
     :too_many_groups => "A drawing can have at most {max_groups} groups."
+    :too_many_unshown => "A job can have at most {max_unshown} pieces that aren't shown."
+    :changed_elsewhere(name) => "Another tab has changed or removed “{name}”, so choose again."
   }
 }
 
@@ -78,7 +85,10 @@ pub fn Figure.callout(self, part: PartNumber) -> Int? {
 
 pub fn Figure.apply(edit self, change: Change) {
   claim if fails { identical(self, old self) }
-  claim if change is not :set_number(_, _) { regroup.has_same_pieces(@nodes, old @nodes) }
+  claim if change is not (:set_number(_, _) | :add_unshown(_, _, _)) {
+    regroup.has_same_pieces(@nodes, old @nodes)
+  }
+
   claim if succeeds and change is :set_number(ids, number) {
     regroup.is_renumbered(@nodes, old @nodes, ids, number)
   }
@@ -103,6 +113,14 @@ pub fn Figure.apply(edit self, change: Change) {
   var rows = @rows, nodes = @nodes, order = @callouts
   match change {
     :set_number(ids, number) => regroup.set_number(edit nodes, ids, number)
+    :add_unshown(number, count, into) => {
+      if into is some(chosen) and not @has_group_like(chosen) {
+        fail Refusal.changed_elsewhere(chosen.name)
+      }
+
+      piece = Piece { id: @unused_piece_id(), number, unshown_count: count }
+      if not regroup.put_in(edit nodes, :piece(piece), into?.id, none) { panic("it has the group") }
+    }
     :add_group(ids, name, kind) => {
       wrapper = Group { id: @unused_id(), name, kind, members: [] }
       regroup.wrap(edit nodes, ids, wrapper) catch e { fail Refusal.straddles(e.name) }
@@ -135,6 +153,11 @@ pub fn Figure.apply(edit self, change: Change) {
   self = Figure { rows, callouts: order.following(assembly.parts(nodes)), nodes }
 }
 
+// What the group holds may have changed.
+fn Figure.has_group_like(self, chosen: Group) -> Bool {
+  @group(chosen.id) is some(group) and group.name == chosen.name and group.kind == chosen.kind
+}
+
 // The ids of all groups but this one and those within it.
 fn Figure.groups_outside(self, group: Group) -> List<Int> {
   within = assembly.groups([:group(group)]).map(it => it.id)
@@ -148,10 +171,19 @@ pub fn Figure.unused_id(self) -> Int {
   id
 }
 
+// The id that the next unshown piece will get.
+pub fn Figure.unused_piece_id(self) -> Int {
+  used = Set.of(assembly.pieces(@nodes).map(piece => piece.id))
+  var id = 0
+  while used.has(id) { id += 1 }
+  id
+}
+
 fn flaw(nodes: [Node]) -> Refusal? {
   groups = assembly.groups(nodes)
   if groups.size > max_groups { return :too_many_groups }
   pieces = assembly.pieces(nodes)
+  if pieces.count(piece => not piece.is_drawn()) > max_unshown { return :too_many_unshown }
   for group in groups {
     match group.kind {
       :kit(number) => if pieces.any(piece => piece.number == number) {

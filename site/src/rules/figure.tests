@@ -29,6 +29,18 @@ test "the group after the last that fits is refused" {
   expect figure.apply(:add_group([0], "Set", :repeated(2))) fails Refusal.too_many_groups
 }
 
+test "an unshown piece is refused a kit's number, a 101st place, or a group that has changed" {
+  var figure = small()
+  bag = figure.group(2)
+  expect figure.apply(:add_unshown(part("K"), 1, none)) fails Refusal.kit_and_piece(_)
+  figure.apply(:add_unshown(part("U"), 999, bag))
+  expect figure.apply(:add_group([4], "Bag", :kit(part("U")))) fails Refusal.kit_and_piece(_)
+  figure.apply(each(Change.ungroup(2), :edit_group(2, "Kit", :repeated(2))))
+  expect figure.apply(:add_unshown(part("U"), 1, bag)) fails Refusal.changed_elsewhere("Kit")
+  for _ in 1..100 { figure.apply(:add_unshown(part("U"), 999, none)) }
+  expect figure.apply(:add_unshown(part("U"), 1, none)) fails Refusal.too_many_unshown
+}
+
 test "ungrouping a kit frees its callout, and renumbering closes the gap" {
   var figure = small()
   figure.apply(:ungroup(2))
@@ -194,7 +206,7 @@ fn modeled(take model: Model, change: Change, added: Int) -> Model? {
     :edit_group(id, name, kind) => model.labels[id] = (name, kind)
     :ungroup(id) => for edit path in model.paths { path.retain(group => group != id) }
     :move(items, into, _) => for item in items { model.move(item, into) }
-    :set_rows(_) | :renumber(_) => {}
+    :add_unshown(_, _, _) | :set_rows(_) | :renumber(_) => {}
   }
 
   used = model.paths.flatten()

@@ -17,7 +17,8 @@ pub fn quantity(nodes: [Node], part: PartNumber, rows: Rows) -> Integer {
     }
   }
 
-  itself = Int(last.number() == part)
+  proof piece_is_counted(last, part)
+  itself = if last.number() == part { last.count() } else { 0 }
   quantity(nodes[..nodes.size - 1], part, rows).add(inside).add_int(itself)
 }
 
@@ -35,13 +36,19 @@ spec fn built(nodes: [Node], rows: Rows) -> [PartNumber] {
   last = nodes.last() else return []
   before = built(nodes[..nodes.size - 1], rows)
   match last {
-    :piece(piece) => if piece.number is some(number) { before + [number] } else { before }
+    :piece(_) => before + laid_out(last)
     :group(group) => match group.kind {
       :every_row => before + copies(built(group.members, rows), rows)
       :repeated(times) => before + copies(built(group.members, rows), times)
       :kit(number) => before + built(group.members, rows) + [number]
     }
   }
+}
+
+// A piece that isn't shown is there its count times over.
+spec fn laid_out(node: Node) -> [PartNumber] {
+  number = node.number() else return []
+  copies([number], if node is :piece(piece) { piece.unshown_count else 1 } else { 1 })
 }
 
 // How many of them have this kit as the nearest around them. `around` is the nearest around
@@ -66,7 +73,8 @@ pub fn quantity_in_kit(
     }
   }
 
-  itself = Int(around == kit and last.number() == part)
+  proof piece_is_counted(last, part)
+  itself = if around == kit and last.number() == part { last.count() } else { 0 }
   before = quantity_in_kit(nodes[..nodes.size - 1], part, kit, rows, around: around)
   before.add(inside).add_int(itself)
 }
@@ -83,7 +91,7 @@ pub spec fn times_packed(nodes: [Node], part: PartNumber, kit: PartNumber, rows:
 spec fn packed(nodes: [Node], kit: PartNumber, rows: Rows, around: PartNumber?) -> [PartNumber] {
   last = nodes.last() else return []
   earlier = packed(nodes[..nodes.size - 1], kit, rows, around)
-  found = if around == kit and last.number() is some(number) { earlier + [number] } else { earlier }
+  found = if around == kit { earlier + laid_out(last) } else { earlier }
   :group(group) = last else return found
   match group.kind {
     :every_row => found + copies(packed(group.members, kit, rows, around), rows)
@@ -104,11 +112,19 @@ proof fn copies_multiply(parts: [PartNumber], times: Int, part: PartNumber) {
   if times > 0 { copies_multiply(parts, times - 1, part) }
 }
 
+proof fn piece_is_counted(node: Node, part: PartNumber) {
+  claim laid_out(node).count(number => number == part)
+    == if node.number() == part { node.count() } else { 0 }
+
+  if node.number() is some(number) { copies_multiply([number], node.count(), part) }
+}
+
 proof fn drawn_parts_are_built(nodes: [Node], part: PartNumber, rows: Rows) {
   claim (built(nodes, rows).count(number => number == part) > 0) == has_part(nodes, part)
 
   last = nodes.last() else return
   drawn_parts_are_built(nodes[..nodes.size - 1], part, rows)
+  piece_is_counted(last, part)
   if last is :group(group) {
     drawn_parts_are_built(group.members, part, rows)
     copies_multiply(built(group.members, rows), group.kind.times(rows), part)
@@ -127,6 +143,7 @@ proof fn packed_parts_are_counted(
 
   last = nodes.last() else return
   packed_parts_are_counted(nodes[..nodes.size - 1], part, kit, rows, around)
+  piece_is_counted(last, part)
   if last is :group(group) {
     nearest = if group.kind is :kit(number) { some(number) } else { around }
     packed_parts_are_counted(group.members, part, kit, rows, nearest)

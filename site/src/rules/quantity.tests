@@ -1,4 +1,4 @@
-import ./builders { every_row, kit, part, piece, repeated }
+import ./builders { every_row, kit, part, piece, repeated, unshown }
 
 fn count(nodes: List<Node>, number: Str, rows: Rows) -> Text {
   quantity(nodes, part(number), rows).decimal()
@@ -19,4 +19,11 @@ test "a quantity past 64 bits is still exact" {
   var node = piece("BOLT")
   for _ in 0..8 { node = repeated(999, [node]) }
   expect count([node], "BOLT", 1) == "992027944069944027992001"
+}
+
+test "an unshown piece's count is for one copy of its group" {
+  hub = kit("K", [piece("BOLT"), repeated(3, [unshown(5, "BOLT")])])
+  machine: List<Node> = [unshown(2, "BOLT"), every_row([hub])]
+  expect count(machine, "BOLT", 6) == "98"  // 2 + 6 × (1 + 3 × 5)
+  expect quantity_in_kit(machine, part("BOLT"), part("K"), 6).decimal() == "96"
 }

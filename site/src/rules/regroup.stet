@@ -134,7 +134,7 @@ fn take_out(edit nodes: List<Node>, item: Item) -> Node? {
 }
 
 // Returns false if there's no such group.
-fn put_in(edit nodes: List<Node>, added: Node, into: Int?, before: Item?) -> Bool {
+pub fn put_in(edit nodes: List<Node>, added: Node, into: Int?, before: Item?) -> Bool {
   claim every piece: Piece {
     times_held(nodes, piece)
       == times_held(old nodes, piece) + if result { times_held_by(added, piece) } else { 0 }

@@ -31,7 +31,7 @@ pub live has_list = @matters.has_list
 pub live disagreements = @matters.disagreements
 pub live unnumbered = @matters.unnumbered
 
-pub live pieces = assembly.pieces(@current.nodes).sorted_by(piece => piece.id)
+pub live pieces = assembly.drawn_pieces(@current.nodes).sorted_by(piece => piece.id)
 pub live balloons = overlay.balloons_for(@current)
 pub live lines = catalog.lines(@current, @list)
 pub live halos = overlay.halos(@current, @balloons)
