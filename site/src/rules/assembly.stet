@@ -184,6 +184,13 @@ pub spec fn has_part(nodes: [Node], part: PartNumber) -> Bool {
     or (last is :group(group) and has_part(group.members, part))
 }
 
+// Returns the parts that have a balloon.
+pub fn shown_parts(nodes: [Node]) -> List<PartNumber> {
+  claim every part: PartNumber { result.has(part) == shows_part(nodes, part) }
+
+  flattened(nodes).filter(node => node.is_drawn()).filter_map(node => node.number())
+}
+
 // A piece or a kit with this number can be seen on the drawing.
 pub spec fn shows_part(nodes: [Node], part: PartNumber) -> Bool {
   any node in all_nodes(nodes) { node.number() == part and shows_something(node) }

@@ -3,13 +3,21 @@ import big { Integer }
 import ./assembly { Group, PartNumber, has_part }
 import ./figure { Figure }
 import ./parts_list { PartsList }
-import ./quantity { quantity, times_built }
+import ./quantity { quantity, quantity_not_shown, times_built, times_unseen }
 import ./sale { Sale, is_loose, is_packed_in, sale }
 
-pub data Line { callout: Int, part: PartNumber, quantity: Integer, sale: Sale }
+// `unshown` is how much of the quantity isn't shown.
+pub data Line {
+  callout: Int,
+  part: PartNumber,
+  quantity: Integer,
+  sale: Sale,
+  has_balloon: Bool,
+  unshown: Integer,
+}
 
 pub fn lines(figure: Figure, list: PartsList) -> List<Line> {
-  // Every part that's drawn has one line, with a callout of its own, and nothing else has any.
+  // Every part, shown or not, has one line, with a callout of its own, and nothing else has any.
   claim every part: PartNumber {
     has_part(figure.nodes, part) == result.any(line => line.part == part)
   }
@@ -21,6 +29,7 @@ pub fn lines(figure: Figure, list: PartsList) -> List<Line> {
   claim every line in result { figure.callout(line.part) == line.callout }
   claim every line in result { is_counted_right(line, figure) }
   claim every line in result { is_sold_right(line, figure, list) }
+  claim every line in result { is_shown_right(line, figure) }
 
   parts = assembly.parts(figure.nodes).sorted_by(part => figure.callout(part) else 0)
 
@@ -29,11 +38,17 @@ pub fn lines(figure: Figure, list: PartsList) -> List<Line> {
     every j, b in parts { i == j or a != b }
   }
 
-  parts.map(part => line_for(figure, list, part))
+  shown = assembly.shown_parts(figure.nodes)
+  parts.map(part => line_for(figure, list, part, shown.has(part)))
 }
 
 spec fn is_counted_right(line: Line, figure: Figure) -> Bool {
   line.quantity.value() == times_built(figure.nodes, line.part, figure.rows)
+}
+
+spec fn is_shown_right(line: Line, figure: Figure) -> Bool {
+  line.has_balloon == assembly.shows_part(figure.nodes, line.part)
+    and line.unshown.value() == times_unseen(figure.nodes, line.part, figure.rows)
 }
 
 spec fn is_sold_right(line: Line, figure: Figure, list: PartsList) -> Bool {
@@ -46,12 +61,14 @@ spec fn is_sold_right(line: Line, figure: Figure, list: PartsList) -> Bool {
     }
 }
 
-fn line_for(figure: Figure, list: PartsList, part: PartNumber) -> Line {
+fn line_for(figure: Figure, list: PartsList, part: PartNumber, has_balloon: Bool) -> Line {
   Line {
     callout: figure.callout(part) else panic("every part of a figure has a callout"),
     part,
     quantity: quantity(figure.nodes, part, figure.rows),
     sale: sale(figure.nodes, part, list.get(part)?.kits.keys() else []),
+    has_balloon,
+    unshown: quantity_not_shown(figure.nodes, part, figure.rows),
   }
 }
 
@@ -116,9 +133,11 @@ spec fn are_contents(items: [Included], figure: Figure, kit: Group) -> Bool {
     }
 }
 
-// What the catalog prints beside a line, about the kits that it's in and what it holds.
+// What the catalog prints beside a line, about the kits that it's in, what it holds and what isn't
+// shown.
 pub fn remarks(figure: Figure, line: Line) -> Text {
   claim result.starts_with("Not sold alone.") == (line.sale is :only_in(_))
+  claim result.ends_with("Not shown.") != line.has_balloon
 
   kits = line.sale.kits().map(kit => kit_reference(figure, kit)).join(" or ")
   var sentences = List<Text>()
@@ -130,10 +149,16 @@ pub fn remarks(figure: Figure, line: Line) -> Text {
   items = includes(figure, line.part).map(item_reference)
   noun = if items.size == 1 { "ref" } else { "refs" }
   if not items.is_empty() { sentences.push("Includes {noun} {items.join(", ")}.") }
+  if not line.has_balloon {
+    sentences.push("Not shown.")
+  } else if not line.unshown.is_zero() {
+    sentences.push("Quantity includes {line.unshown} not shown.")
+  }
+
   sentences.join(" ")
 }
 
-// Engineering may name a kit that isn't on the drawing, and has no balloon to point to.
+// Engineering may name a kit that isn't in the job, and has no callout to point to.
 fn kit_reference(figure: Figure, kit: PartNumber) -> Text {
   if figure.callout(kit) is some(callout) { "kit {callout} ({kit})" } else { "kit {kit}" }
 }

@@ -1,6 +1,6 @@
 import sim
 import ../figures { Edits }
-import ./builders { every_row, kit, part, piece, repeated }
+import ./builders { every_row, kit, part, piece, repeated, unshown }
 
 fn printed(figure: Figure, csv: Str) -> List<Text> {
   lines(figure, parts_list.parse("Part,Qty,Kit\n{csv}"))
@@ -33,6 +33,34 @@ test "a kit's counts are for one kit, whatever repeats around it or within it" {
   set = kit("SET", [every_row([repeated(2, [piece("PIN")])]), piece("PIN"), piece("")])
   expect printed(Figure(4, [repeated(5, [set]), kit("BARE", [piece("")])]), "")
     == ["1 SET ×5 Includes ref 2 (×9).", "2 PIN ×45 Not sold alone. In kit 1 (SET).", "3 BARE ×1 "]
+}
+
+test "a line says last that it isn't shown, or how much of it isn't" {
+  bag = kit("BAG", [unshown(2, "PIN"), unshown(1, "CLIP")])
+  row = every_row([piece("PIN"), repeated(3, [bag])])
+  expect printed(Figure(4, [row, unshown(5, "PIN"), unshown(1, "DECAL")]), "") == [
+    "1 PIN ×33 Also in kit 2 (BAG). Quantity includes 29 not shown.",
+    "2 BAG ×12 Includes refs 1 (×2), 3. Not shown.",
+    "3 CLIP ×12 Not sold alone. In kit 2 (BAG). Not shown.",
+    "4 DECAL ×1 Not shown.",
+  ]
+}
+
+test "a kit is shown if any piece in it is drawn, even one with no number" {
+  (seen, hidden) = (kit("K", [piece(""), unshown(1, "A")]), kit("K", [unshown(1, "A")]))
+  expect printed(Figure(1, [seen]), "")[0] == "1 K ×1 Includes ref 2."
+  expect printed(Figure(4, [seen, every_row([hidden])]), "")[0]
+    == "1 K ×5 Includes ref 2. Quantity includes 4 not shown."
+}
+
+test "renumbering puts the parts with no balloon last, in order as text" {
+  hidden = kit("K-90", [unshown(1, "K-430"), unshown(1, "Z")])
+  var figure = Figure(1, [hidden, unshown(1, "A"), piece("Y"), piece("Z"), piece("X")])
+
+  // Another tab may have changed the job since the balloons were read.
+  figure.apply(:renumber([part("Z"), part("K-90"), part("GONE"), part("X")]))
+  expect lines(figure, Map()).map(line => "{line.callout} {line.part}")
+    == ["1 Z", "2 X", "3 Y", "4 A", "5 K-430", "6 K-90"]
 }
 
 // Multiplies along the way from the kit down to each thing in it, and writes the sentence by hand.

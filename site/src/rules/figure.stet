@@ -96,7 +96,7 @@ pub fn Figure.apply(edit self, change: Change) {
   // Every quantity depends on the rows, so only one change touches them.
   claim @rows == if succeeds and change is :set_rows(count) { count } else { old @rows }
 
-  // A part that's still drawn keeps its callout, until the author asks for new ones.
+  // A part that's still there keeps its callout, until the author asks for new ones.
   claim if change is not :renumber(_) {
     every part: PartNumber {
       if (old self).callout(part) is some(callout) and has_part(@nodes, part) {
@@ -140,7 +140,7 @@ pub fn Figure.apply(edit self, change: Change) {
     :ungroup(id) => regroup.dissolve(edit nodes, id)
     :move(items, into, before) => for item in items { regroup.move(edit nodes, item, into, before) }
     :set_rows(count) => rows = count
-    :renumber(first) => order = Callouts {}.following(first)
+    :renumber(first) => order = Callouts {}.following(@in_new_order(first))
   }
 
   regroup.drop_empty_groups(edit nodes)
@@ -151,6 +151,12 @@ pub fn Figure.apply(edit self, change: Change) {
   }
 
   self = Figure { rows, callouts: order.following(assembly.parts(nodes)), nodes }
+}
+
+// The parts that have no balloon go last, in order of their numbers.
+fn Figure.in_new_order(self, first: [PartNumber]) -> List<PartNumber> {
+  shown = assembly.shown_parts(@nodes)
+  first.filter(part => shown.has(part)) + shown + assembly.parts(@nodes).sorted()
 }
 
 // What the group holds may have changed.

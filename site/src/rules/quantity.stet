@@ -51,6 +51,42 @@ spec fn laid_out(node: Node) -> [PartNumber] {
   copies([number], if node is :piece(piece) { piece.unshown_count else 1 } else { 1 })
 }
 
+// How many of them are pieces that aren't shown, or kits with nothing drawn.
+pub fn quantity_not_shown(nodes: [Node], part: PartNumber, rows: Rows) -> Integer {
+  claim result.value() == times_unseen(nodes, part, rows)
+
+  last = nodes.last() else return Integer.from_int(0)
+  inside = match last {
+    :piece(_) => Integer.from_int(0)
+    :group(group) => {
+      times = group.kind.times(rows)
+      proof copies_multiply(unseen(group.members, rows), times, part)
+      quantity_not_shown(group.members, part, rows).mul_int(times)
+    }
+  }
+
+  proof piece_is_counted(last, part)
+  itself = if last.number() == part and not last.is_drawn() { last.count() } else { 0 }
+  quantity_not_shown(nodes[..nodes.size - 1], part, rows).add(inside).add_int(itself)
+}
+
+pub spec fn times_unseen(nodes: [Node], part: PartNumber, rows: Rows) -> Int {
+  unseen(nodes, rows).count(number => number == part)
+}
+
+// Lays out every piece and kit of the real machine that no balloon stands for.
+spec fn unseen(nodes: [Node], rows: Rows) -> [PartNumber] {
+  last = nodes.last() else return []
+  earlier = unseen(nodes[..nodes.size - 1], rows)
+  found = if assembly.shows_something(last) { earlier } else { earlier + laid_out(last) }
+  :group(group) = last else return found
+  match group.kind {
+    :every_row => found + copies(unseen(group.members, rows), rows)
+    :repeated(times) => found + copies(unseen(group.members, rows), times)
+    :kit(_) => found + unseen(group.members, rows)
+  }
+}
+
 // How many of them have this kit as the nearest around them. `around` is the nearest around
 // `nodes`.
 pub fn quantity_in_kit(
