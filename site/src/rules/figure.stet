@@ -35,6 +35,8 @@ pub Figure is StandIn {
 pub type Change =
   | set_number(ids: List<Int>, number: PartNumber?)
   | add_unshown(number: PartNumber, count: Times, into: Group?)
+  | set_count(id: Int, count: Times)
+  | remove_unshown(id: Int)
   | add_group(ids: List<Int>, name: Text, kind: Kind)
   | repeat_piece(id: Int, name: Text, times: Times)
   | enclose_group(selected: Group, name: Text, kind: Kind)
@@ -85,12 +87,16 @@ pub fn Figure.callout(self, part: PartNumber) -> Int? {
 
 pub fn Figure.apply(edit self, change: Change) {
   claim if fails { identical(self, old self) }
-  claim if change is not (:set_number(_, _) | :add_unshown(_, _, _)) {
-    regroup.has_same_pieces(@nodes, old @nodes)
-  }
-
-  claim if succeeds and change is :set_number(ids, number) {
-    regroup.is_renumbered(@nodes, old @nodes, ids, number)
+  claim if succeeds {
+    match change {
+      :set_number(ids, number) => regroup.is_renumbered(@nodes, old @nodes, ids, number)
+      :add_unshown(number, count, _) => any id: Int {
+        regroup.is_added(@nodes, old @nodes, Piece { id, number, unshown_count: count })
+      }
+      :set_count(id, count) => regroup.is_recounted(@nodes, old @nodes, id, count)
+      :remove_unshown(id) => regroup.is_removed(@nodes, old @nodes, id)
+      else => regroup.has_same_pieces(@nodes, old @nodes)
+    }
   }
 
   // Every quantity depends on the rows, so only one change touches them.
@@ -121,6 +127,8 @@ pub fn Figure.apply(edit self, change: Change) {
       piece = Piece { id: @unused_piece_id(), number, unshown_count: count }
       if not regroup.put_in(edit nodes, :piece(piece), into?.id, none) { panic("it has the group") }
     }
+    :set_count(id, count) => regroup.set_count(edit nodes, id, count)
+    :remove_unshown(id) => regroup.remove_unshown(edit nodes, id)
     :add_group(ids, name, kind) => {
       wrapper = Group { id: @unused_id(), name, kind, members: [] }
       regroup.wrap(edit nodes, ids, wrapper) catch e { fail Refusal.straddles(e.name) }

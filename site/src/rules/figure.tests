@@ -1,4 +1,4 @@
-import ./builders { every_row, kit, part, piece, repeated }
+import ./builders { every_row, kit, part, piece, repeated, unshown }
 
 fn small() -> Figure {
   bag = kit("K", [piece("C", id: 2), piece("C", id: 3)], id: 2)
@@ -61,6 +61,10 @@ type Few = Int where 0 <= it <= 5
 
 type Step =
   | number(List<Few>, Few)
+  | erase(List<Few>)
+  | add(Few, Times, Few)
+  | recount(Few, Times)
+  | remove(Few)
   | wrap(List<Few>, Few)
   | repeat_piece(Few)
   | enclose(Few, Few)
@@ -82,6 +86,10 @@ fn kind_of(choice: Few) -> Kind {
 fn change_of(step: Step, figure: Figure) -> Change {
   match step {
     :number(ids, choice) => :set_number(ids.map(id => Int(id)), part("P{choice}"))
+    :erase(ids) => :set_number(ids.map(id => Int(id)), none)
+    :add(choice, count, into) => :add_unshown(part("P{choice}"), count, figure.group(into))
+    :recount(id, count) => :set_count(id, count)
+    :remove(id) => :remove_unshown(id)
     :wrap(ids, choice) => :add_group(ids.map(id => Int(id)), "New", kind_of(choice))
     :repeat_piece(id) => :repeat_piece(id, "New", 3)
     :enclose(at, choice) => {
@@ -103,22 +111,32 @@ test "no run of changes loses or doubles a piece, or leaves a group empty" (step
   for step in steps {
     figure.apply(change_of(step, figure)) catch _ { continue }
     groups = assembly.groups(figure.nodes)
-    expect assembly.pieces(figure.nodes).map(it => it.id).sorted() == [0, 1, 2, 3, 4]
+    ids = assembly.pieces(figure.nodes).map(it => it.id)
+    expect assembly.drawn_pieces(figure.nodes).map(it => it.id).sorted() == [0, 1, 2, 3, 4]
+    expect Set.of(ids).size == ids.size
     expect Set.of(groups.map(group => group.id)).size == groups.size
     expect groups.all(group => not group.members.is_empty())
   }
 }
 
-// A figure without the tree: the ids of the groups around each piece, outermost first.
-data Model { paths: List<List<Int>>, numbers: List<PartNumber?>, labels: Map<Int, (Text, Kind)> }
+// A figure without the tree: the ids of the groups around each piece, outermost first. Only a
+// piece that isn't shown has a count.
+data Model {
+  paths: Map<Int, List<Int>>,
+  numbers: Map<Int, PartNumber?>,
+  counts: Map<Int, Times>,
+  labels: Map<Int, (Text, Kind)>,
+}
 
 fn model_of(figure: Figure) -> Model {
   pieces = assembly.pieces(figure.nodes).sorted_by(it => it.id)
   Model {
-    paths: pieces.map(
-      it => (assembly.path_to(figure.nodes, :piece(it.id)) else []).map(group => group.id)
+    paths: Map.of(
+      pieces,
+      it => (it.id, (assembly.path_to(figure.nodes, :piece(it.id)) else []).map(group => group.id)),
     ),
-    numbers: pieces.map(it => it.number),
+    numbers: Map.of(pieces, it => (it.id, it.number)),
+    counts: Map.of(pieces.filter_map(it => some((it.id, try it.unshown_count))), it => it),
     labels: Map.of(assembly.groups(figure.nodes), group => (group.id, (group.name, group.kind))),
   }
 }
@@ -126,14 +144,14 @@ fn model_of(figure: Figure) -> Model {
 // The groups down to this one, and itself.
 fn Model.path_into(self, group: Int?) -> List<Int>? {
   id = group else return []
-  path = try @paths.first_where(it => it.has(id))
+  path = try @paths.values().first_where(it => it.has(id))
   path[..(try path.find(id)) + 1].list()
 }
 
 // Returns false if the pieces have only part of a group and something outside it.
 fn Model.wrap(edit self, ids: [Int], added: Int) -> Bool {
-  chosen = [0, 1, 2, 3, 4].filter(id => ids.has(id))
-  partly_chosen = [0, 1, 2, 3, 4].filter(id => not ids.has(id)).flat_map(id => @paths[id])
+  chosen = @paths.keys().filter(id => ids.has(id))
+  partly_chosen = @paths.keys().filter(id => not ids.has(id)).flat_map(id => @paths[id])
   outside = chosen.map(id => @paths[id].filter(group => partly_chosen.has(group)))
   if outside.any(path => path != outside[0]) { return false }
   for id in chosen { @paths[id].insert(outside[0].size, added) }
@@ -155,7 +173,7 @@ fn Model.move(edit self, item: Item, into: Int?) {
 // Each two kits of one number that are around the same piece, the outer first.
 fn Model.kits_in_their_own_number(self) -> List<(Int, Int)> {
   var pairs = List<(Int, Int)>()
-  for path in @paths {
+  for _, path in @paths {
     for depth, inner in path {
       kind = @labels[inner].1
       for outer in path[..depth] {
@@ -177,24 +195,43 @@ fn tangled() -> Figure {
   ])
 }
 
+// Kit P6 has nothing drawn, and the kit around it has two drawn pieces, one of them in a repeat.
+fn partly_shown() -> Figure {
+  hidden = kit("P6", [unshown(2, "A", id: 1), unshown(3, "U", id: 2)], id: 3)
+  inner = repeated(2, [piece("C", id: 3), unshown(4, "U", id: 4)], id: 2)
+  Figure(6, [piece("A", id: 0), kit("P5", [hidden, inner, piece("", id: 5)], id: 1)])
+}
+
 // Returns none if the change has to be refused.
-fn modeled(take model: Model, change: Change, added: Int) -> Model? {
+fn modeled(take model: Model, change: Change, added: Int, new_piece: Int) -> Model? {
   excused = model.kits_in_their_own_number()
   match change {
     :set_number(ids, number) => for id in ids {
-      if id < 5 { model.numbers[id] = number }
+      if model.paths.has(id) and (number is not none or not model.counts.has(id)) {
+        model.numbers[id] = number
+      }
+    }
+    :add_unshown(number, count, into) => {
+      model.paths[new_piece] = try model.path_into(into?.id)
+      model.numbers[new_piece] = some(number)
+      model.counts[new_piece] = count
+    }
+    :set_count(id, count) => if model.counts.has(id) { model.counts[id] = count }
+    :remove_unshown(id) => if model.counts.swap_remove(id) is not none {
+      model.paths.retain((other, _) => other != id)
+      model.numbers.retain((other, _) => other != id)
     }
     :add_group(ids, name, kind) => {
       if not model.wrap(ids, added) { return none }
       model.labels[added] = (name, kind)
     }
-    :repeat_piece(id, name, times) => if id < 5 {
+    :repeat_piece(id, name, times) => if model.paths.has(id) {
       model.paths[id].push(added)
       model.labels[added] = (name, :repeated(times))
     }
     :enclose_group(selected, name, kind) => {
       if kind is :repeated(_) {
-        for edit path in model.paths {
+        for _, edit path in model.paths {
           if path.find(selected.id) is some(at) { path.insert(at, added) }
         }
       } else if not model.wrap(selected.piece_ids(), added) {
@@ -204,19 +241,23 @@ fn modeled(take model: Model, change: Change, added: Int) -> Model? {
       model.labels[added] = (name, kind)
     }
     :edit_group(id, name, kind) => model.labels[id] = (name, kind)
-    :ungroup(id) => for edit path in model.paths { path.retain(group => group != id) }
+    :ungroup(id) => for _, edit path in model.paths { path.retain(group => group != id) }
     :move(items, into, _) => for item in items { model.move(item, into) }
-    :add_unshown(_, _, _) | :set_rows(_) | :renumber(_) => {}
+    :set_rows(_) | :renumber(_) => {}
   }
 
-  used = model.paths.flatten()
+  used = model.paths.values().flatten()
   model.labels.retain((id, _) => used.has(id))
   counts_rows_twice =
-    model.paths.any(path => path.count(id => model.labels[id].1 == :every_row) > 1)
+    model.paths.any((_, path) => path.count(id => model.labels[id].1 == :every_row) > 1)
   shares_a_number =
-    model.labels.any((_, label) => label.1 is :kit(number) and model.numbers.has(number))
+    model.labels.any((_, label) => label.1 is :kit(number) and model.numbers.values().has(number))
   nests_a_kit = model.kits_in_their_own_number().any(pair => not excused.has(pair))
-  if counts_rows_twice or shares_a_number or nests_a_kit or model.labels.size > 40 {
+  if counts_rows_twice
+      or shares_a_number
+      or nests_a_kit
+      or model.labels.size > 40
+      or model.counts.size > 100 {
     none
   } else {
     model
@@ -224,10 +265,10 @@ fn modeled(take model: Model, change: Change, added: Int) -> Model? {
 }
 
 test "each change does what was asked, and is only refused if it has to be" (steps: List<Step>) {
-  var figure = each(small(), tangled())
+  var figure = each(small(), tangled(), partly_shown())
   for step in steps {
     change = change_of(step, figure)
-    wanted = modeled(model_of(figure), change, figure.unused_id())
+    wanted = modeled(model_of(figure), change, figure.unused_id(), figure.unused_piece_id())
     figure.apply(change) catch _ {
       expect wanted is none
       continue

@@ -1,29 +1,36 @@
 // Edits to an assembly's tree. Whether the outcome makes sense is for figure.stet to say.
-import ./assembly { Group, Item, Kind, Node, PartNumber, Piece, times_held, times_held_by }
+import ./assembly { Group, Item, Kind, Node, PartNumber, Piece, Times, times_held, times_held_by }
 
-// No piece is lost, doubled or given another number.
+// No piece is lost, doubled or given another number or count.
 pub spec fn has_same_pieces(after: [Node], before: [Node]) -> Bool {
   every piece: Piece { times_held(after, piece) == times_held(before, piece) }
 }
 
+pub spec fn is_added(after: [Node], before: [Node], added: Piece) -> Bool {
+  every piece: Piece {
+    times_held(after, piece) == times_held(before, piece) + Int(piece == added)
+  }
+}
+
 // The chosen pieces have just this number, the rest are as they were, and none is lost or doubled.
+// One that isn't shown keeps its count, and is never left without a number.
 pub spec fn is_renumbered(after: [Node], before: [Node], ids: [Int], number: PartNumber?) -> Bool {
   every piece: Piece {
     times_held(after, piece)
-      == if not ids.has(piece.id) {
+      == if not ids.has(piece.id) or (number is none and not piece.is_drawn()) {
         times_held(before, piece)
       } else if piece.number == number {
-        times_id_held(before, piece.id)
+        times_held_with_any_number(before, piece)
       } else {
         0
       }
   }
 }
 
-spec fn times_id_held(nodes: [Node], id: Int) -> Int {
+spec fn times_held_with_any_number(nodes: [Node], like: Piece) -> Int {
   nodes.sum(node => match node {
-    :piece(piece) => Int(piece.id == id)
-    :group(group) => times_id_held(group.members, id)
+    :piece(piece) => Int(piece.id == like.id and piece.unshown_count == like.unshown_count)
+    :group(group) => times_held_with_any_number(group.members, like)
   })
 }
 
@@ -35,10 +42,71 @@ pub fn set_number(edit nodes: List<Node>, ids: [Int], number: PartNumber?) {
     invariant nodes[at..] == (old nodes)[at..]
 
     match edit node {
-      :piece(piece) => if ids.has(piece.id) { piece.number = number }
+      :piece(piece) => if ids.has(piece.id) and (number is not none or piece.is_drawn()) {
+        piece = Piece { ..piece, number }
+      }
       :group(group) => set_number(edit group.members, ids, number)
     }
   }
+}
+
+// The unshown piece with this id has just this count, and every other piece is as it was.
+pub spec fn is_recounted(after: [Node], before: [Node], id: Int, count: Times) -> Bool {
+  every piece: Piece {
+    times_held(after, piece)
+      == if piece.id != id or piece.is_drawn() {
+        times_held(before, piece)
+      } else if piece.unshown_count == count {
+        times_held_with_any_count(before, piece)
+      } else {
+        0
+      }
+  }
+}
+
+spec fn times_held_with_any_count(nodes: [Node], like: Piece) -> Int {
+  nodes.sum(node => match node {
+    :piece(piece) =>
+      Int(piece.id == like.id and piece.number == like.number and not piece.is_drawn())
+    :group(group) => times_held_with_any_count(group.members, like)
+  })
+}
+
+pub fn set_count(edit nodes: List<Node>, id: Int, count: Times) {
+  claim is_recounted(nodes, old nodes, id, count)
+
+  for at, edit node in nodes {
+    invariant is_recounted(nodes[..at], (old nodes)[..at], id, count)
+    invariant nodes[at..] == (old nodes)[at..]
+
+    match edit node {
+      :piece(piece) => if piece.id == id and not piece.is_drawn() {
+        piece = Piece { ..piece, unshown_count: count }
+      }
+      :group(group) => set_count(edit group.members, id, count)
+    }
+  }
+}
+
+// The unshown piece with this id has gone, and no other has.
+pub spec fn is_removed(after: [Node], before: [Node], id: Int) -> Bool {
+  every piece: Piece {
+    times_held(after, piece)
+      == if piece.id == id and not piece.is_drawn() { 0 } else { times_held(before, piece) }
+  }
+}
+
+pub fn remove_unshown(edit nodes: List<Node>, id: Int) {
+  claim is_removed(nodes, old nodes, id)
+
+  var node = nodes.pop() else return
+  remove_unshown(edit nodes, id)
+  match edit node {
+    :piece(piece) => if piece.id == id and not piece.is_drawn() { return }
+    :group(group) => remove_unshown(edit group.members, id)
+  }
+
+  nodes.push(node)
 }
 
 // The pieces take in part of this group, and something outside it too.
