@@ -131,7 +131,8 @@ pub fn Figure.apply(edit self, change: Change) {
     :remove_unshown(id) => regroup.remove_unshown(edit nodes, id)
     :add_group(ids, name, kind) => {
       wrapper = Group { id: @unused_id(), name, kind, members: [] }
-      regroup.wrap(edit nodes, ids, wrapper) catch e { fail Refusal.straddles(e.name) }
+      taken = regroup.taken_along(nodes, ids)
+      regroup.wrap(edit nodes, taken, wrapper) catch e { fail Refusal.straddles(e.name) }
     }
     :repeat_piece(id, name, times) => {
       wrapper = Group { id: @unused_id(), name, kind: :repeated(times), members: [] }

@@ -148,6 +148,13 @@ fn Model.path_into(self, group: Int?) -> List<Int>? {
   path[..(try path.find(id)) + 1].list()
 }
 
+// All of a group's drawn pieces are enough. With none drawn, its pieces have to be selected.
+fn Model.is_taken(self, group: Int, ids: [Int]) -> Bool {
+  held = @paths.keys().filter(id => @paths[id].has(group))
+  drawn = held.filter(id => not @counts.has(id))
+  if drawn.is_empty() { held.all(id => ids.has(id)) } else { drawn.all(id => ids.has(id)) }
+}
+
 // Returns false if the pieces have only part of a group and something outside it.
 fn Model.wrap(edit self, ids: [Int], added: Int) -> Bool {
   chosen = @paths.keys().filter(id => ids.has(id))
@@ -222,7 +229,10 @@ fn modeled(take model: Model, change: Change, added: Int, new_piece: Int) -> Mod
       model.numbers.retain((other, _) => other != id)
     }
     :add_group(ids, name, kind) => {
-      if not model.wrap(ids, added) { return none }
+      all = model.paths.keys()
+      is_several = all.count(id => ids.has(id)) > 1
+      along = all.filter(id => is_several and model.paths[id].any(it => model.is_taken(it, ids)))
+      if not model.wrap(ids + along, added) { return none }
       model.labels[added] = (name, kind)
     }
     :repeat_piece(id, name, times) => if model.paths.has(id) {
@@ -275,5 +285,28 @@ test "each change does what was asked, and is only refused if it has to be" (ste
     }
 
     expect wanted == model_of(figure)
+  }
+}
+
+test "any pieces that are grouped or moved take along just what the model does" {
+  mask = each(0..64)
+  ids = List.filled_by(6, id => id).filter(id => (mask >> id) % 2 == 1)
+  before = model_of(partly_shown())
+
+  var grouped = partly_shown()
+  change = Change.add_group(ids, "New", :repeated(2))
+  _ = grouped.apply(change) catch :straddles(_) {}
+  expect model_of(grouped) == (modeled(before, change, 4, 6) else before)
+
+  into: Int? = each(none, some(1), some(2), some(3))
+  destination = before.path_into(into) else panic("no such group")
+  var moved = partly_shown()
+  moved.apply(:move(regroup.covering(moved.nodes, ids, into), into, none))
+  for id, path in before.paths {
+    whole = path.find_where(group => before.is_taken(group, ids) and not destination.has(group))
+    expect model_of(moved).paths[id] == match whole {
+      some(at) => destination + path[at..].list()
+      none => if ids.has(id) { destination } else { path }
+    }
   }
 }

@@ -228,8 +228,7 @@ pub fn put_in(edit nodes: List<Node>, added: Node, into: Int?, before: Item?) ->
 pub fn covering(nodes: [Node], ids: [Int], into: Int?) -> List<Item> {
   var items = List<Item>()
   for node in nodes {
-    is_whole = assembly.pieces([node]).all(piece => ids.has(piece.id))
-    if is_whole and not assembly.groups([node]).any(group => group.id == into) {
+    if is_taken_whole(node, ids) and not assembly.groups([node]).any(group => group.id == into) {
       items.push(node.item())
     } else if node is :group(group) {
       items.append(covering(group.members, ids, into))
@@ -237,6 +236,21 @@ pub fn covering(nodes: [Node], ids: [Int], into: Int?) -> List<Item> {
   }
 
   items
+}
+
+// Its drawn pieces are enough, if it has any.
+fn is_taken_whole(node: Node, ids: [Int]) -> Bool {
+  needed = if node.is_drawn() { assembly.drawn_pieces([node]) } else { assembly.pieces([node]) }
+  needed.all(piece => ids.has(piece.id))
+}
+
+// Returns the chosen pieces, and those that aren't shown in each group that they take whole. A
+// single piece takes nothing along.
+pub fn taken_along(nodes: [Node], ids: [Int]) -> List<Int> {
+  if assembly.pieces(nodes).count(piece => ids.has(piece.id)) < 2 { return ids.list() }
+  items = covering(nodes, ids, none)
+  taken = assembly.flattened(nodes).filter(node => items.has(node.item()))
+  assembly.pieces(taken).map(piece => piece.id)
 }
 
 pub fn drop_empty_groups(edit nodes: List<Node>) {

@@ -1,4 +1,4 @@
-import ./builders { every_row, kit, piece, repeated }
+import ./builders { every_row, kit, piece, repeated, unshown }
 
 const a = piece("A", id: 0)
 const b = piece("B", id: 1)
@@ -57,4 +57,27 @@ test "an ungrouped group's members stay where it stood" {
   var nodes: List<Node> = [every_row([a, kit("K", [b, c], id: 2), d], id: 1)]
   dissolve(edit nodes, 2)
   expect nodes == [every_row([a, b, c, d], id: 1)]
+}
+
+// The bag has nothing drawn, and the kit has two drawn pieces.
+fn partly_shown() -> List<Node> {
+  bag = kit("BAG", [unshown(1, "U", id: 4), unshown(1, "V", id: 5)], id: 3)
+  [a, every_row([b, bag, kit("K", [c, d, unshown(2, "W", id: 6)], id: 2)], id: 1)]
+}
+
+test "a group's drawn pieces take it whole, and one with none needs all of its own" {
+  nodes = partly_shown()
+  expect taken_along(nodes, [2, 3]) == [2, 3, 6]
+  expect taken_along(nodes, [2, 3, 4]) == [4, 2, 3, 6]
+  expect taken_along(nodes, [1, 2, 3]) == [1, 4, 5, 2, 3, 6]
+  expect covering(nodes, [0, 4, 5], none) == [:piece(0), :group(3)]
+  expect covering(nodes, [0, 4, 6], none) == [:piece(0), :piece(4), :piece(6)]
+}
+
+test "what isn't shown stays behind if its group holds the destination" {
+  expect covering(partly_shown(), [1, 2, 3], 2) == [:piece(1), :piece(2), :piece(3)]
+}
+
+test "a single piece takes nothing along, though it's all that's drawn of its kit" {
+  expect taken_along([kit("K", [a, unshown(1, "U", id: 1)])], [0]) == [0]
 }
