@@ -44,6 +44,7 @@ fn details(work: Figure, group: Group) -> Text {
 }
 
 fn title(piece: Piece) -> Text {
+  if not piece.is_drawn() { return "{piece.number else ""} not shown" }
   shape = planter.pieces[piece.id].shape.title
   if piece.number is some(number) { "{shape} {number}" } else { "{shape}" }
 }

@@ -43,6 +43,18 @@ pub fn edited(edits: Edits) -> Figure {
   work
 }
 
+// The sample with every piece right, which leaves the drive chain and the eight knobs.
+pub fn finished() -> Figure {
+  var work = sample.half_done()
+  work.apply(:set_number([16], "SD-412"))
+  work.apply(:set_number([41, 42], "WH-652"))
+  work.apply(:set_number([46], "RC-712"))
+  work.apply(:set_number([10, 13], "HW-1025"))
+  work.apply(:repeat_piece(29, "Repeated set", 6))
+  work.apply(:move([:piece(19)], 5, none))
+  work
+}
+
 // Makes a kit as an earlier page did, which let it go in one of its own number. Such jobs still
 // open.
 pub fn with_kit(work: Figure, ids: [Int], number: PartNumber) -> Figure {

@@ -1,6 +1,9 @@
 // Things that a person does or reads, which the page's tests share.
 import test_tabs { BrowserTab, css, open_blank_tab, role }
+import json
 import ./job { Job }
+import ./rules/figure { Figure }
+import ./sample
 
 pub const toolbar = 0
 pub const lid = 16
@@ -18,6 +21,14 @@ pub fn open_job(saved: Job) -> BrowserTab {
   tab.store(:local, "job", job.to_json(saved))
   tab.visit("/")
   tab
+}
+
+pub fn open_figure(figure: Figure) -> BrowserTab {
+  open_job(Job { figure, parts_csv: sample.parts_csv })
+}
+
+pub fn saved_figure(tab: BrowserTab) -> Figure {
+  json.decode<Job>(tab.stored(:local, "job") else "").figure
 }
 
 pub fn click_piece(tab: BrowserTab, id: Int) { tab.click(css("#piece-{id}")) }

@@ -25,6 +25,8 @@ fn is_number_character(byte: u8) -> Bool { byte is 'A'..='Z' | '0'..='9' | '-' |
 
 pub fn part_number(typed: Str) -> PartNumber? { PartNumber.of(typed.trim().upper_ascii()) }
 
+pub fn times(typed: Str) -> Times? { Times.of(try typed.trim().to_int()) }
+
 pub fn Piece.is_drawn(self) -> Bool { @unshown_count is none }
 
 // How many of its part a node is, in one copy of the group around it.

@@ -1,6 +1,7 @@
 // What the author has picked out on the drawing.
 import ../drawing/planter
-import ../rules/assembly { Group, Item, PartNumber }
+import ../drawing/shapes { Shape }
+import ../rules/assembly { Group, Item, PartNumber, Piece }
 import ../rules/catalog
 import ./work
 
@@ -14,10 +15,13 @@ pub var selects_several = false
 // The selected group, unless it has since gone.
 pub live group: Group? = if @chosen is :group(id) { work.current.group(id) } else { none }
 
-pub live ids: List<Int> = match @chosen {
-  :pieces(picked) => picked
-  :group(_) => @group?.piece_ids() else []
+// A piece that isn't shown may have gone too.
+pub live pieces: List<Piece> = match @chosen {
+  :pieces(picked) => picked.filter_map(id => work.pieces.first_where(piece => piece.id == id))
+  :group(_) => assembly.pieces(@group?.members else [])
 }
+
+pub live ids: List<Int> = @pieces.map(piece => piece.id)
 
 pub live items: List<Item> = match @group {
   some(whole) => [:group(whole.id)]
@@ -70,11 +74,15 @@ pub fn select_part(part: PartNumber) {
   }
 }
 
+pub fn shape_of(piece: Piece) -> Shape? {
+  if piece.is_drawn() { planter.pieces[piece.id].shape } else { none }
+}
+
 // Goes on from the selection, so that a piece can be skipped, and takes its look-alikes along.
 pub fn select_next_unnumbered() {
-  shapes = Set.of(work.unnumbered.map(id => planter.pieces[id].shape)).keys()
-  if shapes.is_empty() { return }
-  at = shapes.find_where(shape => @ids.any(id => planter.pieces[id].shape == shape)) else -1
-  next = shapes[(at + 1) % shapes.size]
+  waiting = Set.of(work.unnumbered.map(id => planter.pieces[id].shape)).keys()
+  if waiting.is_empty() { return }
+  at = waiting.find_where(shape => @pieces.any(piece => shape_of(piece) == shape)) else -1
+  next = waiting[(at + 1) % waiting.size]
   select_pieces(planter.shaped_like(next).filter(id => work.unnumbered.has(id)))
 }

@@ -31,7 +31,9 @@ pub live has_list = @matters.has_list
 pub live disagreements = @matters.disagreements
 pub live unnumbered = @matters.unnumbered
 
-pub live pieces = assembly.drawn_pieces(@current.nodes).sorted_by(piece => piece.id)
+// Each drawn piece is at its id.
+pub live drawn = assembly.drawn_pieces(@current.nodes).sorted_by(piece => piece.id)
+pub live pieces = @drawn + assembly.unshown_pieces(@current.nodes)
 pub live balloons = overlay.balloons_for(@current)
 pub live lines = catalog.lines(@current, @list)
 pub live halos = overlay.halos(@current, @balloons)
@@ -97,7 +99,7 @@ pub fn description(part: PartNumber) -> Text {
     return listed.description
   }
 
-  if pieces_numbered(part).first() is some(id) { return planter.pieces[id].shape.title }
+  if @drawn.first_where(it => it.number == part) is some(piece) { return planter.pieces[piece.id].shape.title }
   catalog.kits_numbered(@current, part).first()?.name else ""
 }
 

@@ -15,12 +15,12 @@ fn pick(item: Item, event: PointerEvent) {
 
 pub view Board() {
   var zoom = zoomable.Zoom.new()
-  live numbered = work.pieces.count(piece => piece.number is not none)
+  live numbered = work.drawn.count(piece => piece.number is not none)
 
   <section id="board" class="board" aria-label="Drawing board">
     <header class="row">
-      <progress aria-label="Pieces numbered" value={@numbered} max={work.pieces.size}></progress>
-      <span class="tally">"{@numbered} of {work.pieces.size} pieces numbered"</span>
+      <progress aria-label="Pieces numbered" value={@numbered} max={work.drawn.size}></progress>
+      <span class="tally">"{@numbered} of {work.drawn.size} pieces numbered"</span>
       <label class="end">
         <input
           type="checkbox"
@@ -84,7 +84,7 @@ view Marks() {
 }
 
 view Piece(drawn: Drawn) {
-  live number = work.pieces[drawn.id].number
+  live number = work.drawn[drawn.id].number
   live label = if @number is some(part) {
     "{drawn.shape.title}, {part}"
   } else {

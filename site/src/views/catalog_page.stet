@@ -90,7 +90,7 @@ view Plate() {
     <artwork.Halos halos={work.halos}/>
     <artwork.Guides/>
     for drawn in planter.pieces {
-      callout = if work.pieces[drawn.id].number is some(part) {
+      callout = if work.drawn[drawn.id].number is some(part) {
         work.current.callout(part)
       } else {
         none

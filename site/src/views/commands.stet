@@ -7,7 +7,6 @@ import widgets/dialog { Dialog }
 import widgets/menus { Menu, MenuItem }
 import widgets/shortcuts { Command }
 import widgets/toasts
-import ../drawing/planter
 import ../job { Job }
 import ../sample
 import ../state/selection
@@ -32,7 +31,7 @@ pub fn press(event: KeyEvent) {
   match @listener.press(event, commands) else return {
     :undo => work.undo_change()
     :redo => work.redo_change()
-    :select_all => selection.select_pieces(planter.pieces.map(piece => piece.id))
+    :select_all => selection.select_pieces(work.pieces.map(piece => piece.id))
     :select_next => selection.select_next_unnumbered()
     :deselect => selection.clear()
     :enter_number => Window.focus("part-number")

@@ -1,10 +1,10 @@
 // The form that makes the selection a group, or changes a group.
 import widgets/dialog { Dialog }
-import ../rules/assembly { Group, Kind, Times }
+import ../rules/assembly { Group, Kind }
 import ../rules/figure { Change }
 import ../state/selection
 import ../state/work
-import ./part_field { PartField, number_advice }
+import ./part_field { PartField, number_advice, times_advice }
 
 pub table Choice | label: Str               | hint: Str {
   every_row      | "Repeated for every row" | "The machine has one of these for each row."
@@ -60,7 +60,7 @@ fn open(start: GroupDraft) {
 fn typed_kind() -> Kind? {
   match @draft.choice {
     :every_row => :every_row
-    :repeated => :repeated(try Times.of(try @draft.times.trim().to_int()))
+    :repeated => :repeated(try assembly.times(@draft.times))
     :kit => :kit(try assembly.part_number(@draft.number))
   }
 }
@@ -91,12 +91,7 @@ fn change_for(kind: Kind) -> Change {
 
 fn save() {
   kind = typed_kind() else {
-    @problem = if @draft.choice == :kit {
-      number_advice
-    } else {
-      "Enter a whole number from 1 to {assembly.max_times}."
-    }
-
+    @problem = if @draft.choice == :kit { number_advice } else { times_advice }
     return
   }
 

@@ -1,12 +1,10 @@
-import json
 import test_tabs { BrowserTab, css, open_tab, role }
 import ../job { Job }
 import ../rules/builders
 import ../rules/catalog
-import ../rules/figure { Figure }
 import ../sample
 import ../steps {
-  brush, lid, lit_callouts, move_to, remarks, repeat_selection, rim, rivet, seal, select, selected,
+  brush, lid, lit_callouts, move_to, remarks, repeat_selection, rim, rivet, saved_figure, seal, select, selected,
   tire, toolbar, working,
 }
 
@@ -69,10 +67,6 @@ test "repeating a selected group doesn't repeat the kit that holds only it" {
     "15 KT-430 Meter wear kit Includes ref 16 (×6). 6",
     "16 [SD-436] Meter brush Not sold alone. In kit 15 (KT-430). 36",
   ]
-}
-
-fn saved_figure(tab: BrowserTab) -> Figure {
-  json.decode<Job>(tab.stored(:local, "job") else "").figure
 }
 
 type Holder = nothing | kit | repeat

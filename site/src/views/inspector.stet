@@ -10,10 +10,11 @@ import ./group_dialog
 import ./grouping { Breadcrumbs, GroupButtons }
 import ./part_facts { PartFacts }
 import ./part_field { PartField, number_advice }
+import ./unshown_row { UnshownRow }
 
 // These are none unless every selected piece has the same one.
-live shape: Shape? = shared(selection.ids.map(id => some(planter.pieces[id].shape)))
-live number: PartNumber? = shared(selection.ids.map(id => work.pieces[id].number))
+live shape: Shape? = shared(selection.pieces.map(selection.shape_of))
+live number: PartNumber? = shared(selection.pieces.map(piece => piece.number))
 
 fn shared<T: Equal + Copy>(values: List<T?>) -> T? {
   first = try values.first()
@@ -27,6 +28,7 @@ pub view Inspector() {
     } else {
       if selection.group is some(group) { <WholeGroup group={group}/> } else { <Pieces/> }
       <GroupButtons/>
+      if selection.group is none { <UnshownRows/> }
     }
   </section>
 }
@@ -61,7 +63,7 @@ view Pieces() {
   live alike = @shape.map(planter.shaped_like) else []
   live title = match @shape {
     some(it) => if @count == 1 { "{it.title}" } else { "{it.title}, {@count} pieces" }
-    none => "{@count} pieces"
+    none => if @count == 1 { "Part not shown" } else { "{@count} pieces" }
   }
 
   <Heading title={@title}>
@@ -75,6 +77,12 @@ view Pieces() {
   // What was half typed for one selection mustn't be given to the next.
   <NumberForm key={(selection.ids, @number)}/>
   if @number is some(part) { <PartFacts part={part}/> }
+}
+
+view UnshownRows() {
+  for piece in selection.pieces.filter(it => not it.is_drawn()) key piece.id {
+    <UnshownRow key={piece} piece={piece}/>
+  }
 }
 
 view WholeGroup(group: Group) {
@@ -102,7 +110,9 @@ fn ungroup(group: Group) {
 view NumberForm() {
   var typed: Text = @number.map(it => "{it}") else ""
   var problem = ""
-  live has_numbers = selection.ids.any(id => work.pieces[id].number is not none)
+  
+  // A piece that isn't shown always keeps a number.
+  live can_erase = selection.pieces.any(piece => piece.is_drawn() and piece.number is not none)
 
   fn assign(chosen: PartNumber?) {
     work.apply(:set_number(selection.ids, chosen)) catch refusal { @problem = refusal.message() }
@@ -127,7 +137,7 @@ view NumberForm() {
         on.pick={assign(value)}
       />
       <button class="primary">"Assign"</button>
-      if @has_numbers {
+      if @can_erase {
         <button
           type="button"
           class="ghost icon"
@@ -140,7 +150,7 @@ view NumberForm() {
       }
     </div>
     if not @problem.is_empty() { <p class="danger" role="alert">{@problem}</p> }
-    if not @has_numbers
+    if not @can_erase
         and @shape is some(it)
         and suggestions.best_guess(work.list, it.title) is some(guess) {
       <button type="button" class="guess" on.click={assign(guess)}>

@@ -23,6 +23,12 @@ fn item_of(row: Text?) -> Item? {
 fn row_for(node: Node, rows: Rows) -> trees.Item {
   id = row_id(node.item())
   match node {
+    :piece(piece)
+      if piece.number is some(part) and piece.unshown_count is some(count) => trees.Item {
+        id,
+        label: if work.description(part).is_empty() { "Part" } else { work.description(part) },
+        detail: "{part} × {count}, not shown",
+      }
     :piece(piece) => trees.Item {
       id,
       label: planter.pieces[piece.id].shape.title,
@@ -44,15 +50,30 @@ fn move(dropped: movable.Move) {
   work.attempt(:move([item], into, item_of(dropped.before)))
 }
 
+// An unshown piece can't be clicked on the drawing, so this is where it joins a selection.
+fn pick(item: Item, adds: Bool) {
+  is_unshown = item is :piece(id) and not work.drawn.any(piece => piece.id == id)
+  selection.select(item, adds: adds and is_unshown)
+}
+
 pub view Outline() {
+  // The tree doesn't say which keys were held for a click.
+  var adds = false
   live content = trees.from_items(work.current.nodes.map(node => row_for(node, work.current.rows)))
   live selected = if selection.items is [only] { some(row_id(only)) } else { none }
   live tree = tree_view.tree(
     @content,
     selected: @selected,
     selects_branches: true,
-    on.select: if item_of(value) is some(item) { selection.select(item) },
+    on.select: if item_of(value) is some(item) { pick(item, @adds or selection.selects_several) },
   )
 
-  <Movable tree={@tree} label="Groups and pieces" style.height="100%" on.move={move(value)}/>
+  <div
+    role="presentation"
+    style.height="100%"
+    on.pointerup={@adds = selection.is_adding(event)}
+    on.click={@adds = false}
+  >
+    <Movable tree={@tree} label="Groups and pieces" style.height="100%" on.move={move(value)}/>
+  </div>
 }

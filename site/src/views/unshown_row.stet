@@ -1,0 +1,34 @@
+// The inspector's controls for a selected piece that isn't shown.
+import ../rules/assembly { Piece }
+import ../state/selection
+import ../state/work
+import ./part_field { times_advice }
+
+pub view UnshownRow(piece: Piece) {
+  var typed = "{piece.unshown_count else 1}"
+  var problem = ""
+  live group = (assembly.path_to(work.current.nodes, :piece(piece.id)) else []).last()
+  live label: Text = if selection.ids.size == 1 {
+    "Count"
+  } else {
+    "Count of {piece.number else ""} not shown, in {@group?.name else "no group"}"
+  }
+
+  fn save() {
+    count = assembly.times(@typed) else {
+      @problem = times_advice
+      return
+    }
+
+    work.apply(:set_count(piece.id, count)) catch refusal { @problem = refusal.message() }
+  }
+
+  <form class="unshown" on.input={@problem = ""} on.submit={save()}>
+    <label>{@label} <input inputmode="numeric" value={edit @typed}/></label>
+    <button class="small">"Set count"</button>
+    <button type="button" class="small" on.click={work.attempt(:remove_unshown(piece.id))}>
+      "Remove"
+    </button>
+    if not @problem.is_empty() { <p class="danger" role="alert">{@problem}</p> }
+  </form>
+}
