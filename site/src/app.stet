@@ -7,6 +7,7 @@ import ./views/commands { Commands }
 import ./views/comparison { Comparison }
 import ./views/group_dialog { GroupDialog }
 import ./views/list_alert { ListAlert }
+import ./views/unshown_dialog { UnshownDialog }
 import ./views/workbench { Workbench }
 
 table Screen | title: Str {
@@ -44,6 +45,7 @@ view Page() {
       </tabs.Panel>
     </main>
     <GroupDialog/>
+    <UnshownDialog/>
     <ToastList/>
     <Tooltips/>
   </div>

@@ -60,6 +60,18 @@ pub fn move_to(tab: BrowserTab, group: Str) {
   tab.click(role(:menuitem, group))
 }
 
+pub fn fill_unshown(tab: BrowserTab, count: Str, number: Str, group: Str) {
+  tab.click("Add a part not shown")
+  tab.type(css("#unshown-number"), number)
+  tab.type("Count in one copy of its group", count)
+  tab.type("Group", group)
+}
+
+pub fn add_unshown(tab: BrowserTab, count: Str, number: Str, group: Str) {
+  fill_unshown(tab, count, number, group)
+  tab.click("Save the part")
+}
+
 pub fn working(tab: BrowserTab) -> Text { tab.texts(css(".working")).join("") }
 pub fn remarks(tab: BrowserTab) -> Text { tab.texts(css(".facts .remarks")).join("") }
 

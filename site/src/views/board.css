@@ -15,6 +15,10 @@ progress { width: 6rem }
 .piece[aria-pressed="true"] { --tint: #86b4fa; --edge: #123f8f }
 .rows { display: flex; align-items: center; gap: 0.5rem; margin-inline-start: 0.75rem }
 
+@media (max-width: 48rem) {
+  .add { order: 1; width: 100% }
+}
+
 @media (max-width: 36rem) {
   progress, .tally { display: none }
   header { justify-content: space-between }

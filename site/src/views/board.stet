@@ -1,4 +1,5 @@
 // The drawing, as the author works on it.
+import icons { Icon }
 import extra/zoomable { Zoomable }
 import ../drawing/geometry
 import ../drawing/planter { Drawn }
@@ -8,6 +9,7 @@ import ../state/selection
 import ../state/work
 import ./artwork
 import ./backdrop { Backdrop }
+import ./unshown_dialog
 
 fn pick(item: Item, event: PointerEvent) {
   selection.select(item, adds: selection.is_adding(event))
@@ -21,6 +23,9 @@ pub view Board() {
     <header class="row">
       <progress aria-label="Pieces numbered" value={@numbered} max={work.drawn.size}></progress>
       <span class="tally">"{@numbered} of {work.drawn.size} pieces numbered"</span>
+      <button class="small add" on.click={unshown_dialog.open("")}>
+        <Icon name={icons.plus}/>"Add a part not shown"
+      </button>
       <label class="end">
         <input
           type="checkbox"

@@ -6,6 +6,7 @@ import ../rules/wording
 import ../state/selection
 import ../state/work
 import ./part_facts { Callout }
+import ./unshown_dialog
 
 pub view Findings() {
   <div class="findings" tabindex="-1">
@@ -50,7 +51,17 @@ view Finding(found: Disagreement) {
         </button>
       }
       <p class="muted">{wording.explain(found.difference)}</p>
-      <Remedy found={found}/>
+      if found.difference is :not_pictured(_) {
+        <button
+          class="small remedy"
+          aria-label="Add as not shown: {found.part}"
+          on.click={unshown_dialog.open(found.part)}
+        >
+          "Add as not shown"
+        </button>
+      } else {
+        <Remedy found={found}/>
+      }
     </div>
   </li>
 }

@@ -1,3 +1,4 @@
+import big { Integer }
 import ../rules/assembly { PartNumber }
 import ../rules/catalog
 import ../rules/working { working }
@@ -24,15 +25,18 @@ pub view PartFacts(part: PartNumber) {
       <p class="working">
         "{working(work.current.nodes, part, work.current.rows)} = "<b>"{line.quantity}"</b>
       </p>
-      match work.list.get(part)?.quantity {
-        some(listed) if listed == line.quantity => <p class="success">
-          "Engineering also lists {listed}."
-        </p>
-        some(listed) => <p class="warning">"Engineering lists {listed}."</p>
-        none if not work.has_list => <p class="warning">"Engineering's list can't be used."</p>
-        none => <p class="warning">"Engineering doesn't list this number."</p>
-      }
+      <Listed part={part} pictured={line.quantity}/>
       <p class="remarks muted">{catalog.remarks(work.current, line)}</p>
     </div>
   </div>
+}
+
+// Engineering's total, to go beside the drawing's.
+pub view Listed(part: PartNumber, pictured: Integer) {
+  match work.list.get(part)?.quantity {
+    some(listed) if listed == pictured => <p class="success">"Engineering also lists {listed}."</p>
+    some(listed) => <p class="warning">"Engineering lists {listed}."</p>
+    none if not work.has_list => <p class="warning">"Engineering's list can't be used."</p>
+    none => <p class="warning">"Engineering doesn't list this number."</p>
+  }
 }

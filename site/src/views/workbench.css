@@ -9,3 +9,8 @@ aside { border-inline-start: 1px solid var(--border); background: var(--card) }
   .bench { grid-template: calc(71vw + 8.5rem) 48rem / minmax(0, 1fr); height: auto }
   aside { border-inline-start: 0; border-top: 1px solid var(--border) }
 }
+
+/* The board's header has a second row here. */
+@media (max-width: 48rem) {
+  .bench { grid-template-rows: calc(71vw + 11rem) 48rem }
+}

@@ -1,0 +1,102 @@
+import test_tabs { BrowserTab, css, open_tab }
+import ../figures
+import ../job { Job }
+import ../rules/builders
+import ../sample
+import ../steps { add_unshown, fill_unshown, open_figure, rivet, saved_figure, toolbar, working }
+
+with test_tabs
+
+fn total(tab: BrowserTab) -> Text { tab.texts(css(".total p")).join(" ") }
+fn alert(tab: BrowserTab) -> Text { tab.texts(css("dialog [role=alert]")).join("") }
+
+test "the form shows what the total would be, with what's there already, and saves nothing yet" {
+  tab = open_figure(figures.finished())
+  tab.click("Add as not shown: SD-455")
+  expect tab.value(css("#unshown-number")) == "SD-455"
+  expect total(tab) == "The total of SD-455 would be 1. Engineering lists 6."
+  tab.type("Group", "Row unit")
+  expect total(tab) == "The total of SD-455 would be 6. Engineering also lists 6."
+  tab.click("Cancel")
+  fill_unshown(tab, "2", "sd-446", "Shim stack")
+  expect total(tab) == "The total of SD-446 would be 78. Engineering lists 8."
+  tab.type(css("#unshown-number"), "DC-1")
+  expect total(tab) == "The total of DC-1 would be 72. Engineering doesn't list this number."
+  expect tab.is_disabled("Undo")
+}
+
+test "the number can be found by its description, and the new piece is selected" {
+  tab = open_tab("/")
+  tab.click("Add a part not shown")
+  expect tab.is_focused("Part number")
+  tab.type("Part number", "chain")
+  tab.press("enter")
+  tab.click("Save the part")
+  expect tab.value("Part number") == "SD-455" and working(tab) == "1 not shown = 1"
+}
+
+test "the form tells apart groups that have one name" {
+  var figure = figures.finished()
+  figure.apply(:repeat_piece(toolbar, "Repeated set", 3))
+  tab = open_figure(figure)
+  add_unshown(tab, "1", "A", "Repeated set (× 6, in Opener blade kit, with Rivet HW-0406)")
+  expect working(tab) == "1 not shown × 6 × 2 × 6 rows = 72"
+  add_unshown(tab, "1", "B", "Repeated set (× 3, in no group, with Toolbar FR-100)")
+  expect working(tab) == "1 not shown × 3 = 3"
+}
+
+test "a bad count, no number and a kit's number are refused with the reason, and change nothing" {
+  tab = open_figure(figures.finished())
+  for (count, number, reason) in [
+    ("0", "SD-455", times_advice),
+    ("1000", "SD-455", times_advice),
+    ("1.5", "SD-455", times_advice),
+    ("1", "", number_advice),
+    ("1", "SD 455", number_advice),
+    ("1", "KT-430", "KT-430 can't be the number of both a kit and a single piece."),
+  ] {
+    add_unshown(tab, count, number, "Row unit")
+    expect alert(tab) == reason and not total(tab).contains("would be")
+    tab.click("Cancel")
+  }
+
+  expect saved_figure(tab) == figures.finished() and tab.is_disabled("Undo")
+}
+
+test "the 100th unshown piece is added, and a 101st is refused" {
+  set_time_limit(120s)
+  var figure = figures.finished()
+  for i in 1..100 { figure.apply(:add_unshown(builders.part("U{i}"), 1, none)) }
+  tab = open_figure(figure)
+  add_unshown(tab, "999", "U100", "No group")
+  expect working(tab) == "999 not shown = 999"
+  add_unshown(tab, "1", "U101", "No group")
+  expect alert(tab) == "A job can have at most 100 pieces that aren't shown."
+}
+
+type Meanwhile = added | ungrouped | swapped
+
+test "the piece goes in the chosen group, or is refused, whatever another tab does" {
+  set_time_limit(240s)
+  (meanwhile, is_heard) = (each(Meanwhile.all), each(true, false))
+  var figure = sample.half_done()
+  tab = open_tab("/")
+  fill_unshown(tab, "2", "MINE", "Shim stack")
+  if meanwhile == :added {
+    figure.apply(:add_unshown("THEIRS", 5, figure.group(7)))
+  } else {
+    figure.apply(:ungroup(7))
+  }
+
+  if meanwhile == :swapped { figure.apply(:repeat_piece(rivet, "Rivets", 6)) }
+  tab.store(:local, "job", job.to_json(Job { figure, parts_csv: "" }), is_heard: is_heard)
+  tab.click("Save the part")
+  if meanwhile == :added {
+    figure.apply(:add_unshown("MINE", 2, figure.group(7)))
+    expect tab.value("Part number") == "MINE"
+  } else {
+    expect alert(tab) == "Another tab has changed or removed “Shim stack”, so choose again."
+  }
+
+  expect saved_figure(tab) == figure
+}
