@@ -46,6 +46,17 @@ pub type Change =
   | set_rows(Rows)
   | renumber(first: List<PartNumber>)
 
+// The pieces that a change is about.
+fn Change.piece_ids(self) -> List<Int> {
+  match self {
+    :set_number(ids, _) | :add_group(ids, _, _) => ids
+    :set_count(id, _) | :remove_unshown(id) | :repeat_piece(id, _, _) => [id]
+    :enclose_group(selected, _, _) => selected.piece_ids()
+    :move(items, _, _) => items.filter_map(item => if item is :piece(id) { some(id) } else { none })
+    :add_unshown(_, _, _) | :edit_group(_, _, _) | :ungroup(_) | :set_rows(_) | :renumber(_) => []
+  }
+}
+
 pub type Refusal =
   | straddles(group: Text)
   | rows_in_rows(outer: Text, inner: Text)
@@ -160,6 +171,17 @@ pub fn Figure.apply(edit self, change: Change) {
   }
 
   self = Figure { rows, callouts: order.following(assembly.parts(nodes)), nodes }
+}
+
+// Since the change was chosen on `seen`, another tab may have removed one of its unshown pieces, and
+// given the id to a new one.
+pub fn Figure.refuse_if_stale(self, change: Change, seen: Figure) {
+  (ids, here) = (change.piece_ids(), assembly.unshown_pieces(@nodes))
+  for piece in assembly.unshown_pieces(seen.nodes) {
+    if ids.has(piece.id) and not here.any(it => it.id == piece.id and it.number == piece.number) {
+      fail Refusal.changed_elsewhere(piece.number else "")
+    }
+  }
 }
 
 // The parts that have no balloon go last, in order of their numbers.

@@ -8,7 +8,7 @@ import ../drawing/planter
 import ../job { Job }
 import ../rules/assembly { PartNumber }
 import ../rules/catalog
-import ../rules/figure { Change }
+import ../rules/figure { Change, Figure, Refusal }
 import ../rules/parts_list { PartsList }
 import ../rules/review { Review, read_list }
 import ../sample
@@ -73,9 +73,12 @@ fn restore(remembered: Job) {
   @store.change(newest => if newest == shown { newest = copy remembered })
 }
 
-// Fails with the figure's refusal, and then changes nothing.
-pub fn apply(change: Change) {
+// Fails with the figure's refusal, and then changes nothing. A form passes the work that it was
+// opened on.
+pub fn apply(change: Change, opened_on: Figure? = none) {
+  seen = copy (opened_on else @current)
   revise(it => {
+    it.figure.refuse_if_stale(change, seen)
     var changed = it.figure
     changed.apply(change)
     it = Job { ..it, figure: changed }
@@ -84,8 +87,10 @@ pub fn apply(change: Change) {
 
 // The same, for a control that has nowhere of its own to show a refusal.
 pub fn attempt(change: Change) {
-  apply(change) catch refusal { toasts.show(refusal.message(), kind: :warning) }
+  apply(change) catch refusal { warn(refusal) }
 }
+
+pub fn warn(refusal: Refusal) { toasts.show(refusal.message(), kind: :warning) }
 
 pub fn pieces_numbered(number: PartNumber?) -> List<Int> {
   @pieces.filter(piece => piece.number == number).map(piece => piece.id)

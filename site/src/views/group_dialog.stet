@@ -1,7 +1,7 @@
 // The form that makes the selection a group, or changes a group.
 import widgets/dialog { Dialog }
 import ../rules/assembly { Group, Kind }
-import ../rules/figure { Change }
+import ../rules/figure { Change, Figure }
 import ../state/selection
 import ../state/work
 import ./part_field { PartField, number_advice, times_advice }
@@ -26,6 +26,7 @@ data GroupDraft {
 
 var is_open = false
 var draft = GroupDraft { subject: :pieces([]), choice: :kit }
+var opened_on: Figure? = none
 var problem = ""
 
 pub fn open_new(choice: Choice) {
@@ -52,6 +53,7 @@ pub fn open_existing(group: Group) {
 
 fn open(start: GroupDraft) {
   @draft = start
+  @opened_on = work.current
   @problem = ""
   @is_open = true
   Window.focus(if start.choice == :every_row { "group-name" } else { "group-detail" })
@@ -101,7 +103,7 @@ fn save() {
   }
 
   id = if @draft.subject is :group(opened) { opened.id } else { work.current.unused_id() }
-  work.apply(change_for(kind)) catch refusal {
+  work.apply(change_for(kind), opened_on: @opened_on) catch refusal {
     @problem = refusal.message()
     return
   }

@@ -4,8 +4,8 @@ import ../rules/builders
 import ../rules/catalog
 import ../sample
 import ../steps {
-  brush, lid, lit_callouts, move_to, remarks, repeat_selection, rim, rivet, saved_figure, seal, select, selected,
-  tire, toolbar, working,
+  brush, lid, lit_callouts, move_to, remarks, repeat_selection, rim, rivet, saved_figure, seal,
+  select, selected, tire, toolbar, working,
 }
 
 with test_tabs

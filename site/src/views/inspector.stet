@@ -115,7 +115,10 @@ view NumberForm() {
   live can_erase = selection.pieces.any(piece => piece.is_drawn() and piece.number is not none)
 
   fn assign(chosen: PartNumber?) {
-    work.apply(:set_number(selection.ids, chosen)) catch refusal { @problem = refusal.message() }
+    work.apply(:set_number(selection.ids, chosen)) catch refusal {
+      // This form goes when its piece does.
+      if refusal is :changed_elsewhere(_) { work.warn(refusal) } else { @problem = refusal.message() }
+    }
   }
 
   <form

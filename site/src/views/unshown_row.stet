@@ -20,7 +20,7 @@ pub view UnshownRow(piece: Piece) {
       return
     }
 
-    work.apply(:set_count(piece.id, count)) catch refusal { @problem = refusal.message() }
+    work.attempt(:set_count(piece.id, count))
   }
 
   <form class="unshown" on.input={@problem = ""} on.submit={save()}>

@@ -1,5 +1,6 @@
 import test_tabs { BrowserTab, css }
 import ../figures
+import ../job { Job }
 import ../rules/figure { Figure }
 import ../sample
 import ../steps {
@@ -110,4 +111,39 @@ test "the tree marks an unshown piece, selects it, adds it to a selection and mo
   if each(true, false) { tab.click("Select several") } else { tab.key_down("shift") }
   tab.click(css("[role=treeitem]", showing: "DC-1"))
   expect tab.count(css(".unshown")) == 2
+}
+
+type Control = number | count | remove | move | repeat | kit
+
+test "no control reaches a piece to which another tab has given the selected one's id" {
+  set_time_limit(240s)
+  (control, is_swapped) = (each(Control.all), each(true, false))
+  var figure = with_unshown()
+  tab = open_figure(figure)
+  tab.click("DC-1")
+  if control == :repeat { tab.click("Repeat") }
+  if control == :kit {
+    tab.click("Kit")
+    tab.type("Kit's part number", "KT-1")
+  }
+
+  if is_swapped { figure.apply(:remove_unshown(49)) }
+  figure.apply(:add_unshown("THEIRS", 5, figure.group(2)))
+
+  // A form stays open when the tab hears of a change, and the inspector would follow it.
+  theirs = job.to_json(Job { figure, parts_csv: sample.parts_csv })
+  tab.store(:local, "job", theirs, is_heard: control is :repeat | :kit)
+  match control {
+    :number => assign(tab, "MINE")
+    :count => {
+      tab.type("Count", "7")
+      tab.click("Set count")
+    }
+    :remove => tab.click("Remove")
+    :move => move_to(tab, "No group")
+    :repeat | :kit => tab.click("Save the group")
+  }
+
+  expect tab.is_visible("Another tab has changed or removed “DC-1”, so choose again.") == is_swapped
+  expect (saved_figure(tab) == figure) == is_swapped and unshown_in(tab).has("5 THEIRS")
 }
