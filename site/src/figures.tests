@@ -76,3 +76,12 @@ pub fn fullest(crowded: Bool) -> Figure {
 
   work
 }
+
+// Adds as many unshown pieces as a job may have, each with its own number.
+pub fn with_most_unshown(take work: Figure, into: Int? = none) -> Figure {
+  for i in 0..figure.max_unshown {
+    work.apply(:add_unshown(part("U{i}"), 999, work.group(into else 0)))
+  }
+
+  work
+}

@@ -32,6 +32,7 @@ text { text-anchor: middle; dominant-baseline: central; font-weight: 650 }
 .balloon :is(circle, rect) { fill: white; stroke: var(--ink); stroke-width: 1.4 }
 .balloon rect { fill: var(--kit-wash) }
 .balloon text { fill: var(--ink); font-size: 17px }
+.balloon text.long { font-size: 12.5px }
 .balloon.flagged :is(circle, rect) { fill: var(--flag-wash); stroke: var(--flag-rim); stroke-width: 2 }
 .balloon.lit :is(circle, rect) { fill: var(--chosen); stroke: var(--chosen) }
 .balloon.lit text { fill: white }

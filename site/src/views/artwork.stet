@@ -57,6 +57,6 @@ pub view Bubble(balloon: Balloon, is_lit: Bool = false, is_flagged: Bool = false
     } else {
       <circle cx={x} cy={y} r={radius}/>
     }
-    <text x={x} y={y}>"{balloon.callout}"</text>
+    <text x={x} y={y} class.long={balloon.callout > 99}>"{balloon.callout}"</text>
   </g>
 }

@@ -136,7 +136,7 @@ view Half(label: Str, rows: List<Entry>) {
     column("quantity", "Qty", sortable: false, numeric: true),
   ]
   live table =
-    data_table.table(rows, entry => entry.part, @columns, Query { page_size: balloons.seat_count })
+    data_table.table(rows, entry => entry.part, @columns, Query { page_size: max(rows.size, 1) })
 
   <data_table.Table
     table={@table}

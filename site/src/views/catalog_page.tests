@@ -1,5 +1,5 @@
 import csv
-import test_tabs { BrowserTab, css, open_tab }
+import test_tabs { BrowserTab, css, open_tab, role }
 import ../figures { Edits }
 import ../job { Job }
 import ../rules/builders
@@ -85,7 +85,8 @@ fn expect_lines_shown(figure: Figure) {
   tab.click("Catalog page")
   callouts = lines.map(line => "{line.callout}")
   expect tab.texts(css("tbody tr > :first-child")) == callouts
-  expect Set.of(tab.texts(css(".balloon"))) == Set.of(callouts)
+  shown = lines.filter(line => not catalog.remarks(figure, line).ends_with("Not shown."))
+  expect Set.of(tab.texts(css(".balloon"))) == Set.of(shown.map(line => "{line.callout}"))
   expect tab.texts(css("tbody .part"))
     == lines.map(line => if line.sale is :only_in(_) { "[{line.part}]" } else { "{line.part}" })
   expect tab.texts(css("tbody tr > :last-child")) == lines.map(line => "{line.quantity}")
@@ -113,6 +114,13 @@ test "they have all 88 lines of the fullest job" {
   expect_lines_shown(figures.fullest(each(false, true)))
 }
 
+test "they have all 188 lines once it has the most unshown pieces too" {
+  set_time_limit(120s)
+  figure = figures.with_most_unshown(figures.fullest(false))
+  expect catalog.lines(figure, Map()).size == 188
+  expect_lines_shown(figure)
+}
+
 // This is the width within the margins of a sheet of A4.
 fn lay_out_for_paper(tab: BrowserTab) {
   tab.click("Catalog page")
@@ -136,6 +144,35 @@ test "a description with no spaces doesn't push the quantities off the printed p
   tab = steps.open_job(Job { figure: sample.half_done(), parts_csv })
   lay_out_for_paper(tab)
   expect_cells_in_their_columns(tab)
+}
+
+test "140 lines are all laid out for print, and a callout of 141 is inside its balloon" {
+  set_time_limit(120s)
+  tab = steps.open_figure(figures.with_most_unshown(figures.finished()))
+  tab.click("Catalog page")
+  tab.click("Download CSV")
+  expect tab.count(css("tbody tr")) == 140 and tab.downloads()[0].text().lines().size == 1 + 140
+  tab.click(role(:tab, "Drawing"))
+  select(tab, [2])
+  assign(tab, "HW-5071")
+  expect steps.lit_callouts(tab) == ["141"]
+  expect_inside_balloon(tab, "141")
+
+  lay_out_for_paper(tab)
+  expect_inside_balloon(tab, "141")
+  expect_cells_in_their_columns(tab)
+  last = tab.bounding_boxes(css("tbody tr")).max_by(box => box.y) else panic("no rows")
+  for holder in [".halves", ".leaf", ".screen", ".app"] {
+    box = tab.bounding_box(css(holder))
+    expect last.y > 1000.0 and last.y + last.height <= box.y + box.height
+  }
+}
+
+// The corners of the text's box are within the circle.
+fn expect_inside_balloon(tab: BrowserTab, callout: Str) {
+  ring = tab.bounding_box(css(".balloon", text: callout))
+  text = tab.bounding_box(css(".balloon text", text: callout))
+  expect (text.width * text.width + text.height * text.height).sqrt() < ring.height
 }
 
 type Lengthy = description | part_number | quantity | everything

@@ -11,6 +11,7 @@
   font-size: 0.8125rem;
   font-weight: 650;
 }
+.long { font-size: 0.625rem }
 .square { border-radius: 0.3rem; background: var(--kit-wash) }
 .missing { border: 1.5px dashed var(--muted-foreground); background: none }
 
