@@ -17,6 +17,8 @@ pub type Edit =
   | ungroup(GroupId)
   | move(PieceId, GroupId)
   | rows(Few)
+  | unshown(Few, Few, GroupId)
+  | unshown_kit(Few, Few, GroupId)
 
 pub type Edits = List<Edit> where it.size <= 12
 
@@ -35,6 +37,13 @@ pub fn edited(edits: Edits) -> Figure {
       :ungroup(id) => :ungroup(id)
       :move(id, into) => :move([:piece(id)], into, none)
       :rows(count) => :set_rows(count)
+      :unshown(choice, count, into) => :add_unshown(unshown_part(choice), count, work.group(into))
+      :unshown_kit(choice, count, into) => {
+        id = work.unused_piece_id()
+        work.apply(:add_unshown(unshown_part(choice), count, work.group(into)))
+        work = with_kit(work, [id], part("K{choice}"))
+        continue
+      }
     }
 
     work.apply(change) catch :straddles(_) { continue }
@@ -42,6 +51,9 @@ pub fn edited(edits: Edits) -> Figure {
 
   work
 }
+
+// One is drawn in a kit, one is only on engineering's list, and an edit may draw the third.
+fn unshown_part(choice: Few) -> PartNumber { part(["HW-0406", "SD-455", "P1"][choice - 1]) }
 
 // The sample with every piece right, which leaves the drive chain and the eight knobs.
 pub fn finished() -> Figure {

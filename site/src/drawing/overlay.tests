@@ -35,7 +35,7 @@ fn expect_leaders_right(work: Figure) {
       :piece(id) => expect (tip - planter.pieces[id].anchor).length() < 1.0
       :group(id) => {
         kit = work.group(id) else panic("no such kit")
-        gap = kit.piece_ids().map(piece => distance_to_outline(tip, piece)).min() else 0.0
+        gap = kit.drawn_ids().map(piece => distance_to_outline(tip, piece)).min() else 0.0
         expect (gap - reach(kit)).abs() < 1.5
       }
     }

@@ -68,7 +68,7 @@ fn modeled_includes(figure: Figure, holder: Group) -> Text {
   var counts = Map<Int, Int>()
   for node in assembly.flattened(holder.members) {
     callout = figure.callout(node.number() else continue) else panic("no callout")
-    var count = 1
+    var count: Int = if node is :piece(it) { it.unshown_count else 1 } else { 1 }
     for group in assembly.path_to(holder.members, node.item()) else [] {
       if group.kind == :every_row { count *= figure.rows }
       if group.kind is :repeated(times) { count *= times }
@@ -92,7 +92,8 @@ test "a kit's remark has the refs and counts of what's in it, and no other part'
   figure = figures.edited(edits)
   for line in lines(figure, Map()) {
     holder = assembly.groups(figure.nodes).first_where(group => group.kind == :kit(line.part))
-    text = remarks(figure, line)
+    whole = remarks(figure, line)
+    text = whole.cut_text(if line.has_balloon { " Quantity includes" } else { " Not shown." }).0
     expect (text.cut_text("Includes").1 else "")
       == (holder.map(group => modeled_includes(figure, group)) else "")
   }

@@ -1,4 +1,6 @@
-import ./assembly { Node }
+import ../figures { Edits }
+import ../sample
+import ./assembly { Group, Node, Piece }
 import ./builders { every_row, kit, piece, repeated }
 import ./wording
 
@@ -50,4 +52,30 @@ test "a catalog is a draft exactly when some kit's count isn't engineering's" (
   expect review.is_draft() == (listed != pictured)
   expect review.disagreements.map(found => "{found.part}: {wording.explain(found.difference)}")
     == if sentences.is_empty() { [] } else { ["BOLT: {sentences.join(" ")}"] }
+}
+
+// Each unshown piece becomes its count of drawn ones, where it stands.
+fn all_drawn(nodes: [Node]) -> List<Node> {
+  nodes.flat_map(node => match node {
+    :piece(it) =>
+      List.filled(it.unshown_count else 1, Node.piece(Piece { ..it, unshown_count: none }))
+    :group(group) => [Node.group(Group { ..group, members: all_drawn(group.members) })]
+  })
+}
+
+// All that the catalog says of each part, but for its callouts and what isn't shown.
+fn facts(figure: Figure, list: PartsList) -> Map<PartNumber, Text> {
+  Map.of(catalog.lines(figure, list), line => {
+    held = catalog.includes(figure, line.part).map(it => "{it.count} {it.part}").sorted()
+    kits = line.sale.kits().map(it => "{it}")
+    (line.part, "{line.quantity}; {line.sale is :alone(_)}; {kits.join(" ")}; {held.join(" ")}")
+  })
+}
+
+test "quantities, kits and disagreements are as if every unshown piece were drawn" (edits: Edits) {
+  set_time_limit(120s)
+  figure = figures.edited(edits)
+  (twin, list) = (Figure(figure.rows, all_drawn(figure.nodes)), parts_list.parse(sample.parts_csv))
+  expect reconcile.disagreements(figure, list) == reconcile.disagreements(twin, list)
+  expect facts(figure, list) == facts(twin, list)
 }
