@@ -1,6 +1,6 @@
 // Things that a person does or reads, which the page's tests share.
-import test_tabs { BrowserTab, css, open_blank_tab, role }
 import json
+import test_tabs { BrowserTab, css, open_blank_tab, role }
 import ./job { Job }
 import ./rules/figure { Figure }
 import ./sample

@@ -2,7 +2,9 @@
 // halo behind each group. What has nothing drawn gets neither.
 import ../rules/assembly { Group, Item, Kind, Node, PartNumber }
 import ../rules/balloons { Spot, sheet_height, sheet_width }
+import ../rules/catalog
 import ../rules/figure { Figure }
+import ../rules/parts_list { PartsList }
 import ./geometry { Point, Rectangle }
 import ./planter
 
@@ -52,6 +54,17 @@ pub fn balloons_for(work: Figure) -> List<Balloon> {
     callout = work.callout(part) else panic("every part of a figure has a callout")
     Balloon { item: numbered[i].item(), part, callout, center: centers[i], tip: tips[i] }
   })
+}
+
+// The harm would be a customer hunting for a balloon that isn't there, or told that one isn't.
+pub proof fn not_shown_means_no_balloon(work: Figure, list: PartsList) {
+  claim if balloons_for(work) returns placed and catalog.lines(work, list) returns lines {
+    every line in lines {
+      if catalog.remarks(work, line) returns text {
+        text.ends_with("Not shown.") != placed.any(balloon => balloon.callout == line.callout)
+      }
+    }
+  }
 }
 
 // The parts as a reader meets them, going clockwise from the top left corner.

@@ -140,6 +140,7 @@ pub fn remarks(figure: Figure, line: Line) -> Text {
   claim result.ends_with("Not shown.") != line.has_balloon
 
   kits = line.sale.kits().map(kit => kit_reference(figure, kit)).join(" or ")
+  prove kits.is_empty() or ends_in_reference(kits)
   var sentences = List<Text>()
   match line.sale {
     :only_in(_) => sentences.push("Not sold alone. In {kits}.")
@@ -149,6 +150,8 @@ pub fn remarks(figure: Figure, line: Line) -> Text {
   items = includes(figure, line.part).map(item_reference)
   noun = if items.size == 1 { "ref" } else { "refs" }
   if not items.is_empty() { sentences.push("Includes {noun} {items.join(", ")}.") }
+  prove items.is_empty() or ends_in_reference(items.join(", "))
+  prove every sentence in sentences { sentence.size >= 10 and not sentence.ends_with("Not shown.") }
   if not line.has_balloon {
     sentences.push("Not shown.")
   } else if not line.unshown.is_zero() {
@@ -160,9 +163,16 @@ pub fn remarks(figure: Figure, line: Line) -> Text {
 
 // Engineering may name a kit that isn't in the job, and has no callout to point to.
 fn kit_reference(figure: Figure, kit: PartNumber) -> Text {
+  claim ends_in_reference(result)
+
   if figure.callout(kit) is some(callout) { "kit {callout} ({kit})" } else { "kit {kit}" }
 }
 
+// No reference ends as "shown" does, since a part number has no small letters.
+spec fn ends_in_reference(text: Str) -> Bool { text.size > 0 and text[text.size - 1] != 'n' }
+
 fn item_reference(item: Included) -> Text {
+  claim ends_in_reference(result)
+
   if item.count.to_int() == 1 { "{item.callout}" } else { "{item.callout} (×{item.count})" }
 }

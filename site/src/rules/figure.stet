@@ -101,7 +101,8 @@ pub fn Figure.apply(edit self, change: Change) {
   claim if succeeds {
     match change {
       :set_number(ids, number) => regroup.is_renumbered(@nodes, old @nodes, ids, number)
-      :add_unshown(number, count, _) => any id: Int {
+      :add_unshown(number, count, _) => {
+        id = (old self).unused_piece_id()
         regroup.is_added(@nodes, old @nodes, Piece { id, number, unshown_count: count })
       }
       :set_count(id, count) => regroup.is_recounted(@nodes, old @nodes, id, count)
@@ -173,8 +174,8 @@ pub fn Figure.apply(edit self, change: Change) {
   self = Figure { rows, callouts: order.following(assembly.parts(nodes)), nodes }
 }
 
-// Since the change was chosen on `seen`, another tab may have removed one of its unshown pieces, and
-// given the id to a new one.
+// Since the change was chosen on `seen`, another tab may have removed one of its unshown pieces,
+// and given the id to a new one.
 pub fn Figure.refuse_if_stale(self, change: Change, seen: Figure) {
   (ids, here) = (change.piece_ids(), assembly.unshown_pieces(@nodes))
   for piece in assembly.unshown_pieces(seen.nodes) {

@@ -32,7 +32,7 @@ pub spec fn times_built(nodes: [Node], part: PartNumber, rows: Rows) -> Int {
 }
 
 // Lays out every piece and kit of the real machine, one by one, with no arithmetic.
-spec fn built(nodes: [Node], rows: Rows) -> [PartNumber] {
+pub spec fn built(nodes: [Node], rows: Rows) -> [PartNumber] {
   last = nodes.last() else return []
   before = built(nodes[..nodes.size - 1], rows)
   match last {
@@ -124,7 +124,12 @@ pub spec fn times_packed(nodes: [Node], part: PartNumber, kit: PartNumber, rows:
 }
 
 // Lays out what's found on opening each such kit of the real machine, and no kit that's inside it.
-spec fn packed(nodes: [Node], kit: PartNumber, rows: Rows, around: PartNumber?) -> [PartNumber] {
+pub spec fn packed(
+  nodes: [Node],
+  kit: PartNumber,
+  rows: Rows,
+  around: PartNumber?,
+) -> [PartNumber] {
   last = nodes.last() else return []
   earlier = packed(nodes[..nodes.size - 1], kit, rows, around)
   found = if around == kit { earlier + laid_out(last) } else { earlier }
@@ -140,7 +145,7 @@ spec fn copies(parts: [PartNumber], times: Int) -> [PartNumber] {
   if times <= 0 { [] } else { copies(parts, times - 1) + parts }
 }
 
-proof fn copies_multiply(parts: [PartNumber], times: Int, part: PartNumber) {
+pub proof fn copies_multiply(parts: [PartNumber], times: Int, part: PartNumber) {
   require times >= 0
   claim copies(parts, times).count(number => number == part)
     == times * parts.count(number => number == part)
@@ -148,7 +153,7 @@ proof fn copies_multiply(parts: [PartNumber], times: Int, part: PartNumber) {
   if times > 0 { copies_multiply(parts, times - 1, part) }
 }
 
-proof fn piece_is_counted(node: Node, part: PartNumber) {
+pub proof fn piece_is_counted(node: Node, part: PartNumber) {
   claim laid_out(node).count(number => number == part)
     == if node.number() == part { node.count() } else { 0 }
 

@@ -135,7 +135,7 @@ spec fn are_true_counts(
   }
 }
 
-spec fn is_uneven(figure: Figure, part: PartNumber) -> Bool {
+pub spec fn is_uneven(figure: Figure, part: PartNumber) -> Bool {
   any one: Group {
     any other: Group {
       is_kit_of(figure, one, part)
@@ -145,7 +145,7 @@ spec fn is_uneven(figure: Figure, part: PartNumber) -> Bool {
   }
 }
 
-spec fn hold_alike(figure: Figure, one: Group, other: Group) -> Bool {
+pub spec fn hold_alike(figure: Figure, one: Group, other: Group) -> Bool {
   every part: PartNumber {
     times_built(one.members, part, figure.rows) == times_built(other.members, part, figure.rows)
   }

@@ -129,7 +129,14 @@ pub fn wrap(edit nodes: List<Node>, ids: [Int], wrapper: Group, spared: [Int] = 
     }
   }
 
+  spec before = nodes
   nodes.retain(node => not has_any(node, ids))
+  prove every piece: Piece {
+    times_held(nodes, piece) + times_held(members, piece) == times_held(before, piece)
+  } by {
+    filter_sum(before, node => has_any(node, ids), node => times_held_by(node, piece))
+  }
+
   nodes.insert(first, :group(Group { ..wrapper, members }))
 }
 

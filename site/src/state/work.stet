@@ -104,7 +104,10 @@ pub fn description(part: PartNumber) -> Text {
     return listed.description
   }
 
-  if @drawn.first_where(it => it.number == part) is some(piece) { return planter.pieces[piece.id].shape.title }
+  if @drawn.first_where(it => it.number == part) is some(piece) {
+    return planter.pieces[piece.id].shape.title
+  }
+
   catalog.kits_numbered(@current, part).first()?.name else ""
 }
 

@@ -110,14 +110,18 @@ fn ungroup(group: Group) {
 view NumberForm() {
   var typed: Text = @number.map(it => "{it}") else ""
   var problem = ""
-  
+
   // A piece that isn't shown always keeps a number.
   live can_erase = selection.pieces.any(piece => piece.is_drawn() and piece.number is not none)
 
   fn assign(chosen: PartNumber?) {
     work.apply(:set_number(selection.ids, chosen)) catch refusal {
       // This form goes when its piece does.
-      if refusal is :changed_elsewhere(_) { work.warn(refusal) } else { @problem = refusal.message() }
+      if refusal is :changed_elsewhere(_) {
+        work.warn(refusal)
+      } else {
+        @problem = refusal.message()
+      }
     }
   }
 

@@ -9,7 +9,12 @@ pub view Callout(part: PartNumber) {
   live callout = work.current.callout(part)
   live is_kit = not catalog.kits_numbered(work.current, part).is_empty()
 
-  <span class="callout" class.square={@is_kit} class.missing={@callout is none} class.long={(@callout else 0) > 99}>
+  <span
+    class="callout"
+    class.square={@is_kit}
+    class.missing={@callout is none}
+    class.long={(@callout else 0) > 99}
+  >
     if @callout is some(number) { "{number}" }
   </span>
 }
