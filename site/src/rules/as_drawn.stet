@@ -165,6 +165,8 @@ proof fn twins_are_uneven_alike(work: Figure, twin: Figure, part: PartNumber) {
     }
   } by {
     if are_uneven(work, part, one, other) { like_kits_are_uneven(work, twin, part, one, other) }
+
+    // It goes the same way from the twin's side.
     if are_uneven(twin, part, one, other) { like_kits_are_uneven(twin, work, part, one, other) }
   }
 }
@@ -188,7 +190,6 @@ proof fn like_kits_are_uneven(
   claim is_uneven(to, part)
 
   prove has_group_like(from.nodes, one, to.rows) and has_group_like(from.nodes, other, to.rows)
-  prove has_group_like(to.nodes, one, to.rows) and has_group_like(to.nodes, other, to.rows)
 
   nodes = all_nodes(to.nodes)
   if nodes.first_where(node => node is :group(it) and is_like(it, one, to.rows))
