@@ -23,12 +23,16 @@ pub view UnshownRow(piece: Piece) {
     work.attempt(:set_count(piece.id, count))
   }
 
+  // Its id may go to another tab's new piece, which mustn't join the selection.
+  fn remove() {
+    work.attempt(:remove_unshown(piece.id))
+    selection.select_pieces(selection.ids)
+  }
+
   <form class="unshown" on.input={@problem = ""} on.submit={save()}>
     <label>{@label} <input inputmode="numeric" value={edit @typed}/></label>
     <button class="small">"Set count"</button>
-    <button type="button" class="small" on.click={work.attempt(:remove_unshown(piece.id))}>
-      "Remove"
-    </button>
+    <button type="button" class="small" on.click={remove()}>"Remove"</button>
     if not @problem.is_empty() { <p class="danger" role="alert">{@problem}</p> }
   </form>
 }

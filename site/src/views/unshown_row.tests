@@ -113,6 +113,14 @@ test "the tree marks an unshown piece, selects it, adds it to a selection and mo
   expect tab.count(css(".unshown")) == 2
 }
 
+test "a piece that another tab adds doesn't take a removed one's place in the selection" {
+  first = open_figure(with_unshown())
+  first.click("SD-446 Knob")
+  first.click("Remove")
+  steps.add_unshown(test_tabs.open_tab("/"), "5", "THEIRS", "No group")
+  expect first.is_visible("THEIRS") and first.texts(css(".inspector h2")) == ["Knob"]
+}
+
 type Control = number | count | remove | move | repeat | kit
 
 test "no control reaches a piece to which another tab has given the selected one's id" {
