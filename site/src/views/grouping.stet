@@ -57,7 +57,9 @@ pub view GroupButtons() {
       view label() { "Move to" }
       <menus.MenuItem on.click={move_into(none)}>{no_group}</menus.MenuItem>
       for choice in @choices key choice.group.id {
-        <menus.MenuItem on.click={move_into(choice.group.id)}>{choice.label}</menus.MenuItem>
+        <menus.MenuItem style.white-space="normal" on.click={move_into(choice.group.id)}>
+          {choice.label}
+        </menus.MenuItem>
       }
     </menus.Menu>
   </div>

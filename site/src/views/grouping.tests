@@ -143,6 +143,18 @@ test "Move to tells apart groups that have one name" {
   expect working(tab) == "1 drawn × 3 = 3"
 }
 
+test "a long label in Move to isn't cut off on a phone" {
+  set_time_limit(120s)
+  var figure = sample.half_done()
+  figure.apply(:repeat_piece(25, "Gauge wheel, each side", 2))
+  tab = steps.open_figure(figure)
+  tab.resize(390, 800)
+  select(tab, [seal])
+  tab.click("Move to")
+  expect tab.count(css("[role=menuitem]", showing: "Gauge wheel, each side (")) == 2
+  expect not tab.overflows_horizontally(css("[role=menu]"))
+}
+
 test "moving many pieces keeps the groups among them whole" {
   tab = open_tab("/")
   tab.press("a")
