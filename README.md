@@ -32,7 +32,8 @@ holds it. To repeat a piece's kit, select the kit by its balloon or in the Group
 Shift-click on a balloon, or a click with **Select several** on, selects its pieces instead.) Any
 other new group goes around each group whose pieces are all selected.
 
-Where groups share a name, a list of groups adds each one's kind, where it is and what it holds.
+Where groups share a name, a list of groups adds each one's kind, where it is and what it holds,
+and then "#2" if that's the same too.
 
 A kit can't be put inside one of its own number, at any depth, whether by grouping, moving or
 changing a group. Use **Move to** to add pieces to a kit that's there. A job that was saved with such
@@ -44,7 +45,9 @@ such as 0406, 3-4 or DEC-10. Excel shows that mark, and a program that reads the
 
 The job is kept in the browser, and can be saved as a file. Undo goes back 200 changes, and starts
 afresh at a reload or when another tab changes the job. A change is made to the newest job that any
-tab has saved, and a group's form is refused if another tab changed that group while it was open.
+tab has saved, and a group's form is refused if another tab changed that group while it was open. So
+is a change to an unshown piece that another tab has removed or renumbered, and a new piece for a
+group that it has changed.
 
 **A browser that's killed can lose its last minute of saves.** Opening a file, starting from a blank
 drawing or going back to the sample replaces the job without asking. Undo brings it back, but **after
@@ -65,17 +68,23 @@ unshown pieces. A 101st, a bad count or number, or the number of one of the job'
   what they'd be if it were drawn that many times there. The sum behind a quantity says "not shown"
   for it, and for a kit with nothing drawn. "48 of 48 pieces numbered" leaves it out.
 - **Working with one.** Select it in the Groups tree or by its part's disagreement, to change its
-  number or count, remove it, move it or group it. It always has a number.
+  number or count, remove it, move it or group it. It always has a number, so **Remove the number**
+  only clears the drawn pieces in a selection. In the tree, a Shift-click or **Select several** adds
+  it to the selection. Selecting every piece, or a group's pieces, includes it.
 - **Groups.** A group lasts while it holds anything, and has no halo, label or balloon while nothing
   in it is drawn. When several pieces are grouped or moved, all of a group's drawn pieces take it
   whole. One with none comes along only if all its pieces are selected, or it's inside one that's
-  taken whole. Grouping, ungrouping and moving never lose an unshown piece, or change its number or
-  its count.
+  taken whole. A single piece or a selected group takes no unshown piece from beside it. Grouping,
+  ungrouping and moving never lose an unshown piece, or change its number or its count.
 - **Callouts.** It has no balloon, but its part has a callout and one line, as any other does.
   **Renumber clockwise** puts the parts with no balloon last, in order of their numbers as text.
 - **The catalog.** A line's remarks end with "Not shown." exactly when no balloon has its callout.
   One that has a balloon, and some of whose quantity isn't shown, ends with "Quantity includes 2 not
-  shown.", for the whole machine. A long list is printed on further sheets.
+  shown.", for the whole machine. A long list is printed on further sheets, down which each of its
+  two columns runs on.
+
+A number that only engineering's list uses as a kit can be an unshown piece's, as it can a drawn
+one's. A job that has an unshown piece can't be opened by an earlier version of this page.
 
 ## Engineering's list
 
@@ -120,11 +129,14 @@ accepted.
 
 | Rule | What's proved | Where the proof stops | In site/src |
 |-|-|-|-|
-| Identical parts share one callout | Two balloons have the same callout exactly when they have the same part number. Each part that's drawn has one catalog line, with that callout, and no other part has a callout. | | `drawing/overlay`, `rules/catalog`, `rules/figure` |
-| Balloons never overlap | Each numbered piece and each kit has one balloon, and nothing else has any. Any two are apart, outlines included, and all are on the sheet. | At their centers and sizes. Painting them, and their leaders, are tested. | `rules/balloons`, `drawing/overlay` |
-| Quantities multiply exactly | A line's quantity is what you'd count by laying out every copy of every group. There's no upper limit. A kit includes each part that's in it, at any depth, with its callout and its count for one kit. | If kits with one number differ, it's the contents of one of them. | `rules/quantity`, `rules/catalog` |
-| A kit's piece isn't orderable alone | A part is orderable exactly when it's drawn outside every kit and engineering doesn't confine it to one. Any other part points to at least one kit, and its remark begins "Not sold alone." Its kits are the nearest around each of its pieces, and any that engineering names. | The rest of the remark's words are tested. | `rules/sale`, `rules/catalog` |
-| A change loses no piece | Numbering gives the chosen pieces that number, and leaves the others. Every other change keeps each piece and its number. A part that's still drawn keeps its callout, unless you renumber. A refused change leaves the work as it was. | This says nothing of the groups, and doing nothing would keep the pieces too. That a change does what was asked and keeps the other kits and repeats, and which changes are refused, are tested. | `rules/regroup`, `rules/figure` |
+| Identical parts share one callout | Two balloons have the same callout exactly when they have the same part number. Each part, shown or not, has one catalog line, with that callout, and no other part has a callout. | | `drawing/overlay`, `rules/catalog`, `rules/figure` |
+| Balloons never overlap | Each drawn piece with a number has one balloon, as does each kit with something drawn in it, and nothing else has any. Any two are apart, outlines included, and all are on the sheet. | At their centers and sizes. Painting them, and their leaders, are tested. | `rules/balloons`, `drawing/overlay` |
+| Quantities multiply exactly | A line's quantity is what you'd count by laying out every copy of every group, with each unshown piece there its count times. So is the part of it that isn't shown. There's no upper limit. A kit includes each part that's in it, at any depth, with its callout and its count for one kit. | If kits with one number differ, it's the contents of one of them. The sentence "Quantity includes 2 not shown." is tested. | `rules/quantity`, `rules/catalog` |
+| A kit's piece isn't orderable alone | A part is orderable exactly when a piece of it is outside every kit and engineering doesn't confine it to one. Any other part points to at least one kit, and its remark begins "Not sold alone." Its kits are the nearest around each of its pieces, and any that engineering names. | The rest of the remark's words are tested. | `rules/sale`, `rules/catalog` |
+| "Not shown." means no balloon | A line's remarks end with "Not shown." exactly when no balloon has its callout. | | `drawing/overlay`, `rules/catalog` |
+| An unshown piece counts as drawn ones would | Draw each one its count times, where it stands. Then every part has the same total and the same count in each kit, is outside every kit or not as before, and disagrees with engineering in the same ways. | The rules in this table then give the lines and reports. That whole catalogs and reports match is also tested, on generated jobs. | `rules/as_drawn` |
+| A change loses no piece | Numbering gives the chosen pieces that number, and leaves the others, and an unshown piece is never left without one. Adding, recounting or removing an unshown piece does that to just that piece. Every other change keeps each piece, its number and its count. A part that's still there keeps its callout, unless you renumber. A refused change leaves the work as it was. | This says nothing of the groups, or of which one a new piece goes in, and doing nothing would keep the pieces too. That a change does what was asked and keeps the other kits and repeats, and which changes are refused, are tested. | `rules/regroup`, `rules/figure` |
+| Groups can be told apart | No two choices of group have the same label, and none is "No group". | What the labels say, and that the form and **Move to** list them all, are tested. | `destinations` |
 | No kit is put inside itself | After a change, a kit is inside one of its own number, at any depth, only if it was inside that same kit before. | That's checked on every change, and the check is proved right. Opening a job, Undo and Redo can bring such a kit back. That the catalog is then a draft, and that other changes are still accepted, are tested. | `rules/figure` |
 | No disagreement is missed or made up | A difference in a part's count, in the kits that it's sold in, in its count in each, or between two kits of one number is reported once, exactly when there is one. The counts and kits in each report are the true ones, and one about counts in kits has just the kits that differ, in order. | Kits are only compared for a part that both sides have, and the counts in them only as described above. The sentences are tested. | `rules/reconcile` |
 | No column is guessed | Each column that the list is read from has a better right to its role than every other, and a role goes without only if no heading has any. A list with no kit column has no heading that contains "kit". One whose kits aren't read from "Sold only in kit" has none that contains "sold". | Which headings have what right is tested. | `rules/headings`, `rules/parts_list` |
@@ -136,15 +148,20 @@ draws, or that it's given the job in hand.
 
 These are checked as the page runs, on every change and whenever a job is read: no "every row" group
 is inside another, no kit shares a number with a piece, there are at most 40 groups, none is empty or
-has another's id, and the job has each of the planter's pieces once.
+has another's id, and the job has each of the planter's pieces once. There are at most 100 unshown
+pieces, and each has a number, a count from 1 to 999 and an id of its own.
 
 These are only tested:
 
 - That the screens and the downloads show what those rules work out, including the wording of
   remarks and disagreements, and the sum behind a quantity. The catalog and its download are read
-  back for generated jobs, and for the fullest, which has 88 lines.
+  back for generated jobs, and for the fullest, which has 188 lines.
+- The form for an unshown piece, with its total and its refusals, and that a group with nothing
+  drawn has no halo or label.
 - That long descriptions, numbers and quantities stay in their columns at the width of A4, and which
-  downloaded cells are marked as text. No spreadsheet or printer has been tried.
+  downloaded cells are marked as text. That 140 lines are laid out for print, and that a three-digit
+  callout is inside its balloon. The breaks between sheets were looked at in Chromium's PDF, and have
+  no test. No spreadsheet or printer has been tried.
 - That the painted balloons are apart and on the paper. Chromium measures them on both screens, for
   the two fullest sheets and an edited one, and on the drawing for the sample.
 - That a leader ends on its piece or its kit's halo, that leaders don't cross, and that arranging
@@ -152,8 +169,10 @@ These are only tested:
 - That a "×" label covers no balloon, and covers a leader only if there's no room for it around its
   group's halo.
 - That grouping and moving do what was asked, and are refused only when they have to be. Generated
-  changes, which include repeating one piece, are compared with a model that has no tree.
-- That renumbering goes clockwise, and the guess at a mistyped number.
+  changes, which include repeating one piece or group and taking unshown pieces along, are compared
+  with a model that has no tree.
+- That renumbering goes clockwise and ends with the parts that have no balloon, and the guess at a
+  mistyped number.
 - The rest of reading the parts list: its descriptions, which headings and words are known, which
   lists are refused and why, and that the columns' order changes nothing.
 - Saving, two tabs, opening a job whose list or kit is refused, Undo, and the pointer and keys.
@@ -178,4 +197,4 @@ extruded solids, `state/` has the job and the selection, and `views/` has the sc
 The tables, tree, zooming, panes, Undo, file buttons, icons and widgets are Stet's own parts. The
 selection box is written here, since extra/zoomable only pans. The tree's own `movable` does the
 dragging, so there's no list left for extra/sortable. A piece has one number, so the combobox is used
-without MultiSelect.
+without MultiSelect. A job has at most 40 groups, so the form lists them in a plain select.
