@@ -12,6 +12,12 @@ Chromium.
     stet prove          # proves the claims
     stet test           # runs the tests, some of them in Chromium
 
+## A question for the owner
+
+**What should happen when you type a callout that another part has?** The ticket doesn't say. It's
+refused, and the refusal names that part. Two parts can't share a callout, and a swap would change
+one that you hadn't touched, which only renumbering does. So give the other part a free callout first.
+
 ## Using it
 
 A first visit finds a job half done, with mistakes to find. The ⋯ menu has a blank drawing too.
@@ -25,7 +31,8 @@ A first visit finds a job half done, with mistakes to find. The ⋯ menu has a b
 - **Parts list** puts both counts side by side, and downloads the disagreements. Paste or open your
   own list there, as CSV or spreadsheet cells.
 - **Catalog page** prints, or downloads as CSV. A part keeps its callout while you work, so press
-  **Renumber clockwise** at the end. While it's a draft, it downloads as catalog-page-draft.csv.
+  **Renumber clockwise** at the end. While it's a draft, it downloads as catalog-page-draft.csv. A
+  printed list runs down both columns of one sheet before it goes on to the next.
 
 **Repeat** on a single selected piece or a selected group repeats only that, inside every group that
 holds it. To repeat a piece's kit, select the kit by its balloon or in the Groups tree. (A
@@ -77,14 +84,32 @@ unshown pieces. A 101st, a bad count or number, or the number of one of the job'
   taken whole. A single piece or a selected group takes no unshown piece from beside it. Grouping,
   ungrouping and moving never lose an unshown piece, or change its number or its count.
 - **Callouts.** It has no balloon, but its part has a callout and one line, as any other does.
-  **Renumber clockwise** puts the parts with no balloon last, in order of their numbers as text.
+  **Renumber clockwise** puts the parts with no balloon last, in order of their numbers as text,
+  unless their callouts are typed.
 - **The catalog.** A line's remarks end with "Not shown." exactly when no balloon has its callout.
   One that has a balloon, and some of whose quantity isn't shown, ends with "Quantity includes 2 not
-  shown.", for the whole machine. A long list is printed on further sheets, down which each of its
-  two columns runs on.
+  shown.", for the whole machine.
 
 A number that only engineering's list uses as a kit can be an unshown piece's, as it can a drawn
 one's. A job that has an unshown piece can't be opened by an earlier version of this page.
+
+## Typing a callout
+
+Select one numbered piece, shown or not, or a kit. Enter a whole number from 1 to 999 in **Callout**,
+in digits alone, and press **Set callout**. Anything else is refused, and so is a callout that another
+part has, typed or not. To pin the callout that a part already has, set it as it is.
+
+- **It belongs to the part number,** so every piece or kit of that number gets it. The catalog's
+  lines and a kit's refs stay in rising order, and may skip numbers. A new part takes the lowest
+  callout that's free, which may be the old one.
+- **It lasts** through renumbering, grouping, moving and a new parts list. It's forgotten when its
+  part number leaves the job, as when its only piece is given another number or its kit is ungrouped.
+- **Renumber clockwise** numbers the other parts from 1, and skips the typed callouts.
+- **Let the page choose** takes the "Typed" mark off. The callout stays until you renumber.
+- **Other tabs.** Either button is refused if another tab has meanwhile taken the part out of the job.
+
+Typing a callout changes no part number or quantity, and neither makes nor clears a disagreement. A
+job from an earlier version of this page opens with nothing typed.
 
 ## Engineering's list
 
