@@ -1,6 +1,7 @@
 // Other work on the planter than the sample's, which several files of tests share.
 import ./rules/assembly { Group, Kind, PartNumber }
 import ./rules/builders { part }
+import ./rules/callouts { TypedCallout }
 import ./rules/figure { Change, Figure, Unchecked }
 import ./rules/regroup
 import ./sample
@@ -19,6 +20,7 @@ pub type Edit =
   | rows(Few)
   | unshown(Few, Few, GroupId)
   | unshown_kit(Few, Few, GroupId)
+  | callout(PieceId, TypedCallout)
 
 pub type Edits = List<Edit> where it.size <= 12
 
@@ -44,9 +46,13 @@ pub fn edited(edits: Edits) -> Figure {
         work = with_kit(work, [id], part("K{choice}"))
         continue
       }
+      :callout(choice, callout) => {
+        parts = assembly.parts(work.nodes)
+        :set_callout(parts[choice % parts.size], callout)
+      }
     }
 
-    work.apply(change) catch :straddles(_) { continue }
+    work.apply(change) catch :straddles(_) | :callout_taken(_, _) { continue }
   }
 
   work

@@ -20,6 +20,7 @@ test "a job that breaks a rule isn't read" {
     (`{"repeated":3}`, `"every_row"`),
     (`"number":"FR-100"`, `"number":"KT-430"`),
     (`["FR-100",`, `[null,`),
+    (`"places":`, `"typed":["SD-455"],"places":`),
   )
 
   expect text.contains(sound) and json.try_decode<Job>(text.replace(sound, damaged)) is none
@@ -66,4 +67,13 @@ test "no remark points to a callout that was typed into the file, and isn't on t
   toolbar = catalog.lines(opened, parts_list.parse("Part,Qty,Kit\nFR-100,1,KT-999"))[0]
   expect toolbar.callout == 2
     and catalog.remarks(opened, toolbar) == "Not sold alone. In kit KT-999."
+}
+
+test "a file that was changed by hand can't keep a callout from being typed, or bring back the old" {
+  text = to_json(Job { figure: sample.half_done(), parts_csv: "" })
+  padded = text.replace(`["FR-100",`, `["KT-999","FR-100","FR-100",`)
+  var opened = json.decode<Job>(padded).figure
+  opened.apply(:set_callout("FR-104", 1))
+  opened.apply(:set_callout("FR-100", 120))
+  expect opened.callout("FR-104") == 1 and opened.callout("FR-100") == 120
 }

@@ -1,6 +1,6 @@
 // The author's work on a drawing, and the changes that she can make to it.
 import ./assembly { Group, Item, Kind, Node, PartNumber, Piece, Rows, Times, has_part }
-import ./callouts { Callouts }
+import ./callouts { Callouts, TypedCallout }
 import ./regroup
 
 // Any group may be a kit, and the sheet has only so many seats for balloons.
@@ -14,6 +14,7 @@ pub type Figure {
 }
   claim flaw(@nodes) is none
   claim every part in assembly.parts(@nodes) { @callouts.places.has(part) }
+  claim every part in @callouts.typed { has_part(@nodes, part) }
 
 // What's saved may have been changed by hand, so it's only a Figure once it has been checked.
 pub data Unchecked { rows: Rows, nodes: List<Node>, callouts: Callouts }
@@ -24,7 +25,9 @@ pub Figure is StandIn {
   }
 
   fn from_stand_in(take saved: Unchecked) -> Figure? {
-    has_callouts = assembly.parts(saved.nodes).all(part => saved.callouts.places.has(part))
+    parts = assembly.parts(saved.nodes)
+    has_callouts = parts.all(part => saved.callouts.places.has(part))
+      and saved.callouts.typed.all(part => parts.has(part))
     if flaw(saved.nodes) is not none or not has_callouts { return none }
     Figure { rows: saved.rows, nodes: saved.nodes, callouts: saved.callouts }
   }
@@ -45,6 +48,8 @@ pub type Change =
   | move(items: List<Item>, into: Int?, before: Item?)
   | set_rows(Rows)
   | renumber(first: List<PartNumber>)
+  | set_callout(part: PartNumber, callout: TypedCallout)
+  | release_callout(part: PartNumber)
 
 // The pieces that a change is about.
 fn Change.piece_ids(self) -> List<Int> {
@@ -54,6 +59,7 @@ fn Change.piece_ids(self) -> List<Int> {
     :enclose_group(selected, _, _) => selected.piece_ids()
     :move(items, _, _) => items.filter_map(item => if item is :piece(id) { some(id) } else { none })
     :add_unshown(_, _, _) | :edit_group(_, _, _) | :ungroup(_) | :set_rows(_) | :renumber(_) => []
+    :set_callout(_, _) | :release_callout(_) => []
   }
 }
 
@@ -64,6 +70,7 @@ pub type Refusal =
   | kit_in_itself(PartNumber)
   | too_many_groups
   | too_many_unshown
+  | callout_taken(callout: Int, holder: PartNumber)
   | changed_elsewhere(name: Text)
 
 pub fn Refusal.message(self) -> Text {
@@ -76,6 +83,8 @@ pub fn Refusal.message(self) -> Text {
       + "“Move to” adds pieces to a kit that's there."
     :too_many_groups => "A drawing can have at most {max_groups} groups."
     :too_many_unshown => "A job can have at most {max_unshown} pieces that aren't shown."
+    :callout_taken(callout, holder) =>
+      "{holder} already has callout {callout}. Give that part another one first."
     :changed_elsewhere(name) => "Another tab has changed or removed “{name}”, so choose again."
   }
 }
@@ -96,6 +105,8 @@ pub fn Figure.callout(self, part: PartNumber) -> Int? {
   if assembly.parts(@nodes).has(part) { @callouts.number_of(part) } else { none }
 }
 
+pub fn Figure.is_typed(self, part: PartNumber) -> Bool { @callouts.typed.has(part) }
+
 pub fn Figure.apply(edit self, change: Change) {
   claim if fails { identical(self, old self) }
   claim if succeeds {
@@ -114,11 +125,14 @@ pub fn Figure.apply(edit self, change: Change) {
   // Every quantity depends on the rows, so only one change touches them.
   claim @rows == if succeeds and change is :set_rows(count) { count } else { old @rows }
 
-  // A part that's still there keeps its callout, until the author asks for new ones.
-  claim if change is not :renumber(_) {
-    every part: PartNumber {
-      if (old self).callout(part) is some(callout) and has_part(@nodes, part) {
-        @callout(part) == callout
+  // A part that's still there keeps its callout, until the author types another or asks for new
+  // ones. One that she typed outlasts that too.
+  claim every part: PartNumber {
+    if (old self).callout(part) is some(callout) and has_part(@nodes, part) {
+      match change {
+        :set_callout(chosen, typed) if chosen == part and succeeds => @callout(part) == typed
+        :renumber(_) if not (old self).is_typed(part) => true
+        else => @callout(part) == callout
       }
     }
   }
@@ -161,7 +175,9 @@ pub fn Figure.apply(edit self, change: Change) {
     :ungroup(id) => regroup.dissolve(edit nodes, id)
     :move(items, into, before) => for item in items { regroup.move(edit nodes, item, into, before) }
     :set_rows(count) => rows = count
-    :renumber(first) => order = Callouts {}.following(@in_new_order(first))
+    :renumber(first) => order = @callouts.only_typed().following(@in_new_order(first))
+    :set_callout(part, callout) => return @set_callout(part, callout)
+    :release_callout(part) => return @release_callout(part)
   }
 
   regroup.drop_empty_groups(edit nodes)
@@ -172,6 +188,22 @@ pub fn Figure.apply(edit self, change: Change) {
   }
 
   self = Figure { rows, callouts: order.following(assembly.parts(nodes)), nodes }
+}
+
+// A callout that's taken is refused, since a swap would change one that the author didn't touch.
+fn Figure.set_callout(edit self, part: PartNumber, callout: TypedCallout) {
+  parts = assembly.parts(@nodes)
+  if not parts.has(part) { fail Refusal.changed_elsewhere(part) }
+  if parts.first_where(it => it != part and @callouts.number_of(it) == callout) is some(holder) {
+    fail Refusal.callout_taken(callout, holder)
+  }
+
+  @callouts.set(part, callout)
+}
+
+fn Figure.release_callout(edit self, part: PartNumber) {
+  if @callout(part) is none { fail Refusal.changed_elsewhere(part) }
+  @callouts.release(part)
 }
 
 // Since the change was chosen on `seen`, another tab may have removed one of its unshown pieces,

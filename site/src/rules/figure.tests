@@ -49,6 +49,26 @@ test "ungrouping a kit frees its callout, and renumbering closes the gap" {
   expect figure.callout(part("C")) == 1 and figure.callout(part("A")) == 2
 }
 
+test "a callout that another part has is refused, whether or not it was typed" {
+  var figure = small()
+  if each(false, true) { figure.apply(:set_callout(part("K"), 2)) }
+  expect figure.apply(:set_callout(part("A"), 2)) fails Refusal.callout_taken(2, "K")
+  figure.apply(:set_callout(part("K"), 999))
+  figure.apply(:set_callout(part("A"), 2))
+  expect ["A", "K", "C"].map(it => figure.callout(part(it))) == [2, 999, 3]
+}
+
+test "renumbering goes around a typed callout, which is forgotten with its kit" {
+  var figure = small()
+  figure.apply(:set_callout(part("K"), 2))
+  figure.apply(:renumber([part("K"), part("C")]))
+  expect ["C", "K", "A"].map(it => figure.callout(part(it))) == [1, 2, 3]
+  figure.apply(:ungroup(2))
+  expect figure.apply(:set_callout(part("K"), 9)) fails Refusal.changed_elsewhere("K")
+  figure.apply(:add_group([2, 3], "Kit", :kit(part("K"))))
+  expect not figure.is_typed(part("K"))
+}
+
 test "repeating a group that has since gone repeats its pieces, and not the kit around them" {
   var figure = Figure(6, [kit("K", [repeated(2, [piece("A")], id: 2)], id: 1)])
   selected = figure.group(2) else panic("no such group")
@@ -74,6 +94,8 @@ type Step =
   | move_group(Few, Few?)
   | rows(Rows)
   | renumber(Few)
+  | set_callout(Few, Few)
+  | release_callout(Few)
 
 fn kind_of(choice: Few) -> Kind {
   match choice {
@@ -103,7 +125,16 @@ fn change_of(step: Step, figure: Figure) -> Change {
     :move_group(id, into) => :move([:group(id)], into.map(it => Int(it)), none)
     :rows(count) => :set_rows(count)
     :renumber(choice) => :renumber([part("P{choice}")])
+    :set_callout(choice, callout) =>
+      :set_callout(some_part(figure, choice), if callout == 0 { 999 } else { callout })
+    :release_callout(choice) => :release_callout(some_part(figure, choice))
   }
+}
+
+// It's usually one of the figure's.
+fn some_part(figure: Figure, choice: Few) -> PartNumber {
+  parts = assembly.parts(figure.nodes) + [part("P0")]
+  parts[choice % parts.size]
 }
 
 test "no run of changes loses or doubles a piece, or leaves a group empty" (steps: List<Step>) {
@@ -253,7 +284,7 @@ fn modeled(take model: Model, change: Change, added: Int, new_piece: Int) -> Mod
     :edit_group(id, name, kind) => model.labels[id] = (name, kind)
     :ungroup(id) => for _, edit path in model.paths { path.retain(group => group != id) }
     :move(items, into, _) => for item in items { model.move(item, into) }
-    :set_rows(_) | :renumber(_) => {}
+    :set_rows(_) | :renumber(_) | :set_callout(_, _) | :release_callout(_) => {}
   }
 
   used = model.paths.values().flatten()
@@ -274,17 +305,71 @@ fn modeled(take model: Model, change: Change, added: Int, new_piece: Int) -> Mod
   }
 }
 
+// The callouts without their places.
+data Ref { callout: Int, is_typed: Bool = false }
+
+fn refs_of(figure: Figure) -> Map<PartNumber, Ref> {
+  Map.of(assembly.parts(figure.nodes), it => {
+    (
+      it,
+      Ref { callout: figure.callout(it) else panic("it has none"), is_typed: figure.is_typed(it) },
+    )
+  })
+}
+
+fn refuses(refs: Map<PartNumber, Ref>, change: Change) -> Bool {
+  match change {
+    :set_callout(chosen, callout) =>
+      not refs.has(chosen) or refs.any((other, it) => other != chosen and it.callout == callout)
+    :release_callout(chosen) => not refs.has(chosen)
+    else => false
+  }
+}
+
+// `nodes` are as the change left them.
+fn modeled_refs(
+  take refs: Map<PartNumber, Ref>,
+  change: Change,
+  nodes: [Node],
+) -> Map<PartNumber, Ref> {
+  var waiting = assembly.parts(nodes)
+  refs.retain((number, _) => waiting.has(number))
+  match change {
+    :set_callout(chosen, callout) => refs[chosen] = Ref { callout, is_typed: true }
+    :release_callout(chosen) => refs[chosen].is_typed = false
+    :renumber(first) => {
+      refs.retain((_, it) => it.is_typed)
+      shown = assembly.shown_parts(nodes)
+      waiting = first.filter(it => shown.has(it)) + shown + waiting.sorted()
+    }
+    else => {}
+  }
+
+  for number in waiting {
+    if refs.has(number) { continue }
+    var callout = 1
+    while refs.any((_, it) => it.callout == callout) { callout += 1 }
+    refs[number] = Ref { callout }
+  }
+
+  refs
+}
+
 test "each change does what was asked, and is only refused if it has to be" (steps: List<Step>) {
+  set_time_limit(120s)
   var figure = each(small(), tangled(), partly_shown())
+  var refs = refs_of(figure)
   for step in steps {
     change = change_of(step, figure)
     wanted = modeled(model_of(figure), change, figure.unused_id(), figure.unused_piece_id())
     figure.apply(change) catch _ {
-      expect wanted is none
+      expect wanted is none or refuses(refs, change)
       continue
     }
 
-    expect wanted == model_of(figure)
+    expect wanted == model_of(figure) and not refuses(refs, change)
+    refs = modeled_refs(refs, change, figure.nodes)
+    expect refs == refs_of(figure)
   }
 }
 
