@@ -38,6 +38,16 @@ pub fn assign(tab: BrowserTab, number: Str) {
   tab.click("Assign")
 }
 
+pub fn set_callout(tab: BrowserTab, callout: Str) {
+  tab.type("Callout", callout)
+  tab.click("Set callout")
+}
+
+// What the panel says of the selection's callout, such as "38" or "120, typed".
+pub fn callout(tab: BrowserTab) -> Text {
+  tab.value("Callout") + if tab.is_visible("Typed") { ", typed" } else { "" }
+}
+
 pub fn selected(tab: BrowserTab) -> Int { tab.count(css(".piece[aria-pressed=true]")) }
 pub fn lit_callouts(tab: BrowserTab) -> List<Text> { tab.texts(css(".balloon.lit")) }
 pub fn tally(tab: BrowserTab) -> Text { tab.texts(css(".tally")).join("") }

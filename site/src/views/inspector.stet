@@ -6,6 +6,7 @@ import ../rules/assembly { Group, PartNumber }
 import ../rules/suggestions
 import ../state/selection
 import ../state/work
+import ./callout_form { CalloutForm }
 import ./group_dialog
 import ./grouping { Breadcrumbs, GroupButtons }
 import ./part_facts { PartFacts }
@@ -76,7 +77,10 @@ view Pieces() {
 
   // What was half typed for one selection mustn't be given to the next.
   <NumberForm key={(selection.ids, @number)}/>
-  if @number is some(part) { <PartFacts part={part}/> }
+  if @number is some(part) {
+    <PartFacts part={part}/>
+    if @count == 1 { <CalloutForm part={part}/> }
+  }
 }
 
 view UnshownRows() {
@@ -98,6 +102,7 @@ view WholeGroup(group: Group) {
     :kit(part) => {
       <p>"{@pieces}, sold together as {part}."</p>
       <PartFacts part={part}/>
+      <CalloutForm part={part}/>
     }
   }
 }

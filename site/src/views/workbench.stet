@@ -12,7 +12,7 @@ var shown = SideList.disagreements
 
 // The inspector keeps its height, so that the list below doesn't jump when a row is clicked.
 const side_panes = [
-  Pane { label: "Selection", size: 330, least: 120 },
+  Pane { label: "Selection", size: 410, least: 120 },
   Pane { label: "Lists", least: 120 },
 ]
 

@@ -1,0 +1,112 @@
+import test_tabs { BrowserTab, css, open_tab }
+import ../figures
+import ../job { Job }
+import ../rules/figure { Figure }
+import ../sample
+import ../steps {
+  callout, far_wheel, lid, lit_callouts, near_wheel, open_figure, saved_figure, seal, select,
+  set_callout,
+}
+
+with test_tabs
+
+fn problem(tab: BrowserTab) -> Text { tab.texts(css(".inspector [role=alert]")).join("") }
+
+test "only one numbered piece or a kit has the field" {
+  tab = open_figure(figures.finished())
+  select(tab, [seal])
+  expect callout(tab) == "14"
+  tab.click(css(".breadcrumbs button", text: "Meter wear kit"))
+  expect callout(tab) == "15"
+  tab.click(css(".breadcrumbs button", text: "Row unit"))
+  expect not tab.is_visible("Set callout")
+  select(tab, [far_wheel, near_wheel])
+  expect not tab.is_visible("Set callout")
+  select(tab, [lid])
+  expect tab.is_visible("Set callout")
+  tab.click("Remove the number")
+  expect not tab.is_visible("Set callout")
+}
+
+test "anything but a whole number from 1 to 999 is refused, and so is another part's callout" {
+  tab = open_figure(figures.finished())
+  select(tab, [lid])
+  for text in ["0", "1000", "1.5", "12A", ""] {
+    set_callout(tab, text)
+    expect problem(tab) == "A callout is a whole number from 1 to 999."
+  }
+
+  set_callout(tab, "15")
+  expect problem(tab) == "KT-430 already has callout 15. Give that part another one first."
+  expect lit_callouts(tab) == ["38"] and not tab.is_visible("Typed") and tab.is_disabled("Undo")
+  expect saved_figure(tab) == figures.finished()
+  set_callout(tab, "38")
+  expect problem(tab) == "" and callout(tab) == "38, typed"
+}
+
+test "identical pieces share a typed callout, and what was half typed doesn't follow the selection" {
+  tab = open_figure(figures.finished())
+  select(tab, [far_wheel])
+  tab.type("Callout", "77")
+  tab.press("enter")
+  expect tab.count(css(".balloon", text: "77")) == 2
+  tab.type("Callout", "5")
+  select(tab, [near_wheel])
+  expect callout(tab) == "77, typed"
+  tab.click("Let the page choose")
+  expect callout(tab) == "77" and not tab.is_visible("Let the page choose")
+  tab.press("ctrl+z")
+  expect callout(tab) == "77, typed"
+}
+
+test "two tabs follow each other's typed callouts" {
+  first = open_figure(figures.finished())
+  second = open_tab("/")
+  for tab in [first, second] { select(tab, [lid]) }
+  set_callout(first, "120")
+  expect callout(second) == "120, typed"
+  second.click("Let the page choose")
+  expect callout(first) == "120" and first.is_disabled("Undo")
+}
+
+// The lid is selected, and another tab has just saved this work, which this one hasn't heard of.
+fn behind(theirs: Figure) -> BrowserTab {
+  var mine = figures.finished()
+  mine.apply(:set_callout("SD-412", 50))
+  tab = open_figure(mine)
+  select(tab, [lid])
+  text = job.to_json(Job { figure: theirs, parts_csv: sample.parts_csv })
+  tab.store(:local, "job", text, is_heard: false)
+  tab
+}
+
+test "a callout that another tab has just given to another part is refused, and its work is kept" {
+  var theirs = figures.finished()
+  theirs.apply(:set_callout("SD-434", 120))
+  tab = behind(theirs)
+  set_callout(tab, "120")
+  expect tab.is_visible("SD-434 already has callout 120. Give that part another one first.")
+  expect saved_figure(tab) == theirs
+  set_callout(tab, "121")
+  expect saved_figure(tab).callout("SD-434") == 120 and callout(tab) == "121, typed"
+}
+
+test "neither button reaches a piece that another tab has just given another number" {
+  var theirs = figures.finished()
+  theirs.apply(:set_number([lid], "SD-413"))
+  theirs.apply(:set_callout("SD-413", 60))
+  tab = behind(theirs)
+  tab.click(each("Set callout", "Let the page choose"))
+  expect tab.is_visible("Another tab has changed or removed “SD-412”, so choose again.")
+  expect saved_figure(tab) == theirs and callout(tab) == "60, typed"
+}
+
+test "the panel has room for all of an unshown piece's controls" {
+  set_time_limit(120s)
+  tab = open_figure(figures.finished())
+  tab.resize(1280, 800)
+  steps.add_unshown(tab, "1", "SD-455", "Row unit")
+  set_callout(tab, "999")
+  (panel, lists) = (tab.bounding_box(css(".inspector")), tab.bounding_box(css(".lists")))
+  expect panel.y >= tab.bounding_box(css("aside")).y and panel.y + panel.height <= lists.y
+}
