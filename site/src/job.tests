@@ -48,6 +48,7 @@ const saved_before_unshown: Str = embed "views/job_with_kit_in_itself.json"
 
 test "a job from before there were unshown pieces is read, and written again, as it was" {
   expect to_json(json.decode<Job>(saved_before_unshown)) == saved_before_unshown.trim()
+  expect json.decode<Job>(saved_before_unshown).figure.callouts.typed.is_empty()
 }
 
 test "a job reads back whole, whatever its list says" (parts_csv: Text) {

@@ -4,19 +4,13 @@ import test_tabs { BrowserTab, css, role }
 import ./figures
 import ./sample
 import ./steps {
-  add_unshown, brush, move_to, open_figure, repeat_selection, seal, select, tally, working,
+  add_unshown, brush, download, move_to, open_figure, repeat_selection, seal, select, tally,
+  working,
 }
 
 with test_tabs
 
 const sprocket = 17
-
-fn download(tab: BrowserTab) -> Text {
-  tab.click("Catalog page")
-  tab.click("Download CSV")
-  tab.click(role(:tab, "Drawing"))
-  tab.downloads().last()?.text() else ""
-}
 
 // The part's lines in the download, each with its ref, quantity, "Sold alone" and remarks.
 fn line(tab: BrowserTab, part: Str) -> Text {

@@ -92,5 +92,13 @@ pub fn use_list(tab: BrowserTab, text: Str) {
   tab.click("Use this list")
 }
 
+// Downloads the catalog, and comes back to the drawing.
+pub fn download(tab: BrowserTab) -> Text {
+  tab.click("Catalog page")
+  tab.click("Download CSV")
+  tab.click(role(:tab, "Drawing"))
+  tab.downloads().last()?.text() else ""
+}
+
 // The first row of a table that mentions the part.
 pub fn row(tab: BrowserTab, part: Str) -> Text { tab.texts(css("tbody tr", showing: part))[0] }
