@@ -48,7 +48,15 @@ const saved_before_unshown: Str = embed "views/job_with_kit_in_itself.json"
 
 test "a job from before there were unshown pieces is read, and written again, as it was" {
   expect to_json(json.decode<Job>(saved_before_unshown)) == saved_before_unshown.trim()
-  expect json.decode<Job>(saved_before_unshown).figure.callouts.typed.is_empty()
+}
+
+// test/print.mjs prints this job.
+const saved_before_typed: Str = embed "finished_job.json"
+
+test "the finished sample, as it was saved before callouts could be typed, opens with none typed" {
+  opened = json.decode<Job>(saved_before_typed)
+  expect opened.figure == figures.finished() and opened.figure.callouts.typed.is_empty()
+  expect to_json(opened) == saved_before_typed.trim()
 }
 
 test "a job reads back whole, whatever its list says" (parts_csv: Text) {

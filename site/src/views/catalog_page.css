@@ -36,4 +36,17 @@ small { display: block; color: #63418f; font-size: 0.92em }
   .desk { padding: 0; background: none }
   .leaf { margin: 0; padding: 0; box-shadow: none; font-size: 8.5pt }
   .plate { width: 82% }
+
+  /* Only the browser knows where a sheet ends. So the halves are joined into one table, which it
+     runs down both columns of each sheet, with the headings at the top of each. */
+  .entries { columns: 24em 2; column-gap: 1.25em }
+  .halves { display: table; width: 100%; border-spacing: 0 }
+  .halves > :global(*), .halves :global(table) { display: contents }
+  .halves > :global(* + *) :global(thead) { display: none }
+  .halves :global(:is(thead, tr)) { break-inside: avoid }
+
+  /* Chromium only repeats the headings if the first column is four times as tall as they are. So the
+     list begins on a sheet that has that much room, and a list of a few lines isn't split. */
+  .entries::before { content: ""; display: block; column-span: all; height: 8em; margin-bottom: -8em; break-inside: avoid }
+  .halves:not(:has(:global(tr:nth-child(4)))) { break-inside: avoid }
 }

@@ -72,7 +72,7 @@ pub view CatalogPage() {
       </header>
       if work.matters.notice() is some(notice) { <p class="draft">{notice}</p> }
       <Plate/>
-      <Entries/>
+      <div class="entries"><Entries/></div>
       <footer>
         "Quantities are for the whole machine. A square balloon is a kit. A number in brackets can't be ordered alone."
       </footer>

@@ -128,13 +128,18 @@ fn lay_out_for_paper(tab: BrowserTab) {
   tab.set_printing(true)
 }
 
+// This is 1.25em at 8.5pt.
+const column_gap = 14.17
+
 // Paper can't be scrolled, so whatever is outside its column is cut off or covered.
 fn expect_cells_in_their_columns(tab: BrowserTab) {
-  for half in [".halves > :first-child", ".halves > :last-child"] {
-    (room, cells) = (tab.bounding_box(css(half)), tab.bounding_boxes(css("{half} tbody tr > *")))
-    expect cells.size >= 4 * 18
-    expect cells.all(cell => room.x <= cell.x and cell.x + cell.width <= room.x + room.width + 1.0)
-  }
+  (list, cells) = (tab.bounding_box(css(".entries")), tab.bounding_boxes(css("tbody tr > *")))
+  width = (list.width - column_gap) / 2.0
+  counts = [list.x, list.x + list.width - width].map(left => {
+    cells.count(cell => left - 0.1 <= cell.x and cell.x + cell.width <= left + width + 1.0)
+  })
+
+  expect cells.size >= 4 * 36 and counts.sum() == cells.size and counts.all(count => count > 0)
 }
 
 test "a description with no spaces doesn't push the quantities off the printed page" {
