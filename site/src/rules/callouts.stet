@@ -27,6 +27,10 @@ pub proof fn identical_parts_share_a_number(callouts: Callouts, a: PartNumber, b
 // Returns callouts for just these parts. Each newcomer takes the lowest number that's free.
 pub fn Callouts.following(self, parts: [PartNumber]) -> Callouts {
   claim every part: PartNumber { result.places.has(part) == parts.has(part) }
+  claim every part: PartNumber {
+    result.typed.has(part) == (@typed.has(part) and parts.has(part))
+  }
+
   claim every at, place in @places {
     if place is some(part) and parts.has(part) { result.places.get(at) == some(place) }
   }

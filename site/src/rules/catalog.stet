@@ -27,6 +27,7 @@ pub fn lines(figure: Figure, list: PartsList) -> List<Line> {
   }
 
   claim every line in result { figure.callout(line.part) == line.callout }
+  claim every i in 1..result.size { result[i - 1].callout < result[i].callout }
   claim every line in result { is_counted_right(line, figure) }
   claim every line in result { is_sold_right(line, figure, list) }
   claim every line in result { is_shown_right(line, figure) }
@@ -89,7 +90,12 @@ pub fn contents(figure: Figure, kit: Group) -> Map<PartNumber, Integer> {
     count.value() == times_built(kit.members, part, figure.rows) and count.value() > 0
   }
 
+  claim every i in 1..result.size {
+    (figure.callout(result.keys()[i - 1]) else 0) <= (figure.callout(result.keys()[i]) else 0)
+  }
+
   parts = assembly.parts(kit.members).sorted_by(part => figure.callout(part) else 0)
+  prove parts.all_distinct(part => part)
   Map.of(parts, part => (part, quantity(kit.members, part, figure.rows)))
 }
 
@@ -106,6 +112,8 @@ pub fn includes(figure: Figure, part: PartNumber) -> List<Included> {
     result.is_empty()
   }
 
+  claim every i in 1..result.size { result[i - 1].callout < result[i].callout }
+
   kits = kits_numbered(figure, part)
   kit = kits.first() else return []
   items_in(figure, kit)
@@ -113,6 +121,7 @@ pub fn includes(figure: Figure, part: PartNumber) -> List<Included> {
 
 fn items_in(figure: Figure, kit: Group) -> List<Included> {
   claim are_contents(result, figure, kit)
+  claim every i in 1..result.size { result[i - 1].callout < result[i].callout }
 
   contents(figure, kit).map((held, count) => Included {
     callout: figure.callout(held) else panic("every part of a figure has a callout"),

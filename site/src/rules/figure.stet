@@ -137,6 +137,23 @@ pub fn Figure.apply(edit self, change: Change) {
     }
   }
 
+  // It's marked as typed until she lets the page choose, or the part leaves the job.
+  claim every part: PartNumber {
+    @is_typed(part) == match change {
+      :set_callout(chosen, _) if chosen == part and succeeds => true
+      :release_callout(chosen) if chosen == part and succeeds => false
+      else => (old self).is_typed(part) and has_part(@nodes, part)
+    }
+  }
+
+  // Neither change touches a piece or a group, or is refused without need.
+  claim match change {
+    :set_callout(part, callout) => identical(@nodes, old @nodes)
+      and succeeds == (has_part(@nodes, part) and is_free_for(old self, part, callout))
+    :release_callout(part) => identical(@nodes, old @nodes) and succeeds == has_part(@nodes, part)
+    else => true
+  }
+
   // No kit is put inside one of its own number. A saved job may have one that's there already.
   claim every nesting: Nesting {
     if has_nesting(@nodes, nesting) { has_nesting(old @nodes, nesting) }
@@ -188,6 +205,10 @@ pub fn Figure.apply(edit self, change: Change) {
   }
 
   self = Figure { rows, callouts: order.following(assembly.parts(nodes)), nodes }
+}
+
+spec fn is_free_for(figure: Figure, part: PartNumber, callout: Int) -> Bool {
+  every other: PartNumber { other == part or figure.callout(other) != callout }
 }
 
 // A callout that's taken is refused, since a swap would change one that the author didn't touch.

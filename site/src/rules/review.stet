@@ -1,9 +1,10 @@
 // What's still open in a job. The catalog is a draft until nothing is.
-import ./assembly { PartNumber }
+import ./assembly { PartNumber, has_part }
+import ./callouts { TypedCallout }
 import ./catalog { Line }
-import ./figure { Figure }
+import ./figure { Change, Figure }
 import ./parts_list { PartsList, count_in_kit }
-import ./quantity { times_packed }
+import ./quantity { times_built, times_packed }
 import ./reconcile { Disagreement, Topic }
 
 // A saved job may have a list that's refused. Nothing is taken from it or compared with it until
@@ -131,5 +132,33 @@ spec fn matches_engineering(line: Line, list: PartsList) -> Bool {
     :alone(_) => listed.kits.is_empty()
     :only_in(kits) => not kits.is_empty()
       and every kit: PartNumber { kits.has(kit) == listed.kits.has(kit) }
+  }
+}
+
+// The harm would be a catalog that counts otherwise, or stops being a draft, for a change of refs.
+pub proof fn typing_a_callout_changes_nothing_else(
+  before: Figure,
+  list: PartsList,
+  chosen: PartNumber,
+  callout: TypedCallout,
+) {
+  claim if changed(before, :set_callout(chosen, callout)) returns after {
+    count_alike(before, after) and every part: PartNumber {
+      every topic: Topic {
+        reconcile.differs(after, list, part, topic) == reconcile.differs(before, list, part, topic)
+      }
+    }
+  }
+}
+
+fn changed(take figure: Figure, change: Change) -> Figure {
+  figure.apply(change)
+  figure
+}
+
+spec fn count_alike(before: Figure, after: Figure) -> Bool {
+  every part: PartNumber {
+    has_part(after.nodes, part) == has_part(before.nodes, part)
+      and times_built(after.nodes, part, after.rows) == times_built(before.nodes, part, before.rows)
   }
 }
