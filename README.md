@@ -11,6 +11,7 @@ Chromium.
     stet run --watch    # serves it, and prints the address
     stet prove          # proves the claims
     stet test           # runs the tests, some of them in Chromium
+    stet test --scripts # also prints the catalog to PDF, in tmp/printed, and reads it back
 
 ## A question for the owner
 
@@ -109,7 +110,8 @@ part has, typed or not. To pin the callout that a part already has, set it as it
 - **Other tabs.** Either button is refused if another tab has meanwhile taken the part out of the job.
 
 Typing a callout changes no part number or quantity, and neither makes nor clears a disagreement. A
-job from an earlier version of this page opens with nothing typed.
+job from an earlier version of this page opens with nothing typed. An earlier version that opens a
+newer job shows its callouts, but forgets which were typed.
 
 ## Engineering's list
 
@@ -154,13 +156,15 @@ accepted.
 
 | Rule | What's proved | Where the proof stops | In site/src |
 |-|-|-|-|
-| Identical parts share one callout | Two balloons have the same callout exactly when they have the same part number. Each part, shown or not, has one catalog line, with that callout, and no other part has a callout. | | `drawing/overlay`, `rules/catalog`, `rules/figure` |
+| Identical parts share one callout | Two balloons have the same callout exactly when they have the same part number. Each part, shown or not, has one catalog line, with that callout, and no other part has a callout. The lines, and the refs that a kit includes, are in rising order. | | `drawing/overlay`, `rules/catalog`, `rules/figure` |
 | Balloons never overlap | Each drawn piece with a number has one balloon, as does each kit with something drawn in it, and nothing else has any. Any two are apart, outlines included, and all are on the sheet. | At their centers and sizes. Painting them, and their leaders, are tested. | `rules/balloons`, `drawing/overlay` |
 | Quantities multiply exactly | A line's quantity is what you'd count by laying out every copy of every group, with each unshown piece there its count times. So is the part of it that isn't shown. There's no upper limit. A kit includes each part that's in it, at any depth, with its callout and its count for one kit. | If kits with one number differ, it's the contents of one of them. The sentence "Quantity includes 2 not shown." is tested. | `rules/quantity`, `rules/catalog` |
 | A kit's piece isn't orderable alone | A part is orderable exactly when a piece of it is outside every kit and engineering doesn't confine it to one. Any other part points to at least one kit, and its remark begins "Not sold alone." Its kits are the nearest around each of its pieces, and any that engineering names. | The rest of the remark's words are tested. | `rules/sale`, `rules/catalog` |
 | "Not shown." means no balloon | A line's remarks end with "Not shown." exactly when no balloon has its callout. | | `drawing/overlay`, `rules/catalog` |
 | An unshown piece counts as drawn ones would | Draw each one its count times, where it stands. Then every part has the same total and the same count in each kit, is outside every kit or not as before, and disagrees with engineering in the same ways. | The rules in this table then give the lines and reports. That whole catalogs and reports match is also tested, on generated jobs. | `rules/as_drawn` |
-| A change loses no piece | Numbering gives the chosen pieces that number, and leaves the others, and an unshown piece is never left without one. Adding, recounting or removing an unshown piece does that to just that piece. Every other change keeps each piece, its number and its count. A part that's still there keeps its callout, unless you renumber. A refused change leaves the work as it was. | This says nothing of the groups, or of which one a new piece goes in, and doing nothing would keep the pieces too. That a change does what was asked and keeps the other kits and repeats, and which changes are refused, are tested. | `rules/regroup`, `rules/figure` |
+| A change loses no piece | Numbering gives the chosen pieces that number, and leaves the others, and an unshown piece is never left without one. Adding, recounting or removing an unshown piece does that to just that piece. Every other change keeps each piece, its number and its count. A part that's still there keeps its callout, unless you renumber or type another for it. A refused change leaves the work as it was. | This says nothing of the groups, or of which one a new piece goes in, and doing nothing would keep the pieces too. That a change does what was asked and keeps the other kits and repeats, and which changes are refused, are tested. | `rules/regroup`, `rules/figure` |
+| A typed callout lasts | Setting one gives the part that callout and marks it, and leaves every other part's. It's refused exactly when another part has it, or the part isn't in the job. While the part is in the job, no other change to the pieces, groups or rows alters the callout or its mark, and nor does renumbering. **Let the page choose** takes off just the mark. A part that has left, or has just come, has no mark. | The parts list is kept apart from the callouts, and that a new one leaves them alone is tested. So are reading the field, and which callouts new and renumbered parts get. | `rules/figure`, `rules/callouts` |
+| Typing a callout changes nothing else | Every piece and group is as it was, and so are the rows. The job has the same parts, with the same totals, and each disagrees with engineering in the same ways. | | `rules/figure`, `rules/review` |
 | Groups can be told apart | No two choices of group have the same label, and none is "No group". | What the labels say, and that the form and **Move to** list them all, are tested. | `destinations` |
 | No kit is put inside itself | After a change, a kit is inside one of its own number, at any depth, only if it was inside that same kit before. | That's checked on every change, and the check is proved right. Opening a job, Undo and Redo can bring such a kit back. That the catalog is then a draft, and that other changes are still accepted, are tested. | `rules/figure` |
 | No disagreement is missed or made up | A difference in a part's count, in the kits that it's sold in, in its count in each, or between two kits of one number is reported once, exactly when there is one. The counts and kits in each report are the true ones, and one about counts in kits has just the kits that differ, in order. | Kits are only compared for a part that both sides have, and the counts in them only as described above. The sentences are tested. | `rules/reconcile` |
@@ -174,7 +178,8 @@ draws, or that it's given the job in hand.
 These are checked as the page runs, on every change and whenever a job is read: no "every row" group
 is inside another, no kit shares a number with a piece, there are at most 40 groups, none is empty or
 has another's id, and the job has each of the planter's pieces once. There are at most 100 unshown
-pieces, and each has a number, a count from 1 to 999 and an id of its own.
+pieces, and each has a number, a count from 1 to 999 and an id of its own. A job file that marks
+a part as typed, and doesn't have that part, isn't opened.
 
 These are only tested:
 
@@ -185,8 +190,10 @@ These are only tested:
   drawn has no halo or label.
 - That long descriptions, numbers and quantities stay in their columns at the width of A4, and which
   downloaded cells are marked as text. That 140 lines are laid out for print, and that a three-digit
-  callout is inside its balloon. The breaks between sheets were looked at in Chromium's PDF, and have
-  no test. No spreadsheet or printer has been tried.
+  callout is inside its balloon. No spreadsheet or printer has been tried.
+- That the finished sample prints on one A4 sheet, and that 140 lines print once each and in order,
+  down both columns of each sheet, under their headings. That's read from Chromium's PDF, for A4
+  both ways up and for Letter. Other browsers may break the columns differently.
 - That the painted balloons are apart and on the paper. Chromium measures them on both screens, for
   the two fullest sheets and an edited one, and on the drawing for the sample.
 - That a leader ends on its piece or its kit's halo, that leaders don't cross, and that arranging
@@ -196,8 +203,10 @@ These are only tested:
 - That grouping and moving do what was asked, and are refused only when they have to be. Generated
   changes, which include repeating one piece or group and taking unshown pieces along, are compared
   with a model that has no tree.
-- That renumbering goes clockwise and ends with the parts that have no balloon, and the guess at a
-  mistyped number.
+- That renumbering goes clockwise, skips typed callouts and ends with the parts that have no balloon,
+  and that a new part takes the lowest free callout. The model covers these too, but for which way is
+  clockwise.
+- The **Callout** field, with its mark and its refusals, and the guess at a mistyped number.
 - The rest of reading the parts list: its descriptions, which headings and words are known, which
   lists are refused and why, and that the columns' order changes nothing.
 - Saving, two tabs, opening a job whose list or kit is refused, Undo, and the pointer and keys.
