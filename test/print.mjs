@@ -22,7 +22,7 @@ function serveSite() {
     if (!existsSync(file)) return response.writeHead(404).end();
     response.writeHead(200, { "content-type": types[extname(file)] ?? "text/plain" });
     response.end(readFileSync(file));
-  }).listen(process.env.PORT, "127.0.0.1");
+  }).listen(0, "127.0.0.1");
 }
 
 // Returns a function that sends a DevTools command, and waits for its answer.
@@ -58,7 +58,7 @@ async function print(send, job, paper) {
   await tell("Page.enable");
   const source = `localStorage.setItem("job", ${JSON.stringify(JSON.stringify(job))})`;
   await tell("Page.addScriptToEvaluateOnNewDocument", { source });
-  await tell("Page.navigate", { url: `http://127.0.0.1:${process.env.PORT}/` });
+  await tell("Page.navigate", { url: `http://127.0.0.1:${server.address().port}/` });
   await until(`document.querySelectorAll(".screens [role=tab]")[2]?.click(),
     document.querySelector(".leaf tbody tr") !== null`);
   const { data } = await tell("Page.printToPDF", paper);
