@@ -152,28 +152,33 @@ kit. The kits' numbers are put in order as text, so KT-430 comes before KT-90.
 ## The rules
 
 These are proved, for every way of numbering and grouping the pieces and for every parts list that's
-accepted.
+accepted. Three limits apply throughout:
+
+- The proofs cover what the page works out. That the screens, the printed sheets and the downloads
+  show it is only tested. So is the wording of remarks and disagreements, except where the table
+  quotes it.
+- A "change" is one edit to the pieces, groups, rows or callouts. Undo, Redo, opening a file,
+  starting over and another tab's save can replace all of those, typed callouts included, and are
+  only tested. That a new parts list leaves them alone is only tested too.
+- No proof rules out a crash or a hang.
 
 | Rule | What's proved | Where the proof stops | In site/src |
 |-|-|-|-|
-| Identical parts share one callout | Two balloons have the same callout exactly when they have the same part number. Each part, shown or not, has one catalog line, with that callout, and no other part has a callout. The lines, and the refs that a kit includes, are in rising order. | | `drawing/overlay`, `rules/catalog`, `rules/figure` |
-| Balloons never overlap | Each drawn piece with a number has one balloon, as does each kit with something drawn in it, and nothing else has any. Any two are apart, outlines included, and all are on the sheet. | At their centers and sizes. Painting them, and their leaders, are tested. | `rules/balloons`, `drawing/overlay` |
-| Quantities multiply exactly | A line's quantity is what you'd count by laying out every copy of every group, with each unshown piece there its count times. So is the part of it that isn't shown. There's no upper limit. A kit includes each part that's in it, at any depth, with its callout and its count for one kit. | If kits with one number differ, it's the contents of one of them. The sentence "Quantity includes 2 not shown." is tested. | `rules/quantity`, `rules/catalog` |
-| A kit's piece isn't orderable alone | A part is orderable exactly when a piece of it is outside every kit and engineering doesn't confine it to one. Any other part points to at least one kit, and its remark begins "Not sold alone." Its kits are the nearest around each of its pieces, and any that engineering names. | The rest of the remark's words are tested. | `rules/sale`, `rules/catalog` |
+| Identical parts share one callout | Two balloons have the same callout exactly when they have the same part number. Each part, shown or not, has one catalog line, with that callout. A part that isn't in the job has none. The lines, and the refs that a kit includes, are in rising order. | | `drawing/overlay`, `rules/catalog`, `rules/figure` |
+| Balloons never overlap | Each drawn piece with a number has one balloon, as does each kit with something drawn in it, and nothing else has any. No two touch, and all are on the sheet. | Their leaders and the "×" labels are only tested. | `rules/balloons`, `drawing/overlay` |
+| Quantities multiply exactly | A line's quantity is what you'd count on the real machine, however large that is. So is the share of it that isn't shown. A kit includes each part that's in it, at any depth, with its callout and its count for one kit. | If two kits of one number differ, the catalog gives the contents of just one. | `rules/quantity`, `rules/catalog` |
+| A kit's piece isn't orderable alone | A part is orderable exactly when a piece of it is outside every kit and engineering doesn't sell it only in a kit. Any other part's remark begins "Not sold alone.", and it points to at least one kit: the nearest around each of its pieces, and any that engineering names. | | `rules/sale`, `rules/catalog` |
 | "Not shown." means no balloon | A line's remarks end with "Not shown." exactly when no balloon has its callout. | | `drawing/overlay`, `rules/catalog` |
-| An unshown piece counts as drawn ones would | Draw each one its count times, where it stands. Then every part has the same total and the same count in each kit, is outside every kit or not as before, and disagrees with engineering in the same ways. | The rules in this table then give the lines and reports. That whole catalogs and reports match is also tested, on generated jobs. | `rules/as_drawn` |
-| A change loses no piece | Numbering gives the chosen pieces that number, and leaves the others, and an unshown piece is never left without one. Adding, recounting or removing an unshown piece does that to just that piece. Every other change keeps each piece, its number and its count. A part that's still there keeps its callout, unless you renumber or type another for it. A refused change leaves the work as it was. | This says nothing of the groups, or of which one a new piece goes in, and doing nothing would keep the pieces too. That a change does what was asked and keeps the other kits and repeats, and which changes are refused, are tested. | `rules/regroup`, `rules/figure` |
-| A typed callout lasts | Setting one gives the part that callout and marks it, and leaves every other part's. It's refused exactly when another part has it, or the part isn't in the job. While the part is in the job, no other change to the pieces, groups or rows alters the callout or its mark, and nor does renumbering. **Let the page choose** takes off just the mark. A part that has left, or has just come, has no mark. | The parts list is kept apart from the callouts, and that a new one leaves them alone is tested. So are reading the field, and which callouts new and renumbered parts get. | `rules/figure`, `rules/callouts` |
+| An unshown piece counts as drawn ones would | If you drew it as many times as its count, in the same group, no total or count in a kit would change. The same parts would be outside every kit, and the same would disagree with engineering, in the same ways. | | `rules/as_drawn` |
+| A change loses no piece | Numbering changes just the chosen pieces' numbers, and never leaves an unshown piece without one. Adding, recounting or removing an unshown piece touches no other. Every other change keeps each piece, its number and its count. A part that's still there keeps its callout, unless you renumber or type another for it. A refused change leaves the work as it was. | **It isn't proved that a change makes the groups that you asked for,** or keeps the other kits and repeats, though quantities depend on them. That's only tested, as is which of these changes are refused. REVIEWS.md has a case, with two tabs, that goes wrong. | `rules/regroup`, `rules/figure` |
+| A typed callout lasts | Setting one gives the part that callout, marks it as typed, and leaves every other part's alone. It's refused exactly when another part has it, or the part isn't in the job. While the part is in the job, no other change alters the callout or its mark, not even renumbering. **Let the page choose** takes off just the mark. A part that leaves the job loses its mark. | Reading the field, and which callouts new and renumbered parts get, are only tested. | `rules/figure`, `rules/callouts` |
 | Typing a callout changes nothing else | Every piece and group is as it was, and so are the rows. The job has the same parts, with the same totals, and each disagrees with engineering in the same ways. | | `rules/figure`, `rules/review` |
-| Groups can be told apart | No two choices of group have the same label, and none is "No group". | What the labels say, and that the form and **Move to** list them all, are tested. | `destinations` |
-| No kit is put inside itself | After a change, a kit is inside one of its own number, at any depth, only if it was inside that same kit before. | That's checked on every change, and the check is proved right. Opening a job, Undo and Redo can bring such a kit back. That the catalog is then a draft, and that other changes are still accepted, are tested. | `rules/figure` |
-| No disagreement is missed or made up | A difference in a part's count, in the kits that it's sold in, in its count in each, or between two kits of one number is reported once, exactly when there is one. The counts and kits in each report are the true ones, and one about counts in kits has just the kits that differ, in order. | Kits are only compared for a part that both sides have, and the counts in them only as described above. The sentences are tested. | `rules/reconcile` |
-| No column is guessed | Each column that the list is read from has a better right to its role than every other, and a role goes without only if no heading has any. A list with no kit column has no heading that contains "kit". One whose kits aren't read from "Sold only in kit" has none that contains "sold". | Which headings have what right is tested. | `rules/headings`, `rules/parts_list` |
-| No line or kit is dropped, and no word is a kit | The list has just the parts that its rows name. A part's quantity is the sum of its rows. Its kits are all that they name, but for itself and the words for no, and its count in each is the sum of the rows that name that kit. None of the yes and no words is ever a listed kit. No cell or heading has both a line break and the separator, as one that had swallowed a line would. | At the rows that CSV makes of the text. Guessing the separator, allowing inch marks and that no typed line is lost to a stray quote are tested, and so is accepting a sound list. | `rules/parts_list` |
-| An unfinished catalog is a draft | It has a notice, and "draft" in its download's name, exactly when the list can't be used, something disagrees or a piece has no number. Any other catalog has engineering's total for each part, and engineering's kits and count in each for a part that's sold only in kits. It has every part that engineering lists one or more of, and a line for every kit that it points to. | That the page shows the notice and uses the name is tested. | `rules/review` |
-
-A proof is about calls that return, so none rules out a panic or a hang. None says what a screen
-draws, or that it's given the job in hand.
+| Groups can be told apart | In a list of groups, no two have the same label, and none is "No group". | What the labels say, and that every group is listed, are only tested. | `destinations` |
+| No kit is put inside itself | No change puts a kit inside one of its own number, at any depth. That's checked on every change, and the check is proved right. | A saved job may already have such a kit. That its catalog is a draft, and that it can still be worked on, are only tested. | `rules/figure` |
+| No disagreement is missed or made up | Four things are compared: a part's total, the kits that it's sold only in, its count in each of those, and the contents of kits that share a number. Each is reported once, exactly when it differs, with the true counts and kits. | **Nothing checks which kits also hold a part that both sides sell alone.** Kits aren't compared for a part that one side lacks, and the counts in them only once the total and the kits agree. | `rules/reconcile` |
+| No column is guessed | Each column that's read has the best heading for its job, with no tie, and a column is taken as absent only if no heading fits. An accepted list with no kit column has no heading that contains "kit". Unless its kits come from "Sold only in kit", it has none that contains "sold". | That the known headings are those in the table above is only tested. | `rules/headings`, `rules/parts_list` |
+| No line or kit is dropped, and no word is a kit | The list has just the parts that its rows name, and a part's quantity is the sum of its rows. Its kits are those that its rows name, other than its own number, and its count in each is the sum of those rows. No word for yes or no is taken for a kit. No cell or heading has both a line break and the separator. | Splitting the text into rows is only tested: finding the separator, allowing inch marks, and losing no line to a stray quote. So is accepting a sound list. | `rules/parts_list` |
+| An unfinished catalog is a draft | It has a notice, and "draft" in its download's name, exactly when the list can't be used, something disagrees or a piece has no number. Any other catalog has every part that engineering lists one or more of, with engineering's total, and a line for every kit that it points to. A part that's sold only in kits has engineering's kits, and engineering's count in each. | A finished catalog can still show a part that's sold alone in a kit where it doesn't belong, since that isn't compared. | `rules/review` |
 
 These are checked as the page runs, on every change and whenever a job is read: no "every row" group
 is inside another, no kit shares a number with a piece, there are at most 40 groups, none is empty or
@@ -186,6 +191,7 @@ These are only tested:
 - That the screens and the downloads show what those rules work out, including the wording of
   remarks and disagreements, and the sum behind a quantity. The catalog and its download are read
   back for generated jobs, and for the fullest, which has 188 lines.
+- That a generated job's whole catalog and disagreements match those with its unshown pieces drawn.
 - The form for an unshown piece, with its total and its refusals, and that a group with nothing
   drawn has no halo or label.
 - That long descriptions, numbers and quantities stay in their columns at the width of A4, and which
