@@ -58,3 +58,60 @@ saved with no message too, each from the finished sample:
    you, or carry the callout over?
 4. **README.md's question about a callout that's taken is still open.** On the finished sample, every
    ref from 1 to 40 is taken, so to match a low ref of last year's you first move another part away.
+
+## 2027-01-08, at 6e08daf
+
+One small new bug, in the picture. None was found in the catalog's lines. The bug above is still there.
+
+Tried on the built page, in Chromium, with real pointer and key events:
+
+- Which piece a click hits, all over the drawing, and what each leader ends on, with 345 added kits.
+- Box selection, zooming, a phone's taps, shortcuts inside menus, forms and the tree, and printing in
+  dark mode.
+- About 2,500 random steps, of which 600 changed the job. The balloons and the catalog's refs,
+  quantities and "Sold alone" matched a separate count of the saved job. Undo and Redo retraced it.
+- 21 list files in odd encodings or damaged, 47 downloaded cells that look like dates, numbers or
+  formulas, odd group names, the suggested number for every piece, and a table of several pages.
+- Coming Back to the page after another tab's change, an unreadable save, and a killed browser.
+
+### Bug: a kit's balloon can point at a piece that isn't in the kit
+
+**Input.** Start from the finished sample.
+
+1. Select the rivet, press **Repeat**, and save it at 2 times.
+2. Select the rivet again, press **Kit**, and save it as KT-600.
+3. Open **Catalog page**.
+
+**The right answer** is a leader from the kit's balloon, 41, that ends on a visible part of its halo.
+README.md says that "a leader ends on its piece or its kit's halo". The kit holds only rivets.
+
+**What it did.** The leader's dot is on the threads of the opener's axle bolt, which hides the halo
+there. So the bolt, HW-1220, has two balloons, 29 and 41, and a reader could order the rivet kit to
+get it. The list is right: the kit "Includes ref 28 (×12)."
+
+It's rare. Both cases seen had two levels of groups inside the kit. The other was the row cleaner's
+arm, repeated twice over, whose kit's dot touches a tooth of the wheel. None of 201 kits made of one
+to three neighbors in the finished sample's tree went wrong.
+
+### For the owner to decide
+
+1. **One click can replace a job for good.** **Start from a blank drawing** doesn't ask, and its
+   message says "Undo brings back what you had." After a reload, or any change in another tab, it
+   doesn't, and no copy is kept. README.md warns of this, but the page doesn't. Should it ask first,
+   or keep the replaced job? Opening a file and going back to the sample don't ask either.
+2. **A killed browser lost 17 of 20 changes,** which were made over about 40 s. README.md warns of
+   this too. The page opened on the older job. Is that loss acceptable?
+3. **Typing adds to what a field already holds.** Press **Repeat**, type 6 and press Enter, and the
+   piece is used 26 times. In **Add as not shown**, typing 6 gives 16. On a pivot bolt, press `p`, type
+   HW-1025 and press Enter, and it's numbered HW-1052HW-1025. The field shows this before you save.
+   Should typing replace the old value?
+4. **The list's form overwrites another tab's newer list.** Open **Edit or replace the list**, and
+   load a new list in another tab. Correct one line in the first and press **Use this list**. The old
+   list is back, with no message, though Undo restores the new one. Should it be refused, as a
+   group's **Change** form is?
+5. **A finished catalog can have a line with no description.** If engineering's list has none, an
+   unshown part downloads as `41,SD-455,,6,Yes,Not shown.`, and it isn't a draft. With no balloon
+   either, a reader can't tell what the part is. Should the form take a name?
+6. **A kit within a kit reads as if its pieces came twice.** On the finished sample, make the seal,
+   the brush and the seed plate a kit. It "Includes refs 14, 15, 16, 17.", where 15 is the kit that
+   holds 14 and 16. Should it list only 15 and 17?
