@@ -1,4 +1,5 @@
 import test_tabs { BrowserTab, css, open_tab }
+import ../figures
 import ../job { Job }
 import ../sample
 import ../steps { assign, lid, repeat_selection, rivet, select, selected, tally, toolbar, working }
@@ -167,4 +168,45 @@ test "changes that the browser can't keep add up, and are saved once it can" {
   tab.click("Change it to HW-1025")
   tab.reload()
   expect tab.value("Rows") == "8" and tally(tab) == "45 of 48 pieces numbered"
+}
+
+fn choose_file(tab: BrowserTab, contents: [u8]) {
+  tab.add_file("job.json", "application/json", contents)
+  tab.type(css(".top input[type=file]"), "job.json")
+}
+
+fn is_asking(tab: BrowserTab) -> Bool { tab.is_visible("Replace the job in hand?") }
+
+test "a blank drawing is asked about first, and the job can be saved from the question" {
+  set_time_limit(120s)
+  tab = steps.open_figure(figures.finished())
+  choose(tab, "Start from a blank drawing")
+  expect tally(tab) == "48 of 48 pieces numbered" and is_asking(tab)
+  if each("button", "key") == "button" { tab.click("Cancel") } else { tab.press("escape") }
+  expect tally(tab) == "48 of 48 pieces numbered" and not is_asking(tab)
+  tab.reload()
+  expect tally(tab) == "48 of 48 pieces numbered"
+
+  choose(tab, "Start from a blank drawing")
+  tab.click(css("dialog button", text: "Save the job as a file"))
+  tab.click("Replace the job")
+  expect tally(tab) == "0 of 48 pieces numbered"
+  tab.click("Undo")
+  expect tally(tab) == "48 of 48 pieces numbered"
+  tab.click("Redo")
+  tab.reload()
+  choose_file(tab, tab.downloads()[0].body)
+  expect tally(tab) == "0 of 48 pieces numbered" and is_asking(tab)
+  tab.click("Replace the job")
+  expect steps.saved_figure(tab) == figures.finished() and tab.is_visible("Disagreements (2)")
+}
+
+test "going back to the sample is asked about first, but a file that isn't a job is just refused" {
+  tab = steps.open_figure(figures.finished())
+  choose(tab, "Go back to the sample job")
+  expect tally(tab) == "48 of 48 pieces numbered" and is_asking(tab)
+  tab.click("Replace the job")
+  expect tally(tab) == "44 of 48 pieces numbered"
+  choose_file(tab, "hello".bytes)
+  expect tab.is_visible("job.json isn't a job that this page saved.") and not is_asking(tab)
 }
