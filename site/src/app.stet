@@ -2,13 +2,19 @@ import icons { Icon }
 import widgets/tabs
 import widgets/toasts { ToastList }
 import widgets/tooltips { Tooltips }
+import ./state/work
 import ./views/catalog_page { CatalogPage }
 import ./views/commands { Commands }
 import ./views/comparison { Comparison }
 import ./views/group_dialog { GroupDialog }
 import ./views/list_alert { ListAlert }
+import ./views/replace_question
 import ./views/unshown_dialog { UnshownDialog }
 import ./views/workbench { Workbench }
+
+// No command replaces the job until the author has been asked, and has chosen to go ahead.
+claim before work.replace_job(_) { replace_question.ask returned true }
+claim never uses work.revise except [work.apply, work.use_list, work.replace_job]
 
 table Screen | title: Str {
   drawing    | "Drawing"

@@ -45,7 +45,7 @@ pub fn sample_job() -> Job {
 
 // Every change comes through here, and is one step for Undo. It's made to the newest saved job,
 // which this tab may not have heard of yet. Returns whether that changed.
-pub fn revise<E>(make_change: pure fn(edit Job) fails E) -> ignorable Bool fails E {
+fn revise<E>(make_change: pure fn(edit Job) fails E) -> ignorable Bool fails E {
   before = @store.change(newest => {
     found = copy newest
     make_change(edit newest)
@@ -56,6 +56,19 @@ pub fn revise<E>(make_change: pure fn(edit Job) fails E) -> ignorable Bool fails
   @history.record(before)
   true
 }
+
+// A blank drawing keeps engineering's list.
+pub type Replacement = blank_drawing | job(Job)
+
+// Returns whether the job changed.
+pub fn replace_job(next: Replacement) -> Bool {
+  revise(it => it = match next {
+    :blank_drawing => Job { ..it, figure: sample.blank() }
+    :job(other) => copy other
+  })
+}
+
+pub fn use_list(parts_csv: Text) { revise(it => it = Job { ..it, parts_csv }) }
 
 pub fn undo_change() {
   var earlier = copy @saved

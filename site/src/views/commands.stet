@@ -8,9 +8,9 @@ import widgets/menus { Menu, MenuItem }
 import widgets/shortcuts { Command }
 import widgets/toasts
 import ../job { Job }
-import ../sample
 import ../state/selection
 import ../state/work
+import ./replace_question { ReplaceQuestion, save_as_file }
 
 type Shortcut = undo | redo | select_all | select_next | deselect | enter_number | help
 
@@ -39,9 +39,9 @@ pub fn press(event: KeyEvent) {
   }
 }
 
-fn start(news: Str, next: pure fn(Job) -> Job) {
+fn start(news: Str, next: work.Replacement) {
   selection.clear()
-  has_changed = work.revise(it => it = next(it))
+  has_changed = work.replace_job(next)
   toasts.show(if has_changed { "{news} Undo brings back what you had." } else { "{news}" })
 }
 
@@ -50,7 +50,7 @@ action open_file(file: File) {
 
   text = await Files.read_text(file) else ""
   match json.try_decode<Job>(text) {
-    some(opened) => start("Opened {Files.name(file)}.", _ => opened)
+    some(opened) => start("Opened {Files.name(file)}.", :job(opened))
     none => toasts.show("{Files.name(file)} isn't a job that this page saved.", kind: :error)
   }
 }
@@ -88,18 +88,17 @@ pub view Commands() {
     <MoreMenu/>
   </div>
   if @shows_help { <Help/> }
+  <ReplaceQuestion/>
 }
 
 view MoreMenu() {
   <Menu class="ghost icon" aria-label="More">
     view label() { <Icon name={icons.ellipsis}/> }
-    <MenuItem on.click={Files.download(File([job.to_json(work.saved)], "planter-callouts.json"))}>
-      "Save the job as a file"
-    </MenuItem>
-    <MenuItem on.click={start("The drawing is blank.", it => Job { ..it, figure: sample.blank() })}>
+    <MenuItem on.click={save_as_file()}>"Save the job as a file"</MenuItem>
+    <MenuItem on.click={start("The drawing is blank.", :blank_drawing)}>
       "Start from a blank drawing"
     </MenuItem>
-    <MenuItem on.click={start("This is the sample job.", _ => work.sample_job())}>
+    <MenuItem on.click={start("This is the sample job.", :job(work.sample_job()))}>
       "Go back to the sample job"
     </MenuItem>
     <MenuItem on.click={@shows_help = true}>"Keyboard shortcuts"</MenuItem>

@@ -1,7 +1,6 @@
 // The form in which engineering's list is pasted, opened or corrected.
 import uploads { FileButton }
 import widgets/dialog { AlertDialog }
-import ../job { Job }
 import ../rules/parts_list
 import ../state/work
 
@@ -25,8 +24,7 @@ pub view ListDialog(on.close) {
       return
     }
 
-    parts_csv = copy @text
-    work.revise(it => it = Job { ..it, parts_csv })
+    work.use_list(@text)
     on.close()
   }
 
