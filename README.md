@@ -57,9 +57,12 @@ tab has saved, and a group's form is refused if another tab changed that group w
 is a change to an unshown piece that another tab has removed or renumbered, and a new piece for a
 group that it has changed.
 
-**A browser that's killed can lose its last minute of saves.** Opening a file, starting from a blank
-drawing or going back to the sample replaces the job without asking. Undo brings it back, but **after
-a reload the replaced job is gone,** so save it as a file first.
+**A browser that's killed can lose its last minute of saves.**
+
+Opening a job file, starting from a blank drawing and going back to the sample each ask first. Undo
+brings the replaced job back, but **after a reload it's gone,** so the question offers to save it as a
+file, and stays open while you do. **Cancel** or Escape changes nothing. A file that isn't a job is
+refused with no question.
 
 A saved job opens even if its list is refused. Every screen then says why, and **Correct the list**
 has the text. Until it's corrected, nothing is taken from the list or compared with it, and the

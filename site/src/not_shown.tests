@@ -61,10 +61,11 @@ test "two spare knobs finish the catalog, which stays so after a reload and in a
   expect not is_draft(tab)
 
   for label in ["More", "Save the job as a file"] { tab.click(label) }
-  tab.add_file("job.json", "application/json", tab.downloads().last()?.body else [])
-  for label in ["More", "Go back to the sample job"] { tab.click(label) }
+  saved = tab.downloads().last()?.body else []
+  steps.start_over(tab, "Go back to the sample job")
   expect is_draft(tab)
-  tab.type(css(".top input[type=file]"), "job.json")
+  steps.choose_file(tab, saved)
+  steps.go_ahead(tab)
   expect not is_draft(tab)
 
   tab.click("Groups")

@@ -102,3 +102,18 @@ pub fn download(tab: BrowserTab) -> Text {
 
 // The first row of a table that mentions the part.
 pub fn row(tab: BrowserTab, part: Str) -> Text { tab.texts(css("tbody tr", showing: part))[0] }
+
+// Answers the question that comes before the job is replaced.
+pub fn go_ahead(tab: BrowserTab) { tab.click("Replace the job") }
+
+pub fn start_over(tab: BrowserTab, command: Str) {
+  tab.click("More")
+  tab.click(command)
+  go_ahead(tab)
+}
+
+// Gives the page a file to open as a job.
+pub fn choose_file(tab: BrowserTab, contents: [u8]) {
+  tab.add_file("job.json", "application/json", contents)
+  tab.type(css(".top input[type=file]"), "job.json")
+}

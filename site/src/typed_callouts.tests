@@ -50,10 +50,10 @@ test "the lid's 120 takes the place of its 38, and outlasts Undo, a reload and a
   expect callout_of(tab, lid) == "120, typed"
 
   for label in ["More", "Save the job as a file"] { tab.click(label) }
-  tab.add_file("job.json", "application/json", tab.downloads().last()?.body else [])
-  for label in ["More", "Go back to the sample job"] { tab.click(label) }
+  steps.start_over(tab, "Go back to the sample job")
   expect not tab.texts(css(".balloon")).has("120")
-  tab.type(css(".top input[type=file]"), "job.json")
+  steps.choose_file(tab, tab.downloads().last()?.body else [])
+  steps.go_ahead(tab)
   expect callout_of(tab, lid) == "120, typed"
 }
 

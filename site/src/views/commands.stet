@@ -39,7 +39,10 @@ pub fn press(event: KeyEvent) {
   }
 }
 
-fn start(news: Str, next: work.Replacement) {
+action start(news: Text, next: work.Replacement) {
+  skip if running
+
+  if not await replace_question.ask() { return }
   selection.clear()
   has_changed = work.replace_job(next)
   toasts.show(if has_changed { "{news} Undo brings back what you had." } else { "{news}" })

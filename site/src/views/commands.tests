@@ -2,7 +2,10 @@ import test_tabs { BrowserTab, css, open_tab }
 import ../figures
 import ../job { Job }
 import ../sample
-import ../steps { assign, lid, repeat_selection, rivet, select, selected, tally, toolbar, working }
+import ../steps {
+  assign, choose_file, go_ahead, lid, repeat_selection, rivet, select, selected, start_over, tally,
+  toolbar, working,
+}
 
 with test_tabs
 
@@ -42,7 +45,7 @@ test "Undo can't erase another tab's work" {
 
 test "a blank drawing gets its row unit from the keyboard" {
   tab = open_tab("/")
-  choose(tab, "Start from a blank drawing")
+  start_over(tab, "Start from a blank drawing")
   expect tally(tab) == "0 of 48 pieces numbered" and tab.is_visible("Disagreements (41)")
   tab.press("a")
   tab.press_in(css("#piece-{toolbar}"), "shift+enter")
@@ -62,20 +65,20 @@ test "a job is saved as a file and opened again, and another file is refused" {
   tab = open_tab("/")
   tab.type("Rows", "12")
   choose(tab, "Save the job as a file")
-  choose(tab, "Go back to the sample job")
+  start_over(tab, "Go back to the sample job")
   tab.add_file("other.json", "application/json", "[]".bytes)
   tab.type(css(".top input[type=file]"), "other.json")
   expect tab.is_visible("other.json isn't a job that this page saved.") and tab.value("Rows") == "6"
-  tab.add_file("job.json", "application/json", tab.downloads()[0].body)
-  tab.type(css(".top input[type=file]"), "job.json")
+  choose_file(tab, tab.downloads()[0].body)
+  go_ahead(tab)
   expect tab.value("Rows") == "12"
 }
 
 test "starting over only offers Undo if it changed something" {
   tab = open_tab("/")
-  choose(tab, "Go back to the sample job")
+  start_over(tab, "Go back to the sample job")
   expect tab.is_visible("This is the sample job.") and tab.is_disabled("Undo")
-  choose(tab, "Start from a blank drawing")
+  start_over(tab, "Start from a blank drawing")
   expect tab.is_visible("The drawing is blank. Undo brings back what you had.")
   tab.click("Undo")
   expect tally(tab) == "44 of 48 pieces numbered"
@@ -142,8 +145,8 @@ test "whichever control is used, another tab's work is kept, or one Undo brings 
     :group => repeat_selection(tab, "6")
     :renumber => for label in ["Catalog page", "Renumber clockwise"] { tab.click(label) }
     :list => steps.use_list(tab, "Part,Qty\nMINE,1")
-    :blank => choose(tab, "Start from a blank drawing")
-    :sample_job => choose(tab, "Go back to the sample job")
+    :blank => start_over(tab, "Start from a blank drawing")
+    :sample_job => start_over(tab, "Go back to the sample job")
     :undo => tab.click("Undo")
     :redo => tab.click("Redo")
   }
@@ -170,11 +173,6 @@ test "changes that the browser can't keep add up, and are saved once it can" {
   expect tab.value("Rows") == "8" and tally(tab) == "45 of 48 pieces numbered"
 }
 
-fn choose_file(tab: BrowserTab, contents: [u8]) {
-  tab.add_file("job.json", "application/json", contents)
-  tab.type(css(".top input[type=file]"), "job.json")
-}
-
 fn is_asking(tab: BrowserTab) -> Bool { tab.is_visible("Replace the job in hand?") }
 
 test "a blank drawing is asked about first, and the job can be saved from the question" {
@@ -189,7 +187,7 @@ test "a blank drawing is asked about first, and the job can be saved from the qu
 
   choose(tab, "Start from a blank drawing")
   tab.click(css("dialog button", text: "Save the job as a file"))
-  tab.click("Replace the job")
+  go_ahead(tab)
   expect tally(tab) == "0 of 48 pieces numbered"
   tab.click("Undo")
   expect tally(tab) == "48 of 48 pieces numbered"
@@ -197,7 +195,7 @@ test "a blank drawing is asked about first, and the job can be saved from the qu
   tab.reload()
   choose_file(tab, tab.downloads()[0].body)
   expect tally(tab) == "0 of 48 pieces numbered" and is_asking(tab)
-  tab.click("Replace the job")
+  go_ahead(tab)
   expect steps.saved_figure(tab) == figures.finished() and tab.is_visible("Disagreements (2)")
 }
 
@@ -205,8 +203,34 @@ test "going back to the sample is asked about first, but a file that isn't a job
   tab = steps.open_figure(figures.finished())
   choose(tab, "Go back to the sample job")
   expect tally(tab) == "48 of 48 pieces numbered" and is_asking(tab)
-  tab.click("Replace the job")
+  go_ahead(tab)
   expect tally(tab) == "44 of 48 pieces numbered"
   choose_file(tab, "hello".bytes)
   expect tab.is_visible("job.json isn't a job that this page saved.") and not is_asking(tab)
+}
+
+type Replacing = blank | sample_job | file
+
+test "cancelling keeps the job, the selection and Undo, and the command can be chosen again" {
+  set_time_limit(120s)
+  (tab, command) = (steps.open_figure(figures.finished()), each(Replacing.all))
+  for rows in ["7", "8"] { tab.type("Rows", rows) }
+  tab.click("Undo")
+  select(tab, [lid])
+  before = tab.stored(:local, "job")
+  for answer in ["Cancel", "escape", "Replace the job"] {
+    expect tab.stored(:local, "job") == before and selected(tab) == 1
+    expect tab.is_enabled("Undo") and tab.is_enabled("Redo") and not is_asking(tab)
+    match command {
+      :blank => choose(tab, "Start from a blank drawing")
+      :sample_job => choose(tab, "Go back to the sample job")
+      :file => choose_file(tab, job.to_json(work.sample_job()).bytes)
+    }
+
+    expect tab.has_text(css("dialog"), "The job in hand will be replaced.")
+    expect tab.has_text(css("dialog"), "a reload ends Undo")
+    if answer == "escape" { tab.press(answer) } else { tab.click(answer) }
+  }
+
+  expect tally(tab) == "{if command == :blank { 0 } else { 44 }} of 48 pieces numbered"
 }

@@ -42,8 +42,7 @@ test "a list is opened from a file, and Undo brings back the one before" {
 
 test "once everything agrees, the catalog page is no longer a draft" {
   tab = open_tab("/")
-  tab.click("More")
-  tab.click("Start from a blank drawing")
+  steps.start_over(tab, "Start from a blank drawing")
   tab.click("Catalog page")
   expect tab.is_visible("Number a piece on the drawing, and it's listed here.")
   expect tab.count(css(".draft")) == 1

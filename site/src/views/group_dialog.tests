@@ -50,8 +50,8 @@ test "a job that was saved with a kit in itself opens as a draft, and can be wor
     tab.store(:local, "job", job_with_kit_in_itself)
     tab.reload()
   } else {
-    tab.add_file("job.json", "application/json", job_with_kit_in_itself.bytes)
-    tab.type(css(".top input[type=file]"), "job.json")
+    steps.choose_file(tab, job_with_kit_in_itself.bytes)
+    steps.go_ahead(tab)
   }
 
   expect tab.count(css(".halo")) == 10

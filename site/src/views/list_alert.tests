@@ -47,8 +47,7 @@ test "a job whose list an earlier page accepted opens whole, with the list's tex
 
 test "work goes on meanwhile, and the catalog is a draft until the list's text is corrected" {
   tab = open_with_list("Part,Weight\nALL,48")
-  tab.click("More")
-  tab.click("Start from a blank drawing")
+  steps.start_over(tab, "Start from a blank drawing")
   tab.press("a")
   assign(tab, "ALL")
   tab.reload()

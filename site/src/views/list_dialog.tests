@@ -144,14 +144,13 @@ test "a job that was saved with such a list opens whole, and the list can be cor
   set_time_limit(120s)
   tab = open_tab("/")
   callouts = tab.texts(css(".balloon"))
-  tab.click("More")
-  tab.click("Start from a blank drawing")
+  steps.start_over(tab, "Start from a blank drawing")
   if each("browser", "file") == "browser" {
     tab.store(:local, "job", job_with_yes)
     tab.reload()
   } else {
-    tab.add_file("job.json", "application/json", job_with_yes.bytes)
-    tab.type(css(".top input[type=file]"), "job.json")
+    steps.choose_file(tab, job_with_yes.bytes)
+    steps.go_ahead(tab)
   }
 
   expect tally(tab) == "44 of 48 pieces numbered" and tab.count(css(".halo")) == 9
