@@ -2,7 +2,7 @@
 import test_tabs { BrowserTab, css }
 import ./figures
 import ./sample
-import ./steps { brush, lid, open_figure, row, select }
+import ./steps { brush, lid, open_figure, rivet, row, select }
 
 with test_tabs
 
@@ -42,4 +42,50 @@ test "a number that's typed after “p” replaces the piece's old one" {
   expect tab.attribute(css("#piece-10"), "aria-label") == "Pivot bolt, HW-1025"
   tab.click("Catalog page")
   expect row(tab, "HW-1025").ends_with(" 12") and row(tab, "HW-1052").ends_with(" 12")
+}
+
+type Selected = piece | kit | repeat | row_unit
+
+test "whichever control puts the cursor in a field, the field then holds just what's typed" {
+  set_time_limit(240s)
+  tab = open_figure(figures.finished())
+  var controls: List<Text> = [
+    "Every row",
+    "Repeat",
+    "Kit",
+    "Add a part not shown",
+    "Add as not shown: SD-455",
+  ]
+  selected = each(Selected.all)
+  select(tab, [rivet])
+  match selected {
+    :piece => {}
+    :kit => tab.click(css(".breadcrumbs button", text: "Opener blade kit"))
+    :repeat => tab.click(css(".breadcrumbs button", text: "Repeated set"))
+    :row_unit => tab.click(css(".breadcrumbs button", text: "Row unit"))
+  }
+
+  controls.push(if selected == :piece { "p" } else { "Change" })
+  for control in controls {
+    if control == "p" { tab.press(control) } else { tab.click(control) }
+    press_keys(tab, "71")
+    expect (control, tab.value(css("input:focus"))) == (control, "71")
+    if control != "p" { tab.click("Cancel") }
+  }
+}
+
+test "a field that's clicked keeps its value, and so does the parts list's text" {
+  set_time_limit(120s)
+  tab = open_figure(figures.finished())
+  select(tab, [lid])
+  tab.press("p")
+  tab.click("Callout")
+  tab.click("Part number")
+  press_keys(tab, "A")
+  expect tab.value("Part number") == "SD-412A"
+  tab.press("escape")
+  for label in ["Parts list", "Edit or replace the list"] { tab.click(label) }
+  press_keys(tab, "§")
+  expect tab.value("Parts list text").cut_text("§") is (before, some(after))
+    and before + after == sample.parts_csv
 }
