@@ -28,7 +28,8 @@ A first visit finds a job half done, with mistakes to find. The ⋯ menu has a b
   **Move to** or the Groups tree rearranges them. Click a disagreement to see its pieces. Scroll to
   zoom, after which a drag pans and a Shift-drag selects. `?` lists the keys.
   In a number's field, Enter takes the highlighted match, so SD-41 becomes SD-412. **Assign** keeps
-  what was typed.
+  what was typed. When the page puts the cursor in a one-line field, it selects the value, so typing
+  replaces it. It never selects the parts list's text.
 - **Parts list** puts both counts side by side, and downloads the disagreements. Paste or open your
   own list there, as CSV or spreadsheet cells.
 - **Catalog page** prints, or downloads as CSV. A part keeps its callout while you work, so press

@@ -10,6 +10,7 @@ import widgets/toasts
 import ../job { Job }
 import ../state/selection
 import ../state/work
+import ./cursor
 import ./replace_question { ReplaceQuestion, save_as_file }
 
 type Shortcut = undo | redo | select_all | select_next | deselect | enter_number | help
@@ -34,7 +35,7 @@ pub fn press(event: KeyEvent) {
     :select_all => selection.select_pieces(work.pieces.map(piece => piece.id))
     :select_next => selection.select_next_unnumbered()
     :deselect => selection.clear()
-    :enter_number => Window.focus("part-number")
+    :enter_number => cursor.put_in("part-number")
     :help => @shows_help = true
   }
 }

@@ -4,6 +4,7 @@ import ../rules/assembly { Group, Kind }
 import ../rules/figure { Change, Figure }
 import ../state/selection
 import ../state/work
+import ./cursor
 import ./part_field { PartField, number_advice, times_advice }
 
 pub table Choice | label: Str               | hint: Str {
@@ -56,7 +57,7 @@ fn open(start: GroupDraft) {
   @opened_on = work.current
   @problem = ""
   @is_open = true
-  Window.focus(if start.choice == :every_row { "group-name" } else { "group-detail" })
+  cursor.put_in(if start.choice == :every_row { "group-name" } else { "group-detail" })
 }
 
 fn typed_kind() -> Kind? {

@@ -7,6 +7,7 @@ import ../rules/figure { Change }
 import ../rules/quantity { quantity }
 import ../state/selection
 import ../state/work
+import ./cursor
 import ./part_facts { Listed }
 import ./part_field { PartField, number_advice, times_advice }
 
@@ -28,7 +29,7 @@ pub fn open(number: Str) {
   @draft = UnshownDraft { number }
   @problem = ""
   @is_open = true
-  Window.focus(if number.is_empty() { "unshown-number" } else { "unshown-count" })
+  cursor.put_in(if number.is_empty() { "unshown-number" } else { "unshown-count" })
 }
 
 // Tries the change on a copy, so it's none for one that would be refused.
