@@ -1,0 +1,86 @@
+// Forms that are left open while another tab works on the job.
+import test_tabs { BrowserTab, css, open_tab }
+import ./figures
+import ./steps { assign, brush, download, lid, move_to, open_figure, saved_figure, seal, select }
+
+with test_tabs
+
+const shim = 24
+const blade = 25
+const axle_bolt = 28
+
+const group_changed = "Another tab has changed this group. Cancel, and select it again."
+
+fn alert(tab: BrowserTab) -> Text { tab.texts(css("dialog [role=alert]")).join("") }
+
+fn select_group(tab: BrowserTab, member: Int, name: Str) {
+  select(tab, [member])
+  tab.click(css(".breadcrumbs button", text: name))
+}
+
+// The download's lines for the seal, the meter wear kit and the brush.
+fn wear_kit_lines(tab: BrowserTab) -> List<Text> {
+  download(tab).lines()[14..=16].map(line => "{line}")
+}
+
+fn wear_kits(count: Int) -> List<Text> {
+  [
+    "14,SD-434,Meter seal,{count},No,Not sold alone. In kit 15 (KT-430).",
+    "15,KT-430,Meter wear kit,{count},Yes,\"Includes refs 14, 16.\"",
+    "16,SD-436,Meter brush,{count},No,Not sold alone. In kit 15 (KT-430).",
+  ]
+}
+
+test "Repeat on a kit is refused once another tab has moved a piece into it" {
+  set_time_limit(120s)
+  (first, second) = (open_tab("/"), open_tab("/"))
+  select_group(first, brush, "Meter wear kit")
+  first.click("Repeat")
+  select(second, [seal])
+  move_to(second, "Meter wear kit")
+  first.click("Save the group")
+  expect wear_kit_lines(second) == wear_kits(6) and alert(first) == group_changed
+
+  first.click("Cancel")
+  select_group(first, brush, "Meter wear kit")
+  steps.repeat_selection(first, "2")
+  expect wear_kit_lines(first) == wear_kits(12)
+}
+
+test "it's refused once another tab has taken a piece out, but not for work elsewhere" {
+  set_time_limit(120s)
+  (first, second) = (open_figure(figures.finished()), open_tab("/"))
+  select_group(first, brush, "Meter wear kit")
+  first.click("Repeat")
+  if each("seal", "lid") == "seal" {
+    select(second, [seal])
+    move_to(second, "Row unit")
+    first.click("Save the group")
+    expect steps.working(second) == "1 drawn × 6 rows = 6" and alert(first) == group_changed
+  } else {
+    select(second, [lid])
+    assign(second, "SD-413")
+    first.click("Save the group")
+    expect wear_kit_lines(first) == wear_kits(12) and download(first).contains("SD-413")
+  }
+}
+
+test "a group that another tab has added to can't be repeated or made a kit" {
+  set_time_limit(120s)
+  (first, second) = (open_figure(figures.finished()), open_tab("/"))
+  if each("Repeat", "Kit") == "Repeat" {
+    select_group(first, blade, "Opener blade kit")
+    first.click("Repeat")
+    steps.add_unshown(second, "1", "HW-0200", "Opener blade kit")
+  } else {
+    select_group(first, shim, "Shim stack")
+    first.click("Kit")
+    first.type("Kit's part number", "KT-520")
+    select(second, [axle_bolt])
+    move_to(second, "Shim stack")
+  }
+
+  theirs = saved_figure(second)
+  first.click("Save the group")
+  expect alert(first) == group_changed and saved_figure(first) == theirs
+}
