@@ -221,11 +221,11 @@ test "a form that was left open doesn't change a kit that another tab has made s
   expect second.is_visible("1 piece, sold together as KT-412.")
 }
 
-type Meanwhile = rows_changed | ungrouped | swapped | made_a_kit
+type Meanwhile = rows_changed | ungrouped | swapped | made_a_kit | added_to
 
 test "a form acts on what it was opened for, or says that it can't, whatever another tab does" {
   set_time_limit(240s)
-  (button, meanwhile) = (each("Change", "Repeat"), each(Meanwhile.all))
+  (button, meanwhile, is_heard) = (each("Change", "Repeat"), each(Meanwhile.all), each(true, false))
   var figure = sample.half_done()
   tab = open_tab("/")
   select_gauge_wheel(tab)
@@ -237,13 +237,15 @@ test "a form acts on what it was opened for, or says that it can't, whatever ano
     :ungrouped => {}
     :swapped => figure.apply(:add_group([lid], "Lid kit", :kit("KT-412")))
     :made_a_kit => figure.apply(:edit_group(9, "Wheel kit", :kit("KT-612")))
+    :added_to => figure.apply(:move([:piece(lid)], 9, none))
   }
 
-  tab.store(:local, "job", job.to_json(Job { figure, parts_csv: sample.parts_csv }))
+  theirs = job.to_json(Job { figure, parts_csv: sample.parts_csv })
+  tab.store(:local, "job", theirs, is_heard: is_heard)
   tab.click("Save the group")
-  is_refused = button == "Change" and meanwhile != :rows_changed
+  is_refused = meanwhile != :rows_changed
   expect tab.count(css("dialog [role=alert]")) == Int(is_refused)
-  if button == "Repeat" {
+  if button == "Repeat" and not is_refused {
     figure.apply(:add_group([30, tire, rim, 33], "Repeated set", :repeated(5)))
   } else if not is_refused {
     figure.apply(:edit_group(9, "Gauge wheel, each side", :repeated(5)))

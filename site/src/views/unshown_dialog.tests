@@ -74,7 +74,7 @@ test "the 100th unshown piece is added, and a 101st is refused" {
   expect alert(tab) == "A job can have at most 100 pieces that aren't shown."
 }
 
-type Meanwhile = added | ungrouped | swapped
+type Meanwhile = added | ungrouped | swapped | swapped_for_its_like
 
 test "the piece goes in the chosen group, or is refused, whatever another tab does" {
   set_time_limit(240s)
@@ -89,6 +89,7 @@ test "the piece goes in the chosen group, or is refused, whatever another tab do
   }
 
   if meanwhile == :swapped { figure.apply(:repeat_piece(rivet, "Rivets", 6)) }
+  if meanwhile == :swapped_for_its_like { figure.apply(:repeat_piece(rivet, "Shim stack", 3)) }
   tab.store(:local, "job", job.to_json(Job { figure, parts_csv: "" }), is_heard: is_heard)
   tab.click("Save the part")
   if meanwhile == :added {
