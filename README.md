@@ -54,9 +54,13 @@ such as 0406, 3-4 or DEC-10. Excel shows that mark, and a program that reads the
 
 The job is kept in the browser, and can be saved as a file. Undo goes back 200 changes, and starts
 afresh at a reload or when another tab changes the job. A change is made to the newest job that any
-tab has saved, and a group's form is refused if another tab changed that group while it was open. So
-is a change to an unshown piece that another tab has removed or renumbered, and a new piece for a
-group that it has changed.
+tab has saved. It's refused, with the reason, if another tab has overtaken it:
+
+- **Change**, **Repeat**, **Kit** or **Every row** on a selected group, if that group has gone, or it
+  or anything in it has changed, even a piece's number. Work elsewhere doesn't block the form.
+- Any new group, if the groups that it would go around aren't as they were when its form opened.
+- A change to an unshown piece that has been removed or renumbered.
+- A new unshown piece, if its group has gone, has another name or kind, or has none of its old pieces.
 
 **A browser that's killed can lose its last minute of saves.**
 
@@ -174,7 +178,7 @@ accepted. Three limits apply throughout:
 | A kit's piece isn't orderable alone | A part is orderable exactly when a piece of it is outside every kit and engineering doesn't sell it only in a kit. Any other part's remark begins "Not sold alone.", and it points to at least one kit: the nearest around each of its pieces, and any that engineering names. | | `rules/sale`, `rules/catalog` |
 | "Not shown." means no balloon | A line's remarks end with "Not shown." exactly when no balloon has its callout. | | `drawing/overlay`, `rules/catalog` |
 | An unshown piece counts as drawn ones would | If you drew it as many times as its count, in the same group, no total or count in a kit would change. The same parts would be outside every kit, and the same would disagree with engineering, in the same ways. | | `rules/as_drawn` |
-| A change loses no piece | Numbering changes just the chosen pieces' numbers, and never leaves an unshown piece without one. Adding, recounting or removing an unshown piece touches no other. Every other change keeps each piece, its number and its count. A part that's still there keeps its callout, unless you renumber or type another for it. A refused change leaves the work as it was. | **It isn't proved that a change makes the groups that you asked for,** or keeps the other kits and repeats, though quantities depend on them. That's only tested, as is which of these changes are refused. REVIEWS.md has a case, with two tabs, that goes wrong. | `rules/regroup`, `rules/figure` |
+| A change loses no piece | Numbering changes just the chosen pieces' numbers, and never leaves an unshown piece without one. Adding, recounting or removing an unshown piece touches no other. Every other change keeps each piece, its number and its count. A part that's still there keeps its callout, unless you renumber or type another for it. A refused change leaves the work as it was. | **It isn't proved that a change makes the groups that you asked for,** or keeps the other kits and repeats, though quantities depend on them. That's only tested, as is which of these changes are refused. | `rules/regroup`, `rules/figure` |
 | A typed callout lasts | Setting one gives the part that callout, marks it as typed, and leaves every other part's alone. It's refused exactly when another part has it, or the part isn't in the job. While the part is in the job, no other change alters the callout or its mark, not even renumbering. **Let the page choose** takes off just the mark. A part that leaves the job loses its mark. | Reading the field, and which callouts new and renumbered parts get, are only tested. | `rules/figure`, `rules/callouts` |
 | Typing a callout changes nothing else | Every piece and group is as it was, and so are the rows. The job has the same parts, with the same totals, and each disagrees with engineering in the same ways. | | `rules/figure`, `rules/review` |
 | Groups can be told apart | In a list of groups, no two have the same label, and none is "No group". | What the labels say, and that every group is listed, are only tested. | `destinations` |

@@ -84,3 +84,16 @@ test "a group that another tab has added to can't be repeated or made a kit" {
   first.click("Save the group")
   expect alert(first) == group_changed and saved_figure(first) == theirs
 }
+
+test "Repeat on all of a kit's pieces is refused once they're only some of them" {
+  set_time_limit(120s)
+  (first, second) = (open_figure(figures.finished()), open_tab("/"))
+  select(first, [seal, brush])
+  first.click("Repeat")
+  select(second, [lid])
+  move_to(second, "Meter wear kit")
+  theirs = saved_figure(second)
+  first.click("Save the group")
+  expect alert(first) == "Another tab has changed or removed “Meter wear kit”, so choose again."
+  expect saved_figure(first) == theirs
+}

@@ -63,6 +63,15 @@ fn Change.piece_ids(self) -> List<Int> {
   }
 }
 
+// The selected group that a form is about.
+fn Change.group_id(self) -> Int? {
+  match self {
+    :enclose_group(selected, _, _) => selected.id
+    :edit_group(id, _, _) => id
+    else => none
+  }
+}
+
 pub type Refusal =
   | straddles(group: Text)
   | rows_in_rows(outer: Text, inner: Text)
@@ -72,6 +81,7 @@ pub type Refusal =
   | too_many_unshown
   | callout_taken(callout: Int, holder: PartNumber)
   | changed_elsewhere(name: Text)
+  | group_changed
 
 pub fn Refusal.message(self) -> Text {
   match self {
@@ -86,6 +96,7 @@ pub fn Refusal.message(self) -> Text {
     :callout_taken(callout, holder) =>
       "{holder} already has callout {callout}. Give that part another one first."
     :changed_elsewhere(name) => "Another tab has changed or removed “{name}”, so choose again."
+    :group_changed => "Another tab has changed this group. Cancel, and select it again."
   }
 }
 
@@ -227,15 +238,35 @@ fn Figure.release_callout(edit self, part: PartNumber) {
   @callouts.release(part)
 }
 
-// Since the change was chosen on `seen`, another tab may have removed one of its unshown pieces,
-// and given the id to a new one.
+// The change was chosen on `seen`, and another tab may have been at work since.
 pub fn Figure.refuse_if_stale(self, change: Change, seen: Figure) {
+  if change.group_id() is some(id) and @group(id) != seen.group(id) { fail Refusal.group_changed }
+
+  // It may have removed one of the unshown pieces, and given the id to a new one.
   (ids, here) = (change.piece_ids(), assembly.unshown_pieces(@nodes))
   for piece in assembly.unshown_pieces(seen.nodes) {
     if ids.has(piece.id) and not here.any(it => it.id == piece.id and it.number == piece.number) {
       fail Refusal.changed_elsewhere(piece.number else "")
     }
   }
+
+  // The same pieces may now be only part of a kit, or the whole of one.
+  (meant, found) = (seen.groups_taken_by(change), @groups_taken_by(change))
+  if (meant + found).first_where(it => meant.has(it) != found.has(it)) is some(group) {
+    fail Refusal.changed_elsewhere(group.name)
+  }
+}
+
+// The groups that a new group goes around because it takes all of their pieces. Repeating one piece
+// or a selected group takes nothing else.
+fn Figure.groups_taken_by(self, change: Change) -> List<Group> {
+  ids = match change {
+    :add_group(chosen, _, _) => regroup.taken_along(@nodes, chosen)
+    :enclose_group(selected, _, kind) if kind is not :repeated(_) => selected.piece_ids()
+    else => return []
+  }
+
+  assembly.groups(@nodes).filter(group => group.piece_ids().all(id => ids.has(id)))
 }
 
 // The parts that have no balloon go last, in order of their numbers.
@@ -244,9 +275,10 @@ fn Figure.in_new_order(self, first: [PartNumber]) -> List<PartNumber> {
   first.filter(part => shown.has(part)) + shown + assembly.parts(@nodes).sorted()
 }
 
-// What the group holds may have changed.
+// What the group holds may have changed, but one with none of the same pieces is another group.
 fn Figure.has_group_like(self, chosen: Group) -> Bool {
   @group(chosen.id) is some(group) and group.name == chosen.name and group.kind == chosen.kind
+    and group.piece_ids().any(id => chosen.piece_ids().has(id))
 }
 
 // The ids of all groups but this one and those within it.

@@ -74,7 +74,7 @@ test "repeating a group that has since gone is refused" {
   selected = seen.group(2) else panic("no such group")
   var figure = copy seen
   figure.apply(:ungroup(2))
-  expect figure.refuse_if_stale(:enclose_group(selected, "Set", :repeated(3)), seen) fails _
+  expect figure.refuse_if_stale(:enclose_group(selected, "Set", :repeated(3)), seen) fails Refusal.group_changed
 }
 
 type Few = Int where 0 <= it <= 5
@@ -448,10 +448,11 @@ test "whatever another tab does, a form makes the group that was meant, or has t
     forms.push(:add_group(group.piece_ids(), "Mine", kind_of(kind)))
   }
 
-  for piece in assembly.pieces(seen.nodes) {
+  pieces = assembly.pieces(seen.nodes)
+  for i, piece in pieces {
     forms.push(:repeat_piece(piece.id, "Mine", 2))
     forms.push(:add_group([piece.id], "Mine", kind_of(kind)))
-    forms.push(:add_group([piece.id, piece.id + 1], "Mine", kind_of(kind)))
+    forms.push(:add_group([piece.id, pieces[(i + 1) % pieces.size].id], "Mine", kind_of(kind)))
   }
 
   for form in forms { expect_as_asked_or_refused(form, seen, newest) }

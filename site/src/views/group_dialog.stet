@@ -98,11 +98,6 @@ fn save() {
     return
   }
 
-  if @draft.subject is :group(opened) and work.current.group(opened.id) != opened {
-    @problem = "Another tab has changed this group. Cancel, and select it again."
-    return
-  }
-
   id = if @draft.subject is :group(opened) { opened.id } else { work.current.unused_id() }
   work.apply(change_for(kind), opened_on: @opened_on) catch refusal {
     @problem = refusal.message()
