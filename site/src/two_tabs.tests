@@ -1,6 +1,7 @@
 // Forms that are left open while another tab works on the job.
 import test_tabs { BrowserTab, css, open_tab }
 import ./figures
+import ./sample
 import ./steps { assign, brush, download, lid, move_to, open_figure, saved_figure, seal, select }
 
 with test_tabs
@@ -96,4 +97,39 @@ test "Repeat on all of a kit's pieces is refused once they're only some of them"
   first.click("Save the group")
   expect alert(first) == "Another tab has changed or removed “Meter wear kit”, so choose again."
   expect saved_figure(first) == theirs
+}
+
+fn with_six_knobs() -> Text { sample.parts_csv.replace("Knob,8", "Knob,6") }
+
+fn open_list_form(tab: BrowserTab) {
+  for label in ["Parts list", "Edit or replace the list"] { tab.click(label) }
+}
+
+test "the list's form is refused once another tab has changed the list, and keeps its text" {
+  set_time_limit(120s)
+  (first, second) = (open_figure(figures.finished()), open_tab("/"))
+  open_list_form(first)
+  steps.use_list(second, with_six_knobs())
+  mine = first.value("Parts list text").replace("Shank", "Shank casting")
+  first.type("Parts list text", mine)
+  first.click("Use this list")
+  expect alert(first).starts_with("Another tab has changed the list since this form opened.")
+  expect first.value("Parts list text") == mine
+
+  for label in ["Cancel", "Drawing"] { first.click(css("button", text: label)) }
+  expect first.is_visible("Disagreements (1)")
+  open_list_form(first)
+  expect first.value("Parts list text") == with_six_knobs()
+}
+
+test "another tab's work on the drawing doesn't block the list's form" {
+  set_time_limit(120s)
+  (first, second) = (open_figure(figures.finished()), open_tab("/"))
+  open_list_form(first)
+  select(second, [lid])
+  assign(second, "SD-413")
+  first.type("Parts list text", with_six_knobs())
+  first.click("Use this list")
+  expect first.count(css("dialog")) == 0 and second.is_visible("Disagreements (3)")
+  expect second.value("Part number") == "SD-413"
 }
