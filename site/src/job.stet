@@ -14,6 +14,18 @@ pub fn to_json(job: Job) -> Text {
   json.encode_deep(job) catch _ { panic("a figure has too few groups to be that deep") }
 }
 
+pub data ListChanged {}
+
+// `seen` is the list that the author began from.
+pub fn Job.replace_list(edit self, parts_csv: Str, seen: Str) fails ListChanged {
+  // No list is lost that she hasn't seen, and nothing else blocks hers.
+  claim succeeds == (old @parts_csv == seen)
+  claim @parts_csv == if succeeds { parts_csv } else { old @parts_csv[..] }
+  claim identical(@figure, old @figure)
+
+  self = Job { ..self, parts_csv }
+}
+
 fn fits_drawing(work: Figure) -> Bool {
   (pieces, groups) = (assembly.pieces(work.nodes), assembly.groups(work.nodes))
   assembly.drawn_pieces(work.nodes).map(piece => piece.id).sorted()

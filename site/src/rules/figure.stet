@@ -277,7 +277,9 @@ fn Figure.in_new_order(self, first: [PartNumber]) -> List<PartNumber> {
 
 // What the group holds may have changed, but one with none of the same pieces is another group.
 fn Figure.has_group_like(self, chosen: Group) -> Bool {
-  @group(chosen.id) is some(group) and group.name == chosen.name and group.kind == chosen.kind
+  @group(chosen.id) is some(group)
+    and group.name == chosen.name
+    and group.kind == chosen.kind
     and group.piece_ids().any(id => chosen.piece_ids().has(id))
 }
 

@@ -74,7 +74,10 @@ test "repeating a group that has since gone is refused" {
   selected = seen.group(2) else panic("no such group")
   var figure = copy seen
   figure.apply(:ungroup(2))
-  expect figure.refuse_if_stale(:enclose_group(selected, "Set", :repeated(3)), seen) fails Refusal.group_changed
+  expect figure.refuse_if_stale(
+    :enclose_group(selected, "Set", :repeated(3)),
+    seen,
+  ) fails Refusal.group_changed
 }
 
 type Few = Int where 0 <= it <= 5

@@ -68,7 +68,9 @@ pub fn replace_job(next: Replacement) -> Bool {
   })
 }
 
-pub fn use_list(parts_csv: Text) { revise(it => it = Job { ..it, parts_csv }) }
+pub fn use_list(parts_csv: Text, opened_on: Text) {
+  revise(it => it.replace_list(parts_csv, opened_on))
+}
 
 pub fn undo_change() {
   var earlier = copy @saved

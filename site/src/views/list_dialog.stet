@@ -6,6 +6,7 @@ import ../state/work
 
 pub view ListDialog(on.close) {
   var text = work.saved.parts_csv
+  var opened_on = work.saved.parts_csv
   var problem = work.list_problem else ""
 
   action read_file(file: File) {
@@ -24,7 +25,7 @@ pub view ListDialog(on.close) {
       return
     }
 
-    work.use_list(@text)
+    work.use_list(@text, @opened_on)
     on.close()
   }
 
