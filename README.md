@@ -61,6 +61,8 @@ tab has saved. It's refused, with the reason, if another tab has overtaken it:
 - Any new group, if the groups that it would go around aren't as they were when its form opened.
 - A change to an unshown piece that has been removed or renumbered.
 - A new unshown piece, if its group has gone, has another name or kind, or has none of its old pieces.
+- The list's form, if the job's list isn't the one that it opened on. It keeps your text, so that you
+  can copy it. Work on the drawing doesn't block it.
 
 **A browser that's killed can lose its last minute of saves.**
 

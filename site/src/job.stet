@@ -17,12 +17,13 @@ pub fn to_json(job: Job) -> Text {
 pub data ListChanged {}
 
 // `seen` is the list that the author began from.
-pub fn Job.replace_list(edit self, parts_csv: Str, seen: Str) fails ListChanged {
+pub fn Job.replace_list(edit self, parts_csv: Str, seen: Str) {
   // No list is lost that she hasn't seen, and nothing else blocks hers.
   claim succeeds == (old @parts_csv == seen)
   claim @parts_csv == if succeeds { parts_csv } else { old @parts_csv[..] }
   claim identical(@figure, old @figure)
 
+  if @parts_csv != seen { fail ListChanged {} }
   self = Job { ..self, parts_csv }
 }
 

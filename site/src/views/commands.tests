@@ -144,7 +144,13 @@ test "whichever control is used, another tab's work is kept, or one Undo brings 
     :number => assign(tab, "MINE")
     :group => repeat_selection(tab, "6")
     :renumber => for label in ["Catalog page", "Renumber clockwise"] { tab.click(label) }
-    :list => steps.use_list(tab, "Part,Qty\nMINE,1")
+    :list => {
+      // The first form opens on a list that's out of date.
+      steps.use_list(tab, "Part,Qty\nMINE,1")
+      expect tab.stored(:local, "job") == job.to_json(theirs)
+      tab.click("Cancel")
+      steps.use_list(tab, "Part,Qty\nMINE,1")
+    }
     :blank => start_over(tab, "Start from a blank drawing")
     :sample_job => start_over(tab, "Go back to the sample job")
     :undo => tab.click("Undo")

@@ -68,3 +68,16 @@ test "work goes on meanwhile, and the catalog is a draft until the list's text i
   tab.click("Undo")
   expect alerts(tab).size == 1 and tab.count(css(".draft")) == 1
 }
+
+test "a correction is refused if another tab has corrected the list meanwhile" {
+  tab = open_with_list("Part,Weight\nALL,48")
+  tab.click("Correct the list")
+  theirs = job.to_json(Job { figure: sample.half_done(), parts_csv: "Part,Qty\nTHEIRS,1" })
+  tab.store(:local, "job", theirs, is_heard: each(true, false))
+  tab.type("Parts list text", "Part,Qty\nMINE,1")
+  for _ in 0..2 {
+    tab.click("Use this list")
+    expect tab.has_text(css("dialog [role=alert]"), "Another tab has changed the list")
+    expect tab.stored(:local, "job") == theirs and tab.value("Parts list text").contains("MINE")
+  }
+}

@@ -25,7 +25,12 @@ pub view ListDialog(on.close) {
       return
     }
 
-    work.use_list(@text, @opened_on)
+    work.use_list(@text, @opened_on) catch _ {
+      @problem = "Another tab has changed the list since this form opened. "
+        + "Copy any text that you need, then cancel and open the form again."
+      return
+    }
+
     on.close()
   }
 
