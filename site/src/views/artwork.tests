@@ -1,5 +1,7 @@
-import test_tabs { BoundingBox, css, open_tab, role }
+import test_tabs { BoundingBox, BrowserTab, css, open_tab, role }
 import ../drawing/geometry { Point }
+import ../figures
+import ../steps { rivet }
 
 with test_tabs
 
@@ -23,4 +25,32 @@ test "on a first visit, no tag covers a leader or a balloon" {
       }
     }
   }
+}
+
+fn dot_of(tab: BrowserTab, callout: Str) -> Point {
+  at = tab.texts(css(".balloon")).find(callout) else panic("no such balloon")
+  dot = css(".leader:nth-child({at + 1} of .leader) circle")
+  place = ["cx", "cy"].filter_map(name => tab.attribute(dot, name)?.to_float())
+  Point(place[0], place[1])
+}
+
+test "the leader of a kit of rivets doesn't end on the axle bolt or the hub cap beside them" {
+  set_time_limit(120s)
+  tab = steps.open_figure(figures.finished())
+  steps.select(tab, [rivet])
+  steps.repeat_selection(tab, "2")
+  steps.select(tab, [rivet])
+  tab.click("Kit")
+  tab.type("Kit's part number", "KT-600")
+  tab.click("Save the group")
+  expect steps.remarks(tab) == "Not sold alone. In kit 24 (KT-510). Includes ref 28 (×12)."
+
+  dot = dot_of(tab, "41")
+  for point in geometry.shifted(geometry.circle(3.3, corners: 8), dot.x, dot.y) {
+    tab.point_at(css("#sheet"), point.x, point.y)
+    expect tab.count(css(".piece:hover")) == 0
+  }
+
+  tab.click("Catalog page")
+  expect dot_of(tab, "41") == dot
 }
