@@ -1,0 +1,141 @@
+// Where leaders end, judged by what's painted there. This reads the SVG's own points, and shares
+// no geometry with the code that chooses the places.
+import ../figures { Edits }
+import ../rules/assembly
+import ../rules/balloons
+import ../rules/figure { Figure }
+import ./geometry { Point, Rectangle }
+import ./overlay { Halo }
+import ./planter
+
+// With its white edge.
+const dot_radius = 3.3
+
+// A polygon that's filled or a line that isn't, drawn with a pen that shows `spread` to each side.
+data Paint { points: List<Point>, is_filled: Bool, spread: F64, low: Point, high: Point }
+
+fn paint(svg_points: Str, is_filled: Bool, spread: F64) -> Paint {
+  numbers = svg_points.replace(",", " ").words().list().filter_map(word => word.to_float())
+  points = numbers.chunks(2).map(pair => Point(pair[0], pair[1]))
+  (xs, ys) = (points.map(it => it.x).sorted(), points.map(it => it.y).sorted())
+  (low, high) = (Point(xs[0], ys[0]), Point(xs[xs.size - 1], ys[ys.size - 1]))
+  Paint { points, is_filled, spread, low, high }
+}
+
+// Whether there's any of it within `radius` of the point.
+fn Paint.touches(self, point: Point, radius: F64) -> Bool {
+  limit = @spread + radius
+  if not point.is_between(@low - Point(limit, limit), @high + Point(limit, limit)) { return false }
+  var is_inside = false
+  for i in 0..@points.size - Int(not @is_filled) {
+    (a, b) = (@points[i] - point, @points[(i + 1) % @points.size] - point)
+    is_beside = a.dot(b - a) < 0.0 and b.dot(b - a) > 0.0
+    if is_beside and a.cross(b).abs() <= limit * (b - a).length() { return true }
+    if min(a.length(), b.length()) <= limit { return true }
+    if (a.y > 0.0) != (b.y > 0.0) and a.cross(b) / (b.y - a.y) > 0.0 { is_inside = not is_inside }
+  }
+
+  @is_filled and is_inside
+}
+
+const ink: List<List<Paint>> = planter.pieces.map(piece => piece.facets.map(facet => {
+  paint(
+    facet.points,
+    not facet.tone.is_stroke(),
+    if facet.tone == :wire_edge { 3.25 } else { 0.55 },
+  )
+}))
+
+// Back to front.
+fn pieces_at(point: Point, radius: F64) -> List<Int> {
+  planter.pieces.map(it => it.id).filter(id => ink[id].any(it => it.touches(point, radius)))
+}
+
+// Each halo's group and paint, back to front.
+type Washes = List<(Int, List<Paint>)>
+
+// The rim is 1 wide.
+fn washes(halos: [Halo]) -> Washes {
+  halos.map(halo => {
+    paths = halo.path.replace("M", "").split('Z').list().filter(it => not it.is_empty())
+    (halo.id, paths.map(it => paint(it, true, halo.reach + 1.0)))
+  })
+}
+
+fn point_at(spot: balloons.Spot) -> Point { Point(F64(spot.x), F64(spot.y)) }
+
+// The group whose halo is in front, anywhere within `radius` of the point.
+fn halo_at(painted: Washes, point: Point, radius: F64) -> Int? {
+  painted.last_where(((_, wash)) => wash.any(it => it.touches(point, radius)))?.0
+}
+
+// Tries every other pixel of a kit's halo for a place where a dot would have `spare` around it.
+fn has_room(painted: Washes, kit: Int, spare: F64) -> Bool {
+  for patch in painted.first_where(it => it.0 == kit)?.1 else [] {
+    (low, high) = (patch.low - Point(27, 27), patch.high + Point(27, 27))
+    for x in low.x.to_int_clamped(48, 1192)..high.x.to_int_clamped(48, 1192) by 2 {
+      for y in low.y.to_int_clamped(48, 832)..high.y.to_int_clamped(48, 832) by 2 {
+        point = Point(F64(x), F64(y))
+        if patch.touches(point, -1.0)
+            and halo_at(painted, point, dot_radius + spare) == kit
+            and pieces_at(point, dot_radius + spare).is_empty() {
+          return true
+        }
+      }
+    }
+  }
+
+  false
+}
+
+// Returns the kits whose leaders end on a piece, having checked that it's one of their own.
+fn kits_that_point_at_pieces(work: Figure) -> List<Int> {
+  placed = overlay.balloons_for(work)
+  halos = overlay.halos(work, placed)
+  painted = washes(halos)
+  var found = List<Int>()
+  for balloon in placed {
+    tip = point_at(balloon.tip)
+    touched = pieces_at(tip, dot_radius)
+    match balloon.item {
+      :piece(id) => expect touched == [id]
+      :group(id) => if touched.is_empty() {
+        expect halo_at(painted, tip, 0.0) == id
+      } else {
+        expect touched.filter(piece => not (work.group(id)?.drawn_ids() else []).has(piece)) == []
+        found.push(id)
+      }
+    }
+
+    near = Rectangle { center: tip, half_size: Point(17, 17) }.grown(dot_radius)
+    expect not placed.any(it => near.has(point_at(it.center)))
+    expect not halos.any(it => it.tag is some(tag) and tag.has(tip))
+  }
+
+  found
+}
+
+// The finished sample, with a piece repeated `depth` times over, and then made a kit.
+fn with_kit_of(id: Int, depth: Int) -> Figure {
+  var work = figures.finished()
+  for _ in 0..depth { work.apply(:repeat_piece(id, "Set", 2)) }
+  figures.with_kit(work, [id], "KT-600")
+}
+
+test "a kit of any one piece points at its halo if there's room, however many groups it holds" {
+  set_time_limit(240s)
+  work = with_kit_of(each(0..48), each(0..5))
+  for kit in kits_that_point_at_pieces(work) {
+    expect not has_room(washes(overlay.halos(work, [])), kit, 2.0)
+  }
+}
+
+test "no leader ends on a piece or a halo that its balloon doesn't stand for" (edits: Edits) {
+  set_time_limit(120s)
+  _ = kits_that_point_at_pieces(figures.edited(edits))
+}
+
+test "that holds for the fullest sheets too" {
+  set_time_limit(120s)
+  _ = kits_that_point_at_pieces(figures.fullest(each(false, true)))
+}
