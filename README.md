@@ -41,6 +41,12 @@ holds it. To repeat a piece's kit, select the kit by its balloon or in the Group
 Shift-click on a balloon, or a click with **Select several** on, selects its pieces instead.) Any
 other new group goes around each group whose pieces are all selected.
 
+A kit's leader ends on a part of its halo that no piece, other halo or balloon hides, with its dot
+clear of every piece's outline. **Where there's no such place, it ends on one of the kit's own
+pieces,** at the same dot as that piece's leader. Halos stop growing at the fourth level, so that
+happens when four levels of groups lie between a kit and all of its pieces, or when its neighbors'
+halos cover it.
+
 Where groups share a name, a list of groups adds each one's kind, where it is and what it holds,
 and then "#2" if that's the same too.
 

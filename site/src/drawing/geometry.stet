@@ -106,8 +106,25 @@ pub fn svg_points(points: [Point]) -> Text {
   points.map(point => "{point.x.to_fixed(1)},{point.y.to_fixed(1)}").join(" ")
 }
 
-// The middle of the box around some points.
-pub fn center(points: [Point]) -> Point {
+// The box around some points.
+pub fn bounds(points: [Point]) -> Rectangle {
   (xs, ys) = (points.map(point => point.x).sorted(), points.map(point => point.y).sorted())
-  Point(xs[0] + xs[xs.size - 1], ys[0] + ys[ys.size - 1]) / 2.0
+  (low, high) = (Point(xs[0], ys[0]), Point(xs[xs.size - 1], ys[ys.size - 1]))
+  Rectangle { center: (low + high) / 2.0, half_size: (high - low) / 2.0 }
+}
+
+pub fn center(points: [Point]) -> Point { bounds(points).center }
+
+// Whether a point is in a shape that `hull` gave, or less than `gap` from it. Two corners are a
+// line.
+pub fn is_near(point: Point, corners: [Point], gap: F64) -> Bool {
+  var is_inside = corners.size > 2
+  for i, corner in corners {
+    (side, offset) = (corners[(i + 1) % corners.size] - corner, point - corner)
+    nearest = side * (offset.dot(side) / side.dot(side)).clamp(0.0, 1.0)
+    if (offset - nearest).length() < gap { return true }
+    if side.cross(offset) < 0.0 { is_inside = false }
+  }
+
+  is_inside
 }

@@ -24,3 +24,11 @@ test "long sides get points along them" {
   expect along(polygon([(0.0, 0.0), (8.0, 0.0), (8.0, 6.0)]), 6.0)
     == polygon([(0.0, 0.0), (4.0, 0.0), (8.0, 0.0), (8.0, 6.0), (4.0, 3.0)])
 }
+
+test "a point is near a shape from inside it, beside it or off a corner, and near a line likewise" {
+  square = hull(polygon([(0.0, 0.0), (0.0, 20.0), (20.0, 20.0), (20.0, 0.0)]))
+  expect [Point(10, 10), Point(24, 10), Point(23, 23)].all(point => is_near(point, square, 5.0))
+  expect not [Point(25, 10), Point(24, 24)].any(point => is_near(point, square, 5.0))
+  line = polygon([(0.0, 0.0), (20.0, 0.0)])
+  expect is_near(Point(10, -4), line, 5.0) and not is_near(Point(30, 0), line, 5.0)
+}

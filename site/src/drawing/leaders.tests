@@ -88,7 +88,8 @@ fn has_room(painted: Washes, kit: Int, spare: F64) -> Bool {
   false
 }
 
-// Returns the kits whose leaders end on a piece, having checked that it's one of their own.
+// Returns the kits whose leaders end on a piece, having checked that it's their own, and that they
+// had to.
 fn kits_that_point_at_pieces(work: Figure) -> List<Int> {
   placed = overlay.balloons_for(work)
   halos = overlay.halos(work, placed)
@@ -103,6 +104,7 @@ fn kits_that_point_at_pieces(work: Figure) -> List<Int> {
         expect halo_at(painted, tip, 0.0) == id
       } else {
         expect touched.filter(piece => not (work.group(id)?.drawn_ids() else []).has(piece)) == []
+        expect not has_room(painted, id, 2.0)
         found.push(id)
       }
     }
@@ -124,10 +126,10 @@ fn with_kit_of(id: Int, depth: Int) -> Figure {
 
 test "a kit of any one piece points at its halo if there's room, however many groups it holds" {
   set_time_limit(240s)
-  work = with_kit_of(each(0..48), each(0..5))
-  for kit in kits_that_point_at_pieces(work) {
-    expect not has_room(washes(overlay.halos(work, [])), kit, 2.0)
-  }
+  depth = each(0..5)
+
+  // Some pieces are in a group of their own already. A fifth halo is no wider than the fourth.
+  expect kits_that_point_at_pieces(with_kit_of(each(0..48), depth)).is_empty() or depth >= 3
 }
 
 test "no leader ends on a piece or a halo that its balloon doesn't stand for" (edits: Edits) {
@@ -138,4 +140,25 @@ test "no leader ends on a piece or a halo that its balloon doesn't stand for" (e
 test "that holds for the fullest sheets too" {
   set_time_limit(120s)
   _ = kits_that_point_at_pieces(figures.fullest(each(false, true)))
+}
+
+test "it holds when the widest halos are around a kit's neighbors, with their labels" {
+  set_time_limit(240s)
+  id = each(0..48)
+  var work = with_kit_of(id, each(0, 3))
+  nearest = planter.pieces.sorted_by(it => (it.anchor - planter.pieces[id].anchor).length())
+  for other in nearest[1..5] {
+    for _ in 0..4 { work.apply(:repeat_piece(other.id, "Set", 2)) }
+  }
+
+  _ = kits_that_point_at_pieces(work)
+}
+
+test "a kit whose pieces are under wider halos points at the part of its own that joins them" {
+  var work = figures.finished()
+  for id in [16, 46] {
+    for _ in 0..4 { work.apply(:repeat_piece(id, "Set", 2)) }
+  }
+
+  expect kits_that_point_at_pieces(figures.with_kit(work, [16, 46], "KT-600")) == []
 }

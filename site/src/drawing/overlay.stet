@@ -19,6 +19,15 @@ const tag_clearance = 3.0
 const tag_room = Point(56, 23)
 const tag_margin = 88.0
 
+// A leader's dot has this radius. A kit's stays this far from each piece's outline, which leaves
+// room for the thickest line. The places that it tries are at most a step apart.
+const dot_radius = 3.3
+const dot_clearance = 7.0
+const dot_step = 2.0
+
+// A halo's or a balloon's outline shows this far beyond it.
+const rim_width = 1.0
+
 pub data Balloon { item: Item, part: PartNumber, callout: Int, center: Spot, tip: Spot }
 
 pub fn balloons_for(work: Figure) -> List<Balloon> {
@@ -47,7 +56,8 @@ pub fn balloons_for(work: Figure) -> List<Balloon> {
 
   numbered =
     assembly.flattened(work.nodes).filter(node => node.number() is not none and node.is_drawn())
-  tips = numbered.map(leader_tip)
+  on_kits = kit_tips(work)
+  tips = numbered.map(node => leader_tip(node, on_kits))
   centers = balloons.arrange(tips)
   List.filled_by(numbered.size, i => {
     part = numbered[i].number() else panic("these all have numbers")
@@ -72,15 +82,72 @@ pub fn clockwise(placed: [Balloon]) -> List<PartNumber> {
   balloons.seats().filter_map(seat => placed.first_where(balloon => balloon.center == seat)?.part)
 }
 
-// A kit's leader ends on its halo, where that's nearest to an edge of the sheet.
-fn leader_tip(node: Node) -> Spot {
-  tip = match node {
-    :piece(piece) => planter.pieces[piece.id].anchor
-    :group(group) => geometry.padded(corners(group), reach(group)).min_by(distance_to_edge)
-      else panic("it has a drawn piece")
+fn leader_tip(node: Node, on_kits: Map<Int, Spot>) -> Spot {
+  match node {
+    :piece(piece) => spot_of(planter.pieces[piece.id].anchor)
+    :group(group) => on_kits[group.id]
+  }
+}
+
+// Something that's painted over a halo, and how far a dot's middle has to stay from it.
+data Cover { points: List<Point>, bounds: Rectangle, gap: F64 }
+
+fn Cover.new(stroke: Stroke, gap: F64) -> Cover {
+  Cover { points: stroke.points(), bounds: geometry.bounds(stroke.points()), gap }
+}
+
+fn Cover.hides(self, point: Point) -> Bool {
+  @bounds.grown(@gap).has(point) and geometry.is_near(point, @points, @gap)
+}
+
+const piece_covers: Map<Stroke, Cover> = Map.of(
+  planter.pieces,
+  piece => (Stroke.outline(piece.id), Cover(:outline(piece.id), dot_clearance)),
+)
+
+// Goes through the halos from front to back, gathering what's painted over each.
+fn kit_tips(work: Figure) -> Map<Int, Spot> {
+  var tips = Map<Int, Spot>(), covers = piece_covers
+  for group in reverse with_halos(work) {
+    if group.kind is :kit(_) { tips[group.id] = kit_tip(group, covers) }
+    gap = reach(group) + rim_width + dot_radius
+    for stroke in strokes(group) {
+      edit cover = covers.get_or_insert(stroke, Cover(stroke, gap))
+      cover.gap = max(cover.gap, gap)
+    }
   }
 
-  Spot { x: tip.x.round().to_int_clamped(), y: tip.y.round().to_int_clamped() }
+  tips
+}
+
+// A kit's leader ends where its halo can be seen, as near to an edge of the sheet as it can. It
+// tries around the pieces, from the rim inward, and then between them. If all of that is hidden, it
+// ends on one of the kit's own pieces.
+fn kit_tip(kit: Group, covers: Map<Stroke, Cover>) -> Spot {
+  all = strokes(kit)
+  for tried in [all.filter(it => it is :outline(_)), all.filter(it => it is :bridge(_, _))] {
+    var gap = reach(kit)
+    while gap > 0.0 {
+      places = tried
+        .filter(stroke => (covers.get(stroke)?.gap else 0.0) <= gap)
+        .flat_map(stroke => geometry.along(geometry.padded(stroke.points(), gap), dot_step))
+        .sorted_by(distance_to_edge)
+        .map(spot_of)
+      if places.first_where(place => is_in_view(point_of(place), covers)) is some(tip) {
+        return tip
+      }
+
+      gap -= dot_step
+    }
+  }
+
+  anchors = kit.drawn_ids().map(id => planter.pieces[id].anchor)
+  spot_of(anchors.min_by(distance_to_edge) else panic("it has a drawn piece"))
+}
+
+fn is_in_view(dot: Point, covers: Map<Stroke, Cover>) -> Bool {
+  distance_to_edge(dot) > F64(balloons.ring_depth) + rim_width + dot_radius
+    and not covers.any((_, cover) => cover.hides(dot))
 }
 
 fn distance_to_edge(point: Point) -> F64 {
@@ -92,8 +159,12 @@ fn distance_to_edge(point: Point) -> F64 {
 pub data Halo { key id: Int, group: Group, path: Text, reach: F64, tag: Rectangle? }
 
 // Outer groups come first, so that inner ones are painted over them.
+fn with_halos(work: Figure) -> List<Group> {
+  assembly.groups(work.nodes).filter(group => Node.group(group).is_drawn())
+}
+
 pub fn halos(work: Figure, placed: [Balloon]) -> List<Halo> {
-  groups = assembly.groups(work.nodes).filter(group => Node.group(group).is_drawn())
+  groups = with_halos(work)
 
   // A small group has the fewest places for its tag, so it chooses first.
   var tags = Map<Int, Rectangle>()
@@ -111,7 +182,7 @@ pub fn halos(work: Figure, placed: [Balloon]) -> List<Halo> {
 }
 
 // What's wrong with a place for a tag, from the least to the worst.
-type Flaw = nothing | tight | on_leader | on_piece_or_tag | among_balloons
+type Flaw = nothing | tight | on_leader | on_piece_or_tag | on_kit_dot | among_balloons
 
 // A tag goes as high on its halo as it can, among the places that have the least wrong with them.
 // Its middle is on the halo's rim, or failing that, one of its round ends.
@@ -149,6 +220,7 @@ fn flaw(tag: Rectangle, placed: [Balloon], other_tags: [Rectangle]) -> Flaw {
     return :among_balloons
   }
 
+  if placed.any(it => it.item is :group(_) and clear.has(point_of(it.tip))) { return :on_kit_dot }
   if planter.pieces.any(piece => clear.has(piece.anchor))
       or other_tags.any(it => clear.overlaps(it)) {
     return :on_piece_or_tag
@@ -167,8 +239,8 @@ fn flaw(tag: Rectangle, placed: [Balloon], other_tags: [Rectangle]) -> Flaw {
 
 fn point_of(spot: Spot) -> Point { Point(F64(spot.x), F64(spot.y)) }
 
-fn corners(group: Group) -> List<Point> {
-  group.drawn_ids().flat_map(id => planter.pieces[id].outline)
+fn spot_of(point: Point) -> Spot {
+  Spot { x: point.x.round().to_int_clamped(), y: point.y.round().to_int_clamped() }
 }
 
 // Each halo reaches a little past those within it, until it would get in the balloons' way.
@@ -179,23 +251,34 @@ fn reach(group: Group) -> F64 {
   min((inner.max() else 0.0) + 6.0, 26.0)
 }
 
-fn halo_path(group: Group) -> Text {
-  outlines = group.drawn_ids().map(id => planter.pieces[id].outline)
-  strokes = if group.kind == :every_row {
-    outlines
-  } else {
-    outlines + bridges(outlines.map(geometry.center))
-  }
+// A halo is drawn around its pieces' outlines, and along bridges between their middles.
+type Stroke = outline(Int) | bridge(Int, Int)
 
-  strokes.map(points => "M{geometry.svg_points(points)}Z").join("")
+const middles: List<Point> = planter.pieces.map(piece => geometry.center(piece.outline))
+
+fn Stroke.points(self) -> List<Point> {
+  match self {
+    :outline(id) => planter.pieces[id].outline
+    :bridge(from, to) => [middles[from], middles[to]]
+  }
 }
 
-// Joins each point to the nearest one before it, so that scattered pieces read as one group.
-fn bridges(points: [Point]) -> List<List<Point>> {
-  var found = List<List<Point>>()
-  for i, point in points {
-    if points[..i].min_by(other => (other - point).length()) is some(nearest) {
-      found.push([point, nearest])
+fn strokes(group: Group) -> List<Stroke> {
+  ids = group.drawn_ids()
+  outlines = ids.map(id => Stroke.outline(id))
+  if group.kind == :every_row { outlines } else { outlines + bridges(ids) }
+}
+
+fn halo_path(group: Group) -> Text {
+  strokes(group).map(stroke => "M{geometry.svg_points(stroke.points())}Z").join("")
+}
+
+// Joins each piece to the nearest one before it, so that scattered pieces read as one group.
+fn bridges(ids: [Int]) -> List<Stroke> {
+  var found = List<Stroke>()
+  for i, id in ids {
+    if ids[..i].min_by(other => (middles[other] - middles[id]).length()) is some(nearest) {
+      found.push(:bridge(id, nearest))
     }
   }
 

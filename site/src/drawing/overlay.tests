@@ -26,25 +26,19 @@ fn distance_to_outline(point: Point, id: Int) -> F64 {
   geometry.along(planter.pieces[id].outline, 1.0).map(dot => (dot - point).length()).min() else 0.0
 }
 
-// A tip is rounded to a whole pixel, and a halo's round corners are drawn as short lines.
+// A tip is rounded to a whole pixel. leaders.tests has where a kit's leader may end.
 fn expect_leaders_right(work: Figure) {
   placed = balloons_for(work)
   for i, balloon in placed {
-    tip = point_at(balloon.tip)
-    match balloon.item {
-      :piece(id) => expect (tip - planter.pieces[id].anchor).length() < 1.0
-      :group(id) => {
-        kit = work.group(id) else panic("no such kit")
-        gap = kit.drawn_ids().map(piece => distance_to_outline(tip, piece)).min() else 0.0
-        expect (gap - reach(kit)).abs() < 1.5
-      }
+    if balloon.item is :piece(id) {
+      expect (point_at(balloon.tip) - planter.pieces[id].anchor).length() < 1.0
     }
 
     expect not placed[..i].any(other => straddles(balloon, other) and straddles(other, balloon))
   }
 }
 
-test "each leader ends on its own piece or its kit's halo, and none cross" (edits: Edits) {
+test "each piece's leader ends on it, and no leaders cross" (edits: Edits) {
   set_time_limit(120s)
   expect_leaders_right(figures.edited(edits))
 }
@@ -54,6 +48,21 @@ test "that holds for the fullest sheets too" {
   work = figures.fullest(each(false, true))
   expect balloons_for(work).size == 88
   expect_leaders_right(work)
+}
+
+// A halo's round corners are drawn as short lines.
+test "a kit's leader ends on its halo's rim when some of that is in view" {
+  set_time_limit(120s)
+  var rivets = figures.finished()
+  rivets.apply(:repeat_piece(29, "Set", 2))
+  work = each(sample.half_done(), figures.fullest(false), figures.with_kit(rivets, [29], "KT-600"))
+  expect_leaders_right(work)
+  for balloon in balloons_for(work) {
+    :group(id) = balloon.item else continue
+    kit = work.group(id) else panic("no such kit")
+    gaps = kit.drawn_ids().map(piece => distance_to_outline(point_at(balloon.tip), piece))
+    expect ((gaps.min() else 0.0) - reach(kit)).abs() < 1.5
+  }
 }
 
 test "a halo reaches past those within it" {
