@@ -100,14 +100,11 @@ fn Cover.hides(self, point: Point) -> Bool {
   @bounds.grown(@gap).has(point) and geometry.is_near(point, @points, @gap)
 }
 
-const piece_covers: Map<Stroke, Cover> = Map.of(
-  planter.pieces,
-  piece => (Stroke.outline(piece.id), Cover(:outline(piece.id), dot_clearance)),
-)
-
 // Goes through the halos from front to back, gathering what's painted over each.
 fn kit_tips(work: Figure) -> Map<Int, Spot> {
-  var tips = Map<Int, Spot>(), covers = piece_covers
+  outlines = planter.pieces.map(piece => Stroke.outline(piece.id))
+  var covers = Map.of(outlines, outline => (outline, Cover(outline, dot_clearance)))
+  var tips = Map<Int, Spot>()
   for group in reverse with_halos(work) {
     if group.kind is :kit(_) { tips[group.id] = kit_tip(group, covers) }
     gap = reach(group) + rim_width + dot_radius
