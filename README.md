@@ -13,12 +13,6 @@ Chromium.
     stet test           # runs the tests, some of them in Chromium
     stet test --scripts # also prints the catalog to PDF, in tmp/printed, and reads it back
 
-## A question for the owner
-
-**What should happen when you type a callout that another part has?** The ticket doesn't say. It's
-refused, and the refusal names that part. Two parts can't share a callout, and a swap would change
-one that you hadn't touched, which only renumbering does. So give the other part a free callout first.
-
 ## Using it
 
 A first visit finds a job half done, with mistakes to find. The ⋯ menu has a blank drawing too.
@@ -34,7 +28,9 @@ A first visit finds a job half done, with mistakes to find. The ⋯ menu has a b
   own list there, as CSV or spreadsheet cells.
 - **Catalog page** prints, or downloads as CSV. A part keeps its callout while you work, so press
   **Renumber clockwise** at the end. While it's a draft, it downloads as catalog-page-draft.csv. A
-  printed list runs down both columns of one sheet before it goes on to the next.
+  printed list runs down both columns of one sheet before it goes on to the next. Only the first
+  printed sheet has the draft notice. A kit that holds another lists the inner kit's pieces as well as
+  that kit, though they only come once.
 
 **Repeat** on a single selected piece or a selected group repeats only that, inside every group that
 holds it. To repeat a piece's kit, select the kit by its balloon or in the Groups tree. (A
@@ -43,9 +39,8 @@ other new group goes around each group whose pieces are all selected.
 
 A kit's leader ends on a part of its halo that no piece, other halo or balloon hides, with its dot
 clear of every piece's outline. **Where there's no such place, it ends on one of the kit's own
-pieces,** at the same dot as that piece's leader. Halos stop growing at the fourth level, so that
-happens when four levels of groups lie between a kit and all of its pieces, or when its neighbors'
-halos cover it.
+pieces.** Halos stop growing at the fourth level, so that can happen when a kit holds four levels of
+groups, or when its neighbors' halos cover it.
 
 Where groups share a name, a list of groups adds each one's kind, where it is and what it holds,
 and then "#2" if that's the same too.
@@ -106,6 +101,8 @@ unshown pieces. A 101st, a bad count or number, or the number of one of the job'
 - **The catalog.** A line's remarks end with "Not shown." exactly when no balloon has its callout.
   One that has a balloon, and some of whose quantity isn't shown, ends with "Quantity includes 2 not
   shown.", for the whole machine.
+- **Descriptions.** An unshown part has no description unless engineering gives one, even in a
+  finished catalog. A part that's also drawn falls back on its shape's name.
 
 A number that only engineering's list uses as a kit can be an unshown piece's, as it can a drawn
 one's. A job that has an unshown piece can't be opened by an earlier version of this page.
@@ -114,7 +111,7 @@ one's. A job that has an unshown piece can't be opened by an earlier version of 
 
 Select one numbered piece, shown or not, or a kit. Enter a whole number from 1 to 999 in **Callout**,
 in digits alone, and press **Set callout**. Anything else is refused, and so is a callout that another
-part has, typed or not. To pin the callout that a part already has, set it as it is.
+part has, typed or not, so give that part a free one first. To pin the callout that a part already has, set it as it is.
 
 - **It belongs to the part number,** so every piece or kit of that number gets it. The catalog's
   lines and a kit's refs stay in rising order, and may skip numbers. A new part takes the lowest
@@ -174,8 +171,8 @@ accepted. Three limits apply throughout:
   show it is only tested. So is the wording of remarks and disagreements, except where the table
   quotes it.
 - A "change" is one edit to the pieces, groups, rows or callouts. Undo, Redo, opening a file,
-  starting over and another tab's save can replace all of those, typed callouts included, and are
-  only tested. That a new parts list leaves them alone is only tested too.
+  starting over and another tab's save can replace all of those, typed callouts included. What they
+  leave is only tested.
 - No proof rules out a crash or a hang.
 
 | Rule | What's proved | Where the proof stops | In site/src |
@@ -189,6 +186,8 @@ accepted. Three limits apply throughout:
 | A change loses no piece | Numbering changes just the chosen pieces' numbers, and never leaves an unshown piece without one. Adding, recounting or removing an unshown piece touches no other. Every other change keeps each piece, its number and its count. A part that's still there keeps its callout, unless you renumber or type another for it. A refused change leaves the work as it was. | **It isn't proved that a change makes the groups that you asked for,** or keeps the other kits and repeats, though quantities depend on them. That's only tested, as is which of these changes are refused. | `rules/regroup`, `rules/figure` |
 | A typed callout lasts | Setting one gives the part that callout, marks it as typed, and leaves every other part's alone. It's refused exactly when another part has it, or the part isn't in the job. While the part is in the job, no other change alters the callout or its mark, not even renumbering. **Let the page choose** takes off just the mark. A part that leaves the job loses its mark. | Reading the field, and which callouts new and renumbered parts get, are only tested. | `rules/figure`, `rules/callouts` |
 | Typing a callout changes nothing else | Every piece and group is as it was, and so are the rows. The job has the same parts, with the same totals, and each disagrees with engineering in the same ways. | | `rules/figure`, `rules/review` |
+| No job is replaced without asking | A file, the sample or a blank drawing replaces the job only after the question has been asked and has returned a yes. | Which buttons give a yes, the wording, and that cancelling changes nothing else are only tested. Undo and Redo don't ask. | `app` |
+| A newer list isn't overwritten | A list is refused exactly when the job's list differs from the one that its form began with, and the job's list then stays. Either way the pieces, groups, rows and callouts are untouched. | That the form passes the list that it opened on, and keeps your text, is only tested. | `job` |
 | Groups can be told apart | In a list of groups, no two have the same label, and none is "No group". | What the labels say, and that every group is listed, are only tested. | `destinations` |
 | No kit is put inside itself | No change puts a kit inside one of its own number, at any depth. That's checked on every change, and the check is proved right. | A saved job may already have such a kit. That its catalog is a draft, and that it can still be worked on, are only tested. | `rules/figure` |
 | No disagreement is missed or made up | Four things are compared: a part's total, the kits that it's sold only in, its count in each of those, and the contents of kits that share a number. Each is reported once, exactly when it differs, with the true counts and kits. | **Nothing checks which kits also hold a part that both sides sell alone.** Kits aren't compared for a part that one side lacks, and the counts in them only once the total and the kits agree. | `rules/reconcile` |
@@ -218,13 +217,18 @@ These are only tested:
   both ways up and for Letter. Other browsers may break the columns differently.
 - That the painted balloons are apart and on the paper. Chromium measures them on both screens, for
   the two fullest sheets and an edited one, and on the drawing for the sample.
-- That a leader ends on its piece or its kit's halo, that leaders don't cross, and that arranging
-  them comes to an end.
-- That a "×" label covers no balloon, and covers a leader only if there's no room for it around its
+- That a leader's dot touches no piece that its balloon doesn't stand for, and that a kit's is on a
+  visible part of its halo if there's room. That's judged from the painted shapes, for generated jobs,
+  the fullest sheets and nested kits of every piece.
+- That leaders don't cross, and that arranging them comes to an end.
+- That a "×" label covers no balloon or dot, and covers a leader only if there's no room for it around its
   group's halo.
 - That grouping and moving do what was asked, and are refused only when they have to be. Generated
   changes, which include repeating one piece or group and taking unshown pieces along, are compared
   with a model that has no tree.
+- That a group's form makes the group that was meant, or is refused, whatever another tab does. Each
+  kind of form is tried against generated changes.
+- That typing replaces a field's value, for each control that puts the cursor in one.
 - That renumbering goes clockwise, skips typed callouts and ends with the parts that have no balloon,
   and that a new part takes the lowest free callout. The model covers these too, but for which way is
   clockwise.
@@ -253,4 +257,5 @@ extruded solids, `state/` has the job and the selection, and `views/` has the sc
 The tables, tree, zooming, panes, Undo, file buttons, icons and widgets are Stet's own parts. The
 selection box is written here, since extra/zoomable only pans. The tree's own `movable` does the
 dragging, so there's no list left for extra/sortable. A piece has one number, so the combobox is used
-without MultiSelect. A job has at most 40 groups, so the form lists them in a plain select.
+without MultiSelect. A job has at most 40 groups, so the form lists them in a plain select. The
+question before a job is replaced has three buttons, so it's an AlertDialog and not `dialog.confirm`.

@@ -1,5 +1,8 @@
 # Reviews
 
+Both bugs below have since been fixed, and the owner has settled every question. README.md says what
+holds today.
+
 ## 2027-01-08, at 1dbc4a4
 
 One bug, which takes two tabs. None was found in typed callouts, quantities or printing.
