@@ -111,7 +111,8 @@ one's. A job that has an unshown piece can't be opened by an earlier version of 
 
 Select one numbered piece, shown or not, or a kit. Enter a whole number from 1 to 999 in **Callout**,
 in digits alone, and press **Set callout**. Anything else is refused, and so is a callout that another
-part has, typed or not, so give that part a free one first. To pin the callout that a part already has, set it as it is.
+part has, typed or not, so give that part a free one first. To pin the callout that a part already
+has, set it as it is.
 
 - **It belongs to the part number,** so every piece or kit of that number gets it. The catalog's
   lines and a kit's refs stay in rising order, and may skip numbers. A new part takes the lowest
@@ -221,8 +222,8 @@ These are only tested:
   visible part of its halo if there's room. That's judged from the painted shapes, for generated jobs,
   the fullest sheets and nested kits of every piece.
 - That leaders don't cross, and that arranging them comes to an end.
-- That a "×" label covers no balloon or dot, and covers a leader only if there's no room for it around its
-  group's halo.
+- That a "×" label covers no balloon or dot, and covers a leader only if there's no room for it
+  around its group's halo.
 - That grouping and moving do what was asked, and are refused only when they have to be. Generated
   changes, which include repeating one piece or group and taking unshown pieces along, are compared
   with a model that has no tree.
