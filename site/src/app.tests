@@ -1,6 +1,7 @@
 import test_tabs { css, open_tab, role }
 import ./steps {
-  assign, click_piece, far_wheel, lid, lit_callouts, near_wheel, selected, tally, toolbar,
+  assign, click_piece, far_wheel, lid, lit_callouts, near_wheel, panel_alert, selected, tally,
+  toolbar,
 }
 
 with test_tabs
@@ -38,7 +39,7 @@ test "a bad number or a kit's number is refused, with the reason" {
   tab = open_tab("/")
   click_piece(tab, lid)
   assign(tab, "SD 412")
-  expect tab.has_text(css(".inspector [role=alert]"), "with no spaces")
+  expect panel_alert(tab).contains("with no spaces")
   assign(tab, "KT-430")
   expect tab.is_visible("KT-430 can't be the number of both a kit and a single piece.")
   expect tally(tab) == "44 of 48 pieces numbered"

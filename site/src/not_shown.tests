@@ -4,13 +4,11 @@ import test_tabs { BrowserTab, css, role }
 import ./figures
 import ./sample
 import ./steps {
-  add_unshown, brush, download, move_to, open_figure, repeat_selection, seal, select, tally,
-  working,
+  add_unshown, brush, click_breadcrumb, download, make_kit, move_to, open_figure, repeat_selection,
+  seal, select, sprocket, tally, working,
 }
 
 with test_tabs
-
-const sprocket = 17
 
 // The part's lines in the download, each with its ref, quantity, "Sold alone" and remarks.
 fn line(tab: BrowserTab, part: Str) -> Text {
@@ -60,7 +58,7 @@ test "two spare knobs finish the catalog, which stays so after a reload and in a
   tab.reload()
   expect not is_draft(tab)
 
-  for label in ["More", "Save the job as a file"] { tab.click(label) }
+  steps.choose_command(tab, "Save the job as a file")
   saved = tab.downloads().last()?.body else []
   steps.start_over(tab, "Go back to the sample job")
   expect is_draft(tab)
@@ -84,7 +82,7 @@ test "an unshown piece in a kit isn't sold alone until the kit is ungrouped" {
   expect line(tab, "HW-0200") == "41 | 24 | No | Not sold alone. In kit 24 (KT-510). Not shown."
   expect line(tab, "KT-510") == "24 | 12 | Yes | Includes refs 25, 26, 27, 28 (×6), 41 (×2)."
   expect disagreements(tab, "HW-0200") == ["The drawing has 24, but engineering doesn't list it."]
-  tab.click(css(".breadcrumbs button", text: "Opener blade kit"))
+  click_breadcrumb(tab, "Opener blade kit")
   tab.click("Ungroup")
   expect line(tab, "HW-0200") == "41 | 24 | Yes | Not shown."
 }
@@ -108,13 +106,11 @@ test "a kit with nothing drawn has no balloon until a drawn piece is moved into 
   set_time_limit(120s)
   tab = open_figure(figures.finished())
   add_unshown(tab, "1", "SD-455", "Row unit")
-  tab.click("Kit")
-  tab.type("Kit's part number", "KT-455")
-  tab.click("Save the group")
+  make_kit(tab, "KT-455")
   add_unshown(tab, "2", "SD-456", "Kit")
   expect line(tab, "KT-455") == "42 | 6 | Yes | Includes refs 41, 43 (×2). Not shown."
   expect balloon_count(tab) == 50
-  for label in ["Catalog page", "Renumber clockwise"] { tab.click(label) }
+  steps.renumber(tab)
   expect csv.rows(download(tab), ',')[41..].map(row => "{row[0]} {row[1]}")
     == ["41 KT-455", "42 SD-455", "43 SD-456"]
   select(tab, [sprocket])
@@ -152,8 +148,6 @@ test "Repeat on a selected group leaves the unshown piece beside it, and Kit doe
   select(tab, [brush])
   repeat_selection(tab, "2")
   repeat_selection(tab, "3")
-  tab.click("Kit")
-  tab.type("Kit's part number", "KT-1")
-  tab.click("Save the group")
+  make_kit(tab, "KT-1")
   expect line(tab, "KT-430") == "15 | 6 | Yes | Includes refs 16 (×6), 38, 39."
 }

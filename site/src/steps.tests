@@ -6,9 +6,15 @@ import ./rules/figure { Figure }
 import ./sample
 
 pub const toolbar = 0
+pub const hopper = 15
 pub const lid = 16
+pub const sprocket = 17
 pub const seal = 19
 pub const brush = 20
+pub const knob = 23
+pub const shim = 24
+pub const blade = 25
+pub const axle_bolt = 28
 pub const rivet = 29
 pub const tire = 31
 pub const rim = 32
@@ -16,20 +22,31 @@ pub const far_wheel = 41
 pub const near_wheel = 42
 pub const cleaner_wheel = 46
 
-pub fn open_job(saved: Job) -> BrowserTab {
+// What the page saves for this job.
+pub fn job_text(figure: Figure, parts_csv: Str = sample.parts_csv) -> Text {
+  job.to_json(Job { figure, parts_csv })
+}
+
+pub fn open_figure(figure: Figure, parts_csv: Str = sample.parts_csv) -> BrowserTab {
   tab = open_blank_tab()
-  tab.store(:local, "job", job.to_json(saved))
+  tab.store(:local, "job", job_text(figure, parts_csv: parts_csv))
   tab.visit("/")
   tab
 }
 
-pub fn open_figure(figure: Figure) -> BrowserTab {
-  open_job(Job { figure, parts_csv: sample.parts_csv })
+// A tab that's busy or asleep hears late of what another has saved.
+pub fn save_elsewhere(
+  tab: BrowserTab,
+  figure: Figure,
+  parts_csv: Str = sample.parts_csv,
+  is_heard: Bool = false,
+) {
+  tab.store(:local, "job", job_text(figure, parts_csv: parts_csv), is_heard: is_heard)
 }
 
-pub fn saved_figure(tab: BrowserTab) -> Figure {
-  json.decode<Job>(tab.stored(:local, "job") else "").figure
-}
+pub fn saved_text(tab: BrowserTab) -> Text { tab.stored(:local, "job") else "" }
+
+pub fn saved_figure(tab: BrowserTab) -> Figure { json.decode<Job>(saved_text(tab)).figure }
 
 pub fn click_piece(tab: BrowserTab, id: Int) { tab.click(css("#piece-{id}")) }
 
@@ -48,6 +65,10 @@ pub fn callout(tab: BrowserTab) -> Text {
   tab.value("Callout") + if tab.is_visible("Typed") { ", typed" } else { "" }
 }
 
+// What's said of a refusal in the open dialog, and in the selection's panel.
+pub fn dialog_alert(tab: BrowserTab) -> Text { tab.texts(css("dialog [role=alert]")).join("\n") }
+pub fn panel_alert(tab: BrowserTab) -> Text { tab.texts(css(".inspector [role=alert]")).join("\n") }
+
 pub fn selected(tab: BrowserTab) -> Int { tab.count(css(".piece[aria-pressed=true]")) }
 pub fn lit_callouts(tab: BrowserTab) -> List<Text> { tab.texts(css(".balloon.lit")) }
 pub fn tally(tab: BrowserTab) -> Text { tab.texts(css(".tally")).join("") }
@@ -59,9 +80,30 @@ pub fn select(tab: BrowserTab, ids: [Int]) {
   }
 }
 
+// Selects a group that's around the selection.
+pub fn click_breadcrumb(tab: BrowserTab, group: Str) {
+  tab.click(css(".breadcrumbs button", text: group))
+}
+
+pub fn select_group(tab: BrowserTab, member: Int, group: Str) {
+  select(tab, [member])
+  click_breadcrumb(tab, group)
+}
+
 pub fn repeat_selection(tab: BrowserTab, times: Str) {
   tab.click("Repeat")
   tab.type("How many times", times)
+  tab.click("Save the group")
+}
+
+pub fn make_kit(tab: BrowserTab, number: Str) {
+  tab.click("Kit")
+  save_kit(tab, number)
+}
+
+// Finishes a group's form that's open, and is set to a kit.
+pub fn save_kit(tab: BrowserTab, number: Str) {
+  tab.type("Kit's part number", number)
   tab.click("Save the group")
 }
 
@@ -85,9 +127,13 @@ pub fn add_unshown(tab: BrowserTab, count: Str, number: Str, group: Str) {
 pub fn working(tab: BrowserTab) -> Text { tab.texts(css(".working")).join("") }
 pub fn remarks(tab: BrowserTab) -> Text { tab.texts(css(".facts .remarks")).join("") }
 
-pub fn use_list(tab: BrowserTab, text: Str) {
+pub fn open_list_form(tab: BrowserTab) {
   tab.click("Parts list")
   tab.click("Edit or replace the list")
+}
+
+pub fn use_list(tab: BrowserTab, text: Str) {
+  open_list_form(tab)
   tab.type("Parts list text", text)
   tab.click("Use this list")
 }
@@ -100,15 +146,26 @@ pub fn download(tab: BrowserTab) -> Text {
   tab.downloads().last()?.text() else ""
 }
 
+// Renumbers clockwise, and comes back to the drawing.
+pub fn renumber(tab: BrowserTab) {
+  tab.click("Catalog page")
+  tab.click("Renumber clockwise")
+  tab.click(role(:tab, "Drawing"))
+}
+
 // The first row of a table that mentions the part.
 pub fn row(tab: BrowserTab, part: Str) -> Text { tab.texts(css("tbody tr", showing: part))[0] }
 
 // Answers the question that comes before the job is replaced.
 pub fn go_ahead(tab: BrowserTab) { tab.click("Replace the job") }
 
-pub fn start_over(tab: BrowserTab, command: Str) {
+pub fn choose_command(tab: BrowserTab, command: Str) {
   tab.click("More")
   tab.click(command)
+}
+
+pub fn start_over(tab: BrowserTab, command: Str) {
+  choose_command(tab, command)
   go_ahead(tab)
 }
 
@@ -116,4 +173,20 @@ pub fn start_over(tab: BrowserTab, command: Str) {
 pub fn choose_file(tab: BrowserTab, contents: [u8]) {
   tab.add_file("job.json", "application/json", contents)
   tab.type(css(".top input[type=file]"), "job.json")
+}
+
+pub type KeptIn = browser | file
+
+// Opens a job that an earlier version of the page saved.
+pub fn reopen(tab: BrowserTab, saved: Str, kept_in: KeptIn) {
+  match kept_in {
+    :browser => {
+      tab.store(:local, "job", saved)
+      tab.reload()
+    }
+    :file => {
+      choose_file(tab, saved.bytes)
+      go_ahead(tab)
+    }
+  }
 }

@@ -2,22 +2,14 @@
 import test_tabs { BrowserTab, css, open_tab }
 import ./figures
 import ./sample
-import ./steps { assign, brush, download, lid, move_to, open_figure, saved_figure, seal, select }
+import ./steps {
+  assign, axle_bolt, blade, brush, dialog_alert, download, lid, move_to, open_figure,
+  open_list_form, saved_figure, seal, select, select_group, shim,
+}
 
 with test_tabs
 
-const shim = 24
-const blade = 25
-const axle_bolt = 28
-
 const group_changed = "Another tab has changed this group. Cancel, and select it again."
-
-fn alert(tab: BrowserTab) -> Text { tab.texts(css("dialog [role=alert]")).join("") }
-
-fn select_group(tab: BrowserTab, member: Int, name: Str) {
-  select(tab, [member])
-  tab.click(css(".breadcrumbs button", text: name))
-}
 
 // The download's lines for the seal, the meter wear kit and the brush.
 fn wear_kit_lines(tab: BrowserTab) -> List<Text> {
@@ -40,7 +32,7 @@ test "Repeat on a kit is refused once another tab has moved a piece into it" {
   select(second, [seal])
   move_to(second, "Meter wear kit")
   first.click("Save the group")
-  expect wear_kit_lines(second) == wear_kits(6) and alert(first) == group_changed
+  expect wear_kit_lines(second) == wear_kits(6) and dialog_alert(first) == group_changed
 
   first.click("Cancel")
   select_group(first, brush, "Meter wear kit")
@@ -57,7 +49,7 @@ test "it's refused once another tab has taken a piece out, but not for work else
     select(second, [seal])
     move_to(second, "Row unit")
     first.click("Save the group")
-    expect steps.working(second) == "1 drawn × 6 rows = 6" and alert(first) == group_changed
+    expect steps.working(second) == "1 drawn × 6 rows = 6" and dialog_alert(first) == group_changed
   } else {
     select(second, [lid])
     assign(second, "SD-413")
@@ -83,7 +75,7 @@ test "a group that another tab has added to can't be repeated or made a kit" {
 
   theirs = saved_figure(second)
   first.click("Save the group")
-  expect alert(first) == group_changed and saved_figure(first) == theirs
+  expect dialog_alert(first) == group_changed and saved_figure(first) == theirs
 }
 
 test "Repeat on all of a kit's pieces is refused once they're only some of them" {
@@ -95,15 +87,12 @@ test "Repeat on all of a kit's pieces is refused once they're only some of them"
   move_to(second, "Meter wear kit")
   theirs = saved_figure(second)
   first.click("Save the group")
-  expect alert(first) == "Another tab has changed or removed “Meter wear kit”, so choose again."
+  expect dialog_alert(first)
+    == "Another tab has changed or removed “Meter wear kit”, so choose again."
   expect saved_figure(first) == theirs
 }
 
 fn with_six_knobs() -> Text { sample.parts_csv.replace("Knob,8", "Knob,6") }
-
-fn open_list_form(tab: BrowserTab) {
-  for label in ["Parts list", "Edit or replace the list"] { tab.click(label) }
-}
 
 test "the list's form is refused once another tab has changed the list, and keeps its text" {
   set_time_limit(120s)
@@ -113,7 +102,7 @@ test "the list's form is refused once another tab has changed the list, and keep
   mine = first.value("Parts list text").replace("Shank", "Shank casting")
   first.type("Parts list text", mine)
   first.click("Use this list")
-  expect alert(first).starts_with("Another tab has changed the list since this form opened.")
+  expect dialog_alert(first).starts_with("Another tab has changed the list since this form opened.")
   expect first.value("Parts list text") == mine
 
   for label in ["Cancel", "Drawing"] { first.click(css("button", text: label)) }

@@ -4,14 +4,11 @@ import test_tabs { BrowserTab, css, role }
 import ./figures
 import ./sample
 import ./steps {
-  assign, callout, download, lid, lit_callouts, move_to, open_figure, remarks, seal, select,
-  set_callout,
+  assign, callout, click_breadcrumb, download, hopper, knob, lid, lit_callouts, move_to,
+  open_figure, remarks, renumber, seal, select, set_callout,
 }
 
 with test_tabs
-
-const hopper = 15
-const knob = 23
 
 fn with_lid_at_120() -> BrowserTab {
   tab = open_figure(figures.finished())
@@ -25,11 +22,6 @@ fn refs(tab: BrowserTab) -> List<Int> {
 }
 
 fn run(first: Int, last: Int) -> List<Int> { List.filled_by(last - first + 1, i => first + i) }
-
-fn renumber(tab: BrowserTab) {
-  for label in ["Catalog page", "Renumber clockwise"] { tab.click(label) }
-  tab.click(role(:tab, "Drawing"))
-}
 
 fn callout_of(tab: BrowserTab, piece: Int) -> Text {
   select(tab, [piece])
@@ -49,7 +41,7 @@ test "the lid's 120 takes the place of its 38, and outlasts Undo, a reload and a
   tab.reload()
   expect callout_of(tab, lid) == "120, typed"
 
-  for label in ["More", "Save the job as a file"] { tab.click(label) }
+  steps.choose_command(tab, "Save the job as a file")
   steps.start_over(tab, "Go back to the sample job")
   expect not tab.texts(css(".balloon")).has("120")
   steps.choose_file(tab, tab.downloads().last()?.body else [])
@@ -64,7 +56,7 @@ test "remarks and disagreements use typed callouts" {
   set_callout(tab, "300")
   select(tab, [seal])
   set_callout(tab, "150")
-  tab.click(css(".breadcrumbs button", text: "Meter wear kit"))
+  click_breadcrumb(tab, "Meter wear kit")
   set_callout(tab, "200")
   expect remarks(tab) == "Includes refs 16, 150."
   expect tab.is_visible("Disagreements (2)") and tab.texts(css(".findings .callout"))[0] == "300"

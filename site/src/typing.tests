@@ -2,7 +2,7 @@
 import test_tabs { BrowserTab, css }
 import ./figures
 import ./sample
-import ./steps { brush, lid, open_figure, rivet, row, select }
+import ./steps { brush, click_breadcrumb, lid, open_figure, rivet, row, select, select_group }
 
 with test_tabs
 
@@ -26,8 +26,7 @@ test "a count or a kit's number that's typed without a click replaces the old on
   expect tab.value("Count in one copy of its group") == "6"
   tab.click("Cancel")
 
-  select(tab, [brush])
-  tab.click(css(".breadcrumbs button", text: "Meter wear kit"))
+  select_group(tab, brush, "Meter wear kit")
   tab.click("Change")
   press_keys(tab, "KT-431")
   expect tab.value("Kit's part number") == "KT-431"
@@ -60,9 +59,9 @@ test "whichever control puts the cursor in a field, the field then holds just wh
   select(tab, [rivet])
   match selected {
     :piece => {}
-    :kit => tab.click(css(".breadcrumbs button", text: "Opener blade kit"))
-    :repeat => tab.click(css(".breadcrumbs button", text: "Repeated set"))
-    :row_unit => tab.click(css(".breadcrumbs button", text: "Row unit"))
+    :kit => click_breadcrumb(tab, "Opener blade kit")
+    :repeat => click_breadcrumb(tab, "Repeated set")
+    :row_unit => click_breadcrumb(tab, "Row unit")
   }
 
   controls.push(if selected == :piece { "p" } else { "Change" })
@@ -84,7 +83,7 @@ test "a field that's clicked keeps its value, and so does the parts list's text"
   press_keys(tab, "A")
   expect tab.value("Part number") == "SD-412A"
   tab.press("escape")
-  for label in ["Parts list", "Edit or replace the list"] { tab.click(label) }
+  steps.open_list_form(tab)
   press_keys(tab, "§")
   expect tab.value("Parts list text").cut_text("§") is (before, some(after))
     and before + after == sample.parts_csv

@@ -1,7 +1,7 @@
 import test_tabs { BoundingBox, BrowserTab, css, open_tab, role }
 import ../drawing/geometry { Point }
 import ../figures
-import ../steps { rivet }
+import ../steps { make_kit, rivet }
 
 with test_tabs
 
@@ -40,9 +40,7 @@ test "the leader of a kit of rivets doesn't end on the axle bolt or the hub cap 
   steps.select(tab, [rivet])
   steps.repeat_selection(tab, "2")
   steps.select(tab, [rivet])
-  tab.click("Kit")
-  tab.type("Kit's part number", "KT-600")
-  tab.click("Save the group")
+  make_kit(tab, "KT-600")
   expect steps.remarks(tab) == "Not sold alone. In kit 24 (KT-510). Includes ref 28 (×12)."
 
   dot = dot_of(tab, "41")

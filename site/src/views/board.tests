@@ -1,11 +1,9 @@
 import test_tabs { BrowserTab, css, open_tab, role }
 import ../drawing/planter
 import ../figures { Edits }
-import ../job { Job }
 import ../rules/assembly
 import ../rules/figure { Figure }
-import ../sample
-import ../steps { rivet, select }
+import ../steps { open_figure, rivet, select }
 
 with test_tabs
 
@@ -26,7 +24,7 @@ test "no two balloons overlap on the screen, and no tag covers one" {
 
 // Measures what the browser has painted on the editor's sheet, and then on the catalog's.
 fn expect_balloons_painted_apart(figure: Figure) {
-  tab = steps.open_job(Job { figure, parts_csv: sample.parts_csv })
+  tab = open_figure(figure)
   callouts = assembly.flattened(figure.nodes)
     .filter_map(node => some("{try figure.callout(try node.number())}"))
   for (screen, sheet) in [("Drawing", css("#sheet")), ("Catalog page", css(".plate"))] {

@@ -1,24 +1,20 @@
 import test_tabs { BrowserTab, css, open_tab }
 import ../figures
-import ../job { Job }
 import ../rules/figure { Figure }
-import ../sample
 import ../steps {
-  callout, far_wheel, lid, lit_callouts, near_wheel, open_figure, saved_figure, seal, select,
-  set_callout,
+  callout, click_breadcrumb, far_wheel, lid, lit_callouts, near_wheel, open_figure, panel_alert,
+  save_elsewhere, saved_figure, seal, select, set_callout,
 }
 
 with test_tabs
-
-fn problem(tab: BrowserTab) -> Text { tab.texts(css(".inspector [role=alert]")).join("") }
 
 test "only one numbered piece or a kit has the field" {
   tab = open_figure(figures.finished())
   select(tab, [seal])
   expect callout(tab) == "14"
-  tab.click(css(".breadcrumbs button", text: "Meter wear kit"))
+  click_breadcrumb(tab, "Meter wear kit")
   expect callout(tab) == "15"
-  tab.click(css(".breadcrumbs button", text: "Row unit"))
+  click_breadcrumb(tab, "Row unit")
   expect not tab.is_visible("Set callout")
   select(tab, [far_wheel, near_wheel])
   expect not tab.is_visible("Set callout")
@@ -33,15 +29,15 @@ test "anything but a whole number from 1 to 999 is refused, and so is another pa
   select(tab, [lid])
   for text in ["0", "1000", "1.5", "12A", ""] {
     set_callout(tab, text)
-    expect problem(tab) == "A callout is a whole number from 1 to 999."
+    expect panel_alert(tab) == "A callout is a whole number from 1 to 999."
   }
 
   set_callout(tab, "15")
-  expect problem(tab) == "KT-430 already has callout 15. Give that part another one first."
+  expect panel_alert(tab) == "KT-430 already has callout 15. Give that part another one first."
   expect lit_callouts(tab) == ["38"] and not tab.is_visible("Typed") and tab.is_disabled("Undo")
   expect saved_figure(tab) == figures.finished()
   set_callout(tab, "38")
-  expect problem(tab) == "" and callout(tab) == "38, typed"
+  expect panel_alert(tab) == "" and callout(tab) == "38, typed"
 }
 
 test "identical pieces share a typed callout, and what was half typed doesn't follow the selection" {
@@ -75,8 +71,7 @@ fn behind(theirs: Figure) -> BrowserTab {
   mine.apply(:set_callout("SD-412", 50))
   tab = open_figure(mine)
   select(tab, [lid])
-  text = job.to_json(Job { figure: theirs, parts_csv: sample.parts_csv })
-  tab.store(:local, "job", text, is_heard: false)
+  save_elsewhere(tab, theirs)
   tab
 }
 

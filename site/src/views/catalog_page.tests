@@ -1,12 +1,13 @@
 import csv
 import test_tabs { BrowserTab, css, open_tab, role }
 import ../figures { Edits }
-import ../job { Job }
 import ../rules/builders
 import ../rules/figure { Figure }
 import ../rules/parts_list
 import ../sample
-import ../steps { assign, cleaner_wheel, far_wheel, lid, near_wheel, rivet, row, seal, select }
+import ../steps {
+  assign, cleaner_wheel, far_wheel, lid, near_wheel, open_figure, rivet, row, seal, select,
+}
 
 with test_tabs
 
@@ -70,7 +71,7 @@ test "the draft notice has each thing that's open, and nothing else" {
 
   var figure = sample.blank()
   figure.apply(:set_number(List.filled_by(48 - blanks, id => id), "ALL"))
-  tab = steps.open_job(Job { figure, parts_csv: "Part,Qty\nALL,{listed}" })
+  tab = open_figure(figure, parts_csv: "Part,Qty\nALL,{listed}")
   tab.click("Catalog page")
   expect tab.texts(css(".draft")).join("") == notice
   tab.click("Download CSV")
@@ -81,7 +82,7 @@ test "the draft notice has each thing that's open, and nothing else" {
 // The proved lines are the measure of the table, the balloons and the download.
 fn expect_lines_shown(figure: Figure) {
   lines = catalog.lines(figure, parts_list.parse(sample.parts_csv))
-  tab = steps.open_job(Job { figure, parts_csv: sample.parts_csv })
+  tab = open_figure(figure)
   tab.click("Catalog page")
   callouts = lines.map(line => "{line.callout}")
   expect tab.texts(css("tbody tr > :first-child")) == callouts
@@ -146,14 +147,14 @@ test "a description with no spaces doesn't push the quantities off the printed p
   set_time_limit(120s)
   terse = `"COVER,METER,POLYCARBONATE,CLEAR,W/LATCH,LEFT,SERVICE"`
   parts_csv = sample.parts_csv.replace("Meter cover", terse)
-  tab = steps.open_job(Job { figure: sample.half_done(), parts_csv })
+  tab = open_figure(sample.half_done(), parts_csv: parts_csv)
   lay_out_for_paper(tab)
   expect_cells_in_their_columns(tab)
 }
 
 test "140 lines are all laid out for print, and a callout of 141 is inside its balloon" {
   set_time_limit(120s)
-  tab = steps.open_figure(figures.with_most_unshown(figures.finished()))
+  tab = open_figure(figures.with_most_unshown(figures.finished()))
   tab.click("Catalog page")
   tab.click("Download CSV")
   expect tab.count(css("tbody tr")) == 140 and tab.downloads()[0].text().lines().size == 1 + 140
@@ -201,7 +202,7 @@ test "whatever is long, each cell is printed in its column and the side panels d
     }
   }
 
-  tab = steps.open_job(Job { figure, parts_csv })
+  tab = open_figure(figure, parts_csv: parts_csv)
   select(tab, [seal])
   expect not tab.overflows_horizontally(css(".inspector"))
     and not tab.overflows_horizontally(css(".findings"))

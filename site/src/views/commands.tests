@@ -3,16 +3,11 @@ import ../figures
 import ../job { Job }
 import ../sample
 import ../steps {
-  assign, choose_file, go_ahead, lid, repeat_selection, rivet, select, selected, start_over, tally,
-  toolbar, working,
+  assign, choose_command, choose_file, go_ahead, job_text, lid, renumber, repeat_selection, rivet,
+  save_elsewhere, saved_text, select, selected, start_over, tally, toolbar, working,
 }
 
 with test_tabs
-
-fn choose(tab: BrowserTab, item: Str) {
-  tab.click("More")
-  tab.click(item)
-}
 
 test "a change is undone and redone, and outlasts a reload" {
   tab = open_tab("/")
@@ -64,7 +59,7 @@ test "a blank drawing gets its row unit from the keyboard" {
 test "a job is saved as a file and opened again, and another file is refused" {
   tab = open_tab("/")
   tab.type("Rows", "12")
-  choose(tab, "Save the job as a file")
+  choose_command(tab, "Save the job as a file")
   start_over(tab, "Go back to the sample job")
   tab.add_file("other.json", "application/json", "[]".bytes)
   tab.type(css(".top input[type=file]"), "other.json")
@@ -113,16 +108,11 @@ test "a change that the browser can't keep is still shown, with a warning" {
   expect tab.value("Rows") == "8" and tab.has_text(css("body"), "Your changes couldn't be saved")
 }
 
-// A tab that's busy or asleep hears late of what another has saved.
-fn save_unheard(tab: BrowserTab, saved: Job) {
-  tab.store(:local, "job", job.to_json(saved), is_heard: false)
-}
-
 test "a change doesn't erase what another tab has just saved" {
   tab = open_tab("/")
   var figure = sample.half_done()
   figure.apply(:set_number([lid], "SD-412"))
-  save_unheard(tab, Job { figure, parts_csv: sample.parts_csv })
+  save_elsewhere(tab, figure)
   tab.type("Rows", "8")
   tab.reload()
   expect tab.value("Rows") == "8" and tally(tab) == "45 of 48 pieces numbered"
@@ -138,16 +128,17 @@ test "whichever control is used, another tab's work is kept, or one Undo brings 
   select(tab, [rivet])
   var figure = sample.half_done()
   figure.apply(:set_rows(12))
-  theirs = Job { figure, parts_csv: "Part,Qty\nTHEIRS,1" }
-  save_unheard(tab, theirs)
+  their_list = "Part,Qty\nTHEIRS,1"
+  save_elsewhere(tab, figure, parts_csv: their_list)
+  theirs = job_text(figure, parts_csv: their_list)
   match control {
     :number => assign(tab, "MINE")
     :group => repeat_selection(tab, "6")
-    :renumber => for label in ["Catalog page", "Renumber clockwise"] { tab.click(label) }
+    :renumber => renumber(tab)
     :list => {
       // The first form opens on a list that's out of date.
       steps.use_list(tab, "Part,Qty\nMINE,1")
-      expect tab.stored(:local, "job") == job.to_json(theirs)
+      expect saved_text(tab) == theirs
       tab.click("Cancel")
       steps.use_list(tab, "Part,Qty\nMINE,1")
     }
@@ -157,11 +148,11 @@ test "whichever control is used, another tab's work is kept, or one Undo brings 
     :redo => tab.click("Redo")
   }
 
-  after = json.decode<Job>(tab.stored(:local, "job") else "")
+  after = json.decode<Job>(saved_text(tab))
   expect (after.figure.rows == 12) == (control is not (:blank | :sample_job))
-  expect (after.parts_csv == theirs.parts_csv) == (control is not (:list | :sample_job))
+  expect (after.parts_csv == their_list) == (control is not (:list | :sample_job))
   if control is not (:undo | :redo) { tab.click("Undo") }
-  expect tab.stored(:local, "job") == job.to_json(theirs) and tab.is_disabled("Undo")
+  expect saved_text(tab) == theirs and tab.is_disabled("Undo")
 }
 
 test "changes that the browser can't keep add up, and are saved once it can" {
@@ -184,14 +175,14 @@ fn is_asking(tab: BrowserTab) -> Bool { tab.is_visible("Replace the job in hand?
 test "a blank drawing is asked about first, and the job can be saved from the question" {
   set_time_limit(120s)
   tab = steps.open_figure(figures.finished())
-  choose(tab, "Start from a blank drawing")
+  choose_command(tab, "Start from a blank drawing")
   expect tally(tab) == "48 of 48 pieces numbered" and is_asking(tab)
   if each("button", "key") == "button" { tab.click("Cancel") } else { tab.press("escape") }
   expect tally(tab) == "48 of 48 pieces numbered" and not is_asking(tab)
   tab.reload()
   expect tally(tab) == "48 of 48 pieces numbered"
 
-  choose(tab, "Start from a blank drawing")
+  choose_command(tab, "Start from a blank drawing")
   tab.click(css("dialog button", text: "Save the job as a file"))
   go_ahead(tab)
   expect tally(tab) == "0 of 48 pieces numbered"
@@ -207,7 +198,7 @@ test "a blank drawing is asked about first, and the job can be saved from the qu
 
 test "going back to the sample is asked about first, but a file that isn't a job is just refused" {
   tab = steps.open_figure(figures.finished())
-  choose(tab, "Go back to the sample job")
+  choose_command(tab, "Go back to the sample job")
   expect tally(tab) == "48 of 48 pieces numbered" and is_asking(tab)
   go_ahead(tab)
   expect tally(tab) == "44 of 48 pieces numbered"
@@ -223,13 +214,13 @@ test "cancelling keeps the job, the selection and Undo, and the command can be c
   for rows in ["7", "8"] { tab.type("Rows", rows) }
   tab.click("Undo")
   select(tab, [lid])
-  before = tab.stored(:local, "job")
+  before = saved_text(tab)
   for answer in ["Cancel", "escape", "Replace the job"] {
-    expect tab.stored(:local, "job") == before and selected(tab) == 1
+    expect saved_text(tab) == before and selected(tab) == 1
     expect tab.is_enabled("Undo") and tab.is_enabled("Redo") and not is_asking(tab)
     match command {
-      :blank => choose(tab, "Start from a blank drawing")
-      :sample_job => choose(tab, "Go back to the sample job")
+      :blank => choose_command(tab, "Start from a blank drawing")
+      :sample_job => choose_command(tab, "Go back to the sample job")
       :file => choose_file(tab, job.to_json(work.sample_job()).bytes)
     }
 

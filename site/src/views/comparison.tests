@@ -1,8 +1,7 @@
 import csv
 import test_tabs { css, open_tab, role }
-import ../job { Job }
 import ../sample
-import ../steps { assign, brush, select, use_list }
+import ../steps { assign, brush, open_figure, select, use_list }
 
 with test_tabs
 
@@ -30,8 +29,7 @@ test "a list that can't be read leaves the old one in place" {
 
 test "a list is opened from a file, and Undo brings back the one before" {
   tab = open_tab("/")
-  tab.click("Parts list")
-  tab.click("Edit or replace the list")
+  steps.open_list_form(tab)
   tab.add_file("new.csv", "text/csv", "Part;Qty\nFR-100;1\nFR-104;3".bytes)
   tab.type(css("dialog input[type=file]"), "new.csv")
   tab.click("Use this list")
@@ -47,7 +45,7 @@ test "once everything agrees, the catalog page is no longer a draft" {
   expect tab.is_visible("Number a piece on the drawing, and it's listed here.")
   expect tab.count(css(".draft")) == 1
   use_list(tab, "Part,Qty\nALL,48")
-  tab.click(css("[role=tab]", text: "Drawing"))
+  tab.click(role(:tab, "Drawing"))
   tab.press("a")
   assign(tab, "all")
   expect tab.is_visible("The drawing and the parts list agree.")
@@ -59,7 +57,7 @@ test "the download has every disagreement, though they fill more than a page or 
   set_time_limit(120s)
   missing = List.filled_by(120, i => "NEW-{i},Spare,1,\n").join("")
   parts_csv = sample.parts_csv.replace("Meter brush,6,KT-430", "Meter brush,7,KT-510") + missing
-  tab = steps.open_job(Job { figure: sample.half_done(), parts_csv })
+  tab = open_figure(sample.half_done(), parts_csv: parts_csv)
   expect tab.is_visible("Disagreements (131)") and tab.count(css(".findings li")) == 131
   tab.click("Parts list")
   expect tab.is_visible("32 of 162 parts in agreement")
@@ -74,7 +72,7 @@ test "the download has every disagreement, though they fill more than a page or 
 
 test "a part that isn't drawn has no ref, even if the job's file gives it a callout" {
   tab = open_tab("/")
-  text = job.to_json(Job { figure: sample.half_done(), parts_csv: sample.parts_csv })
+  text = steps.job_text(sample.half_done())
   tab.store(:local, "job", text.replace(`["FR-100",`, `["SD-455","FR-100",`))
   expect tab.texts(css(".findings .callout:not(.missing)")) == ["10", "15", "20", "29"]
   tab.click("Parts list")

@@ -1,30 +1,26 @@
 // A kit can't be put inside one of its own number, though a job that was saved so still opens.
 import test_tabs { BrowserTab, css, open_tab, role }
-import ../steps { assign, brush, lid, move_to, row, seal, select, tally }
+import ../steps {
+  assign, brush, dialog_alert, lid, make_kit, move_to, row, save_kit, seal, select, tally,
+}
 
 with test_tabs
 
 const in_itself = "KT-430 can't go inside a kit of its own number. "
   + "“Move to” adds pieces to a kit that's there."
 
-fn save_kit(tab: BrowserTab, number: Str) {
-  tab.type("Kit's part number", number)
-  tab.click("Save the group")
-}
-
 test "a kit can't be made around one of its own number, or be given that number later" {
   set_time_limit(120s)
   tab = open_tab("/")
   select(tab, [seal, brush])
-  tab.click("Kit")
-  save_kit(tab, "KT-430")
-  expect tab.texts(css("dialog [role=alert]")) == [in_itself]
+  make_kit(tab, "KT-430")
+  expect dialog_alert(tab) == in_itself
   expect tab.count(css(".halo")) == 9 and tab.is_visible("Disagreements (9)")
   save_kit(tab, "KT-431")
   expect tab.count(css(".halo")) == 10
   tab.click("Change")
   save_kit(tab, "KT-430")
-  expect tab.texts(css("dialog [role=alert]")) == [in_itself]
+  expect dialog_alert(tab) == in_itself
   tab.click("Cancel")
   expect tab.is_visible("2 pieces, sold together as KT-431.")
 }
@@ -46,14 +42,7 @@ const job_with_kit_in_itself: Str = embed "job_with_kit_in_itself.json"
 test "a job that was saved with a kit in itself opens as a draft, and can be worked on and mended" {
   set_time_limit(120s)
   tab = open_tab("/")
-  if each("browser", "file") == "browser" {
-    tab.store(:local, "job", job_with_kit_in_itself)
-    tab.reload()
-  } else {
-    steps.choose_file(tab, job_with_kit_in_itself.bytes)
-    steps.go_ahead(tab)
-  }
-
+  steps.reopen(tab, job_with_kit_in_itself, each(steps.KeptIn.all))
   expect tab.count(css(".halo")) == 10
   expect tab.is_visible("Two kits on the drawing have this number, but hold different parts.")
   select(tab, [lid])

@@ -1,11 +1,11 @@
 import test_tabs { BrowserTab, css, open_tab, role }
-import ../job { Job }
 import ../rules/builders
 import ../rules/catalog
 import ../sample
 import ../steps {
-  brush, lid, lit_callouts, move_to, remarks, repeat_selection, rim, rivet, saved_figure, seal,
-  select, selected, tire, toolbar, working,
+  brush, click_breadcrumb, dialog_alert, lid, lit_callouts, make_kit, move_to, open_figure, remarks,
+  repeat_selection, rim, rivet, save_elsewhere, saved_figure, seal, select, select_group, selected,
+  tire, toolbar, working,
 }
 
 with test_tabs
@@ -82,7 +82,7 @@ test "repeating one piece multiplies that piece and no other part, whatever hold
     }
   }
 
-  tab = steps.open_job(Job { figure, parts_csv: sample.parts_csv })
+  tab = open_figure(figure)
   select(tab, [rivet])
   repeat_selection(tab, "3")
   expect catalog.lines(saved_figure(tab), Map())
@@ -95,9 +95,7 @@ test "repeating one piece multiplies that piece and no other part, whatever hold
 test "a kit that's made of a kit's only piece goes around that kit" {
   tab = open_tab("/")
   select(tab, [brush])
-  tab.click("Kit")
-  tab.type("Kit's part number", "KT-431")
-  tab.click("Save the group")
+  make_kit(tab, "KT-431")
   expect remarks(tab) == "Includes refs 15, 16."
 }
 
@@ -113,7 +111,7 @@ test "a new kit gets a balloon, and its pieces point to it until it's ungrouped"
   expect working(tab) == "1 drawn × 2 × 6 rows = 12"
   select(tab, [rim])
   expect remarks(tab) == "Not sold alone. In kit 38 (KT-612)."
-  tab.click(css(".breadcrumbs button", text: "Wheel kit"))
+  click_breadcrumb(tab, "Wheel kit")
   tab.click("Ungroup")
   expect lit_callouts(tab) == ["31", "32"]
   select(tab, [rim])
@@ -147,7 +145,7 @@ test "a long label in Move to isn't cut off on a phone" {
   set_time_limit(120s)
   var figure = sample.half_done()
   figure.apply(:repeat_piece(25, "Gauge wheel, each side", 2))
-  tab = steps.open_figure(figure)
+  tab = open_figure(figure)
   tab.resize(390, 800)
   select(tab, [seal])
   tab.click("Move to")
@@ -166,8 +164,7 @@ test "moving many pieces keeps the groups among them whole" {
 
 test "a group can be changed, and a canceled change is forgotten" {
   tab = open_tab("/")
-  select(tab, [tire])
-  tab.click(css(".breadcrumbs button", text: "Gauge wheel, each side"))
+  select_group(tab, tire, "Gauge wheel, each side")
   expect selected(tab) == 4
   tab.click("Change")
   tab.type("How many times", "9")
@@ -192,29 +189,22 @@ test "a group that makes no sense is refused, with the reason" {
   select(tab, [tire])
   tab.click("Every row")
   tab.click("Save the group")
-  expect tab.has_text(css("dialog [role=alert]"), "the rows would be counted twice")
+  expect dialog_alert(tab).contains("the rows would be counted twice")
   expect tab.count(css(".halo")) == 9
-}
-
-fn select_gauge_wheel(tab: BrowserTab) {
-  select(tab, [tire])
-  tab.click(css(".breadcrumbs button", text: "Gauge wheel, each side"))
 }
 
 // The new kit takes the id that the gauge wheel's group had.
 fn swap_gauge_wheel_for_kit(tab: BrowserTab) {
-  select_gauge_wheel(tab)
+  select_group(tab, tire, "Gauge wheel, each side")
   tab.click("Ungroup")
   select(tab, [lid])
-  tab.click("Kit")
-  tab.type("Kit's part number", "KT-412")
-  tab.click("Save the group")
+  make_kit(tab, "KT-412")
 }
 
 test "a form that was left open doesn't change a kit that another tab has made since" {
   set_time_limit(120s)
   (first, second) = (open_tab("/"), open_tab("/"))
-  select_gauge_wheel(first)
+  select_group(first, tire, "Gauge wheel, each side")
   first.click("Change")
   swap_gauge_wheel_for_kit(second)
   first.click("Save the group")
@@ -228,7 +218,7 @@ test "a form acts on what it was opened for, or says that it can't, whatever ano
   (button, meanwhile, is_heard) = (each("Change", "Repeat"), each(Meanwhile.all), each(true, false))
   var figure = sample.half_done()
   tab = open_tab("/")
-  select_gauge_wheel(tab)
+  select_group(tab, tire, "Gauge wheel, each side")
   tab.click(button)
   tab.type("How many times", "5")
   if meanwhile is :ungrouped | :swapped { figure.apply(:ungroup(9)) }
@@ -240,8 +230,7 @@ test "a form acts on what it was opened for, or says that it can't, whatever ano
     :added_to => figure.apply(:move([:piece(lid)], 9, none))
   }
 
-  theirs = job.to_json(Job { figure, parts_csv: sample.parts_csv })
-  tab.store(:local, "job", theirs, is_heard: is_heard)
+  save_elsewhere(tab, figure, is_heard: is_heard)
   tab.click("Save the group")
   is_refused = meanwhile != :rows_changed
   expect tab.count(css("dialog [role=alert]")) == Int(is_refused)

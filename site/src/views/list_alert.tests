@@ -1,14 +1,15 @@
 import test_tabs { BrowserTab, css }
-import ../job { Job }
 import ../sample
-import ../steps { assign, select, tally, toolbar }
+import ../steps {
+  assign, dialog_alert, job_text, open_figure, save_elsewhere, saved_text, select, tally, toolbar,
+}
 
 with test_tabs
 
 const no_quantity = "The first line needs a column called “Quantity”."
 
 fn open_with_list(parts_csv: Str) -> BrowserTab {
-  steps.open_job(Job { figure: sample.half_done(), parts_csv })
+  open_figure(sample.half_done(), parts_csv: parts_csv)
 }
 
 fn alerts(tab: BrowserTab) -> List<Text> { tab.texts(css(".list-alert [role=alert]")) }
@@ -58,7 +59,7 @@ test "work goes on meanwhile, and the catalog is a draft until the list's text i
   expect tab.count(css(".draft")) == 1
   tab.click("Correct the list")
   expect tab.value("Parts list text") == "Part,Weight\nALL,48"
-  expect tab.texts(css("dialog [role=alert]")) == [no_quantity]
+  expect dialog_alert(tab) == no_quantity
   tab.type("Parts list text", "Part,Qty\nALL,48")
   tab.click("Use this list")
   expect alerts(tab) == [] and tab.count(css(".draft, dialog")) == 0
@@ -72,12 +73,13 @@ test "work goes on meanwhile, and the catalog is a draft until the list's text i
 test "a correction is refused if another tab has corrected the list meanwhile" {
   tab = open_with_list("Part,Weight\nALL,48")
   tab.click("Correct the list")
-  theirs = job.to_json(Job { figure: sample.half_done(), parts_csv: "Part,Qty\nTHEIRS,1" })
-  tab.store(:local, "job", theirs, is_heard: each(true, false))
+  their_list = "Part,Qty\nTHEIRS,1"
+  save_elsewhere(tab, sample.half_done(), parts_csv: their_list, is_heard: each(true, false))
+  theirs = job_text(sample.half_done(), parts_csv: their_list)
   tab.type("Parts list text", "Part,Qty\nMINE,1")
   for _ in 0..2 {
     tab.click("Use this list")
-    expect tab.has_text(css("dialog [role=alert]"), "Another tab has changed the list")
-    expect tab.stored(:local, "job") == theirs and tab.value("Parts list text").contains("MINE")
+    expect dialog_alert(tab).contains("Another tab has changed the list")
+    expect saved_text(tab) == theirs and tab.value("Parts list text").contains("MINE")
   }
 }

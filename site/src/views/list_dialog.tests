@@ -1,6 +1,6 @@
 // What becomes of the sample job when it's given a list as engineering writes them.
-import test_tabs { BrowserTab, css, open_tab }
-import ../steps { row, tally, use_list }
+import test_tabs { BrowserTab, css, open_tab, role }
+import ../steps { dialog_alert, row, tally, use_list }
 
 with test_tabs
 
@@ -19,9 +19,9 @@ fn expect_seal_only_in_its_kit(tab: BrowserTab) {
 }
 
 fn expect_refused(tab: BrowserTab, reason: Str) {
-  expect tab.texts(css("dialog [role=alert]")) == [reason]
+  expect dialog_alert(tab) == reason
   tab.click("Cancel")
-  tab.click(css("[role=tab]", text: "Drawing"))
+  tab.click(role(:tab, "Drawing"))
   expect tab.is_visible("Disagreements (9)") and tab.is_disabled("Undo")
 }
 
@@ -145,14 +145,7 @@ test "a job that was saved with such a list opens whole, and the list can be cor
   tab = open_tab("/")
   callouts = tab.texts(css(".balloon"))
   steps.start_over(tab, "Start from a blank drawing")
-  if each("browser", "file") == "browser" {
-    tab.store(:local, "job", job_with_yes)
-    tab.reload()
-  } else {
-    steps.choose_file(tab, job_with_yes.bytes)
-    steps.go_ahead(tab)
-  }
-
+  steps.reopen(tab, job_with_yes, each(steps.KeptIn.all))
   expect tally(tab) == "44 of 48 pieces numbered" and tab.count(css(".halo")) == 9
   expect tab.texts(css(".balloon")) == callouts
   expect tab.is_visible("Engineering's list can't be used. {which_kit}")

@@ -1,8 +1,7 @@
 import csv
 import test_tabs { BrowserTab }
-import ../job { Job }
 import ../sample
-import ../steps
+import ../steps { open_figure }
 
 with test_tabs
 
@@ -18,7 +17,7 @@ fn download_both(tab: BrowserTab) -> List<List<List<Text>>> {
 test "a spreadsheet won't drop a part number's zero, or take a size for a date" {
   var figure = sample.blank()
   figure.apply(:set_number([0], "0406"))
-  tab = steps.open_job(Job { figure, parts_csv: "Part,Name,Qty\n0406,3/4,2" })
+  tab = open_figure(figure, parts_csv: "Part,Name,Qty\n0406,3/4,2")
   for rows in download_both(tab) { expect rows[1][..3] == ["1", "'0406", "'3/4"] }
 }
 
@@ -50,7 +49,7 @@ test "every cell that a spreadsheet could convert is marked as text, and no plai
 
   lines = is_marked.keys().map(code => "{code},{code},1000000000000001")
   parts_csv = "Part,Name,Qty\n{lines.join("\n")}"
-  report = download_both(steps.open_job(Job { figure: sample.blank(), parts_csv }))[1]
+  report = download_both(open_figure(sample.blank(), parts_csv: parts_csv))[1]
   for i, code in is_marked.keys() {
     written = if is_marked[code] { "'{code}" } else { code }
     expect report[i + 1][1..5] == [written, written, "'1000000000000001", "0"]

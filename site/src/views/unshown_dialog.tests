@@ -1,14 +1,15 @@
 import test_tabs { BrowserTab, css, open_tab }
 import ../figures
-import ../job { Job }
 import ../rules/builders
 import ../sample
-import ../steps { add_unshown, fill_unshown, open_figure, rivet, saved_figure, toolbar, working }
+import ../steps {
+  add_unshown, dialog_alert, fill_unshown, open_figure, rivet, save_elsewhere, saved_figure,
+  toolbar, working,
+}
 
 with test_tabs
 
 fn total(tab: BrowserTab) -> Text { tab.texts(css(".total p")).join(" ") }
-fn alert(tab: BrowserTab) -> Text { tab.texts(css("dialog [role=alert]")).join("") }
 
 test "the form shows what the total would be, with what's there already, and saves nothing yet" {
   tab = open_figure(figures.finished())
@@ -56,7 +57,7 @@ test "a bad count, no number and a kit's number are refused with the reason, and
     ("1", "KT-430", "KT-430 can't be the number of both a kit and a single piece."),
   ] {
     add_unshown(tab, count, number, "Row unit")
-    expect alert(tab) == reason and not total(tab).contains("would be")
+    expect dialog_alert(tab) == reason and not total(tab).contains("would be")
     tab.click("Cancel")
   }
 
@@ -71,7 +72,7 @@ test "the 100th unshown piece is added, and a 101st is refused" {
   add_unshown(tab, "999", "U100", "No group")
   expect working(tab) == "999 not shown = 999"
   add_unshown(tab, "1", "U101", "No group")
-  expect alert(tab) == "A job can have at most 100 pieces that aren't shown."
+  expect dialog_alert(tab) == "A job can have at most 100 pieces that aren't shown."
 }
 
 type Meanwhile = added | ungrouped | swapped | swapped_for_its_like
@@ -90,13 +91,13 @@ test "the piece goes in the chosen group, or is refused, whatever another tab do
 
   if meanwhile == :swapped { figure.apply(:repeat_piece(rivet, "Rivets", 6)) }
   if meanwhile == :swapped_for_its_like { figure.apply(:repeat_piece(rivet, "Shim stack", 3)) }
-  tab.store(:local, "job", job.to_json(Job { figure, parts_csv: "" }), is_heard: is_heard)
+  save_elsewhere(tab, figure, parts_csv: "", is_heard: is_heard)
   tab.click("Save the part")
   if meanwhile == :added {
     figure.apply(:add_unshown("MINE", 2, figure.group(7)))
     expect tab.value("Part number") == "MINE"
   } else {
-    expect alert(tab) == "Another tab has changed or removed “Shim stack”, so choose again."
+    expect dialog_alert(tab) == "Another tab has changed or removed “Shim stack”, so choose again."
   }
 
   expect saved_figure(tab) == figure

@@ -1,11 +1,10 @@
 import test_tabs { BrowserTab, css }
 import ../figures
-import ../job { Job }
 import ../rules/figure { Figure }
 import ../sample
 import ../steps {
-  assign, brush, move_to, open_figure, remarks, repeat_selection, saved_figure, select, selected,
-  tally, working,
+  assign, brush, make_kit, move_to, open_figure, remarks, repeat_selection, save_elsewhere,
+  saved_figure, select, selected, tally, working,
 }
 
 with test_tabs
@@ -66,9 +65,7 @@ test "an unshown piece can be moved, grouped in each way and removed" {
   repeat_selection(tab, "4")
   tab.click("DC-1")
   repeat_selection(tab, "2")
-  tab.click("Kit")
-  tab.type("Kit's part number", "KT-1")
-  tab.click("Save the group")
+  make_kit(tab, "KT-1")
   expect working(tab) == "1 not shown = 1" and remarks(tab) == "Includes ref 41 (×48). Not shown."
   expect tab.count(css(".halo")) == 10 and tab.count(css(".tag")) == 8
   tab.click("DC-1")
@@ -139,8 +136,7 @@ test "no control reaches a piece to which another tab has given the selected one
   figure.apply(:add_unshown("THEIRS", 5, figure.group(2)))
 
   // A form stays open when the tab hears of a change, and the inspector would follow it.
-  theirs = job.to_json(Job { figure, parts_csv: sample.parts_csv })
-  tab.store(:local, "job", theirs, is_heard: control is :repeat | :kit)
+  save_elsewhere(tab, figure, is_heard: control is :repeat | :kit)
   match control {
     :number => assign(tab, "MINE")
     :count => {
