@@ -73,6 +73,15 @@ pub fn finished() -> Figure {
   work
 }
 
+// The finished sample, with three knobs that aren't shown in no group, and a decal in the meter
+// wear kit.
+pub fn with_unshown() -> Figure {
+  var work = finished()
+  work.apply(:add_unshown("SD-446", 3, none))
+  work.apply(:add_unshown("DC-1", 1, work.group(5)))
+  work
+}
+
 // Makes a kit as an earlier page did, which let it go in one of its own number. Such jobs still
 // open.
 pub fn with_kit(work: Figure, ids: [Int], number: PartNumber) -> Figure {

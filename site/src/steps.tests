@@ -2,6 +2,7 @@
 import json
 import test_tabs { BrowserTab, css, open_blank_tab, role }
 import ./job { Job }
+import ./rules/assembly
 import ./rules/figure { Figure }
 import ./sample
 
@@ -122,6 +123,12 @@ pub fn fill_unshown(tab: BrowserTab, count: Str, number: Str, group: Str) {
 pub fn add_unshown(tab: BrowserTab, count: Str, number: Str, group: Str) {
   fill_unshown(tab, count, number, group)
   tab.click("Save the part")
+}
+
+// The saved job's unshown pieces, such as "3 SD-446".
+pub fn unshown_in(tab: BrowserTab) -> List<Text> {
+  assembly.unshown_pieces(saved_figure(tab).nodes)
+    .map(piece => "{piece.unshown_count else 0} {piece.number else ""}")
 }
 
 pub fn working(tab: BrowserTab) -> Text { tab.texts(css(".working")).join("") }

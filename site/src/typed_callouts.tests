@@ -2,7 +2,6 @@
 import csv
 import test_tabs { BrowserTab, css, role }
 import ./figures
-import ./sample
 import ./steps {
   assign, callout, click_breadcrumb, download, hopper, knob, lid, lit_callouts, move_to,
   open_figure, remarks, renumber, seal, select, set_callout,

@@ -1,7 +1,6 @@
 // Where leaders end, judged by what's painted there. This reads the SVG's own points, and shares
 // no geometry with the code that chooses the places.
 import ../figures { Edits }
-import ../rules/assembly
 import ../rules/balloons
 import ../rules/figure { Figure }
 import ./geometry { Point, Rectangle }

@@ -1,5 +1,5 @@
 // A kit can't be put inside one of its own number, though a job that was saved so still opens.
-import test_tabs { BrowserTab, css, open_tab, role }
+import test_tabs { css, open_tab, role }
 import ../steps {
   assign, brush, dialog_alert, lid, make_kit, move_to, row, save_kit, seal, select, tally,
 }

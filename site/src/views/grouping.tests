@@ -3,9 +3,9 @@ import ../rules/builders
 import ../rules/catalog
 import ../sample
 import ../steps {
-  brush, click_breadcrumb, dialog_alert, lid, lit_callouts, make_kit, move_to, open_figure, remarks,
-  repeat_selection, rim, rivet, save_elsewhere, saved_figure, seal, select, select_group, selected,
-  tire, toolbar, working,
+  brush, click_breadcrumb, dialog_alert, lit_callouts, make_kit, move_to, open_figure, remarks,
+  repeat_selection, rim, rivet, saved_figure, seal, select, select_group, selected, tire, toolbar,
+  working,
 }
 
 with test_tabs
@@ -191,54 +191,4 @@ test "a group that makes no sense is refused, with the reason" {
   tab.click("Save the group")
   expect dialog_alert(tab).contains("the rows would be counted twice")
   expect tab.count(css(".halo")) == 9
-}
-
-// The new kit takes the id that the gauge wheel's group had.
-fn swap_gauge_wheel_for_kit(tab: BrowserTab) {
-  select_group(tab, tire, "Gauge wheel, each side")
-  tab.click("Ungroup")
-  select(tab, [lid])
-  make_kit(tab, "KT-412")
-}
-
-test "a form that was left open doesn't change a kit that another tab has made since" {
-  set_time_limit(120s)
-  (first, second) = (open_tab("/"), open_tab("/"))
-  select_group(first, tire, "Gauge wheel, each side")
-  first.click("Change")
-  swap_gauge_wheel_for_kit(second)
-  first.click("Save the group")
-  expect second.is_visible("1 piece, sold together as KT-412.")
-}
-
-type Meanwhile = rows_changed | ungrouped | swapped | made_a_kit | added_to
-
-test "a form acts on what it was opened for, or says that it can't, whatever another tab does" {
-  set_time_limit(240s)
-  (button, meanwhile, is_heard) = (each("Change", "Repeat"), each(Meanwhile.all), each(true, false))
-  var figure = sample.half_done()
-  tab = open_tab("/")
-  select_group(tab, tire, "Gauge wheel, each side")
-  tab.click(button)
-  tab.type("How many times", "5")
-  if meanwhile is :ungrouped | :swapped { figure.apply(:ungroup(9)) }
-  match meanwhile {
-    :rows_changed => figure.apply(:set_rows(8))
-    :ungrouped => {}
-    :swapped => figure.apply(:add_group([lid], "Lid kit", :kit("KT-412")))
-    :made_a_kit => figure.apply(:edit_group(9, "Wheel kit", :kit("KT-612")))
-    :added_to => figure.apply(:move([:piece(lid)], 9, none))
-  }
-
-  save_elsewhere(tab, figure, is_heard: is_heard)
-  tab.click("Save the group")
-  is_refused = meanwhile != :rows_changed
-  expect tab.count(css("dialog [role=alert]")) == Int(is_refused)
-  if button == "Repeat" and not is_refused {
-    figure.apply(:add_group([30, tire, rim, 33], "Repeated set", :repeated(5)))
-  } else if not is_refused {
-    figure.apply(:edit_group(9, "Gauge wheel, each side", :repeated(5)))
-  }
-
-  expect saved_figure(tab) == figure
 }

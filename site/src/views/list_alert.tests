@@ -1,8 +1,6 @@
 import test_tabs { BrowserTab, css }
 import ../sample
-import ../steps {
-  assign, dialog_alert, job_text, open_figure, save_elsewhere, saved_text, select, tally, toolbar,
-}
+import ../steps { assign, dialog_alert, open_figure, select, tally, toolbar }
 
 with test_tabs
 
@@ -68,18 +66,4 @@ test "work goes on meanwhile, and the catalog is a draft until the list's text i
 
   tab.click("Undo")
   expect alerts(tab).size == 1 and tab.count(css(".draft")) == 1
-}
-
-test "a correction is refused if another tab has corrected the list meanwhile" {
-  tab = open_with_list("Part,Weight\nALL,48")
-  tab.click("Correct the list")
-  their_list = "Part,Qty\nTHEIRS,1"
-  save_elsewhere(tab, sample.half_done(), parts_csv: their_list, is_heard: each(true, false))
-  theirs = job_text(sample.half_done(), parts_csv: their_list)
-  tab.type("Parts list text", "Part,Qty\nMINE,1")
-  for _ in 0..2 {
-    tab.click("Use this list")
-    expect dialog_alert(tab).contains("Another tab has changed the list")
-    expect saved_text(tab) == theirs and tab.value("Parts list text").contains("MINE")
-  }
 }

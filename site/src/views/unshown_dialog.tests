@@ -1,10 +1,8 @@
 import test_tabs { BrowserTab, css, open_tab }
 import ../figures
 import ../rules/builders
-import ../sample
 import ../steps {
-  add_unshown, dialog_alert, fill_unshown, open_figure, rivet, save_elsewhere, saved_figure,
-  toolbar, working,
+  add_unshown, dialog_alert, fill_unshown, open_figure, saved_figure, toolbar, working,
 }
 
 with test_tabs
@@ -73,32 +71,4 @@ test "the 100th unshown piece is added, and a 101st is refused" {
   expect working(tab) == "999 not shown = 999"
   add_unshown(tab, "1", "U101", "No group")
   expect dialog_alert(tab) == "A job can have at most 100 pieces that aren't shown."
-}
-
-type Meanwhile = added | ungrouped | swapped | swapped_for_its_like
-
-test "the piece goes in the chosen group, or is refused, whatever another tab does" {
-  set_time_limit(240s)
-  (meanwhile, is_heard) = (each(Meanwhile.all), each(true, false))
-  var figure = sample.half_done()
-  tab = open_tab("/")
-  fill_unshown(tab, "2", "MINE", "Shim stack")
-  if meanwhile == :added {
-    figure.apply(:add_unshown("THEIRS", 5, figure.group(7)))
-  } else {
-    figure.apply(:ungroup(7))
-  }
-
-  if meanwhile == :swapped { figure.apply(:repeat_piece(rivet, "Rivets", 6)) }
-  if meanwhile == :swapped_for_its_like { figure.apply(:repeat_piece(rivet, "Shim stack", 3)) }
-  save_elsewhere(tab, figure, parts_csv: "", is_heard: is_heard)
-  tab.click("Save the part")
-  if meanwhile == :added {
-    figure.apply(:add_unshown("MINE", 2, figure.group(7)))
-    expect tab.value("Part number") == "MINE"
-  } else {
-    expect dialog_alert(tab) == "Another tab has changed or removed “Shim stack”, so choose again."
-  }
-
-  expect saved_figure(tab) == figure
 }

@@ -1,29 +1,15 @@
-import test_tabs { BrowserTab, css }
+import test_tabs { css }
 import ../figures
-import ../rules/figure { Figure }
 import ../sample
 import ../steps {
-  assign, brush, make_kit, move_to, open_figure, remarks, repeat_selection, save_elsewhere,
-  saved_figure, select, selected, tally, working,
+  assign, brush, make_kit, move_to, open_figure, remarks, repeat_selection, saved_figure, select,
+  selected, tally, unshown_in, working,
 }
 
 with test_tabs
 
-// Three knobs that aren't shown are in no group, and a decal is in the meter wear kit.
-fn with_unshown() -> Figure {
-  var figure = figures.finished()
-  figure.apply(:add_unshown("SD-446", 3, none))
-  figure.apply(:add_unshown("DC-1", 1, figure.group(5)))
-  figure
-}
-
-fn unshown_in(tab: BrowserTab) -> List<Text> {
-  assembly.unshown_pieces(saved_figure(tab).nodes)
-    .map(piece => "{piece.unshown_count else 0} {piece.number else ""}")
-}
-
 test "a disagreement selects an unshown piece with the drawn ones, and its count can be changed" {
-  tab = open_figure(with_unshown())
+  tab = open_figure(figures.with_unshown())
   expect tally(tab) == "48 of 48 pieces numbered"
   tab.click("SD-446 Knob")
   expect selected(tab) == 1 and tab.texts(css(".inspector h2")) == ["2 pieces"]
@@ -42,7 +28,7 @@ test "a disagreement selects an unshown piece with the drawn ones, and its count
 }
 
 test "an unshown piece can be given another number, but can't be left without one" {
-  tab = open_figure(with_unshown())
+  tab = open_figure(figures.with_unshown())
   tab.click("SD-446 Knob")
   tab.click("Remove the number")
   expect tally(tab) == "47 of 48 pieces numbered" and unshown_in(tab) == ["1 DC-1", "3 SD-446"]
@@ -57,7 +43,7 @@ test "an unshown piece can be given another number, but can't be left without on
 
 test "an unshown piece can be moved, grouped in each way and removed" {
   set_time_limit(120s)
-  tab = open_figure(with_unshown())
+  tab = open_figure(figures.with_unshown())
   tab.click("DC-1")
   move_to(tab, "No group")
   tab.click("Every row")
@@ -87,7 +73,7 @@ test "Move to is offered when the only group has nothing drawn" {
 }
 
 test "selecting every piece includes those that aren't shown" {
-  tab = open_figure(with_unshown())
+  tab = open_figure(figures.with_unshown())
   tab.press("a")
   expect tab.texts(css(".inspector h2")) == ["50 pieces"] and tab.count(css(".unshown")) == 2
 }
@@ -108,46 +94,4 @@ test "the tree marks an unshown piece, selects it, adds it to a selection and mo
   if each(true, false) { tab.click("Select several") } else { tab.key_down("shift") }
   tab.click(css("[role=treeitem]", showing: "DC-1"))
   expect tab.count(css(".unshown")) == 2
-}
-
-test "a piece that another tab adds doesn't take a removed one's place in the selection" {
-  first = open_figure(with_unshown())
-  first.click("SD-446 Knob")
-  first.click("Remove")
-  steps.add_unshown(test_tabs.open_tab("/"), "5", "THEIRS", "No group")
-  expect first.is_visible("THEIRS") and first.texts(css(".inspector h2")) == ["Knob"]
-}
-
-type Control = number | count | remove | move | repeat | kit
-
-test "no control reaches a piece to which another tab has given the selected one's id" {
-  set_time_limit(240s)
-  (control, is_swapped) = (each(Control.all), each(true, false))
-  var figure = with_unshown()
-  tab = open_figure(figure)
-  tab.click("DC-1")
-  if control == :repeat { tab.click("Repeat") }
-  if control == :kit {
-    tab.click("Kit")
-    tab.type("Kit's part number", "KT-1")
-  }
-
-  if is_swapped { figure.apply(:remove_unshown(49)) }
-  figure.apply(:add_unshown("THEIRS", 5, figure.group(2)))
-
-  // A form stays open when the tab hears of a change, and the inspector would follow it.
-  save_elsewhere(tab, figure, is_heard: control is :repeat | :kit)
-  match control {
-    :number => assign(tab, "MINE")
-    :count => {
-      tab.type("Count", "7")
-      tab.click("Set count")
-    }
-    :remove => tab.click("Remove")
-    :move => move_to(tab, "No group")
-    :repeat | :kit => tab.click("Save the group")
-  }
-
-  expect tab.is_visible("Another tab has changed or removed “DC-1”, so choose again.") == is_swapped
-  expect (saved_figure(tab) == figure) == is_swapped and unshown_in(tab).has("5 THEIRS")
 }

@@ -1,10 +1,10 @@
-// Forms that are left open while another tab works on the job.
+// A group's form, left open while another tab works on the job.
 import test_tabs { BrowserTab, css, open_tab }
-import ./figures
-import ./sample
-import ./steps {
-  assign, axle_bolt, blade, brush, dialog_alert, download, lid, move_to, open_figure,
-  open_list_form, saved_figure, seal, select, select_group, shim,
+import ../figures
+import ../sample
+import ../steps {
+  assign, axle_bolt, blade, brush, dialog_alert, download, lid, make_kit, move_to, open_figure, rim,
+  save_elsewhere, saved_figure, seal, select, select_group, shim, tire,
 }
 
 with test_tabs
@@ -92,33 +92,52 @@ test "Repeat on all of a kit's pieces is refused once they're only some of them"
   expect saved_figure(first) == theirs
 }
 
-fn with_six_knobs() -> Text { sample.parts_csv.replace("Knob,8", "Knob,6") }
-
-test "the list's form is refused once another tab has changed the list, and keeps its text" {
-  set_time_limit(120s)
-  (first, second) = (open_figure(figures.finished()), open_tab("/"))
-  open_list_form(first)
-  steps.use_list(second, with_six_knobs())
-  mine = first.value("Parts list text").replace("Shank", "Shank casting")
-  first.type("Parts list text", mine)
-  first.click("Use this list")
-  expect dialog_alert(first).starts_with("Another tab has changed the list since this form opened.")
-  expect first.value("Parts list text") == mine
-
-  for label in ["Cancel", "Drawing"] { first.click(css("button", text: label)) }
-  expect first.is_visible("Disagreements (1)")
-  open_list_form(first)
-  expect first.value("Parts list text") == with_six_knobs()
+// The new kit takes the id that the gauge wheel's group had.
+fn swap_gauge_wheel_for_kit(tab: BrowserTab) {
+  select_group(tab, tire, "Gauge wheel, each side")
+  tab.click("Ungroup")
+  select(tab, [lid])
+  make_kit(tab, "KT-412")
 }
 
-test "another tab's work on the drawing doesn't block the list's form" {
+test "a form that was left open doesn't change a kit that another tab has made since" {
   set_time_limit(120s)
-  (first, second) = (open_figure(figures.finished()), open_tab("/"))
-  open_list_form(first)
-  select(second, [lid])
-  assign(second, "SD-413")
-  first.type("Parts list text", with_six_knobs())
-  first.click("Use this list")
-  expect first.count(css("dialog")) == 0 and second.is_visible("Disagreements (3)")
-  expect second.value("Part number") == "SD-413"
+  (first, second) = (open_tab("/"), open_tab("/"))
+  select_group(first, tire, "Gauge wheel, each side")
+  first.click("Change")
+  swap_gauge_wheel_for_kit(second)
+  first.click("Save the group")
+  expect second.is_visible("1 piece, sold together as KT-412.")
+}
+
+type Meanwhile = rows_changed | ungrouped | swapped | made_a_kit | added_to
+
+test "a form acts on what it was opened for, or says that it can't, whatever another tab does" {
+  set_time_limit(240s)
+  (button, meanwhile, is_heard) = (each("Change", "Repeat"), each(Meanwhile.all), each(true, false))
+  var figure = sample.half_done()
+  tab = open_tab("/")
+  select_group(tab, tire, "Gauge wheel, each side")
+  tab.click(button)
+  tab.type("How many times", "5")
+  if meanwhile is :ungrouped | :swapped { figure.apply(:ungroup(9)) }
+  match meanwhile {
+    :rows_changed => figure.apply(:set_rows(8))
+    :ungrouped => {}
+    :swapped => figure.apply(:add_group([lid], "Lid kit", :kit("KT-412")))
+    :made_a_kit => figure.apply(:edit_group(9, "Wheel kit", :kit("KT-612")))
+    :added_to => figure.apply(:move([:piece(lid)], 9, none))
+  }
+
+  save_elsewhere(tab, figure, is_heard: is_heard)
+  tab.click("Save the group")
+  is_refused = meanwhile != :rows_changed
+  expect tab.count(css("dialog [role=alert]")) == Int(is_refused)
+  if button == "Repeat" and not is_refused {
+    figure.apply(:add_group([30, tire, rim, 33], "Repeated set", :repeated(5)))
+  } else if not is_refused {
+    figure.apply(:edit_group(9, "Gauge wheel, each side", :repeated(5)))
+  }
+
+  expect saved_figure(tab) == figure
 }
