@@ -26,7 +26,7 @@ test "a job that breaks a rule isn't read" {
   expect text.contains(sound) and json.try_decode<Job>(text.replace(sound, damaged)) is none
 }
 
-test "nor is one whose unshown piece has no number, a bad count or another piece's id" {
+test "a job isn't read if an unshown piece has no number, a bad count or another piece's id" {
   var work = sample.half_done()
   work.apply(:add_unshown("SD-455", 7, none))
   job = Job { figure: work, parts_csv: "" }

@@ -136,12 +136,12 @@ test "no leader ends on a piece or a halo that its balloon doesn't stand for" (e
   _ = kits_that_point_at_pieces(figures.edited(edits))
 }
 
-test "that holds for the fullest sheets too" {
+test "on the fullest sheets, no leader ends on what its balloon doesn't stand for" {
   set_time_limit(120s)
   _ = kits_that_point_at_pieces(figures.fullest(each(false, true)))
 }
 
-test "it holds when the widest halos are around a kit's neighbors, with their labels" {
+test "a kit's leader keeps off its neighbors, though they have the widest halos and their labels" {
   set_time_limit(240s)
   id = each(0..48)
   var work = with_kit_of(id, each(0, 3))

@@ -43,7 +43,7 @@ test "each piece's leader ends on it, and no leaders cross" (edits: Edits) {
   expect_leaders_right(figures.edited(edits))
 }
 
-test "that holds for the fullest sheets too" {
+test "on the fullest sheets, each piece's leader ends on it, and no leaders cross" {
   set_time_limit(120s)
   work = figures.fullest(each(false, true))
   expect balloons_for(work).size == 88

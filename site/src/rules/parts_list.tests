@@ -44,7 +44,7 @@ test "a bad quantity is refused with its line" {
   expect summary("Part,Qty\nA,1\nB,{typed}") == ["Line 3: “{typed}” isn't a whole quantity."]
 }
 
-test "other damage is refused too" {
+test "a damaged list is refused, with the reason" {
   expect summary("") == ["The first line needs a column called “Part number”."]
   expect summary("Part,Name\nA,Pin") == ["The first line needs a column called “Quantity”."]
   expect summary("Part,Qty,Kit\nA,1,K 2") == ["Line 2: “K 2” isn't a part number."]
@@ -194,7 +194,7 @@ test "a quoted cell may have several lines, unless it has the separator too" {
     .starts_with("Line 2: a cell")
 }
 
-test "such a cell is the reason, even in a row that's blank or has too few cells" {
+test "a cell that may hide a line is the reason given, even in a row that's blank or too short" {
   row = each("\"\t\n\"\t\t", "A\t\"Big\t1\nB\t7\"")
   expect summary("Part\tName\tQty\n{row}")[0].starts_with("Line 2: a cell")
 }

@@ -84,7 +84,7 @@ test "a kit that's inside another of its own number is uneven" {
   expect compare([kit("K", [kit("K", [piece("A")])])], "K,2,\nA,1,K") == [about("K", :uneven_kits)]
 }
 
-test "so it is at any depth, though engineering's list has just what's drawn" {
+test "a kit deep inside one of its own number is uneven, though engineering's counts all agree" {
   nodes: List<Node> = [kit("K", [repeated(2, [kit("L", [kit("K", [piece("A")])])])])]
   expect compare(nodes, "K,3,\nL,2,K\nA,2,K") == [about("K", :uneven_kits)]
 }

@@ -37,7 +37,7 @@ test "a callout that another tab has just given to another part is refused, and 
   expect saved_figure(tab).callout("SD-434") == 120 and callout(tab) == "121, typed"
 }
 
-test "neither button reaches a piece that another tab has just given another number" {
+test "a callout isn't set or released for a piece that another tab has just given another number" {
   var theirs = figures.finished()
   theirs.apply(:set_number([lid], "SD-413"))
   theirs.apply(:set_callout("SD-413", 60))

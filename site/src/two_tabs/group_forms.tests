@@ -40,7 +40,7 @@ test "Repeat on a kit is refused once another tab has moved a piece into it" {
   expect wear_kit_lines(first) == wear_kits(12)
 }
 
-test "it's refused once another tab has taken a piece out, but not for work elsewhere" {
+test "Repeat on a kit is refused once another tab has taken a piece out, but not for other work" {
   set_time_limit(120s)
   (first, second) = (open_figure(figures.finished()), open_tab("/"))
   select_group(first, brush, "Meter wear kit")

@@ -40,7 +40,7 @@ test "another tab's work on the drawing doesn't block the list's form" {
   expect second.value("Part number") == "SD-413"
 }
 
-test "a correction is refused if another tab has corrected the list meanwhile" {
+test "correcting a list that can't be used is refused if another tab has corrected it meanwhile" {
   tab = open_figure(sample.half_done(), parts_csv: "Part,Weight\nALL,48")
   tab.click("Correct the list")
   their_list = "Part,Qty\nTHEIRS,1"

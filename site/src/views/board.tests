@@ -48,7 +48,7 @@ test "on the fullest sheets, every balloon is painted on the paper and clear of 
 }
 
 // Each job takes seconds in Chromium, so this is one that has had every kind of edit.
-test "that holds after the sample has been numbered, regrouped and given more kits" {
+test "after every kind of edit, each balloon is painted on the paper and clear of the others" {
   set_time_limit(120s)
   edits: Edits = [
     :erase(0), :number(16, 1), :number(41, 2), :number(42, 2), :kit(41, 42, 1), :kit(5, 6, 2),

@@ -110,12 +110,12 @@ test "the page and its download have every line of an edited job" (edits: Edits)
   expect_lines_shown(figures.edited(edits))
 }
 
-test "they have all 88 lines of the fullest job" {
+test "the page and its download have all 88 lines of the fullest job" {
   set_time_limit(120s)
   expect_lines_shown(figures.fullest(each(false, true)))
 }
 
-test "they have all 188 lines once it has the most unshown pieces too" {
+test "the page and its download have all 188 lines of the fullest job with the most unshown pieces" {
   set_time_limit(120s)
   figure = figures.with_most_unshown(figures.fullest(false))
   expect catalog.lines(figure, Map()).size == 188

@@ -138,7 +138,7 @@ test "going back to the sample is asked about first, but a file that isn't a job
 
 type Replacing = blank | sample_job | file
 
-test "cancelling keeps the job, the selection and Undo, and the command can be chosen again" {
+test "declining to replace the job keeps it, the selection and Undo, and can be asked again" {
   set_time_limit(120s)
   (tab, command) = (steps.open_figure(figures.finished()), each(Replacing.all))
   for rows in ["7", "8"] { tab.type("Rows", rows) }

@@ -44,7 +44,7 @@ test "a job whose list an earlier page accepted opens whole, with the list's tex
   expect tab.value("Parts list text") == parts_csv
 }
 
-test "work goes on meanwhile, and the catalog is a draft until the list's text is corrected" {
+test "work goes on while the list can't be used, and the catalog is a draft until it's corrected" {
   tab = open_with_list("Part,Weight\nALL,48")
   steps.start_over(tab, "Start from a blank drawing")
   tab.press("a")

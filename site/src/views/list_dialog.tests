@@ -57,7 +57,7 @@ test "a column that speaks of what's sold isn't ignored, even beside “Kit”" 
   )
 }
 
-test "beside “Sold only in kit”, such a column is ignored" {
+test "beside “Sold only in kit”, another column that speaks of what's sold is ignored" {
   tab = open_with(["Part number,Quantity,Sold only in kit,Units sold", "SD-434,6,KT-430,90"])
   expect_seal_only_in_its_kit(tab)
 }
@@ -115,7 +115,7 @@ test "a cell with both a line break and the list's separator is refused" {
   )
 }
 
-test "a cell of several lines is read if it lacks that separator" {
+test "a cell of several lines is read if it lacks the list's separator" {
   (text, description) = each(
     ("Part number,Description,Quantity\nFR-100,\"Toolbar\nblack\",1", "Toolbar black"),
     (
@@ -140,7 +140,7 @@ test "a kit cell that only says yes is refused" {
 // The page saved this when it still accepted that list.
 const job_with_yes: Str = embed "job_with_yes.json"
 
-test "a job that was saved with such a list opens whole, and the list can be corrected" {
+test "a job that was saved with a kit cell of “Yes” opens whole, and its list can be corrected" {
   set_time_limit(120s)
   tab = open_tab("/")
   callouts = tab.texts(css(".balloon"))
