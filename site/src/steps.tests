@@ -70,6 +70,10 @@ pub fn callout(tab: BrowserTab) -> Text {
 pub fn dialog_alert(tab: BrowserTab) -> Text { tab.texts(css("dialog [role=alert]")).join("\n") }
 pub fn panel_alert(tab: BrowserTab) -> Text { tab.texts(css(".inspector [role=alert]")).join("\n") }
 
+pub fn toasts(tab: BrowserTab) -> List<Text> {
+  tab.texts(css(".toast")).map(text => text.strip_suffix(" ×") else panic("it can't be dismissed"))
+}
+
 pub fn selected(tab: BrowserTab) -> Int { tab.count(css(".piece[aria-pressed=true]")) }
 pub fn lit_callouts(tab: BrowserTab) -> List<Text> { tab.texts(css(".balloon.lit")) }
 pub fn tally(tab: BrowserTab) -> Text { tab.texts(css(".tally")).join("") }

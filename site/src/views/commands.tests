@@ -1,9 +1,10 @@
-import test_tabs { BrowserTab, css, open_tab }
+import test_tabs { BrowserTab, css, open_tab, role }
 import ../figures
 import ../job
+import ../sample
 import ../steps {
-  assign, choose_command, choose_file, go_ahead, lid, repeat_selection, rivet, saved_text, select,
-  selected, start_over, tally, toolbar, working,
+  assign, choose_command, choose_file, go_ahead, job_text, lid, open_figure, repeat_selection,
+  rivet, saved_text, select, selected, start_over, tally, toolbar, use_list, working,
 }
 
 with test_tabs
@@ -104,7 +105,7 @@ fn is_asking(tab: BrowserTab) -> Bool { tab.is_visible("Replace the job in hand?
 
 test "a blank drawing is asked about first, and the job can be saved from the question" {
   set_time_limit(120s)
-  tab = steps.open_figure(figures.finished())
+  tab = open_figure(figures.finished())
   choose_command(tab, "Start from a blank drawing")
   expect tally(tab) == "48 of 48 pieces numbered" and is_asking(tab)
   if each("button", "key") == "button" { tab.click("Cancel") } else { tab.press("escape") }
@@ -127,7 +128,7 @@ test "a blank drawing is asked about first, and the job can be saved from the qu
 }
 
 test "going back to the sample is asked about first, but a file that isn't a job is just refused" {
-  tab = steps.open_figure(figures.finished())
+  tab = open_figure(figures.finished())
   choose_command(tab, "Go back to the sample job")
   expect tally(tab) == "48 of 48 pieces numbered" and is_asking(tab)
   go_ahead(tab)
@@ -140,7 +141,7 @@ type Replacing = blank | sample_job | file
 
 test "declining to replace the job keeps it, the selection and Undo, and can be asked again" {
   set_time_limit(120s)
-  (tab, command) = (steps.open_figure(figures.finished()), each(Replacing.all))
+  (tab, command) = (open_figure(figures.finished()), each(Replacing.all))
   for rows in ["7", "8"] { tab.type("Rows", rows) }
   tab.click("Undo")
   select(tab, [lid])
@@ -160,4 +161,44 @@ test "declining to replace the job keeps it, the selection and Undo, and can be 
   }
 
   expect tally(tab) == "{if command == :blank { 0 } else { 44 }} of 48 pieces numbered"
+}
+
+test "Enter declines a blank drawing, which keeps the list, while the sample brings its own" {
+  set_time_limit(120s)
+  tab = open_figure(figures.finished())
+  choose_command(tab, "Start from a blank drawing")
+  tab.press("enter")
+  expect tally(tab) == "48 of 48 pieces numbered" and not is_asking(tab)
+
+  tab.type("Rows", "8")
+  use_list(tab, "Part,Qty\nFR-100,1")
+  tab.click(role(:tab, "Drawing"))
+  start_over(tab, "Start from a blank drawing")
+  expect tab.value("Rows") == "6" and tab.texts(css(".findings .part")) == ["FR-100"]
+  start_over(tab, "Go back to the sample job")
+  expect tab.is_visible("Disagreements (9)") and saved_text(tab) == job_text(sample.half_done())
+}
+
+test "“?” lists the seven shortcuts, two of which undo and redo" {
+  tab = open_figure(figures.finished())
+  tab.press("?")
+  expect tab.count(css("dialog dt")) == 7
+  tab.click("Close")
+  tab.type("Rows", "8")
+  tab.press("ctrl+z")
+  expect tab.value("Rows") == "6"
+  tab.press("ctrl+shift+z")
+  expect tab.value("Rows") == "8"
+}
+
+test "Undo goes back 200 changes, and no further" {
+  set_time_limit(480s)
+  tab = open_figure(figures.finished())
+  for change in 0..201 { tab.type("Rows", "{7 + change % 2}") }
+  for _ in 0..200 {
+    expect tab.is_enabled("Undo")
+    tab.click("Undo")
+  }
+
+  expect tab.is_disabled("Undo") and tab.value("Rows") == "7"
 }

@@ -1,11 +1,12 @@
 import test_tabs { BrowserTab, css, open_tab, role }
+import ../figures
 import ../rules/builders
 import ../rules/catalog
 import ../sample
 import ../steps {
-  brush, click_breadcrumb, dialog_alert, lit_callouts, make_kit, move_to, open_figure, remarks,
-  repeat_selection, rim, rivet, saved_figure, seal, select, select_group, selected, tire, toolbar,
-  working,
+  brush, click_breadcrumb, dialog_alert, lit_callouts, make_kit, move_to, open_figure, panel_alert,
+  remarks, repeat_selection, rim, rivet, saved_figure, seal, select, select_group, selected, tire,
+  toasts, toolbar, working,
 }
 
 with test_tabs
@@ -191,4 +192,15 @@ test "a group that makes no sense is refused, with the reason" {
   tab.click("Save the group")
   expect dialog_alert(tab).contains("the rows would be counted twice")
   expect tab.count(css(".halo")) == 9
+}
+
+test "a move that would count the rows twice is refused by a toast, and not in the panel" {
+  tab = open_figure(figures.finished())
+  select(tab, [toolbar])
+  tab.click("Every row")
+  tab.type("Name (optional)", "Bars")
+  tab.click("Save the group")
+  move_to(tab, "Row unit")
+  expect toasts(tab) == ["“Bars” would be inside “Row unit”, so the rows would be counted twice."]
+  expect panel_alert(tab) == ""
 }

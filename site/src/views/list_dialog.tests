@@ -1,6 +1,8 @@
 // What becomes of the sample job when it's given a list as engineering writes them.
 import test_tabs { BrowserTab, css, open_tab, role }
-import ../steps { dialog_alert, row, tally, use_list }
+import ../figures
+import ../sample
+import ../steps { dialog_alert, open_figure, open_list_form, row, tally, use_list }
 
 with test_tabs
 
@@ -154,4 +156,13 @@ test "a job that was saved with a kit cell of “Yes” opens whole, and its lis
   tab.click("Use this list")
   expect tab.count(css(".list-alert")) == 0
   expect_seal_only_in_its_kit(tab)
+}
+
+test "a file that isn't UTF-8 is refused, and the form keeps its text" {
+  tab = open_figure(figures.finished())
+  open_list_form(tab)
+  tab.add_file("old.csv", "text/csv", concat(["Part,Qty\nA", [215], ",1"]))
+  tab.type(css("dialog input[type=file]"), "old.csv")
+  expect dialog_alert(tab) == "old.csv isn't UTF-8 text. Save it as “CSV UTF-8” and try again."
+  expect tab.value("Parts list text") == sample.parts_csv
 }
