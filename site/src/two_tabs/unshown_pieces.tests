@@ -78,3 +78,16 @@ test "no control reaches a piece to which another tab has given the selected one
   expect tab.is_visible("Another tab has changed or removed “DC-1”, so choose again.") == is_swapped
   expect (saved_figure(tab) == figure) == is_swapped and unshown_in(tab).has("5 THEIRS")
 }
+
+test "a group that another tab has renamed gives no total, until it's chosen again" {
+  var figure = sample.half_done()
+  tab = open_tab("/")
+  fill_unshown(tab, "2", "MINE", "Shim stack")
+  figure.apply(:edit_group(7, "Shims", :repeated(4)))
+  save_elsewhere(tab, figure, is_heard: true)
+  expect tab.is_visible("The part's total for the machine will be here.")
+  for group in ["No group", "Shims"] { tab.type("Group", group) }
+  expect tab.has_text(css(".total"), "The total of MINE would be 96.")
+  tab.click("Save the part")
+  expect unshown_in(tab) == ["2 MINE"]
+}
