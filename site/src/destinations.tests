@@ -1,12 +1,12 @@
 import ./sample
 
-fn labels(work: Figure) -> List<Text> { destinations(work).map(it => it.label) }
+fn labels(figure: Figure) -> List<Text> { destinations(figure).map(it => it.label) }
 
 test "groups with one name say what they are, where they are and what they hold" {
-  var work = sample.half_done()
-  work.apply(:edit_group(1, "Shim  stack", :repeated(2)))
-  work.apply(:edit_group(8, "No group", :kit("KT-510")))
-  expect labels(work) == [
+  var figure = sample.half_done()
+  figure.apply(:edit_group(1, "Shim  stack", :repeated(2)))
+  figure.apply(:edit_group(8, "No group", :kit("KT-510")))
+  expect labels(figure) == [
     "Shim stack (× 2, in no group, with End cap FR-104)",
     "Row unit",
     "U-bolt nuts",
@@ -20,8 +20,8 @@ test "groups with one name say what they are, where they are and what they hold"
 }
 
 test "groups that are alike in all of that are numbered" {
-  var work = sample.blank()
-  for id in [2, 3] { work.apply(:repeat_piece(id, "Set", 2)) }
-  expect labels(work)
+  var figure = sample.blank()
+  for id in [2, 3] { figure.apply(:repeat_piece(id, "Set", 2)) }
+  expect labels(figure)
     == ["Set (× 2, in no group, with U-bolt)", "Set (× 2, in no group, with U-bolt) #2"]
 }

@@ -27,9 +27,9 @@ pub fn Job.replace_list(edit self, parts_csv: Str, seen: Str) {
   self = Job { ..self, parts_csv }
 }
 
-fn fits_drawing(work: Figure) -> Bool {
-  (pieces, groups) = (assembly.pieces(work.nodes), assembly.groups(work.nodes))
-  assembly.drawn_pieces(work.nodes).map(piece => piece.id).sorted()
+fn fits_drawing(figure: Figure) -> Bool {
+  (pieces, groups) = (assembly.pieces(figure.nodes), assembly.groups(figure.nodes))
+  assembly.drawn_pieces(figure.nodes).map(piece => piece.id).sorted()
       == planter.pieces.map(piece => piece.id)
     and Set.of(pieces.map(piece => piece.id)).size == pieces.size
     and Set.of(groups.map(group => group.id)).size == groups.size

@@ -27,9 +27,9 @@ test "a job that breaks a rule isn't read" {
 }
 
 test "a job isn't read if an unshown piece has no number, a bad count or another piece's id" {
-  var work = sample.half_done()
-  work.apply(:add_unshown("SD-455", 7, none))
-  job = Job { figure: work, parts_csv: "" }
+  var figure = sample.half_done()
+  figure.apply(:add_unshown("SD-455", 7, none))
+  job = Job { figure: figure, parts_csv: "" }
   text = to_json(job)
   (sound, damaged) = each(
     (`"number":"SD-455",`, ""),
@@ -69,7 +69,7 @@ test "a job reads back whole, however it has been edited" (edits: Edits) {
   expect json.try_decode<Job>(to_json(job)) == job
 }
 
-test "no remark points to a callout that was typed into the file, and isn't on the drawing" {
+test "no remark points to a callout that was typed into the file, and whose part isn't in the job" {
   text = to_json(Job { figure: sample.half_done(), parts_csv: "" })
   typed = text.replace(`["FR-100",`, `["KT-999","FR-100",`)
   opened = json.try_decode<Job>(typed)?.figure else panic("it was refused")

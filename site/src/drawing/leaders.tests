@@ -89,9 +89,9 @@ fn has_room(painted: Washes, kit: Int, spare: F64) -> Bool {
 
 // Returns the kits whose leaders end on a piece, having checked that it's their own, and that they
 // had to.
-fn kits_that_point_at_pieces(work: Figure) -> List<Int> {
-  placed = overlay.balloons_for(work)
-  halos = overlay.halos(work, placed)
+fn kits_that_point_at_pieces(figure: Figure) -> List<Int> {
+  placed = overlay.balloons_for(figure)
+  halos = overlay.halos(figure, placed)
   painted = washes(halos)
   var found = List<Int>()
   for balloon in placed {
@@ -102,7 +102,7 @@ fn kits_that_point_at_pieces(work: Figure) -> List<Int> {
       :group(id) => if touched.is_empty() {
         expect halo_at(painted, tip, 0.0) == id
       } else {
-        expect touched.filter(piece => not (work.group(id)?.drawn_ids() else []).has(piece)) == []
+        expect touched.filter(piece => not (figure.group(id)?.drawn_ids() else []).has(piece)) == []
         expect not has_room(painted, id, 2.0)
         found.push(id)
       }
@@ -118,9 +118,9 @@ fn kits_that_point_at_pieces(work: Figure) -> List<Int> {
 
 // The finished sample, with a piece repeated `depth` times over, and then made a kit.
 fn with_kit_of(id: Int, depth: Int) -> Figure {
-  var work = figures.finished()
-  for _ in 0..depth { work.apply(:repeat_piece(id, "Set", 2)) }
-  figures.with_kit(work, [id], "KT-600")
+  var figure = figures.finished()
+  for _ in 0..depth { figure.apply(:repeat_piece(id, "Set", 2)) }
+  figures.with_kit(figure, [id], "KT-600")
 }
 
 test "a kit of any one piece points at its halo if there's room, however many groups it holds" {
@@ -144,20 +144,20 @@ test "on the fullest sheets, no leader ends on what its balloon doesn't stand fo
 test "a kit's leader keeps off its neighbors, though they have the widest halos and their labels" {
   set_time_limit(240s)
   id = each(0..48)
-  var work = with_kit_of(id, each(0, 3))
+  var figure = with_kit_of(id, each(0, 3))
   nearest = planter.pieces.sorted_by(it => (it.anchor - planter.pieces[id].anchor).length())
   for other in nearest[1..5] {
-    for _ in 0..4 { work.apply(:repeat_piece(other.id, "Set", 2)) }
+    for _ in 0..4 { figure.apply(:repeat_piece(other.id, "Set", 2)) }
   }
 
-  _ = kits_that_point_at_pieces(work)
+  _ = kits_that_point_at_pieces(figure)
 }
 
 test "a kit whose pieces are under wider halos points at the part of its own that joins them" {
-  var work = figures.finished()
+  var figure = figures.finished()
   for id in [16, 46] {
-    for _ in 0..4 { work.apply(:repeat_piece(id, "Set", 2)) }
+    for _ in 0..4 { figure.apply(:repeat_piece(id, "Set", 2)) }
   }
 
-  expect kits_that_point_at_pieces(figures.with_kit(work, [16, 46], "KT-600")) == []
+  expect kits_that_point_at_pieces(figures.with_kit(figure, [16, 46], "KT-600")) == []
 }

@@ -30,9 +30,9 @@ const rim_width = 1.0
 
 pub data Balloon { item: Item, part: PartNumber, callout: Int, center: Spot, tip: Spot }
 
-pub fn balloons_for(work: Figure) -> List<Balloon> {
+pub fn balloons_for(figure: Figure) -> List<Balloon> {
   // Each numbered piece and each kit that can be seen has one balloon, and nothing else has any.
-  spec wanted = assembly.all_nodes(work.nodes)
+  spec wanted = assembly.all_nodes(figure.nodes)
     .filter(node => node.number() is not none and assembly.shows_something(node))
   claim result.size == wanted.size
   claim every i, balloon in result {
@@ -40,7 +40,7 @@ pub fn balloons_for(work: Figure) -> List<Balloon> {
   }
 
   claim every part: PartNumber {
-    assembly.shows_part(work.nodes, part) == result.any(balloon => balloon.part == part)
+    assembly.shows_part(figure.nodes, part) == result.any(balloon => balloon.part == part)
   }
 
   claim every i, a in result {
@@ -52,25 +52,25 @@ pub fn balloons_for(work: Figure) -> List<Balloon> {
     every b in result { (a.callout == b.callout) == (a.part == b.part) }
   }
 
-  claim every balloon in result { work.callout(balloon.part) == balloon.callout }
+  claim every balloon in result { figure.callout(balloon.part) == balloon.callout }
 
   numbered =
-    assembly.flattened(work.nodes).filter(node => node.number() is not none and node.is_drawn())
-  on_kits = kit_tips(work)
+    assembly.flattened(figure.nodes).filter(node => node.number() is not none and node.is_drawn())
+  on_kits = kit_tips(figure)
   tips = numbered.map(node => leader_tip(node, on_kits))
   centers = balloons.arrange(tips)
   List.filled_by(numbered.size, i => {
     part = numbered[i].number() else panic("these all have numbers")
-    callout = work.callout(part) else panic("every part of a figure has a callout")
+    callout = figure.callout(part) else panic("every part of a figure has a callout")
     Balloon { item: numbered[i].item(), part, callout, center: centers[i], tip: tips[i] }
   })
 }
 
 // The harm would be a customer hunting for a balloon that isn't there, or told that one isn't.
-pub proof fn not_shown_means_no_balloon(work: Figure, list: PartsList) {
-  claim if balloons_for(work) returns placed and catalog.lines(work, list) returns lines {
+pub proof fn not_shown_means_no_balloon(figure: Figure, list: PartsList) {
+  claim if balloons_for(figure) returns placed and catalog.lines(figure, list) returns lines {
     every line in lines {
-      if catalog.remarks(work, line) returns text {
+      if catalog.remarks(figure, line) returns text {
         text.ends_with("Not shown.") != placed.any(balloon => balloon.callout == line.callout)
       }
     }
@@ -101,11 +101,11 @@ fn Cover.hides(self, point: Point) -> Bool {
 }
 
 // Goes through the halos from front to back, gathering what's painted over each.
-fn kit_tips(work: Figure) -> Map<Int, Spot> {
+fn kit_tips(figure: Figure) -> Map<Int, Spot> {
   outlines = planter.pieces.map(piece => Stroke.outline(piece.id))
   var covers = Map.of(outlines, outline => (outline, Cover(outline, dot_clearance)))
   var tips = Map<Int, Spot>()
-  for group in reverse with_halos(work) {
+  for group in reverse with_halos(figure) {
     if group.kind is :kit(_) { tips[group.id] = kit_tip(group, covers) }
     gap = reach(group) + rim_width + dot_radius
     for stroke in strokes(group) {
@@ -156,12 +156,12 @@ fn distance_to_edge(point: Point) -> F64 {
 pub data Halo { key id: Int, group: Group, path: Text, reach: F64, tag: Rectangle? }
 
 // Outer groups come first, so that inner ones are painted over them.
-fn with_halos(work: Figure) -> List<Group> {
-  assembly.groups(work.nodes).filter(group => Node.group(group).is_drawn())
+fn with_halos(figure: Figure) -> List<Group> {
+  assembly.groups(figure.nodes).filter(group => Node.group(group).is_drawn())
 }
 
-pub fn halos(work: Figure, placed: [Balloon]) -> List<Halo> {
-  groups = with_halos(work)
+pub fn halos(figure: Figure, placed: [Balloon]) -> List<Halo> {
+  groups = with_halos(figure)
 
   // A small group has the fewest places for its tag, so it chooses first.
   var tags = Map<Int, Rectangle>()

@@ -1,5 +1,6 @@
 import ../figures { Edits }
 import ../rules/builders { kit, repeated, unshown }
+import ../rules/figure { Change }
 import ../sample
 
 test "each numbered piece and each kit has a balloon, whose leader ends on it" {
@@ -27,8 +28,8 @@ fn distance_to_outline(point: Point, id: Int) -> F64 {
 }
 
 // A tip is rounded to a whole pixel. leaders.tests has where a kit's leader may end.
-fn expect_leaders_right(work: Figure) {
-  placed = balloons_for(work)
+fn expect_leaders_right(figure: Figure) {
+  placed = balloons_for(figure)
   for i, balloon in placed {
     if balloon.item is :piece(id) {
       expect (point_at(balloon.tip) - planter.pieces[id].anchor).length() < 1.0
@@ -45,9 +46,9 @@ test "each piece's leader ends on it, and no leaders cross" (edits: Edits) {
 
 test "on the fullest sheets, each piece's leader ends on it, and no leaders cross" {
   set_time_limit(120s)
-  work = figures.fullest(each(false, true))
-  expect balloons_for(work).size == 88
-  expect_leaders_right(work)
+  figure = figures.fullest(each(false, true))
+  expect balloons_for(figure).size == 88
+  expect_leaders_right(figure)
 }
 
 // A halo's round corners are drawn as short lines.
@@ -55,11 +56,12 @@ test "a kit's leader ends on its halo's rim when some of that is in view" {
   set_time_limit(120s)
   var rivets = figures.finished()
   rivets.apply(:repeat_piece(29, "Set", 2))
-  work = each(sample.half_done(), figures.fullest(false), figures.with_kit(rivets, [29], "KT-600"))
-  expect_leaders_right(work)
-  for balloon in balloons_for(work) {
+  figure =
+    each(sample.half_done(), figures.fullest(false), figures.with_kit(rivets, [29], "KT-600"))
+  expect_leaders_right(figure)
+  for balloon in balloons_for(figure) {
     :group(id) = balloon.item else continue
-    kit = work.group(id) else panic("no such kit")
+    kit = figure.group(id) else panic("no such kit")
     gaps = kit.drawn_ids().map(piece => distance_to_outline(point_at(balloon.tip), piece))
     expect ((gaps.min() else 0.0) - reach(kit)).abs() < 1.5
   }
@@ -75,10 +77,10 @@ test "what isn't shown adds no balloon, halo or tag, and moves none" {
   var nodes = copy plain.nodes
   hidden = kit("K", [repeated(2, [unshown(3, "A", id: 48)], id: 20)], id: 21)
   if edit nodes[1] is :group(ends) { ends.members.extend([hidden, unshown(1, "FR-104", id: 49)]) }
-  (work, placed) = (Figure(6, nodes), balloons_for(plain))
-  expect balloons_for(work).map(it => (it.item, it.center, it.tip))
+  (figure, placed) = (Figure(6, nodes), balloons_for(plain))
+  expect balloons_for(figure).map(it => (it.item, it.center, it.tip))
     == placed.map(it => (it.item, it.center, it.tip))
-  expect halos(work, placed).map(it => (it.id, it.path, it.reach, it.tag))
+  expect halos(figure, placed).map(it => (it.id, it.path, it.reach, it.tag))
     == halos(plain, placed).map(it => (it.id, it.path, it.reach, it.tag))
 }
 
@@ -127,9 +129,9 @@ fn has_room(halo: Halo, all: [Halo], ink: [Point]) -> Bool {
 }
 
 // Returns the groups whose tags cover a leader, having checked that none of them needed to.
-fn cramped_tags(work: Figure) -> List<Int> {
-  placed = balloons_for(work)
-  all = halos(work, placed)
+fn cramped_tags(figure: Figure) -> List<Int> {
+  placed = balloons_for(figure)
+  all = halos(figure, placed)
   ink = placed.flat_map(it => dots_between(point_at(it.center), point_at(it.tip)))
   var cramped = List<Int>()
   for halo in all {
@@ -151,31 +153,31 @@ type Steps = List<Step> where it.size <= 8
 
 test "a tag never covers a balloon, and only covers a leader if it has no room" (steps: Steps) {
   set_time_limit(120s)
-  var work = sample.half_done()
+  var figure = sample.half_done()
   for step in steps {
-    change: figure.Change = match step {
+    change: Change = match step {
       :number(id) => :set_number([id], "A")
       :erase(id) => :set_number([id], none)
       :repeat(id, other) => :add_group([id, other], "Set", :repeated(2))
       :kit(id) => {
-        work = figures.with_kit(work, [id], "K")
+        figure = figures.with_kit(figure, [id], "K")
         continue
       }
     }
 
-    work.apply(change) catch :straddles(_) { continue }
+    figure.apply(change) catch :straddles(_) { continue }
   }
 
-  _ = cramped_tags(work)
+  _ = cramped_tags(figure)
 }
 
 test "there's room to repeat any one piece of a finished drawing, but for the upper nut" {
   set_time_limit(120s)
-  var work = sample.half_done()
-  work.apply(:set_number([16, 41, 42, 46], "A"))
-  (id, added) = (each(0..48), work.unused_id())
-  work.apply(each(figure.Change.repeat_piece(id, "Set", 6), :add_group([id], "Set", :repeated(6))))
+  var figure = sample.half_done()
+  figure.apply(:set_number([16, 41, 42, 46], "A"))
+  (id, added) = (each(0..48), figure.unused_group_id())
+  figure.apply(each(Change.repeat_piece(id, "Set", 6), :add_group([id], "Set", :repeated(6))))
 
   // Leaders pass close by on both sides of that one.
-  expect cramped_tags(work) == if id == 5 { [added] } else { [] }
+  expect cramped_tags(figure) == if id == 5 { [added] } else { [] }
 }

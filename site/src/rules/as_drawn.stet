@@ -9,24 +9,24 @@ import ./sale { is_loose, is_packed_in }
 
 // The catalog's quantities and kits, and the disagreements, are proved to follow these.
 pub proof fn unshown_pieces_count_as_drawn(
-  work: Figure,
+  figure: Figure,
   twin: Figure,
   list: PartsList,
   part: PartNumber,
   kit: PartNumber,
   topic: Topic,
 ) {
-  require twin.rows == work.rows and is_drawn_out(twin.nodes, work.nodes)
-  claim counts_alike(twin.nodes, work.nodes, part, kit, work.rows)
-  claim differs(twin, list, part, topic) == differs(work, list, part, topic)
+  require twin.rows == figure.rows and is_drawn_out(twin.nodes, figure.nodes)
+  claim counts_alike(twin.nodes, figure.nodes, part, kit, figure.rows)
+  claim differs(twin, list, part, topic) == differs(figure, list, part, topic)
 
   prove every other: PartNumber {
-    counts_alike(twin.nodes, work.nodes, part, other, work.rows)
+    counts_alike(twin.nodes, figure.nodes, part, other, figure.rows)
   } by {
-    twins_count_alike(twin.nodes, work.nodes, part, other, work.rows, none)
+    twins_count_alike(twin.nodes, figure.nodes, part, other, figure.rows, none)
   }
 
-  if is_uneven(work, part) or is_uneven(twin, part) { twins_are_uneven_alike(work, twin, part) }
+  if is_uneven(figure, part) or is_uneven(twin, part) { twins_are_uneven_alike(figure, twin, part) }
 }
 
 // `twin` has the same groups, with each unshown piece drawn its count times over where it stood.
@@ -148,31 +148,34 @@ proof fn pieces_add_no_group(twin: [Node], start: Int, wanted: Group, rows: Rows
   }
 }
 
-proof fn twins_are_uneven_alike(work: Figure, twin: Figure, part: PartNumber) {
-  require twin.rows == work.rows and is_drawn_out(twin.nodes, work.nodes)
-  claim is_uneven(twin, part) == is_uneven(work, part)
+proof fn twins_are_uneven_alike(figure: Figure, twin: Figure, part: PartNumber) {
+  require twin.rows == figure.rows and is_drawn_out(twin.nodes, figure.nodes)
+  claim is_uneven(twin, part) == is_uneven(figure, part)
 
   prove every group: Group {
-    has_group_like(twin.nodes, group, work.rows) == has_group_like(work.nodes, group, work.rows)
+    has_group_like(twin.nodes, group, figure.rows)
+      == has_group_like(figure.nodes, group, figure.rows)
   } by {
-    twins_have_like_groups(twin.nodes, work.nodes, group, work.rows)
+    twins_have_like_groups(twin.nodes, figure.nodes, group, figure.rows)
   }
 
   prove every one: Group {
     every other: Group {
-      (not are_uneven(work, part, one, other) or is_uneven(twin, part))
-        and (not are_uneven(twin, part, one, other) or is_uneven(work, part))
+      (not are_uneven(figure, part, one, other) or is_uneven(twin, part))
+        and (not are_uneven(twin, part, one, other) or is_uneven(figure, part))
     }
   } by {
-    if are_uneven(work, part, one, other) { like_kits_are_uneven(work, twin, part, one, other) }
+    if are_uneven(figure, part, one, other) { like_kits_are_uneven(figure, twin, part, one, other) }
 
     // It goes the same way from the twin's side.
-    if are_uneven(twin, part, one, other) { like_kits_are_uneven(twin, work, part, one, other) }
+    if are_uneven(twin, part, one, other) { like_kits_are_uneven(twin, figure, part, one, other) }
   }
 }
 
-spec fn are_uneven(work: Figure, part: PartNumber, one: Group, other: Group) -> Bool {
-  is_kit_of(work, one, part) and is_kit_of(work, other, part) and not hold_alike(work, one, other)
+spec fn are_uneven(figure: Figure, part: PartNumber, one: Group, other: Group) -> Bool {
+  is_kit_of(figure, one, part)
+    and is_kit_of(figure, other, part)
+    and not hold_alike(figure, one, other)
 }
 
 proof fn like_kits_are_uneven(

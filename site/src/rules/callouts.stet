@@ -10,7 +10,7 @@ pub fn typed_callout(text: Str) -> TypedCallout? {
   TypedCallout.of(try text.trim().bytes.parse_digits(10))
 }
 
-// Callout 1 is the first place. A place is empty when its part has left the drawing, so that the
+// Callout 1 is the first place. A place is empty when its part has left the job, so that the
 // other numbers don't shift while the author works, or when she has typed a later one. `typed` has
 // the parts whose callouts she chose herself.
 pub data Callouts { places: List<PartNumber?> = [], typed: List<PartNumber> = [] }

@@ -18,7 +18,7 @@ test "each part has one line, with its quantity and its kits" {
   ]
 }
 
-test "a loose piece that engineering only sells in a kit points there, though it isn't drawn" {
+test "a loose piece that engineering only sells in a kit points there, though the job lacks it" {
   expect printed(Figure(1, [piece("SEAL")]), "SEAL,1,BAG")
     == ["1 SEAL ×1 Not sold alone. In kit BAG."]
 }

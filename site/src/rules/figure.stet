@@ -110,7 +110,7 @@ pub fn Figure.group(self, id: Int) -> Group? {
 }
 
 pub fn Figure.callout(self, part: PartNumber) -> Int? {
-  // No screen can point to a balloon that isn't there, even if a job was changed by hand.
+  // Only a part that's in the job has a callout, even if the job's file was changed by hand.
   claim (result is not none) == has_part(@nodes, part)
 
   if assembly.parts(@nodes).has(part) { @callouts.number_of(part) } else { none }
@@ -184,16 +184,16 @@ pub fn Figure.apply(edit self, change: Change) {
     :set_count(id, count) => regroup.set_count(edit nodes, id, count)
     :remove_unshown(id) => regroup.remove_unshown(edit nodes, id)
     :add_group(ids, name, kind) => {
-      wrapper = Group { id: @unused_id(), name, kind, members: [] }
+      wrapper = Group { id: @unused_group_id(), name, kind, members: [] }
       taken = regroup.taken_along(nodes, ids)
       regroup.wrap(edit nodes, taken, wrapper) catch e { fail Refusal.straddles(e.name) }
     }
     :repeat_piece(id, name, times) => {
-      wrapper = Group { id: @unused_id(), name, kind: :repeated(times), members: [] }
+      wrapper = Group { id: @unused_group_id(), name, kind: :repeated(times), members: [] }
       regroup.wrap_piece(edit nodes, id, wrapper)
     }
     :enclose_group(selected, name, kind) => {
-      wrapper = Group { id: @unused_id(), name, kind, members: [] }
+      wrapper = Group { id: @unused_group_id(), name, kind, members: [] }
       spared = if kind is :repeated(_) { @groups_outside(selected) } else { [] }
       regroup.wrap(edit nodes, selected.piece_ids(), wrapper, spared: spared) catch e {
         fail Refusal.straddles(e.name)
@@ -290,7 +290,7 @@ fn Figure.groups_outside(self, group: Group) -> List<Int> {
 }
 
 // The id that the next new group will get.
-pub fn Figure.unused_id(self) -> Int {
+pub fn Figure.unused_group_id(self) -> Int {
   var id = 1
   while @group(id) is not none { id += 1 }
   id

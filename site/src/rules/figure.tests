@@ -364,7 +364,7 @@ test "each change does what was asked, and is only refused if it has to be" (ste
   var refs = refs_of(figure)
   for step in steps {
     change = change_of(step, figure)
-    wanted = modeled(model_of(figure), change, figure.unused_id(), figure.unused_piece_id())
+    wanted = modeled(model_of(figure), change, figure.unused_group_id(), figure.unused_piece_id())
     figure.apply(change) catch _ {
       expect wanted is none or refuses(refs, change)
       continue
@@ -412,7 +412,7 @@ fn contents(figure: Figure, group: Int) -> Map<Int, List<(Text, Kind)>> {
 
 // The group that a form's change makes or alters.
 fn id_for(form: Change, figure: Figure) -> Int {
-  if form is :edit_group(id, _, _) { id } else { figure.unused_id() }
+  if form is :edit_group(id, _, _) { id } else { figure.unused_group_id() }
 }
 
 fn expect_as_asked_or_refused(form: Change, seen: Figure, newest: Figure) {

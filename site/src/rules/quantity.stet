@@ -26,7 +26,7 @@ pub spec fn times_built(nodes: [Node], part: PartNumber, rows: Rows) -> Int {
   // No group multiplies a part away.
   claim result >= 0 and (result > 0) == has_part(nodes, part)
 
-  proof drawn_parts_are_built(nodes, part, rows)
+  proof just_the_jobs_parts_are_built(nodes, part, rows)
 
   built(nodes, rows).count(number => number == part)
 }
@@ -160,14 +160,14 @@ pub proof fn piece_is_counted(node: Node, part: PartNumber) {
   if node.number() is some(number) { copies_multiply([number], node.count(), part) }
 }
 
-proof fn drawn_parts_are_built(nodes: [Node], part: PartNumber, rows: Rows) {
+proof fn just_the_jobs_parts_are_built(nodes: [Node], part: PartNumber, rows: Rows) {
   claim (built(nodes, rows).count(number => number == part) > 0) == has_part(nodes, part)
 
   last = nodes.last() else return
-  drawn_parts_are_built(nodes[..nodes.size - 1], part, rows)
+  just_the_jobs_parts_are_built(nodes[..nodes.size - 1], part, rows)
   piece_is_counted(last, part)
   if last is :group(group) {
-    drawn_parts_are_built(group.members, part, rows)
+    just_the_jobs_parts_are_built(group.members, part, rows)
     copies_multiply(built(group.members, rows), group.kind.times(rows), part)
   }
 }

@@ -7,13 +7,14 @@ import ./parts_list { PartsList, count_in_kit }
 import ./quantity { quantity, quantity_in_kit, times_built, times_packed }
 import ./sale { is_loose, is_packed_in, sale }
 
+// `pictured` is what the job has, shown or not, and `listed` is what engineering has.
 pub type Difference =
   | not_listed(pictured: Integer)
   | not_pictured(listed: Integer)
   | quantity(pictured: Integer, listed: Integer)
-  // Engineering sells the part only in these kits, but a piece is drawn outside any kit.
+  // Engineering sells the part only in these kits, but a piece of it is outside any kit.
   | outside_kit(listed: List<PartNumber>)
-  // The part is drawn only in these kits, but engineering sells it alone.
+  // The job has the part only in these kits, but engineering sells it alone.
   | sold_alone(pictured: List<PartNumber>)
   | other_kit(pictured: List<PartNumber>, listed: List<PartNumber>)
   // The total and the kits agree, but not how many go in these kits.
@@ -39,8 +40,8 @@ pub fn disagreements(figure: Figure, list: PartsList) -> List<Disagreement> {
   claim every found in result { is_true(found.difference, figure, list, found.part) }
   claim are_distinct(result)
 
-  drawn = assembly.parts(figure.nodes)
-  parts = drawn + list.keys().filter(part => not drawn.has(part))
+  in_job = assembly.parts(figure.nodes)
+  parts = in_job + list.keys().filter(part => not in_job.has(part))
 
   var found = List<Disagreement>()
   for at, next in parts {
@@ -101,10 +102,11 @@ spec fn is_miscounted(figure: Figure, list: PartsList, part: PartNumber) -> Bool
 spec fn is_sold_otherwise(figure: Figure, list: PartsList, part: PartNumber) -> Bool {
   listed = list.get(part) else return false
   if is_loose(figure.nodes, part) { return not listed.kits.is_empty() }
-  has_part(figure.nodes, part) and not are_drawn_kits(listed.kits.keys(), figure, part)
+  has_part(figure.nodes, part) and not are_nearest_kits(listed.kits.keys(), figure, part)
 }
 
-spec fn are_drawn_kits(kits: [PartNumber], figure: Figure, part: PartNumber) -> Bool {
+// They're just the kits that are the nearest around one of the part's pieces, shown or not.
+spec fn are_nearest_kits(kits: [PartNumber], figure: Figure, part: PartNumber) -> Bool {
   every kit: PartNumber { kits.has(kit) == is_packed_in(figure.nodes, part, kit) }
 }
 
@@ -164,11 +166,11 @@ spec fn is_true(difference: Difference, figure: Figure, list: PartsList, part: P
     :sold_alone(pictured) => entry is some(it)
       and it.kits.is_empty()
       and is_only_packed
-      and are_drawn_kits(pictured, figure, part)
+      and are_nearest_kits(pictured, figure, part)
     :other_kit(pictured, listed) => entry?.kits.keys() == listed
       and not listed.is_empty()
       and is_only_packed
-      and are_drawn_kits(pictured, figure, part)
+      and are_nearest_kits(pictured, figure, part)
     :kit_counts(counts) => are_true_counts(counts, figure, list, part) and every kit: PartNumber {
       counts.any(it => it.kit == kit) == differs_in_kit(figure, list, part, kit)
     }
@@ -276,7 +278,7 @@ fn have_same_contents(figure: Figure, one: Group, other: Group) -> Bool {
   ours == theirs
 }
 
-// Finds a listed part that isn't pictured, and whose number is one slip of the keys from this one.
+// Finds a listed part that the job lacks, and whose number is one slip of the keys from this one.
 pub fn likely_meant(part: PartNumber, all: [Disagreement]) -> PartNumber? {
   all.first_where(
     it => it.difference is :not_pictured(_) and is_slip(part.bytes, it.part.bytes)

@@ -10,14 +10,14 @@ pub fn Sale.kits(self) -> List<PartNumber> {
 }
 
 // `listed_kits` are the kits that engineering says the part is only sold in. Where engineering and
-// the drawing disagree, the stricter one wins, so that nobody orders what can't be shipped.
+// the job disagree, the stricter one wins, so that nobody orders what can't be shipped.
 pub fn sale(nodes: [Node], part: PartNumber, listed_kits: [PartNumber]) -> Sale {
   claim (result is :alone(_)) == (is_loose(nodes, part) and listed_kits.is_empty())
   claim every kit: PartNumber {
     result.kits().has(kit) == (is_packed_in(nodes, part, kit) or listed_kits.has(kit))
   }
 
-  // Nobody is refused a part that they can see without being told what to order instead.
+  // Nobody is refused a part that's in the job without being told what to order instead.
   claim if has_part(nodes, part) and result is :only_in(kits) { not kits.is_empty() }
   claim has_part(nodes, part) or (result is :only_in(kits) and kits == listed_kits)
 
@@ -34,7 +34,8 @@ pub fn sale(nodes: [Node], part: PartNumber, listed_kits: [PartNumber]) -> Sale 
   if wrappers.has(none) and listed_kits.is_empty() { :alone(kits) } else { :only_in(kits) }
 }
 
-// For each place where the part is drawn, returns the nearest kit around it, or none if it's loose.
+// For each piece or kit with this number, shown or not, returns the nearest kit around it, or none
+// if it's loose.
 pub fn wrappers_of(
   nodes: [Node],
   part: PartNumber,

@@ -8,7 +8,7 @@ const machine: List<Node> = [
   ]),
 ]
 
-test "a part that's only drawn in a kit points to it, even from a repeated group" {
+test "a part that's only in a kit points to it, even from a repeated group" {
   expect sale(machine, part("RIVET"), []) == :only_in([part("HUB")])
   expect sale(machine, part("HUB"), []) == :alone([])
 }
@@ -18,7 +18,7 @@ test "a part points once to each nearest kit, and a kit points to the kit around
   expect sale(machine, part("SEALS"), []) == :only_in([part("HUB")])
 }
 
-test "a part that's also drawn loose is sold alone, unless engineering says that it isn't" {
+test "a part that's also loose is sold alone, unless engineering says that it isn't" {
   expect sale(machine, part("BOLT"), []) == :alone([part("HUB")])
   expect sale(machine, part("BOLT"), [part("HUB")]) == :only_in([part("HUB")])
 }

@@ -8,7 +8,7 @@ test "none isn't called a multiple" {
     == "The drawing has 6, but engineering lists 0."
 }
 
-test "a part that's only drawn in a kit, and kits that differ, each have their sentence" {
+test "a part that's only in a kit, and kits that differ, each have their sentence" {
   expect explain(:sold_alone(["A"])) == "It's drawn only in A, but engineering sells it alone."
   expect explain(:uneven_kits)
     == "Two kits on the drawing have this number, but hold different parts."

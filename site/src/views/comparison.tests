@@ -70,7 +70,7 @@ test "the download has every disagreement, though they fill more than a page or 
   ]
 }
 
-test "a part that isn't drawn has no ref, even if the job's file gives it a callout" {
+test "a part that isn't in the job has no ref, even if the job's file gives it a callout" {
   tab = open_tab("/")
   text = steps.job_text(sample.half_done())
   tab.store(:local, "job", text.replace(`["FR-100",`, `["SD-455","FR-100",`))

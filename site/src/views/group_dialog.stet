@@ -98,7 +98,7 @@ fn save() {
     return
   }
 
-  id = if @draft.subject is :group(opened) { opened.id } else { work.current.unused_id() }
+  id = if @draft.subject is :group(opened) { opened.id } else { work.current.unused_group_id() }
   work.apply(change_for(kind), opened_on: @opened_on) catch refusal {
     @problem = refusal.message()
     return

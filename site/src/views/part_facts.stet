@@ -4,7 +4,7 @@ import ../rules/catalog
 import ../rules/working { working }
 import ../state/work
 
-// A part's callout as it looks on the drawing, or an empty ring if it isn't there.
+// A part's callout as it looks on the drawing, or an empty ring if it isn't in the job.
 pub view Callout(part: PartNumber) {
   live callout = work.current.callout(part)
   live is_kit = not catalog.kits_numbered(work.current, part).is_empty()
