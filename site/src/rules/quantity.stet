@@ -7,19 +7,68 @@ pub fn quantity(nodes: [Node], part: PartNumber, rows: Rows) -> Integer {
   // Multiplying gives the same answer as building the whole machine and counting.
   claim result.value() == times_built(nodes, part, rows)
 
+  multiply_out(nodes, part, rows, :whole, none)
+}
+
+// How many of them are pieces that aren't shown, or kits with nothing drawn.
+pub fn quantity_not_shown(nodes: [Node], part: PartNumber, rows: Rows) -> Integer {
+  claim result.value() == times_unseen(nodes, part, rows)
+
+  multiply_out(nodes, part, rows, :not_shown, none)
+}
+
+// How many of them have this kit as the nearest around them.
+pub fn quantity_in_kit(nodes: [Node], part: PartNumber, kit: PartNumber, rows: Rows) -> Integer {
+  claim result.value() == times_packed(nodes, part, kit, rows)
+
+  multiply_out(nodes, part, rows, :in_kit(kit), none)
+}
+
+// Which of a part's pieces and kits are counted.
+type Share = whole | not_shown | in_kit(PartNumber)
+
+// `around` is the nearest kit around the node.
+fn Share.includes(self, node: Node, around: PartNumber?) -> Bool {
+  match self {
+    :whole => true
+    :not_shown => not node.is_drawn()
+    :in_kit(kit) => around == kit
+  }
+}
+
+fn multiply_out(
+  nodes: [Node],
+  part: PartNumber,
+  rows: Rows,
+  share: Share,
+  around: PartNumber?,
+) -> Integer {
+  claim result.value() == one_by_one(nodes, rows, share, around).count(number => number == part)
+
   last = nodes.last() else return Integer.from_int(0)
   inside = match last {
     :piece(_) => Integer.from_int(0)
     :group(group) => {
+      nearest = if group.kind is :kit(number) { some(number) } else { around }
       times = group.kind.times(rows)
-      proof copies_multiply(built(group.members, rows), times, part)
-      quantity(group.members, part, rows).mul_int(times)
+      proof copies_multiply(one_by_one(group.members, rows, share, nearest), times, part)
+      multiply_out(group.members, part, rows, share, nearest).mul_int(times)
     }
   }
 
   proof piece_is_counted(last, part)
-  itself = if last.number() == part { last.count() } else { 0 }
-  quantity(nodes[..nodes.size - 1], part, rows).add(inside).add_int(itself)
+  itself = if last.number() == part and share.includes(last, around) { last.count() } else { 0 }
+  multiply_out(nodes[..nodes.size - 1], part, rows, share, around).add(inside).add_int(itself)
+}
+
+// Each share has a layout of its own below. They don't use `Share.includes`, so that a slip in it
+// can't change them too.
+spec fn one_by_one(nodes: [Node], rows: Rows, share: Share, around: PartNumber?) -> [PartNumber] {
+  match share {
+    :whole => built(nodes, rows)
+    :not_shown => unseen(nodes, rows)
+    :in_kit(kit) => packed(nodes, kit, rows, around)
+  }
 }
 
 pub spec fn times_built(nodes: [Node], part: PartNumber, rows: Rows) -> Int {
@@ -51,25 +100,6 @@ spec fn laid_out(node: Node) -> [PartNumber] {
   copies([number], if node is :piece(piece) { piece.unshown_count else 1 } else { 1 })
 }
 
-// How many of them are pieces that aren't shown, or kits with nothing drawn.
-pub fn quantity_not_shown(nodes: [Node], part: PartNumber, rows: Rows) -> Integer {
-  claim result.value() == times_unseen(nodes, part, rows)
-
-  last = nodes.last() else return Integer.from_int(0)
-  inside = match last {
-    :piece(_) => Integer.from_int(0)
-    :group(group) => {
-      times = group.kind.times(rows)
-      proof copies_multiply(unseen(group.members, rows), times, part)
-      quantity_not_shown(group.members, part, rows).mul_int(times)
-    }
-  }
-
-  proof piece_is_counted(last, part)
-  itself = if last.number() == part and not last.is_drawn() { last.count() } else { 0 }
-  quantity_not_shown(nodes[..nodes.size - 1], part, rows).add(inside).add_int(itself)
-}
-
 pub spec fn times_unseen(nodes: [Node], part: PartNumber, rows: Rows) -> Int {
   unseen(nodes, rows).count(number => number == part)
 }
@@ -87,34 +117,6 @@ spec fn unseen(nodes: [Node], rows: Rows) -> [PartNumber] {
   }
 }
 
-// How many of them have this kit as the nearest around them. `around` is the nearest around
-// `nodes`.
-pub fn quantity_in_kit(
-  nodes: [Node],
-  part: PartNumber,
-  kit: PartNumber,
-  rows: Rows,
-  around: PartNumber? = none,
-) -> Integer {
-  claim result.value() == packed(nodes, kit, rows, around).count(number => number == part)
-
-  last = nodes.last() else return Integer.from_int(0)
-  inside = match last {
-    :piece(_) => Integer.from_int(0)
-    :group(group) => {
-      nearest = if group.kind is :kit(number) { some(number) } else { around }
-      times = group.kind.times(rows)
-      proof copies_multiply(packed(group.members, kit, rows, nearest), times, part)
-      quantity_in_kit(group.members, part, kit, rows, around: nearest).mul_int(times)
-    }
-  }
-
-  proof piece_is_counted(last, part)
-  itself = if around == kit and last.number() == part { last.count() } else { 0 }
-  before = quantity_in_kit(nodes[..nodes.size - 1], part, kit, rows, around: around)
-  before.add(inside).add_int(itself)
-}
-
 pub spec fn times_packed(nodes: [Node], part: PartNumber, kit: PartNumber, rows: Rows) -> Int {
   claim result >= 0 and (result > 0) == is_packed_in(nodes, part, kit)
 
@@ -124,6 +126,7 @@ pub spec fn times_packed(nodes: [Node], part: PartNumber, kit: PartNumber, rows:
 }
 
 // Lays out what's found on opening each such kit of the real machine, and no kit that's inside it.
+// `around` is the nearest kit around `nodes`.
 pub spec fn packed(
   nodes: [Node],
   kit: PartNumber,
