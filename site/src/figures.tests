@@ -2,7 +2,8 @@
 import ./rules/assembly { Group, Kind, PartNumber }
 import ./rules/builders { part }
 import ./rules/callouts { TypedCallout }
-import ./rules/figure { Change, Figure, Unchecked, max_groups, max_unshown }
+import ./rules/figure { Change, Figure, Unchecked }
+import ./rules/flaws { max_groups, max_unshown }
 import ./rules/regroup
 import ./sample
 

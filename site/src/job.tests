@@ -1,11 +1,12 @@
 import ./figures { Edits }
 import ./rules/catalog
+import ./rules/flaws
 import ./rules/parts_list
 import ./sample
 
 test "the most deeply nested job reads back" {
   var deep = sample.blank()
-  for _ in 0..figure.max_groups { deep.apply(:add_group([0], "Set", :repeated(999))) }
+  for _ in 0..flaws.max_groups { deep.apply(:add_group([0], "Set", :repeated(999))) }
   job = Job { figure: deep, parts_csv: sample.parts_csv }
   expect json.try_decode<Job>(to_json(job)) == job
 }

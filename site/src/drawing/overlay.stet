@@ -4,11 +4,12 @@ import ../rules/assembly { Group, Item, Kind, Node, PartNumber }
 import ../rules/balloons { Spot, sheet_height, sheet_width }
 import ../rules/catalog
 import ../rules/figure { Figure }
+import ../rules/flaws
 import ../rules/parts_list { PartsList }
 import ./geometry { Point, Rectangle }
 import ./planter
 
-claim planter.pieces.size + figure.max_groups <= balloons.seat_count
+claim planter.pieces.size + flaws.max_groups <= balloons.seat_count
 
 // A tag stands this far out from its halo, and the places that it tries are at most a step apart.
 const tag_offset = 6.0

@@ -1,83 +1,9 @@
+// What the tests in figure/ share: small figures, generated changes, and a model that has no tree.
 import ./builders { every_row, kit, part, piece, repeated, unshown }
 
 fn small() -> Figure {
   bag = kit("K", [piece("C", id: 2), piece("C", id: 3)], id: 2)
   Figure(6, [piece("A", id: 0), every_row([piece("", id: 1), bag], id: 1), piece("", id: 4)])
-}
-
-test "the rows can't be counted twice, however the groups come to be nested" {
-  var figure = small()
-  figure.apply(:add_group([4], "Other", :every_row))
-  change = each(
-    Change.add_group([1], "Inner", :every_row),
-    Change.add_group([1, 2, 3], "Outer", :every_row),
-    Change.edit_group(2, "Kit", :every_row),
-    Change.move([:group(3)], 2, none),
-  )
-  expect figure.apply(change) fails Refusal.rows_in_rows(_, _)
-}
-
-test "a kit and a piece can't share a number" {
-  var figure = small()
-  expect figure.apply(:set_number([2], part("K"))) fails Refusal.kit_and_piece(_)
-  expect figure.apply(:add_group([4], "Bag", :kit(part("A")))) fails Refusal.kit_and_piece(_)
-}
-
-test "the group after the last that fits is refused" {
-  var figure = small()
-  for _ in 0..38 { figure.apply(:add_group([0], "Set", :repeated(2))) }
-  expect figure.apply(:add_group([0], "Set", :repeated(2))) fails Refusal.too_many_groups
-}
-
-test "an unshown piece is refused a kit's number, a 101st place, or a group that has changed" {
-  var figure = small()
-  bag = figure.group(2)
-  expect figure.apply(:add_unshown(part("K"), 1, none)) fails Refusal.kit_and_piece(_)
-  figure.apply(:add_unshown(part("U"), 999, bag))
-  expect figure.apply(:add_group([4], "Bag", :kit(part("U")))) fails Refusal.kit_and_piece(_)
-  figure.apply(each(Change.ungroup(2), :edit_group(2, "Kit", :repeated(2))))
-  expect figure.apply(:add_unshown(part("U"), 1, bag)) fails Refusal.changed_elsewhere("Kit")
-  for _ in 1..100 { figure.apply(:add_unshown(part("U"), 999, none)) }
-  expect figure.apply(:add_unshown(part("U"), 1, none)) fails Refusal.too_many_unshown
-}
-
-test "ungrouping a kit frees its callout, and renumbering closes the gap" {
-  var figure = small()
-  figure.apply(:ungroup(2))
-  expect figure.callout(part("K")) is none and figure.callout(part("C")) == 3
-  figure.apply(:renumber([part("C")]))
-  expect figure.callout(part("C")) == 1 and figure.callout(part("A")) == 2
-}
-
-test "a callout that another part has is refused, whether or not it was typed" {
-  var figure = small()
-  if each(false, true) { figure.apply(:set_callout(part("K"), 2)) }
-  expect figure.apply(:set_callout(part("A"), 2)) fails Refusal.callout_taken(2, "K")
-  figure.apply(:set_callout(part("K"), 999))
-  figure.apply(:set_callout(part("A"), 2))
-  expect ["A", "K", "C"].map(it => figure.callout(part(it))) == [2, 999, 3]
-}
-
-test "renumbering goes around a typed callout, which is forgotten with its kit" {
-  var figure = small()
-  figure.apply(:set_callout(part("K"), 2))
-  figure.apply(:renumber([part("K"), part("C")]))
-  expect ["C", "K", "A"].map(it => figure.callout(part(it))) == [1, 2, 3]
-  figure.apply(:ungroup(2))
-  expect figure.apply(:set_callout(part("K"), 9)) fails Refusal.changed_elsewhere("K")
-  figure.apply(:add_group([2, 3], "Kit", :kit(part("K"))))
-  expect not figure.is_typed(part("K"))
-}
-
-test "repeating a group that has since gone is refused" {
-  seen = Figure(6, [kit("K", [repeated(2, [piece("A")], id: 2)], id: 1)])
-  selected = seen.group(2) else panic("no such group")
-  var figure = copy seen
-  figure.apply(:ungroup(2))
-  expect figure.refuse_if_stale(
-    :enclose_group(selected, "Set", :repeated(3)),
-    seen,
-  ) fails Refusal.group_changed
 }
 
 type Few = Int where 0 <= it <= 5
@@ -138,19 +64,6 @@ fn change_of(step: Step, figure: Figure) -> Change {
 fn some_part(figure: Figure, choice: Few) -> PartNumber {
   parts = assembly.parts(figure.nodes) + [part("P0")]
   parts[choice % parts.size]
-}
-
-test "no run of changes loses or doubles a piece, or leaves a group empty" (steps: List<Step>) {
-  var figure = small()
-  for step in steps {
-    figure.apply(change_of(step, figure)) catch _ { continue }
-    groups = assembly.groups(figure.nodes)
-    ids = assembly.pieces(figure.nodes).map(it => it.id)
-    expect assembly.drawn_pieces(figure.nodes).map(it => it.id).sorted() == [0, 1, 2, 3, 4]
-    expect Set.of(ids).size == ids.size
-    expect Set.of(groups.map(group => group.id)).size == groups.size
-    expect groups.all(group => not group.members.is_empty())
-  }
 }
 
 // A figure without the tree: the ids of the groups around each piece, outermost first. Only a
@@ -356,107 +269,4 @@ fn modeled_refs(
   }
 
   refs
-}
-
-test "each change does what was asked, and is only refused if it has to be" (steps: List<Step>) {
-  set_time_limit(120s)
-  var figure = each(small(), tangled(), partly_shown())
-  var refs = refs_of(figure)
-  for step in steps {
-    change = change_of(step, figure)
-    wanted = modeled(model_of(figure), change, figure.unused_group_id(), figure.unused_piece_id())
-    figure.apply(change) catch _ {
-      expect wanted is none or refuses(refs, change)
-      continue
-    }
-
-    expect wanted == model_of(figure) and not refuses(refs, change)
-    refs = modeled_refs(refs, change, figure.nodes)
-    expect refs == refs_of(figure)
-  }
-}
-
-test "any pieces that are grouped or moved take along just what the model does" {
-  mask = each(0..64)
-  ids = List.filled_by(6, id => id).filter(id => (mask >> id) % 2 == 1)
-  before = model_of(partly_shown())
-
-  var grouped = partly_shown()
-  change = Change.add_group(ids, "New", :repeated(2))
-  _ = grouped.apply(change) catch :straddles(_) {}
-  expect model_of(grouped) == (modeled(before, change, 4, 6) else before)
-
-  into: Int? = each(none, some(1), some(2), some(3))
-  destination = before.path_into(into) else panic("no such group")
-  var moved = partly_shown()
-  moved.apply(:move(regroup.covering(moved.nodes, ids, into), into, none))
-  for id, path in before.paths {
-    whole = path.find_where(group => before.is_taken(group, ids) and not destination.has(group))
-    expect model_of(moved).paths[id] == match whole {
-      some(at) => destination + path[at..].list()
-      none => if ids.has(id) { destination } else { path }
-    }
-  }
-}
-
-// Each piece of a group, with the groups between it and that one, as the author would know them.
-fn contents(figure: Figure, group: Int) -> Map<Int, List<(Text, Kind)>> {
-  model = model_of(figure)
-  var found = Map<Int, List<(Text, Kind)>>()
-  for id, path in model.paths {
-    if path.find(group) is some(at) { found[id] = path[at..].map(it => model.labels[it]) }
-  }
-
-  found
-}
-
-// The group that a form's change makes or alters.
-fn id_for(form: Change, figure: Figure) -> Int {
-  if form is :edit_group(id, _, _) { id } else { figure.unused_group_id() }
-}
-
-fn expect_as_asked_or_refused(form: Change, seen: Figure, newest: Figure) {
-  var meant = seen, saved = newest
-  meant.apply(form) catch _ { return }
-  saved.apply(form) catch _ { return }
-  (mine, made) = (id_for(form, seen), id_for(form, newest))
-  wanted = meant.group(mine) else return
-  is_same_subject = form is not :edit_group(id, _, _) or newest.group(id) == seen.group(id)
-
-  newest.refuse_if_stale(form, seen) catch _ {
-    expect not is_same_subject or saved.group(made)?.members != wanted.members
-    return
-  }
-
-  expect is_same_subject and contents(saved, made) == contents(meant, mine)
-}
-
-type Meanwhile = List<Step> where it.size <= 3
-
-test "whatever another tab does, a form makes the group that was meant, or has to be refused" (
-  meanwhile: Meanwhile,
-  kind: Few,
-) {
-  set_time_limit(120s)
-  seen = each(small(), tangled(), partly_shown())
-  var newest = copy seen
-  for step in meanwhile {
-    newest.apply(change_of(step, newest)) catch _ { continue }
-  }
-
-  var forms = List<Change>()
-  for group in assembly.groups(seen.nodes) {
-    forms.push(:edit_group(group.id, "Mine", kind_of(kind)))
-    forms.push(:enclose_group(group, "Mine", kind_of(kind)))
-    forms.push(:add_group(group.piece_ids(), "Mine", kind_of(kind)))
-  }
-
-  pieces = assembly.pieces(seen.nodes)
-  for i, piece in pieces {
-    forms.push(:repeat_piece(piece.id, "Mine", 2))
-    forms.push(:add_group([piece.id], "Mine", kind_of(kind)))
-    forms.push(:add_group([piece.id, pieces[(i + 1) % pieces.size].id], "Mine", kind_of(kind)))
-  }
-
-  for form in forms { expect_as_asked_or_refused(form, seen, newest) }
 }

@@ -1,4 +1,4 @@
-// Edits to an assembly's tree. Whether the outcome makes sense is for figure.stet to say.
+// Edits to an assembly's tree. Whether the outcome makes sense is for flaws.stet to say.
 import ./assembly { Group, Item, Kind, Node, PartNumber, Piece, Times, times_held, times_held_by }
 
 // No piece is lost, doubled or given another number or count.

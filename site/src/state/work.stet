@@ -8,8 +8,9 @@ import ../drawing/planter
 import ../job { Job }
 import ../rules/assembly { PartNumber }
 import ../rules/catalog
-import ../rules/figure { Change, Figure, Refusal }
+import ../rules/figure { Change, Figure }
 import ../rules/parts_list { PartsList }
+import ../rules/refusal { Refusal }
 import ../rules/review { Review, read_list }
 import ../sample
 

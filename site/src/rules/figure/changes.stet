@@ -1,0 +1,152 @@
+// The changes that the author can make to a figure.
+part of figure
+
+// A change that holds a Group has it as it was chosen, since another tab may have given its id to a
+// new one.
+pub type Change =
+  | set_number(ids: List<Int>, number: PartNumber?)
+  | add_unshown(number: PartNumber, count: Times, into: Group?)
+  | set_count(id: Int, count: Times)
+  | remove_unshown(id: Int)
+  | add_group(ids: List<Int>, name: Text, kind: Kind)
+  | repeat_piece(id: Int, name: Text, times: Times)
+  | enclose_group(selected: Group, name: Text, kind: Kind)
+  | edit_group(id: Int, name: Text, kind: Kind)
+  | ungroup(id: Int)
+  | move(items: List<Item>, into: Int?, before: Item?)
+  | set_rows(Rows)
+  | renumber(first: List<PartNumber>)
+  | set_callout(part: PartNumber, callout: TypedCallout)
+  | release_callout(part: PartNumber)
+
+pub fn Figure.apply(edit self, change: Change) {
+  claim if fails { identical(self, old self) }
+  claim if succeeds {
+    match change {
+      :set_number(ids, number) => regroup.is_renumbered(@nodes, old @nodes, ids, number)
+      :add_unshown(number, count, _) => {
+        id = (old self).unused_piece_id()
+        regroup.is_added(@nodes, old @nodes, Piece { id, number, unshown_count: count })
+      }
+      :set_count(id, count) => regroup.is_recounted(@nodes, old @nodes, id, count)
+      :remove_unshown(id) => regroup.is_removed(@nodes, old @nodes, id)
+      else => regroup.has_same_pieces(@nodes, old @nodes)
+    }
+  }
+
+  // Every quantity depends on the rows, so only one change touches them.
+  claim @rows == if succeeds and change is :set_rows(count) { count } else { old @rows }
+
+  // A part that's still there keeps its callout, until the author types another or asks for new
+  // ones. One that she typed outlasts that too.
+  claim every part: PartNumber {
+    if (old self).callout(part) is some(callout) and has_part(@nodes, part) {
+      match change {
+        :set_callout(chosen, typed) if chosen == part and succeeds => @callout(part) == typed
+        :renumber(_) if not (old self).is_typed(part) => true
+        else => @callout(part) == callout
+      }
+    }
+  }
+
+  // It's marked as typed until she lets the page choose, or the part leaves the job.
+  claim every part: PartNumber {
+    @is_typed(part) == match change {
+      :set_callout(chosen, _) if chosen == part and succeeds => true
+      :release_callout(chosen) if chosen == part and succeeds => false
+      else => (old self).is_typed(part) and has_part(@nodes, part)
+    }
+  }
+
+  // Neither change touches a piece or a group, or is refused without need.
+  claim match change {
+    :set_callout(part, callout) => identical(@nodes, old @nodes)
+      and succeeds == (has_part(@nodes, part) and is_free_for(old self, part, callout))
+    :release_callout(part) => identical(@nodes, old @nodes) and succeeds == has_part(@nodes, part)
+    else => true
+  }
+
+  // No kit is put inside one of its own number. A saved job may have one that's there already.
+  claim every nesting: Nesting {
+    if has_nesting(@nodes, nesting) { has_nesting(old @nodes, nesting) }
+  }
+
+  var rows = @rows, nodes = @nodes, order = @callouts
+  match change {
+    :set_number(ids, number) => regroup.set_number(edit nodes, ids, number)
+    :add_unshown(number, count, into) => {
+      if into is some(chosen) and not @has_group_like(chosen) {
+        fail Refusal.changed_elsewhere(chosen.name)
+      }
+
+      piece = Piece { id: @unused_piece_id(), number, unshown_count: count }
+      if not regroup.put_in(edit nodes, :piece(piece), into?.id, none) { panic("it has the group") }
+    }
+    :set_count(id, count) => regroup.set_count(edit nodes, id, count)
+    :remove_unshown(id) => regroup.remove_unshown(edit nodes, id)
+    :add_group(ids, name, kind) => {
+      wrapper = Group { id: @unused_group_id(), name, kind, members: [] }
+      taken = regroup.taken_along(nodes, ids)
+      regroup.wrap(edit nodes, taken, wrapper) catch e { fail Refusal.straddles(e.name) }
+    }
+    :repeat_piece(id, name, times) => {
+      wrapper = Group { id: @unused_group_id(), name, kind: :repeated(times), members: [] }
+      regroup.wrap_piece(edit nodes, id, wrapper)
+    }
+    :enclose_group(selected, name, kind) => {
+      wrapper = Group { id: @unused_group_id(), name, kind, members: [] }
+      spared = if kind is :repeated(_) { @groups_outside(selected) } else { [] }
+      regroup.wrap(edit nodes, selected.piece_ids(), wrapper, spared: spared) catch e {
+        fail Refusal.straddles(e.name)
+      }
+    }
+    :edit_group(id, name, kind) => regroup.relabel(edit nodes, id, name, kind)
+    :ungroup(id) => regroup.dissolve(edit nodes, id)
+    :move(items, into, before) => for item in items { regroup.move(edit nodes, item, into, before) }
+    :set_rows(count) => rows = count
+    :renumber(first) => order = @callouts.only_typed().following(@in_new_order(first))
+    :set_callout(part, callout) => return @set_callout(part, callout)
+    :release_callout(part) => return @release_callout(part)
+  }
+
+  regroup.drop_empty_groups(edit nodes)
+  if flaw(nodes) is some(found) { fail Refusal.flawed(found) }
+  known = nestings(@nodes)
+  if nestings(nodes).first_where(it => not known.has(it)) is some(added) {
+    fail Refusal.kit_in_itself(added.number)
+  }
+
+  self = Figure { rows, callouts: order.following(assembly.parts(nodes)), nodes }
+}
+
+spec fn is_free_for(figure: Figure, part: PartNumber, callout: Int) -> Bool {
+  every other: PartNumber { other == part or figure.callout(other) != callout }
+}
+
+// A callout that's taken is refused, since a swap would change one that the author didn't touch.
+fn Figure.set_callout(edit self, part: PartNumber, callout: TypedCallout) {
+  parts = assembly.parts(@nodes)
+  if not parts.has(part) { fail Refusal.changed_elsewhere(part) }
+  if parts.first_where(it => it != part and @callouts.number_of(it) == callout) is some(holder) {
+    fail Refusal.callout_taken(callout, holder)
+  }
+
+  @callouts.set(part, callout)
+}
+
+fn Figure.release_callout(edit self, part: PartNumber) {
+  if @callout(part) is none { fail Refusal.changed_elsewhere(part) }
+  @callouts.release(part)
+}
+
+// The parts that have no balloon go last, in order of their numbers.
+fn Figure.in_new_order(self, first: [PartNumber]) -> List<PartNumber> {
+  shown = assembly.shown_parts(@nodes)
+  first.filter(part => shown.has(part)) + shown + assembly.parts(@nodes).sorted()
+}
+
+// The ids of all groups but this one and those within it.
+fn Figure.groups_outside(self, group: Group) -> List<Int> {
+  within = assembly.groups([:group(group)]).map(it => it.id)
+  assembly.groups(@nodes).map(it => it.id).filter(id => not within.has(id))
+}
