@@ -40,10 +40,11 @@ pub fn edited(edits: Edits) -> Figure {
       :ungroup(id) => :ungroup(id)
       :move(id, into) => :move([:piece(id)], into, none)
       :rows(count) => :set_rows(count)
-      :unshown(choice, count, into) => :add_unshown(unshown_part(choice), count, figure.group(into))
+      :unshown(choice, count, into) =>
+        :add_unshown(unshown_part(choice), count, figure.group(into)?.id)
       :unshown_kit(choice, count, into) => {
         id = figure.unused_piece_id()
-        figure.apply(:add_unshown(unshown_part(choice), count, figure.group(into)))
+        figure.apply(:add_unshown(unshown_part(choice), count, figure.group(into)?.id))
         figure = with_kit(figure, [id], part("K{choice}"))
         continue
       }
@@ -79,7 +80,7 @@ pub fn finished() -> Figure {
 pub fn with_unshown() -> Figure {
   var figure = finished()
   figure.apply(:add_unshown("SD-446", 3, none))
-  figure.apply(:add_unshown("DC-1", 1, figure.group(5)))
+  figure.apply(:add_unshown("DC-1", 1, 5))
   figure
 }
 
@@ -107,9 +108,7 @@ pub fn fullest(crowded: Bool) -> Figure {
 
 // Adds as many unshown pieces as a job may have, each with its own number.
 pub fn with_most_unshown(take figure: Figure, into: Int? = none) -> Figure {
-  for i in 0..max_unshown {
-    figure.apply(:add_unshown(part("U{i}"), 999, figure.group(into else 0)))
-  }
+  for i in 0..max_unshown { figure.apply(:add_unshown(part("U{i}"), 999, into)) }
 
   figure
 }

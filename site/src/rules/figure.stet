@@ -42,6 +42,8 @@ pub fn Figure.group(self, id: Int) -> Group? {
   assembly.groups(@nodes).first_where(group => group.id == id)
 }
 
+pub fn Figure.piece_ids_in(self, group: Int) -> List<Int> { @group(group)?.piece_ids() else [] }
+
 pub fn Figure.callout(self, part: PartNumber) -> Int? {
   // Only a part that's in the job has a callout, even if the job's file was changed by hand.
   claim (result is not none) == has_part(@nodes, part)

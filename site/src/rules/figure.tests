@@ -38,7 +38,7 @@ fn change_of(step: Step, figure: Figure) -> Change {
   match step {
     :number(ids, choice) => :set_number(ids.map(id => Int(id)), part("P{choice}"))
     :erase(ids) => :set_number(ids.map(id => Int(id)), none)
-    :add(choice, count, into) => :add_unshown(part("P{choice}"), count, figure.group(into))
+    :add(choice, count, into) => :add_unshown(part("P{choice}"), count, figure.group(into)?.id)
     :recount(id, count) => :set_count(id, count)
     :remove(id) => :remove_unshown(id)
     :wrap(ids, choice) => :add_group(ids.map(id => Int(id)), "New", kind_of(choice))
@@ -46,7 +46,7 @@ fn change_of(step: Step, figure: Figure) -> Change {
     :enclose(at, choice) => {
       groups = assembly.groups(figure.nodes)
       if groups.is_empty() { return :add_group([0], "New", kind_of(choice)) }
-      :enclose_group(groups[at % groups.size], "New", kind_of(choice))
+      :enclose_group(groups[at % groups.size].id, "New", kind_of(choice))
     }
     :alter(id, choice) => :edit_group(id, "Altered", kind_of(choice))
     :ungroup(id) => :ungroup(id)
@@ -95,9 +95,13 @@ fn Model.path_into(self, group: Int?) -> List<Int>? {
   path[..(try path.find(id)) + 1].list()
 }
 
+fn Model.pieces_in(self, group: Int) -> List<Int> {
+  @paths.keys().filter(id => @paths[id].has(group))
+}
+
 // All of a group's drawn pieces are enough. With none drawn, its pieces have to be selected.
 fn Model.is_taken(self, group: Int, ids: [Int]) -> Bool {
-  held = @paths.keys().filter(id => @paths[id].has(group))
+  held = @pieces_in(group)
   drawn = held.filter(id => not @counts.has(id))
   if drawn.is_empty() { held.all(id => ids.has(id)) } else { drawn.all(id => ids.has(id)) }
 }
@@ -166,7 +170,7 @@ fn modeled(take model: Model, change: Change, added: Int, new_piece: Int) -> Mod
       }
     }
     :add_unshown(number, count, into) => {
-      model.paths[new_piece] = try model.path_into(into?.id)
+      model.paths[new_piece] = try model.path_into(into)
       model.numbers[new_piece] = some(number)
       model.counts[new_piece] = count
     }
@@ -189,9 +193,9 @@ fn modeled(take model: Model, change: Change, added: Int, new_piece: Int) -> Mod
     :enclose_group(selected, name, kind) => {
       if kind is :repeated(_) {
         for _, edit path in model.paths {
-          if path.find(selected.id) is some(at) { path.insert(at, added) }
+          if path.find(selected) is some(at) { path.insert(at, added) }
         }
-      } else if not model.wrap(selected.piece_ids(), added) {
+      } else if not model.wrap(model.pieces_in(selected), added) {
         return none
       }
 

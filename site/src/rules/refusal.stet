@@ -7,8 +7,10 @@ pub type Refusal =
   | straddles(group: Text)
   | kit_in_itself(PartNumber)
   | callout_taken(callout: Int, holder: PartNumber)
-  | changed_elsewhere(name: Text)
-  | group_changed
+  // Another tab has changed a piece, a part or a group that she chose, so she has to choose again.
+  | stale_choice(name: Text)
+  // Another tab has changed the very group that a form is about, so that form can only be closed.
+  | stale_group_form
 
 pub fn Refusal.message(self) -> Text {
   match self {
@@ -23,7 +25,7 @@ pub fn Refusal.message(self) -> Text {
       + "“Move to” adds pieces to a kit that's there."
     :callout_taken(callout, holder) =>
       "{holder} already has callout {callout}. Give that part another one first."
-    :changed_elsewhere(name) => "Another tab has changed or removed “{name}”, so choose again."
-    :group_changed => "Another tab has changed this group. Cancel, and select it again."
+    :stale_choice(name) => "Another tab has changed or removed “{name}”, so choose again."
+    :stale_group_form => "Another tab has changed this group. Cancel, and select it again."
   }
 }

@@ -41,11 +41,7 @@ pub fn clear() { select_pieces([]) }
 pub fn select(item: Item, adds: Bool = false) {
   match item {
     :piece(id) => if adds { toggle([id]) } else { select_pieces([id]) }
-    :group(id) => if adds {
-      toggle(work.current.group(id)?.piece_ids() else [])
-    } else {
-      @chosen = :group(id)
-    }
+    :group(id) => if adds { toggle(work.current.piece_ids_in(id)) } else { @chosen = :group(id) }
   }
 }
 

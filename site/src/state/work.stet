@@ -89,14 +89,13 @@ fn restore(remembered: Job) {
   @store.change(newest => if newest == shown { newest = copy remembered })
 }
 
-// Fails with the figure's refusal, and then changes nothing. A form passes the work that it was
-// opened on.
-pub fn apply(change: Change, opened_on: Figure? = none) {
-  seen = copy (opened_on else @current)
+// Fails with the figure's refusal, and then changes nothing. The change was chosen on what this tab
+// shows, unless a form that stays open passes the figure that was `seen` earlier.
+pub fn apply(change: Change, seen: Figure? = none) {
+  chosen_on = some(copy (seen else @current))
   revise(it => {
-    it.figure.refuse_if_stale(change, seen)
     var changed = it.figure
-    changed.apply(change)
+    changed.apply(change, seen: chosen_on)
     it = Job { ..it, figure: changed }
   })
 }

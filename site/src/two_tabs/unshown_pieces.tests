@@ -18,7 +18,7 @@ test "the piece goes in the chosen group, or is refused, whatever another tab do
   tab = open_tab("/")
   fill_unshown(tab, "2", "MINE", "Shim stack")
   if meanwhile == :added {
-    figure.apply(:add_unshown("THEIRS", 5, figure.group(7)))
+    figure.apply(:add_unshown("THEIRS", 5, 7))
   } else {
     figure.apply(:ungroup(7))
   }
@@ -28,7 +28,7 @@ test "the piece goes in the chosen group, or is refused, whatever another tab do
   save_elsewhere(tab, figure, parts_csv: "", is_heard: is_heard)
   tab.click("Save the part")
   if meanwhile == :added {
-    figure.apply(:add_unshown("MINE", 2, figure.group(7)))
+    figure.apply(:add_unshown("MINE", 2, 7))
     expect tab.value("Part number") == "MINE"
   } else {
     expect dialog_alert(tab) == "Another tab has changed or removed “Shim stack”, so choose again."
@@ -60,7 +60,7 @@ test "no control reaches a piece to which another tab has given the selected one
   }
 
   if is_swapped { figure.apply(:remove_unshown(49)) }
-  figure.apply(:add_unshown("THEIRS", 5, figure.group(2)))
+  figure.apply(:add_unshown("THEIRS", 5, 2))
 
   // A form stays open when the tab hears of a change, and the inspector would follow it.
   save_elsewhere(tab, figure, is_heard: control is :repeat | :kit)

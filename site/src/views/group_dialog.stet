@@ -87,7 +87,7 @@ fn change_for(kind: Kind) -> Change {
     :piece(id) if kind is :repeated(times) => :repeat_piece(id, name, times)
     :piece(id) => :add_group([id], name, kind)
     :pieces(ids) => :add_group(ids, name, kind)
-    :around(selected) => :enclose_group(selected, name, kind)
+    :around(selected) => :enclose_group(selected.id, name, kind)
     :group(opened) => :edit_group(opened.id, name, kind)
   }
 }
@@ -99,7 +99,7 @@ fn save() {
   }
 
   id = if @draft.subject is :group(opened) { opened.id } else { work.current.unused_group_id() }
-  work.apply(change_for(kind), opened_on: @opened_on) catch refusal {
+  work.apply(change_for(kind), seen: @opened_on) catch refusal {
     @problem = refusal.message()
     return
   }

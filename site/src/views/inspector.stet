@@ -122,11 +122,7 @@ view NumberForm() {
   fn assign(chosen: PartNumber?) {
     work.apply(:set_number(selection.ids, chosen)) catch refusal {
       // This form goes when its piece does.
-      if refusal is :changed_elsewhere(_) {
-        work.warn(refusal)
-      } else {
-        @problem = refusal.message()
-      }
+      if refusal is :stale_choice(_) { work.warn(refusal) } else { @problem = refusal.message() }
     }
   }
 

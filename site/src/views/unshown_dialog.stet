@@ -2,8 +2,8 @@
 import big { Integer }
 import widgets/dialog { Dialog }
 import ../destinations { no_group }
-import ../rules/assembly { Group }
-import ../rules/figure { Change }
+import ../rules/assembly
+import ../rules/figure { Change, Figure }
 import ../rules/quantity { quantity }
 import ../state/selection
 import ../state/work
@@ -11,7 +11,13 @@ import ./cursor
 import ./part_facts { Listed }
 import ./part_field { PartField, number_advice, times_advice }
 
-data UnshownDraft { number: Text = "", count: Text = "1", group: Group? = none }
+// `chosen_on` is the figure that the group was chosen from.
+data UnshownDraft {
+  number: Text = "",
+  count: Text = "1",
+  group: Int? = none,
+  chosen_on: Figure? = none,
+}
 
 var is_open = false
 var draft = UnshownDraft {}
@@ -35,7 +41,7 @@ pub fn open(number: Str) {
 // Tries the change on a copy, so it's none for one that would be refused.
 fn total_if_saved() -> Integer? {
   var trial = copy work.current
-  trial.apply(try @change) catch _ { return none }
+  trial.apply(try @change, seen: @draft.chosen_on) catch _ { return none }
   quantity(trial.nodes, try @part, trial.rows)
 }
 
@@ -45,13 +51,13 @@ fn save() {
     return
   }
 
-  work.apply(typed) catch refusal {
+  work.apply(typed, seen: @draft.chosen_on) catch refusal {
     @problem = refusal.message()
     return
   }
 
   // It goes last in its group.
-  around = if @draft.group is some(chosen) { work.current.group(chosen.id) } else { none }
+  around = if @draft.group is some(id) { work.current.group(id) } else { none }
   if (around?.members else work.current.nodes).last() is some(added) {
     selection.select(added.item())
   }
@@ -84,10 +90,11 @@ pub view UnshownDialog() {
 }
 
 view GroupField() {
-  live chosen: Text = @draft.group.map(group => "{group.id}") else ""
+  live chosen: Text = @draft.group.map(id => "{id}") else ""
 
   fn choose(id: Str) {
-    @draft.group = work.destinations.first_where(it => "{it.group.id}" == id)?.group
+    @draft.group = work.destinations.first_where(it => "{it.group.id}" == id)?.group.id
+    @draft.chosen_on = work.current
   }
 
   <label>

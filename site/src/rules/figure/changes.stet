@@ -1,16 +1,15 @@
 // The changes that the author can make to a figure.
 part of figure
 
-// A change that holds a Group has it as it was chosen, since another tab may have given its id to a
-// new one.
+// Pieces and groups are named by their ids.
 pub type Change =
   | set_number(ids: List<Int>, number: PartNumber?)
-  | add_unshown(number: PartNumber, count: Times, into: Group?)
+  | add_unshown(number: PartNumber, count: Times, into: Int?)
   | set_count(id: Int, count: Times)
   | remove_unshown(id: Int)
   | add_group(ids: List<Int>, name: Text, kind: Kind)
   | repeat_piece(id: Int, name: Text, times: Times)
-  | enclose_group(selected: Group, name: Text, kind: Kind)
+  | enclose_group(id: Int, name: Text, kind: Kind)
   | edit_group(id: Int, name: Text, kind: Kind)
   | ungroup(id: Int)
   | move(items: List<Item>, into: Int?, before: Item?)
@@ -19,7 +18,9 @@ pub type Change =
   | set_callout(part: PartNumber, callout: TypedCallout)
   | release_callout(part: PartNumber)
 
-pub fn Figure.apply(edit self, change: Change) {
+// Fails with a Refusal. If the author chose the change on another figure than this, as when another
+// tab has saved since, that one is `seen`.
+pub fn Figure.apply(edit self, change: Change, seen: Figure? = none) {
   claim if fails { identical(self, old self) }
   claim if succeeds {
     match change {
@@ -71,16 +72,13 @@ pub fn Figure.apply(edit self, change: Change) {
     if has_nesting(@nodes, nesting) { has_nesting(old @nodes, nesting) }
   }
 
+  @refuse_if_stale(change, seen else self)
   var rows = @rows, nodes = @nodes, order = @callouts
   match change {
     :set_number(ids, number) => regroup.set_number(edit nodes, ids, number)
     :add_unshown(number, count, into) => {
-      if into is some(chosen) and not @has_group_like(chosen) {
-        fail Refusal.changed_elsewhere(chosen.name)
-      }
-
       piece = Piece { id: @unused_piece_id(), number, unshown_count: count }
-      if not regroup.put_in(edit nodes, :piece(piece), into?.id, none) { panic("it has the group") }
+      if not regroup.put_in(edit nodes, :piece(piece), into, none) { panic("it has the group") }
     }
     :set_count(id, count) => regroup.set_count(edit nodes, id, count)
     :remove_unshown(id) => regroup.remove_unshown(edit nodes, id)
@@ -93,10 +91,10 @@ pub fn Figure.apply(edit self, change: Change) {
       wrapper = Group { id: @unused_group_id(), name, kind: :repeated(times), members: [] }
       regroup.wrap_piece(edit nodes, id, wrapper)
     }
-    :enclose_group(selected, name, kind) => {
+    :enclose_group(id, name, kind) => {
       wrapper = Group { id: @unused_group_id(), name, kind, members: [] }
-      spared = if kind is :repeated(_) { @groups_outside(selected) } else { [] }
-      regroup.wrap(edit nodes, selected.piece_ids(), wrapper, spared: spared) catch e {
+      spared = if kind is :repeated(_) { @groups_outside(id) } else { [] }
+      regroup.wrap(edit nodes, @piece_ids_in(id), wrapper, spared: spared) catch e {
         fail Refusal.straddles(e.name)
       }
     }
@@ -106,7 +104,7 @@ pub fn Figure.apply(edit self, change: Change) {
     :set_rows(count) => rows = count
     :renumber(first) => order = @callouts.only_typed().following(@in_new_order(first))
     :set_callout(part, callout) => return @set_callout(part, callout)
-    :release_callout(part) => return @release_callout(part)
+    :release_callout(part) => return @callouts.release(part)
   }
 
   regroup.drop_empty_groups(edit nodes)
@@ -126,17 +124,11 @@ spec fn is_free_for(figure: Figure, part: PartNumber, callout: Int) -> Bool {
 // A callout that's taken is refused, since a swap would change one that the author didn't touch.
 fn Figure.set_callout(edit self, part: PartNumber, callout: TypedCallout) {
   parts = assembly.parts(@nodes)
-  if not parts.has(part) { fail Refusal.changed_elsewhere(part) }
   if parts.first_where(it => it != part and @callouts.number_of(it) == callout) is some(holder) {
     fail Refusal.callout_taken(callout, holder)
   }
 
   @callouts.set(part, callout)
-}
-
-fn Figure.release_callout(edit self, part: PartNumber) {
-  if @callout(part) is none { fail Refusal.changed_elsewhere(part) }
-  @callouts.release(part)
 }
 
 // The parts that have no balloon go last, in order of their numbers.
@@ -146,7 +138,8 @@ fn Figure.in_new_order(self, first: [PartNumber]) -> List<PartNumber> {
 }
 
 // The ids of all groups but this one and those within it.
-fn Figure.groups_outside(self, group: Group) -> List<Int> {
+fn Figure.groups_outside(self, group_id: Int) -> List<Int> {
+  group = @group(group_id) else return []
   within = assembly.groups([:group(group)]).map(it => it.id)
   assembly.groups(@nodes).map(it => it.id).filter(id => not within.has(id))
 }

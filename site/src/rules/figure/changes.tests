@@ -28,14 +28,15 @@ test "the group after the last that fits is refused" {
 
 test "an unshown piece is refused a kit's number, a 101st place, or a group that has changed" {
   var figure = small()
-  bag = figure.group(2)
   expect figure.apply(:add_unshown(part("K"), 1, none)) fails Refusal.flawed(:kit_and_piece(_))
-  figure.apply(:add_unshown(part("U"), 999, bag))
+  figure.apply(:add_unshown(part("U"), 999, 2))
   expect figure.apply(:add_group([4], "Bag", :kit(part("U")))) fails Refusal.flawed(
     :kit_and_piece(_)
   )
   figure.apply(each(Change.ungroup(2), :edit_group(2, "Kit", :repeated(2))))
-  expect figure.apply(:add_unshown(part("U"), 1, bag)) fails Refusal.changed_elsewhere("Kit")
+  expect figure.apply(:add_unshown(part("U"), 1, 2), seen: small()) fails Refusal.stale_choice(
+    "Kit"
+  )
   for _ in 1..100 { figure.apply(:add_unshown(part("U"), 999, none)) }
   expect figure.apply(:add_unshown(part("U"), 1, none)) fails Refusal.flawed(:too_many_unshown)
 }
@@ -63,7 +64,7 @@ test "renumbering goes around a typed callout, which is forgotten with its kit" 
   figure.apply(:renumber([part("K"), part("C")]))
   expect ["C", "K", "A"].map(it => figure.callout(part(it))) == [1, 2, 3]
   figure.apply(:ungroup(2))
-  expect figure.apply(:set_callout(part("K"), 9)) fails Refusal.changed_elsewhere("K")
+  expect figure.apply(:set_callout(part("K"), 9)) fails Refusal.stale_choice("K")
   figure.apply(:add_group([2, 3], "Kit", :kit(part("K"))))
   expect not figure.is_typed(part("K"))
 }

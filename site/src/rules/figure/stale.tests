@@ -2,13 +2,10 @@ import ../builders { kit, piece, repeated }
 
 test "repeating a group that has since gone is refused" {
   seen = Figure(6, [kit("K", [repeated(2, [piece("A")], id: 2)], id: 1)])
-  selected = seen.group(2) else panic("no such group")
   var figure = copy seen
   figure.apply(:ungroup(2))
-  expect figure.refuse_if_stale(
-    :enclose_group(selected, "Set", :repeated(3)),
-    seen,
-  ) fails Refusal.group_changed
+  change = Change.enclose_group(2, "Set", :repeated(3))
+  expect figure.apply(change, seen: seen) fails Refusal.stale_group_form
 }
 
 // Each piece of a group, with the groups between it and that one, as the author would know them.
@@ -59,7 +56,7 @@ test "whatever another tab does, a form makes the group that was meant, or has t
   var forms = List<Change>()
   for group in assembly.groups(seen.nodes) {
     forms.push(:edit_group(group.id, "Mine", kind_of(kind)))
-    forms.push(:enclose_group(group, "Mine", kind_of(kind)))
+    forms.push(:enclose_group(group.id, "Mine", kind_of(kind)))
     forms.push(:add_group(group.piece_ids(), "Mine", kind_of(kind)))
   }
 
