@@ -112,21 +112,17 @@ pub fn remove_unshown(edit nodes: List<Node>, id: Int) {
 // The pieces take in part of this group, and something outside it too.
 pub data Straddled { name: Text }
 
-// Puts the pieces in a new group, where they stand. A group that's chosen whole goes in whole,
-// unless it's one of those that are `spared`.
-pub fn wrap(edit nodes: List<Node>, ids: [Int], wrapper: Group, spared: [Int] = [])
-    fails Straddled {
+// Puts the pieces in a new group, where they stand. A group that's chosen whole goes in whole.
+pub fn wrap(edit nodes: List<Node>, ids: [Int], wrapper: Group) fails Straddled {
   claim has_same_pieces(nodes, old nodes)
 
   first = nodes.find_where(node => has_any(node, ids)) else return
   members = nodes.filter(node => has_any(node, ids))
   for member in members {
     :group(group) = member else continue
-    if not spared.has(group.id) and group.piece_ids().all(id => ids.has(id)) { continue }
+    if group.piece_ids().all(id => ids.has(id)) { continue }
     if members.size > 1 { fail Straddled { name: group.name } }
-    if edit nodes[first] is :group(around) {
-      return wrap(edit around.members, ids, wrapper, spared: spared)
-    }
+    if edit nodes[first] is :group(around) { return wrap(edit around.members, ids, wrapper) }
   }
 
   spec before = nodes
@@ -140,15 +136,15 @@ pub fn wrap(edit nodes: List<Node>, ids: [Int], wrapper: Group, spared: [Int] = 
   nodes.insert(first, :group(Group { ..wrapper, members }))
 }
 
-// Puts one piece in a new group of its own, inside all the groups that hold it.
-pub fn wrap_piece(edit nodes: List<Node>, id: Int, wrapper: Group) {
+// Puts one piece or group in a new group of its own, inside all the groups that hold it.
+pub fn wrap_item(edit nodes: List<Node>, item: Item, wrapper: Group) {
   claim has_same_pieces(nodes, old nodes)
 
   for edit node in nodes {
-    if node.item() == :piece(id) {
+    if node.item() == item {
       node = :group(Group { ..wrapper, members: [copy node] })
     } else if edit node is :group(group) {
-      wrap_piece(edit group.members, id, wrapper)
+      wrap_item(edit group.members, item, wrapper)
     }
   }
 }

@@ -26,6 +26,16 @@ test "a group that's chosen whole goes inside the new one" {
   expect nodes == [a, every_row([b, repeated(2, [kit("K", [c, d], id: 2)], id: 9)], id: 1)]
 }
 
+test "one item is wrapped inside a group that holds nothing else, where its pieces would go around" {
+  inner = repeated(3, [a], id: 1)
+  var by_item: List<Node> = [kit("K", [inner], id: 2)]
+  var by_pieces = copy by_item
+  wrap_item(edit by_item, :group(1), pair)
+  wrap(edit by_pieces, [0], pair)
+  expect by_item == [kit("K", [repeated(2, [inner], id: 9)], id: 2)]
+  expect by_pieces == [repeated(2, [kit("K", [inner], id: 2)], id: 9)]
+}
+
 test "a new group can't straddle another" {
   var nodes = machine()
   expect wrap(edit nodes, [1, 2], pair) fails Straddled { name: "Kit" }

@@ -82,22 +82,16 @@ pub fn Figure.apply(edit self, change: Change, seen: Figure? = none) {
     }
     :set_count(id, count) => regroup.set_count(edit nodes, id, count)
     :remove_unshown(id) => regroup.remove_unshown(edit nodes, id)
-    :add_group(ids, name, kind) => {
-      wrapper = Group { id: @unused_group_id(), name, kind, members: [] }
-      taken = regroup.taken_along(nodes, ids)
-      regroup.wrap(edit nodes, taken, wrapper) catch e { fail Refusal.straddles(e.name) }
-    }
-    :repeat_piece(id, name, times) => {
-      wrapper = Group { id: @unused_group_id(), name, kind: :repeated(times), members: [] }
-      regroup.wrap_piece(edit nodes, id, wrapper)
-    }
-    :enclose_group(id, name, kind) => {
-      wrapper = Group { id: @unused_group_id(), name, kind, members: [] }
-      spared = if kind is :repeated(_) { @groups_outside(id) } else { [] }
-      regroup.wrap(edit nodes, @piece_ids_in(id), wrapper, spared: spared) catch e {
-        fail Refusal.straddles(e.name)
-      }
-    }
+    :add_group(ids, name, kind) =>
+      wrap(edit nodes, regroup.taken_along(@nodes, ids), @new_group(name, kind))
+
+    // A repeat multiplies just what was selected. Going by its pieces would also take in a kit that
+    // holds nothing else, and make more kits where she asked for more in each kit.
+    :repeat_piece(id, name, times) =>
+      regroup.wrap_item(edit nodes, :piece(id), @new_group(name, :repeated(times)))
+    :enclose_group(id, name, kind) if kind is :repeated(_) =>
+      regroup.wrap_item(edit nodes, :group(id), @new_group(name, kind))
+    :enclose_group(id, name, kind) => wrap(edit nodes, @piece_ids_in(id), @new_group(name, kind))
     :edit_group(id, name, kind) => regroup.relabel(edit nodes, id, name, kind)
     :ungroup(id) => regroup.dissolve(edit nodes, id)
     :move(items, into, before) => for item in items { regroup.move(edit nodes, item, into, before) }
@@ -121,6 +115,14 @@ spec fn is_free_for(figure: Figure, part: PartNumber, callout: Int) -> Bool {
   every other: PartNumber { other == part or figure.callout(other) != callout }
 }
 
+fn Figure.new_group(self, name: Str, kind: Kind) -> Group {
+  Group { id: @unused_group_id(), name, kind, members: [] }
+}
+
+fn wrap(edit nodes: List<Node>, ids: [Int], wrapper: Group) {
+  regroup.wrap(edit nodes, ids, wrapper) catch straddled { fail Refusal.straddles(straddled.name) }
+}
+
 // A callout that's taken is refused, since a swap would change one that the author didn't touch.
 fn Figure.set_callout(edit self, part: PartNumber, callout: TypedCallout) {
   parts = assembly.parts(@nodes)
@@ -135,11 +137,4 @@ fn Figure.set_callout(edit self, part: PartNumber, callout: TypedCallout) {
 fn Figure.in_new_order(self, first: [PartNumber]) -> List<PartNumber> {
   shown = assembly.shown_parts(@nodes)
   first.filter(part => shown.has(part)) + shown + assembly.parts(@nodes).sorted()
-}
-
-// The ids of all groups but this one and those within it.
-fn Figure.groups_outside(self, group_id: Int) -> List<Int> {
-  group = @group(group_id) else return []
-  within = assembly.groups([:group(group)]).map(it => it.id)
-  assembly.groups(@nodes).map(it => it.id).filter(id => not within.has(id))
 }
