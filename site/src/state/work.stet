@@ -10,7 +10,6 @@ import ../rules/assembly { PartNumber }
 import ../rules/catalog
 import ../rules/figure { Change, Figure }
 import ../rules/parts_list { PartsList }
-import ../rules/refusal { Refusal }
 import ../rules/review { Review, read_list }
 import ../sample
 
@@ -99,13 +98,6 @@ pub fn apply(change: Change, seen: Figure? = none) {
     it = Job { ..it, figure: changed }
   })
 }
-
-// The same, for a control that has nowhere of its own to show a refusal.
-pub fn attempt(change: Change) {
-  apply(change) catch refusal { warn(refusal) }
-}
-
-pub fn warn(refusal: Refusal) { toasts.show(refusal.message(), kind: :warning) }
 
 pub fn pieces_numbered(number: PartNumber?) -> List<Int> {
   @pieces.filter(piece => piece.number == number).map(piece => piece.id)

@@ -9,6 +9,7 @@ import ../state/selection
 import ../state/work
 import ./artwork
 import ./backdrop { Backdrop }
+import ./problems
 import ./unshown_dialog
 
 fn pick(item: Item, event: PointerEvent) {
@@ -48,7 +49,7 @@ pub view Board() {
 view RowsField() {
   <label class="rows">
     "Rows"
-    <select value={work.current.rows} on.change={work.attempt(:set_rows(value))}>
+    <select value={work.current.rows} on.change={problems.attempt(:set_rows(value))}>
       for rows in 1..=assembly.max_rows { <option value={rows}>"{rows}"</option> }
     </select>
   </label>

@@ -5,6 +5,7 @@ import ../rules/callouts
 import ../rules/figure { Change }
 import ../state/selection
 import ../state/work
+import ./problems { Alert, callout_advice }
 
 pub view CalloutForm(part: PartNumber) {
   callout = work.current.callout(part) else return
@@ -24,16 +25,12 @@ view Form(part: PartNumber, callout: Int, is_typed: Bool) {
   var problem = ""
 
   fn apply(change: Change) {
-    seen = copy work.current
-    work.apply(change) catch refusal {
-      // If that brought in another tab's work, this form may be about to start over, or go.
-      if work.current == seen { @problem = refusal.message() } else { work.warn(refusal) }
-    }
+    if problems.submit(:callout_form, change) is some(reason) { @problem = reason }
   }
 
   fn save() {
     typed = callouts.typed_callout(@text) else {
-      @problem = "A callout is a whole number from 1 to {callouts.max_typed}."
+      @problem = callout_advice
       return
     }
 
@@ -43,7 +40,7 @@ view Form(part: PartNumber, callout: Int, is_typed: Bool) {
   <form class="callout-form" on.input={@problem = ""} on.submit={save()}>
     <label>"Callout" <input inputmode="numeric" value={edit @text}/></label>
     <button class="small">"Set callout"</button>
-    if not @problem.is_empty() { <p class="danger" role="alert">{@problem}</p> }
+    <Alert problem={@problem}/>
     if is_typed {
       <p class="mark">
         <Icon name={icons.pin}/><b>"Typed"</b>

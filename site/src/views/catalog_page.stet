@@ -8,6 +8,7 @@ import ../rules/balloons { sheet_height, sheet_width }
 import ../rules/catalog { Line }
 import ../state/work
 import ./artwork
+import ./problems
 import ./spreadsheet
 
 pub data Entry {
@@ -56,7 +57,7 @@ fn cells(it: Entry) -> List<Text> {
 pub view CatalogPage() {
   <div class="desk">
     <div class="row tools">
-      <button on.click={work.attempt(:renumber(overlay.clockwise(work.balloons)))}>
+      <button on.click={problems.attempt(:renumber(overlay.clockwise(work.balloons)))}>
         <Icon name={icons.rotate_cw}/>"Renumber clockwise"
       </button>
       <button class="end" on.click={download()}><Icon name={icons.download}/>"Download CSV"</button>

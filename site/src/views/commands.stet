@@ -1,17 +1,15 @@
 // The commands that aren't about one piece, with their buttons and their keys.
-import browser
 import icons { Icon }
-import json
 import uploads { FileButton }
 import widgets/dialog { Dialog }
 import widgets/menus { Menu, MenuItem }
 import widgets/shortcuts { Command }
 import widgets/toasts
-import ../job { Job }
 import ../state/selection
 import ../state/work
 import ./cursor
-import ./replace_question { ReplaceQuestion, save_as_file }
+import ./job_file
+import ./replace_question { ReplaceQuestion }
 
 type Shortcut = undo | redo | select_all | select_next | deselect | enter_number | help
 
@@ -52,8 +50,7 @@ action start(news: Text, next: work.Replacement) {
 action open_file(file: File) {
   queue if running
 
-  text = await Files.read_text(file) else ""
-  match json.try_decode<Job>(text) {
+  match await job_file.read(file) {
     some(opened) => start("Opened {Files.name(file)}.", :job(opened))
     none => toasts.show("{Files.name(file)} isn't a job that this page saved.", kind: :error)
   }
@@ -98,7 +95,7 @@ pub view Commands() {
 view MoreMenu() {
   <Menu class="ghost icon" aria-label="More">
     view label() { <Icon name={icons.ellipsis}/> }
-    <MenuItem on.click={save_as_file()}>"Save the job as a file"</MenuItem>
+    <MenuItem on.click={job_file.save()}>"Save the job as a file"</MenuItem>
     <MenuItem on.click={start("The drawing is blank.", :blank_drawing)}>
       "Start from a blank drawing"
     </MenuItem>

@@ -6,6 +6,7 @@ import ../rules/wording
 import ../state/selection
 import ../state/work
 import ./part_facts { Callout }
+import ./problems
 import ./unshown_dialog
 
 pub view Findings() {
@@ -77,7 +78,7 @@ view Remedy(found: Disagreement) {
 
   meant = reconcile.likely_meant(found.part, work.disagreements) else return
 
-  <button class="small remedy" on.click={work.attempt(:set_number(@ids, meant))}>
+  <button class="small remedy" on.click={problems.attempt(:set_number(@ids, meant))}>
     "Change it to {meant}"
   </button>
 }

@@ -5,7 +5,8 @@ import ../rules/figure { Change, Figure }
 import ../state/selection
 import ../state/work
 import ./cursor
-import ./part_field { PartField, number_advice, times_advice }
+import ./part_field { PartField }
+import ./problems { Alert, number_advice, times_advice }
 
 pub table Choice | label: Str               | hint: Str {
   every_row      | "Repeated for every row" | "The machine has one of these for each row."
@@ -99,8 +100,8 @@ fn save() {
   }
 
   id = if @draft.subject is :group(opened) { opened.id } else { work.current.unused_group_id() }
-  work.apply(change_for(kind), seen: @opened_on) catch refusal {
-    @problem = refusal.message()
+  if problems.submit(:dialog, change_for(kind), seen: @opened_on) is some(reason) {
+    @problem = reason
     return
   }
 
@@ -122,7 +123,7 @@ pub view GroupDialog() {
       <h2>{@title}</h2>
       <Choices/>
       <Details/>
-      if not @problem.is_empty() { <p class="danger" role="alert">{@problem}</p> }
+      <Alert problem={@problem}/>
       <footer>
         <button type="button" on.click={@is_open = false}>"Cancel"</button>
         <button class="primary">"Save the group"</button>

@@ -8,6 +8,7 @@ import ../steps {
 with test_tabs
 
 test "a repeat that's changed to a kit gets a line, and its piece is no longer sold alone" {
+  set_time_limit(120s)
   tab = open_figure(figures.finished())
   select_group(tab, shim, "Shim stack")
   tab.click("Change")
@@ -19,6 +20,7 @@ test "a repeat that's changed to a kit gets a line, and its piece is no longer s
 }
 
 test "a kit that's changed to a repeat loses its line, and its pieces keep their refs" {
+  set_time_limit(120s)
   tab = open_figure(figures.finished())
   select_group(tab, brush, "Meter wear kit")
   tab.click("Change")

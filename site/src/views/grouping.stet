@@ -7,6 +7,7 @@ import ../rules/regroup
 import ../state/selection
 import ../state/work
 import ./group_dialog
+import ./problems
 
 // The groups that the whole selection is within, outermost first.
 live enclosing: List<Group> =
@@ -29,7 +30,7 @@ fn move_into(group: Int?) {
     else => regroup.covering(work.current.nodes, selection.ids, group)
   }
 
-  work.attempt(:move(items, group, none))
+  problems.attempt(:move(items, group, none))
 }
 
 pub view Breadcrumbs() {

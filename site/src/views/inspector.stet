@@ -3,6 +3,7 @@ import icons { Icon }
 import ../drawing/planter
 import ../drawing/shapes { Shape }
 import ../rules/assembly { Group, PartNumber }
+import ../rules/figure { Change }
 import ../rules/suggestions
 import ../state/selection
 import ../state/work
@@ -10,7 +11,8 @@ import ./callout_form { CalloutForm }
 import ./group_dialog
 import ./grouping { Breadcrumbs, GroupButtons }
 import ./part_facts { PartFacts }
-import ./part_field { PartField, number_advice }
+import ./part_field { PartField }
+import ./problems { Alert, number_advice }
 import ./unshown_row { UnshownRow }
 
 // These are none unless every selected piece has the same one.
@@ -109,7 +111,7 @@ view WholeGroup(group: Group) {
 
 fn ungroup(group: Group) {
   selection.select_pieces(group.piece_ids())
-  work.attempt(:ungroup(group.id))
+  problems.attempt(:ungroup(group.id))
 }
 
 view NumberForm() {
@@ -120,10 +122,8 @@ view NumberForm() {
   live can_erase = selection.pieces.any(piece => piece.is_drawn() and piece.number is not none)
 
   fn assign(chosen: PartNumber?) {
-    work.apply(:set_number(selection.ids, chosen)) catch refusal {
-      // This form goes when its piece does.
-      if refusal is :stale_choice(_) { work.warn(refusal) } else { @problem = refusal.message() }
-    }
+    change = Change.set_number(selection.ids, chosen)
+    if problems.submit(:number_form, change) is some(reason) { @problem = reason }
   }
 
   <form
@@ -157,7 +157,7 @@ view NumberForm() {
         </button>
       }
     </div>
-    if not @problem.is_empty() { <p class="danger" role="alert">{@problem}</p> }
+    <Alert problem={@problem}/>
     if not @can_erase
         and @shape is some(it)
         and suggestions.best_guess(work.list, it.title) is some(guess) {

@@ -3,6 +3,7 @@ import uploads { FileButton }
 import widgets/dialog { AlertDialog }
 import ../rules/parts_list
 import ../state/work
+import ./problems { Alert }
 
 pub view ListDialog(on.close) {
   var text = work.saved.parts_csv
@@ -47,7 +48,7 @@ pub view ListDialog(on.close) {
         spellcheck="false"
         value={edit @text}
       ></textarea>
-      if not @problem.is_empty() { <p class="danger" role="alert">{@problem}</p> }
+      <Alert problem={@problem}/>
       <footer>
         <FileButton
           accept=".csv,.tsv,.txt"

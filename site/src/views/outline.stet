@@ -6,6 +6,7 @@ import ../drawing/planter
 import ../rules/assembly { Item, Node, Rows }
 import ../state/selection
 import ../state/work
+import ./problems
 
 fn row_id(item: Item) -> Text {
   match item {
@@ -47,7 +48,7 @@ fn row_for(node: Node, rows: Rows) -> trees.Item {
 fn move(dropped: movable.Move) {
   item = item_of(dropped.id) else return
   into = if item_of(dropped.parent) is some(:group(id)) { some(id) } else { none }
-  work.attempt(:move([item], into, item_of(dropped.before)))
+  problems.attempt(:move([item], into, item_of(dropped.before)))
 }
 
 // An unshown piece can't be clicked on the drawing, so this is where it joins a selection.

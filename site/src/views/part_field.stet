@@ -3,9 +3,6 @@ import ../rules/assembly { PartNumber }
 import ../rules/suggestions
 import ../state/work
 
-pub const number_advice = "A part number has up to 24 letters, digits and dashes, with no spaces."
-pub const times_advice = "Enter a whole number from 1 to {assembly.max_times}."
-
 // A field for a part number, which searches engineering's list. `name` says what's being numbered.
 pub view PartField(id: HtmlName, edit text: Text, name: Str, on.pick: PartNumber) {
   <Combobox

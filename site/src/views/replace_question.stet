@@ -1,8 +1,6 @@
 // The question that comes before the whole job is replaced.
-import browser
 import widgets/dialog { AlertDialog }
-import ../job
-import ../state/work
+import ./job_file
 
 var is_asking = false
 var goes_ahead = false
@@ -19,10 +17,6 @@ fn answer(is_yes: Bool) {
   @is_asking = false
 }
 
-pub fn save_as_file() {
-  Files.download(File([job.to_json(work.saved)], "planter-callouts.json"))
-}
-
 pub view ReplaceQuestion() {
   if not @is_asking { return }
   <AlertDialog aria-label="Replace the job in hand?" on.close={answer(false)}>
@@ -33,7 +27,7 @@ pub view ReplaceQuestion() {
     </p>
     <footer>
       <button on.click={answer(false)}>"Cancel"</button>
-      <button on.click={save_as_file()}>"Save the job as a file"</button>
+      <button on.click={job_file.save()}>"Save the job as a file"</button>
       <button class="primary" on.click={answer(true)}>"Replace the job"</button>
     </footer>
   </AlertDialog>

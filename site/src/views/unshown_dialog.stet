@@ -9,7 +9,8 @@ import ../state/selection
 import ../state/work
 import ./cursor
 import ./part_facts { Listed }
-import ./part_field { PartField, number_advice, times_advice }
+import ./part_field { PartField }
+import ./problems { Alert, number_advice, times_advice }
 
 // `chosen_on` is the figure that the group was chosen from.
 data UnshownDraft {
@@ -51,8 +52,8 @@ fn save() {
     return
   }
 
-  work.apply(typed, seen: @draft.chosen_on) catch refusal {
-    @problem = refusal.message()
+  if problems.submit(:dialog, typed, seen: @draft.chosen_on) is some(reason) {
+    @problem = reason
     return
   }
 
@@ -80,7 +81,7 @@ pub view UnshownDialog() {
       </label>
       <GroupField/>
       <Total/>
-      if not @problem.is_empty() { <p class="danger" role="alert">{@problem}</p> }
+      <Alert problem={@problem}/>
       <footer>
         <button type="button" on.click={@is_open = false}>"Cancel"</button>
         <button class="primary">"Save the part"</button>

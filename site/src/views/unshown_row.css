@@ -2,4 +2,4 @@
 label { display: flex; flex: 1 1 0; align-items: center; gap: 0.6rem; overflow-wrap: anywhere }
 input { flex: none; width: 4rem; margin-inline-start: auto }
 button { align-self: center }
-p { width: 100%; margin: 0 }
+.unshown :global(p) { width: 100%; margin: 0 }

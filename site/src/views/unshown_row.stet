@@ -2,7 +2,7 @@
 import ../rules/assembly { Piece }
 import ../state/selection
 import ../state/work
-import ./part_field { times_advice }
+import ./problems { Alert, times_advice }
 
 pub view UnshownRow(piece: Piece) {
   var typed = "{piece.unshown_count else 1}"
@@ -20,12 +20,12 @@ pub view UnshownRow(piece: Piece) {
       return
     }
 
-    work.attempt(:set_count(piece.id, count))
+    problems.attempt(:set_count(piece.id, count))
   }
 
   // Its id may go to another tab's new piece, which mustn't join the selection.
   fn remove() {
-    work.attempt(:remove_unshown(piece.id))
+    problems.attempt(:remove_unshown(piece.id))
     selection.select_pieces(selection.ids)
   }
 
@@ -33,6 +33,6 @@ pub view UnshownRow(piece: Piece) {
     <label>{@label} <input inputmode="numeric" value={edit @typed}/></label>
     <button class="small">"Set count"</button>
     <button type="button" class="small" on.click={remove()}>"Remove"</button>
-    if not @problem.is_empty() { <p class="danger" role="alert">{@problem}</p> }
+    <Alert problem={@problem}/>
   </form>
 }
