@@ -16,6 +16,7 @@ pub type Edit =
   | erase(PieceId)
   | repeat(PieceId, PieceId, Few)
   | kit(PieceId, PieceId, Few)
+  | kit_of_one(PieceId, Few)
   | ungroup(GroupId)
   | move(PieceId, GroupId)
   | rows(Few)
@@ -35,6 +36,10 @@ pub fn edited(edits: Edits) -> Figure {
       :repeat(id, other, times) => :add_group([id, other], "Set", :repeated(times))
       :kit(id, other, choice) => {
         figure = with_kit(figure, [id, other], part("K{choice}"))
+        continue
+      }
+      :kit_of_one(id, choice) => {
+        figure = with_kit(figure, [id], part("K{choice}"))
         continue
       }
       :ungroup(id) => :ungroup(id)

@@ -1,8 +1,10 @@
-// Where leaders end, judged by what's painted there. This reads the SVG's own points, and shares
-// no geometry with the code that chooses the places.
+// Where leaders run and end, judged by what's painted there. This reads the SVG's own points, and
+// shares no geometry with the code that chooses the places.
 import ../figures { Edits }
 import ../rules/balloons
+import ../rules/crossings { do_cross }
 import ../rules/figure { Figure }
+import ../sample
 import ./geometry { Point, Rectangle }
 import ./overlay { Halo }
 import ./planter
@@ -114,6 +116,48 @@ fn kits_that_point_at_pieces(figure: Figure) -> List<Int> {
   }
 
   found
+}
+
+// A tip is rounded to a whole pixel.
+fn expect_anchored_and_uncrossed(figure: Figure) {
+  placed = overlay.balloons_for(figure)
+  for i, balloon in placed {
+    if balloon.item is :piece(id) {
+      expect (point_at(balloon.tip) - planter.pieces[id].anchor).length() < 1.0
+    }
+
+    expect not placed[..i].any(it => do_cross((it.center, it.tip), (balloon.center, balloon.tip)))
+  }
+}
+
+test "each piece's leader ends on it, and no leaders cross" (edits: Edits) {
+  set_time_limit(120s)
+  expect_anchored_and_uncrossed(figures.edited(edits))
+}
+
+test "on the fullest sheets, each piece's leader ends on it, and no leaders cross" {
+  set_time_limit(120s)
+  figure = figures.fullest(each(false, true))
+  expect overlay.balloons_for(figure).size == 88
+  expect_anchored_and_uncrossed(figure)
+}
+
+// A halo's round corners are drawn as short lines.
+test "a kit's leader ends on its halo's rim when some of that is in view" {
+  set_time_limit(120s)
+  var rivets = figures.finished()
+  rivets.apply(:repeat_piece(29, "Set", 2))
+  figure =
+    each(sample.half_done(), figures.fullest(false), figures.with_kit(rivets, [29], "KT-600"))
+  expect_anchored_and_uncrossed(figure)
+  placed = overlay.balloons_for(figure)
+  for halo in overlay.halos(figure, placed).filter(it => it.group.kind is :kit(_)) {
+    tip = placed.first_where(it => it.item == :group(halo.id))?.tip else panic("it has no balloon")
+    outlines = halo.group.drawn_ids()
+      .map(id => paint(geometry.svg_points(planter.pieces[id].outline), true, halo.reach))
+    expect outlines.any(it => it.touches(point_at(tip), 1.5))
+    expect not outlines.any(it => it.touches(point_at(tip), -1.5))
+  }
 }
 
 // The finished sample, with a piece repeated `depth` times over, and then made a kit.

@@ -17,56 +17,6 @@ test "the three axle bolts share a callout" {
   expect bolts.size == 3 and bolts.all(it => it.callout == bolts[0].callout)
 }
 
-fn turn(a: Spot, b: Spot, c: Spot) -> Int { (b.x - a.x) * (c.y - a.y) - (b.y - a.y) * (c.x - a.x) }
-
-fn straddles(leader: Balloon, other: Balloon) -> Bool {
-  turn(leader.center, leader.tip, other.center) * turn(leader.center, leader.tip, other.tip) < 0
-}
-
-fn distance_to_outline(point: Point, id: Int) -> F64 {
-  geometry.along(planter.pieces[id].outline, 1.0).map(dot => (dot - point).length()).min() else 0.0
-}
-
-// A tip is rounded to a whole pixel. leaders.tests has where a kit's leader may end.
-fn expect_leaders_right(figure: Figure) {
-  placed = balloons_for(figure)
-  for i, balloon in placed {
-    if balloon.item is :piece(id) {
-      expect (point_at(balloon.tip) - planter.pieces[id].anchor).length() < 1.0
-    }
-
-    expect not placed[..i].any(other => straddles(balloon, other) and straddles(other, balloon))
-  }
-}
-
-test "each piece's leader ends on it, and no leaders cross" (edits: Edits) {
-  set_time_limit(120s)
-  expect_leaders_right(figures.edited(edits))
-}
-
-test "on the fullest sheets, each piece's leader ends on it, and no leaders cross" {
-  set_time_limit(120s)
-  figure = figures.fullest(each(false, true))
-  expect balloons_for(figure).size == 88
-  expect_leaders_right(figure)
-}
-
-// A halo's round corners are drawn as short lines.
-test "a kit's leader ends on its halo's rim when some of that is in view" {
-  set_time_limit(120s)
-  var rivets = figures.finished()
-  rivets.apply(:repeat_piece(29, "Set", 2))
-  figure =
-    each(sample.half_done(), figures.fullest(false), figures.with_kit(rivets, [29], "KT-600"))
-  expect_leaders_right(figure)
-  for balloon in balloons_for(figure) {
-    :group(id) = balloon.item else continue
-    kit = figure.group(id) else panic("no such kit")
-    gaps = kit.drawn_ids().map(piece => distance_to_outline(point_at(balloon.tip), piece))
-    expect ((gaps.min() else 0.0) - reach(kit)).abs() < 1.5
-  }
-}
-
 test "a halo reaches past those within it" {
   reaches = Map.of(halos(sample.half_done(), []), halo => (halo.group.name, halo.reach))
   expect reaches["Row unit"] > reaches["Opener, each side"] > reaches["Shim stack"]
@@ -106,7 +56,7 @@ fn point_at(spot: Spot) -> Point { Point(F64(spot.x), F64(spot.y)) }
 fn has_room(halo: Halo, all: [Halo], ink: [Point]) -> Bool {
   (spare, to_end) = (8.0, half_width(halo.group) - 10.0)
   inset = Point(42.0 + half_width(halo.group) + spare, 52.0 + spare)
-  for id in halo.group.piece_ids() {
+  for id in halo.group.drawn_ids() {
     rim = geometry.padded(planter.pieces[id].outline, halo.reach + 6.0)
     for i, corner in rim {
       dots = dots_between(corner, rim[(i + 1) % rim.size])
@@ -147,28 +97,9 @@ fn cramped_tags(figure: Figure) -> List<Int> {
   cramped
 }
 
-type PieceId = Int where 0 <= it < 48
-type Step = number(PieceId) | erase(PieceId) | repeat(PieceId, PieceId) | kit(PieceId)
-type Steps = List<Step> where it.size <= 8
-
-test "a tag never covers a balloon, and only covers a leader if it has no room" (steps: Steps) {
+test "a tag never covers a balloon, and only covers a leader if it has no room" (edits: Edits) {
   set_time_limit(120s)
-  var figure = sample.half_done()
-  for step in steps {
-    change: Change = match step {
-      :number(id) => :set_number([id], "A")
-      :erase(id) => :set_number([id], none)
-      :repeat(id, other) => :add_group([id, other], "Set", :repeated(2))
-      :kit(id) => {
-        figure = figures.with_kit(figure, [id], "K")
-        continue
-      }
-    }
-
-    figure.apply(change) catch :straddles(_) { continue }
-  }
-
-  _ = cramped_tags(figure)
+  _ = cramped_tags(figures.edited(edits))
 }
 
 test "there's room to repeat any one piece of a finished drawing, but for the upper nut" {

@@ -1,15 +1,14 @@
+import ./crossings { do_cross }
+
 type X = Int where 60 <= it <= 1180
 type Y = Int where 60 <= it <= 820
-
-fn turn(a: Spot, b: Spot, c: Spot) -> Int { (b.x - a.x) * (c.y - a.y) - (b.y - a.y) * (c.x - a.x) }
 
 fn expect_tidy(targets: [Spot]) {
   centers = arrange(targets)
   for i, a in centers {
     for j, b in centers[..i] {
-      (p, q) = (targets[i], targets[j])
       expect (a.x - b.x).pow(2) + (a.y - b.y).pow(2) > 32 * 32
-      expect not (turn(a, p, b) * turn(a, p, q) < 0 and turn(b, q, a) * turn(b, q, p) < 0)
+      expect not do_cross((a, targets[i]), (b, targets[j]))
     }
   }
 }
