@@ -6,8 +6,10 @@ import ../rules/crossings { do_cross }
 import ../rules/figure { Figure }
 import ../sample
 import ./geometry { Point, Rectangle }
-import ./overlay { Halo }
+import ./halo { Halo, halos_for }
+import ./overlay
 import ./planter
+import ./tag { tags_for }
 
 // With its white edge.
 const dot_radius = 3.3
@@ -93,8 +95,8 @@ fn has_room(painted: Washes, kit: Int, spare: F64) -> Bool {
 // had to.
 fn kits_that_point_at_pieces(figure: Figure) -> List<Int> {
   placed = overlay.balloons_for(figure)
-  halos = overlay.halos(figure, placed)
-  painted = washes(halos)
+  halos = halos_for(figure)
+  (painted, tags) = (washes(halos), tags_for(halos, placed))
   var found = List<Int>()
   for balloon in placed {
     tip = point_at(balloon.tip)
@@ -112,7 +114,7 @@ fn kits_that_point_at_pieces(figure: Figure) -> List<Int> {
 
     near = Rectangle { center: tip, half_size: Point(17, 17) }.grown(dot_radius)
     expect not placed.any(it => near.has(point_at(it.center)))
-    expect not halos.any(it => it.tag is some(tag) and tag.has(tip))
+    expect not tags.any(it => it.box.has(tip))
   }
 
   found
@@ -151,7 +153,7 @@ test "a kit's leader ends on its halo's rim when some of that is in view" {
     each(sample.half_done(), figures.fullest(false), figures.with_kit(rivets, [29], "KT-600"))
   expect_anchored_and_uncrossed(figure)
   placed = overlay.balloons_for(figure)
-  for halo in overlay.halos(figure, placed).filter(it => it.group.kind is :kit(_)) {
+  for halo in halos_for(figure).filter(it => it.group.kind is :kit(_)) {
     tip = placed.first_where(it => it.item == :group(halo.id))?.tip else panic("it has no balloon")
     outlines = halo.group.drawn_ids()
       .map(id => paint(geometry.svg_points(planter.pieces[id].outline), true, halo.reach))

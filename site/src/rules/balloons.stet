@@ -19,8 +19,10 @@ const least_saving = 0.000001
 
 pub data Spot { x: Int, y: Int }
 
-// A balloon's ink reaches past its radius by half of its outline, which is at most 2 wide.
-const inked = radius + 1
+// A balloon's ink reaches past its radius by half of its outline, which views/artwork.css makes at
+// most 2 wide.
+pub const outline_reach = 1
+const inked = radius + outline_reach
 
 pub spec fn are_apart(a: Spot, b: Spot) -> Bool {
   // The balloons' bounding squares are apart, so this covers a kit's square balloon too.

@@ -3,8 +3,10 @@ import storage
 import extra/undo
 import widgets/toasts
 import ../destinations as menu
+import ../drawing/halo
 import ../drawing/overlay
 import ../drawing/planter
+import ../drawing/tag
 import ../job { Job }
 import ../rules/assembly { PartNumber }
 import ../rules/catalog
@@ -36,7 +38,8 @@ pub live drawn = assembly.drawn_pieces(@current.nodes).sorted_by(piece => piece.
 pub live pieces = @drawn + assembly.unshown_pieces(@current.nodes)
 pub live balloons = overlay.balloons_for(@current)
 pub live lines = catalog.lines(@current, @list)
-pub live halos = overlay.halos(@current, @balloons)
+pub live halos = halo.halos_for(@current)
+pub live tags = tag.tags_for(@halos, @balloons)
 pub live destinations = menu.destinations(@current)
 
 pub fn sample_job() -> Job {

@@ -7,6 +7,7 @@ polyline { fill: none }
 .tone-dark { fill: color-mix(in oklab, var(--tint), black 14%) }
 .tone-hole { fill: color-mix(in oklab, var(--tint), var(--edge, var(--ink)) 72%); stroke-width: 0.7 }
 .tone-line { stroke-width: 0.8 }
+/* This is the thickest line, which `dot_clearance` in drawing/dot allows for. */
 .tone-wire_edge { stroke-width: 6.5 }
 .tone-wire { stroke: var(--tint); stroke-width: 4.2 }
 
@@ -26,9 +27,10 @@ text { text-anchor: middle; dominant-baseline: central; font-weight: 650 }
 
 .leader, .halo, .guide { pointer-events: none }
 .leader line { stroke: var(--ink); stroke-width: 0.8; opacity: 0.6 }
-.leader circle { fill: var(--ink); stroke: white; stroke-width: 1 }
+.leader circle { fill: var(--ink); stroke: white }
 .leader.lit line { stroke: var(--chosen); stroke-width: 2; opacity: 1 }
 
+/* No outline may be over 2 wide, since `outline_reach` in rules/balloons allows for half of that. */
 .balloon :is(circle, rect) { fill: white; stroke: var(--ink); stroke-width: 1.4 }
 .balloon rect { fill: var(--kit-wash) }
 .balloon text { fill: var(--ink); font-size: 17px }

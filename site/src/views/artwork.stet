@@ -1,6 +1,9 @@
 // The marks on a sheet, which the editor and the catalog page share.
-import ../drawing/overlay { Balloon, Halo }
+import ../drawing/dot
+import ../drawing/halo { Halo, rim_width }
+import ../drawing/overlay { Balloon }
 import ../drawing/planter { Drawn }
+import ../drawing/tag { Tag }
 import ../rules/assembly { Rows }
 import ../rules/balloons { Spot, radius }
 
@@ -25,26 +28,24 @@ pub view Halos(halos: List<Halo>) {
       class.kit={halo.group.kind is :kit(_)}
       class.repeat={halo.group.kind is :repeated(_)}
     >
-      <path class="rim" d={halo.path} stroke-width={2.0 * halo.reach + 2.0}/>
+      <path class="rim" d={halo.path} stroke-width={2.0 * (halo.reach + rim_width)}/>
       <path d={halo.path} stroke-width={2.0 * halo.reach}/>
     </g>
   }
 }
 
-// The label on a repeated group's halo. A kit has a balloon instead.
-pub view Tag(halo: Halo, rows: Rows, ...g) {
-  tag = halo.tag else return
-  (corner, size) = (tag.top_left(), tag.half_size * 2.0)
-  <g class="tag" class.repeat={halo.group.kind != :every_row} role="presentation" ...>
+pub view TagLabel(tag: Tag, rows: Rows, ...g) {
+  (corner, size) = (tag.box.top_left(), tag.box.half_size * 2.0)
+  <g class="tag" class.repeat={tag.group.kind != :every_row} role="presentation" ...>
     <rect x={corner.x} y={corner.y} width={size.x} height={size.y} rx="10"/>
-    <text x={tag.center.x} y={tag.center.y}>{halo.group.kind.label(rows)}</text>
+    <text x={tag.box.center.x} y={tag.box.center.y}>{tag.group.kind.label(rows)}</text>
   </g>
 }
 
 pub view Leader(balloon: Balloon, is_lit: Bool = false) {
   <g class="leader" class.lit={is_lit}>
     <line x1={balloon.center.x} y1={balloon.center.y} x2={balloon.tip.x} y2={balloon.tip.y}/>
-    <circle cx={balloon.tip.x} cy={balloon.tip.y} r="2.8"/>
+    <circle cx={balloon.tip.x} cy={balloon.tip.y} r={dot.ink_radius} stroke-width={dot.edge_width}/>
   </g>
 }
 

@@ -78,13 +78,13 @@ view Marks() {
       on.click={pick(balloon.item, event)}
     />
   }
-  for halo in work.halos {
-    <artwork.Tag
+  for tag in work.tags {
+    <artwork.TagLabel
       class="pickable"
-      halo={halo}
+      tag={tag}
       rows={work.current.rows}
-      data-tip={halo.group.name}
-      on.click={pick(:group(halo.id), event)}
+      data-tip={tag.group.name}
+      on.click={pick(:group(tag.id), event)}
     />
   }
 }

@@ -113,7 +113,7 @@ view Plate() {
         on.pointerleave={@pointed = none}
       />
     }
-    for halo in work.halos { <artwork.Tag halo={halo} rows={work.current.rows}/> }
+    for tag in work.tags { <artwork.TagLabel tag={tag} rows={work.current.rows}/> }
   </svg>
 }
 
