@@ -63,6 +63,11 @@ spec fn is_sold_right(line: Line, figure: Figure, list: PartsList) -> Bool {
 }
 
 fn line_for(figure: Figure, list: PartsList, part: PartNumber, has_balloon: Bool) -> Line {
+  proved require has_balloon == assembly.shows_part(figure.nodes, part)
+  claim result.part == part and figure.callout(part) == result.callout
+  claim is_counted_right(result, figure) and is_shown_right(result, figure)
+  claim is_sold_right(result, figure, list)
+
   Line {
     callout: figure.callout(part) else panic("every part of a figure has a callout"),
     part,

@@ -125,6 +125,8 @@ fn wrap(edit nodes: List<Node>, ids: [Int], wrapper: Group) {
 
 // A callout that's taken is refused, since a swap would change one that the author didn't touch.
 fn Figure.set_callout(edit self, part: PartNumber, callout: TypedCallout) {
+  proved require has_part(@nodes, part)
+
   parts = assembly.parts(@nodes)
   if parts.first_where(it => it != part and @callouts.number_of(it) == callout) is some(holder) {
     fail Refusal.callout_taken(callout, holder)
