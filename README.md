@@ -12,8 +12,8 @@ list.
 - A **kit** is a group of pieces that are sold together, under a part number of its own. Its balloon
   is square. A group can also be a *repeat*, which is drawn once but used several times, or once in
   every row. Groups can hold other groups.
-- A **halo** is the patch of color behind a group's pieces. A repeat's halo has a label, such as "×
-  2".
+- A **halo** is the patch of color behind a group's pieces. A repeat's halo also has a label, such
+  as "× 2".
 
 Your work and engineering's list together are the *job*, which is kept in your browser.
 
@@ -33,12 +33,12 @@ menu.
 1. Press **Select the next**, and then **Use SD-412, Hopper lid**. Do the same twice more, for the
    closing wheels and the row cleaner wheel. You could also click a piece and type its number.
 2. The pivot bolts' number has two digits swapped. Press **Change it to HW-1025**.
-3. The seal belongs in a kit. Click **SD-434 Meter seal** among the disagreements, press **Move
-   to**, and choose **Meter wear kit**.
+3. The seal belongs in a kit. Click **SD-434 Meter seal** among the disagreements, press
+   **Move to**, and choose **Meter wear kit**.
 4. One rivet is drawn for six. Click **HW-0406 Rivet, 1/4 in**, press **Repeat**, enter 6, and press
    **Save the group**.
-5. Nobody drew the drive chain. Under SD-455, press **Add as not shown**, choose the group **Row
-   unit**, and press **Save the part**.
+5. Nobody drew the drive chain. Under SD-455, press **Add as not shown**, choose the group
+   **Row unit**, and press **Save the part**.
 6. Engineering counts two spare knobs. Press **Add a part not shown**, enter SD-446 and a count of
    2, and press **Save the part**. The page now says "The drawing and the parts list agree."
 7. Open **Catalog page** and press **Renumber clockwise**. Then press **Print** or **Download CSV**.

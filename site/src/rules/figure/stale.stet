@@ -21,6 +21,8 @@ fn Figure.refuse_if_stale(self, change: Change, seen: Figure) {
       check_same_groups(seen.groups_made_of(ids), @groups_made_of(ids))
     }
     :set_callout(part, _) | :release_callout(part) => @check_part(part)
+
+    // Ungrouping, like moving a group, acts on whichever group has that id now.
     :ungroup(_) | :set_rows(_) | :renumber(_) => {}
   }
 }
